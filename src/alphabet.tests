@@ -1,0 +1,19 @@
+test "letters are numbered in the order that they're listed" {
+  alphabet = Alphabet(["z", "å", " ", "a"])
+  expect alphabet.characters("aå z") == some([3, 1, 2, 0])
+  expect alphabet.write([3, 1, 2, 0]) == "aå z"
+}
+
+test "a character outside the alphabet is noticed" {
+  alphabet = Alphabet(["a", "b"])
+  expect alphabet.characters("abc") is none
+  expect alphabet.foreign_character("aBc") == 'B'
+  expect alphabet.foreign_character("abba") is none
+}
+
+test "a bad letter is refused" {
+  expect Alphabet(["a", "b", "a"]) fails :repeated("a")
+  expect Alphabet([""]) fails :empty
+  expect Alphabet(["|"]) fails :reserved('|')
+  expect Alphabet(["\t"]) fails :unprintable
+}
