@@ -1,0 +1,88 @@
+// A numeral grammar, and the spelling of a number by it.
+//
+// A rule is a set of lines that each spell a range of numbers. A line divides its number into a
+// quotient and a remainder, and says words of its own around what other rules say for those two.
+
+import ./alphabet { Alphabet }
+import ./numbers { Amount }
+
+// Spelling starts at the first rule.
+pub data Grammar { alphabet: Alphabet, rules: List<Rule> }
+
+// The spans are in order, and don't overlap.
+pub data Rule { name: Text, lines: List<Line>, spans: List<Span> }
+
+// The numbers from `low` up to but not including `high`, and the line that spells them.
+pub data Span { low: Amount, high: Amount, line: Size }
+
+pub type Divisor = Int where 1 <= it <= numbers.quadrillion
+
+// A line that doesn't divide its number has the divisor 1, which makes the number its own quotient.
+pub data Line { divisor: Divisor, template: Template }
+
+// What to say when the remainder is zero, and what to say when it isn't. Each list has at most one
+// call for each Part, which is what lets the automaton choose the two parts independently.
+pub data Template { round: List<Piece>, other: List<Piece> }
+
+pub type Piece = word(Text) | call(rule: Size, part: Part)
+pub type Part = quotient | remainder
+
+// Makes a rule from lines and their ranges. Where ranges overlap, the earliest line wins.
+pub fn Rule.new(name: Str, take lines: List<Line>, ranges: [Span]) -> Rule {
+  starts = ranges.sorted_by(range => range.low)
+  var edges = ranges.map(range => range.low) + ranges.map(range => range.high)
+  edges.sort()
+  edges.dedup()
+
+  // Sweep upward, keeping the ranges that have begun in a heap with the earliest line on top.
+  var spans = List<Span>(), begun = Heap<Span>(), next = 0
+  for i in 1..edges.size {
+    (low, high) = (edges[i - 1], edges[i])
+    while next < starts.size and starts[next].low <= low {
+      begun.push(starts[next], is_earlier)
+      next += 1
+    }
+
+    while begun.peek() is some(range) and range.high <= low { begun.pop(is_earlier) }
+    winner = begun.peek() else continue
+    if edit spans.last() is some(last) and last.line == winner.line {
+      last.high = high
+    } else {
+      spans.push(Span { low, high, line: winner.line })
+    }
+  }
+
+  Rule { name, lines, spans }
+}
+
+fn is_earlier(a: Span, b: Span) -> Bool { a.line < b.line }
+
+pub fn Rule.span_of(self, number: Int) -> Span? {
+  span = try @spans.get(@spans.partition_point(each => each.high <= number))
+  if span.low <= number { span } else { none }
+}
+
+// The grammar must be known to name this number.
+pub fn Grammar.spell(self, number: Amount) -> Text {
+  var name = ""
+  @say(0, number, edit name)
+  name
+}
+
+fn Grammar.say(self, rule_id: Size, number: Amount, edit name: Text) {
+  rule = @rules[rule_id]
+  span = rule.span_of(number) else panic("only numbers that have a name are spelled")
+  line = rule.lines[span.line]
+  (quotient, remainder) = (number / line.divisor, number % line.divisor)
+  for piece in line.template.pieces(is_round: remainder == 0) {
+    match piece {
+      :word(word) => name.add(word)
+      :call(callee, :quotient) => @say(callee, quotient, edit name)
+      :call(callee, :remainder) => @say(callee, remainder, edit name)
+    }
+  }
+}
+
+pub fn Template.pieces(self, is_round: Bool) -> [Piece] {
+  if is_round { @round } else { @other }
+}
