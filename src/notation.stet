@@ -1,0 +1,179 @@
+// Reads a grammar file. README.md describes the notation.
+
+import scan
+import ./alphabet { Alphabet }
+import ./grammar { Divisor, Grammar, Line, Rule, Span }
+import ./numbers { Amount }
+import ./refusal { Refusal }
+import ./templates { Context, Mistake }
+
+// A line of the file that isn't blank or a comment.
+type Statement { line_number: Int, text: Str }
+
+// A `rule NAME` line, and the lines below it.
+type Section { name: Text, body: List<Statement> }
+
+// What a line says before its colon.
+type Heading { low: Amount, high: Amount, divisor: Divisor? }
+
+const blanks = ascii_set(" \t")
+
+pub fn parse(source: Str) -> Grammar fails Refusal {
+  statements = statements_of(source)
+  first = statements.first() else fail :incomplete
+  letters = at_line(first, () => parse_alphabet(first.text))
+
+  // Rules are named before any is read, since one may call another that's further down.
+  var sections = List<Section>(), rule_ids = Map<Text, Size>()
+  for statement in statements[1..] {
+    if statement.text[0].is_digit() and edit sections.last() is some(section) {
+      section.body.push(statement)
+    } else {
+      name = at_line(statement, () => parse_rule_name(statement.text, rule_ids))
+      rule_ids[name] = sections.size
+      sections.push(Section { name, body: [] })
+    }
+  }
+
+  if sections.is_empty() { fail :incomplete }
+  rules = List.filled_by(sections.size, id => parse_rule(sections[id], id, rule_ids, letters))
+  Grammar { alphabet: letters, rules }
+}
+
+fn statements_of(source: Str) -> List<Statement> {
+  var statements = List<Statement>()
+  for index, line in source.trim_prefix("\u{feff}").lines() {
+    text = line.trim()
+    if text.is_empty() or text.starts_with("#") { continue }
+    statements.push(Statement { line_number: index + 1, text })
+  }
+
+  statements
+}
+
+// Turns a mistake into a refusal that says which line has it.
+fn at_line<T>(statement: Statement, read: fn() -> T fails Mistake) -> T fails Refusal {
+  read() catch mistake { fail :bad_line(statement.line_number, mistake.message) }
+}
+
+// Splits at blanks, except inside quotes, and stops at a comment.
+fn tokens(text: Str) -> List<Str> {
+  var input = scan.new(text), found = List<Str>()
+  loop {
+    input.skip_while(blanks)
+    if input.is_at_end() or input.eat("#") { return found }
+    if input.eat("\"") {
+      found.push(input.eat_until('"'))
+      if not input.eat("\"") { fail Mistake { message: "a quote is never closed" } }
+      if input.peek_byte() is some(next) and not blanks.has(next) {
+        fail Mistake { message: "a closing quote needs a space after it" }
+      }
+    } else {
+      found.push(input.eat_until_one_of(blanks))
+    }
+  }
+}
+
+fn parse_alphabet(text: Str) -> Alphabet {
+  words = tokens(text)
+  ["alphabet", _, ..] = words
+    else fail Mistake { message: "a grammar starts with `alphabet` and its letters, in order" }
+
+  Alphabet(words[1..]) catch problem { fail Mistake { message: problem.text() } }
+}
+
+fn parse_rule_name(text: Str, rule_ids: Map<Text, Size>) -> Text {
+  ["rule", name] = tokens(text) else fail Mistake {
+    message: "expected `rule NAME`, or below one, a line such as `1..2: one two`",
+  }
+
+  if rule_ids.has(name) {
+    fail Mistake { message: "there's already a rule \"{name}\"" }
+  }
+
+  name
+}
+
+fn parse_rule(section: Section, id: Size, rule_ids: Map<Text, Size>, letters: Alphabet) -> Rule {
+  var lines = List<Line>(), ranges = List<Span>()
+  for statement in section.body {
+    at_line(statement, () => {
+      (heading, texts) = parse_line(statement.text)
+      context = Context { rule: id, rule_ids, divides: heading.divisor is not none }
+      for i, text in texts {
+        template = templates.parse(text, context)
+        check_words(template, letters)
+        (low, high) = if texts.size == 1 {
+          (heading.low, heading.high)
+        } else {
+          (heading.low + i, heading.low + i + 1)
+        }
+
+        ranges.push(Span { low, high, line: lines.size })
+        lines.push(Line { divisor: heading.divisor else 1, template })
+      }
+    })
+  }
+
+  Rule(section.name, lines, ranges)
+}
+
+// A line has one template for its whole range, or one for each number in it.
+fn parse_line(text: Str) -> (Heading, List<Str>) {
+  (before, some(after)) = text.cut(':') else fail Mistake { message: "the line needs a colon" }
+  heading = parse_heading(before)
+  texts = tokens(after)
+  if texts.is_empty() {
+    fail Mistake { message: "there's no template (to say nothing, use \"\")" }
+  }
+
+  count = heading.high - heading.low
+  if texts.size != 1 and texts.size != count {
+    fail Mistake { message: "there are {texts.size} templates for {count.with_noun("number")}" }
+  }
+
+  (heading, texts)
+}
+
+fn parse_heading(text: Str) -> Heading {
+  match text.words().list() {
+    [range] => parse_range(range)
+    [range, "by", divisor] => {
+      number = parse_number(divisor)
+      if number < 2 {
+        fail Mistake { message: "a line has to divide by 2 or more" }
+      }
+
+      Heading { ..parse_range(range), divisor: number }
+    }
+    else => fail Mistake { message: "expected a range before the colon, as in `20..99 by 10`" }
+  }
+}
+
+// Reads 7, 7..9, 7..<10 or 7.. (which has no end).
+fn parse_range(text: Str) -> Heading {
+  (start, end) = text.cut_text("..")
+  low = parse_number(start)
+  high = match end {
+    none => low + 1
+    some("") => numbers.quadrillion
+    some(last) if last.starts_with("<") => parse_number(last[1..])
+    some(last) => parse_number(last) + 1
+  }
+
+  if high <= low { fail Mistake { message: "the range {text} is empty" } }
+  if high > numbers.quadrillion { fail Mistake { message: "a range has to stay below 10^15" } }
+  Heading { low, high, divisor: none }
+}
+
+fn parse_number(text: Str) -> Amount {
+  numbers.parse(text) else fail Mistake { message: "\"{text}\" isn't a number from 0 to 10^15" }
+}
+
+fn check_words(template: grammar.Template, letters: Alphabet) {
+  for piece in template.round + template.other {
+    if piece is :word(word) and letters.foreign_character(word) is some(character) {
+      fail Mistake { message: "\"{word}\" has \"{character}\", which isn't in the alphabet" }
+    }
+  }
+}
