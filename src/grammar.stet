@@ -27,6 +27,8 @@ pub data Template { round: List<Piece>, other: List<Piece> }
 pub type Piece = word(Text) | call(rule: Size, part: Part)
 pub type Part = quotient | remainder
 
+pub fn Piece.says(self, part: Part) -> Bool { self is :call(_, said) and said == part }
+
 // Makes a rule from lines and their ranges. Where ranges overlap, the earliest line wins.
 pub fn Rule.new(name: Str, take lines: List<Line>, ranges: [Span]) -> Rule {
   starts = ranges.sorted_by(range => range.low)

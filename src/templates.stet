@@ -78,7 +78,7 @@ fn parse_part(word: Str, context: Context) -> Part {
 }
 
 fn append(edit pieces: List<Piece>, piece: Piece) {
-  if piece is :call(_, part) and pieces.any(earlier => earlier is :call(_, said) and said == part) {
+  if piece is :call(_, part) and pieces.any(earlier => earlier.says(part)) {
     fail Mistake { message: "a template can say each of n, q and r only once" }
   }
 
