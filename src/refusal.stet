@@ -11,6 +11,8 @@ pub type Refusal =
   | bad_line(line_number: Int, message: Text)
   | unnamed(Request)
   | endless(Request)
+  | empty_name(number: Int)
+  | same_name(first: Int, second: Int, name: Text)
   | too_deep
   | too_many_states(limit: Int)
 
@@ -21,6 +23,8 @@ pub Refusal is Shown {
       :bad_line(line_number, message) => "line {line_number}: {message}"
       :unnamed(request) => request.explain("has no line for")
       :endless(request) => request.explain("leads back to itself for")
+      :empty_name(number) => "{number} has no name, because it's spelled with no letters"
+      :same_name(first, second, name) => "{first} and {second} are both named \"{name}\""
       :too_deep => "its rules call each other more than {max_nesting} deep"
       :too_many_states(limit) => "its automaton outgrows the limit of {limit} states"
     }

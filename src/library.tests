@@ -1,0 +1,68 @@
+import ./helpers { english, tiny }
+import ./numbers { quadrillion }
+
+fn refusal_of(source: Str, size: ShelfSize, max_states: StateLimit = 100_000) -> Text {
+  _ = compile(source, size, max_states) catch reason { return reason.text() }
+  "accepted"
+}
+
+test "the ends of the English shelf" {
+  library = compile(english)
+  expect library.entry_at(1) == Entry { position: 1, number: 8, name: "eight" }
+  expect library.entry_at(2)?.name == "eight billion"
+  expect library.entry_at(quadrillion - 1)?.name == "two trillion two thousand two hundred two"
+  expect library.entry_at(quadrillion)?.name == "zero"
+  expect library.position_of(0) == quadrillion
+}
+
+test "nothing lies off the shelf" {
+  library = compile(english, 100)
+  expect library.entry_at(0) is none and library.entry_at(101) is none
+  expect library.spell(-1) is none and library.spell(100) is none
+  expect library.position_of(100) is none
+  expect library.parse("one hundred") is none and library.parse("One") is none
+}
+
+test "two numbers with one name are refused" {
+  expect refusal_of(tiny("0..2: a b a"), 3) == `0 and 2 are both named "a"`
+  expect refusal_of(tiny("0..2: a b a"), 2) == "accepted"
+}
+
+test "so are two whose different words run together into one name" {
+  expect refusal_of(tiny(`0..2: a ab ba; 3.. by 3: {q}{r}`), 9) == "accepted"
+  expect refusal_of(tiny(`0..2: b a aa; 3.. by 3: {q}{r}`), 9) == `2 and 4 are both named "aa"`
+}
+
+test "so is a line that leaves out a part" {
+  expect refusal_of(tiny(`0..1: a b; 2..3 by 2: c{r}`), 4) == "accepted"
+  expect refusal_of(tiny(`0..1: a b; 2..5 by 2: c{r}`), 6) == `2 and 4 are both named "ca"`
+  expect refusal_of(tiny(`0..1: a b; 2..3 by 2: c{q}`), 4) == `2 and 3 are both named "cb"`
+  expect refusal_of(tiny("0..: a"), quadrillion) == `0 and 1 are both named "a"`
+}
+
+test "a single clash among a quadrillion names is found" {
+  source = english.replace("  0: zero", "  0: zero\n  765,432,109,876,543: \"nine billion six\"")
+  expect refusal_of(source, quadrillion)
+    == `9000000006 and 765432109876543 are both named "nine billion six"`
+}
+
+test "an empty name is no name" {
+  expect refusal_of(tiny(`0..1: a ""`), 2) == "1 has no name, because it's spelled with no letters"
+}
+
+// Each name is binary digits, with an extra "a" put in ahead of the last `digits` of them. To find
+// the end, a deterministic automaton has to remember that many digits.
+fn hard_to_determinize(digits: Int) -> Text {
+  var lines = "0..<2^{digits} by 2^{digits}: \"a\{d{digits} r}\"; 0.. by 2^{digits}: \"\{high q}a\{d{digits} r}\""
+  lines += `; rule high; 1: b; 2.. by 2: "{q}{d1 r}"; rule d1; 0..1: a b`
+  for i in 2..=digits { lines += "; rule d{i}; 0.. by 2: \"\{d{i - 1} q}\{d1 r}\"" }
+  tiny(lines)
+}
+
+test "a small automaton can outgrow the state limit as it's made deterministic" {
+  source = hard_to_determinize(10)
+  language = notation.parse(source)
+  expect nfa.build(plan.make(language, 1 << 22, 2000), language.alphabet, 2000).states.size < 2000
+  expect refusal_of(source, 1 << 22, 2000) == "its automaton outgrows the limit of 2000 states"
+  expect refusal_of(source, 1 << 22) == "accepted"
+}
