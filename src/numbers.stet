@@ -30,3 +30,15 @@ fn parse_digits(text: Str) -> Amount? {
 
   Amount.of(try groups.join("").parse_digits(10))
 }
+
+// A number on the command line, in any form that `parse` reads.
+pub data Written { value: Amount }
+
+pub Written is Shown {
+  fn text(self) -> Text { "{@value}" }
+}
+
+pub Written is FromText {
+  misfit = "has to be a number up to 10^15"
+  fn read(text: Str) -> Written? { Written { value: try parse(text) } }
+}
