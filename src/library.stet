@@ -40,6 +40,12 @@ pub fn compile(
   Library { size, grammar: language, parser, shelf }
 }
 
+pub data StateCounts { shared: Int, deterministic: Int }
+
+pub fn Library.state_counts(self) -> StateCounts {
+  StateCounts { shared: @parser.states.size, deterministic: @shelf.states.size }
+}
+
 // Returns none if the number isn't on the shelf.
 pub fn Library.spell(self, number: Int) -> Text? {
   if 0 <= number < @size { @grammar.spell(number) } else { none }

@@ -5,7 +5,7 @@ import io
 import system
 import ./library { Library, StateLimit }
 import ./numbers { Written }
-import ./queries { Question, Unanswered }
+import ./queries { Unanswered }
 import ./refusal { Refusal }
 
 // Shelves every number below a quadrillion alphabetically, by its name in an invented language.
@@ -23,6 +23,18 @@ type Command =
   | parse(name: Text)    // print the number that a name means
   | find(number: Text)   // print a number's position on the shelf
   | at(position: Text)   // print the entry at a position, counting from 1
+  | list(Stretch)        // print a run of entries, in order
+  | ask                  // answer spell, parse, find and at lines from standard input
+  | check                // say that the grammar is sound, or why it isn't
+
+data Stretch {
+  from: Written?,   // the first position (default: 1)
+  count: Written?,  // how many entries (default: 20)
+}
+
+const default_count = 20
+
+Stretch is cli.Cli { from as "--from POSITION", count as "--count N" }
 
 Options is cli.Cli {
   grammar as "GRAMMAR", below as "--below N", command as "COMMAND"
@@ -53,6 +65,29 @@ fn run(options: Options) {
     :parse(name) => Console.print(queries.answer(shelved, :parse, name))
     :find(number) => Console.print(queries.answer(shelved, :find, number))
     :at(position) => Console.print(queries.answer(shelved, :at, position))
+    :list(stretch) => {
+      (from, count) = (stretch.from?.value else 1, stretch.count?.value else default_count)
+      queries.list(shelved, from, count, row => Console.print(row))
+    }
+    :ask => answer_input(shelved)
+    :check => Console.print(queries.summary(shelved))
+  }
+}
+
+// Prints one line for each that it reads, so that answers stay level with their questions.
+fn answer_input(shelved: Library) {
+  var unanswered = 0
+  io.each_stdin_line(line => {
+    reply = queries.answer_line(shelved, line) catch e {
+      unanswered += 1
+      "? {e.reason}"
+    }
+
+    Console.print(reply)
+  })
+
+  if unanswered > 0 {
+    fail Unanswered { reason: "{unanswered.with_noun("question")} had no answer" }
   }
 }
 

@@ -55,3 +55,47 @@ test "a refused grammar exits with 3" with scenarios {
       == failed(3, "english is refused: its automaton outgrows the limit of 500 states")
   })
 }
+
+test "list prints a run of entries, and stops where the shelf ends" with scenarios {
+  with_tool(() => {
+    expect run_command("english list --below 4")
+      == printed("1\t1\tone\n2\t3\tthree\n3\t2\ttwo\n4\t0\tzero\n")
+    expect run_command("english list --below 4 --from 2 --count 1") == printed("2\t3\tthree\n")
+    expect run_command("english list").stdout.count("\n") == 20
+    expect run_command("english list --count 0") == printed("")
+    expect run_command("english list --below 4 --from 5") == failed(1, "positions run from 1 to 4")
+  })
+}
+
+test "ask answers each line with a line" with scenarios {
+  with_tool(() => {
+    expect run_command("english ask", input: "spell 12\r\nparse two hundred\nfind 8\nat 1")
+      == printed("twelve\n200\n1\n1\t8\teight\n")
+    expect run_command("english ask") == printed("")
+  })
+}
+
+test "ask carries on past a question with no answer" with scenarios {
+  with_tool(() => {
+    result = run_command("english ask", input: "parse two \n\nspell 2\n")
+    expect result.stdout.lines() == [
+      `? no number on the shelf is named "two "`,
+      "? expected spell NUMBER, parse NAME, find NUMBER or at POSITION",
+      "two",
+    ]
+
+    expect result.stderr == "librarian: 2 questions had no answer\n" and result.exit_code == 1
+  })
+}
+
+test "check describes a sound grammar" with scenarios {
+  with_tool(() => {
+    write_file("pair", tiny("0..1: ba ab"))
+    expect run_command("pair check --below 2").stdout.lines() == [
+      "Every number below 2 has a name of its own.",
+      "states  7 shared, 4 deterministic",
+      "first   ab (1)",
+      "last    ba (0)",
+    ]
+  })
+}

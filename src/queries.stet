@@ -2,7 +2,7 @@
 
 import printf
 import ./library { Entry, Library }
-import ./numbers
+import ./numbers { Amount }
 
 pub type Question = spell | parse | find | at
 
@@ -22,6 +22,38 @@ pub fn answer(shelved: Library, question: Question, subject: Str) -> Text fails 
     }
     :at => row(shelved.entry_at(read_number(subject)) else fail no_such_position(shelved))
   }
+}
+
+// Answers a line such as "at 10^12". All that follows the first space is the subject, untrimmed,
+// since a space can be a letter.
+pub fn answer_line(shelved: Library, line: [u8]) -> Text fails Unanswered {
+  text = line.utf8() else fail Unanswered { reason: "the question isn't UTF-8" }
+  (word, subject) = text.cut(' ')
+  if Question.from_name(word) is some(question) and subject is some(given) {
+    return answer(shelved, question, given)
+  }
+
+  fail Unanswered { reason: "expected spell NUMBER, parse NAME, find NUMBER or at POSITION" }
+}
+
+// Passes on `count` rows, or fewer if the shelf ends first.
+pub fn list<E>(shelved: Library, from: Amount, count: Amount, print: fn(Str) fails E) {
+  if not 1 <= from <= shelved.size { fail no_such_position(shelved) }
+  for position in from..min(from + count, shelved.size + 1) {
+    print(row(shelved.entry_at(position) else panic("the position was checked")))
+  }
+}
+
+pub fn summary(shelved: Library) -> Text {
+  first = shelved.entry_at(1) else panic("a shelf is never empty")
+  last = shelved.entry_at(shelved.size) else panic("a shelf is never empty")
+  states = shelved.state_counts()
+  """
+    Every number below {shelved.size.with_commas()} has a name of its own.
+    states  {states.shared} shared, {states.deterministic} deterministic
+    first   {first.name} ({first.number.with_commas()})
+    last    {last.name} ({last.number.with_commas()})
+    """
 }
 
 fn row(entry: Entry) -> Text { "{entry.position}\t{entry.number}\t{entry.name}" }
