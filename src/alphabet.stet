@@ -1,11 +1,25 @@
 // A language's letters, in the language's own order.
+//
+// A letter may be several characters, such as "ng". A name is split into letters from left to
+// right, taking the longest each time. That can strand a character that's only listed as a part of
+// longer letters, so each of those is a letter too, and comes after all that are listed.
 
 // A letter's place in its alphabet, so comparing two Letters compares them alphabetically.
 pub type Letter = u32
 
-pub type Alphabet { letters: List<Text>, by_character: Map<Char, Letter> }
+pub type Alphabet {
+  letters: List<Text>,
+  listed: Size,
+  by_character: Map<Char, Letter>,
 
-pub type BadLetter = empty | repeated(Text) | reserved(Char) | unprintable | too_long(Text)
+  // For each letter, its characters.
+  pub readonly spellings: List<List<Letter>>,
+
+  // For each one-character letter, the letters that begin with it, longest first.
+  pub readonly starting_with: List<List<Letter>>,
+}
+
+pub type BadLetter = empty | repeated(Text) | reserved(Char) | unprintable
 
 pub BadLetter is Shown {
   fn text(self) -> Text {
@@ -14,22 +28,33 @@ pub BadLetter is Shown {
       :repeated(letter) => "the letter \"{letter}\" is listed twice"
       :reserved(character) => "{character} has a meaning in templates, so it can't be in a letter"
       :unprintable => "a letter can't have a tab or another control character"
-      :too_long(letter) => "the letter \"{letter}\" is more than one character"
     }
   }
 }
 
-pub fn Alphabet.new(letters: [Str]) -> Alphabet {
-  var alphabet = Alphabet { letters: [], by_character: Map() }
-  for letter in letters {
+pub fn Alphabet.new(listed: [Str]) -> Alphabet {
+  var distinct = Set<Text>()
+  for letter in listed {
     check_letter(letter)
-    [character] = letter.char_list() else fail BadLetter.too_long(letter)
-    if alphabet.by_character.has(character) { fail BadLetter.repeated(letter) }
-    alphabet.by_character[character] = u32(alphabet.letters.size)
-    alphabet.letters.push(letter)
+    if distinct.has(letter) { fail BadLetter.repeated(letter) }
+    distinct.add(letter)
   }
 
-  alphabet
+  for letter in listed {
+    for character in letter.chars { distinct.add("{character}") }
+  }
+
+  letters = distinct.keys()
+  var by_character = Map<Char, Letter>()
+  for place, letter in letters {
+    if letter.char_list() is [character] { by_character[character] = Letter(place) }
+  }
+
+  spellings = letters.map(letter => letter.char_list().map(character => by_character[character]))
+  var starting_with = List.filled(letters.size, List<Letter>())
+  for place, spelling in spellings { starting_with[spelling[0]].push(Letter(place)) }
+  for edit group in starting_with { group.sort_by(letter => -spellings[letter].size) }
+  Alphabet { letters, listed: listed.size, by_character, spellings, starting_with }
 }
 
 fn check_letter(letter: Str) {
@@ -48,13 +73,32 @@ pub fn Alphabet.characters(self, text: Str) -> List<Letter>? {
   characters
 }
 
-// Returns the first character that keeps the word from being written in this alphabet.
-pub fn Alphabet.foreign_character(self, word: Str) -> Char? {
-  for character in word.chars {
-    if not @by_character.has(character) { return character }
+pub fn Alphabet.has_digraphs(self) -> Bool { @letters.size > @by_character.size }
+
+// Returns the letters that the text is sorted by, or none if a character isn't in the alphabet.
+pub fn Alphabet.split(self, text: Str) -> List<Letter>? {
+  characters = try @characters(text)
+  if not @has_digraphs() { return characters }
+
+  var letters = List<Letter>(), at = 0
+  while at < characters.size {
+    longest = @starting_with[characters[at]].first_where(letter => {
+      characters[at..].first_items(@spellings[letter].size) == @spellings[letter]
+    }) else panic("each character is a letter by itself")
+
+    letters.push(longest)
+    at += @spellings[longest].size
   }
 
-  none
+  letters
+}
+
+// Returns a character that keeps the word from being split into listed letters.
+pub fn Alphabet.foreign_character(self, word: Str) -> Char? {
+  letters =
+    @split(word) else return word.char_list().first_where(each => not @by_character.has(each))
+  stranded = try letters.first_where(letter => letter >= @listed)
+  @letters[stranded].char_list()[0]
 }
 
 pub fn Alphabet.write(self, letters: [Letter]) -> Text {

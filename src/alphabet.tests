@@ -17,3 +17,15 @@ test "a bad letter is refused" {
   expect Alphabet(["|"]) fails :reserved('|')
   expect Alphabet(["\t"]) fails :unprintable
 }
+
+test "a name is split into the longest letters" {
+  alphabet = Alphabet(["a", "gh", "n", "ng", "ngh"])
+  expect alphabet.split("nangghangh") == some([2, 0, 3, 1, 0, 4])
+}
+
+test "a character that's only part of a letter comes last, and can't stand alone in a word" {
+  alphabet = Alphabet(["a", "gh", "n", "ng"])
+  expect alphabet.split("ngh") == some([3, 5])
+  expect alphabet.foreign_character("aga") == 'g'
+  expect alphabet.foreign_character("aghang") is none
+}

@@ -12,6 +12,11 @@ pub data Edge { letter: Letter, target: Size, skipped: Amount }
 // The edges are in alphabetical order. A name that ends here comes before any that goes on.
 pub data State { is_final: Bool, edges: List<Edge>, count: Amount }
 
+pub fn State.edge_for(self, letter: Letter) -> Edge? {
+  edge = try @edges.get(@edges.partition_point(each => each.letter < letter))
+  if edge.letter == letter { edge } else { none }
+}
+
 pub data Move { letter: Letter, target: Size }
 
 // States are added from the ends of the names backward, so the last one is the start.
@@ -58,9 +63,7 @@ pub fn Dfa.index_of(self, name: [Letter]) -> Int? {
 
   var at = @states.size - 1, index = 0
   for letter in name {
-    edges = @states[at].edges
-    edge = try edges.get(edges.partition_point(each => each.letter < letter))
-    if edge.letter != letter { return none }
+    edge = try @states[at].edge_for(letter)
     index += edge.skipped
     at = edge.target
   }

@@ -2,6 +2,7 @@
 
 import ./determinize { Clash, determinize }
 import ./dfa { Dfa }
+import ./digraphs
 import ./grammar { Grammar }
 import ./minimize { minimize }
 import ./nfa { Nfa }
@@ -35,7 +36,11 @@ pub fn compile(
   }
 
   if parser.parse([]) is some(number) { fail :empty_name(number) }
-  shelf = minimize(draft)
+  var shelf = minimize(draft)
+  if language.alphabet.has_digraphs() {
+    shelf = minimize(digraphs.regroup(shelf, language.alphabet, max_states))
+  }
+
   if shelf.count() != size { panic("the shelf should have one name for each number") }
   Library { size, grammar: language, parser, shelf }
 }
@@ -58,14 +63,14 @@ pub fn Library.parse(self, name: Str) -> Int? {
 
 // Returns none if the number isn't on the shelf.
 pub fn Library.position_of(self, number: Int) -> Int? {
-  letters = @grammar.alphabet.characters(try @spell(number)) else panic("a name uses the alphabet")
+  letters = @grammar.alphabet.split(try @spell(number)) else panic("a name uses the alphabet")
   1 + (@shelf.index_of(letters) else panic("every name is on the shelf"))
 }
 
 // Returns none if the shelf has no such position.
 pub fn Library.entry_at(self, position: Int) -> Entry? {
   if not 1 <= position <= @size { return none }
-  letters = @shelf.name_at(position - 1)
-  number = @parser.parse(letters) else panic("every name on the shelf is a number's")
-  Entry { position, number, name: @grammar.alphabet.write(letters) }
+  name = @grammar.alphabet.write(@shelf.name_at(position - 1))
+  number = @parse(name) else panic("every name on the shelf is a number's")
+  Entry { position, number, name }
 }

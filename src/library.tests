@@ -66,3 +66,22 @@ test "a small automaton can outgrow the state limit as it's made deterministic" 
   expect refusal_of(source, 1 << 22, 2000) == "its automaton outgrows the limit of 2000 states"
   expect refusal_of(source, 1 << 22) == "accepted"
 }
+
+fn shelf_of(source: Str, size: ShelfSize) -> List<Text> {
+  library = compile(source, size)
+  List.filled_by(size, i => {
+    entry = library.entry_at(i + 1) else panic("it's on the shelf")
+    expect library.position_of(entry.number) == i + 1
+    entry.name
+  })
+}
+
+test "a digraph sorts as one letter" {
+  expect shelf_of("alphabet a c h z ch\nrule top\n0..4: cha cz ca za c", 5)
+    == ["c", "ca", "cz", "za", "cha"]
+}
+
+test "even where it's made by joining two words" {
+  source = "alphabet ng a g n\nrule top\n0..2: a g an\n3.. by 3: \{q}\{r}"
+  expect shelf_of(source, 9) == ["a", "ang", "an", "ana", "anan", "g", "ga", "gan", "gg"]
+}
