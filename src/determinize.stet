@@ -8,14 +8,10 @@ import ./alphabet { Letter }
 import ./dfa { Move }
 import ./minimize { DraftState }
 import ./nfa { Nfa, StateId }
-import ./refusal { Refusal }
+import ./refusal { Refusal, check_size }
 
 // Two numbers that have the same name.
 pub data Clash { first: Int, second: Int }
-
-// A few states with huge sets cost as much time and memory as many states do, so the sets count
-// toward the state limit too, at this many members to a state.
-pub const members_per_state = 64
 
 // `number` is the weight of the path to this state, along the first prefix that led to its set.
 data Member { state: StateId, number: Int }
@@ -56,9 +52,7 @@ pub fn determinize(source: Nfa, max_states: Int) -> List<DraftState> fails Refus
 
     // Old states lead only to smaller ids, so each move lowers a set's largest member.
     draft.push(DraftState { is_final, moves, level: members[members.size - 1].state })
-    if sets.size > max_states or explorer.visit_count / members_per_state > max_states {
-      fail Refusal.too_many_states(max_states)
-    }
+    check_size(sets.size, max_states, explorer.visit_count)
   }
 
   draft

@@ -7,7 +7,7 @@
 import ./alphabet { Alphabet, Letter }
 import ./dfa { Dfa, Move }
 import ./minimize { DraftState }
-import ./refusal { Refusal }
+import ./refusal { Refusal, check_size }
 
 // A state of the character automaton, and what the rest of the name mustn't begin with.
 data Place { state: Size, banned: List<List<Letter>> }
@@ -38,7 +38,7 @@ pub fn regroup(source: Dfa, letters: Alphabet, max_states: Int) -> List<DraftSta
     moves.sort_by(move => move.letter)
     is_final = source.states[place.state].is_final
     draft.push(DraftState { is_final, moves, level: place.state })
-    if places.size > max_states { fail :too_many_states(max_states) }
+    check_size(places.size, max_states)
   }
 
   draft

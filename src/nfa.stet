@@ -5,8 +5,8 @@
 // state leads only to states with smaller ids.
 
 import ./alphabet { Alphabet, Letter }
-import ./plan { Plan }
-import ./refusal { Refusal }
+import ./plan { Plan, Step }
+import ./refusal { Refusal, check_size }
 
 pub type StateId = u32
 
@@ -29,14 +29,20 @@ const end_bit: u64 = 1 << 63
 // Letters may share a bit, which only costs a wasted step.
 fn letter_bit(letter: Letter) -> u64 { u64(1) << (letter % 63) }
 
+// A plan's node, in a place where each step along its range adds `scale` to the number.
+data Use { node: Size, scale: Int }
+
+data Branch { weight: Int, state: StateId }
+
 type Builder {
   nodes: [plan.Node],
   words: List<List<Letter>>,
   max_states: Int,
   states: Map<State, ()> = Map(),
+  work: Int = 0,
 
-  // The state that begins each node, at each scale, before each continuation.
-  entries: Map<(Size, Int, StateId), StateId> = Map(),
+  // The state that begins each use of a node, before each continuation.
+  entries: Map<(Use, StateId), StateId> = Map(),
 }
 
 pub fn build(source: Plan, letters: Alphabet, max_states: Int) -> Nfa fails Refusal {
@@ -46,38 +52,80 @@ pub fn build(source: Plan, letters: Alphabet, max_states: Int) -> Nfa fails Refu
 
   var builder = Builder { nodes: source.nodes, words, max_states }
   end = builder.share(:accept)
-  start = builder.enter(source.root, 1, end)
+  start = builder.enter(Use { node: source.root, scale: 1 }, end)
   states = builder.states.keys()
   Nfa { lookahead: lookahead_of(states), states, start }
 }
 
 fn Builder.share(edit self, state: State) -> StateId fails Refusal {
   id = @states.position_or_insert(state, ())
-  if @states.size > @max_states { fail :too_many_states(@max_states) }
+  @work += 1
+  check_size(@states.size, @max_states, @work)
   u32(id)
 }
 
 // Returns a state that reads one of the node's names, and then goes on to `next`.
-fn Builder.enter(edit self, node: Size, scale: Int, next: StateId) -> StateId fails Refusal {
-  if @entries.get((node, scale, next)) is some(known) { return known }
+//
+// Where several options begin with the same smaller node, that node is built once, with a fork
+// after it. Otherwise a language that starts from the small end, as in "[{r} and ]{q} hundred",
+// would need twice as many states for each place.
+fn Builder.enter(edit self, outer: Use, next: StateId) -> StateId fails Refusal {
+  if @entries.get((outer, next)) is some(known) { return known }
 
-  var later_options: StateId? = none
-  for option in reverse @nodes[node].options {
-    var state = next
-    for step in reverse option.steps {
-      state = match step {
-        :word(word) => @enter_word(word, state)
-        :node(inner, inner_scale) => @enter(inner, scale * inner_scale, state)
+  // A node's id is above those that it uses, so by its turn, all of its exits are known.
+  var exits = Map<Use, List<Branch>>(), waiting = Heap<Use>(), starts = List<Branch>()
+  exits[outer] = [Branch { weight: 0, state: next }]
+  waiting.push(outer, is_outer)
+  while waiting.pop(is_outer) is some(used) {
+    exit = @merge(exits[used])
+    for option in @nodes[used.node].options {
+      weight = exit.weight + option.offset * used.scale
+      if option.steps is [:node(node, scale), ..] {
+        leader = Use { node, scale: used.scale * scale }
+        state = @enter_steps(option.steps[1..], used.scale, exit.state)
+        if not exits.has(leader) { waiting.push(leader, is_outer) }
+        exits.get_or_insert(leader, []).push(Branch { weight, state })
+      } else {
+        starts.push(Branch { weight, state: @enter_steps(option.steps, used.scale, exit.state) })
       }
     }
-
-    later_options = @share(:fork(option.offset * scale, state, later_options))
   }
 
-  entry = later_options else panic("a plan's node has at least one option")
-  @entries[(node, scale, next)] = entry
-  if @entries.size > @max_states { fail :too_many_states(@max_states) }
+  entry = @fork(starts, 0)
+  @entries[(outer, next)] = entry
   entry
+}
+
+fn is_outer(a: Use, b: Use) -> Bool { a.node > b.node }
+
+// Joins branches into one. The weight that they all have is kept outside the fork, so that the fork
+// can be shared with others that differ only by that.
+fn Builder.merge(edit self, branches: [Branch]) -> Branch fails Refusal {
+  if branches is [only] { return only }
+  weight = branches.map(branch => branch.weight).min() else panic("a waiting node has an exit")
+  Branch { weight, state: @fork(branches, weight) }
+}
+
+fn Builder.fork(edit self, branches: [Branch], less: Int) -> StateId fails Refusal {
+  var later: StateId? = none
+  for branch in reverse branches {
+    later = @share(:fork(branch.weight - less, branch.state, later))
+  }
+
+  later else panic("a plan's node has at least one option")
+}
+
+fn Builder.enter_steps(edit self, steps: [Step], scale: Int, next: StateId) -> StateId
+    fails Refusal {
+  var state = next
+  for step in reverse steps {
+    state = match step {
+      :word(word) => @enter_word(word, state)
+      :node(node, inner_scale) => @enter(Use { node, scale: scale * inner_scale }, state)
+    }
+  }
+
+  state
 }
 
 fn Builder.enter_word(edit self, word: Size, next: StateId) -> StateId fails Refusal {

@@ -31,6 +31,13 @@ test "a rule that recurs on its quotient doesn't double at each digit" {
   expect automaton.parse([1, 2, 2, 1]) == 5
 }
 
+test "nor does one that recurs on its remainder first" {
+  places = List.filled_by(48, i => "2^{i + 1}..<2^{i + 2} by 2^{i + 1}: [\{r}d]{"c".repeat(i + 1)}")
+  automaton = nfa_of(tiny("0..1: a b; {places.join(";")}"), 1 << 49)
+  expect automaton.states.size < 5000
+  expect automaton.parse([1, 3, 2, 2]) == 5
+}
+
 test "an automaton can outgrow the state limit" {
   size = english_nfa.states.size
   expect nfa_of(english, quadrillion, max_states: size).states.size == size

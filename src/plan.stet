@@ -6,8 +6,9 @@
 
 import ./grammar { Grammar, Line, Part, Piece }
 import ./numbers { Amount }
-import ./refusal { Refusal, Request, max_nesting }
+import ./refusal { Refusal, Request, check_size, max_nesting }
 
+// A node uses only nodes that come before it, and no two are the same.
 pub data Plan { nodes: List<Node>, words: List<Text>, root: Size }
 
 // The names of a range of numbers. `nesting` is the longest chain of rules from here.
@@ -47,7 +48,7 @@ fn Block.scale(self, part: Part) -> Int {
 type Planner {
   grammar: read Grammar,
   max_states: Int,
-  nodes: List<Node> = [],
+  nodes: Map<Node, ()> = Map(),
   words: Map<Text, ()> = Map(),
   option_count: Int = 0,
 
@@ -61,7 +62,7 @@ pub fn make(language: Grammar, below: Amount, max_states: Int) -> Plan fails Ref
   var planner = Planner { grammar: language, max_states }
   everything = Range { low: 0, high: below }
   root = planner.expand_rule(0, everything, Origin { number: 0, scale: 1 }, depth: 1)
-  Plan { nodes: take planner.nodes, words: planner.words.keys(), root }
+  Plan { nodes: planner.nodes.keys(), words: planner.words.keys(), root }
 }
 
 fn Planner.expand_rule(edit self, rule_id: Size, range: Range, origin: Origin, depth: Int) -> Size
@@ -188,17 +189,15 @@ fn Planner.add_node(edit self, take options: List<Option>, own_nesting: Int) -> 
   var deepest = 0
   for option in options {
     for step in option.steps {
-      if step is :node(id, _) { deepest = max(deepest, @nodes[id].nesting) }
+      if step is :node(id, _) { deepest = max(deepest, @nodes.key_at(id).nesting) }
     }
   }
 
   nesting = deepest + own_nesting
   if nesting > max_nesting { fail :too_deep }
 
-  // Each option becomes at least one state.
+  // Options are what states are made from, so they count toward the limit.
   @option_count += options.size
-  if @option_count > @max_states { fail :too_many_states(@max_states) }
-
-  @nodes.push(Node { options, nesting })
-  @nodes.size - 1
+  check_size(@option_count, @max_states)
+  @nodes.position_or_insert(Node { options, nesting }, ())
 }

@@ -34,3 +34,12 @@ pub Refusal is Shown {
 fn Request.explain(self, fault: Str) -> Text {
   "{@number} has no name, because rule \"{@rule}\" {fault} {@value}"
 }
+
+// A few states that each take a great deal of work cost as much time and memory as many states do,
+// so work counts toward the state limit too, at this many steps to a state.
+const steps_per_state = 64
+
+// Each stage of the compiler calls this as it grows.
+pub fn check_size(states: Int, max_states: Int, steps: Int = 0) {
+  if max(states, steps / steps_per_state) > max_states { fail Refusal.too_many_states(max_states) }
+}
