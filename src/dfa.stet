@@ -3,6 +3,8 @@
 // The counts number the names from 0 in alphabetical order, so a search can go either way between
 // a name and its index in one step for each letter.
 
+part dfa_proofs
+
 import ./alphabet { Letter }
 import ./numbers { Amount }
 
@@ -13,6 +15,8 @@ pub data Edge { letter: Letter, target: Size, skipped: Amount }
 pub data State { is_final: Bool, edges: List<Edge>, count: Amount }
 
 pub fn State.edge_for(self, letter: Letter) -> Edge? {
+  claim if is_alphabetical(@edges) { result == @edges.get(edge_index(@edges, letter)) }
+
   edge = try @edges.get(@edges.partition_point(each => each.letter < letter))
   if edge.letter == letter { edge } else { none }
 }
@@ -21,6 +25,7 @@ pub data Move { letter: Letter, target: Size }
 
 // States are added from the ends of the names backward, so the last one is the start.
 pub type Dfa { pub readonly states: List<State> }
+  claim is_counted(@states)
 
 pub fn Dfa.new() -> Dfa { Dfa { states: [] } }
 
@@ -31,7 +36,11 @@ pub fn Dfa.add_state(edit self, is_final: Bool, moves: [Move]) {
   require is_final or not moves.is_empty()
 
   var edges = List<Edge>(), count: Amount = if is_final { 1 } else { 0 }
-  for move in moves {
+  for done, move in moves {
+    invariant edges.size == done and every i in 0..done { edges[i].letter == moves[i].letter }
+    invariant is_alphabetical(edges)
+    invariant adds_up(@states, @states.size, is_final, edges, count)
+
     edges.push(Edge { letter: move.letter, target: move.target, skipped: count })
     count += @states[move.target].count
   }
@@ -44,11 +53,20 @@ pub fn Dfa.count(self) -> Amount { @states.last()?.count else 0 }
 
 pub fn Dfa.name_at(self, index: Int) -> List<Letter> {
   require 0 <= index < @count()
+  claim @has(result) and @rank(result) == index
+  claim terminates
+  claim never panics
 
   var name = List<Letter>(), at = @states.size - 1, left = index
   while left > 0 or not @states[at].is_final {
+    invariant 0 <= at < @states.size and 0 <= left < @states[at].count
+    invariant at == reached(@states, @states.size - 1, name)
+    invariant index - left == passed(@states, @states.size - 1, name)
+    decreases at
+
     edges = @states[at].edges
     edge = edges[edges.partition_point(each => each.skipped <= left) - 1]
+    proof joined(@states, @states.size - 1, name, [edge.letter])
     name.push(edge.letter)
     left -= edge.skipped
     at = edge.target
@@ -59,11 +77,21 @@ pub fn Dfa.name_at(self, index: Int) -> List<Letter> {
 
 // Returns none if this isn't one of the names.
 pub fn Dfa.index_of(self, name: [Letter]) -> Int? {
+  claim (result is not none) == @has(name)
+  claim if result is some(index) { index == @rank(name) }
+  claim never panics
+
   if @states.is_empty() { return none }
 
   var at = @states.size - 1, index = 0
-  for letter in name {
+  for done, letter in name {
+    invariant 0 <= at < @states.size and 0 <= index <= @count() - @states[at].count
+    invariant reached(@states, @states.size - 1, name) == reached(@states, at, name[done..])
+    invariant passed(@states, @states.size - 1, name) == index + passed(@states, at, name[done..])
+
     edge = try @states[at].edge_for(letter)
+    spec edges = @states[at].edges
+    proof edges_are_apart(@states, at, edge_index(edges, letter), edges.size)
     index += edge.skipped
     at = edge.target
   }
