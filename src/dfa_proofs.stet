@@ -101,7 +101,6 @@ proof fn joined(states: [State], at: Int, first: [Letter], second: [Letter]) {
     == passed(states, at, first) + passed(states, middle, second)
 
   if 0 <= at < states.size and first.size > 0 {
-    prove (first + second)[1..] == first[1..] + second
     if states[at].edges.get(edge_index(states[at].edges, first[0])) is some(edge) {
       joined(states, edge.target, first[1..], second)
     }
