@@ -13,7 +13,7 @@ import ./refusal { Refusal, check_size }
 data Place { state: Size, banned: List<List<Letter>> }
 
 pub fn regroup(source: Dfa, letters: Alphabet, max_states: Int) -> List<DraftState> fails Refusal {
-  var places = Map<Place, ()>(), draft = List<DraftState>()
+  var places = Map<Place, ()>(), draft = List<DraftState>(), steps = 0
   places.put(Place { state: source.states.size - 1, banned: [] }, ())
   while draft.size < places.size {
     place = copy places.key_at(draft.size)
@@ -23,8 +23,10 @@ pub fn regroup(source: Dfa, letters: Alphabet, max_states: Int) -> List<DraftSta
       var longer = List<[Letter]>()
       for letter in letters.starting_with[edge.letter] {
         spelling = letters.spellings[letter]
+        steps += spelling.size
         state = follow(source, place.state, spelling) else continue
         if bans_after(spelling, place.banned, longer) is some(banned) {
+          steps += banned.sum(ban => ban.size)
           moves.push(Move {
             letter,
             target: places.position_or_insert(Place { state, banned }, ()),
@@ -38,7 +40,7 @@ pub fn regroup(source: Dfa, letters: Alphabet, max_states: Int) -> List<DraftSta
     moves.sort_by(move => move.letter)
     is_final = source.states[place.state].is_final
     draft.push(DraftState { is_final, moves, level: place.state })
-    check_size(places.size, max_states)
+    check_size(places.size, max_states, steps)
   }
 
   draft

@@ -85,3 +85,10 @@ test "even where it's made by joining two words" {
   source = "alphabet ng a g n\nrule top\n0..2: a g an\n3.. by 3: \{q}\{r}"
   expect shelf_of(source, 9) == ["a", "ang", "an", "ana", "anan", "g", "ga", "gan", "gg"]
 }
+
+test "very long letters count toward the state limit" {
+  rules = "rule top\n0: {"a".repeat(900)}"
+  expect refusal_of("alphabet a b\n{rules}", 1, 1000) == "accepted"
+  expect refusal_of("alphabet a b {"a".repeat(300)}b\n{rules}", 1, 1000)
+    == "its automaton outgrows the limit of 1000 states"
+}
