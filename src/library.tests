@@ -15,6 +15,12 @@ test "the ends of the English shelf" {
   expect library.position_of(0) == quadrillion
 }
 
+test "a position that can be worked out by hand" {
+  // A name starts with e if its first group is 8, 11, 18, 80 to 89 or 800 to 899. Each of those 113
+  // groups can be followed by up to four more, and the next name is "fifteen".
+  expect compile(english).position_of(15) == 113 * 1_001_001_001_001 + 1
+}
+
 test "nothing lies off the shelf" {
   library = compile(english, 100)
   expect library.entry_at(0) is none and library.entry_at(101) is none

@@ -1,0 +1,58 @@
+#!/bin/sh
+# Runs the built program, $PROGRAM, on whole shelves and on grammars that are too large.
+set -eu
+
+languages=$(dirname "$0")/../languages
+tab=$(printf '\t')
+
+# 50,000 random numbers and positions, of every length up to 15 digits, and then the largest.
+awk 'BEGIN {
+  srand(1)
+  for (i = 0; i < 50000; i++) {
+    number = 1 + int(rand() * 9)
+    for (digits = i % 15; digits > 0; digits--) number = number "" int(rand() * 10)
+    print number
+  }
+  print "999999999999999"
+}' > numbers
+
+# Each run compiles the language and answers every question. It takes a fraction of a second, and
+# the time limit leaves room for a slow machine.
+ask() { sed "s/^/$1 /" | timeout 20 "$PROGRAM" "$language" ask; }
+
+for language in "$languages"/*.numerals; do
+  ask spell < numbers > names
+  ask parse < names | cmp - numbers
+  ask find < numbers > positions
+  ask at < positions > entries
+  paste positions numbers names | cmp - entries
+done
+
+# The English alphabet is in ASCII order, so the system's sort can judge a shelf of a million.
+language=$languages/english.numerals
+awk 'BEGIN { for (i = 0; i < 1000000; i++) print i }' > numbers
+ask spell < numbers > names
+paste numbers names | LC_ALL=C sort -t "$tab" -k 2 > sorted
+"$PROGRAM" "$language" list --below 10^6 --count 10^15 | cut -f 2,3 | cmp - sorted
+
+# The name of zero doubles in length 200 times.
+awk 'BEGIN {
+  print "alphabet a"
+  for (i = 0; i < 200; i++) printf "rule r%d\n0 by 2: \"{r%d q}{r%d r}\"\n", i, i + 1, i + 1
+  print "rule r200\n0: a"
+}' > doubling
+
+code=0
+timeout 60 "$PROGRAM" doubling check --below 1 2> err || code=$?
+[ "$code" = 3 ]
+grep -q 'outgrows the limit of 1000000 states' err
+
+# The deepest nesting that's allowed fits on the stack.
+awk 'BEGIN {
+  print "alphabet a b c"
+  for (i = 1; i < 1000; i++) printf "rule r%d\n0.. by 10^15: \"a{r%d r}[b|c]\"\n", i, i + 1
+  print "rule r1000\n0..1: b c"
+}' > deep
+
+"$PROGRAM" deep check --below 2 > out
+"$PROGRAM" deep find 1 --below 2 | grep -qx 2
