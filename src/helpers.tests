@@ -1,6 +1,27 @@
 // What several test files share.
+import random
 
 pub const english: Str = embed "../languages/english.numerals"
+pub const dunnish: Str = embed "../languages/dunnish.numerals"
+pub const tlachi: Str = embed "../languages/tlachi.numerals"
+pub const tweet: Str = embed "../languages/tweet.numerals"
+pub const zigguri: Str = embed "../languages/zigguri.numerals"
+pub const samples: [Str; 5] = [english, dunnish, tlachi, tweet, zigguri]
+
+// Numbers of every length below a quadrillion, and round ones in each sample's base.
+pub fn sample_numbers() -> List<Int> {
+  var rng = random.new(1), found = List<Int>()
+  for digits in 0..=15 {
+    found.append(List.filled_by(20, _ => rng.below(10.pow(digits))))
+    found.push(10.pow(digits) - 1)
+  }
+
+  for base in [10, 12, 16, 20, 60] {
+    for power in 0..=8 { found.extend([base.pow(power), 2 * base.pow(power) + 1]) }
+  }
+
+  found
+}
 
 // A grammar over the letters a to d, whose first rule is `top`. A semicolon separates its lines.
 pub fn tiny(lines: Str) -> Text { "alphabet a b c d\nrule top\n{lines.replace(";", "\n")}" }

@@ -1,13 +1,8 @@
 // The sample languages, at their full size.
 import random
-import ./helpers { english, sort_key }
+import ./helpers { dunnish, samples, sort_key, tlachi, tweet, zigguri }
 import ./library { Library, compile }
 import ./numbers { quadrillion }
-
-const dunnish: Str = embed "../languages/dunnish.numerals"
-const tlachi: Str = embed "../languages/tlachi.numerals"
-const tweet: Str = embed "../languages/tweet.numerals"
-const zigguri: Str = embed "../languages/zigguri.numerals"
 
 test "Dunnish says units before dozens" {
   shelved = compile(dunnish)
@@ -46,7 +41,7 @@ fn check_position(shelved: Library, letters: [Text], position: Int) {
 }
 
 test "numbers and positions of every size make the round trip, and neighbors are in order" {
-  source = each(english, dunnish, tlachi, tweet, zigguri)
+  source = each(samples)
   (shelved, letters) = (compile(source), letters_of(source))
   var rng = random.new(1)
   for digits in 0..=15 {
@@ -62,7 +57,7 @@ test "numbers and positions of every size make the round trip, and neighbors are
 }
 
 test "a small shelf is in the order that spelling and sorting give" {
-  source = each(english, dunnish, tlachi, tweet, zigguri)
+  source = each(samples)
   size = each(1, 61, 9001)
   (shelved, letters) = (compile(source, size), letters_of(source))
   var named = List.filled_by(size, n => (n, shelved.spell(n) else panic("it's on the shelf")))

@@ -10,6 +10,7 @@ import ./notation
 import ./numbers
 import ./plan
 import ./refusal { Refusal }
+import ./tracer { Tracer }
 
 pub type ShelfSize = Int where 1 <= it <= numbers.quadrillion
 
@@ -19,7 +20,13 @@ pub type StateLimit = Int where 1 <= it <= 4_000_000_000
 pub const default_max_states = 1_000_000
 
 // Every number below `size` has a name, and no two have the same one.
-pub type Library { pub readonly size: ShelfSize, grammar: Grammar, parser: Nfa, shelf: Dfa }
+pub type Library {
+  pub readonly size: ShelfSize,
+  pub readonly grammar: Grammar,
+  parser: Nfa,
+  pub readonly shelf: Dfa,
+  pub readonly tracer: Tracer?,
+}
 
 // Positions start at 1.
 pub data Entry { position: Int, number: Int, name: Text }
@@ -31,18 +38,18 @@ pub fn compile(
 ) -> Library fails Refusal {
   language = notation.parse(source)
   parser = nfa.build(plan.make(language, size, max_states), language.alphabet, max_states)
-  draft = determinize(parser, max_states) catch Clash(clash) {
+  sets = determinize(parser, max_states) catch Clash(clash) {
     fail :same_name(clash.first, clash.second, language.spell(clash.first))
   }
 
   if parser.parse([]) is some(number) { fail :empty_name(number) }
-  var shelf = minimize(draft)
+  var shelf = minimize(sets.draft)
   if language.alphabet.has_digraphs() {
     shelf = minimize(digraphs.regroup(shelf, language.alphabet, max_states))
   }
 
   if shelf.count() != size { panic("the shelf should have one name for each number") }
-  Library { size, grammar: language, parser, shelf }
+  Library { size, grammar: language, parser, shelf, tracer: sets.tracer }
 }
 
 pub data StateCounts { shared: Int, deterministic: Int }
