@@ -1,0 +1,108 @@
+// Writes output in whole blocks, which is faster than copying exactly the bytes that are wanted.
+//
+// Each write may spoil up to `slack` bytes after its own, for the next one to cover.
+
+import hint
+import ./numbers { Amount }
+
+// A piece of text up to this size is copied in one move.
+pub const short_size = 32
+
+const long_size = 192
+pub const slack = long_size
+
+// Only the first `size` bytes have been written.
+pub data Sheet { bytes: List<u8> = [], size: Size = 0 }
+
+pub inline fn Sheet.make_room(edit self, more: Size) {
+  if @bytes.size < @size + more + slack { @grow(more) }
+}
+
+fn Sheet.grow(edit self, more: Size) {
+  hint.no_inline()
+  @bytes.grow_to((@size + more + slack).round_up(4096), 0)
+}
+
+pub fn Sheet.written(self) -> [u8] { @bytes[..@size] }
+
+pub fn Sheet.add(edit self, text: [u8]) {
+  @make_room(text.size)
+  @bytes[@size..@size + text.size].copy_from(text)
+  @size += text.size
+}
+
+// Some bytes of a larger text, which has `slack` bytes to spare at its end.
+pub data Phrase { start: u32 = 0, size: u32 = 0 }
+
+// Each of these writes at `at`, and returns where the next write goes.
+pub inline fn put_phrase(edit out: [u8], at: Size, text: [u8], phrase: Phrase) -> Size {
+  put_blocks(edit out, at, text, phrase.start, phrase.size, short_size)
+}
+
+// For a whole name or answer.
+pub inline fn put_long(edit out: [u8], at: Size, text: [u8], start: Size, size: Size) -> Size {
+  put_blocks(edit out, at, text, start, size, long_size)
+}
+
+inline fn put_blocks(
+  edit out: [u8],
+  at: Size,
+  text: [u8],
+  start: Size,
+  size: Size,
+  usual: Size,
+) -> Size {
+  edit to = out[at..at + usual]
+  from = text[start..start + usual]
+  for block in 0..usual / 32 {
+    to[32 * block..32 * block + 32].copy_from(from[32 * block..32 * block + 32])
+  }
+
+  if size > usual {
+    hint.cold_path()
+    out[at..at + size].copy_from(text[start..start + size])
+  }
+
+  at + size
+}
+
+pub const max_digits = 16
+const zeros: u64 = 0x3030_3030_3030_3030
+
+// Writes the number in decimal, and then the byte `after`.
+pub inline fn put_number(edit out: [u8], at: Size, number: Amount, after: u8) -> Size {
+  edit to = out[at..at + max_digits + 1]
+  (high, low) = (eight_digits(number / 100_000_000), eight_digits(number % 100_000_000))
+  var size = 0
+  if number >= 100_000_000 {
+    unused = leading_zero_digits(high)
+    to.store_le64(0, (high | zeros) >> (8 * unused))
+    to.store_le64(8 - unused, low | zeros)
+    size = 16 - unused
+  } else {
+    unused = leading_zero_digits(low)
+    to.store_le64(0, (low | zeros) >> (8 * unused))
+    size = 8 - unused
+  }
+
+  to[size] = after
+  at + size + 1
+}
+
+// The last digit is kept, even if it's a zero.
+inline fn leading_zero_digits(digits: u64) -> Int { (digits | (1 << 56)).trailing_zeros() / 8 }
+
+// Returns a digit in each byte, with the first in the lowest. Each step divides all of the word's
+// lanes at once, by multiplying, and splits each into two.
+inline fn eight_digits(number: Int) -> u64 {
+  require 0 <= number < 100_000_000
+
+  whole = u64(number)
+  fours = split_lanes(whole, whole / 10_000, 10_000, 32)
+  twos = split_lanes(fours, ((fours * 10_486) >> 20) & 0x7f_0000_007f, 100, 16)
+  split_lanes(twos, ((twos * 103) >> 10) & 0x000f_000f_000f_000f, 10, 8)
+}
+
+inline fn split_lanes(lanes: u64, quotients: u64, divisor: u64, width: Int) -> u64 {
+  quotients | ((lanes - quotients * divisor) << width)
+}
