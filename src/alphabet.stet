@@ -106,3 +106,5 @@ pub fn Alphabet.write(self, letters: [Letter]) -> Text {
   for letter in letters { text.add(@letters[letter]) }
   text
 }
+
+pub fn Alphabet.text_of(self, letter: Letter) -> Str { @letters[letter] }
