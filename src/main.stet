@@ -3,6 +3,7 @@
 import cli
 import io
 import system
+import ./bulk
 import ./library { Library, StateLimit }
 import ./numbers { Written }
 import ./queries { Unanswered }
@@ -67,7 +68,7 @@ fn run(options: Options) {
     :at(position) => Console.print(queries.answer(shelved, :at, position))
     :list(stretch) => {
       (from, count) = (stretch.from?.value else 1, stretch.count?.value else default_count)
-      queries.list(shelved, from, count, row => Console.print(row))
+      bulk.list(shelved, from, count)
     }
     :ask => answer_input(shelved)
     :check => Console.print(queries.summary(shelved))

@@ -38,10 +38,14 @@ pub fn answer_line(shelved: Library, line: [u8]) -> Text fails Unanswered {
 
 // Passes on `count` rows, or fewer if the shelf ends first.
 pub fn list<E>(shelved: Library, from: Amount, count: Amount, print: fn(Str) fails E) {
-  if not 1 <= from <= shelved.size { fail no_such_position(shelved) }
-  for position in from..min(from + count, shelved.size + 1) {
+  for position in from..from + row_count(shelved, from, count) {
     print(row(shelved.entry_at(position) else panic("the position was checked")))
   }
+}
+
+pub fn row_count(shelved: Library, from: Amount, wanted: Amount) -> Amount fails Unanswered {
+  if not 1 <= from <= shelved.size { fail no_such_position(shelved) }
+  min(wanted, shelved.size + 1 - from)
 }
 
 pub fn summary(shelved: Library) -> Text {

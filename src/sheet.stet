@@ -5,9 +5,8 @@
 import hint
 import ./numbers { Amount }
 
-// A piece of text up to this size is copied in one move.
-pub const short_size = 32
-
+// Nearly every phrase fits in the first of these sizes, and nearly every answer in the second.
+pub const short_size = 64
 const long_size = 192
 pub const slack = long_size
 
