@@ -34,6 +34,10 @@ pub fn Sheet.add(edit self, text: [u8]) {
 pub data Phrase { start: u32 = 0, size: u32 = 0 }
 
 // Each of these writes at `at`, and returns where the next write goes.
+pub inline fn put_word(edit out: [u8], at: Size, text: [u8], word: Phrase) -> Size {
+  put_blocks(edit out, at, text, word.start, word.size, 32)
+}
+
 pub inline fn put_phrase(edit out: [u8], at: Size, text: [u8], phrase: Phrase) -> Size {
   put_blocks(edit out, at, text, phrase.start, phrase.size, short_size)
 }
