@@ -1,4 +1,5 @@
 // Compares the fast searches with the plain ones.
+import ./desk { Desk, Replies, Tables }
 import ./express { Express }
 import ./library { Library }
 import ./listing
@@ -22,4 +23,32 @@ pub fn check_spelling(shelved: Library, numbers: [Int]) {
     out.size = book.spell(number, edit out.bytes, 0)
     expect out.written().utf8() == expected
   }
+}
+
+// Every kind of question about each number, and some text that's nearly its name.
+pub fn questions_about(shelved: Library, numbers: [Int]) -> List<u8> {
+  var input = List<u8>()
+  for number in numbers {
+    name = shelved.grammar.spell(number).into_bytes()
+    var misspelled = copy name
+    misspelled[number % name.size] ^= 3
+    input.extend("spell {number}\nfind {number}\nat {number + 1}\n")
+    for text in [name[..], misspelled[..], name[1..], name[..name.size - 1]] {
+      input.append(concat(["parse ", text, "\n"]))
+    }
+
+    input.append(concat(["parse ", name, "a\n"]))
+  }
+
+  input
+}
+
+pub fn check_answers(shelved: Library, step_worth: Int, lines: [u8]) {
+  tables = Tables.of(shelved, step_worth) else panic("the language is small")
+  var expected = Replies {}, replies = Replies {}, input = Sheet {}, clerk = Desk()
+  for line in lines.lines() { expected.add_plainly(shelved, line) }
+  input.add(lines)
+  clerk.answer(shelved, tables, input, edit replies)
+  expect replies.text.written().utf8() == expected.text.written().utf8()
+  expect replies.unanswered == expected.unanswered
 }

@@ -45,6 +45,11 @@ pub inline fn Express.leap_at(self, hub: Hub, index: Size) -> Size {
   leap + @leaps[leap + 1..last + 1].partition_point(each => each.skipped <= index)
 }
 
+// Takes a link that has got back to the leap's target on back to its hub.
+pub inline fn Express.back_across(self, leap: Leap, link: Link) -> Link {
+  link.then(@links[Int(leap.first_link) + link.member()])
+}
+
 const max_graph_size = 1 << 20
 const runs_per_leap = 4
 

@@ -3,7 +3,7 @@
 // The model works from the made-up grammar itself, and the tool from its text, so they share no
 // code.
 import random { Rng }
-import ./agreement { check_rows, check_spelling }
+import ./agreement { check_answers, check_rows, check_spelling, questions_about }
 import ./express { Express }
 import ./helpers { sort_key }
 import ./library { Entry, Library, compile }
@@ -184,7 +184,9 @@ fn check_one(seed: Int) -> Str {
   proper = names.filter_map(name => name).filter(name => not name.is_empty())
   expect Set.of(proper).size == size
   check_shelf(shelved, proper, language.letters)
-  check_spelling(shelved, List.filled_by(size, number => number))
+  all = List.filled_by(size, number => number)
+  check_spelling(shelved, all)
+  check_answers(shelved, rng.below(200), questions_about(shelved, all))
   automaton = Express.of(shelved, worth: rng.below(200)) else panic("it's small")
   check_rows(shelved, automaton, 1, size)
   check_rows(shelved, automaton, 1 + rng.below(size), 3)

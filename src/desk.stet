@@ -1,0 +1,222 @@
+// Answers lines of questions in batches.
+//
+// A batch is sorted by the kind of question, each kind is answered together, and the answers are
+// then put back in order. A line that gets no answer that way goes to `queries.answer_line`, which
+// says why.
+
+import masks
+import ./express { Express }
+import ./library { Library }
+import ./numbers { Amount }
+import ./phrasebook { Phrasebook }
+import ./queries { Question }
+import ./searches { Lane, Searches, max_lanes }
+import ./sheet { Phrase, Sheet, max_digits, put_long, put_number, short_size }
+
+// `longest` is the size in bytes of the longest name.
+pub type Tables { size: Amount, longest: Size, book: Phrasebook, automaton: Express }
+
+// Returns none for a language whose tables would be too large to help.
+pub fn Tables.of(shelved: Library, step_worth: Int) -> Tables? {
+  automaton = try Express.of(shelved, step_worth)
+  book = Phrasebook(shelved.grammar, shelved.size)
+  Tables { size: shelved.size, longest: longest_name(shelved), book, automaton }
+}
+
+fn longest_name(shelved: Library) -> Size {
+  var beyond = List<Size>()
+  for state in shelved.shelf.states {
+    var longest = 0
+    for edge in state.edges {
+      longest =
+        max(longest, shelved.grammar.alphabet.text_of(edge.letter).size + beyond[edge.target])
+    }
+
+    beyond.push(longest)
+  }
+
+  beyond[beyond.size - 1]
+}
+
+pub data Replies { text: Sheet = Sheet {}, unanswered: Int = 0 }
+
+// Answers one line, without its ending, by the plain searches.
+pub fn Replies.add_plainly(edit self, shelved: Library, line: [u8]) {
+  reply = queries.answer_line(shelved, line) catch e {
+    @unanswered += 1
+    "? {e.reason}"
+  }
+
+  @text.add(reply)
+  @text.add("\n")
+}
+
+// What follows a question's first word, and which of the batch's lines it's on.
+data Subject { start: Size = 0, end: Size = 0, line: Lane = 0 }
+
+// Space to work in, which is kept from one batch to the next.
+pub type Desk {
+  line_starts: List<Size> = [],
+  searches: Searches = Searches(),
+
+  // The questions of one kind that can be answered: the number in each, and its line.
+  values: List<Amount> = [],
+  lines: List<Lane> = [],
+
+  // Each line's answer is a part of the drafts, and is empty if it has none.
+  drafts: Sheet = Sheet {},
+  answers: [Phrase; max_lanes] = [Phrase {}; max_lanes],
+}
+
+pub fn Desk.new() -> Desk { Desk {} }
+
+// A batch is smaller if its names could take more than this.
+const max_draft_bytes = 1 << 20
+
+// The input has to be whole lines, each with its line feed.
+pub fn Desk.answer(
+  edit self,
+  shelved: Library,
+  tables: Tables,
+  input: Sheet,
+  edit replies: Replies,
+) {
+  line_count = find_lines(input, edit @line_starts)
+  batch_size = (max_draft_bytes / tables.longest).clamp(1, max_lanes)
+  var piles = [[Subject {}; max_lanes]; 4]
+  for first in 0..line_count by batch_size {
+    end = min(first + batch_size, line_count)
+    counts = sort_questions(input.bytes, @line_starts[first..end + 1], edit piles)
+    @drafts.size = 0
+    @answers.fill(Phrase {})
+    for question in Question.all {
+      subjects = piles[Int(question)][..counts[Int(question)]]
+      match question {
+        :spell => @answer_spell(tables, input.bytes, subjects)
+        :at => @answer_at(tables, input.bytes, subjects)
+        :parse | :find => {}
+      }
+    }
+
+    @collect(shelved, input.bytes, @line_starts[first..end + 1], edit replies)
+  }
+}
+
+// Returns the number of lines. `starts` gets where each one starts, and then where the last ends.
+simd fn find_lines(input: Sheet, edit starts: List<Size>) -> Size {
+  var count: Size = 0
+  for at in 0..input.size by 64 {
+    block = input.bytes[at..at + 64]
+    var feeds = masks.bitmask_x64(k => block[k] == '\n')
+    if input.size - at < 64 { feeds &= (u64(1) << (input.size - at)) - 1 }
+    if starts.size < count + 65 { starts.grow_by(1024, 0) }
+
+    // Few blocks have over four lines, so writing four at a time leaves no branch to mispredict.
+    var next: Size = count + 1
+    count += feeds.count_ones()
+    loop {
+      edit four = starts[next..next + 4]
+      for k in 0..4 {
+        four[k] = at + feeds.trailing_zeros() + 1
+        feeds = masks.clear_first_set_bit(feeds)
+      }
+
+      if feeds == 0 { break }
+      next += 4
+    }
+  }
+
+  count
+}
+
+// A question's first word and its space, as the first bytes of a little-endian word.
+data Opening { bytes: u64, mask: u64, size: u8, question: Question }
+
+// The only opening that could start with each letter, by the letter's low five bits.
+const openings: List<Opening> = List.filled_by(32, code => {
+  question = Question.all.first_where(each => each.name[0] % 32 == code) else :spell
+  text = "{question.name} "
+  mask = (u64(1) << (8 * text.size)) - 1
+  Opening { bytes: text.bytes.load_le64_padded(), mask, size: u8(text.size), question }
+})
+
+// Returns the size of each pile. A line that isn't a question is left out.
+fn sort_questions(text: [u8], starts: [Size], edit piles: [[Subject; max_lanes]; 4]) -> [Size; 4] {
+  var counts: [Size; 4] = [0; 4]
+  for line in 0..starts.size - 1 {
+    (start, feed) = (starts[line], starts[line + 1] - 1)
+    first_bytes = text.load_le64(start)
+    opening = openings[Int(first_bytes % 32)]
+    if first_bytes & opening.mask != opening.bytes { continue }
+    pile = Int(opening.question)
+    end = feed - Int(text[feed - 1] == '\r')
+    piles[pile][counts[pile]] = Subject { start: start + opening.size, end, line: Lane(line) }
+    counts[pile] += 1
+  }
+
+  counts
+}
+
+// Keeps the subjects that are among the `size` numbers from `first` on, less `first`.
+fn Desk.read_numbers(edit self, text: [u8], subjects: [Subject], first: Amount, size: Amount) {
+  @values.clear()
+  @lines.clear()
+  for subject in subjects {
+    written = text[subject.start..subject.end]
+    number = written.parse_digits(10) else numbers.parse(written.utf8() else continue) else continue
+    if first <= number < first + size {
+      @values.push(number - first)
+      @lines.push(subject.line)
+    }
+  }
+}
+
+// Takes the drafts from their size up to `end` as a line's answer, with its line feed.
+inline fn Desk.finish(edit self, line: Lane, end: Size) {
+  @answers[line] = Phrase { start: u32(@drafts.size), size: u32(end - @drafts.size) }
+  @drafts.size = end
+}
+
+simd fn Desk.answer_spell(edit self, tables: Tables, text: [u8], subjects: [Subject]) {
+  @read_numbers(text, subjects, 0, tables.size)
+  for lane in 0..@values.size {
+    @drafts.make_room(tables.longest + 1)
+    end = tables.book.spell(@values[lane], edit @drafts.bytes, @drafts.size)
+    @drafts.bytes[end] = '\n'
+    @finish(@lines[lane], end + 1)
+  }
+}
+
+simd fn Desk.answer_at(edit self, tables: Tables, text: [u8], subjects: [Subject]) {
+  @read_numbers(text, subjects, 1, tables.size)
+  @searches.run(tables.automaton, @values)
+  totals = @searches.totals(tables.automaton)
+  var cursors: [Size; max_lanes] = [0; max_lanes]
+  for lane in 0..@values.size {
+    total = totals[lane]
+    @drafts.make_room(2 * (max_digits + 1) + total.name_size + 1 + short_size)
+    after_position = put_number(edit @drafts.bytes, @drafts.size, @values[lane] + 1, '\t')
+    cursors[lane] = put_number(edit @drafts.bytes, after_position, total.link.weight(), '\t')
+    @finish(@lines[lane], cursors[lane] + total.name_size + 1)
+    @drafts.size += short_size
+  }
+
+  @searches.write_names(tables.automaton, edit cursors, edit @drafts.bytes)
+  for end in cursors[..@values.size] { @drafts.bytes[end] = '\n' }
+}
+
+simd fn Desk.collect(self, shelved: Library, text: [u8], starts: [Size], edit replies: Replies) {
+  for line, answer in @answers[..starts.size - 1] {
+    if answer.size == 0 {
+      replies.add_plainly(shelved, without_ending(text[starts[line]..starts[line + 1]]))
+    } else {
+      edit out = replies.text
+      out.make_room(answer.size)
+      out.size = put_long(edit out.bytes, out.size, @drafts.bytes, answer.start, answer.size)
+    }
+  }
+}
+
+pub fn without_ending(line: [u8]) -> [u8] {
+  line.strip_suffix("\r\n") else line.strip_suffix("\n") else line
+}

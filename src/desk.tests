@@ -1,0 +1,49 @@
+import ./agreement { check_answers, questions_about }
+import ./helpers { english, sample_numbers, samples, tiny }
+import ./library { compile }
+
+test "the samples' answers are the plain searches'" {
+  shelved = compile(each(samples))
+  check_answers(shelved, 5000, questions_about(shelved, sample_numbers()))
+}
+
+test "so are the answers to odd lines" {
+  var input = List<u8>()
+  subjects = [
+    "",
+    " ",
+    "0",
+    "007",
+    "1,000",
+    "10^15",
+    "9".repeat(15),
+    "1{"0".repeat(15)}",
+    "9".repeat(16),
+    "9".repeat(40),
+    "{"0".repeat(40)}1",
+    "-1",
+    "+1",
+    "1 ",
+    "12:",
+    "1/2",
+    "one",
+    "one\r",
+    "one\u{0}",
+    "é",
+    "one ".repeat(100),
+  ]
+  for word in ["spell ", "parse ", "find ", "at ", "at", "At ", "spel ", "!t ", ""] {
+    for subject in subjects {
+      input.extend("{word}{subject}\n{word}{subject}\r\n{word}{subject}")
+      input.extend([0xff, '\n'])
+    }
+  }
+
+  input.extend("\n".repeat(300) + "at 1\n".repeat(600) + "parse t\n")
+  check_answers(compile(english, each(1, 1000, numbers.quadrillion)), 5000, input)
+}
+
+test "and those with very long names" {
+  shelved = compile(tiny("0..2: {"a".repeat(2500)} b {"ab".repeat(40)}c; 3.. by 3: \{q}d\{r}"), 10)
+  check_answers(shelved, 5000, questions_about(shelved, List.filled_by(10, n => n)))
+}
