@@ -46,8 +46,8 @@ pub fn questions_about(shelved: Library, numbers: [Int]) -> List<u8> {
 pub fn check_answers(shelved: Library, step_worth: Int, lines: [u8]) {
   tables = Tables.of(shelved, step_worth) else panic("the language is small")
   var expected = Replies {}, replies = Replies {}, input = Sheet {}, clerk = Desk()
-  for line in lines.lines() { expected.add_plainly(shelved, line) }
   input.add(lines)
+  expected.add_all_plainly(shelved, input)
   clerk.answer(shelved, tables, input, edit replies)
   expect replies.text.written().utf8() == expected.text.written().utf8()
   expect replies.unanswered == expected.unanswered

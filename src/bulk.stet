@@ -1,7 +1,9 @@
 // The commands that can print a great deal. A small job is done by the plain searches, since the
 // fast ones have tables to build first.
 
+import ./desk { Desk, Replies, Tables }
 import ./express { Express }
+import ./input { Input }
 import ./library { Library }
 import ./listing
 import ./numbers { Amount }
@@ -10,6 +12,7 @@ import ./sheet { Sheet }
 
 // A list takes few steps for each row, so saving one is worth little.
 const list_step_worth = 1000
+const ask_step_worth = 10_000
 const rows_per_write = 512
 
 // About as many plain searches as take the time of building the tables.
@@ -24,5 +27,32 @@ pub fn list(shelved: Library, from: Amount, wanted: Amount) {
     out.size = 0
     listing.write_rows(automaton, from + done, min(rows_per_write, count - done), edit out)
     Stdout.write(out.written())
+  }
+}
+
+// Prints one line for each that it reads, so that answers stay level with their questions. Returns
+// how many had no answer.
+pub fn ask(shelved: Library) -> Int {
+  var source = Input(), block = Sheet {}, replies = Replies {}, asked = 0
+  loop {
+    if not source.read(edit block) { return replies.unanswered }
+    asked += block.written().count(byte => byte == '\n')
+    if asked > small_job(shelved) { break }
+    replies.text.size = 0
+    replies.add_all_plainly(shelved, block)
+    Stdout.write(replies.text.written())
+  }
+
+  tables = Tables.of(shelved, ask_step_worth)
+  var clerk = Desk()
+  loop {
+    replies.text.size = 0
+    match tables {
+      some(fast) => clerk.answer(shelved, fast, block, edit replies)
+      none => replies.add_all_plainly(shelved, block)
+    }
+
+    Stdout.write(replies.text.written())
+    if not source.read(edit block) { return replies.unanswered }
   }
 }

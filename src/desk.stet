@@ -40,8 +40,12 @@ fn longest_name(shelved: Library) -> Size {
 
 pub data Replies { text: Sheet = Sheet {}, unanswered: Int = 0 }
 
-// Answers one line, without its ending, by the plain searches.
-pub fn Replies.add_plainly(edit self, shelved: Library, line: [u8]) {
+// Answers by the plain searches.
+pub fn Replies.add_all_plainly(edit self, shelved: Library, input: Sheet) {
+  for line in input.written().lines() { @add_plainly(shelved, line) }
+}
+
+fn Replies.add_plainly(edit self, shelved: Library, line: [u8]) {
   reply = queries.answer_line(shelved, line) catch e {
     @unanswered += 1
     "? {e.reason}"
@@ -217,6 +221,6 @@ simd fn Desk.collect(self, shelved: Library, text: [u8], starts: [Size], edit re
   }
 }
 
-pub fn without_ending(line: [u8]) -> [u8] {
+fn without_ending(line: [u8]) -> [u8] {
   line.strip_suffix("\r\n") else line.strip_suffix("\n") else line
 }

@@ -75,18 +75,8 @@ fn run(options: Options) {
   }
 }
 
-// Prints one line for each that it reads, so that answers stay level with their questions.
 fn answer_input(shelved: Library) {
-  var unanswered = 0
-  io.each_stdin_line(line => {
-    reply = queries.answer_line(shelved, line) catch e {
-      unanswered += 1
-      "? {e.reason}"
-    }
-
-    Console.print(reply)
-  })
-
+  unanswered = bulk.ask(shelved)
   if unanswered > 0 {
     fail Unanswered { reason: "{unanswered.with_noun("question")} had no answer" }
   }

@@ -99,3 +99,34 @@ test "check describes a sound grammar" with scenarios {
     ]
   })
 }
+
+test "a long list or ask goes on as a short one begins" with scenarios {
+  with_tool(() => {
+    shelved = library.compile(english)
+    var rows = "", questions = ""
+    for position in 1..=3000 {
+      rows += "{queries.answer(shelved, :at, "{position}")}\n"
+      questions += "at {position.zero_pad(100)}\n"
+    }
+
+    expect run_command("english list --count 3000") == printed(rows)
+    expect run_command("english ask", input: questions) == printed(rows)
+    result = run_command("english ask", input: "\n{questions}at {"9".repeat(150_000)}")
+    expect result.stdout.count("\n") == 3002 and result.stdout.contains(rows)
+    expect result.stderr == "librarian: 2 questions had no answer\n" and result.exit_code == 1
+  })
+}
+
+test "ask drops a byte-order mark only at the start, and a return only before a feed"
+    with scenarios {
+  with_tool(() => {
+    result = run_command("english ask", input: "\u{feff}spell 1\n\u{feff}spell 1\nspell 1\r")
+    expect result.stdout.lines() == [
+      "one",
+      "? expected spell NUMBER, parse NAME, find NUMBER or at POSITION",
+      "? \"1\u{fffd}\" isn't a number from 0 to 10^15",
+    ]
+
+    expect run_command("english ask", input: "\u{feff}").stdout.count("\n") == 1
+  })
+}

@@ -114,7 +114,7 @@ pub fn Phrasebook.new(language: Grammar, size: Amount) -> Phrasebook {
   source = Source { language, starts }
   var book = Phrasebook { small, entry: source.call(0, size - 1) }
   book.phrases.grow_to(next.first_phrase, not_tried)
-  for id, rule in language.rules {
+  for rule in language.rules {
     shapes = rule.lines.map(line => [
       book.add_words(line.template.round),
       book.add_words(line.template.other),

@@ -32,3 +32,16 @@ expect_text err 'no such file or folder'
 printf 'alphabet a\nrule top\n0..: a\n' > twins
 expect_exit 3 "$PROGRAM" twins at 1
 expect_text err '0 and 1 are both named "a"'
+
+# ask answers each line before it waits for the next, both before and after it has built its tables.
+mkfifo questions answers
+timeout 60 "$PROGRAM" "$languages/english.numerals" ask < questions > answers &
+exec 3> questions 4< answers
+for _ in $(seq 1000); do
+  echo 'spell 8' >&3
+  read -r answer <&4
+  [ "$answer" = eight ]
+done
+
+exec 3>&-
+wait $!
