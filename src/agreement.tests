@@ -51,4 +51,9 @@ pub fn check_answers(shelved: Library, step_worth: Int, lines: [u8]) {
   clerk.answer(shelved, tables, input, edit replies)
   expect replies.text.written().utf8() == expected.text.written().utf8()
   expect replies.unanswered == expected.unanswered
+
+  // The plain searches mustn't be what answered, so try again with a library that can't.
+  var unaided = Replies {}
+  clerk.answer(library.compile("alphabet %\nrule top\n0: %", 1), tables, input, edit unaided)
+  expect unaided.unanswered == expected.unanswered
 }

@@ -11,16 +11,24 @@ import ./numbers { Amount }
 import ./phrasebook { Phrasebook }
 import ./queries { Question }
 import ./searches { Lane, Searches, max_lanes }
-import ./sheet { Phrase, Sheet, max_digits, put_long, put_number, short_size }
+import ./sheet { Extent, Phrase, Sheet, max_digits, put_long, put_number, short_size }
+import ./skimmer { Skimmer }
 
 // `longest` is the size in bytes of the longest name.
-pub type Tables { size: Amount, longest: Size, book: Phrasebook, automaton: Express }
+pub type Tables {
+  size: Amount,
+  longest: Size,
+  book: Phrasebook,
+  automaton: Express,
+  reader: Skimmer,
+}
 
 // Returns none for a language whose tables would be too large to help.
 pub fn Tables.of(shelved: Library, step_worth: Int) -> Tables? {
   automaton = try Express.of(shelved, step_worth)
+  reader = try Skimmer.of(shelved)
   book = Phrasebook(shelved.grammar, shelved.size)
-  Tables { size: shelved.size, longest: longest_name(shelved), book, automaton }
+  Tables { size: shelved.size, longest: longest_name(shelved), book, automaton, reader }
 }
 
 fn longest_name(shelved: Library) -> Size {
@@ -63,7 +71,8 @@ pub type Desk {
   line_starts: List<Size> = [],
   searches: Searches = Searches(),
 
-  // The questions of one kind that can be answered: the number in each, and its line.
+  // The questions of one kind that can be answered: the number or name in each, and its line.
+  names: List<Extent> = [],
   values: List<Amount> = [],
   lines: List<Lane> = [],
 
@@ -98,7 +107,8 @@ pub fn Desk.answer(
       match question {
         :spell => @answer_spell(tables, input.bytes, subjects)
         :at => @answer_at(tables, input.bytes, subjects)
-        :parse | :find => {}
+        :parse => @answer_parse(tables, input.bytes, subjects)
+        :find => @answer_find(tables, input.bytes, subjects)
       }
     }
 
@@ -189,6 +199,50 @@ simd fn Desk.answer_spell(edit self, tables: Tables, text: [u8], subjects: [Subj
     @drafts.bytes[end] = '\n'
     @finish(@lines[lane], end + 1)
   }
+}
+
+// The skimmer guesses the name's place, and the entry there says whether it's right.
+simd fn Desk.answer_parse(edit self, tables: Tables, text: [u8], subjects: [Subject]) {
+  @names.clear()
+  for subject in subjects {
+    @names.push(Extent { start: subject.start, end: subject.end })
+  }
+
+  guesses = tables.reader.indexes(text, @names)
+  @values.clear()
+  for guess in guesses[..subjects.size] {
+    @values.push(if guess < u64(tables.size) { Int(guess) } else { 0 })
+  }
+
+  @searches.run(tables.automaton, @values)
+  meanings = @searches.compare_names(tables.automaton, text, @names)
+  for lane, subject in subjects {
+    if meanings[lane].number_if_from(subject.start) is some(number) {
+      @answer_with_number(subject.line, number)
+    }
+  }
+}
+
+simd fn Desk.answer_find(edit self, tables: Tables, text: [u8], subjects: [Subject]) {
+  @read_numbers(text, subjects, 0, tables.size)
+  @names.clear()
+  kept = @drafts.size
+  for lane in 0..@values.size {
+    @drafts.make_room(tables.longest)
+    start = @drafts.size
+    @drafts.size = tables.book.spell(@values[lane], edit @drafts.bytes, start)
+    @names.push(Extent { start, end: @drafts.size })
+  }
+
+  indexes = tables.reader.indexes(@drafts.bytes, @names)
+  @drafts.size = kept
+  for lane in 0..@values.size { @answer_with_number(@lines[lane], Int(indexes[lane]) + 1) }
+}
+
+inline fn Desk.answer_with_number(edit self, line: Lane, number: Amount) {
+  @drafts.make_room(max_digits + 1)
+  end = put_number(edit @drafts.bytes, @drafts.size, number, '\n')
+  @finish(line, end)
 }
 
 simd fn Desk.answer_at(edit self, tables: Tables, text: [u8], subjects: [Subject]) {

@@ -6,7 +6,7 @@
 
 import ./express { Express, terminus }
 import ./numbers { Amount }
-import ./sheet { put_phrase }
+import ./sheet { Extent, has_phrase, put_phrase }
 import ./tracer { Link }
 
 // Each search has a lane, which is its place in the list that was asked for.
@@ -80,4 +80,37 @@ pub simd fn Searches.write_names(
     phrase = automaton.leaps[step.place].phrase
     cursors[step.lane] = put_phrase(edit out, cursors[step.lane], automaton.text, phrase)
   }
+}
+
+// Compares each lane's entry with the name that's given for it, from the end back. The text needs
+// `short_size` bytes to spare at its end.
+pub simd fn Searches.compare_names(
+  self,
+  automaton: Express,
+  text: [u8],
+  names: [Extent],
+) -> [Match; max_lanes] {
+  var matches = [Match { link: Link(0, 0) }; max_lanes]
+  for lane, name in names { matches[lane].start = name.end }
+  for step in reverse @steps[..@taken] {
+    leap = automaton.leaps[step.place]
+    edit so_far = matches[step.lane]
+    so_far.link = automaton.back_across(leap, so_far.link)
+    start = so_far.start - leap.phrase.size
+    so_far.start = if start >= 0 and has_phrase(text, start, automaton.text, leap.phrase) {
+      start
+    } else {
+      -1
+    }
+  }
+
+  matches
+}
+
+// The end of a name agrees with the text from `start` on, which is -1 once they have differed.
+pub type Match { link: Link, start: Int = 0 }
+
+// Returns the entry's number, if its whole name is the text from this point on.
+pub fn Match.number_if_from(self, start: Size) -> Size? {
+  if @start == start { @link.weight() } else { none }
 }

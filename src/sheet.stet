@@ -3,6 +3,7 @@
 // Each write may spoil up to `slack` bytes after its own, for the next one to cover.
 
 import hint
+import masks
 import ./numbers { Amount }
 
 // Nearly every phrase fits in the first of these sizes, and nearly every answer in the second.
@@ -32,6 +33,21 @@ pub fn Sheet.add(edit self, text: [u8]) {
 
 // Some bytes of a larger text, which has `slack` bytes to spare at its end.
 pub data Phrase { start: u32 = 0, size: u32 = 0 }
+
+// The same, in a text of any size.
+pub data Extent { start: Size = 0, end: Size = 0 }
+
+// Whether `given` has the phrase at `at`.
+pub inline fn has_phrase(given: [u8], at: Size, text: [u8], phrase: Phrase) -> Bool {
+  (start, size) = (Int(phrase.start), Int(phrase.size))
+  if size > short_size {
+    hint.cold_path()
+    return given[at..at + size] == text[start..start + size]
+  }
+
+  (ours, theirs) = (text[start..start + short_size], given[at..at + short_size])
+  masks.bitmask_x64(k => ours[k] != theirs[k]).trailing_zeros() >= size
+}
 
 // Each of these writes at `at`, and returns where the next write goes.
 pub inline fn put_word(edit out: [u8], at: Size, text: [u8], word: Phrase) -> Size {

@@ -8,6 +8,7 @@ import ./library { Library }
 import ./numbers { Amount }
 import ./perfect_hash { PerfectHash }
 import ./searches { Lane, max_lanes }
+import ./sheet { Extent }
 
 // A state where a glance begins: its id times 8, plus one less than the bytes that it takes in.
 type Stop = u32
@@ -24,12 +25,10 @@ inline fn hash_of(stop: Stop, seen: u64) -> u64 {
   (seen ^ (u64(stop) *% 0xbf58_476d_1ce4_e5b9)) *% 0x9e37_79b9_7f4a_7c15
 }
 
-// Where a name is in some text, which has eight bytes to spare at its end.
-pub data Extent { start: Size = 0, end: Size = 0 }
-
 data Reader { at: Size = 0, end: Size = 0, stop: Stop = finished, lane: Lane = 0 }
 
-// The names take turns, a glance at a time, so that none has to wait for memory.
+// The names take turns, a glance at a time, so that none has to wait for memory. The text needs
+// eight bytes to spare at its end.
 pub simd fn Skimmer.indexes(self, text: [u8], names: [Extent]) -> [u64; max_lanes] {
   require names.size <= max_lanes
 
