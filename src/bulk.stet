@@ -1,6 +1,7 @@
 // The commands that can print a great deal. A small job is done by the plain searches, since the
 // fast ones have tables to build first.
 
+import cores
 import ./desk { Desk, Replies, Tables }
 import ./express { Express }
 import ./input { Input }
@@ -9,6 +10,7 @@ import ./listing
 import ./numbers { Amount }
 import ./queries
 import ./sheet { Sheet }
+import ./spares { Cupboard, Spares }
 
 // A list takes few steps for each row, so saving one is worth little.
 const list_step_worth = 1000
@@ -40,19 +42,54 @@ pub fn ask(shelved: Library) -> Int {
     if asked > small_job(shelved) { break }
     replies.text.size = 0
     replies.add_all_plainly(shelved, block)
-    Stdout.write(replies.text.written())
+    write(replies.text)
   }
 
+  source.put_back(block)
+  replies.unanswered + answer_on_all_cores(shelved, source)
+}
+
+fn answer_on_all_cores(shelved: Library, take source: Input) -> Int {
   tables = Tables.of(shelved, ask_step_worth)
-  var clerk = Desk()
-  loop {
-    replies.text.size = 0
-    match tables {
-      some(fast) => clerk.answer(shelved, fast, block, edit replies)
-      none => replies.add_all_plainly(shelved, block)
-    }
+  with Spares = Cupboard(cores.count()) {
+    (unanswered, _) = cores.fold_stream(
+      source,
+      next_block,
+      :in_order,
+      0,
+      (take block) => answer_block(shelved, tables, block),
+      (edit total, take replies) => {
+        write(replies.text)
+        total += replies.unanswered
+        Spares.return_output(take replies.text)
+      },
+    )
 
-    Stdout.write(replies.text.written())
-    if not source.read(edit block) { return replies.unanswered }
+    unanswered
   }
+}
+
+fn next_block(edit source: Input) -> Sheet? {
+  var block = Spares.swap_input(ThisCore.me(), Sheet {})
+  if source.read(edit block) { block } else { none }
+}
+
+fn answer_block(shelved: Library, tables: Tables?, take block: Sheet) -> Replies {
+  core = ThisCore.me()
+  var clerk = Spares.swap_desk(core, Desk()), replies = Replies { text: Spares.take_output() }
+  match tables {
+    some(fast) => clerk.answer(shelved, fast, block, edit replies)
+    none => replies.add_all_plainly(shelved, block)
+  }
+
+  _ = Spares.swap_desk(core, clerk)
+  _ = Spares.swap_input(core, block)
+  replies
+}
+
+// The asker may be waiting for this, while another core already waits for the next question. Output
+// that's lost changes the exit code, so there's no failure to handle here.
+fn write(out: Sheet) {
+  Stdout.write(out.written())
+  _ = Stdout.flush()
 }

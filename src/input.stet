@@ -7,13 +7,23 @@ import ./sheet { Sheet }
 const block_size = 1 << 16
 
 // `unfinished` is the start of a line whose end hasn't come yet.
-pub type Input { unfinished: List<u8> = [], has_begun: Bool = false, has_ended: Bool = false }
+pub type Input {
+  unread: Sheet? = none,
+  unfinished: List<u8> = [],
+  has_begun: Bool = false,
+  has_ended: Bool = false,
+}
 
 pub fn Input.new() -> Input { Input {} }
 
 // Fills the block with lines that each end in a line feed, or returns false if there are no more.
 // It never waits once it has a line, since the asker may be waiting for the answer.
 pub fn Input.read(edit self, edit block: Sheet) -> Bool fails io.Error {
+  if @unread.take() is some(lines) {
+    block = lines
+    return true
+  }
+
   block.size = 0
   block.add(@unfinished)
   @unfinished.clear()
@@ -34,6 +44,9 @@ pub fn Input.read(edit self, edit block: Sheet) -> Bool fails io.Error {
   @has_begun = true
   block.size > 0
 }
+
+// The next read gives this block again.
+pub fn Input.put_back(edit self, take block: Sheet) { @unread = block }
 
 fn read_more(edit block: Sheet) -> Bool fails io.Error {
   wanted = block_size - block.size % block_size

@@ -56,3 +56,16 @@ awk 'BEGIN {
 
 "$PROGRAM" deep check --below 2 > out
 "$PROGRAM" deep find 1 --below 2 | grep -qx 2
+
+# However many cores share the work, mixed questions get the same answers in the same order.
+awk '{ print (NR % 3 ? NR % 3 == 1 ? "at" : "find" : "spell"), NR % 1000 ? $1 "000000007" : "x" }' \
+  numbers > mixed
+
+for cores in 1 3 8; do
+  code=0
+  STET_CORES=$cores "$PROGRAM" "$language" ask < mixed > out 2> err || code=$?
+  [ "$code" = 1 ]
+  grep -q '1,\{0,1\}000 questions had no answer' err
+  cksum < out > "sum$cores"
+  cmp sum1 "sum$cores"
+done
