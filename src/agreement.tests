@@ -3,8 +3,10 @@ import ./desk { Desk, Replies, Tables }
 import ./express { Express }
 import ./library { Library }
 import ./listing
-import ./phrasebook { Phrasebook }
+import ./numbers { Amount }
+import ./phrasebook { Item, Phrasebook }
 import ./queries
+import ./scribe { Scribe }
 import ./sheet { Sheet }
 
 pub fn check_rows(shelved: Library, automaton: Express, from: Int, count: Int) {
@@ -16,12 +18,16 @@ pub fn check_rows(shelved: Library, automaton: Express, from: Int, count: Int) {
 
 pub fn check_spelling(shelved: Library, numbers: [Int]) {
   book = Phrasebook(shelved.grammar, shelved.size)
-  for number in numbers {
-    expected = shelved.grammar.spell(number)
-    var out = Sheet {}
-    out.make_room(expected.size)
-    out.size = book.spell(number, edit out.bytes, 0)
-    expect out.written().utf8() == expected
+  var items = List<Item>()
+  for batch in numbers.chunks(100) {
+    expected = batch.map(number => shelved.grammar.spell(number))
+    room = (expected.map(name => name.size).max() else 0) + sheet.slack
+    var writer = Scribe { out: List.filled(batch.size * room, 0) }
+    for lane in 0..batch.size { writer.cursors[lane] = lane * room }
+    book.recite(batch.map(number => Amount(number)), edit items, edit writer)
+    for lane, name in expected {
+      expect writer.out[lane * room..writer.cursors[lane]].utf8() == name
+    }
   }
 }
 

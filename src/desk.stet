@@ -8,8 +8,9 @@ import masks
 import ./express { Express }
 import ./library { Library }
 import ./numbers { Amount }
-import ./phrasebook { Phrasebook }
+import ./phrasebook { Item, Phrasebook }
 import ./queries { Question }
+import ./scribe { Scribe }
 import ./searches { Lane, Searches, max_lanes }
 import ./sheet { Extent, Phrase, Sheet, max_digits, put_long, put_number, short_size }
 import ./skimmer { Skimmer }
@@ -69,6 +70,7 @@ data Subject { start: Size = 0, end: Size = 0, line: Lane = 0 }
 // Space to work in, which is kept from one batch to the next.
 pub type Desk {
   line_starts: List<Size> = [],
+  items: List<Item> = [],
   searches: Searches = Searches(),
 
   // The questions of one kind that can be answered: the number or name in each, and its line.
@@ -191,13 +193,29 @@ inline fn Desk.finish(edit self, line: Lane, end: Size) {
   @drafts.size = end
 }
 
-simd fn Desk.answer_spell(edit self, tables: Tables, text: [u8], subjects: [Subject]) {
-  @read_numbers(text, subjects, 0, tables.size)
+// Leaves each value's name in the drafts, and says where in `names`.
+fn Desk.spell_values(edit self, tables: Tables) {
+  room = tables.longest + sheet.word_size
+  first = @drafts.size
+  @drafts.make_room(@values.size * room)
+  @drafts.size += @values.size * room
+  var writer = Scribe { out: @drafts.bytes.take() }
+  for lane in 0..@values.size { writer.cursors[lane] = first + lane * room }
+  tables.book.recite(@values, edit @items, edit writer)
+  @names.clear()
   for lane in 0..@values.size {
-    @drafts.make_room(tables.longest + 1)
-    end = tables.book.spell(@values[lane], edit @drafts.bytes, @drafts.size)
-    @drafts.bytes[end] = '\n'
-    @finish(@lines[lane], end + 1)
+    @names.push(Extent { start: first + lane * room, end: writer.cursors[lane] })
+  }
+
+  @drafts.bytes = take writer.out
+}
+
+fn Desk.answer_spell(edit self, tables: Tables, text: [u8], subjects: [Subject]) {
+  @read_numbers(text, subjects, 0, tables.size)
+  @spell_values(tables)
+  for lane, name in @names {
+    @drafts.bytes[name.end] = '\n'
+    @answers[@lines[lane]] = Phrase { start: u32(name.start), size: u32(name.end + 1 - name.start) }
   }
 }
 
@@ -225,15 +243,8 @@ simd fn Desk.answer_parse(edit self, tables: Tables, text: [u8], subjects: [Subj
 
 simd fn Desk.answer_find(edit self, tables: Tables, text: [u8], subjects: [Subject]) {
   @read_numbers(text, subjects, 0, tables.size)
-  @names.clear()
   kept = @drafts.size
-  for lane in 0..@values.size {
-    @drafts.make_room(tables.longest)
-    start = @drafts.size
-    @drafts.size = tables.book.spell(@values[lane], edit @drafts.bytes, start)
-    @names.push(Extent { start, end: @drafts.size })
-  }
-
+  @spell_values(tables)
   indexes = tables.reader.indexes(@drafts.bytes, @names)
   @drafts.size = kept
   for lane in 0..@values.size { @answer_with_number(@lines[lane], Int(indexes[lane]) + 1) }

@@ -1,100 +1,217 @@
-// A grammar laid out for fast spelling, with each rule's names for small numbers ready-made.
+// A grammar laid out for spelling many numbers at once.
+//
+// The numbers that take the same line of a rule are divided together and say each word together, so
+// the work is in short loops with nothing to decide. Names for small numbers are ready-made.
 
-import hint
-import ./grammar { Grammar, Line, Part, Piece, Span }
+import ./grammar { Divisor, Grammar, Part, Piece }
 import ./numbers { Amount }
-import ./sheet { Phrase, put_phrase, put_word, short_size }
+import ./searches { Lane, max_lanes }
+import ./sheet { Phrase, short_size }
 
-// A rule has a phrase for each number below `small`, up to the end of its last span.
+// The first page has the grammar's words. Then each rule has one, with its names for small numbers.
 pub type Phrasebook {
-  small: Size,
-  entry: Call,
-  forms: List<Form> = [],
-  phrases: List<Phrase> = [],
-  text: List<u8> = [],
+  rules: List<Rule> = [],
+  pub readonly pages: List<List<Phrase>> = [[]],
+  pub readonly text: List<u8> = [],
 }
 
-// A span of a rule. It has a Shape for round numbers, and then one for the others.
-data Form { low: Amount, divisor: grammar.Divisor, shapes: [Shape; 2] }
+pub const word_page = 0
+fn page_of(rule: Size) -> Size { rule + 1 }
 
-// A template has at most two calls, and the second says the part that the first doesn't.
-data Shape { words: [Phrase; 3], calls: [Call; 2], call_count: u8, first_part: Part }
+// `ready_from` has the first number of each run that's ready-made.
+data Rule { forms: List<Form>, ready_from: List<Size> = [] }
 
-// Where a rule's phrases and forms begin, and the form for the largest number that this call can
-// pass. Most numbers have that form, and none has a later one.
-data Call { first_phrase: u32 = 0, first_form: u32 = 0, last_form: u32 = 0 }
+// A span of a rule, with what it says for round numbers and for the others.
+data Form { low: Amount, high: Amount, divider: Divider, round: List<Said>, other: List<Said> }
+type Said = word(Size) | call(rule: Size, part: Part)
 
-// Writes the name of a number on the shelf at `at`, and returns where it ends.
-pub inline fn Phrasebook.spell(self, number: Amount, edit out: [u8], at: Size) -> Size {
-  @say(@entry, number, edit out, at)
+fn Rule.form_of(self, number: Size) -> read Form? {
+  form = try @forms.get(@forms.partition_point(each => each.high <= number))
+  if form.low <= number { form } else { none }
 }
 
-inline fn Phrasebook.say(self, call: Call, number: Amount, edit out: [u8], at: Size) -> Size {
-  if @ready_made(call, number) is some(phrase) { return put_phrase(edit out, at, @text, phrase) }
-  @say_in_parts(call, number, edit out, at)
+// Divides by multiplying, which is exact for numbers below 2^61.
+data Divider { divisor: Divisor, reciprocal: u64, shift: u8 }
+
+fn Divider.new(divisor: Divisor) -> Divider {
+  shift = (divisor - 1).bit_width()
+  Divider { divisor, reciprocal: u64((i128(1) << (63 + shift)) / divisor + 1), shift: u8(shift) }
 }
 
-simd fn Phrasebook.say_in_parts(
+inline fn Divider.quotient(self, number: Size) -> Int {
+  Int(u64(2 * number).mul_high(@reciprocal) >> @shift)
+}
+
+// A part of a number that's yet to be said, and the lane of the name that it belongs to.
+pub type Item { bits: u64 }
+
+pub fn Item.new(value: Amount, lane: Lane) -> Item { Item { bits: u64(value) * max_lanes + lane } }
+pub fn Item.value(self) -> Size { Int(@bits / max_lanes) }
+pub fn Item.lane(self) -> Lane { Lane(@bits % max_lanes) }
+
+// Hears each lane's name, a piece at a time.
+pub trait Listener {
+  hear_word(edit self, book: Phrasebook, word: Size, items: [Item])
+
+  // Each item says the phrase that the page has for its value.
+  hear_phrases(edit self, book: Phrasebook, page: Size, items: [Item])
+}
+
+// The numbers have to be on the shelf. `items` is space to work in.
+pub fn Phrasebook.recite<L: Listener>(
   self,
-  first_call: Call,
-  whole: Amount,
-  edit out: [u8],
-  start: Size,
-) -> Size {
-  var call = first_call, number: Amount = whole, at: Size = start
-  loop {
-    (shape, first, second) = @divide(call, number)
-    if shape.words[0].size > 0 { at = put_word(edit out, at, @text, shape.words[0]) }
-    if shape.call_count == 0 { return at }
-    at = @say(shape.calls[0], first, edit out, at)
-    at = put_word(edit out, at, @text, shape.words[1])
-    if shape.call_count == 1 { return at }
-    if second < @small or shape.words[2].size > 0 {
-      at = @say(shape.calls[1], second, edit out, at)
-      return put_word(edit out, at, @text, shape.words[2])
+  numbers: [Amount],
+  edit items: List<Item>,
+  edit listener: L,
+) {
+  require numbers.size <= max_lanes
+
+  items.grow_to(numbers.size, Item(0, 0))
+  for lane, number in numbers { items[lane] = Item(number, Lane(lane)) }
+  @say(
+    0,
+    Group { start: 0, end: numbers.size, free: numbers.size, depth: 0 },
+    edit items,
+    edit listener,
+  )
+}
+
+// Some of the items. Those from `free` on aren't in use.
+data Group { start: Size, end: Size, free: Size, depth: Size }
+
+// An item that joins another's call gets deeper than its own nesting, so this protects the stack.
+const max_joining_depth = 100
+
+// Afterward, the group has the same lanes, but in any order and with any values.
+simd fn Phrasebook.say<L: Listener>(
+  self,
+  id: Size,
+  group: Group,
+  edit items: List<Item>,
+  edit listener: L,
+) {
+  rule = @rules[id]
+  (start, free) = (group.start, group.free)
+  var end: Size = group.end
+  while start < end {
+    (least, most) = bounds(items[start..end])
+    if @ready_made(id, most) is not none {
+      low = rule.ready_from[rule.ready_from.partition_point(each => each <= most) - 1]
+      first = start + move_lower_ahead(edit items[start..end], least, low)
+      listener.hear_phrases(self, page_of(id), items[first..end])
+      end = first
+      continue
     }
 
-    (call, number) = (shape.calls[1], second)
+    form = rule.form_of(most) else panic("only numbers that have a name are spelled")
+    first = start + move_lower_ahead(edit items[start..end], least, form.low)
+    count = end - first
+    items.grow_to(free + count, Item(0, 0))
+    others = items.edit_split(
+      free,
+      (edit used, edit spare) => divide(form.divider, edit used[first..end], edit spare[..count]),
+    )
+    inner = Group { start: first + others, end, free: free + count, depth: group.depth + 1 }
+    if others < count {
+      @say_all(
+        form.round,
+        Group { ..inner, start: free + others, end: free + count },
+        inner,
+        edit items,
+        edit listener,
+      )
+    }
+
+    // The items that were too small for this form can be said along with its remainders.
+    joins = others > 0 and group.depth < max_joining_depth and form.other.has(:call(id, :remainder))
+    end = if joins { start } else { first }
+    if others > 0 {
+      remainders = Group { ..inner, start: end, end: first + others }
+      @say_all(
+        form.other,
+        Group { ..inner, start: free, end: free + others },
+        remainders,
+        edit items,
+        edit listener,
+      )
+    }
   }
 }
 
-// Returns the number's shape, and its two parts in the order that they're said.
-inline fn Phrasebook.divide(self, call: Call, number: Amount) -> (read Shape, Amount, Amount) {
-  var id: Size = call.last_form
-  if number < @forms[id].low { id = @earlier_form(call, number) }
-  form = @forms[id]
-  (quotient, remainder) = (number / form.divisor, number % form.divisor)
-  shape = form.shapes[Int(remainder != 0)]
-  if shape.first_part == :quotient {
-    (shape, quotient, remainder)
-  } else {
-    (shape, remainder, quotient)
+inline fn Phrasebook.say_all<L: Listener>(
+  self,
+  pieces: [Said],
+  quotients: Group,
+  remainders: Group,
+  edit items: List<Item>,
+  edit listener: L,
+) {
+  for piece in pieces {
+    match piece {
+      :word(word) => listener.hear_word(self, word, items[quotients.start..quotients.end])
+      :call(rule, :quotient) => @say(rule, quotients, edit items, edit listener)
+      :call(rule, :remainder) => @say(rule, remainders, edit items, edit listener)
+    }
   }
 }
 
-inline fn Phrasebook.earlier_form(self, call: Call, number: Amount) -> Size {
-  hint.cold_path()
-  if number >= @forms[call.last_form - 1].low { return call.last_form - 1 }
-  Int(call.first_form)
-    + @forms[call.first_form..call.last_form].partition_point(each => each.low <= number)
-    - 1
+// Returns the least and the greatest value.
+inline fn bounds(items: [Item]) -> (Size, Size) {
+  var least = u64.max_value(), most = u64(0)
+  for item in items {
+    (least, most) = (min(least, item.bits), max(most, item.bits))
+  }
+
+  (Item { bits: least }.value(), Item { bits: most }.value())
+}
+
+// Puts the items that are below `low` first, and returns how many there are.
+inline fn move_lower_ahead(edit items: [Item], least: Size, low: Size) -> Size {
+  if least >= low { return 0 }
+  var lower: Size = 0
+  for i in 0..items.size {
+    if items[i].value() < low {
+      items.swap(i, lower)
+      lower += 1
+    }
+  }
+
+  lower
+}
+
+// Leaves each item's remainder in its place. Returns how many aren't round, and puts those first.
+inline fn divide(by: Divider, edit items: [Item], edit quotients: [Item]) -> Size {
+  require quotients.size == items.size
+
+  var others: Size = items.size
+  for i in reverse 0..items.size {
+    item = items[i]
+    scaled = u64(by.quotient(item.value())) * max_lanes
+    quotients[i] = Item { bits: scaled + item.lane() }
+    items[i] = Item { bits: item.bits - scaled * u64(by.divisor) }
+    if items[i].value() == 0 {
+      others -= 1
+      items.swap(i, others)
+      quotients.swap(i, others)
+    }
+  }
+
+  others
 }
 
 // These stand for a name that's too long to keep, or isn't known to exist.
 const left_out = Phrase { start: 0, size: short_size + 1 }
 const not_tried = Phrase { start: 1, size: short_size + 1 }
 
-inline fn Phrasebook.ready_made(self, call: Call, number: Amount) -> Phrase? {
-  if number >= @small { return none }
-  phrase = @phrases[Int(call.first_phrase) + number]
+fn Phrasebook.ready_made(self, rule: Size, number: Size) -> Phrase? {
+  phrase = try @pages[page_of(rule)].get(number)
   if phrase.size <= short_size { phrase } else { none }
 }
 
 const max_small = 2048
 const max_phrases = 1 << 15
 
-// Small numbers end at a divisor, so that a call passes either only small numbers or hardly any,
-// and the processor can predict which.
+// Small numbers end at a divisor, so that a call passes either only small numbers or hardly any.
 fn end_of_small(language: Grammar) -> Size {
   most = min(max_small, max_phrases / language.rules.size)
   divisors = language.rules.flat_map(rule => rule.lines.map(line => Int(line.divisor)))
@@ -104,113 +221,77 @@ fn end_of_small(language: Grammar) -> Size {
 // The grammar must be known to name every number below `size`.
 pub fn Phrasebook.new(language: Grammar, size: Amount) -> Phrasebook {
   small = min(end_of_small(language), size)
-  var starts = List<Call>(), next = Call {}
+  var book = Phrasebook {}, rules = List<Rule>()
   for rule in language.rules {
-    starts.push(next)
-    next.first_phrase += u32(min(small, rule.spans.last()?.high else 0))
-    next.first_form += u32(rule.spans.size)
-  }
+    said = rule.lines.map(
+      line => (book.add_words(line.template.round), book.add_words(line.template.other))
+    )
+    forms = rule.spans.map(span => {
+      (round, other) = said[span.line]
+      Form {
+        low: span.low,
+        high: span.high,
+        divider: Divider(rule.lines[span.line].divisor),
+        round,
+        other,
+      }
+    })
 
-  source = Source { language, starts }
-  var book = Phrasebook { small, entry: source.call(0, size - 1) }
-  book.phrases.grow_to(next.first_phrase, not_tried)
-  for rule in language.rules {
-    shapes = rule.lines.map(line => [
-      book.add_words(line.template.round),
-      book.add_words(line.template.other),
-    ])
-    for span in rule.spans {
-      line = rule.lines[span.line]
-      largest = min(span.high, size) - 1
-      round = source.shape(line.template.round, shapes[span.line][0], line.divisor, largest)
-      other = source.shape(line.template.other, shapes[span.line][1], line.divisor, largest)
-      book.forms.push(Form { low: span.low, divisor: line.divisor, shapes: [round, other] })
-    }
+    book.pages.push(List.filled(min(small, forms.last()?.high else 0), not_tried))
+    rules.push(Rule { forms })
   }
 
   for number in 0..small {
-    for id in 0..language.rules.size { _ = book.add_phrase(source, id, number, depth: 0) }
-  }
-
-  book.text.grow_by(sheet.slack, 0)
-  book
-}
-
-// A grammar, and where each of its rules goes in the phrasebook.
-data Source { language: read Grammar, starts: [Call] }
-
-fn Source.call(self, rule: Size, largest: Int) -> Call {
-  reached = @language.rules[rule].spans.partition_point(span => span.low <= largest)
-  Call { ..@starts[rule], last_form: @starts[rule].first_form + u32(max(reached - 1, 0)) }
-}
-
-fn Source.shape(
-  self,
-  pieces: [Piece],
-  words: [Phrase; 3],
-  divisor: grammar.Divisor,
-  largest: Int,
-) -> Shape {
-  var shape = Shape { words, calls: [Call {}; 2], call_count: 0, first_part: :quotient }
-  for piece in pieces {
-    :call(rule, part) = piece else continue
-    if shape.call_count == 0 { shape.first_part = part }
-    largest_part = if part == :quotient { largest / divisor } else { min(largest, divisor - 1) }
-    shape.calls[shape.call_count] = @call(rule, largest_part)
-    shape.call_count += 1
-  }
-
-  shape
-}
-
-// Returns what's said before, between and after the calls. A template has no two words in a row.
-fn Phrasebook.add_words(edit self, pieces: [Piece]) -> [Phrase; 3] {
-  var words = [Phrase {}; 3], calls = 0
-  for piece in pieces {
-    match piece {
-      :call(..) => calls += 1
-      :word(word) => {
-        words[calls] = Phrase { start: u32(@text.size), size: u32(word.size) }
-        @text.extend(word)
+    for id in 0..rules.size {
+      if book.add_phrase(rules, id, number, depth: 0) is none { continue }
+      if number == 0 or book.ready_made(id, number - 1) is none {
+        rules[id].ready_from.push(number)
       }
     }
   }
 
-  words
+  book.rules = rules
+  book.text.grow_by(sheet.slack, 0)
+  book
+}
+
+fn Phrasebook.add_words(edit self, pieces: [Piece]) -> List<Said> {
+  pieces.map(piece => match piece {
+    :call(rule, part) => Said.call(rule, part)
+    :word(word) => {
+      @pages[word_page].push(Phrase { start: u32(@text.size), size: u32(word.size) })
+      @text.extend(word)
+      Said.word(@pages[word_page].size - 1)
+    }
+  })
 }
 
 const max_phrase_depth = 32
 
 // No number on the shelf may ever ask this rule for this number, so its name may be missing,
 // endless or huge. Those are left out, along with any that takes too many calls to reach.
-fn Phrasebook.add_phrase(
-  edit self,
-  source: Source,
-  id: Size,
-  number: Amount,
-  depth: Int,
-) -> Phrase? {
-  rule = source.language.rules[id]
-  if number >= (try rule.spans.last()).high or depth > max_phrase_depth { return none }
-  slot = Int(source.starts[id].first_phrase) + number
-  if @phrases[slot] != not_tried { return @ready_made(source.starts[id], number) }
+fn Phrasebook.add_phrase(edit self, rules: [Rule], id: Size, number: Size, depth: Int) -> Phrase? {
+  if @pages[page_of(id)].get(number) != not_tried { return @ready_made(id, number) }
+  if depth > max_phrase_depth { return none }
 
-  @phrases[slot] = left_out
-  place = rule.spans.partition_point(span => span.high <= number)
-  if number < rule.spans[place].low { return none }
-  line = rule.lines[rule.spans[place].line]
-  (quotient, remainder) = (number / line.divisor, number % line.divisor)
-  words = copy @forms[Int(source.starts[id].first_form) + place].shapes[Int(remainder != 0)].words
-  var parts = [words[0], Phrase {}, words[1], Phrase {}, words[2]], next = 1
-  for piece in line.template.pieces(is_round: remainder == 0) {
-    :call(callee, part) = piece else continue
-    value = if part == :quotient { quotient } else { remainder }
-    parts[next] = try @add_phrase(source, callee, value, depth + 1)
-    next += 2
+  @pages[page_of(id)][number] = left_out
+  form = try rules[id].form_of(number)
+  quotient = form.divider.quotient(number)
+  remainder = number - quotient * form.divider.divisor
+
+  // A template has at most two calls, and no two words in a row.
+  var parts = [Phrase {}; 5]
+  for i, piece in if remainder == 0 { form.round } else { form.other } {
+    parts[i] = match piece {
+      :word(word) => @pages[word_page][word]
+      :call(callee, :quotient) => try @add_phrase(rules, callee, quotient, depth + 1)
+      :call(callee, :remainder) => try @add_phrase(rules, callee, remainder, depth + 1)
+    }
   }
 
-  @phrases[slot] = try @join(parts)
-  @phrases[slot]
+  phrase = try @join(parts)
+  @pages[page_of(id)][number] = phrase
+  phrase
 }
 
 // Returns none if the result would be too long.

@@ -21,3 +21,15 @@ test "rules that no number reaches may be empty, endless, deep or huge" {
   shelved = compile(tiny("{lines}; rule r200; 0: \"{each("", "a")}\""), 9)
   check_spelling(shelved, List.filled_by(9, n => n))
 }
+
+test "dividing by multiplying is exact, even next to a multiple" (
+  divisor: Divisor,
+  number: Amount,
+) {
+  for near in [number, numbers.quadrillion] {
+    multiple = near - near % divisor
+    for n in [near, multiple, max(multiple - 1, 0)] {
+      expect Divider(divisor).quotient(n) == n / divisor
+    }
+  }
+}

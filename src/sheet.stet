@@ -6,7 +6,8 @@ import hint
 import masks
 import ./numbers { Amount }
 
-// Nearly every phrase fits in the first of these sizes, and nearly every answer in the second.
+// These sizes hold nearly every word or small number, phrase between hubs, and whole answer.
+pub const word_size = 32
 pub const short_size = 64
 const long_size = 192
 pub const slack = long_size
@@ -51,7 +52,7 @@ pub inline fn has_phrase(given: [u8], at: Size, text: [u8], phrase: Phrase) -> B
 
 // Each of these writes at `at`, and returns where the next write goes.
 pub inline fn put_word(edit out: [u8], at: Size, text: [u8], word: Phrase) -> Size {
-  put_blocks(edit out, at, text, word.start, word.size, 32)
+  put_blocks(edit out, at, text, word.start, word.size, word_size)
 }
 
 pub inline fn put_phrase(edit out: [u8], at: Size, text: [u8], phrase: Phrase) -> Size {
