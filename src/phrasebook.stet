@@ -23,7 +23,9 @@ data Rule { forms: List<Form>, ready_from: List<Size> = [] }
 
 // A span of a rule, with what it says for round numbers and for the others.
 data Form { low: Amount, high: Amount, divider: Divider, round: List<Said>, other: List<Said> }
-type Said = word(Size) | call(rule: Size, part: Part)
+
+// A `worded` page has the name of each quotient, along with the words on either side of it.
+type Said = word(Size) | call(rule: Size, part: Part) | worded(page: Size)
 
 fn Rule.form_of(self, number: Size) -> read Form? {
   form = try @forms.get(@forms.partition_point(each => each.high <= number))
@@ -43,10 +45,11 @@ inline fn Divider.quotient(self, number: Size) -> Int {
 }
 
 // A part of a number that's yet to be said, and the lane of the name that it belongs to.
-pub type Item { bits: u64 }
+pub type Item { bits: ItemBits }
+type ItemBits = Int where 0 <= it
 
-pub fn Item.new(value: Amount, lane: Lane) -> Item { Item { bits: u64(value) * max_lanes + lane } }
-pub fn Item.value(self) -> Size { Int(@bits / max_lanes) }
+pub fn Item.new(value: Amount, lane: Lane) -> Item { Item { bits: value * max_lanes + lane } }
+pub fn Item.value(self) -> Size { @bits / max_lanes }
 pub fn Item.lane(self) -> Lane { Lane(@bits % max_lanes) }
 
 // Hears each lane's name, a piece at a time.
@@ -94,17 +97,17 @@ simd fn Phrasebook.say<L: Listener>(
   (start, free) = (group.start, group.free)
   var end: Size = group.end
   while start < end {
-    (least, most) = bounds(items[start..end])
+    most = greatest(items[start..end])
     if @ready_made(id, most) is not none {
       low = rule.ready_from[rule.ready_from.partition_point(each => each <= most) - 1]
-      first = start + move_lower_ahead(edit items[start..end], least, low)
+      first = start + move_lower_ahead(edit items[start..end], low)
       listener.hear_phrases(self, page_of(id), items[first..end])
       end = first
       continue
     }
 
     form = rule.form_of(most) else panic("only numbers that have a name are spelled")
-    first = start + move_lower_ahead(edit items[start..end], least, form.low)
+    first = start + move_lower_ahead(edit items[start..end], form.low)
     count = end - first
     items.grow_to(free + count, Item(0, 0))
     others = items.edit_split(
@@ -149,28 +152,25 @@ inline fn Phrasebook.say_all<L: Listener>(
   for piece in pieces {
     match piece {
       :word(word) => listener.hear_word(self, word, items[quotients.start..quotients.end])
+      :worded(page) => listener.hear_phrases(self, page, items[quotients.start..quotients.end])
       :call(rule, :quotient) => @say(rule, quotients, edit items, edit listener)
       :call(rule, :remainder) => @say(rule, remainders, edit items, edit listener)
     }
   }
 }
 
-// Returns the least and the greatest value.
-inline fn bounds(items: [Item]) -> (Size, Size) {
-  var least = u64.max_value(), most = u64(0)
-  for item in items {
-    (least, most) = (min(least, item.bits), max(most, item.bits))
-  }
-
-  (Item { bits: least }.value(), Item { bits: most }.value())
+inline fn greatest(items: [Item]) -> Size {
+  var most = 0
+  for item in items { most = max(most, item.bits) }
+  most / max_lanes
 }
 
 // Puts the items that are below `low` first, and returns how many there are.
-inline fn move_lower_ahead(edit items: [Item], least: Size, low: Size) -> Size {
-  if least >= low { return 0 }
+inline fn move_lower_ahead(edit items: [Item], low: Size) -> Size {
+  limit = Item(low, 0).bits
   var lower: Size = 0
   for i in 0..items.size {
-    if items[i].value() < low {
+    if items[i].bits < limit {
       items.swap(i, lower)
       lower += 1
     }
@@ -186,9 +186,9 @@ inline fn divide(by: Divider, edit items: [Item], edit quotients: [Item]) -> Siz
   var others: Size = items.size
   for i in reverse 0..items.size {
     item = items[i]
-    scaled = u64(by.quotient(item.value())) * max_lanes
+    scaled = by.quotient(item.value()) * max_lanes
     quotients[i] = Item { bits: scaled + item.lane() }
-    items[i] = Item { bits: item.bits - scaled * u64(by.divisor) }
+    items[i] = Item { bits: item.bits - scaled * by.divisor }
     if items[i].value() == 0 {
       others -= 1
       items.swap(i, others)
@@ -209,6 +209,7 @@ fn Phrasebook.ready_made(self, rule: Size, number: Size) -> Phrase? {
 }
 
 const max_small = 2048
+const max_worded = 256
 const max_phrases = 1 << 15
 
 // Small numbers end at a divisor, so that a call passes either only small numbers or hardly any.
@@ -250,6 +251,16 @@ pub fn Phrasebook.new(language: Grammar, size: Amount) -> Phrasebook {
     }
   }
 
+  var room = max_phrases
+  for edit rule in rules {
+    for edit form in rule.forms {
+      last = (min(form.high, size) - 1) / form.divider.divisor
+      if form.high <= small or last >= min(max_worded, room) { continue }
+      room -= last + 1
+      if book.add_worded_page(form, last) is some(fewer) { form.other = fewer }
+    }
+  }
+
   book.rules = rules
   book.text.grow_by(sheet.slack, 0)
   book
@@ -284,6 +295,7 @@ fn Phrasebook.add_phrase(edit self, rules: [Rule], id: Size, number: Size, depth
   for i, piece in if remainder == 0 { form.round } else { form.other } {
     parts[i] = match piece {
       :word(word) => @pages[word_page][word]
+      :worded(page) => @pages[page][quotient]
       :call(callee, :quotient) => try @add_phrase(rules, callee, quotient, depth + 1)
       :call(callee, :remainder) => try @add_phrase(rules, callee, remainder, depth + 1)
     }
@@ -294,8 +306,31 @@ fn Phrasebook.add_phrase(edit self, rules: [Rule], id: Size, number: Size, depth
   phrase
 }
 
+// Returns what the form says with the new page, or none if some quotient isn't ready-made.
+fn Phrasebook.add_worded_page(edit self, form: Form, last_quotient: Size) -> List<Said>? {
+  at = try form.other.find_where(piece => piece is :call(_, :quotient))
+  :call(rule, _) = form.other[at] else panic("a call was found there")
+  (before, after) = (@word_in(form.other, at - 1), @word_in(form.other, at + 1))
+  var page = List.filled(last_quotient + 1, left_out)
+  for quotient in form.low / form.divider.divisor..page.size {
+    page[quotient] = try @join([before, try @ready_made(rule, quotient), after])
+  }
+
+  var pieces = copy form.other
+  pieces.replace_range(at - Int(before.size > 0), at + 1 + Int(after.size > 0), [
+    :worded(@pages.size),
+  ])
+  @pages.push(page)
+  pieces
+}
+
+// Returns an empty phrase if there's no word at that place.
+fn Phrasebook.word_in(self, pieces: [Said], at: Int) -> Phrase {
+  if pieces.get(at) is some(:word(word)) { @pages[word_page][word] } else { Phrase {} }
+}
+
 // Returns none if the result would be too long.
-fn Phrasebook.join(edit self, parts: [Phrase; 5]) -> Phrase? {
+fn Phrasebook.join(edit self, parts: [Phrase]) -> Phrase? {
   size = parts.sum(part => Int(part.size))
   if size > short_size { return none }
   if parts.first_where(part => part.size == size) is some(whole) { return whole }
