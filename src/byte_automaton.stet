@@ -19,11 +19,17 @@ pub fn ByteAutomaton.edges_from(self, id: Size) -> [ByteEdge] {
   @edges[@states[id].first_edge..][..@states[id].edge_count]
 }
 
+// Some name has to go on from this state with this byte.
+pub inline fn ByteAutomaton.edge_for(self, id: Size, byte: u8) -> ByteEdge {
+  edges = @edges_from(id)
+  edges.first_where(edge => edge.byte == byte) else panic("every name is on the shelf")
+}
+
 // On the way to one of the shelf's states, with the last `unread` bytes of a letter still to come.
 data Reading { state: Size, letter: Letter, unread: Size, skipped: Amount }
 
 // Returns none if that would take more than `max_steps`.
-pub fn ByteAutomaton.of(shelved: Library, max_steps: Int) -> ByteAutomaton? {
+pub fn ByteAutomaton.of(shelved: Library, max_steps: Int = 1 << 20) -> ByteAutomaton? {
   (shelf, letters) = (shelved.shelf.states[..], shelved.grammar.alphabet)
   var built = ByteAutomaton {}, sets = Map<List<Reading>, ()>(), steps = 0
   var advances = List<(u8, Reading)>(), next_set = List<Reading>()

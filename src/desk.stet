@@ -5,11 +5,13 @@
 // says why.
 
 import masks
+import ./byte_automaton { ByteAutomaton }
 import ./express { Express }
 import ./library { Library }
 import ./numbers { Amount }
 import ./phrasebook { Item, Phrasebook }
 import ./queries { Question }
+import ./ranker { Memory, Ranker }
 import ./scribe { Scribe }
 import ./searches { Lane, Searches, max_lanes }
 import ./sheet { Extent, Phrase, Sheet, max_digits, put_long, put_number, short_size }
@@ -21,15 +23,17 @@ pub type Tables {
   longest: Size,
   book: Phrasebook,
   automaton: Express,
+  by_bytes: ByteAutomaton,
   reader: Skimmer,
 }
 
 // Returns none for a language whose tables would be too large to help.
 pub fn Tables.of(shelved: Library, step_worth: Int) -> Tables? {
   automaton = try Express.of(shelved, step_worth)
-  reader = try Skimmer.of(shelved)
+  by_bytes = try ByteAutomaton.of(shelved)
+  reader = try Skimmer.of(by_bytes)
   book = Phrasebook(shelved.grammar, shelved.size)
-  Tables { size: shelved.size, longest: longest_name(shelved), book, automaton, reader }
+  Tables { size: shelved.size, longest: longest_name(shelved), book, automaton, by_bytes, reader }
 }
 
 fn longest_name(shelved: Library) -> Size {
@@ -67,10 +71,11 @@ fn Replies.add_plainly(edit self, shelved: Library, line: [u8]) {
 // What follows a question's first word, and which of the batch's lines it's on.
 data Subject { start: Size = 0, end: Size = 0, line: Lane = 0 }
 
-// Space to work in, which is kept from one batch to the next.
+// Space to work in, which is kept from one batch to the next. A desk is for just one language.
 pub type Desk {
   line_starts: List<Size> = [],
   items: List<Item> = [],
+  memory: Memory = Memory(),
   searches: Searches = Searches(),
 
   // The questions of one kind that can be answered: the number or name in each, and its line.
@@ -193,29 +198,18 @@ inline fn Desk.finish(edit self, line: Lane, end: Size) {
   @drafts.size = end
 }
 
-// Leaves each value's name in the drafts, and says where in `names`.
-fn Desk.spell_values(edit self, tables: Tables) {
-  room = tables.longest + sheet.word_size
-  first = @drafts.size
+fn Desk.answer_spell(edit self, tables: Tables, text: [u8], subjects: [Subject]) {
+  @read_numbers(text, subjects, 0, tables.size)
+  (first, room) = (@drafts.size, tables.longest + sheet.word_size)
   @drafts.make_room(@values.size * room)
-  @drafts.size += @values.size * room
   var writer = Scribe { out: @drafts.bytes.take() }
   for lane in 0..@values.size { writer.cursors[lane] = first + lane * room }
   tables.book.recite(@values, edit @items, edit writer)
-  @names.clear()
-  for lane in 0..@values.size {
-    @names.push(Extent { start: first + lane * room, end: writer.cursors[lane] })
-  }
-
   @drafts.bytes = take writer.out
-}
-
-fn Desk.answer_spell(edit self, tables: Tables, text: [u8], subjects: [Subject]) {
-  @read_numbers(text, subjects, 0, tables.size)
-  @spell_values(tables)
-  for lane, name in @names {
-    @drafts.bytes[name.end] = '\n'
-    @answers[@lines[lane]] = Phrase { start: u32(name.start), size: u32(name.end + 1 - name.start) }
+  for lane in 0..@values.size {
+    @drafts.bytes[writer.cursors[lane]] = '\n'
+    @finish(@lines[lane], writer.cursors[lane] + 1)
+    @drafts.size = first + (lane + 1) * room
   }
 }
 
@@ -243,11 +237,11 @@ simd fn Desk.answer_parse(edit self, tables: Tables, text: [u8], subjects: [Subj
 
 simd fn Desk.answer_find(edit self, tables: Tables, text: [u8], subjects: [Subject]) {
   @read_numbers(text, subjects, 0, tables.size)
-  kept = @drafts.size
-  @spell_values(tables)
-  indexes = tables.reader.indexes(@drafts.bytes, @names)
-  @drafts.size = kept
-  for lane in 0..@values.size { @answer_with_number(@lines[lane], Int(indexes[lane]) + 1) }
+  var listener = Ranker { automaton: tables.by_bytes, memory: replace(edit @memory, Memory()) }
+  tables.book.recite(@values, edit @items, edit listener)
+  for lane in 0..@values.size { @answer_with_number(@lines[lane], listener.index(lane) + 1) }
+
+  @memory = take listener.memory
 }
 
 inline fn Desk.answer_with_number(edit self, line: Lane, number: Amount) {

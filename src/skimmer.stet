@@ -4,7 +4,6 @@
 // to come next. Nothing is checked, so text that isn't a name gets a meaningless index.
 
 import ./byte_automaton { ByteAutomaton }
-import ./library { Library }
 import ./numbers { Amount }
 import ./perfect_hash { PerfectHash }
 import ./searches { Lane, max_lanes }
@@ -69,8 +68,7 @@ const max_glances_per_stop = 256
 const max_size = 1 << 20
 
 // Returns none for a language whose tables would be too large to help.
-pub fn Skimmer.of(shelved: Library) -> Skimmer? {
-  source = try ByteAutomaton.of(shelved, max_size)
+pub fn Skimmer.of(source: ByteAutomaton) -> Skimmer? {
   var builder = Builder {
     source,
     widths: widths_of(source),

@@ -1,8 +1,9 @@
 import ./helpers { sample_numbers, samples }
-import ./library { compile }
+import ./library { Library, compile }
 
 fn check_indexes(shelved: Library, numbers: [Int]) {
-  reader = Skimmer.of(shelved) else panic("the language is small")
+  source = ByteAutomaton.of(shelved) else panic("the language is small")
+  reader = Skimmer.of(source) else panic("the language is small")
   for number in numbers {
     name = shelved.grammar.spell(number)
     index = reader.indexes("{name} and more", [Extent { start: 0, end: name.size }])[0]
