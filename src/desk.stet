@@ -13,7 +13,7 @@ import ./phrasebook { Item, Phrasebook }
 import ./queries { Question }
 import ./ranker { Memory, Ranker }
 import ./scribe { Scribe }
-import ./searches { Lane, Searches, max_lanes }
+import ./searches { Searches, max_lanes }
 import ./sheet { Extent, Phrase, Sheet, max_digits, put_long, put_number, short_size }
 import ./skimmer { Skimmer }
 
@@ -68,8 +68,12 @@ fn Replies.add_plainly(edit self, shelved: Library, line: [u8]) {
   @text.add("\n")
 }
 
+// A batch ends sooner if one kind of question fills the lanes.
+const max_lines = 700
+type Line = u16
+
 // What follows a question's first word, and which of the batch's lines it's on.
-data Subject { start: Size = 0, end: Size = 0, line: Lane = 0 }
+data Subject { start: Size = 0, end: Size = 0, line: Line = 0 }
 
 // Space to work in, which is kept from one batch to the next. A desk is for just one language.
 pub type Desk {
@@ -81,11 +85,11 @@ pub type Desk {
   // The questions of one kind that can be answered: the number or name in each, and its line.
   names: List<Extent> = [],
   values: List<Amount> = [],
-  lines: List<Lane> = [],
+  lines: List<Line> = [],
 
   // Each line's answer is a part of the drafts, and is empty if it has none.
   drafts: Sheet = Sheet {},
-  answers: [Phrase; max_lanes] = [Phrase {}; max_lanes],
+  answers: List<Phrase> = [],
 }
 
 pub fn Desk.new() -> Desk { Desk {} }
@@ -102,13 +106,16 @@ pub fn Desk.answer(
   edit replies: Replies,
 ) {
   line_count = find_lines(input, edit @line_starts)
-  batch_size = (max_draft_bytes / tables.longest).clamp(1, max_lanes)
+  batch_size = (max_draft_bytes / tables.longest).clamp(1, max_lines)
   var piles = [[Subject {}; max_lanes]; 4]
-  for first in 0..line_count by batch_size {
-    end = min(first + batch_size, line_count)
-    counts = sort_questions(input.bytes, @line_starts[first..end + 1], edit piles)
+  var first: Size = 0
+  while first < line_count {
+    starts = @line_starts[first..min(first + batch_size, line_count) + 1]
+    (sorted, counts) = sort_questions(input.bytes, starts, edit piles)
+    end = first + sorted
     @drafts.size = 0
-    @answers.fill(Phrase {})
+    @answers.clear()
+    @answers.grow_to(sorted, Phrase {})
     for question in Question.all {
       subjects = piles[Int(question)][..counts[Int(question)]]
       match question {
@@ -120,6 +127,7 @@ pub fn Desk.answer(
     }
 
     @collect(shelved, input.bytes, @line_starts[first..end + 1], edit replies)
+    first = end
   }
 }
 
@@ -161,8 +169,13 @@ const openings: List<Opening> = List.filled_by(32, code => {
   Opening { bytes: text.bytes.load_le64_padded(), mask, size: u8(text.size), question }
 })
 
-// Returns the size of each pile. A line that isn't a question is left out.
-fn sort_questions(text: [u8], starts: [Size], edit piles: [[Subject; max_lanes]; 4]) -> [Size; 4] {
+// Returns how many lines it took, and the size of each pile. A line that isn't a question is left
+// out.
+fn sort_questions(
+  text: [u8],
+  starts: [Size],
+  edit piles: [[Subject; max_lanes]; 4],
+) -> (Size, [Size; 4]) {
   var counts: [Size; 4] = [0; 4]
   for line in 0..starts.size - 1 {
     (start, feed) = (starts[line], starts[line + 1] - 1)
@@ -171,11 +184,12 @@ fn sort_questions(text: [u8], starts: [Size], edit piles: [[Subject; max_lanes];
     if first_bytes & opening.mask != opening.bytes { continue }
     pile = Int(opening.question)
     end = feed - Int(text[feed - 1] == '\r')
-    piles[pile][counts[pile]] = Subject { start: start + opening.size, end, line: Lane(line) }
+    piles[pile][counts[pile]] = Subject { start: start + opening.size, end, line: Line(line) }
     counts[pile] += 1
+    if counts[pile] == max_lanes { return (line + 1, counts) }
   }
 
-  counts
+  (starts.size - 1, counts)
 }
 
 // Keeps the subjects that are among the `size` numbers from `first` on, less `first`.
@@ -193,7 +207,7 @@ fn Desk.read_numbers(edit self, text: [u8], subjects: [Subject], first: Amount, 
 }
 
 // Takes the drafts from their size up to `end` as a line's answer, with its line feed.
-inline fn Desk.finish(edit self, line: Lane, end: Size) {
+inline fn Desk.finish(edit self, line: Line, end: Size) {
   @answers[line] = Phrase { start: u32(@drafts.size), size: u32(end - @drafts.size) }
   @drafts.size = end
 }
@@ -244,7 +258,7 @@ simd fn Desk.answer_find(edit self, tables: Tables, text: [u8], subjects: [Subje
   @memory = take listener.memory
 }
 
-inline fn Desk.answer_with_number(edit self, line: Lane, number: Amount) {
+inline fn Desk.answer_with_number(edit self, line: Line, number: Amount) {
   @drafts.make_room(max_digits + 1)
   end = put_number(edit @drafts.bytes, @drafts.size, number, '\n')
   @finish(line, end)

@@ -11,9 +11,8 @@ import ./numbers { Amount }
 import ./sheet { Phrase }
 import ./tracer { Link }
 
-// `skipped` is how many of the hub's names come before any that take this leap. The links from
-// `first_link` on lead back across it, from each member of the target.
-pub data Leap { skipped: Amount, phrase: Phrase, target: u32, first_link: u32 }
+// The links from `first_link` on lead back across the leap, from each member of its target.
+pub data Leap { phrase: Phrase, target: u32, first_link: u32 }
 
 pub type Shift = u8 where it < 64
 
@@ -28,6 +27,9 @@ pub const start = 1
 pub data Express {
   hubs: List<Hub>,
   leaps: List<Leap> = [],
+
+  // For each leap, how many of its hub's names come before any that take it.
+  skipped: List<Amount> = [],
   guide: List<u16> = [],
   links: List<Link> = [],
   text: List<u8> = [],
@@ -37,12 +39,12 @@ pub data Express {
 pub inline fn Express.leap_at(self, hub: Hub, index: Size) -> Size {
   run = Int(hub.first_guide) + (index >> hub.shift)
   var leap: Size = Int(hub.first_leap) + @guide[run]
-  leap += Int(@leaps[leap + 1].skipped <= index)
-  if @leaps[leap + 1].skipped > index { return leap }
+  leap += Int(@skipped[leap + 1] <= index)
+  if @skipped[leap + 1] > index { return leap }
 
   hint.cold_path()
   last = Int(hub.first_leap) + @guide[run + 1]
-  leap + @leaps[leap + 1..last + 1].partition_point(each => each.skipped <= index)
+  leap + @skipped[leap + 1..last + 1].partition_point(each => each <= index)
 }
 
 // Takes a link that has got back to the leap's target on back to its hub.
@@ -96,12 +98,13 @@ fn Builder.add_hub(edit self, id: Size) -> Bool {
   (count, members) = (@graph.junctions[id].count, @graph.junctions[id].members)
   @add_paths(id, 0)
   leap_count = u16.of(@built.leaps.size - first_leap) else return false
-  @built.leaps.push(Leap { skipped: count, phrase: Phrase {}, target: terminus, first_link: 0 })
+  @built.skipped.push(count)
+  @built.leaps.push(Leap { phrase: Phrase {}, target: terminus, first_link: 0 })
 
   shift = max((count / (runs_per_leap * Int(leap_count))).bit_width() - 1, 0)
   var leap: u16 = 0
   for run in 0..=((count - 1) >> shift) {
-    while @built.leaps[first_leap + leap + 1].skipped <= run << shift { leap += 1 }
+    while @built.skipped[first_leap + leap + 1] <= run << shift { leap += 1 }
     @built.guide.push(leap)
   }
 
@@ -152,5 +155,6 @@ fn Builder.add_leap(edit self, skipped: Amount, target: u32, members: Size) {
 
   phrase = Phrase { start: u32(@built.text.size), size: u32(@said.size) }
   @built.text.extend(@said)
-  @built.leaps.push(Leap { skipped, phrase, target, first_link: u32(first_link) })
+  @built.skipped.push(skipped)
+  @built.leaps.push(Leap { phrase, target, first_link: u32(first_link) })
 }

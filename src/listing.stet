@@ -56,7 +56,7 @@ inline fn arrive(
 ) -> Stop {
   hub = automaton.hubs[id]
   next_leap = automaton.leap_at(hub, left)
-  left -= automaton.leaps[next_leap].skipped
+  left -= automaton.skipped[next_leap]
   Stop {
     next_leap,
     end: Int(hub.first_leap) + hub.leap_count,

@@ -47,7 +47,12 @@ inline fn take_steps(automaton: Express, edit steps: [Step], edit next: [Step]) 
     id = automaton.leap_at(automaton.hubs[step.place], step.index)
     leap = automaton.leaps[id]
     step.place = u32(id)
-    next[going_on] = Step { index: step.index - leap.skipped, place: leap.target, lane: step.lane }
+    next[going_on] = Step {
+      index: step.index - automaton.skipped[id],
+      place: leap.target,
+      lane: step.lane,
+    }
+
     going_on += Int(leap.target != terminus)
   }
 

@@ -112,17 +112,13 @@ pub inline fn put_number(edit out: [u8], at: Size, number: Amount, after: u8) ->
 // The last digit is kept, even if it's a zero.
 inline fn leading_zero_digits(digits: u64) -> Int { (digits | (1 << 56)).trailing_zeros() / 8 }
 
-// Returns a digit in each byte, with the first in the lowest. Each step divides all of the word's
-// lanes at once, by multiplying, and splits each into two.
+// Returns a digit in each byte, with the first in the lowest.
 inline fn eight_digits(number: Int) -> u64 {
   require 0 <= number < 100_000_000
 
-  whole = u64(number)
-  fours = split_lanes(whole, whole / 10_000, 10_000, 32)
-  twos = split_lanes(fours, ((fours * 10_486) >> 20) & 0x7f_0000_007f, 100, 16)
-  split_lanes(twos, ((twos * 103) >> 10) & 0x000f_000f_000f_000f, 10, 8)
+  u64(four_digits[number / 10_000]) | (u64(four_digits[number % 10_000]) << 32)
 }
 
-inline fn split_lanes(lanes: u64, quotients: u64, divisor: u64, width: Int) -> u64 {
-  quotients | ((lanes - quotients * divisor) << width)
-}
+const four_digits: List<u32> = List.filled_by(10_000, n => {
+  u32((n / 1000) | ((n / 100 % 10) << 8) | ((n / 10 % 10) << 16) | ((n % 10) << 24))
+})

@@ -3,6 +3,7 @@
 // A glance takes in up to eight bytes, adds the names that they skip, and passes over whatever has
 // to come next. Nothing is checked, so text that isn't a name gets a meaningless index.
 
+import hint
 import ./byte_automaton { ByteAutomaton }
 import ./numbers { Amount }
 import ./perfect_hash { PerfectHash }
@@ -11,10 +12,21 @@ import ./sheet { Extent }
 
 // A state where a glance begins: its id times 8, plus one less than the bytes that it takes in.
 type Stop = u32
-const finished: Stop = 0xffff_ffff
 
-// `size` is the number of bytes from this stop to the next.
-data Glance { skipped: Amount = 0, size: u32 = 0, next: Stop = finished }
+// A reader is one word: the bytes left in its name, times `byte_unit`, then its stop, and then its
+// lane. So it's negative once it has passed the name's end.
+const byte_unit = 1 << 32
+const stop_unit = max_lanes
+const stop_mask = byte_unit - stop_unit
+
+// `change` takes a reader that has no stop on to the next one. By default, that's past any name's
+// end.
+data Glance { skipped: Amount = 0, change: Change = -2 * max_size * byte_unit }
+type Change = Int where -(1 << 60) <= it < byte_unit
+
+fn Glance.after(self, bytes: Size) -> Glance {
+  Glance { ..self, change: @change - bytes * byte_unit }
+}
 
 // The opening passes over whatever all names begin with.
 pub type Skimmer { opening: Glance, slots: PerfectHash, glances: List<Glance> }
@@ -24,38 +36,41 @@ inline fn hash_of(stop: Stop, seen: u64) -> u64 {
   (seen ^ (u64(stop) *% 0xbf58_476d_1ce4_e5b9)) *% 0x9e37_79b9_7f4a_7c15
 }
 
-data Reader { at: Size = 0, end: Size = 0, stop: Stop = finished, lane: Lane = 0 }
-
 // The names take turns, a glance at a time, so that none has to wait for memory. The text needs
 // eight bytes to spare at its end.
 pub simd fn Skimmer.indexes(self, text: [u8], names: [Extent]) -> [u64; max_lanes] {
   require names.size <= max_lanes
 
-  var indexes = [u64(0); max_lanes], readers = [Reader {}; max_lanes], reading: Size = 0
+  hint.no_inline()
+  var indexes = [u64(0); max_lanes]
+  var readers = [0; max_lanes]
+  var ends: [Size; max_lanes] = [0; max_lanes]
+  var reading: Size = 0
   for lane, name in names {
-    at = name.start + @opening.size
-    readers[reading] = Reader { at, end: name.end, stop: @opening.next, lane: Lane(lane) }
-    reading += Int((@opening.next != finished) & (at <= name.end))
+    if name.end - name.start > max_size { continue }  // No name is that long.
+    ends[lane] = name.end
+    readers[reading] = (name.end - name.start) * byte_unit + lane + @opening.change
+    reading += Int(readers[reading] >= 0)
   }
 
   while reading > 0 {
     var going_on: Size = 0
     for i in 0..reading {
-      Reader { at, end, stop, lane } = readers[i]
-      glance = @glances[@slots.slot(hash_of(stop, look(text, at, end, stop)))]
+      reader = readers[i]
+      (left, stop, lane) =
+        (Int(u32.wrap(reader >> 32)), u32.wrap(reader) / stop_unit, Lane.wrap(reader))
+      seen = text.load_le64(ends[lane] - left) & low_bytes[min(left, Int(stop % max_width) + 1)]
+      glance = @glances[@slots.slot(hash_of(stop, seen))]
       indexes[lane] +%= u64(glance.skipped)  // Only a meaningless index can wrap.
-      readers[going_on] = Reader { at: at + glance.size, end, stop: glance.next, lane }
-      going_on += Int((glance.next != finished) & (at + glance.size <= end))
+      next = (reader & ~stop_mask) + glance.change
+      readers[going_on] = next
+      going_on += Int(next >= 0)
     }
 
     reading = going_on
   }
 
   indexes
-}
-
-inline fn look(text: [u8], at: Size, end: Size, stop: Stop) -> u64 {
-  text.load_le64(at) & low_bytes[min(end - at, Int(stop % 8) + 1)]
 }
 
 const low_bytes: [u64; 9] = [
@@ -69,6 +84,7 @@ const max_size = 1 << 20
 
 // Returns none for a language whose tables would be too large to help.
 pub fn Skimmer.of(source: ByteAutomaton) -> Skimmer? {
+  if source.states.size > max_size { return none }
   var builder = Builder {
     source,
     widths: widths_of(source),
@@ -117,7 +133,7 @@ type Builder {
 fn Builder.add_glances(edit self, stop: Stop, state: Size, seen: u64, size: Size, skipped: Amount) {
   if size == @widths[stop / max_width] {
     pass = @pass_from(state)
-    @glances.push(Glance { skipped, size: u32(size) + pass.size, next: pass.next })
+    @glances.push(Glance { ..pass.after(size), skipped })
     @hashes.push(hash_of(stop, seen))
     return
   }
@@ -154,7 +170,7 @@ fn Builder.pass_from(edit self, first: Size) -> Glance {
       }
       else => {
         stop = u32(state * max_width + @widths[state] - 1)
-        @passes[state] = Glance { next: stop }
+        @passes[state] = Glance { change: Int(stop) * stop_unit }
         @waiting.push(stop)
       }
     }
@@ -162,7 +178,7 @@ fn Builder.pass_from(edit self, first: Size) -> Glance {
 
   var pass = @passes[state] else panic("the loop has just ended")
   for earlier in reverse passed {
-    pass.size += 1
+    pass = pass.after(1)
     @passes[earlier] = pass
   }
 
