@@ -92,33 +92,61 @@ const zeros: u64 = 0x3030_3030_3030_3030
 // Writes the number in decimal, and then the byte `after`.
 pub inline fn put_number(edit out: [u8], at: Size, number: Amount, after: u8) -> Size {
   edit to = out[at..at + max_digits + 1]
-  (high, low) = (eight_digits(number / 100_000_000), eight_digits(number % 100_000_000))
-  var size = 0
-  if number >= 100_000_000 {
-    unused = leading_zero_digits(high)
-    to.store_le64(0, (high | zeros) >> (8 * unused))
-    to.store_le64(8 - unused, low | zeros)
-    size = 16 - unused
-  } else {
-    unused = leading_zero_digits(low)
-    to.store_le64(0, (low | zeros) >> (8 * unused))
-    size = 8 - unused
+  top = u32(number / 100_000_000)
+  (high, low) = (eight_digits(top), eight_digits(u32(number % 100_000_000)))
+  if top == 0 {
+    hint.cold_path()
+    unused = leading_zeros(low)
+    to.store_le64(0, low >> (8 * unused))
+    to[8 - unused] = after
+    return at + 9 - unused
   }
 
-  to[size] = after
-  at + size + 1
+  unused = leading_zeros(high)
+  to.store_le64(0, high >> (8 * unused))
+  to.store_le64(8 - unused, low)
+  to[16 - unused] = after
+  at + 17 - unused
 }
 
 // The last digit is kept, even if it's a zero.
-inline fn leading_zero_digits(digits: u64) -> Int { (digits | (1 << 56)).trailing_zeros() / 8 }
+inline fn leading_zeros(digits: u64) -> Int { ((digits ^ zeros) | (1 << 56)).trailing_zeros() / 8 }
 
-// Returns a digit in each byte, with the first in the lowest.
-inline fn eight_digits(number: Int) -> u64 {
-  require 0 <= number < 100_000_000
+// The first digit is in the lowest byte.
+inline fn eight_digits(number: u32) -> u64 {
+  require number < 100_000_000
 
-  u64(four_digits[number / 10_000]) | (u64(four_digits[number % 10_000]) << 32)
+  high = number / myriad
+  u64(four_digits[high]) | (u64(four_digits[number - high * myriad]) << 32)
 }
 
-const four_digits: List<u32> = List.filled_by(10_000, n => {
-  u32((n / 1000) | ((n / 100 % 10) << 8) | ((n / 10 % 10) << 16) | ((n % 10) << 24))
-})
+const myriad = 10_000
+const four_digits: List<u32> = List.filled_by(myriad, n => n.zero_pad(4).bytes.load_le32(0))
+
+// Numbers that go up by one. All but their last four digits are kept as text.
+pub type Counter { myriads: Size, units: Units, head: [u8; 32] = [0; 32], head_size: HeadSize = 0 }
+type Units = Int where 0 <= it < myriad
+type HeadSize = Int where 0 <= it <= max_digits
+
+pub fn Counter.new(first: Size) -> Counter {
+  hint.no_inline()
+  var counter = Counter { myriads: first / myriad, units: first % myriad }
+  counter.head_size = put_number(edit counter.head, 0, counter.myriads, 0) - 1
+  counter
+}
+
+// Like `put_number`, for the counter's next number.
+pub inline fn Counter.put_next(edit self, edit out: [u8], at: Size, after: u8) -> Size {
+  var end: Size = at + @head_size + 5
+  if @myriads == 0 {
+    hint.cold_path()
+    end = put_number(edit out, at, @units, after)
+  } else {
+    edit to = out[at..at + 32]
+    to[..max_digits].copy_from(@head[..max_digits])
+    to.store_le64(@head_size, u64(four_digits[@units]) | (u64(after) << 32))
+  }
+
+  if @units + 1 < myriad { @units += 1 } else { self = Counter((@myriads + 1) * myriad) }
+  end
+}

@@ -29,3 +29,12 @@ test "text of any size is copied whole" {
     expect page.written() == concat(["> ", text[1..1 + size], text[..size]])
   }
 }
+
+test "a counter carries into its kept digits" {
+  first = max(10.pow(each(0..=15)) - 3, 0)
+  var counter = Counter(first), out = List<u8>.filled(slack, 0)
+  for number in first..min(first + 6, numbers.quadrillion + 1) {
+    end = counter.put_next(edit out, 0, '.')
+    expect out[..end].utf8() == "{number}."
+  }
+}
