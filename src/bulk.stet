@@ -2,6 +2,7 @@
 // fast ones have tables to build first.
 
 import cores
+import parallel
 import ./desk { Desk, Replies, Tables }
 import ./express { Express }
 import ./input { Input }
@@ -15,7 +16,10 @@ import ./spares { Cupboard, Spares }
 // A list takes few steps for each row, so saving one is worth little.
 const list_step_worth = 1000
 const ask_step_worth = 10_000
-const rows_per_write = 512
+const sheet_size = 1 << 18
+
+// More than this would only wait for the printing.
+const max_list_helpers = 3
 
 // About as many plain searches as take the time of building the tables.
 fn small_job(shelved: Library) -> Int { shelved.shelf.states.size / 4 }
@@ -24,12 +28,45 @@ pub fn list(shelved: Library, from: Amount, wanted: Amount) {
   count = queries.row_count(shelved, from, wanted)
   tables = if count > small_job(shelved) { Express.of(shelved, list_step_worth) } else { none }
   automaton = tables else return queries.list(shelved, from, count, row => Console.print(row))
-  var out = Sheet {}
-  for done in 0..count by rows_per_write {
-    out.size = 0
-    listing.write_rows(automaton, from + done, min(rows_per_write, count - done), edit out)
-    Stdout.write(out.written())
+
+  // This core prints one round's sheets while the others fill the next. Printing from just one core
+  // is much faster into a pipe than taking turns.
+  helpers = (cores.count() - 1).clamp(1, max_list_helpers)
+  rows_per_sheet = sheet_size / (shelved.longest_name() + 2 * sheet.max_digits) + 1
+  var filling = List.filled(helpers, Sheet {}), full = List.filled(helpers, Sheet {})
+  for first in from..from + count by helpers * rows_per_sheet {
+    _ = parallel.both_complete(
+      () => write_all(full),
+      () => fill_sheets(automaton, first, from + count, rows_per_sheet, edit filling),
+    )
+
+    swap(edit filling, edit full)
   }
+
+  write_all(full)
+}
+
+fn fill_sheets(
+  automaton: Express,
+  first: Size,
+  end: Size,
+  rows_per_sheet: Size,
+  edit sheets: [Sheet],
+) {
+  sheets.parallel_each((i, edit slot) => {
+    // The slots share a cache line, so each core works on a sheet that it has taken out.
+    var out = Sheet { bytes: slot.bytes.take() }
+    from = first + i * rows_per_sheet
+    if from < end {
+      listing.write_rows(automaton, from, min(rows_per_sheet, end - from), edit out)
+    }
+
+    slot = out
+  })
+}
+
+fn write_all(sheets: [Sheet]) {
+  for out in sheets { Stdout.write(out.written()) }
 }
 
 // Prints one line for each that it reads, so that answers stay level with their questions. Returns

@@ -33,22 +33,7 @@ pub fn Tables.of(shelved: Library, step_worth: Int) -> Tables? {
   by_bytes = try ByteAutomaton.of(shelved)
   reader = try Skimmer.of(by_bytes)
   book = Phrasebook(shelved.grammar, shelved.size)
-  Tables { size: shelved.size, longest: longest_name(shelved), book, automaton, by_bytes, reader }
-}
-
-fn longest_name(shelved: Library) -> Size {
-  var beyond = List<Size>()
-  for state in shelved.shelf.states {
-    var longest = 0
-    for edge in state.edges {
-      longest =
-        max(longest, shelved.grammar.alphabet.text_of(edge.letter).size + beyond[edge.target])
-    }
-
-    beyond.push(longest)
-  }
-
-  beyond[beyond.size - 1]
+  Tables { size: shelved.size, longest: shelved.longest_name(), book, automaton, by_bytes, reader }
 }
 
 pub data Replies { text: Sheet = Sheet {}, unanswered: Int = 0 }

@@ -58,6 +58,21 @@ pub fn Library.state_counts(self) -> StateCounts {
   StateCounts { shared: @parser.states.size, deterministic: @shelf.states.size }
 }
 
+// Its size in bytes.
+pub fn Library.longest_name(self) -> Size {
+  var beyond = List<Size>()
+  for state in @shelf.states {
+    var longest = 0
+    for edge in state.edges {
+      longest = max(longest, @grammar.alphabet.text_of(edge.letter).size + beyond[edge.target])
+    }
+
+    beyond.push(longest)
+  }
+
+  beyond[beyond.size - 1]
+}
+
 // Returns none if the number isn't on the shelf.
 pub fn Library.spell(self, number: Int) -> Text? {
   if 0 <= number < @size { @grammar.spell(number) } else { none }
