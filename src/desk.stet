@@ -5,6 +5,7 @@
 // says why.
 
 import masks
+import parallel
 import ./byte_automaton { ByteAutomaton }
 import ./express { Express }
 import ./library { Library }
@@ -29,11 +30,29 @@ pub type Tables {
 
 // Returns none for a language whose tables would be too large to help.
 pub fn Tables.of(shelved: Library, step_worth: Int) -> Tables? {
-  automaton = try Express.of(shelved, step_worth)
+  (automaton, (skimming, book)) = parallel.both_complete(
+    () => Express.of(shelved, step_worth),
+    () => parallel.both_complete(
+      () => skimmer_of(shelved),
+      () => Phrasebook(shelved.grammar, shelved.size),
+    ),
+  )
+
+  (by_bytes, reader) = try skimming
+  Tables {
+    size: shelved.size,
+    longest: shelved.longest_name(),
+    book,
+    automaton: try automaton,
+    by_bytes,
+    reader,
+  }
+}
+
+fn skimmer_of(shelved: Library) -> (ByteAutomaton, Skimmer)? {
   by_bytes = try ByteAutomaton.of(shelved)
   reader = try Skimmer.of(by_bytes)
-  book = Phrasebook(shelved.grammar, shelved.size)
-  Tables { size: shelved.size, longest: shelved.longest_name(), book, automaton, by_bytes, reader }
+  (by_bytes, reader)
 }
 
 pub data Replies { text: Sheet = Sheet {}, unanswered: Int = 0 }

@@ -4,7 +4,7 @@ import io
 import system
 import ./sheet { Sheet }
 
-const block_size = 1 << 16
+const block_size = 1 << 15
 
 // `unfinished` is the start of a line whose end hasn't come yet.
 pub type Input {
