@@ -3,7 +3,6 @@
 // A search still skips whole branches by subtracting their counts, but each step takes it several
 // words on. The edges carry the tracer's links too, so the same path gives the name's number.
 
-import hint
 import ./alphabet { Alphabet }
 import ./junctions { Graph }
 import ./library { Library }
@@ -42,7 +41,6 @@ pub inline fn Express.leap_at(self, hub: Hub, index: Size) -> Size {
   leap += Int(@skipped[leap + 1] <= index)
   if @skipped[leap + 1] > index { return leap }
 
-  hint.cold_path()
   last = Int(hub.first_leap) + @guide[run + 1]
   leap + @skipped[leap + 1..last + 1].partition_point(each => each <= index)
 }

@@ -2,7 +2,6 @@
 //
 // Only the first entry needs a search. Each later one keeps most of the last one's path.
 
-import hint
 import ./express { Express, Leap, terminus }
 import ./numbers { Amount }
 import ./sheet { Counter, Sheet, put_number, put_phrase, put_word, word_size }
@@ -55,7 +54,6 @@ simd fn write_endings(
   edit positions: Counter,
   edit out: Sheet,
 ) -> Size {
-  hint.no_inline()
   blocks = name.bytes[..name.size.round_up(word_size)]
   for done, leap in leaps {
     if leap.target != terminus { return done }

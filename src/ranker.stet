@@ -3,7 +3,6 @@
 // From a given state, a phrase always skips the same names and leads to the same state. So each is
 // taken through the automaton once, the first time that it's heard there, and then remembered.
 
-import hint
 import ./byte_automaton { ByteAutomaton }
 import ./phrasebook { Item, Listener, Phrasebook, word_page }
 import ./searches { max_lanes }
@@ -84,7 +83,6 @@ inline fn recall(
 }
 
 fn Ranker.work_out(edit self, book: Phrasebook, page: Size, phrase: Size, lane: searches.Lane) {
-  hint.no_inline()
   from = @lanes[lane].state
   Phrase { start, size } = book.pages[page][phrase]
   var state = from, skipped = 0

@@ -2,7 +2,6 @@
 //
 // Each write may spoil up to `slack` bytes after its own, for the next one to cover.
 
-import hint
 import masks
 import ./numbers { Amount }
 
@@ -19,10 +18,7 @@ pub inline fn Sheet.make_room(edit self, more: Size) {
   if @bytes.size < @size + more + slack { @grow(more) }
 }
 
-fn Sheet.grow(edit self, more: Size) {
-  hint.no_inline()
-  @bytes.grow_to((@size + more + slack).round_up(4096), 0)
-}
+fn Sheet.grow(edit self, more: Size) { @bytes.grow_to((@size + more + slack).round_up(4096), 0) }
 
 pub fn Sheet.written(self) -> [u8] { @bytes[..@size] }
 
@@ -41,10 +37,7 @@ pub data Extent { start: Size = 0, end: Size = 0 }
 // Whether `given` has the phrase at `at`.
 pub inline fn has_phrase(given: [u8], at: Size, text: [u8], phrase: Phrase) -> Bool {
   (start, size) = (Int(phrase.start), Int(phrase.size))
-  if size > short_size {
-    hint.cold_path()
-    return given[at..at + size] == text[start..start + size]
-  }
+  if size > short_size { return given[at..at + size] == text[start..start + size] }
 
   (ours, theirs) = (text[start..start + short_size], given[at..at + short_size])
   masks.bitmask_x64(k => ours[k] != theirs[k]).trailing_zeros() >= size
@@ -78,10 +71,7 @@ inline fn put_blocks(
     to[32 * block..32 * block + 32].copy_from(from[32 * block..32 * block + 32])
   }
 
-  if size > usual {
-    hint.cold_path()
-    out[at..at + size].copy_from(text[start..start + size])
-  }
+  if size > usual { out[at..at + size].copy_from(text[start..start + size]) }
 
   at + size
 }
@@ -95,7 +85,6 @@ pub inline fn put_number(edit out: [u8], at: Size, number: Amount, after: u8) ->
   top = u32(number / 100_000_000)
   (high, low) = (eight_digits(top), eight_digits(u32(number % 100_000_000)))
   if top == 0 {
-    hint.cold_path()
     unused = leading_zeros(low)
     to.store_le64(0, low >> (8 * unused))
     to[8 - unused] = after
@@ -129,7 +118,6 @@ type Units = Int where 0 <= it < myriad
 type HeadSize = Int where 0 <= it <= max_digits
 
 pub fn Counter.new(first: Size) -> Counter {
-  hint.no_inline()
   var counter = Counter { myriads: first / myriad, units: first % myriad }
   counter.head_size = put_number(edit counter.head, 0, counter.myriads, 0) - 1
   counter
@@ -139,7 +127,6 @@ pub fn Counter.new(first: Size) -> Counter {
 pub inline fn Counter.put_next(edit self, edit out: [u8], at: Size, after: u8) -> Size {
   var end: Size = at + @head_size + 5
   if @myriads == 0 {
-    hint.cold_path()
     end = put_number(edit out, at, @units, after)
   } else {
     edit to = out[at..at + 32]

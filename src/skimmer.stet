@@ -3,7 +3,6 @@
 // A glance takes in up to eight bytes, adds the names that they skip, and passes over whatever has
 // to come next. Nothing is checked, so text that isn't a name gets a meaningless index.
 
-import hint
 import ./byte_automaton { ByteAutomaton }
 import ./numbers { Amount }
 import ./perfect_hash { PerfectHash }
@@ -41,7 +40,6 @@ inline fn hash_of(stop: Stop, seen: u64) -> u64 {
 pub simd fn Skimmer.indexes(self, text: [u8], names: [Extent]) -> [u64; max_lanes] {
   require names.size <= max_lanes
 
-  hint.no_inline()
   var indexes = [u64(0); max_lanes]
   var readers = [0; max_lanes]
   var ends: [Size; max_lanes] = [0; max_lanes]
