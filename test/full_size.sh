@@ -69,3 +69,19 @@ for cores in 1 3 8; do
   cksum < out > "sum$cores"
   cmp sum1 "sum$cores"
 done
+
+# It does in a batch too, on whichever core that runs.
+awk 'BEGIN { for (i = 0; i < 20000; i++) print "find 1" }' > questions
+"$PROGRAM" deep ask --below 2 < questions > out
+[ "$(grep -cx 2 out)" = 20000 ]
+
+# This grammar's sets of states are too large to trace, so even a long job gets the plain searches.
+# Each number has a word of its own, and all begin with "a".
+awk 'BEGIN {
+  print "alphabet a 0 1 2 3 4 5 6 7 8 9\nrule top"
+  for (i = 0; i < 17000; i++) printf "%d: a%05d\n", i, i
+}' > wide
+
+awk 'BEGIN { for (i = 0; i < 500; i++) printf "%d\t%d\ta%05d\n", i + 1, i, i }' > entries
+"$PROGRAM" wide list --below 17000 --count 500 | cmp - entries
+cut -f 1 entries | sed 's/^/at /' | "$PROGRAM" wide ask --below 17000 | cmp - entries
