@@ -13,6 +13,7 @@ The spec is silent on these, so each has a working answer.
 4. A grammar that misses a number or gives two the same name is refused, with numbers that really show the fault. A sound one within the limits is accepted.
 5. A grammar that outgrows the state limit is refused with a reason. No grammar or query crashes the tool.
 6. Each sample language compiles in seconds at most, and then thousands of queries take a moment.
+7. A long `ask` or `list` prints exactly what the same questions would get one at a time, in order, on any number of cores.
 
 ## Other rules
 - Text is compared character by character, with no case folding or Unicode normalization. A query has to be typed as the grammar writes it.
@@ -22,5 +23,5 @@ The spec is silent on these, so each has a working answer.
 - Only the numbers on the shelf are checked, so a grammar that's refused at full size may be accepted with `--below`. A line that no number reaches isn't an error.
 - The state limit applies to each stage of compiling, before equal states are merged, and 64 steps of work count as one state. So a grammar can need a higher limit than the sizes that `check` prints.
 - Rules can call each other at most 1,000 deep, which keeps the tool inside its stack.
-- `ask` prints exactly one line for each line that it reads, even a blank one, and doesn't trim a name. It exits with 1 at the end if any had no answer.
+- `ask` prints exactly one line for each line that it reads, even a blank one, and doesn't trim a name. It answers what it has read without waiting for more. It exits with 1 at the end if any had no answer.
 - `list` stops early where the shelf ends, but a `--from` that's off the shelf is an error.

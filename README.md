@@ -51,7 +51,15 @@ The exit code is 1 if a question has no answer, 2 for a bad command line or a fi
 | tweet | 2 | each word is the square of the last, so numbers nest |
 | english | 10 | not invented, and here for comparison |
 
-Each compiles in a few milliseconds, and a query then takes about 1 to 15 microseconds.
+Each compiles in a few milliseconds. With that included, these are the times on four cores:
+
+| Job | Output discarded | Through a pipe | Memory |
+|-|-|-|-|
+| one question | 4 ms | 4 ms | 3 MB |
+| `ask`, a million mixed questions | 75 ms | 110 ms | 7 MB |
+| `list`, a million entries | 25 ms | 105 ms | 4.5 MB |
+
+`slow/load.sh PROGRAM...` times builds on the last two, and compares what they print. Set `STET_CORES` to use fewer cores.
 
 ## Writing a grammar
 ```
@@ -90,9 +98,17 @@ A grammar is refused, with the reason, if a number has no name, two have the sam
 4. src/minimize.stet merges equal states, and src/digraphs.stet regroups characters into letters.
 5. src/dfa.stet records how many names lie beyond each state, and skips whole branches by subtracting those counts.
 
+Those are the *plain searches*, which take several microseconds each. They answer single questions, short jobs, and any language whose automaton is too large for tables. For a longer `ask` or `list`, src/bulk.stet first builds tables for the *fast searches*:
+- **`at` and `list`:** src/express.stet subtracts the same counts several words at a step, and its path also gives the number (src/tracer.stet).
+- **`spell`:** src/phrasebook.stet takes a batch of numbers through the grammar together, with small numbers ready-made.
+- **`find`:** src/ranker.stet remembers how many names each of those phrases skips.
+- **`parse`:** src/skimmer.stet guesses the name's position, eight bytes at a step, and the entry there is compared with the name.
+
 ## What's proved and what's tested
-**Proved,** for the counting in step 5, whatever automaton it's given: its entries are in dictionary order, with no repeats. Each name that the automaton accepts has a position, no other has one, and the entry at that position is that name. Neither search can crash. Reading a number such as `20^3` can't overflow.
+**Proved,** for the plain searches' counting in step 5, whatever automaton it's given: its entries are in dictionary order, with no repeats. Each name that the automaton accepts has a position, no other has one, and the entry at that position is that name. Neither search can crash. Reading a number such as `20^3` can't overflow.
 
 **Checked at every compile:** the automaton has exactly as many names as the shelf has numbers.
 
 **Only tested:** that the automaton's names are the grammar's, and so the round trips from a number through its spelling or its position, and the refusals. Made-up grammars are compared with a plain model that spells everything and sorts, and the numbers in each refusal are checked against it. The samples are listed and sorted on small shelves, and make the round trips on 50,000 numbers each at full size. A million English names are compared with `sort`.
+
+**The fast searches are only tested,** so the proof doesn't cover a long `ask` or `list`. Their answers are compared with the plain searches' on the samples, on the made-up grammars, and on misspelled, malformed and very long lines.
