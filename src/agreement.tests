@@ -1,7 +1,7 @@
 // Compares the fast searches with the plain ones.
 import ./desk { Desk, Replies, Tables }
 import ./express { Express }
-import ./library { Library }
+import ./library { Entry, Library }
 import ./listing
 import ./numbers { Amount }
 import ./phrasebook { Item, Phrasebook }
@@ -62,4 +62,20 @@ pub fn check_answers(shelved: Library, step_worth: Int, lines: [u8]) {
   var unaided = Replies {}
   clerk.answer(library.compile("alphabet %\nrule top\n0: %", 1), tables, input, edit unaided)
   expect unaided.unanswered == expected.unanswered
+}
+
+// Both kinds of search have to answer all four questions about each entry as it's given here.
+pub fn check_entries(shelved: Library, step_worth: Int, entries: [Entry]) {
+  automaton = Express.of(shelved, step_worth) else panic("the language is small")
+  var input = Sheet {}, expected = "", replies = Replies {}
+  for entry in entries {
+    Entry { position, number, name } = entry
+    input.add("spell {number}\nparse {name}\nfind {number}\nat {position}\n")
+    expected += "{name}\n{number}\n{position}\n{position}\t{number}\t{name}\n"
+    check_rows(shelved, automaton, position, 2)
+  }
+
+  replies.add_all_plainly(shelved, input)
+  expect replies.text.written().utf8() == expected
+  check_answers(shelved, step_worth, input.written())
 }

@@ -26,15 +26,27 @@ pub fn sample_numbers() -> List<Int> {
 // A grammar over the letters a to d, whose first rule is `top`. A semicolon separates its lines.
 pub fn tiny(lines: Str) -> Text { "alphabet a b c d\nrule top\n{lines.replace(";", "\n")}" }
 
+// The alphabet line of a sample, read without the tool's help.
+pub fn letters_of(source: Str) -> List<Text> {
+  line = source.lines().first_where(each => each.starts_with("alphabet ")) else panic("it has one")
+  line.replace(`" "`, "_").split(' ').list()[1..].map(letter => letter.replace("_", " "))
+}
+
+// The place in the alphabet of the longest letter that the text starts with.
+pub fn first_letter(text: Str, letters: [Text]) -> Int {
+  longest = letters.filter(letter => text.starts_with(letter)).max_by(letter => letter.size)
+    else panic("the text isn't in the alphabet")
+
+  letters.find(longest) else panic("it's one of them")
+}
+
 // The places in the alphabet of a name's letters, taking the longest letter each time.
 pub fn sort_key(name: Str, letters: [Text]) -> List<Int> {
   var key = List<Int>(), rest = name
   while not rest.is_empty() {
-    longest = letters.filter(letter => rest.starts_with(letter)).max_by(letter => letter.size)
-      else panic("the name isn't in the alphabet")
-
-    key.push(letters.find(longest) else panic("it's one of them"))
-    rest = rest[longest.size..]
+    letter = first_letter(rest, letters)
+    key.push(letter)
+    rest = rest[letters[letter].size..]
   }
 
   key

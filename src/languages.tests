@@ -1,7 +1,9 @@
 // The sample languages, at their full size.
 import random
-import ./helpers { dunnish, samples, sort_key, tlachi, tweet, zigguri }
-import ./library { Library, compile }
+import ./agreement { check_entries }
+import ./census { names_before }
+import ./helpers { dunnish, letters_of, sample_numbers, samples, sort_key, tlachi, tweet, zigguri }
+import ./library { Entry, Library, compile }
 import ./numbers { quadrillion }
 
 test "Dunnish says units before dozens" {
@@ -24,12 +26,6 @@ test "Zigguri counts in sixties, from the small end" {
 }
 
 test "Tweet nests squares" { expect compile(tweet).spell(5 * 16 + 3) == "tuu ti wit pii" }
-
-// The alphabet line of a sample, read without the tool's help.
-fn letters_of(source: Str) -> List<Text> {
-  line = source.lines().first_where(each => each.starts_with("alphabet ")) else panic("it has one")
-  line.replace(`" "`, "_").split(' ').list()[1..].map(letter => letter.replace("_", " "))
-}
 
 fn check_position(shelved: Library, letters: [Text], position: Int) {
   entry = shelved.entry_at(position) else panic("it's on the shelf")
@@ -63,7 +59,17 @@ test "a small shelf is in the order that spelling and sorting give" {
   var named = List.filled_by(size, n => (n, shelved.spell(n) else panic("it's on the shelf")))
   named.sort_by(((_, name)) => sort_key(name, letters))
   for index, (number, name) in named {
-    expect shelved.entry_at(index + 1) == library.Entry { position: index + 1, number, name }
+    expect shelved.entry_at(index + 1) == Entry { position: index + 1, number, name }
     expect shelved.position_of(number) == index + 1
   }
+}
+
+test "positions on a large shelf are those that a census of the grammar gives" {
+  source = each(samples)
+  size = each(quadrillion, 987_654_321_987)
+  (shelved, letters) = (compile(source, size), letters_of(source))
+  check_entries(shelved, 10_000, sample_numbers().filter(number => number < size).map(number => {
+    name = shelved.grammar.spell(number)
+    Entry { position: names_before(shelved.grammar, letters, size, name) + 1, number, name }
+  }))
 }
