@@ -18,7 +18,7 @@ The spec is silent on these, so each has a working answer.
 ## Other rules
 - Text is compared character by character, with no case folding or Unicode normalization. A query has to be typed as the grammar writes it.
 - The characters `{ } [ ] | "` and control characters can't be in a letter.
-- A character that's listed only inside longer letters can't stand alone in a word. If a join strands one, as "n" + "gh" does when "ng" is a letter, it sorts after every listed letter.
+- A character that's listed only inside longer letters can't stand alone in a word. If a join strands one, as "n" + "gh" does when "ng" is a letter, it sorts after every listed letter. Such characters are in the order that the alphabet first shows them.
 - An empty name counts as no name.
 - Only the numbers on the shelf are checked, so a grammar that's refused at full size may be accepted with `--below`. A line that no number reaches isn't an error.
 - The state limit applies to each stage of compiling, before equal states are merged, and 64 steps of work count as one state. So a grammar can need a higher limit than the sizes that `check` prints.

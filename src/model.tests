@@ -7,6 +7,7 @@ import ./agreement { check_answers, check_rows, check_spelling, questions_about 
 import ./express { Express }
 import ./helpers { sort_key }
 import ./library { Entry, Library, compile }
+import ./refusal { Refusal }
 
 type Atom = word(Text) | call(rule: Int, part: Char)
 
@@ -16,15 +17,69 @@ type Element = plain(Atom) | optional(unless_round: List<Atom>, if_round: List<A
 data Line { first: Int, last: Int, divisor: Int?, elements: List<Element> }
 data Language { letters: List<Text>, rules: List<List<Line>> }
 
-fn some_word(edit rng: Rng, longest: Int) -> Atom {
-  :word(List.filled_by(1 + rng.below(longest), _ => "{Char("abcd"[rng.below(4)])}").join(""))
+// Makes up the parts of one language. Its words are strung together from the `syllables`.
+type Inventor { rng: Rng, letters: List<Text>, syllables: List<Text>, rule_count: Int }
+
+// Four characters, each a letter, and some letters that are made of them.
+fn plain_inventor(seed: Int) -> Inventor {
+  var rng = random.new(seed), letters: List<Text> = ["a", "b", "c", "d"]
+  for digraph in ["aa", "ab", "ba", "abc", "bcd", "dddd"] {
+    if rng.below(4) == 0 { letters.push(digraph) }
+  }
+
+  rng.shuffle(edit letters)
+  rule_count = 1 + rng.below(3)
+  Inventor { rng, letters, syllables: ["a", "b", "c", "d"], rule_count }
 }
 
-fn dividing_elements(edit rng: Rng, rule_count: Int) -> List<Element> {
-  quotient = Atom.call(rng.below(rule_count), 'q')
-  remainder = Atom.call(rng.below(rule_count), 'r')
-  (joint, ending) = (some_word(edit rng, 2), some_word(edit rng, 2))
-  var elements: List<Element> = match rng.below(6) {
+// Characters of one to four bytes, several of which differ only in their last. Some may be listed
+// only inside longer letters, so that a join can strand them.
+fn exotic_inventor(seed: Int) -> Inventor {
+  var rng = random.new(seed)
+  var characters: List<Text> = ["a", " ", "é", "è", "ĩ", "ᚠ", "ᚢ", "語", "𐌰", "𐌱"]
+  rng.shuffle(edit characters)
+  var letters = copy characters[..3 + rng.below(2)]
+  for _ in 0..rng.below(7) {
+    letters.push_unique(List.filled_by(2 + rng.below(2), _ => characters[rng.below(5)]).join(""))
+  }
+
+  // After a word that ends in the first character, this takes the start of a letter from the next.
+  if rng.below(2) == 0 {
+    letters.push_unique(characters[0] + characters[5])
+    letters.push_unique(characters[5] + characters[6])
+  }
+
+  rng.shuffle(edit letters)
+  rule_count = 1 + rng.below(3)
+  Inventor { rng, syllables: letters, letters, rule_count }
+}
+
+// The listed letters, and then each character that's listed only inside them.
+fn all_letters(listed: [Text]) -> List<Text> {
+  var letters = copy listed
+  for character in listed.join("").chars { letters.push_unique("{character}") }
+  letters
+}
+
+fn strands_a_character(text: Str, listed: [Text]) -> Bool {
+  sort_key(text, all_letters(listed)).any(letter => letter >= listed.size)
+}
+
+fn Inventor.below(edit self, limit: Int) -> Int { @rng.below(limit) }
+
+fn Inventor.word(edit self, longest: Int) -> Atom {
+  loop {
+    word =
+      List.filled_by(1 + @below(longest), _ => @syllables[@rng.below(@syllables.size)]).join("")
+    if not strands_a_character(word, @letters) { return :word(word) }
+  }
+}
+
+fn Inventor.dividing_elements(edit self) -> List<Element> {
+  quotient = Atom.call(@below(@rule_count), 'q')
+  remainder = Atom.call(@below(@rule_count), 'r')
+  (joint, ending) = (@word(2), @word(2))
+  var elements: List<Element> = match @below(6) {
     0 => [:plain(quotient), :plain(remainder), :plain(joint)]
     1 => [:plain(quotient), :optional([remainder], []), :plain(joint)]
     2 => [:plain(quotient), :optional([remainder, joint], []), :plain(ending)]
@@ -33,57 +88,45 @@ fn dividing_elements(edit rng: Rng, rule_count: Int) -> List<Element> {
     else => [:optional([remainder, joint, quotient], [quotient, ending])]
   }
 
-  rng.shuffle(edit elements)
-  if rng.below(20) == 0 { elements.pop() }
+  @rng.shuffle(edit elements)
+  if @below(20) == 0 { elements.pop() }
   elements
 }
 
 // Mostly a word for each digit, and then lines that divide, with the odd exception, gap or loop.
-fn some_rule(edit rng: Rng, rule_count: Int) -> List<Line> {
+fn Inventor.rule(edit self) -> List<Line> {
   var lines = List<Line>()
-  for _ in 0..rng.below(3) {
-    first = rng.below(40)
-    atom = match rng.below(10) {
+  for _ in 0..@below(3) {
+    first = @below(40)
+    atom = match @below(10) {
       0 => Atom.word("")
-      1 | 2 | 3 => Atom.call(rng.below(rule_count), 'n')
-      else => some_word(edit rng, 6)
+      1 | 2 | 3 => Atom.call(@below(@rule_count), 'n')
+      else => @word(6)
     }
 
-    last = if atom is :call(..) { first + rng.below(9) } else { first }
+    last = if atom is :call(..) { first + @below(9) } else { first }
     lines.push(Line { first, last, divisor: none, elements: [:plain(atom)] })
   }
 
-  var next = 2 + rng.below(4)
+  var next = 2 + @below(4)
   for digit in 0..next {
-    elements: List<Element> = [:plain(some_word(edit rng, 5))]
+    elements: List<Element> = [:plain(@word(5))]
     lines.push(Line { first: digit, last: digit, divisor: none, elements })
   }
 
   while next < 200 {
-    last = next + rng.below(100)
-    divisor = if rng.below(30) == 0 { next + 1 } else { 2 + rng.below(next - 1) }
-    lines.push(Line {
-      first: next,
-      last,
-      divisor,
-      elements: dividing_elements(edit rng, rule_count),
-    })
+    last = next + @below(100)
+    divisor = if @below(30) == 0 { next + 1 } else { 2 + @below(next - 1) }
+    lines.push(Line { first: next, last, divisor, elements: @dividing_elements() })
 
-    next = if rng.below(20) == 0 { last + 2 } else { last + 1 }
+    next = if @below(20) == 0 { last + 2 } else { last + 1 }
   }
 
   lines
 }
 
-fn some_language(edit rng: Rng) -> Language {
-  var letters: List<Text> = ["a", "b", "c", "d"]
-  for digraph in ["aa", "ab", "ba", "abc", "bcd", "dddd"] {
-    if rng.below(4) == 0 { letters.push(digraph) }
-  }
-
-  rng.shuffle(edit letters)
-  rule_count = 1 + rng.below(3)
-  Language { letters, rules: List.filled_by(rule_count, _ => some_rule(edit rng, rule_count)) }
+fn Inventor.language(edit self) -> Language {
+  Language { letters: copy @letters, rules: List.filled_by(@rule_count, _ => @rule()) }
 }
 
 fn written(atoms: [Atom]) -> Text {
@@ -96,7 +139,7 @@ fn written(atoms: [Atom]) -> Text {
 }
 
 fn Language.source(self) -> Text {
-  var source = "alphabet {@letters.join(" ")}\n"
+  var source = "alphabet \"{@letters.join(`" "`)}\"\n"
   for id, lines in @rules {
     source += "rule rule{id}\n"
     for line in lines {
@@ -120,27 +163,23 @@ fn Language.name(self, rule: Int, number: Int, depth: Int = 0) -> Text? {
   line = try @rules[rule].first_where(each => each.first <= number <= each.last)
   divisor = line.divisor else 1
   var name = ""
-  for element in line.elements {
-    atoms: List<Atom> = match element {
-      :plain(atom) => [atom]
-      :optional(unless_round, if_round) => if number % divisor == 0 {
-        if_round
-      } else {
-        unless_round
-      }
-    }
-
-    for atom in atoms {
-      name += match atom {
-        :word(word) => word
-        :call(inner, 'q') => try @name(inner, number / divisor, depth + 1)
-        :call(inner, 'r') => try @name(inner, number % divisor, depth + 1)
-        :call(inner, _) => try @name(inner, number, depth + 1)
-      }
+  for atom in line.atoms(is_round: number % divisor == 0) {
+    name += match atom {
+      :word(word) => word
+      :call(inner, 'q') => try @name(inner, number / divisor, depth + 1)
+      :call(inner, 'r') => try @name(inner, number % divisor, depth + 1)
+      :call(inner, _) => try @name(inner, number, depth + 1)
     }
   }
 
   name
+}
+
+fn Line.atoms(self, is_round: Bool) -> List<Atom> {
+  @elements.flat_map(element => match element {
+    :plain(atom) => [atom]
+    :optional(unless_round, if_round) => if is_round { if_round } else { unless_round }
+  })
 }
 
 fn check_shelf(shelved: Library, names: [Text], letters: [Text]) {
@@ -151,53 +190,98 @@ fn check_shelf(shelved: Library, names: [Text], letters: [Text]) {
     expect shelved.spell(number) == name
     expect shelved.entry_at(index + 1) == Entry { position: index + 1, number, name }
     expect shelved.position_of(number) == index + 1
-    for text in [name, name + "a", "b" + name, copy name[1..], copy name[..name.size - 1]] {
-      expect shelved.parse(text) == names.find(text)
+    for text in near_misses(name, letters) { expect shelved.parse(text) == names.find(text) }
+  }
+}
+
+// The name itself, and the name with a little more or less at either end.
+fn near_misses(name: Str, letters: [Text]) -> List<Text> {
+  characters = name.char_list().map(character => "{character}")
+  (headless, tailless) = (characters[1..].join(""), characters[..characters.size - 1].join(""))
+  [name, name + "a", "b" + name, name + letters[0], letters[1] + name, headless, tailless]
+}
+
+// Words that are side by side in a template count as one, and that mustn't strand a character.
+fn Line.has_bad_word(self, letters: [Text]) -> Bool {
+  [false, true].any(is_round => {
+    runs = @atoms(is_round).split_where(atom => atom is :call(..))
+    runs.any(words => strands_a_character(written(words), letters))
+  })
+}
+
+// The number of the first line in the source that has such a word.
+fn Language.first_bad_line(self) -> Int? {
+  var line_number = 1
+  for lines in @rules {
+    line_number += 1
+    for line in lines {
+      line_number += 1
+      if line.has_bad_word(@letters) { return line_number }
     }
+  }
+
+  none
+}
+
+// Returns the kind of refusal, once the model has shown the same fault.
+fn check_refusal(language: Language, size: Int, reason: Refusal) -> Text {
+  match reason {
+    :bad_line(line_number, _) => {
+      expect language.first_bad_line() == line_number
+      "bad word"
+    }
+    :unnamed(request) | :endless(request) => {
+      expect 0 <= request.number < size and language.name(0, request.number) is none
+      if reason is :unnamed(_) { "gap" } else { "loop" }
+    }
+    :empty_name(number) => {
+      expect 0 <= number < size and language.name(0, number) == ""
+      "empty"
+    }
+    :same_name(first, second, name) => {
+      expect 0 <= first < second < size
+      expect language.name(0, first) == name and language.name(0, second) == name
+      "clash"
+    }
+    else => panic("a grammar was refused for no good reason: {reason}")
   }
 }
 
 // Returns the kind of verdict, once it has been checked.
-fn check_one(seed: Int) -> Str {
-  var rng = random.new(seed)
-  language = some_language(edit rng)
-  size = 1 + rng.below(if rng.below(2) == 0 { 20 } else { 200 })
-  names = List.filled_by(size, number => language.name(0, number))
+fn check_one(take inventor: Inventor) -> Text {
+  language = inventor.language()
+  size = 1 + inventor.below(if inventor.below(2) == 0 { 20 } else { 200 })
   shelved = compile(language.source(), size) catch reason {
-    match reason {
-      :unnamed(request) | :endless(request) => {
-        expect names[request.number] is none
-        return if reason is :unnamed(_) { "gap" } else { "loop" }
-      }
-      :empty_name(number) => {
-        expect names[number] == ""
-        return "empty"
-      }
-      :same_name(first, second, name) => {
-        expect first != second and names[first] == name and names[second] == name
-        return "clash"
-      }
-      else => panic("a small grammar was refused for no good reason: {reason}")
-    }
+    return check_refusal(language, size, reason)
   }
 
+  expect language.first_bad_line() is none
+  names = List.filled_by(size, number => language.name(0, number))
   proper = names.filter_map(name => name).filter(name => not name.is_empty())
   expect Set.of(proper).size == size
-  check_shelf(shelved, proper, language.letters)
+  check_shelf(shelved, proper, all_letters(language.letters))
   all = List.filled_by(size, number => number)
   check_spelling(shelved, all)
-  check_answers(shelved, rng.below(200), questions_about(shelved, all))
-  automaton = Express.of(shelved, worth: rng.below(200)) else panic("it's small")
+  check_answers(shelved, inventor.below(200), questions_about(shelved, all))
+  automaton = Express.of(shelved, worth: inventor.below(200)) else panic("it's small")
   check_rows(shelved, automaton, 1, size)
-  check_rows(shelved, automaton, 1 + rng.below(size), 3)
-  "sound"
+  check_rows(shelved, automaton, 1 + inventor.below(size), 3)
+  if proper.any(name => strands_a_character(name, language.letters)) { "stranded" } else { "sound" }
 }
 
-test "the tool agrees with the model" (seed: u32) { _ = check_one(seed) }
+test "the tool agrees with the model" (seed: u32) { _ = check_one(plain_inventor(seed)) }
 
 test "and the made-up grammars reach every verdict" {
   var verdicts = Map<Text, Int>()
-  for seed in 0..1500 { verdicts.increment(check_one(seed)) }
+  for seed in 0..1500 { verdicts.increment(check_one(plain_inventor(seed))) }
   expect verdicts["sound"] > 500 and verdicts["clash"] > 100
   expect verdicts["gap"] > 10 and verdicts["loop"] > 10 and verdicts["empty"] > 10
+}
+
+test "it agrees on characters of several bytes" (seed: u32) { _ = check_one(exotic_inventor(seed)) }
+
+test "and those grammars often strand one" {
+  var verdicts = Map<Text, Int>()
+  for seed in 0..600 { verdicts.increment(check_one(exotic_inventor(seed))) }
+  expect verdicts["sound"] > 200 and verdicts["stranded"] > 30 and verdicts["bad word"] > 2
 }
