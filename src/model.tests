@@ -1,12 +1,15 @@
-// Makes up small grammars, and compares the tool with spelling every number and sorting.
+// Makes up grammars, and compares the tool with spelling every number and sorting. Where a shelf is
+// too large for that, positions come from a census.
 //
 // The model works from the made-up grammar itself, and the tool from its text, so they share no
 // code.
 import random { Rng }
-import ./agreement { check_answers, check_rows, check_spelling, questions_about }
+import ./agreement { check_answers, check_entries, check_rows, check_spelling, questions_about }
+import ./census { names_before }
 import ./express { Express }
 import ./helpers { sort_key }
 import ./library { Entry, Library, compile }
+import ./numbers { quadrillion }
 import ./refusal { Refusal }
 
 type Atom = word(Text) | call(rule: Int, part: Char)
@@ -67,10 +70,14 @@ fn strands_a_character(text: Str, listed: [Text]) -> Bool {
 
 fn Inventor.below(edit self, limit: Int) -> Int { @rng.below(limit) }
 
-fn Inventor.word(edit self, longest: Int) -> Atom {
+fn Inventor.word(edit self, longest: Int, shortest: Int = 1) -> Atom {
   loop {
-    word =
-      List.filled_by(1 + @below(longest), _ => @syllables[@rng.below(@syllables.size)]).join("")
+    word = List
+      .filled_by(
+        shortest + @below(longest + 1 - shortest),
+        _ => @syllables[@rng.below(@syllables.size)],
+      )
+      .join("")
     if not strands_a_character(word, @letters) { return :word(word) }
   }
 }
@@ -129,6 +136,65 @@ fn Inventor.language(edit self) -> Language {
   Language { letters: copy @letters, rules: List.filled_by(@rule_count, _ => @rule()) }
 }
 
+// A word for each digit, and then a line for each power up to `size`. A power's quotients may be
+// too many to keep ready-made, and a few numbers of any length are irregular.
+fn Inventor.large_rule(edit self, powers: [Int], size: Int) -> List<Line> {
+  var lines = List<Line>()
+  for _ in 0..@below(3) {
+    number = @number_below(size)
+    elements: List<Element> = [:plain(@long_word())]
+    lines.push(Line { first: number, last: number, divisor: none, elements })
+  }
+
+  for digit in 0..powers[0] {
+    elements: List<Element> = [:plain(@long_word())]
+    lines.push(Line { first: digit, last: digit, divisor: none, elements })
+  }
+
+  for i, power in powers {
+    last = (powers.get(i + 1) else quadrillion) - if @below(200) == 0 { 2 } else { 1 }
+    lines.push(Line { first: power, last, divisor: power, elements: @large_elements() })
+  }
+
+  lines
+}
+
+// Long enough that a clash is rare, and now and then longer than the blocks that are copied.
+fn Inventor.long_word(edit self) -> Atom {
+  @word(if @below(12) == 0 { 40 } else { 7 }, shortest: 4)
+}
+
+fn Inventor.large_elements(edit self) -> List<Element> {
+  quotient = Atom.call(@below(@rule_count), 'q')
+  remainder = Atom.call(@below(@rule_count), 'r')
+  (power, joint) = (@long_word(), @word(2))
+  match @below(5) {
+    0 => [:plain(quotient), :plain(power), :optional([remainder], [])]
+    1 => [:plain(quotient), :plain(power), :optional([joint, remainder], [@word(2)])]
+    2 => [:optional([remainder, joint], []), :plain(power), :plain(quotient), :plain(@long_word())]
+    3 => [:plain(power), :plain(quotient), :plain(joint), :plain(remainder)]
+    else => [:plain(power), :plain(remainder), :plain(joint), :plain(quotient)]
+  }
+}
+
+fn Inventor.large_language(edit self, size: Int) -> Language {
+  var powers: List<Int> = [2 + @below(11)], power = powers[0]
+  loop {
+    power *= 2 + @below(min(power - 1, if @below(3) == 0 { 9000 } else { 30 }))
+    if power >= size { break }
+    powers.push(power)
+  }
+
+  @rule_count = min(@rule_count, 2)
+  rules = List.filled_by(@rule_count, _ => @large_rule(powers, size))
+  Language { letters: @letters, rules }
+}
+
+// Every length is as likely as another.
+fn Inventor.number_below(edit self, size: Int) -> Int {
+  @below(max(size >> @below(size.bit_width()), 1))
+}
+
 fn written(atoms: [Atom]) -> Text {
   atoms
     .map(atom => match atom {
@@ -157,9 +223,9 @@ fn Language.source(self) -> Text {
 }
 
 // Returns none if the number meets a gap or a loop. These grammars have at most 3 rules, and a
-// number can shrink at most 16 times, so only a loop goes 60 deep.
+// number can shrink at most 50 times, so only a loop goes 160 deep.
 fn Language.name(self, rule: Int, number: Int, depth: Int = 0) -> Text? {
-  if depth > 60 { return none }
+  if depth > 160 { return none }
   line = try @rules[rule].first_where(each => each.first <= number <= each.last)
   divisor = line.divisor else 1
   var name = ""
@@ -284,4 +350,43 @@ test "and those grammars often strand one" {
   var verdicts = Map<Text, Int>()
   for seed in 0..600 { verdicts.increment(check_one(exotic_inventor(seed))) }
   expect verdicts["sound"] > 200 and verdicts["stranded"] > 30 and verdicts["bad word"] > 2
+}
+
+// The same for a shelf that's too large to list, on a sample of its numbers.
+fn check_large(take inventor: Inventor) -> Text {
+  size = if inventor.below(3) == 0 { quadrillion } else { 3000 + inventor.number_below(10.pow(14)) }
+  language = inventor.large_language(size)
+  shelved = compile(language.source(), size) catch reason {
+    return check_refusal(language, size, reason)
+  }
+
+  // Mistakes are likeliest where one line gives way to another.
+  borders = language.rules[0].flat_map(line => [line.first, line.last]).filter(each => each < size)
+  numbers = List.filled_by(150, _ => inventor.number_below(size)) + borders + [size - 1]
+  names = numbers.map(number => language.name(0, number) else panic("{number} has no name"))
+  letters = all_letters(language.letters)
+  for i, name in names {
+    expect shelved.spell(numbers[i]) == name and shelved.parse(name) == numbers[i]
+    for text in near_misses(name, letters) {
+      if shelved.parse(text) is some(number) { expect language.name(0, number) == text }
+    }
+  }
+
+  step_worth = inventor.below(5000)
+  check_answers(shelved, step_worth, questions_about(shelved, numbers))
+  check_entries(shelved, step_worth, List.filled_by(10, i => Entry {
+    position: names_before(shelved.grammar, letters, size, names[i]) + 1,
+    number: numbers[i],
+    name: names[i],
+  }))
+
+  if names.any(name => strands_a_character(name, language.letters)) { "stranded" } else { "sound" }
+}
+
+test "it agrees on large shelves" (seed: u32) { _ = check_large(exotic_inventor(seed)) }
+
+test "and most of those are accepted" {
+  var verdicts = Map<Text, Int>()
+  for seed in 0..40 { verdicts.increment(check_large(exotic_inventor(seed))) }
+  expect verdicts["sound"] > 10 and verdicts["stranded"] > 10
 }
