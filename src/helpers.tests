@@ -26,6 +26,15 @@ pub fn sample_numbers() -> List<Int> {
 // A grammar over the letters a to d, whose first rule is `top`. A semicolon separates its lines.
 pub fn tiny(lines: Str) -> Text { "alphabet a b c d\nrule top\n{lines.replace(";", "\n")}" }
 
+// Each name is binary digits, with an extra "a" put in ahead of the last `digits` of them. To find
+// the end, a deterministic automaton has to remember that many digits.
+pub fn hard_to_determinize(digits: Int) -> Text {
+  var lines = "0..<2^{digits} by 2^{digits}: \"a\{d{digits} r}\"; 0.. by 2^{digits}: \"\{high q}a\{d{digits} r}\""
+  lines += `; rule high; 1: b; 2.. by 2: "{q}{d1 r}"; rule d1; 0..1: a b`
+  for i in 2..=digits { lines += "; rule d{i}; 0.. by 2: \"\{d{i - 1} q}\{d1 r}\"" }
+  tiny(lines)
+}
+
 // The alphabet line of a sample, read without the tool's help.
 pub fn letters_of(source: Str) -> List<Text> {
   line = source.lines().first_where(each => each.starts_with("alphabet ")) else panic("it has one")

@@ -1,4 +1,4 @@
-import ./helpers { english, tiny }
+import ./helpers { english, hard_to_determinize, tiny }
 import ./numbers { quadrillion }
 
 fn refusal_of(source: Str, size: ShelfSize, max_states: StateLimit = 100_000) -> Text {
@@ -54,15 +54,6 @@ test "a single clash among a quadrillion names is found" {
 
 test "an empty name is no name" {
   expect refusal_of(tiny(`0..1: a ""`), 2) == "1 has no name, because it's spelled with no letters"
-}
-
-// Each name is binary digits, with an extra "a" put in ahead of the last `digits` of them. To find
-// the end, a deterministic automaton has to remember that many digits.
-fn hard_to_determinize(digits: Int) -> Text {
-  var lines = "0..<2^{digits} by 2^{digits}: \"a\{d{digits} r}\"; 0.. by 2^{digits}: \"\{high q}a\{d{digits} r}\""
-  lines += `; rule high; 1: b; 2.. by 2: "{q}{d1 r}"; rule d1; 0..1: a b`
-  for i in 2..=digits { lines += "; rule d{i}; 0.. by 2: \"\{d{i - 1} q}\{d1 r}\"" }
-  tiny(lines)
 }
 
 test "a small automaton can outgrow the state limit as it's made deterministic" {

@@ -1,0 +1,95 @@
+// A long job has to print the same whether or not its tables can be built. Each test here has a
+// grammar that's past one of their size limits, and runs the real main on it.
+import server/scenarios { run_command, write_file }
+import ./agreement { questions_about }
+import ./byte_automaton { ByteAutomaton }
+import ./helpers { hard_to_determinize, tiny }
+import ./junctions { Graph }
+import ./library { compile }
+import ./main
+import ./skimmer { Skimmer }
+
+type Limit = links | graph | leaps | byte_steps | glances
+
+// Says which table can't be built, so that a test notices if its grammar stops being too large.
+fn first_limit(shelved: Library) -> Limit? {
+  if shelved.tracer is none { return :links }
+  if Express.of(shelved, list_step_worth) is none {
+    return if Graph.of(shelved, 1 << 20) is none { :graph } else { :leaps }
+  }
+
+  by_bytes = ByteAutomaton.of(shelved) else return :byte_steps
+  if Skimmer.of(by_bytes) is none { :glances } else { none }
+}
+
+fn check_long_jobs(source: Str, size: Int, limit: Limit?) {
+  shelved = compile(source, size)
+  expect first_limit(shelved) == limit
+
+  // Blank lines are the cheapest way to make a job long.
+  var input = Sheet {}, expected = Replies {}
+  input.add("\n".repeat(small_job(shelved)))
+  input.add(questions_about(shelved, List.filled_by(100, i => (size - 1) * i / 99)))
+  expected.add_all_plainly(shelved, input)
+  count = small_job(shelved) + 1
+  scenarios.run(main.main, autostart: false, () => {
+    write_file("grammar", source)
+    asked = run_command("grammar ask --below {size}", input: input.written())
+    expect asked.stdout == expected.text.written().utf8() and asked.exit_code == 1
+    expect asked.stderr
+      == "librarian: {expected.unanswered.with_commas()} questions had no answer\n"
+
+    listed = run_command("grammar list --below {size} --from 2 --count {count}")
+    rows = listed.stdout.lines()
+    expect rows.size == count and listed.exit_code == 0
+    for i in 0..100 {
+      row = (count - 1) * i / 99
+      expect rows[row] == queries.answer(shelved, :at, "{row + 2}")
+    }
+  })
+}
+
+test "a long job is right past the tracer's limit on links" with scenarios {
+  set_time_limit(120s)
+  check_long_jobs(hard_to_determinize(13), 1 << 29, :links)
+}
+
+test "past the limit on the graph of junctions" with scenarios {
+  set_time_limit(120s)
+
+  // Every run of five digits is a letter, so a junction has 32 roads, each with its own links.
+  runs = List.filled_by(32, n => (32 + n).to_radix(2, 6)[1..].replace("0", "a").replace("1", "b"))
+  check_long_jobs(hard_to_determinize(11).replace("c d", runs.join(" ")), 1 << 27, :graph)
+}
+
+test "past the limit on one hub's leaps" with scenarios {
+  set_time_limit(120s)
+  size = 1 << 16
+  letters = List.filled_by(size, i => "{Char.of(u32(0x2_0000 + i)) else panic("it's a character")}")
+  words = letters.reversed().join(" ")
+  check_long_jobs("alphabet {letters.join(" ")}\nrule top\n0..<{size}: {words}", size, :leaps)
+}
+
+// Binary numbers, except that one which isn't asked about has a name of this many bytes.
+fn with_long_name(bytes: Int) -> Text {
+  "alphabet a b 𐌰\nrule top\n12_345: {"𐌰".repeat(bytes / 4)}\n0..: \"\{bits n}\"\n"
+    + "rule bits\n0..1: a b\n2.. by 2: \{q}\{r}"
+}
+
+test "past the limit on the automaton of bytes" with scenarios {
+  set_time_limit(120s)
+  check_long_jobs(with_long_name(1 << 20), 1 << 17, :byte_steps)
+}
+
+test "past the skimmer's limit on glances" with scenarios {
+  set_time_limit(120s)
+  check_long_jobs(hard_to_determinize(11), 1 << 27, :glances)
+}
+
+test "and where the tables fit, but their states are too many for the ranker to name"
+    with scenarios {
+  set_time_limit(120s)
+  long_name = "c".repeat(17_000)
+  lines = `0..1: a b; 2.. by 2: "{bits q}{bits r}"`
+  check_long_jobs(tiny("0: {long_name}; {lines}; rule bits; {lines}"), 1 << 17, none)
+}
