@@ -34,10 +34,16 @@ pub fn Dfa.add_state(edit self, is_final: Bool, moves: [Move]) {
   require every move in moves { move.target < @states.size }
   require every i in 1..moves.size { moves[i - 1].letter < moves[i].letter }
   require is_final or not moves.is_empty()
+  claim @states.size == old @states.size + 1 and @states[..old @states.size] == old @states
+  claim @states[old @states.size].is_made_of(is_final, moves)
 
   var edges = List<Edge>(), count: Amount = if is_final { 1 } else { 0 }
   for done, move in moves {
-    invariant edges.size == done and every i in 0..done { edges[i].letter == moves[i].letter }
+    invariant edges.size == done
+    invariant every i in 0..done {
+      edges[i].letter == moves[i].letter and edges[i].target == moves[i].target
+    }
+
     invariant is_alphabetical(edges)
     invariant adds_up(@states, @states.size, is_final, edges, count)
 

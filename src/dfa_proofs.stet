@@ -93,6 +93,26 @@ spec fn accepts(states: [State], at: Int, name: [Letter]) -> Bool {
 
 pub spec fn Dfa.has(self, name: [Letter]) -> Bool { accepts(@states, @states.size - 1, name) }
 pub spec fn Dfa.rank(self, name: [Letter]) -> Int { passed(@states, @states.size - 1, name) }
+pub spec fn Dfa.has_from(self, at: Int, name: [Letter]) -> Bool { accepts(@states, at, name) }
+
+pub spec fn State.is_made_of(self, is_final: Bool, moves: [Move]) -> Bool {
+  @is_final == is_final and @edges.size == moves.size and every i in 0..moves.size {
+    @edges[i].letter == moves[i].letter and @edges[i].target == moves[i].target
+  }
+}
+
+// A state has the name that ends there, and those that go along one of its edges.
+pub proof fn names_go_along_edges(shelf: Dfa, at: Int, name: [Letter]) {
+  require 0 <= at < shelf.states.size
+  claim shelf.has_from(at, name)
+    == if name.size == 0 {
+      shelf.states[at].is_final
+    } else {
+      any edge in shelf.states[at].edges {
+        edge.letter == name[0] and shelf.has_from(edge.target, name[1..])
+      }
+    }
+}
 
 proof fn joined(states: [State], at: Int, first: [Letter], second: [Letter]) {
   spec middle = reached(states, at, first)
