@@ -44,7 +44,7 @@ pub fn compile(
 
   if parser.parse([]) is some(number) { fail :empty_name(number) }
   var shelf = minimize(sets.draft)
-  if language.alphabet.has_digraphs() {
+  if language.alphabet.has_digraphs {
     shelf = minimize(digraphs.regroup(shelf, language.alphabet, max_states))
   }
 
