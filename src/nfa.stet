@@ -4,6 +4,8 @@
 // built backward from the end of a name, so that equal states are made once and shared, and every
 // state leads only to states with smaller ids.
 
+part nfa_proofs
+
 import ./alphabet { Alphabet, Letter }
 import ./plan { Plan, Step }
 import ./refusal { Refusal, check_size }
@@ -16,6 +18,14 @@ pub type State =
   // Adds the weight and goes to `next`, or else goes to `otherwise`. Neither reads a letter.
   | fork(weight: Int, next: StateId, otherwise: StateId?)
 
+fn State.leads_below(self, limit: Int) -> Bool {
+  match self {
+    :accept => true
+    :letter(_, next) | :fork(_, next, none) => next < limit
+    :fork(_, next, some(otherwise)) => next < limit and otherwise < limit
+  }
+}
+
 pub type Nfa {
   pub readonly states: List<State>,
   pub readonly start: StateId,
@@ -23,6 +33,7 @@ pub type Nfa {
   // For each state, a bit for each thing that can be read next, so that parsing skips dead ends.
   lookahead: List<u64>,
 }
+  claim looks_ahead(@lookahead, @states)
 
 const end_bit: u64 = 1 << 63
 
@@ -135,8 +146,13 @@ fn Builder.enter_word(edit self, word: Size, next: StateId) -> StateId fails Ref
 }
 
 fn lookahead_of(states: [State]) -> List<u64> {
+  require every at, state in states { state.leads_below(at) }
+  claim looks_ahead(result, states)
+
   var bits = List<u64>()
-  for state in states {
+  for done, state in states {
+    invariant looks_ahead(bits, states[..done])
+
     bits.push(match state {
       :accept => end_bit
       :letter(letter, _) => letter_bit(letter)
@@ -154,20 +170,41 @@ data Trail { state: StateId, read: Size, number: Int }
 // Returns the number that has this name. The search backtracks, but if no two numbers share a name,
 // it can't reach a state twice at the same place in the name, so it never repeats any work.
 pub fn Nfa.parse(self, name: [Letter]) -> Int? {
+  claim if result is some(number) { @reads(name, number) }
+  claim (result is not none) == @can_finish(@start, name)
+
   var trails: List<Trail> = [Trail { state: @start, read: 0, number: 0 }]
   while trails.pop() is some(trail) {
+    invariant every each in trails { @is_on_the_way(name, each) }
+    invariant if @can_finish(@start, name) {
+      any each in trails { @can_finish(each.state, name[each.read..]) }
+    }
+
     var state = trail.state, read = trail.read, number = trail.number
     loop {
+      invariant every each in trails { @is_on_the_way(name, each) }
+      invariant @is_on_the_way(name, Trail { state, read, number })
+      invariant if @can_finish(@start, name) {
+        @can_finish(state, name[read..])
+          or any each in trails { @can_finish(each.state, name[each.read..]) }
+      }
+
       wanted = if name.get(read) is some(letter) { letter_bit(letter) } else { end_bit }
+      proof lookahead_is_safe(self, state, name[read..])
+      proof paths_go_on(self, @start, name[..read], number, state)
       if @lookahead[state] & wanted == 0 { break }
       match @states[state] {
-        :accept => return number
+        :accept => {
+          proof paths_finish(self, @start, name, number)
+          return number
+        }
         :letter(letter, next) => {
           if letter != name[read] { break }
           (state, read) = (next, read + 1)
         }
         :fork(weight, next, otherwise) => {
           if otherwise is some(other) {
+            proof lookahead_is_safe(self, next, name[read..])
             if @lookahead[next] & wanted == 0 {
               state = other
               continue
