@@ -4,10 +4,12 @@
 // end of a name, and every path is a different number, so two numbers share a name exactly when
 // one prefix reaches an old state along two paths.
 
+part determinize_proofs
+
 import ./alphabet { Letter }
 import ./dfa { Move }
-import ./minimize { DraftState }
-import ./nfa { Nfa, StateId }
+import ./minimize { DraftState, drafted }
+import ./nfa { Nfa, StateId, finish }
 import ./refusal { Refusal, check_size }
 import ./tracer { Link, StateSet, Tracer, Turn, max_members }
 
@@ -39,60 +41,127 @@ type Explorer {
   advances: List<Advance> = [],
 }
 
+// The sets so far, and the members of those that are yet to be explored. `key` is space to work in.
+type Found {
+  sets: Map<List<StateId>, ()> = Map(),
+  waiting: Deque<List<Member>> = Deque(),
+  key: List<StateId> = [],
+}
+
 pub fn determinize(source: Nfa, max_states: Int) -> Determinized fails Refusal | Clash {
+  // No name is added.
+  claim if succeeds {
+    every name: List<Letter> {
+      if drafted(result.draft, 0, name) { source.can_finish(source.start, name) }
+    }
+  }
+
+  claim if succeeds and result.tracer is some(record) { record.is_true_to(source) }
+
   visits = List.filled(source.states.size, Visit { set: -1, number: 0 })
   var explorer = Explorer { source, visits }, draft = List<DraftState>()
-  var sets = Map<List<StateId>, ()>(), waiting = Deque<List<Member>>(), key = List<StateId>()
-  var traced: Tracer? = Tracer {}
-  sets.put([source.start], ())
-  waiting.push_back([Member { state: source.start, number: 0 }])
+  var found = Found {}, traced: Tracer? = Tracer {}
+  found.sets.put([source.start], ())
+  found.waiting.push_back([Member { state: source.start, number: 0 }])
 
   // Sets are explored in the order that they're found, so a set's id is its place in the draft.
-  while waiting.pop_front() is some(members) {
-    ending = explorer.explore(draft.size, members)
-    var moves = List<Move>()
-    for group in explorer.advances.chunks_by(advance => advance.letter) {
-      key.clear()
-      for advance in group { key.push(advance.member.state) }
-      known = sets.size
-      target = sets.position_or_insert(key, ())
-      if target == known { waiting.push_back(group.map(advance => advance.member)) }
-      moves.push(Move { letter: group[0].letter, target })
+  while found.waiting.pop_front() is some(members) {
+    invariant identical(explorer.source, source) and explorer.stack.is_empty()
+    invariant found.waits_from(draft.size)
+      and found.keys().size > 0
+      and found.keys()[0] == [source.start]
+    invariant every id, state in draft { is_true_state(state, found.keys(), id, source) }
+    invariant if traced is some(record) {
+      record.sets.size == draft.size
+        and tracer.are_true(record.sets, record.turns, record.links, found.keys(), source)
     }
 
+    ending = explorer.explore(draft.size, members)
     if members.size > max_members or (traced?.links.size else 0) > max_links { traced = none }
+    groups = explorer.advances.chunks_by(advance => advance.letter)
+    spec before = found.keys()
+    moves = found.add_targets(groups, proof_only(draft.size + 1))
+    proof keys_only_grow(draft, traced, before, found.keys(), source)
+    proof moves_are_true(groups, moves, members, ending, found.keys(), draft.size, source)
     if edit traced is some(record) {
-      add_set(edit record, members, explorer.advances, moves, ending)
+      add_set(
+        edit record,
+        members,
+        groups,
+        moves,
+        ending,
+        proof_only(found.keys()),
+        proof_only(source),
+      )
     }
 
     // Old states lead only to smaller ids, so each move lowers a set's largest member.
     level = members[members.size - 1].state
     draft.push(DraftState { is_final: ending is not none, moves, level })
-    check_size(sets.size, max_states, explorer.visit_count)
+    check_size(found.sets.size, max_states, explorer.visit_count)
+  }
+
+  if edit traced is some(record) { record.members = proof_only(found.keys()) }
+  prove every name: List<Letter> {
+    if drafted(draft, 0, name) { source.can_finish(source.start, name) }
+  } by {
+    no_name_is_added(draft, found.keys(), 0, name, source)
   }
 
   Determinized { draft, tracer: traced }
 }
 
+// Returns a move for each group of advances. A set that's new joins the waiting.
+fn Found.add_targets(edit self, groups: [[Advance]], first_waiting: ProofOnly<Int>) -> List<Move> {
+  proved require @waits_from(first_waiting)
+  claim @waits_from(first_waiting) and (old self).keys().is_prefix_of(@keys())
+  claim result.size == groups.size
+  claim every i, move in result { is_move_for(move, groups[i], @keys()) }
+
+  var moves = List<Move>()
+  for done, group in groups {
+    invariant @waits_from(first_waiting) and (old self).keys().is_prefix_of(@keys())
+    invariant moves.size == done
+      and every i, move in moves { is_move_for(move, groups[i], @keys()) }
+
+    @key.clear()
+    for advance in group { @key.push(advance.member.state) }
+    known = @sets.size
+    target = @sets.position_or_insert(@key, ())
+    if target == known { @waiting.push_back(group.map(advance => advance.member)) }
+    moves.push(Move { letter: group[0].letter, target })
+  }
+
+  moves
+}
+
 fn add_set(
   edit record: Tracer,
   members: [Member],
-  advances: [Advance],
+  groups: [[Advance]],
   moves: [Move],
   ending: Ending?,
+  keys: ProofOnly<List<List<StateId>>>,
+  source: ProofOnly<Nfa>,
 ) {
+  spec id = old record.sets.size
+  proved require tracer.are_true(record.sets, record.turns, record.links, keys, source)
+  proved require is_explored(groups, moves, members, ending, keys, record.sets.size, source)
+  claim record.sets.size == id + 1
+  claim tracer.are_true(record.sets, record.turns, record.links, keys, source)
+
   first_turn = record.turns.size
-  for i, advance in advances {
-    if i == 0 or advance.letter != advances[i - 1].letter {
-      target = u32(moves[record.turns.size - first_turn].target)
-      record.turns.push(Turn {
-        character: advance.letter,
-        target,
-        first_link: u32(record.links.size),
-      })
+  for done, move in moves {
+    invariant record.sets == old record.sets and record.turns.size == first_turn + done
+    invariant (old record.turns).is_prefix_of(record.turns)
+      and (old record.links).is_prefix_of(record.links)
+    invariant every i in first_turn..record.turns.size {
+      record.turns[i].is_true(record.links, keys, id, source)
     }
 
-    record.links.push(Link(advance.origin, advance.member.number - members[advance.origin].number))
+    first_link = u32(record.links.size)
+    add_links(edit record.links, groups[done], members)
+    record.turns.push(Turn { character: move.letter, target: u32(move.target), first_link })
   }
 
   record.sets.push(StateSet {
@@ -103,19 +172,51 @@ fn add_set(
   })
 }
 
+fn add_links(edit links: List<Link>, group: [Advance], members: [Member]) {
+  claim links.size == old links.size + group.size and (old links).is_prefix_of(links)
+  claim every i, advance in group { is_link_for(links[old links.size + i], advance, members) }
+
+  for done, advance in group {
+    invariant links.size == old links.size + done and (old links).is_prefix_of(links)
+    invariant every i in 0..done { is_link_for(links[old links.size + i], group[i], members) }
+
+    links.push(Link(advance.origin, advance.member.number - members[advance.origin].number))
+  }
+}
+
 // Follows every fork from the members, and leaves what can be read next in `advances`, in order.
 // Returns none if no name can end here.
 fn Explorer.explore(edit self, set: Int, members: [Member]) -> Ending? fails Clash {
+  proved require @stack.is_empty()
+  claim identical(@source, old @source)
+  claim if succeeds {
+    @stack.is_empty() and is_true_ending(result, members, @source)
+  }
+
+  claim if succeeds {
+    every advance in @advances { advance.is_true(members, @source) }
+  }
+
   var ending: Ending? = none
   @advances.clear()
   for origin, first in reverse members {
+    invariant @stack.is_empty() and is_true_ending(ending, members, @source)
+    invariant every advance in @advances { advance.is_true(members, @source) }
+
     @stack.push(first)
     while @stack.pop() is some(member) {
+      invariant is_true_ending(ending, members, @source)
+      invariant every advance in @advances { advance.is_true(members, @source) }
+      invariant every each in @stack {
+        @source.leads(first.state, [], each.number - first.number, each.state)
+      }
+
       (state, number) = (member.state, member.number)
       if @visits[state].set == set { fail clash_at(@source, state, @visits[state].number, number) }
       @visits[state] = Visit { set, number }
       @visit_count += 1
 
+      proof nfa.paths_go_on(@source, first.state, [], number - first.number, state)
       match @source.states[state] {
         :accept => ending = Ending { origin, number }
         :letter(letter, next) => @advances.push(Advance {

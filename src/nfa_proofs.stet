@@ -125,3 +125,31 @@ pub proof fn paths_go_on(source: Nfa, from: Int, name: [Letter], weight: Int, at
 pub proof fn paths_finish(source: Nfa, from: Int, name: [Letter], weight: Int) {
   claim if from >= 0 and source.leads(from, name, weight, finish) { source.can_finish(from, name) }
 }
+
+pub proof fn paths_lead_to_an_end(
+  source: Nfa,
+  from: Int,
+  first: [Letter],
+  weight: Int,
+  to: Int,
+  rest: [Letter],
+) {
+  claim if source.leads(from, first, weight, to) and source.can_finish(to, rest) {
+    source.can_finish(from, first + rest)
+  }
+
+  decreases from + 1
+
+  if 0 <= from < source.states.size {
+    match source.states[from] {
+      :accept => {}
+      :letter(_, next) => if first.size > 0 {
+        paths_lead_to_an_end(source, next, first[1..], weight, to, rest)
+      }
+      :fork(own, next, otherwise) => {
+        paths_lead_to_an_end(source, next, first, weight - own, to, rest)
+        if otherwise is some(other) { paths_lead_to_an_end(source, other, first, weight, to, rest) }
+      }
+    }
+  }
+}

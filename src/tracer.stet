@@ -5,6 +5,7 @@
 // before, so the name can be traced backward from its end, adding up the weights on the way.
 
 import ./alphabet { Letter }
+import ./nfa { Nfa, StateId, finish }
 import ./numbers { Amount }
 
 // An Amount leaves this many bits of a word free.
@@ -16,6 +17,7 @@ pub type Link { bits: u64 }
 
 pub fn Link.new(member: Size, weight: Amount) -> Link {
   require member < max_members
+  claim result.member() == member and result.weight() == weight
 
   Link { bits: (u64(weight) << member_bits) | u64(member) }
 }
@@ -25,6 +27,8 @@ pub fn Link.weight(self) -> Size { Int(@bits >> member_bits) }
 
 // Goes further back, along the link that this one's member has.
 pub fn Link.then(self, earlier: Link) -> Link {
+  claim result.member() == earlier.member() and result.weight() == @weight() + earlier.weight()
+
   Link { bits: (@bits & ~u64(max_members - 1)) + earlier.bits }
 }
 
@@ -35,14 +39,76 @@ pub data StateSet { members: u32, first_turn: u32, turn_count: u32, ending: Link
 pub data Turn { character: Letter, target: u32, first_link: u32 }
 
 // The first set is the start. Each set's turns are in alphabetical order.
-pub data Tracer { sets: List<StateSet> = [], turns: List<Turn> = [], links: List<Link> = [] }
+pub data Tracer {
+  sets: List<StateSet> = [],
+  turns: List<Turn> = [],
+  links: List<Link> = [],
+  members: ProofOnly<List<List<StateId>>> = proof_only([]),
+}
 
 // Some name has to go on from this set with this character.
 pub fn Tracer.turn(self, from: Size, character: Letter) -> Turn {
-  turns = @turns[@sets[from].first_turn..][..@sets[from].turn_count]
-  turns[turns.partition_point(each => each.character < character)]
+  claim result.character == character and @turns_from(from).has(result)
+
+  turns = @turns_from(from)
+  turn = turns[turns.partition_point(each => each.character < character)]
+  if turn.character != character { panic("every name on the shelf can be traced") }
+  turn
+}
+
+fn Tracer.turns_from(self, set: Size) -> [Turn] {
+  @turns[@sets[set].first_turn..][..@sets[set].turn_count]
 }
 
 pub fn Tracer.links_of(self, turn: Turn) -> [Link] {
   @links[turn.first_link..][..@sets[turn.target].members]
+}
+
+// Every link stands for a real path through the shared automaton.
+pub spec fn Tracer.is_true_to(self, source: Nfa) -> Bool {
+  @members.size == @sets.size > 0
+    and @members[0] == [source.start]
+    and are_true(@sets, @turns, @links, @members, source)
+}
+
+pub spec fn are_true(
+  sets: [StateSet],
+  turns: [Turn],
+  links: [Link],
+  members: [List<StateId>],
+  source: Nfa,
+) -> Bool {
+  sets.size <= members.size and every id, set in sets {
+    set.members == members[id].size
+      and (if set.ending is some(link) { link.is_true(source, members[id], [], finish) })
+      and set.first_turn + set.turn_count <= turns.size
+      and every i in Int(set.first_turn)..set.first_turn + set.turn_count {
+        turns[i].is_true(links, members, id, source)
+      }
+  }
+}
+
+pub spec fn Turn.is_true(
+  self,
+  links: [Link],
+  members: [List<StateId>],
+  from: Int,
+  source: Nfa,
+) -> Bool {
+  0 <= from < members.size
+    and @target < members.size
+    and @first_link + members[@target].size <= links.size
+    and every i, state in members[@target] {
+      links[@first_link + i].is_true(source, members[from], [@character], state)
+    }
+}
+
+pub spec fn Link.is_true(
+  self,
+  source: Nfa,
+  from: [StateId],
+  characters: [Letter],
+  to: Int,
+) -> Bool {
+  @member() < from.size and source.leads(from[@member()], characters, @weight(), to)
 }
