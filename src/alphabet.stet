@@ -107,9 +107,7 @@ fn group_by_start(spellings: [List<Letter>]) -> List<List<Letter>> {
   for place, spelling in spellings {
     invariant groups.size == spellings.size
     invariant every i in 0..place { is_in_group(groups, spellings, i) }
-    invariant every group in groups {
-      every letter in group { letter < spellings.size }
-    }
+    invariant all_start_right(groups, spellings)
 
     groups[spelling[0]].push(Letter(place))
   }
@@ -117,9 +115,7 @@ fn group_by_start(spellings: [List<Letter>]) -> List<List<Letter>> {
   for done in 0..groups.size {
     invariant groups.size == spellings.size
     invariant every i in 0..spellings.size { is_in_group(groups, spellings, i) }
-    invariant every group in groups {
-      every letter in group { letter < spellings.size }
-    }
+    invariant all_start_right(groups, spellings)
 
     invariant every i in 0..done { is_longest_first(groups[i], spellings) }
 

@@ -82,14 +82,23 @@ spec fn is_in_group(groups: [List<Letter>], spellings: [List<Letter>], letter: I
     and any member in groups[spellings[letter][0]] { member == letter }
 }
 
-pub spec fn is_longest_first(group: [Letter], spellings: [List<Letter>]) -> Bool {
+spec fn is_longest_first(group: [Letter], spellings: [List<Letter>]) -> Bool {
   (every letter in group { letter < spellings.size }) and every j in 0..group.size {
     every i in 0..j { spellings[group[i]].size >= spellings[group[j]].size }
   }
 }
 
+spec fn all_start_right(groups: [List<Letter>], spellings: [List<Letter>]) -> Bool {
+  every character, group in groups {
+    every letter in group {
+      letter < spellings.size and spellings[letter].size > 0 and spellings[letter][0] == character
+    }
+  }
+}
+
 spec fn are_groups(groups: [List<Letter>], spellings: [List<Letter>]) -> Bool {
   groups.size == spellings.size
+    and all_start_right(groups, spellings)
     and (every letter in 0..spellings.size { is_in_group(groups, spellings, letter) })
     and every group in groups { is_longest_first(group, spellings) }
 }
@@ -241,4 +250,21 @@ proof fn one_more_letter(alphabet: Alphabet, name: [Letter], letter: Letter, res
 
   writing_joins(alphabet, name, [letter])
   if name.size > 0 { one_more_letter(alphabet, name[1..], letter, rest) }
+}
+
+// A letter is the longest that fits, if none that fits is longer and comes before it in its group.
+pub proof fn longer_letters_come_first(
+  alphabet: Alphabet,
+  character: Letter,
+  at: Int,
+  rest: [Letter],
+) {
+  require character < alphabet.starting_with.size, 0 <= at < alphabet.starting_with[character].size
+
+  spec group = alphabet.starting_with[character]
+  spec spelling = alphabet.spellings[group[at]]
+  claim alphabet.is_longest(group[at], spelling + rest) or any i in 0..at {
+    alphabet.spellings[group[i]].size > spelling.size
+      and alphabet.spellings[group[i]].is_prefix_of(spelling + rest)
+  }
 }

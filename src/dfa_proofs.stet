@@ -95,6 +95,8 @@ pub spec fn Dfa.has(self, name: [Letter]) -> Bool { accepts(@states, @states.siz
 pub spec fn Dfa.rank(self, name: [Letter]) -> Int { passed(@states, @states.size - 1, name) }
 pub spec fn Dfa.has_from(self, at: Int, name: [Letter]) -> Bool { accepts(@states, at, name) }
 
+pub spec fn Dfa.after(self, at: Int, letters: [Letter]) -> Int { reached(@states, at, letters) }
+
 pub spec fn State.is_made_of(self, is_final: Bool, moves: [Move]) -> Bool {
   @is_final == is_final and @edges.size == moves.size and every i in 0..moves.size {
     @edges[i].letter == moves[i].letter and @edges[i].target == moves[i].target
@@ -112,6 +114,13 @@ pub proof fn names_go_along_edges(shelf: Dfa, at: Int, name: [Letter]) {
         edge.letter == name[0] and shelf.has_from(edge.target, name[1..])
       }
     }
+}
+
+pub proof fn names_go_through(shelf: Dfa, at: Int, first: [Letter], rest: [Letter]) {
+  claim shelf.has_from(at, first + rest) == shelf.has_from(shelf.after(at, first), rest)
+  claim shelf.after(at, first + rest) == shelf.after(shelf.after(at, first), rest)
+
+  joined(shelf.states, at, first, rest)
 }
 
 proof fn joined(states: [State], at: Int, first: [Letter], second: [Letter]) {

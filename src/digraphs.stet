@@ -4,51 +4,106 @@
 // A name takes the longest letter each time, so after reading "n" as a letter of its own, the new
 // automaton bans "g" from coming next.
 
+part digraphs_proofs
+
 import ./alphabet { Alphabet, Letter }
 import ./dfa { Dfa, Move }
-import ./minimize { DraftState }
+import ./minimize { DraftState, drafted }
 import ./refusal { Refusal, check_size }
 
 // A state of the character automaton, and what the rest of the name mustn't begin with.
 data Place { state: Size, banned: List<List<Letter>> }
 
-pub fn regroup(source: Dfa, letters: Alphabet, max_states: Int) -> List<DraftState> fails Refusal {
-  var places = Map<Place, ()>(), draft = List<DraftState>(), steps = 0
-  places.put(Place { state: source.states.size - 1, banned: [] }, ())
-  while draft.size < places.size {
-    place = copy places.key_at(draft.size)
-    var moves = List<Move>()
-    for edge in source.states[place.state].edges {
-      // These are the spellings that start with this character and can be read here, longest first.
-      var longer = List<[Letter]>()
-      for letter in letters.starting_with[edge.letter] {
-        spelling = letters.spellings[letter]
-        steps += spelling.size
-        state = follow(source, place.state, spelling) else continue
-        if bans_after(spelling, place.banned, longer) is some(banned) {
-          steps += banned.sum(ban => ban.size)
-          moves.push(Move {
-            letter,
-            target: places.position_or_insert(Place { state, banned }, ()),
-          })
-        }
+// The places so far, and how much work they've taken.
+type Progress { places: Map<Place, ()> = Map(), steps: Int = 0 }
 
-        longer.push(spelling)
+pub fn regroup(source: Dfa, letters: Alphabet, max_states: Int) -> List<DraftState> fails Refusal {
+  // Each name is one of the source's, split into the longest letters.
+  claim if succeeds {
+    every name: List<Letter> {
+      if drafted(result, 0, name) {
+        letters.takes_longest(name) and source.has(letters.spelled(name))
       }
+    }
+  }
+
+  var found = Progress {}, draft = List<DraftState>()
+  found.places.put(Place { state: source.states.size - 1, banned: [] }, ())
+  while draft.size < found.places.size {
+    invariant found.all().size > 0 and found.all()[0].state == source.states.size - 1
+    invariant every id, state in draft { is_true_state(state, found.all(), id, source, letters) }
+
+    place = copy found.places.key_at(draft.size)
+    var moves = List<Move>()
+    spec before = found.all()
+    for edge in source.states[place.state].edges {
+      invariant before.is_prefix_of(found.all())
+      invariant every move in moves { is_true_move(move, place, found.all(), source, letters) }
+
+      found.add_moves(edit moves, place, edge.letter, source, letters)
     }
 
     moves.sort_by(move => move.letter)
     is_final = source.states[place.state].is_final
     draft.push(DraftState { is_final, moves, level: place.state })
-    check_size(places.size, max_states, steps)
+    check_size(found.places.size, max_states, found.steps)
+  }
+
+  prove every name: List<Letter> {
+    if drafted(draft, 0, name) {
+      letters.takes_longest(name) and source.has(letters.spelled(name))
+    }
+  } by {
+    names_are_longest_splits(draft, found.all(), 0, name, source, letters)
   }
 
   draft
 }
 
+// Adds a move for each letter that starts with this character and can be read from the place.
+fn Progress.add_moves(
+  edit self,
+  edit moves: List<Move>,
+  place: Place,
+  character: Letter,
+  source: Dfa,
+  letters: Alphabet,
+) {
+  proved require place.state < source.states.size
+  proved require every move in moves { is_true_move(move, place, @all(), source, letters) }
+  claim (old self).all().is_prefix_of(@all())
+  claim every move in moves { is_true_move(move, place, @all(), source, letters) }
+
+  // These are the spellings that can be read here, longest first.
+  var longer = List<[Letter]>()
+  for done, letter in letters.starting_with[character] {
+    invariant (old self).all().is_prefix_of(@all())
+    invariant every move in moves { is_true_move(move, place, @all(), source, letters) }
+    invariant has_rivals(longer, letters.starting_with[character][..done], place, source, letters)
+
+    spelling = letters.spellings[letter]
+    @steps += spelling.size
+    state = follow(source, place.state, spelling) else continue
+    if bans_after(spelling, place.banned, longer) is some(banned) {
+      @steps += banned.sum(ban => ban.size)
+      next = Place { state, banned }
+      proof bans_keep_letters_longest(place, next, longer, character, done, source, letters)
+      moves.push(Move { letter, target: @places.position_or_insert(next, ()) })
+    }
+
+    longer.push(spelling)
+  }
+}
+
 fn follow(source: Dfa, from: Size, characters: [Letter]) -> Size? {
+  proved require from < source.states.size
+  claim (result else -1) == source.after(from, characters)
+
   var state = from
-  for character in characters {
+  for done, character in characters {
+    invariant state < source.states.size
+    invariant source.after(from, characters) == source.after(state, characters[done..])
+
     state = (try source.states[state].edge_for(character)).target
   }
 
@@ -61,13 +116,19 @@ fn bans_after(
   banned: [List<Letter>],
   longer: [[Letter]],
 ) -> List<List<Letter>>? {
+  claim if result is some(after) { carries_bans(after, spelling, banned, longer) }
+
   var after = List<List<Letter>>()
-  for ban in banned {
+  for done, ban in banned {
+    invariant carries_bans(after, spelling, banned[..done], [])
+
     if begins_with(spelling, ban) { return none }
     if begins_with(ban, spelling) { after.push(ban[spelling.size..]) }
   }
 
-  for rival in longer {
+  for done, rival in longer {
+    invariant carries_bans(after, spelling, banned, longer[..done])
+
     if begins_with(rival, spelling) { after.push(rival[spelling.size..]) }
   }
 
@@ -76,4 +137,8 @@ fn bans_after(
   after
 }
 
-fn begins_with(whole: [Letter], start: [Letter]) -> Bool { whole.first_items(start.size) == start }
+fn begins_with(whole: [Letter], start: [Letter]) -> Bool {
+  claim result == start.is_prefix_of(whole)
+
+  whole.first_items(start.size) == start
+}

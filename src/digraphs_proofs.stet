@@ -1,0 +1,167 @@
+// Why the bans leave only the names that take the longest letter each time.
+
+part of digraphs
+
+spec fn Progress.all(self) -> [Place] { @places.entry_list().map(entry => entry.key) }
+
+// Whether a name can end with these characters from the place.
+spec fn Place.allows(self, rest: [Letter], source: Dfa) -> Bool {
+  source.has_from(@state, rest)
+    and every ban in @banned { ban.size == 0 or not ban.is_prefix_of(rest) }
+}
+
+spec data Rest { characters: List<Letter> }
+
+spec fn is_true_step(
+  from: Place,
+  letter: Letter,
+  to: Place,
+  source: Dfa,
+  letters: Alphabet,
+) -> Bool {
+  opaque
+
+  letter < letters.spellings.size and every rest: Rest {
+    if to.allows(rest.characters, source) {
+      from.allows(letters.spellings[letter] + rest.characters, source)
+        and letters.is_longest(letter, letters.spellings[letter] + rest.characters)
+    }
+  }
+}
+
+spec fn is_true_move(
+  move: Move,
+  from: Place,
+  places: [Place],
+  source: Dfa,
+  letters: Alphabet,
+) -> Bool {
+  move.target < places.size
+    and is_true_step(from, move.letter, places[move.target], source, letters)
+}
+
+spec fn is_true_state(
+  state: DraftState,
+  places: [Place],
+  id: Int,
+  source: Dfa,
+  letters: Alphabet,
+) -> Bool {
+  0 <= id < places.size
+    and (if state.is_final { source.has_from(places[id].state, []) })
+    and every move in state.moves { is_true_move(move, places[id], places, source, letters) }
+}
+
+spec fn has_rivals(
+  longer: [[Letter]],
+  tried: [Letter],
+  place: Place,
+  source: Dfa,
+  letters: Alphabet,
+) -> Bool {
+  every letter in tried {
+    if letter < letters.spellings.size
+        and source.after(place.state, letters.spellings[letter]) >= 0 {
+      any rival in longer { rival == letters.spellings[letter] }
+    }
+  }
+}
+
+spec fn carries(after: [List<Letter>], spelling: [Letter], ban: [Letter]) -> Bool {
+  if spelling.is_prefix_of(ban) {
+    any kept in after { kept == ban[spelling.size..] }
+  }
+}
+
+spec fn carries_bans(
+  after: [List<Letter>],
+  spelling: [Letter],
+  banned: [List<Letter>],
+  longer: [[Letter]],
+) -> Bool {
+  (every ban in banned {
+    not ban.is_prefix_of(spelling) and carries(after, spelling, ban)
+  }) and every rival in longer { carries(after, spelling, rival) }
+}
+
+proof fn stays_banned(to: Place, spelling: [Letter], ban: [Letter], rest: [Letter], source: Dfa) {
+  require carries(to.banned, spelling, ban), to.allows(rest, source)
+  claim if ban.is_prefix_of(spelling + rest) { ban.is_prefix_of(spelling) }
+
+  if ban.size > spelling.size and ban.is_prefix_of(spelling + rest) {
+    prove spelling.is_prefix_of(ban) and ban[spelling.size..].is_prefix_of(rest)
+  }
+}
+
+proof fn bans_keep_letters_longest(
+  from: Place,
+  to: Place,
+  longer: [[Letter]],
+  character: Letter,
+  at: Int,
+  source: Dfa,
+  letters: Alphabet,
+) {
+  require character < letters.starting_with.size, 0 <= at < letters.starting_with[character].size
+
+  spec group = letters.starting_with[character]
+  spec spelling = letters.spellings[group[at]]
+
+  require to.state == source.after(from.state, spelling)
+  require carries_bans(to.banned, spelling, from.banned, longer)
+  require has_rivals(longer, group[..at], from, source, letters)
+
+  claim is_true_step(from, group[at], to, source, letters)
+
+  prove every rest: Rest {
+    if to.allows(rest.characters, source) {
+      from.allows(spelling + rest.characters, source)
+        and letters.is_longest(group[at], spelling + rest.characters)
+    }
+  } by {
+    whole = spelling + rest.characters
+    dfa.names_go_through(source, from.state, spelling, rest.characters)
+    prove every ban in from.banned { not ban.is_prefix_of(whole) } by {
+      stays_banned(to, spelling, ban, rest.characters, source)
+    }
+
+    prove every i in 0..at {
+      if letters.spellings[group[i]].is_prefix_of(whole) {
+        letters.spellings[group[i]].size <= spelling.size
+      }
+    } by {
+      rival = letters.spellings[group[i]]
+      dfa.names_go_through(source, from.state, rival, whole[rival.size..])
+      prove rival + whole[rival.size..] == whole
+      stays_banned(to, spelling, rival, rest.characters, source)
+    }
+
+    alphabet.longer_letters_come_first(letters, character, at, rest.characters)
+  }
+}
+
+proof fn names_are_longest_splits(
+  draft: [DraftState],
+  places: [Place],
+  id: Int,
+  name: [Letter],
+  source: Dfa,
+  letters: Alphabet,
+) {
+  require every at, state in draft { is_true_state(state, places, at, source, letters) }
+  require drafted(draft, id, name)
+  claim letters.takes_longest(name) and places[id].allows(letters.spelled(name), source)
+  decreases name.size
+
+  if name.size > 0 {
+    moves = draft[id].moves
+    if moves.first_where(move => move.letter == name[0] and drafted(draft, move.target, name[1..]))
+        is some(move) {
+      names_are_longest_splits(draft, places, move.target, name[1..], source, letters)
+      alphabet.writing_joins(letters, [name[0]], name[1..])
+      rest = Rest { characters: letters.spelled(name[1..]) }
+      prove is_true_step(places[id], name[0], places[move.target], source, letters)
+      prove places[move.target].allows(rest.characters, source)
+    }
+  }
+}
