@@ -3,14 +3,20 @@
 // A rule is a set of lines that each spell a range of numbers. A line divides its number into a
 // quotient and a remainder, and says words of its own around what other rules say for those two.
 
+part grammar_proofs
+
 import ./alphabet { Alphabet }
 import ./numbers { Amount }
 
 // Spelling starts at the first rule.
 pub data Grammar { alphabet: Alphabet, rules: List<Rule> }
 
-// The spans are in order, and don't overlap.
-pub data Rule { name: Text, lines: List<Line>, spans: List<Span> }
+pub type Rule {
+  pub readonly name: Text,
+  pub readonly lines: List<Line>,
+  pub readonly spans: List<Span>,
+}
+  claim are_apart(@spans)
 
 // The numbers from `low` up to but not including `high`, and the line that spells them.
 pub data Span { low: Amount, high: Amount, line: Size }
@@ -39,6 +45,8 @@ pub fn Rule.new(name: Str, take lines: List<Line>, ranges: [Span]) -> Rule {
   // Sweep upward, keeping the ranges that have begun in a heap with the earliest line on top.
   var spans = List<Span>(), begun = Heap<Span>(), next = 0
   for i in 1..edges.size {
+    invariant are_apart(spans) and every span in spans { span.high <= edges[i - 1] }
+
     (low, high) = (edges[i - 1], edges[i])
     while next < starts.size and starts[next].low <= low {
       begun.push(starts[next], is_earlier)
@@ -60,27 +68,61 @@ pub fn Rule.new(name: Str, take lines: List<Line>, ranges: [Span]) -> Rule {
 fn is_earlier(a: Span, b: Span) -> Bool { a.line < b.line }
 
 pub fn Rule.span_of(self, number: Int) -> Span? {
+  claim if result is some(span) {
+    span.low <= number < span.high
+      and every each in Int(span.low)..span.high { @line_for(each) == @lines.get(span.line) }
+  }
+
   span = try @spans.get(@spans.partition_point(each => each.high <= number))
   if span.low <= number { span } else { none }
 }
 
 // The grammar must be known to name this number.
 pub fn Grammar.spell(self, number: Amount) -> Text {
+  claim if @has_name(number) { @names(0, number, result) }
+
   var name = ""
   @say(0, number, edit name)
   name
 }
 
 fn Grammar.say(self, rule_id: Size, number: Amount, edit name: Text) {
+  claim every depth: Depth {
+    if @name_within(depth.calls, rule_id, number) is some(text) {
+      name.bytes == (old name).bytes + text
+    }
+  }
+
   rule = @rules[rule_id]
   span = rule.span_of(number) else panic("only numbers that have a name are spelled")
   line = rule.lines[span.line]
   (quotient, remainder) = (number / line.divisor, number % line.divisor)
-  for piece in line.template.pieces(is_round: remainder == 0) {
+  pieces = line.template.pieces(is_round: remainder == 0)
+  for done, piece in pieces {
+    invariant every depth: Depth {
+      if @text_within(depth.calls, pieces[..done], quotient, remainder) is some(text) {
+        name.bytes == (old name).bytes + text
+      }
+    }
+
     match piece {
       :word(word) => name.add(word)
       :call(callee, :quotient) => @say(callee, quotient, edit name)
       :call(callee, :remainder) => @say(callee, remainder, edit name)
+    }
+  }
+
+  prove pieces[..pieces.size] == pieces and rule.line_for(number) == line
+  prove every depth: Depth {
+    if @name_within(depth.calls, rule_id, number) is some(text) {
+      name.bytes == (old name).bytes + text
+    }
+  } by {
+    inner = Depth { calls: depth.calls - 1 }
+    prove @name_within(depth.calls, rule_id, number)
+      == @text_within(inner.calls, pieces, quotient, remainder)
+    prove if @text_within(inner.calls, pieces, quotient, remainder) is some(said) {
+      name.bytes == (old name).bytes + said
     }
   }
 }
