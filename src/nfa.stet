@@ -4,11 +4,12 @@
 // built backward from the end of a name, so that equal states are made once and shared, and every
 // state leads only to states with smaller ids.
 
-part nfa_proofs
+part nfa_proofs, nfa_builder_proofs
 
 import ./alphabet { Alphabet, Letter }
-import ./plan { Plan, Step }
+import ./plan { Meanings, Plan, Step }
 import ./refusal { Refusal, check_size }
+import ./sayings { Saying, is_within, joined, scaled, shifted, silence }
 
 pub type StateId = u32
 
@@ -54,22 +55,53 @@ type Builder {
 
   // The state that begins each use of a node, before each continuation.
   entries: Map<(Use, StateId), StateId> = Map(),
+
+  // What the plan's nodes say, and what can be read from each state on.
+  letters: ProofOnly<Alphabet>,
+  meanings: ProofOnly<Meanings>,
+  said: ProofOnly<List<List<Saying>>> = proof_only([]),
 }
 
 pub fn build(source: Plan, letters: Alphabet, max_states: Int) -> Nfa fails Refusal {
-  words = source.words.map(word => {
-    letters.characters(word) else panic("words are checked as the grammar is read")
-  })
+  proved require source.meanings.fit(source.nodes) and source.meanings.words == source.words
+  proved require source.root < source.meanings.nodes.size
 
-  var builder = Builder { nodes: source.nodes, words, max_states }
+  // Each path is something that the plan says.
+  claim if succeeds {
+    result.reads_only(source.meanings.nodes[source.root], letters)
+  }
+
+  var builder = Builder {
+    nodes: source.nodes,
+    words: characters_of(source.words, letters),
+    max_states,
+    letters: proof_only(letters),
+    meanings: source.meanings,
+  }
+
   end = builder.share(:accept)
   start = builder.enter(Use { node: source.root, scale: 1 }, end)
   states = builder.states.keys()
-  Nfa { lookahead: lookahead_of(states), states, start }
+  built = Nfa { lookahead: lookahead_of(states), states, start }
+  proof paths_are_planned(built, builder.said, source.meanings.nodes[source.root], letters)
+  built
+}
+
+fn characters_of(words: [Text], letters: Alphabet) -> List<List<Letter>> {
+  claim are_words(result, words, letters)
+
+  words.map(word => letters.characters(word) else panic("words are checked as the grammar is read"))
 }
 
 fn Builder.share(edit self, state: State) -> StateId fails Refusal {
+  spec said = state.sayings(old @said, old @letters)
+  proved require @is_sound() and state.is_ready(@said.size, @letters)
+  claim if succeeds {
+    @follows(old self) and result < @said.size and @said[result] == said
+  }
+
   id = @states.position_or_insert(state, ())
+  @said = proof_only(if id < @said.size { @said } else { @said + [said] })
   @work += 1
   check_size(@states.size, @max_states, @work)
   u32(id)
@@ -81,19 +113,39 @@ fn Builder.share(edit self, state: State) -> StateId fails Refusal {
 // after it. Otherwise a language that starts from the small end, as in "[{r} and ]{q} hundred",
 // would need twice as many states for each place.
 fn Builder.enter(edit self, outer: Use, next: StateId) -> StateId fails Refusal {
+  spec goal = joined(outer.sayings(old @meanings), (old @said)[next])
+  proved require @is_sound() and next < @said.size
+  claim if succeeds { @follows(old self) and @says_within(result, goal) }
+
   if @entries.get((outer, next)) is some(known) { return known }
 
   // A node's id is above those that it uses, so by its turn, all of its exits are known.
   var exits = Map<Use, List<Branch>>(), waiting = Heap<Use>(), starts = List<Branch>()
   exits[outer] = [Branch { weight: 0, state: next }]
   waiting.push(outer, is_outer)
+  prove shifted(@said[next], 0) == @said[next]
   while waiting.pop(is_outer) is some(used) {
-    exit = @merge(exits[used])
+    invariant @follows(old self) and @are_exits(exits, goal) and @are_starts(starts, goal)
+
+    exit = @merge(exits[used], proof_only(used.sayings(@meanings)), proof_only(goal))
     for option in @nodes[used.node].options {
+      invariant @follows(old self) and @are_exits(exits, goal) and @are_starts(starts, goal)
+      invariant @is_exit(exit, used.sayings(@meanings), goal)
+
       weight = exit.weight + option.offset * used.scale
+      proof option_is_on_the_way(self, used, option, exit, goal)
       if option.steps is [:node(node, scale), ..] {
         leader = Use { node, scale: used.scale * scale }
+        spec after = @said[exit.state]
         state = @enter_steps(option.steps[1..], used.scale, exit.state)
+        proof leader_comes_first(
+          leader.sayings(@meanings),
+          @meanings.of_steps(option.steps[1..], used.scale),
+          after,
+          @said[state],
+          weight,
+          goal,
+        )
         if not exits.has(leader) { waiting.push(leader, is_outer) }
         exits.get_or_insert(leader, []).push(Branch { weight, state })
       } else {
@@ -103,6 +155,7 @@ fn Builder.enter(edit self, outer: Use, next: StateId) -> StateId fails Refusal 
   }
 
   entry = @fork(starts, 0)
+  prove every saying in @said[entry] { goal.has(saying) } by { prove saying.plus(0) == saying }
   @entries[(outer, next)] = entry
   entry
 }
@@ -111,15 +164,43 @@ fn is_outer(a: Use, b: Use) -> Bool { a.node > b.node }
 
 // Joins branches into one. The weight that they all have is kept outside the fork, so that the fork
 // can be shared with others that differ only by that.
-fn Builder.merge(edit self, branches: [Branch]) -> Branch fails Refusal {
+fn Builder.merge(
+  edit self,
+  branches: [Branch],
+  first: ProofOnly<List<Saying>>,
+  goal: ProofOnly<List<Saying>>,
+) -> Branch fails Refusal {
+  proved require @is_sound() and every branch in branches { @is_exit(branch, first, goal) }
+  claim if succeeds { @follows(old self) and @is_exit(result, first, goal) }
+
   if branches is [only] { return only }
   weight = branches.map(branch => branch.weight).min() else panic("a waiting node has an exit")
-  Branch { weight, state: @fork(branches, weight) }
+  state = @fork(branches, weight)
+  proof merged_exit_fits(branches, (old self).said, @said[state], weight, first, goal)
+  Branch { weight, state }
 }
 
 fn Builder.fork(edit self, branches: [Branch], less: Int) -> StateId fails Refusal {
+  proved require @is_sound() and every branch in branches { branch.state < @said.size }
+  claim if succeeds {
+    @follows(old self)
+      and result < @said.size
+      and are_among(@said[result], less, branches, (old self).said)
+  }
+
   var later: StateId? = none
   for branch in reverse branches {
+    invariant @follows(old self)
+    invariant if later is some(id) {
+      id < @said.size and are_among(@said[id], less, branches, (old self).said)
+    }
+
+    prove every saying in @said[branch.state] {
+      shifted(@said[branch.state], branch.weight).has(saying.plus(branch.weight - less).plus(less))
+    } by {
+      prove saying.plus(branch.weight - less).plus(less) == saying.plus(branch.weight)
+    }
+
     later = @share(:fork(branch.weight - less, branch.state, later))
   }
 
@@ -128,8 +209,19 @@ fn Builder.fork(edit self, branches: [Branch], less: Int) -> StateId fails Refus
 
 fn Builder.enter_steps(edit self, steps: [Step], scale: Int, next: StateId) -> StateId
     fails Refusal {
+  spec after = (old self).said[next]
+  proved require @is_sound() and next < @said.size
+  claim if succeeds {
+    @follows(old self) and @says_within(result, joined(@meanings.of_steps(steps, scale), after))
+  }
+
   var state = next
-  for step in reverse steps {
+  proof sayings.silence_adds_nothing(after)
+  for at, step in reverse steps {
+    invariant @follows(old self)
+      and @says_within(state, joined(@meanings.of_steps(steps[at..], scale), after))
+
+    proof step_goes_before(@meanings, steps[at..], scale, @said[state], after)
     state = match step {
       :word(word) => @enter_word(word, state)
       :node(node, inner_scale) => @enter(Use { node, scale: scale * inner_scale }, state)
@@ -140,8 +232,24 @@ fn Builder.enter_steps(edit self, steps: [Step], scale: Int, next: StateId) -> S
 }
 
 fn Builder.enter_word(edit self, word: Size, next: StateId) -> StateId fails Refusal {
+  spec after = (old self).said[next]
+  proved require @is_sound() and next < @said.size
+  claim if succeeds {
+    @follows(old self)
+      and word < @words.size
+      and @says_within(result, prefixed(@words[word], after, @letters))
+  }
+
   var state = next
-  for i in reverse 0..@words[word].size { state = @share(:letter(@words[word][i], state)) }
+  proof sayings.silence_adds_nothing(after)
+  for i in reverse 0..@words[word].size {
+    invariant @follows(old self)
+      and @says_within(state, prefixed(@words[word][i..], after, @letters))
+
+    proof letter_goes_before(@words[word][i..], @said[state], after, @letters)
+    state = @share(:letter(@words[word][i], state))
+  }
+
   state
 }
 

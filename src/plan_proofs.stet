@@ -142,6 +142,45 @@ proof fn one_more_step(meanings: Meanings, steps: [Step], step: Step) {
   )
 }
 
+proof fn scales_out(meanings: Meanings, steps: [Step], scale: Int) {
+  claim is_within(meanings.of_steps(steps, scale), scaled(meanings.of_steps(steps, 1), scale))
+  decreases steps.size
+
+  if steps.size > 0 {
+    (head, rest) = (meanings.of_step(steps[0], 1), meanings.of_steps(steps[1..], 1))
+    scales_out(meanings, steps[1..], scale)
+    prove meanings.of_step(steps[0], scale) == scaled(head, scale)
+    sayings.joining_keeps_within(
+      scaled(head, scale),
+      meanings.of_steps(steps[1..], scale),
+      scaled(head, scale),
+      scaled(rest, scale),
+    )
+    sayings.scaling_spreads(head, rest, scale)
+  }
+}
+
+pub proof fn options_are_within_their_node(
+  meanings: Meanings,
+  nodes: [Node],
+  id: Int,
+  option: Option,
+  scale: Int,
+) {
+  require meanings.fit(nodes), 0 <= id < nodes.size, nodes[id].options.has(option)
+  claim meanings.nodes.size == nodes.size and meanings.knows(option.steps)
+  claim is_within(meanings.of_option(option, scale), scaled(meanings.nodes[id], scale))
+
+  scales_out(meanings, option.steps, scale)
+  prove every saying in meanings.of_steps(option.steps, 1) {
+    scaled(meanings.nodes[id], scale).has(saying.times(scale).plus(option.offset * scale))
+  } by {
+    prove meanings.of_option(option, 1).has(saying.plus(option.offset))
+    prove meanings.nodes[id].has(saying.plus(option.offset))
+    prove saying.times(scale).plus(option.offset * scale) == saying.plus(option.offset).times(scale)
+  }
+}
+
 // Each saying is the rule's name for a number in the range.
 pub spec fn are_names(said: [Saying], language: Grammar, rule: Int, low: Int, high: Int) -> Bool {
   every saying in said {
