@@ -243,7 +243,9 @@ pub fn Alphabet.foreign_character(self, word: Str) -> Char? {
 }
 
 pub fn Alphabet.write(self, letters: [Letter]) -> Text {
+  proved require every letter in letters { letter < @spellings.size }
   claim result.bytes == @written(letters)
+  claim never panics
 
   var text = ""
   for letter in letters { text.add(@letters[letter]) }

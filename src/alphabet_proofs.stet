@@ -268,3 +268,30 @@ pub proof fn longer_letters_come_first(
       and alphabet.spellings[group[i]].is_prefix_of(spelling + rest)
   }
 }
+
+pub proof fn a_text_has_one_split(alphabet: Alphabet, a: [Letter], b: [Letter]) {
+  require alphabet.takes_longest(a), alphabet.takes_longest(b)
+  require alphabet.written(a) == alphabet.written(b)
+  claim a == b
+
+  spelling_keeps_text(alphabet, a)
+  spelling_keeps_text(alphabet, b)
+  a_text_has_one_spelling(alphabet, alphabet.spelled(a), alphabet.spelled(b))
+  longest_split_is_unique(alphabet, a, b)
+}
+
+proof fn a_text_has_one_spelling(alphabet: Alphabet, a: [Letter], b: [Letter]) {
+  require alphabet.are_characters(a), alphabet.are_characters(b)
+  require alphabet.written(a) == alphabet.written(b)
+  claim a == b
+
+  x = a.map(letter => character_of(letter, alphabet.by_character))
+  y = b.map(letter => character_of(letter, alphabet.by_character))
+  decodes(a, x, alphabet.letters, alphabet.by_character)
+  decodes(b, y, alphabet.letters, alphabet.by_character)
+  prove a.size == b.size
+  prove every i in 0..a.size {
+    Int(x[i]) == utf8_chars(alphabet.written(a))[i]
+      and Int(y[i]) == utf8_chars(alphabet.written(a))[i]
+  }
+}

@@ -60,6 +60,7 @@ pub fn Dfa.count(self) -> Amount { @states.last()?.count else 0 }
 pub fn Dfa.name_at(self, index: Int) -> List<Letter> {
   require 0 <= index < @count()
   claim @has(result) and @rank(result) == index
+  claim result == @entry(index)
   claim terminates
   claim never panics
 
@@ -78,6 +79,7 @@ pub fn Dfa.name_at(self, index: Int) -> List<Letter> {
     at = edge.target
   }
 
+  proof a_name_is_the_entry_at_its_rank(self, name)
   name
 }
 

@@ -97,6 +97,104 @@ pub spec fn Dfa.has_from(self, at: Int, name: [Letter]) -> Bool { accepts(@state
 
 pub spec fn Dfa.after(self, at: Int, letters: [Letter]) -> Int { reached(@states, at, letters) }
 
+// The name at this index, of those that lie beyond a state.
+pub spec fn Dfa.entry_from(self, at: Int, index: Int) -> [Letter] {
+  decreases at + 1
+
+  if not 0 <= at < @states.size { return [] }
+  edge = @states[at].edges.first_where(each => {
+    each.skipped <= index < each.skipped + @states[each.target].count
+  }) else return []
+
+  [edge.letter] + @entry_from(edge.target, index - edge.skipped)
+}
+
+pub spec fn Dfa.entry(self, index: Int) -> [Letter] { @entry_from(@states.size - 1, index) }
+
+pub proof fn entries_go_along_edges(shelf: Dfa, at: Int, i: Int, index: Int) {
+  require 0 <= at < shelf.states.size, 0 <= i < shelf.states[at].edges.size
+
+  spec edge = shelf.states[at].edges[i]
+
+  require 0 <= index < shelf.states[edge.target].count
+
+  claim shelf.entry_from(at, edge.skipped + index)
+    == [edge.letter] + shelf.entry_from(edge.target, index)
+  claim edge.skipped + index < shelf.states[at].count
+
+  edges_are_apart(shelf.states, at, i, shelf.states[at].edges.size)
+  prove every j in 0..i {
+    shelf.states[at].edges[j].skipped + shelf.states[shelf.states[at].edges[j].target].count
+      <= edge.skipped
+  } by {
+    edges_are_apart(shelf.states, at, j, i)
+  }
+}
+
+pub proof fn an_ending_comes_first(shelf: Dfa, at: Int) {
+  require 0 <= at < shelf.states.size, shelf.states[at].is_final
+  claim shelf.entry_from(at, 0) == []
+
+  prove every i, edge in shelf.states[at].edges { edge.skipped > 0 } by {
+    edges_are_apart(shelf.states, at, i, i + 1)
+  }
+}
+
+// Returns the edge that a state's name at this index goes along, or -1 if the name ends there.
+pub spec fn Dfa.edge_at(self, at: Int, index: Int) -> Int {
+  require 0 <= at < @states.size, 0 <= index < @states[at].count
+  claim if result < 0 {
+    index == 0 and @states[at].is_final
+  } else {
+    result < @states[at].edges.size
+      and 0
+        <= index - @states[at].edges[result].skipped
+        < @states[@states[at].edges[result].target].count
+  }
+
+  @states[at].edges.partition_point(edge => edge.skipped <= index) - 1
+}
+
+pub proof fn entries_have_their_rank(shelf: Dfa, at: Int, index: Int) {
+  require 0 <= at < shelf.states.size, 0 <= index < shelf.states[at].count
+
+  spec name = shelf.entry_from(at, index)
+  claim shelf.has_from(at, name) and passed(shelf.states, at, name) == index and name.size <= at
+
+  decreases at
+
+  i = shelf.edge_at(at, index)
+  if i < 0 {
+    an_ending_comes_first(shelf, at)
+  } else {
+    edge = shelf.states[at].edges[i]
+    entries_go_along_edges(shelf, at, i, index - edge.skipped)
+    entries_have_their_rank(shelf, edge.target, index - edge.skipped)
+    prove name[1..] == shelf.entry_from(edge.target, index - edge.skipped)
+  }
+}
+
+pub proof fn a_name_is_the_entry_at_its_rank(shelf: Dfa, name: [Letter]) {
+  require shelf.has(name)
+  claim 0 <= shelf.rank(name) < shelf.count() and shelf.entry(shelf.rank(name)) == name
+
+  start = shelf.states.size - 1
+  within_count(shelf.states, start, name)
+  entries_have_their_rank(shelf, start, shelf.rank(name))
+  ranks_follow_names(shelf.states, start, name, shelf.entry(shelf.rank(name)))
+}
+
+pub proof fn ranks_are_in_dictionary_order(shelf: Dfa, a: [Letter], b: [Letter]) {
+  require shelf.has(a), shelf.has(b)
+  claim (shelf.rank(a) < shelf.rank(b)) == precedes(a, b)
+
+  ranks_follow_names(shelf.states, shelf.states.size - 1, a, b)
+}
+
+pub proof fn names_are_short(shelf: Dfa, at: Int, name: [Letter]) {
+  claim if shelf.has_from(at, name) { name.size <= at < shelf.states.size }
+}
+
 pub spec fn State.is_made_of(self, is_final: Bool, moves: [Move]) -> Bool {
   @is_final == is_final and @edges.size == moves.size and every i in 0..moves.size {
     @edges[i].letter == moves[i].letter and @edges[i].target == moves[i].target

@@ -1,11 +1,14 @@
 // A compiled language, and the four questions that it can answer.
 
+part library_proofs
+
+import ./alphabet { Alphabet, Letter }
 import ./determinize { Clash, determinize }
 import ./dfa { Dfa }
 import ./digraphs
 import ./grammar { Grammar }
-import ./minimize { minimize }
-import ./nfa { Nfa }
+import ./minimize { drafted, minimize }
+import ./nfa { Nfa, Route }
 import ./notation
 import ./numbers
 import ./plan
@@ -23,10 +26,13 @@ pub const default_max_states = 1_000_000
 pub type Library {
   pub readonly size: ShelfSize,
   pub readonly grammar: Grammar,
-  parser: Nfa,
+  pub readonly parser: Nfa,
   pub readonly shelf: Dfa,
   pub readonly tracer: Tracer?,
 }
+  claim reads_only_names(@parser, @grammar, @size)
+  claim @shelf.count() == @size and has_only_paths(@shelf, @parser, @grammar.alphabet)
+  claim if @tracer is some(record) { record.is_true_to(@parser) }
 
 // Positions start at 1.
 pub data Entry { position: Int, number: Int, name: Text }
@@ -36,6 +42,8 @@ pub fn compile(
   size: ShelfSize = numbers.quadrillion,
   max_states: StateLimit = default_max_states,
 ) -> Library fails Refusal {
+  claim if succeeds { result.size == size }
+
   language = notation.parse(source)
   parser = nfa.build(plan.make(language, size, max_states), language.alphabet, max_states)
   sets = determinize(parser, max_states) catch Clash(clash) {
@@ -43,13 +51,48 @@ pub fn compile(
   }
 
   if parser.parse([]) is some(number) { fail :empty_name(number) }
-  var shelf = minimize(sets.draft)
-  if language.alphabet.has_digraphs {
-    shelf = minimize(digraphs.regroup(shelf, language.alphabet, max_states))
-  }
-
+  shelf = in_letters(minimize(sets.draft), proof_only(parser), language.alphabet, max_states)
   if shelf.count() != size { panic("the shelf should have one name for each number") }
   Library { size, grammar: language, parser, shelf, tracer: sets.tracer }
+}
+
+// Turns an automaton that reads characters into one that reads the alphabet's letters.
+fn in_letters(
+  take by_character: Dfa,
+  parser: ProofOnly<Nfa>,
+  letters: Alphabet,
+  max_states: Int,
+) -> Dfa fails Refusal {
+  proved require every name: List<Letter> {
+    if by_character.has(name) { parser.can_finish(parser.start, name) }
+  }
+
+  proved require every route: Route {
+    if parser.reads(route.name, route.number) { letters.are_characters(route.name) }
+  }
+
+  claim if succeeds { has_only_paths(result, parser, letters) }
+
+  if not letters.has_digraphs {
+    prove every name: List<Letter> {
+      if by_character.has(name) { is_a_path(name, parser, letters) }
+    } by {
+      route = Route { name, number: parser.weight_from(parser.start, name) }
+      prove parser.reads(route.name, route.number)
+      alphabet.characters_are_letters(letters, name)
+    }
+
+    return by_character
+  }
+
+  shelf = minimize(digraphs.regroup(by_character, letters, max_states))
+  prove every name: List<Letter> {
+    if shelf.has(name) { is_a_path(name, parser, letters) }
+  } by {
+    dfa.names_are_short(by_character, by_character.states.size - 1, letters.spelled(name))
+  }
+
+  shelf
 }
 
 pub data StateCounts { shared: Int, deterministic: Int }
@@ -75,24 +118,75 @@ pub fn Library.longest_name(self) -> Size {
 
 // Returns none if the number isn't on the shelf.
 pub fn Library.spell(self, number: Int) -> Text? {
-  if 0 <= number < @size { @grammar.spell(number) } else { none }
+  claim (result is not none) == (0 <= number < @size)
+  claim if result is some(name) { @is_named(number, name) }
+
+  if not 0 <= number < @size { return none }
+  proof every_number_is_shelved(self, number)
+  @grammar.spell(number)
 }
 
 // Returns none if no number on the shelf has this name.
 pub fn Library.parse(self, name: Str) -> Int? {
-  @parser.parse(try @grammar.alphabet.characters(name))
+  claim every number: Int { (result == number) == @is_named(number, name) }
+
+  prove every number: Int {
+    if @is_named(number, name) {
+      @grammar.alphabet.characters(name) == @characters_of(number)
+        and @parser.can_finish(@parser.start, @characters_of(number))
+    }
+  } by {
+    a_name_is_a_path(self, number, name)
+  }
+
+  characters = try @grammar.alphabet.characters(name)
+  number = try @parser.parse(characters)
+  proof a_path_is_a_name(self, Route { name: characters, number })
+  prove every other: Int {
+    if @is_named(other, name) { other == number }
+  } by {
+    no_two_numbers_share_a_name(self, other, number, name)
+  }
+
+  number
 }
 
 // Returns none if the number isn't on the shelf.
 pub fn Library.position_of(self, number: Int) -> Int? {
-  letters = @grammar.alphabet.split(try @spell(number)) else panic("a name uses the alphabet")
+  claim (result is not none) == (0 <= number < @size)
+  claim if result is some(position) {
+    1 <= position <= @size and @is_named(number, @text_at(position - 1))
+  }
+
+  claim never panics except [Grammar.say, "deep recursion"]
+
+  name = try @spell(number)
+  proof a_name_is_a_path(self, number, name)
+  letters = @grammar.alphabet.split(name) else panic("a name uses the alphabet")
   1 + (@shelf.index_of(letters) else panic("every name is on the shelf"))
 }
 
 // Returns none if the shelf has no such position.
 pub fn Library.entry_at(self, position: Int) -> Entry? {
+  claim (result is not none) == (1 <= position <= @size)
+  claim if result is some(entry) {
+    entry.position == position
+      and entry.name.bytes == @text_at(position - 1)
+      and @is_named(entry.number, entry.name)
+  }
+
+  claim never panics except [Nfa.parse]
+
   if not 1 <= position <= @size { return none }
+  proof every_entry_is_a_name(self, position - 1)
   name = @grammar.alphabet.write(@shelf.name_at(position - 1))
-  number = @parse(name) else panic("every name on the shelf is a number's")
-  Entry { position, number, name }
+  Entry { position, number: @meaning_of(name), name }
+}
+
+fn Library.meaning_of(self, name: Str) -> Int {
+  proved require any number: Int { @is_named(number, name) }
+  claim @is_named(result, name)
+  claim never panics except [Nfa.parse]
+
+  @parse(name) else panic("every name on the shelf is a number's")
 }

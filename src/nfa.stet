@@ -34,7 +34,7 @@ pub type Nfa {
   // For each state, a bit for each thing that can be read next, so that parsing skips dead ends.
   lookahead: List<u64>,
 }
-  claim looks_ahead(@lookahead, @states)
+  claim @start < @states.size and looks_ahead(@lookahead, @states)
 
 const end_bit: u64 = 1 << 63
 

@@ -37,6 +37,20 @@ pub spec fn Nfa.can_finish(self, from: Int, name: [Letter]) -> Bool {
   }
 }
 
+// The weight of one such path.
+pub spec fn Nfa.weight_from(self, from: Int, name: [Letter]) -> Int {
+  claim if @can_finish(from, name) { @leads(from, name, result, finish) }
+  decreases from + 1
+
+  if not 0 <= from < @states.size { return 0 }
+  match @states[from] {
+    :accept => 0
+    :letter(_, next) => if name.size > 0 { @weight_from(next, name[1..]) } else { 0 }
+    :fork(_, next, some(other)) if not @can_finish(next, name) => @weight_from(other, name)
+    :fork(weight, next, _) => weight + @weight_from(next, name)
+  }
+}
+
 spec fn Nfa.is_on_the_way(self, name: [Letter], trail: Trail) -> Bool {
   trail.read <= name.size and @leads(@start, name[..trail.read], trail.number, trail.state)
 }

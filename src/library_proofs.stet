@@ -1,0 +1,209 @@
+// The rules that users rely on, and why they follow from what each stage of the compiler claims.
+//
+// No stage adds a name, so each entry on the shelf is some number's. The shelf has as many entries
+// as there are numbers, so then each number has one entry, and no two have the same name.
+
+part of library
+
+// The number is on the shelf, and this is what the grammar calls it.
+pub spec fn Library.is_named(self, number: Int, text: [u8]) -> Bool {
+  0 <= number < @size and @grammar.names(0, number, text)
+}
+
+// The name at this index on the shelf, counting from 0.
+pub spec fn Library.text_at(self, index: Int) -> [u8] {
+  @grammar.alphabet.written(@shelf.entry(index))
+}
+
+pub proof fn parsing_a_spelling_gives_its_number(shelved: Library, number: Int) {
+  claim if shelved.spell(number) returns some(name) and shelved.parse(name) returns meaning {
+    meaning == number
+  }
+}
+
+pub proof fn only_a_spelling_has_a_meaning(shelved: Library, text: Str) {
+  claim if shelved.parse(text) returns some(number) and shelved.spell(number) returns name {
+    name == text
+  }
+
+  if shelved.parse(text) returns some(number) and shelved.spell(number) returns some(name) {
+    grammar.a_number_has_one_name(shelved.grammar, number, text, name)
+  }
+}
+
+pub proof fn a_number_is_the_entry_at_its_position(shelved: Library, number: Int) {
+  claim if shelved.position_of(number) returns some(position)
+      and shelved.entry_at(position) returns entry {
+    entry?.number == number
+  }
+
+  if shelved.position_of(number) returns some(position)
+      and shelved.entry_at(position) returns some(entry) {
+    no_two_numbers_share_a_name(shelved, number, entry.number, entry.name)
+  }
+}
+
+// However two entries are split into the longest letters, the earlier is first in dictionary order.
+pub proof fn the_shelf_is_in_dictionary_order(
+  shelved: Library,
+  i: Int,
+  j: Int,
+  a: [Letter],
+  b: [Letter],
+) {
+  spec letters = shelved.grammar.alphabet
+
+  require 0 <= i < j < shelved.size
+  require letters.takes_longest(a), letters.written(a) == shelved.text_at(i)
+  require letters.takes_longest(b), letters.written(b) == shelved.text_at(j)
+
+  claim dfa.precedes(a, b)
+
+  every_entry_is_a_name(shelved, i)
+  every_entry_is_a_name(shelved, j)
+  alphabet.a_text_has_one_split(letters, a, shelved.shelf.entry(i))
+  alphabet.a_text_has_one_split(letters, b, shelved.shelf.entry(j))
+  dfa.ranks_are_in_dictionary_order(shelved.shelf, a, b)
+}
+
+pub proof fn no_two_numbers_share_a_name(shelved: Library, a: Int, b: Int, text: [u8]) {
+  require shelved.is_named(a, text), shelved.is_named(b, text)
+  claim a == b
+
+  a_name_is_a_path(shelved, a, text)
+  a_name_is_a_path(shelved, b, text)
+  entries_differ(shelved, shelved.index_for(a), shelved.index_for(b))
+}
+
+spec fn reads_only_names(parser: Nfa, language: Grammar, size: Int) -> Bool {
+  every route: Route {
+    if parser.reads(route.name, route.number) {
+      language.alphabet.are_characters(route.name)
+        and 0 <= route.number < size
+        and language.names(0, route.number, language.alphabet.written(route.name))
+    }
+  }
+}
+
+spec fn is_a_path(name: [Letter], parser: Nfa, letters: Alphabet) -> Bool {
+  letters.takes_longest(name) and parser.can_finish(parser.start, letters.spelled(name))
+}
+
+spec fn has_only_paths(shelf: Dfa, parser: Nfa, letters: Alphabet) -> Bool {
+  every name: List<Letter> {
+    if shelf.has(name) { is_a_path(name, parser, letters) }
+  }
+}
+
+spec fn Library.number_for(self, index: Int) -> Int {
+  @parser.weight_from(@parser.start, @grammar.alphabet.spelled(@shelf.entry(index)))
+}
+
+spec fn Library.index_for(self, number: Int) -> Int {
+  range_list(0, @size).first_where(index => @number_for(index) == number) else -1
+}
+
+spec fn Library.characters_of(self, number: Int) -> [Letter] {
+  @grammar.alphabet.spelled(@shelf.entry(@index_for(number)))
+}
+
+pub proof fn a_path_is_a_name(shelved: Library, route: Route) {
+  require shelved.parser.reads(route.name, route.number)
+  claim shelved.is_named(route.number, shelved.grammar.alphabet.written(route.name))
+}
+
+proof fn every_entry_is_a_name(shelved: Library, index: Int) {
+  require 0 <= index < shelved.size
+
+  spec name = shelved.shelf.entry(index)
+  claim shelved.shelf.has(name)
+    and shelved.shelf.rank(name) == index
+    and name.size < shelved.shelf.states.size
+  claim is_a_path(name, shelved.parser, shelved.grammar.alphabet)
+  claim shelved.is_named(shelved.number_for(index), shelved.text_at(index))
+
+  dfa.entries_have_their_rank(shelved.shelf, shelved.shelf.states.size - 1, index)
+  alphabet.spelling_keeps_text(shelved.grammar.alphabet, name)
+  a_path_is_a_name(shelved, Route {
+    name: shelved.grammar.alphabet.spelled(name),
+    number: shelved.number_for(index),
+  })
+}
+
+proof fn entries_differ(shelved: Library, i: Int, j: Int) {
+  require 0 <= i < shelved.size, 0 <= j < shelved.size
+  claim if shelved.text_at(i) == shelved.text_at(j) { i == j }
+  claim if shelved.number_for(i) == shelved.number_for(j) { i == j }
+
+  every_entry_is_a_name(shelved, i)
+  every_entry_is_a_name(shelved, j)
+  if shelved.number_for(i) == shelved.number_for(j) {
+    grammar.a_number_has_one_name(
+      shelved.grammar,
+      shelved.number_for(i),
+      shelved.text_at(i),
+      shelved.text_at(j),
+    )
+  }
+
+  if shelved.text_at(i) == shelved.text_at(j) {
+    alphabet.a_text_has_one_split(
+      shelved.grammar.alphabet,
+      shelved.shelf.entry(i),
+      shelved.shelf.entry(j),
+    )
+  }
+}
+
+proof fn every_number_is_shelved(shelved: Library, number: Int) {
+  require 0 <= number < shelved.size
+
+  spec index = shelved.index_for(number)
+  claim 0 <= index < shelved.size
+    and shelved.number_for(index) == number
+    and shelved.grammar.has_name(number)
+
+  indexes = range_list(0, shelved.size)
+  prove every i in 0..shelved.size { 0 <= shelved.number_for(i) < shelved.size } by {
+    every_entry_is_a_name(shelved, i)
+  }
+
+  prove every j in 0..shelved.size {
+    every i in 0..j { shelved.number_for(i) != shelved.number_for(j) }
+  } by {
+    entries_differ(shelved, i, j)
+  }
+
+  pigeonhole_in_range(indexes, i => shelved.number_for(i), 0, shelved.size)
+  prove any i in indexes { shelved.number_for(i) == number }
+  every_entry_is_a_name(shelved, index)
+  grammar.a_number_has_one_name(
+    shelved.grammar,
+    number,
+    shelved.text_at(index),
+    shelved.text_at(index),
+  )
+}
+
+proof fn a_name_is_a_path(shelved: Library, number: Int, text: [u8]) {
+  require shelved.is_named(number, text)
+
+  spec letters = shelved.grammar.alphabet
+  spec index = shelved.index_for(number)
+  spec name = shelved.shelf.entry(index)
+  claim 0 <= index < shelved.size
+    and shelved.number_for(index) == number
+    and shelved.text_at(index) == text
+  claim shelved.shelf.has(name)
+    and shelved.shelf.rank(name) == index
+    and name.size < shelved.shelf.states.size
+  claim is_a_path(name, shelved.parser, letters)
+  claim letters.are_characters(letters.spelled(name))
+    and letters.written(letters.spelled(name)) == text
+  claim letters.spelled(name).size <= text.size
+
+  every_number_is_shelved(shelved, number)
+  every_entry_is_a_name(shelved, index)
+  grammar.a_number_has_one_name(shelved.grammar, number, text, shelved.text_at(index))
+  alphabet.spelling_keeps_text(letters, name)
+}
