@@ -3,8 +3,12 @@
 // A search that stops only at hubs takes fewer steps, but needs a record of every path from one hub
 // to the next. So the hubs are far apart where many names pass, and close together where few do.
 
+part junctions_proofs
+
 import ./alphabet { Letter }
 import ./library { Library }
+import ./places { Place, place }
+import ./nfa { StateId }
 import ./numbers { Amount }
 import ./tracer { Link, Tracer }
 
@@ -15,7 +19,13 @@ pub data Junction { count: Amount, members: u32, first_road: u32, road_count: u3
 pub data Road { letter: Letter, bytes: u32, target: u32, skipped: Amount, first_link: u32? }
 
 // The first junction is the start. In `order`, each comes before all that it leads to.
-pub data Graph { junctions: List<Junction>, roads: List<Road>, links: List<Link>, order: List<u32> }
+pub data Graph {
+  junctions: List<Junction>,
+  roads: List<Road>,
+  links: List<Link>,
+  order: List<u32>,
+  places: ProofOnly<List<Place>>,
+}
 
 pub fn Graph.roads_from(self, id: Size) -> [Road] {
   @roads[@junctions[id].first_road..][..@junctions[id].road_count]
@@ -23,50 +33,201 @@ pub fn Graph.roads_from(self, id: Size) -> [Road] {
 
 // Returns none if the graph would have more roads and links than `max_size`.
 pub fn Graph.of(shelved: Library, max_size: Int) -> Graph? {
+  claim if result is some(graph) { graph.is_true_to(shelved) }
+
   traced = try shelved.tracer
-  (states, letters) = (shelved.shelf.states[..], shelved.grammar.alphabet)
-  var junctions = List<Junction>(), roads = List<Road>(), links = List<Link>()
-  var found = Map<(Size, Size), ()>()
+  states = shelved.shelf.states[..]
+  var graph = Graph { junctions: [], roads: [], links: [], order: [], places: proof_only([]) }
+  var found = Found()
   found.put((states.size - 1, 0), ())
-  while junctions.size < found.size {
-    (state, set) = found.key_at(junctions.size)
-    junctions.push(Junction {
-      count: states[state].count,
-      members: traced.sets[set].members,
-      first_road: u32(roads.size),
-      road_count: u32(states[state].edges.size),
-      ending: traced.sets[set].ending,
-    })
+  graph.places = proof_only([places.entrance(shelved)])
+  while graph.junctions.size < found.size {
+    invariant are_places(graph.places, found, shelved, traced)
+    invariant graph.is_true_so_far(shelved)
 
-    for edge in states[state].edges {
-      first_link = links.size
-      next_set = add_links(edit links, traced, set, letters.spellings[edge.letter])
-      if changes_nothing(links[first_link..]) { links.truncate(first_link) }
-      roads.push(Road {
-        letter: edge.letter,
-        bytes: u32(letters.text_of(edge.letter).size),
-        target: u32(found.position_or_insert((edge.target, next_set), ())),
-        skipped: edge.skipped,
-        first_link: if links.size > first_link { u32(first_link) } else { none },
-      })
+    (state, set) = found.key_at(graph.junctions.size)
+    first_road = graph.roads.size
+    for i in 0..states[state].edges.size {
+      invariant are_places(graph.places, found, shelved, traced)
+      invariant graph.is_true_so_far(shelved)
+      invariant graph.junctions.size < found.size
+        and found.key_at(graph.junctions.size) == (state, set)
+      invariant graph.roads.size == first_road + i
+      invariant graph.follows_edges(shelved, graph.junctions.size, first_road, i)
 
-      if roads.size + links.size > max_size { return none }
+      spec before = graph
+      graph.add_road(shelved, traced, edit found, i)
+      proof adding_a_road_keeps_the_rest(shelved, before, graph, first_road, i)
+      if graph.roads.size + graph.links.size > max_size { return none }
     }
+
+    graph.add_junction(shelved, traced, state, set, first_road)
   }
 
-  var order = List.filled_by(junctions.size, id => u32(id))
-  order.sort_by_int(id => -found.key_at(id).0)
-  Graph { junctions, roads, links, order }
+  graph.order = List.filled_by(graph.junctions.size, id => u32(id))
+  graph.order.sort_by_int(id => -found.key_at(id).0)
+  graph
+}
+
+// The state and the set of each junction, including those that are still to be added.
+type Found = Map<(Size, Size), ()>
+
+// Adds the next junction's road along one of its state's edges.
+fn Graph.add_road(edit self, shelved: Library, traced: Tracer, edit found: Found, i: Size) {
+  spec id = old @junctions.size
+  proved require traced.is_true_to(shelved.parser)
+  proved require are_places(@places, found, shelved, traced) and @junctions.size < found.size
+  claim are_places(@places, found, shelved, traced)
+  claim @extends(old self) and @junctions == old @junctions and @roads.size == old @roads.size + 1
+  claim found.key_at(id) == (old found).key_at(id)
+  claim @follows_edge(shelved, id, @roads[old @roads.size], i)
+
+  (state, set) = found.key_at(@junctions.size)
+  (edge, letters) = (shelved.shelf.states[state].edges[i], shelved.grammar.alphabet)
+  first_link = @links.size
+  next_set =
+    add_links(edit @links, proof_only(shelved), traced, set, letters.spellings[edge.letter])
+  spec (from, to) = (@places[id], place(edge.target, traced.members[next_set]))
+  spec links = @links[first_link..]
+  proof letters_join(
+    shelved,
+    state,
+    traced.members[set],
+    edge.letter,
+    links,
+    edge.target,
+    traced.members[next_set],
+  )
+  proof places.edges_skip(shelved, from, i, to)
+  if changes_nothing(@links[first_link..]) { @links.truncate(first_link) }
+  target = found.position_or_insert((edge.target, next_set), ())
+  @places = proof_only(if target < @places.size { @places } else { @places + [to] })
+  @roads.push(Road {
+    letter: edge.letter,
+    bytes: u32(letters.text_of(edge.letter).size),
+    target: u32(target),
+    skipped: edge.skipped,
+    first_link: if @links.size > first_link { u32(first_link) } else { none },
+  })
+
+  prove @places[target] == to
+  prove if @links.size > first_link { @links[first_link..first_link + to.members.size] == links }
+}
+
+// Its roads are the last that were added.
+fn Graph.add_junction(
+  edit self,
+  shelved: Library,
+  traced: Tracer,
+  state: Size,
+  set: Size,
+  first_road: Size,
+) {
+  proved require traced.is_true_to(shelved.parser) and @is_true_so_far(shelved)
+  proved require state < shelved.shelf.states.size and set < traced.sets.size
+  proved require @junctions.size < @places.size
+    and @places[@junctions.size] == place(state, traced.members[set])
+  proved require @follows_edges(
+    shelved,
+    @junctions.size,
+    first_road,
+    shelved.shelf.states[state].edges.size,
+  )
+  claim @is_true_so_far(shelved)
+    and @places == old @places
+    and @junctions.size == old @junctions.size + 1
+
+  here = shelved.shelf.states[state]
+  ending: Link? = if here.is_final {
+    traced.sets[set].ending else panic("every name on the shelf can be traced")
+  } else {
+    none
+  }
+
+  proof if ending is some(link) {
+    places.endings_skip_nothing(shelved, @places[@junctions.size])
+    places.paths_carry(shelved, traced.members[set][link.member()], [], link.weight(), nfa.finish)
+  }
+
+  @junctions.push(Junction {
+    count: here.count,
+    members: traced.sets[set].members,
+    first_road: u32(first_road),
+    road_count: u32(here.edges.size),
+    ending,
+  })
+
+  proof junctions_stay_true(shelved, old self, self)
+  prove @is_true_at(shelved, old @junctions.size)
 }
 
 // Returns the set that the characters lead to, and adds a link back across them for each member.
-fn add_links(edit links: List<Link>, traced: Tracer, from: Size, characters: [Letter]) -> Size {
+fn add_links(
+  edit links: List<Link>,
+  shelved: ProofOnly<Library>,
+  traced: Tracer,
+  from: Size,
+  characters: [Letter],
+) -> Size {
+  proved require traced.is_true_to(shelved.parser)
+    and from < traced.sets.size
+    and characters.size > 0
+  claim (old links).is_prefix_of(links) and result < traced.sets.size
+  claim links.size == old links.size + traced.members[result].size
+  claim lead_back(
+    links[old links.size..],
+    shelved,
+    traced.members[from],
+    characters,
+    traced.members[result],
+  )
+
   first = links.size
   var set = from
   for i, character in characters {
+    invariant (old links).is_prefix_of(links) and set < traced.sets.size
+    invariant if i == 0 {
+      set == from and links.size == first
+    } else {
+      lead_back(links[first..], shelved, traced.members[from], characters[..i], traced.members[set])
+    }
+
     turn = traced.turn(set, character)
+    prove turn.is_true(traced.links, traced.members, set, shelved.parser)
     end = links.size
-    for link in traced.links_of(turn) {
+    spec before = links
+    for done, link in traced.links_of(turn) {
+      invariant links.size == end + done and before.is_prefix_of(links)
+      invariant every k in 0..done {
+        links[end + k].is_true(
+          shelved.parser,
+          traced.members[from],
+          characters[..i + 1],
+          traced.members[turn.target][k],
+        )
+      }
+
+      prove link.is_true(
+        shelved.parser,
+        traced.members[set],
+        [character],
+        traced.members[turn.target][done],
+      )
+      prove characters[..i + 1] == characters[..i] + [character]
+      proof if i > 0 {
+        earlier = before[first..][link.member()]
+        nfa.paths_join(
+          shelved.parser,
+          traced.members[from][earlier.member()],
+          characters[..i],
+          earlier.weight(),
+          traced.members[set][link.member()],
+          [character],
+          link.weight(),
+          traced.members[turn.target][done],
+        )
+      }
+
       links.push(if i == 0 { link } else { link.then(links[first + link.member()]) })
     }
 
@@ -78,7 +239,13 @@ fn add_links(edit links: List<Link>, traced: Tracer, from: Size, characters: [Le
 }
 
 fn changes_nothing(links: [Link]) -> Bool {
+  claim if result {
+    every i, link in links { link.member() == i and link.weight() == 0 }
+  }
+
   for member, link in links {
+    invariant every i in 0..member { links[i].member() == i and links[i].weight() == 0 }
+
     if link.member() != member or link.weight() != 0 { return false }
   }
 

@@ -1,0 +1,186 @@
+// What makes a graph true to its library.
+
+part of junctions
+
+pub spec fn Graph.is_true_to(self, shelved: Library) -> Bool {
+  @places.size == @junctions.size and @is_true_so_far(shelved)
+}
+
+spec fn Graph.is_true_so_far(self, shelved: Library) -> Bool {
+  @junctions.size <= @places.size
+    and @places.size > 0
+    and @places[0] == places.entrance(shelved)
+    and every id in 0..@junctions.size { @is_true_at(shelved, id) }
+}
+
+pub spec fn Graph.is_true_at(self, shelved: Library, id: Int) -> Bool {
+  opaque
+
+  junction = @junctions.get(id) else return false
+  here = @places.get(id) else return false
+  state = shelved.shelf.states.get(here.state) else return false
+  junction.count == state.count
+    and junction.members == here.members.size
+    and junction.road_count == state.edges.size
+    and (junction.ending is not none) == state.is_final
+    and (if junction.ending is some(link) {
+      here.skips(shelved, [], 0, places.exit())
+        and here.is_joined(shelved, [], [link], places.exit())
+    })
+    and @follows_edges(shelved, id, junction.first_road, junction.road_count)
+}
+
+pub spec fn Graph.follows_edges(
+  self,
+  shelved: Library,
+  id: Int,
+  first_road: Int,
+  count: Int,
+) -> Bool {
+  0 <= first_road
+    and first_road + count <= @roads.size
+    and every i in 0..count { @follows_edge(shelved, id, @roads[first_road + i], i) }
+}
+
+pub spec fn Graph.follows_edge(self, shelved: Library, id: Int, road: Road, i: Int) -> Bool {
+  opaque
+
+  from = @places.get(id) else return false
+  to = @places.get(road.target) else return false
+  state = shelved.shelf.states.get(from.state) else return false
+  edge = state.edges.get(i) else return false
+  text = shelved.grammar.alphabet.written([road.letter])
+  road.skipped == edge.skipped
+    and to.state == edge.target
+    and from.skips(shelved, text, road.skipped, to)
+    and match road.first_link {
+      none => from.is_level(shelved, text, to)
+      some(first) => first + to.members.size <= @links.size
+        and from.is_joined(shelved, text, @links[first..first + to.members.size], to)
+    }
+}
+
+spec fn are_places(all: [Place], found: Found, shelved: Library, traced: Tracer) -> Bool {
+  all.size == found.size and every id in 0..all.size {
+    found.key_at(id).0 < shelved.shelf.states.size
+      and found.key_at(id).1 < traced.members.size
+      and all[id] == place(found.key_at(id).0, traced.members[found.key_at(id).1])
+  }
+}
+
+spec fn lead_back(
+  links: [Link],
+  shelved: Library,
+  from: [StateId],
+  characters: [Letter],
+  to: [StateId],
+) -> Bool {
+  links.size == to.size
+    and every i, link in links { link.is_true(shelved.parser, from, characters, to[i]) }
+}
+
+spec fn Graph.extends(self, earlier: Graph) -> Bool {
+  earlier.junctions.is_prefix_of(@junctions)
+    and earlier.roads.is_prefix_of(@roads)
+    and earlier.links.is_prefix_of(@links)
+    and earlier.places.is_prefix_of(@places)
+}
+
+proof fn letters_join(
+  shelved: Library,
+  state: Int,
+  from: [StateId],
+  letter: Letter,
+  links: [Link],
+  target: Int,
+  to: [StateId],
+) {
+  spec letters = shelved.grammar.alphabet
+
+  require letter < letters.spellings.size
+  require lead_back(links, shelved, from, letters.spellings[letter], to)
+
+  claim place(state, from).is_joined(shelved, letters.written([letter]), links, place(target, to))
+
+  alphabet.spelling_keeps_text(letters, [letter])
+  prove letters.spelled([letter]) == letters.spellings[letter]
+  prove every i, link in links {
+    place(state, from).is_linked(shelved, letters.written([letter]), link, to[i])
+  } by {
+    places.paths_carry(
+      shelved,
+      from[link.member()],
+      letters.spellings[letter],
+      link.weight(),
+      to[i],
+    )
+  }
+}
+
+proof fn a_road_stays_true(
+  shelved: Library,
+  before: Graph,
+  after: Graph,
+  id: Int,
+  road: Road,
+  i: Int,
+) {
+  require after.extends(before), before.follows_edge(shelved, id, road, i)
+  claim after.follows_edge(shelved, id, road, i)
+
+  if road.first_link is some(first) {
+    end = first + before.places[road.target].members.size
+    prove after.links[first..end] == before.links[first..end]
+  }
+}
+
+proof fn roads_stay_true(
+  shelved: Library,
+  before: Graph,
+  after: Graph,
+  id: Int,
+  first_road: Int,
+  count: Int,
+) {
+  require after.extends(before), before.follows_edges(shelved, id, first_road, count)
+  claim after.follows_edges(shelved, id, first_road, count)
+
+  prove every i in 0..count {
+    after.follows_edge(shelved, id, after.roads[first_road + i], i)
+  } by {
+    a_road_stays_true(shelved, before, after, id, before.roads[first_road + i], i)
+  }
+}
+
+proof fn junctions_stay_true(shelved: Library, before: Graph, after: Graph) {
+  require after.extends(before), before.is_true_so_far(shelved)
+  claim every id in 0..before.junctions.size { after.is_true_at(shelved, id) } by {
+    prove before.is_true_at(shelved, id)
+    roads_stay_true(
+      shelved,
+      before,
+      after,
+      id,
+      before.junctions[id].first_road,
+      before.junctions[id].road_count,
+    )
+  }
+}
+
+proof fn adding_a_road_keeps_the_rest(
+  shelved: Library,
+  before: Graph,
+  after: Graph,
+  first_road: Int,
+  count: Int,
+) {
+  spec id = before.junctions.size
+
+  require after.extends(before), after.junctions == before.junctions
+  require before.is_true_so_far(shelved), before.follows_edges(shelved, id, first_road, count)
+
+  claim after.is_true_so_far(shelved) and after.follows_edges(shelved, id, first_road, count)
+
+  junctions_stay_true(shelved, before, after)
+  roads_stay_true(shelved, before, after, id, first_road, count)
+}
