@@ -3,10 +3,13 @@
 // A search still skips whole branches by subtracting their counts, but each step takes it several
 // words on. The edges carry the tracer's links too, so the same path gives the name's number.
 
+part express_proofs
+
 import ./alphabet { Alphabet }
-import ./junctions { Graph }
+import ./junctions { Graph, Road }
 import ./library { Library }
 import ./numbers { Amount }
+import ./places { Place }
 import ./sheet { Phrase }
 import ./tracer { Link }
 
@@ -32,10 +35,19 @@ pub data Express {
   guide: List<u16> = [],
   links: List<Link> = [],
   text: List<u8> = [],
+
+  // What the automaton stands for, and what each hub does.
+  source: ProofOnly<Library>,
+  places: ProofOnly<List<Place>>,
 }
 
 // Returns the leap that's taken by the hub's name at this index.
 pub inline fn Express.leap_at(self, hub: Hub, index: Size) -> Size {
+  claim if @guides(hub, index) {
+    hub.first_leap <= result < hub.first_leap + hub.leap_count
+      and @skipped[result] <= index < @skipped[result + 1]
+  }
+
   run = Int(hub.first_guide) + (index >> hub.shift)
   var leap: Size = Int(hub.first_leap) + @guide[run]
   leap += Int(@skipped[leap + 1] <= index)
@@ -56,11 +68,26 @@ const runs_per_leap = 4
 // `worth` is what a step is worth, as `choose_hubs` takes it. Returns none for a language whose
 // tables would be too large to help.
 pub fn Express.of(shelved: Library, worth: Int) -> Express? {
+  claim if result is some(automaton) {
+    automaton.is_sound() and identical(automaton.source, shelved)
+  }
+
   graph = try Graph.of(shelved, max_graph_size)
+  is_hub = graph.choose_hubs(worth)
   var hub_ids = List<u32?>(), hub_count: u32 = start
-  for is_hub in graph.choose_hubs(worth) {
-    hub_ids.push(if is_hub { hub_count } else { none })
-    hub_count += u32(is_hub)
+  spec var hub_places: [Place] = [places.exit()]
+  for junction, is_one in is_hub {
+    invariant hub_count == hub_places.size == hubs_before(is_hub, junction)
+      and hub_ids.size == junction
+    invariant hub_places[terminus] == places.exit() and are_hub_ids(hub_ids, hub_places, graph)
+    invariant every id in 0..junction {
+      if is_hub[id] { hub_ids[id] == hubs_before(is_hub, id) } else { hub_ids[id] is none }
+    }
+
+    hub_ids.push(if is_one { hub_count } else { none })
+    hub_count += u32(is_one)
+    spec here = graph.places.get(junction) else places.exit()
+    spec hub_places = if is_one { hub_places + [here] } else { hub_places }
   }
 
   end = Hub { first_leap: 0, first_guide: 0, leap_count: 0, members: 1, shift: 0 }
@@ -68,14 +95,22 @@ pub fn Express.of(shelved: Library, worth: Int) -> Express? {
     graph,
     letters: shelved.grammar.alphabet,
     hub_ids,
-    built: Express { hubs: [end] },
+    built: Express { hubs: [end], source: proof_only(shelved), places: proof_only(hub_places) },
   }
 
   for junction, id in hub_ids {
+    invariant builder.is_ready() and builder.built.is_true_so_far()
+    invariant builder.said.size == 0 and builder.crossed.size == 0
+    invariant builder.built.hubs.size == hubs_before(is_hub, junction)
+    invariant identical(builder.built.source, shelved) and builder.built.places == hub_places
+    invariant identical(builder.graph, graph) and builder.hub_ids == hub_ids
+
     if id is not none and not builder.add_hub(junction) { return none }
   }
 
+  spec before = builder.built
   builder.built.text.grow_by(sheet.slack, 0)
+  proof hubs_stay_true(before, builder.built)
   take builder.built
 }
 
@@ -92,67 +127,232 @@ type Builder {
 
 // Returns false if it has more leaps than the guide can number.
 fn Builder.add_hub(edit self, id: Size) -> Bool {
+  proved require @is_ready() and @built.is_true_so_far() and @said.size == 0 and @crossed.size == 0
+  proved require id < @hub_ids.size and @hub_ids[id] == @built.hubs.size
+  claim if result {
+    @goes_on_from(old self)
+      and @built.is_true_so_far()
+      and @built.hubs.size == old @built.hubs.size + 1
+  }
+
   (first_leap, first_guide) = (@built.leaps.size, @built.guide.size)
   (count, members) = (@graph.junctions[id].count, @graph.junctions[id].members)
-  @add_paths(id, 0)
+  proof junctions.roads_add_up(@graph, @built.source, id)
+  proof places.no_text_is_level(@built.source, @graph.places[id])
+  @add_paths(id, 0, proof_only(first_leap))
+  spec tiled = @built
   leap_count = u16.of(@built.leaps.size - first_leap) else return false
   @built.skipped.push(count)
   @built.leaps.push(Leap { phrase: Phrase {}, target: terminus, first_link: 0 })
 
-  shift = max((count / (runs_per_leap * Int(leap_count))).bit_width() - 1, 0)
-  var leap: u16 = 0
-  for run in 0..=((count - 1) >> shift) {
-    while @built.skipped[first_leap + leap + 1] <= run << shift { leap += 1 }
-    @built.guide.push(leap)
-  }
-
-  @built.guide.push(leap_count - 1)
-  @built.hubs.push(Hub {
+  hub = Hub {
     first_leap: u32(first_leap),
     first_guide: u32(first_guide),
     leap_count,
     members: u16(members),
-    shift: u8(shift),
-  })
+    shift: u8(max((count / (runs_per_leap * Int(leap_count))).bit_width() - 1, 0)),
+  }
 
+  add_guide(edit @built.guide, @built.skipped[first_leap..], hub.shift)
+  @built.hubs.push(hub)
+  prove @built.extends(tiled) and @built.extends(old @built)
+  proof leaps_stay_true(tiled, @built, old @built.hubs.size, first_leap, tiled.leaps.size, count)
+  proof hubs_stay_true(old @built, @built)
+  prove every index in 0..count { @built.guides(hub, index) } by {
+    prove is_guide(@built.guide[first_guide..], @built.skipped[first_leap..], hub.shift, index)
+  }
+
+  prove @built.is_true_at(old @built.hubs.size)
   true
 }
 
-// Adds a leap for each way of going on from this junction to a hub, in alphabetical order.
-fn Builder.add_paths(edit self, id: Size, skipped: Amount) {
-  graph = @graph
-  if graph.junctions[id].ending is some(ending) {
-    @built.links.push(ending)
-    @add_leap(skipped, terminus, members: 1)
+// `skipped` is for one hub's leaps, and then for its marker.
+fn add_guide(edit guide: List<u16>, skipped: [Amount], shift: Shift) {
+  proved require skipped.size >= 2 and skipped[0] == 0 and skipped[skipped.size - 1] > 0
+  claim (old guide).is_prefix_of(guide)
+  claim every index in 0..skipped[skipped.size - 1] {
+    is_guide(guide[old guide.size..], skipped, shift, index)
   }
 
-  for road in graph.roads_from(id) {
+  spec first = guide.size
+  runs = ((skipped[skipped.size - 1] - 1) >> shift) + 1
+  var leap: u16 = 0
+  for run in 0..runs {
+    invariant (old guide).is_prefix_of(guide) and guide.size == first + run
+    invariant leap + 1 < skipped.size and skipped[leap] <= run << shift
+    invariant every i in 0..run {
+      guide[first + i] <= leap
+        and skipped[guide[first + i]] <= i << shift < skipped[guide[first + i] + 1]
+    }
+
+    invariant every i in 1..run { guide[first + i - 1] <= guide[first + i] }
+
+    spec before = leap
+    while skipped[leap + 1] <= run << shift {
+      invariant before <= leap and leap + 1 < skipped.size and skipped[leap] <= run << shift
+
+      leap += 1
+    }
+
+    guide.push(leap)
+  }
+
+  guide.push(u16(skipped.size - 2))
+  prove every index in 0..skipped[skipped.size - 1] {
+    is_guide(guide[first..], skipped, shift, index)
+  } by {
+    run = index >> shift
+    prove 0 <= run < runs and run << shift <= index < (run + 1) << shift
+    prove guide[first..][run] == guide[first + run]
+      and guide[first..][run + 1] == guide[first + run + 1]
+  }
+}
+
+// Adds a leap for each way of going on from this junction to a hub, in alphabetical order.
+fn Builder.add_paths(edit self, id: Size, skipped: Amount, first_leap: ProofOnly<Int>) {
+  proved require @is_ready() and id < @graph.junctions.size
+  proved require @has_come_to(@graph.places[id], skipped) and @has_covered(first_leap, skipped)
+  claim @goes_on_from(old self)
+    and @built.hubs == old @built.hubs
+    and @built.guide == old @built.guide
+  claim @has_covered(first_leap, skipped + @graph.junctions[id].count)
+
+  graph = @graph
+  spec here = graph.places[id]
+  proof junctions.roads_add_up(graph, @built.source, id)
+  if graph.junctions[id].ending is some(ending) {
+    prove graph.is_true_at(@built.source, id)
+    proof places.skipping_joins(
+      @built.source,
+      @hub_place(),
+      @said,
+      skipped,
+      here,
+      [],
+      0,
+      places.exit(),
+    )
+    @add_leap(skipped, terminus, 1, ending, proof_only(here), first_leap)
+  }
+
+  for i, road in graph.roads_from(id) {
+    invariant @goes_on_from(old self)
+      and @built.hubs == old @built.hubs
+      and @built.guide == old @built.guide
+    invariant @has_covered(first_leap, skipped + graph.skipped_before(id, i))
+
+    proof junctions.a_road_leads_on(graph, @built.source, id, i)
+    spec before = self
     (said, crossed) = (@said.size, @crossed.size)
     @said.extend(@letters.text_of(road.letter))
     if road.first_link is some(first) { @crossed.push(first) }
+    proof a_path_goes_on(before, self, id, skipped, road, i)
+    proof junctions.roads_add_up(graph, @built.source, road.target)
+    spec there = graph.places[road.target]
     if @hub_ids[road.target] is some(hub) {
       members = graph.junctions[road.target].members
-      for member in 0..members { @built.links.push(Link(member, 0)) }
-      @add_leap(skipped + road.skipped, hub, members)
+      proof places.no_text_is_level(@built.source, there)
+      @add_leap(skipped + road.skipped, hub, members, none, proof_only(there), first_leap)
     } else {
-      @add_paths(road.target, skipped + road.skipped)
+      @add_paths(road.target, skipped + road.skipped, first_leap)
     }
 
     @said.truncate(said)
     @crossed.truncate(crossed)
+    prove @said == before.said and @crossed == before.crossed
   }
 }
 
-// The last links are those of the target's members, and this takes them back to the path's start.
-fn Builder.add_leap(edit self, skipped: Amount, target: u32, members: Size) {
-  first_link = @built.links.size - members
-  for first in reverse @crossed {
-    earlier = @graph.links[first..]
-    for edit link in @built.links[first_link..] { link = link.then(earlier[link.member()]) }
+// The path has come either to the target, or to where a name ends by that link.
+fn Builder.add_leap(
+  edit self,
+  skipped: Amount,
+  target: u32,
+  members: Size,
+  ending: Link?,
+  here: ProofOnly<Place>,
+  first_leap: ProofOnly<Int>,
+) {
+  proved require @is_ready() and @has_covered(first_leap, skipped) and target < @built.places.size
+  spec to = old @built.places[target]
+  proved require members == to.members.size and to.state < @hub_place().state
+  proved require @hub_place().skips(@built.source, @said, skipped, to) and @traces(here)
+  proved require every i in 0..members {
+    match ending {
+      some(link) => here.is_linked(@built.source, [], link, to.members[i])
+      none => here.is_level(@built.source, [], to)
+    }
+  }
+
+  claim @goes_on_from(old self)
+    and @built.hubs == old @built.hubs
+    and @built.guide == old @built.guide
+  claim @has_covered(first_leap, skipped + to.count(@built.source))
+
+  first_link = @built.links.size
+  for member in 0..members {
+    invariant (old @built.links).is_prefix_of(@built.links)
+      and @built.links.size == first_link + member
+    invariant every i in 0..member {
+      here.is_linked(@built.source, [], @built.links[first_link + i], to.members[i])
+    }
+
+    @built.links.push(ending else Link(member, 0))
+  }
+
+  spec last = @built.links[first_link..]
+  take_back(edit @built.links[first_link..], @graph.links, @crossed)
+  prove every i in 0..members {
+    (old self).hub_place()
+      .is_linked(@built.source, @said, @built.links[first_link + i], to.members[i])
+  } by {
+    prove here.is_linked(@built.source, [], last[i], to.members[i])
+    hop = traced(@graph.links, @crossed, last[i].member())
+    places.carrying_joins(
+      @built.source,
+      (old self).hub_place().members[hop.member],
+      @said,
+      hop.weight,
+      here.members[last[i].member()],
+      [],
+      last[i].weight(),
+      to.members[i],
+    )
   }
 
   phrase = Phrase { start: u32(@built.text.size), size: u32(@said.size) }
   @built.text.extend(@said)
   @built.skipped.push(skipped)
   @built.leaps.push(Leap { phrase, target, first_link: u32(first_link) })
+  prove @built.extends(old @built)
+  proof leaps_stay_true(
+    old @built,
+    @built,
+    @built.hubs.size,
+    first_leap,
+    old @built.leaps.size,
+    skipped,
+  )
+  prove @built.text_of(phrase) == @said
+  prove @built.is_true_leap(@built.hubs.size, old @built.leaps.size)
+}
+
+// Takes each link on back across the roads whose links start at these points, from the last.
+fn take_back(edit links: [Link], all: [Link], crossed: [u32]) {
+  claim links.size == old links.size
+    and every i in 0..links.size { is_taken_back(old links[i], links[i], all, crossed, 0) }
+
+  for at, first in reverse crossed {
+    invariant links.size == old links.size
+      and every i in 0..links.size { is_taken_back(old links[i], links[i], all, crossed, at) }
+
+    earlier = all[first..]
+    spec before = links
+    for i, edit link in links {
+      invariant links.size == before.size and links[i..] == before[i..]
+      invariant every k in 0..i { is_taken_back(old links[k], links[k], all, crossed, at) }
+
+      link = link.then(earlier[link.member()])
+    }
+  }
 }

@@ -267,6 +267,8 @@ data Inward { paths: Int = 0, longest: Int = 0 }
 
 // Says which junctions are hubs. `worth` is the most to spend on saving the average name one step.
 pub fn Graph.choose_hubs(self, worth: Int) -> List<Bool> {
+  claim result.size == @junctions.size and if result.size > 0 { result[0] }
+
   traffic = @traffic()
   var is_hub = List.filled(@junctions.size, true), spent = 0
 

@@ -184,3 +184,48 @@ proof fn adding_a_road_keeps_the_rest(
   junctions_stay_true(shelved, before, after)
   roads_stay_true(shelved, before, after, id, first_road, count)
 }
+
+// How many of a junction's names come before any that take this road or a later one.
+pub spec fn Graph.skipped_before(self, id: Int, i: Int) -> Int {
+  junction = @junctions.get(id) else return 0
+  if i < junction.road_count {
+    @roads.get(junction.first_road + i)?.skipped else 0
+  } else {
+    junction.count
+  }
+}
+
+// The name that ends at a junction, and then each road's names, are all of its names.
+pub proof fn roads_add_up(graph: Graph, shelved: Library, id: Int) {
+  require graph.is_true_to(shelved), 0 <= id < graph.junctions.size
+
+  spec junction = graph.junctions[id]
+  claim junction.count == graph.places[id].count(shelved)
+    and junction.members == graph.places[id].members.size
+  claim graph.places[id].state >= 0
+  claim graph.skipped_before(id, 0) == Int(junction.ending is not none)
+
+  prove graph.is_true_at(shelved, id)
+  if junction.road_count > 0 {
+    prove graph.follows_edge(shelved, id, graph.roads[junction.first_road], 0)
+  }
+}
+
+pub proof fn a_road_leads_on(graph: Graph, shelved: Library, id: Int, i: Int) {
+  require graph.is_true_to(shelved), 0 <= id < graph.junctions.size
+  require 0 <= i < graph.junctions[id].road_count
+
+  spec at = graph.junctions[id].first_road + i
+  claim at < graph.roads.size and graph.follows_edge(shelved, id, graph.roads[at], i)
+
+  spec road = graph.roads[at]
+  claim road.target < graph.places.size and graph.places[road.target].state < graph.places[id].state
+  claim graph.skipped_before(id, i) == road.skipped
+  claim graph.skipped_before(id, i + 1) == road.skipped + graph.places[road.target].count(shelved)
+
+  prove graph.is_true_at(shelved, id)
+  prove graph.follows_edge(shelved, id, graph.roads[at], i)
+  if i + 1 < graph.junctions[id].road_count {
+    prove graph.follows_edge(shelved, id, graph.roads[at + 1], i + 1)
+  }
+}

@@ -141,3 +141,32 @@ pub proof fn endings_skip_nothing(shelved: Library, from: Place) {
 
   dfa.an_ending_comes_first(shelved.shelf, from.state)
 }
+
+pub proof fn skipping_joins(
+  shelved: Library,
+  from: Place,
+  first: [u8],
+  skipped: Int,
+  middle: Place,
+  second: [u8],
+  more: Int,
+  to: Place,
+) {
+  require from.skips(shelved, first, skipped, middle), middle.skips(shelved, second, more, to)
+  claim from.skips(shelved, first + second, skipped + more, to)
+
+  prove every index in 0..to.count(shelved) {
+    from.rest(shelved, skipped + more + index) == (first + second) + to.rest(shelved, index)
+  } by {
+    prove middle.rest(shelved, more + index) == second + to.rest(shelved, index)
+    prove from.rest(shelved, skipped + (more + index)) == first + middle.rest(shelved, more + index)
+  }
+}
+
+pub proof fn no_text_is_level(shelved: Library, here: Place) {
+  claim here.is_level(shelved, [], here)
+
+  prove every member in here.members { carries(shelved, member, [], 0, member) } by {
+    paths_carry(shelved, member, [], 0, member)
+  }
+}
