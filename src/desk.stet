@@ -27,6 +27,7 @@ pub type Tables {
   by_bytes: ByteAutomaton,
   reader: Skimmer,
 }
+  claim @automaton.is_sound() and @size == @automaton.source.size
 
 // Returns none for a language whose tables would be too large to help.
 pub fn Tables.of(shelved: Library, step_worth: Int) -> Tables? {
@@ -198,6 +199,8 @@ fn sort_questions(
 
 // Keeps the subjects that are among the `size` numbers from `first` on, less `first`.
 fn Desk.read_numbers(edit self, text: [u8], subjects: [Subject], first: Amount, size: Amount) {
+  claim every value in @values { value < size }
+
   @values.clear()
   @lines.clear()
   for subject in subjects {
@@ -273,7 +276,16 @@ simd fn Desk.answer_at(edit self, tables: Tables, text: [u8], subjects: [Subject
   @searches.run(tables.automaton, @values)
   totals = @searches.totals(tables.automaton)
   var cursors: [Size; max_lanes] = [0; max_lanes]
+  spec found = @searches
   for lane in 0..@values.size {
+    invariant every i in 0..lane {
+      found.room_end(tables.automaton, cursors, i) <= min(@drafts.size, @drafts.bytes.size)
+    }
+
+    invariant every j in 0..lane {
+      every i in 0..j { found.room_end(tables.automaton, cursors, i) <= cursors[j] }
+    }
+
     total = totals[lane]
     @drafts.make_room(2 * (max_digits + 1) + total.name_size + 1 + short_size)
     after_position = put_number(edit @drafts.bytes, @drafts.size, @values[lane] + 1, '\t')

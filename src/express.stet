@@ -3,11 +3,12 @@
 // A search still skips whole branches by subtracting their counts, but each step takes it several
 // words on. The edges carry the tracer's links too, so the same path gives the name's number.
 
-part express_proofs
+part express_proofs, express_steps_proofs
 
 import ./alphabet { Alphabet }
 import ./junctions { Graph, Road }
 import ./library { Library }
+import ./nfa
 import ./numbers { Amount }
 import ./places { Place }
 import ./sheet { Phrase }

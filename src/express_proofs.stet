@@ -36,7 +36,8 @@ pub spec fn Express.is_true_at(self, id: Int) -> Bool {
   hub = @hubs.get(id) else return false
   here = @places.get(id) else return false
   marker = hub.first_leap + hub.leap_count
-  hub.members == here.members.size
+  here.state >= 0
+    and hub.members == here.members.size
     and @skipped.get(marker) == @count_at(id)
     and @covers(id, hub.first_leap, marker, @count_at(id))
     and every index in 0..@count_at(id) { @guides(hub, index) }

@@ -170,3 +170,66 @@ pub proof fn no_text_is_level(shelved: Library, here: Place) {
     paths_carry(shelved, member, [], 0, member)
   }
 }
+
+// No path from this state of the parser ends with a weight that's off the shelf.
+pub spec fn is_light(shelved: Library, state: Int) -> Bool {
+  opaque
+
+  every route: Route {
+    if carries_route(shelved, state, route) { route.number < shelved.size }
+  }
+}
+
+spec fn carries_route(shelved: Library, from: Int, route: Route) -> Bool {
+  shelved.parser.leads(from, route.name, route.number, finish)
+}
+
+pub proof fn the_entrance_has_every_name(shelved: Library, index: Int) {
+  claim entrance(shelved).count(shelved) == shelved.size and is_light(shelved, shelved.parser.start)
+  claim entrance(shelved).rest(shelved, index) == shelved.text_at(index)
+}
+
+pub proof fn nothing_is_left_at_the_exit(shelved: Library) {
+  claim exit().rest(shelved, 0) == [] and carries(shelved, finish, [], 0, finish)
+
+  paths_carry(shelved, finish, [], 0, finish)
+}
+
+pub proof fn a_whole_path_is_a_name(shelved: Library, text: [u8], number: Int) {
+  require carries(shelved, shelved.parser.start, text, number, finish)
+  claim shelved.is_named(number, text)
+
+  prove every route: Route {
+    if shelved.grammar.alphabet.written(route.name) == text
+        and shelved.parser.reads(route.name, number) {
+      shelved.is_named(number, text)
+    }
+  } by {
+    library.a_path_is_a_name(shelved, Route { name: route.name, number })
+  }
+}
+
+pub proof fn light_paths_stay_on_the_shelf(shelved: Library, from: Int, text: [u8], weight: Int) {
+  require is_light(shelved, from), carries(shelved, from, text, weight, finish)
+  claim weight < shelved.size
+
+  prove every route: Route {
+    if shelved.parser.leads(from, route.name, weight, finish) { weight < shelved.size }
+  } by {
+    prove carries_route(shelved, from, Route { name: route.name, number: weight })
+  }
+}
+
+pub proof fn paths_stay_light(shelved: Library, from: Int, text: [u8], weight: Int, to: Int) {
+  require is_light(shelved, from), carries(shelved, from, text, weight, to), weight >= 0
+  claim is_light(shelved, to)
+
+  prove every route: Route {
+    if carries_route(shelved, to, route) { route.number < shelved.size }
+  } by {
+    rest = shelved.grammar.alphabet.written(route.name)
+    paths_carry(shelved, to, route.name, route.number, finish)
+    carrying_joins(shelved, from, text, weight, to, rest, route.number, finish)
+    light_paths_stay_on_the_shelf(shelved, from, text + rest, weight + route.number)
+  }
+}

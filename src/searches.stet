@@ -4,7 +4,9 @@
 // steps of all of them go through one queue, which keeps the processor busy, and is then the record
 // of their paths.
 
-import ./express { Express, terminus }
+part searches_proofs
+
+import ./express { Express, Spot, terminus }
 import ./numbers { Amount }
 import ./sheet { Extent, has_phrase, put_phrase }
 import ./tracer { Link }
@@ -17,33 +19,108 @@ pub const max_lanes = 256
 data Step { index: Size = 0, place: u32 = 0, lane: Lane = 0 }
 
 // Only the first `taken` steps are in use.
-pub type Searches { steps: List<Step> = [], taken: Size = 0 }
+pub type Searches {
+  steps: List<Step> = [],
+  taken: Size = 0,
+  pub readonly indexes: ProofOnly<List<Amount>> = proof_only([]),
+
+  // Where each lane was before each step, and then after the last.
+  history: ProofOnly<List<List<Spot>>> = proof_only([]),
+}
 
 pub fn Searches.new() -> Searches { Searches {} }
 
-// Finds the path of the entry at each index. They all have to be on the shelf.
+// Finds the path of the entry at each index.
 pub simd fn Searches.run(edit self, automaton: Express, indexes: [Amount]) {
   require indexes.size <= max_lanes
+  proved require automaton.is_sound() and every index in indexes { index < automaton.source.size }
+  claim @indexes == indexes and @has_found(automaton)
+  claim terminates
 
   @steps.grow_to(indexes.size, Step {})
   for lane, index in indexes {
+    invariant @steps.size >= indexes.size
+    invariant every i in 0..lane {
+      @steps[i].index == indexes[i] and @steps[i].place == express.start and @steps[i].lane == i
+    }
+
     @steps[lane] = Step { index, place: express.start, lane: Lane(lane) }
   }
 
+  @indexes = proof_only(indexes)
+  @history = proof_only([first_spots(indexes)])
+  proof all_searches_start(automaton, indexes, @steps[..indexes.size])
+  spec var height = automaton.source.shelf.states.size
   var head: Size = 0, tail: Size = indexes.size
   while head < tail {
+    invariant head <= tail <= @steps.size and tail - head <= indexes.size
+    invariant is_trail(automaton, @steps[..head], @history) and @history[0] == first_spots(indexes)
+    invariant @history[head].size == indexes.size
+    invariant are_waiting(automaton, @steps[head..tail], @history[head], height)
+    decreases height
+
+    proof waiting_takes_height(automaton, @steps[head..tail], @history[head], height)
+    spec (steps, history) = (@steps, @history)
     @steps.grow_to(2 * tail - head, Step {})
-    going_on = take_steps(automaton, edit @steps[head..tail], edit @steps[tail..])
+    prove @steps[head..tail] == steps[head..tail]
+    going_on = take_steps(
+      automaton,
+      edit @steps[head..tail],
+      edit @steps[tail..],
+      edit @history,
+      proof_only(height),
+    )
+    prove @steps[..tail] == steps[..head] + @steps[head..tail]
+    proof trails_join(automaton, steps[..head], @steps[head..tail], history, @history)
+    prove @steps[tail..tail + going_on] == @steps[tail..][..going_on]
     (head, tail) = (tail, tail + going_on)
+    spec height -= 1
   }
 
   @taken = tail
 }
 
 // Returns how many of the searches have a next step.
-inline fn take_steps(automaton: Express, edit steps: [Step], edit next: [Step]) -> Size {
+inline fn take_steps(
+  automaton: Express,
+  edit steps: [Step],
+  edit next: [Step],
+  edit history: ProofOnly<List<List<Spot>>>,
+  height: ProofOnly<Int>,
+) -> Size {
+  spec first = old history.size - 1
+  proved require automaton.is_sound() and history.size > 0 and next.size >= steps.size
+  proved require are_waiting(automaton, steps, history[first], height)
+  claim result <= steps.size
+    and (old history).is_prefix_of(history)
+    and history.size == old history.size + steps.size
+  claim is_trail(automaton, steps, history[first..])
+    and history[first + steps.size].size == history[first].size
+  claim are_waiting(automaton, next[..result], history[first + steps.size], height - 1)
+
   var going_on: Size = 0
-  for edit step in steps {
+  for done, edit step in steps {
+    invariant going_on <= done
+      and (old history).is_prefix_of(history)
+      and history.size == old history.size + done
+    invariant steps[done..] == (old steps)[done..]
+    invariant every i in 0..done {
+      follows(automaton, history[first + i], steps[i], history[first + i + 1])
+    }
+
+    invariant history[first + done].size == history[first].size
+    invariant are_in_turn(
+      automaton,
+      next[..going_on],
+      (old steps)[done..],
+      history[first + done],
+      height,
+    )
+
+    spec (spots, moved) = (history[first + done], next[..going_on])
+    prove step == (old steps)[done..][0]
+    spec spot = spots[step.lane]
+    proof express.a_search_goes_on(automaton, spot)
     id = automaton.leap_at(automaton.hubs[step.place], step.index)
     leap = automaton.leaps[id]
     step.place = u32(id)
@@ -53,6 +130,19 @@ inline fn take_steps(automaton: Express, edit steps: [Step], edit next: [Step]) 
       lane: step.lane,
     }
 
+    proof one_takes_its_turn(
+      automaton,
+      moved,
+      (old steps)[done..],
+      spots,
+      height,
+      id,
+      next[going_on],
+    )
+    history = proof_only(history + [spots.with_item_at(step.lane, automaton.after(spot, id))])
+    prove follows(automaton, spots, step, history[first + done + 1])
+    prove next[..going_on] == moved and next[..going_on + 1] == moved + [next[going_on]]
+    prove (old steps)[done + 1..] == (old steps)[done..][1..]
     going_on += Int(leap.target != terminus)
   }
 
@@ -63,12 +153,40 @@ inline fn take_steps(automaton: Express, edit steps: [Step], edit next: [Step]) 
 pub data Total { link: Link, name_size: Size }
 
 pub fn Searches.totals(self, automaton: Express) -> [Total; max_lanes] {
+  proved require @has_found(automaton)
+  claim every lane in 0..@indexes.size {
+    automaton.source.is_named(result[lane].link.weight(), @name(automaton, lane))
+      and result[lane].name_size == @name(automaton, lane).size
+  }
+
   var totals = [Total { link: Link(0, 0), name_size: 0 }; max_lanes]
-  for step in reverse @steps[..@taken] {
+  proof all_searches_end(self, automaton)
+  for at, step in reverse @steps[..@taken] {
+    invariant @history[at].size == @indexes.size
+    invariant every lane, spot in @history[at] {
+      automaton.is_traced(spot, totals[lane].link)
+        and totals[lane].name_size == automaton.rest(spot).size
+    }
+
+    proof a_step_says_its_phrase(self, automaton, at)
+    proof express.a_link_goes_back(
+      automaton,
+      @history[at][step.lane],
+      step.place,
+      totals[step.lane].link,
+    )
     leap = automaton.leaps[step.place]
     edit total = totals[step.lane]
     total.link = automaton.back_across(leap, total.link)
     total.name_size += leap.phrase.size
+  }
+
+  prove every lane in 0..@indexes.size {
+    automaton.source.is_named(totals[lane].link.weight(), @name(automaton, lane))
+      and totals[lane].name_size == @name(automaton, lane).size
+  } by {
+    a_lane_starts(self, automaton, lane)
+    express.a_whole_link_weighs_the_number(automaton, @indexes[lane], totals[lane].link)
   }
 
   totals
@@ -81,10 +199,60 @@ pub simd fn Searches.write_names(
   edit cursors: [Size; max_lanes],
   edit out: [u8],
 ) {
-  for step in @steps[..@taken] {
+  spec starts = old cursors
+  proved require @has_found(automaton) and @leave_room(automaton, cursors, out.size)
+  claim every lane in 0..@indexes.size {
+    starts[lane] <= cursors[lane] <= out.size
+      and out[starts[lane]..cursors[lane]] == @name(automaton, lane)
+  }
+
+  claim @has_kept_the_rest(automaton, starts, old out, out)
+
+  prove every lane in 0..@indexes.size {
+    automaton.rest(@history[0][lane]) == @name(automaton, lane)
+  } by {
+    a_lane_starts(self, automaton, lane)
+  }
+
+  for at, step in @steps[..@taken] {
+    invariant @history[at].size == @indexes.size
+      and @has_kept_the_rest(automaton, starts, old out, out)
+    invariant every lane, spot in @history[at] {
+      is_begun(out, starts[lane], cursors[lane], automaton.rest(spot), @name(automaton, lane))
+    }
+
+    proof a_step_says_its_phrase(self, automaton, at)
+    spec (before, cursor) = (out, cursors[step.lane])
     phrase = automaton.leaps[step.place].phrase
     cursors[step.lane] = put_phrase(edit out, cursors[step.lane], automaton.text, phrase)
+    proof a_name_goes_on(
+      before,
+      out,
+      starts[step.lane],
+      cursor,
+      automaton.text_of(phrase),
+      automaton.rest(@history[at + 1][step.lane]),
+      @name(automaton, step.lane),
+    )
+    prove every lane, spot in @history[at + 1] {
+      if lane != step.lane {
+        is_begun(out, starts[lane], cursors[lane], automaton.rest(spot), @name(automaton, lane))
+      }
+    } by {
+      a_name_is_kept(
+        before,
+        out,
+        starts[lane],
+        cursors[lane],
+        automaton.rest(spot),
+        @name(automaton, lane),
+        cursor,
+        cursor + max(phrase.size, sheet.short_size),
+      )
+    }
   }
+
+  proof all_searches_end(self, automaton)
 }
 
 // Compares each lane's entry with the name that's given for it, from the end back. The text needs
@@ -95,10 +263,47 @@ pub simd fn Searches.compare_names(
   text: [u8],
   names: [Extent],
 ) -> [Match; max_lanes] {
+  proved require @has_found(automaton) and names.size == @indexes.size
+  claim every lane, name in names {
+    if name.start <= name.end <= text.size {
+      match result[lane].number_if_from(name.start) {
+        some(number) => automaton.source.is_named(number, text[name.start..name.end])
+        none => text[name.start..name.end] != @name(automaton, lane)
+      }
+    }
+  }
+
   var matches = [Match { link: Link(0, 0) }; max_lanes]
-  for lane, name in names { matches[lane].start = name.end }
-  for step in reverse @steps[..@taken] {
+  for lane, name in names {
+    invariant every i in 0..lane { matches[i].start == names[i].end }
+    invariant every i in 0..max_lanes { matches[i].link == Link(0, 0) }
+
+    matches[lane].start = name.end
+  }
+
+  proof all_searches_end(self, automaton)
+  prove every name in names { start_of_ending(text, name.end, []) == name.end }
+  for at, step in reverse @steps[..@taken] {
+    invariant @history[at].size == @indexes.size
+    invariant every lane, spot in @history[at] {
+      automaton.is_traced(spot, matches[lane].link)
+        and matches[lane].start == start_of_ending(text, names[lane].end, automaton.rest(spot))
+    }
+
+    proof a_step_says_its_phrase(self, automaton, at)
+    proof express.a_link_goes_back(
+      automaton,
+      @history[at][step.lane],
+      step.place,
+      matches[step.lane].link,
+    )
     leap = automaton.leaps[step.place]
+    proof endings_grow(
+      text,
+      names[step.lane].end,
+      automaton.text_of(leap.phrase),
+      automaton.rest(@history[at + 1][step.lane]),
+    )
     edit so_far = matches[step.lane]
     so_far.link = automaton.back_across(leap, so_far.link)
     start = so_far.start - leap.phrase.size
@@ -107,6 +312,17 @@ pub simd fn Searches.compare_names(
     } else {
       -1
     }
+  }
+
+  prove every lane, name in names {
+    automaton.source.is_named(matches[lane].link.weight(), @name(automaton, lane))
+      and if name.start <= name.end <= text.size {
+        (matches[lane].start == name.start)
+          == (text[name.start..name.end] == @name(automaton, lane))
+      }
+  } by {
+    a_lane_starts(self, automaton, lane)
+    express.a_whole_link_weighs_the_number(automaton, @indexes[lane], matches[lane].link)
   }
 
   matches

@@ -36,11 +36,20 @@ pub data Extent { start: Size = 0, end: Size = 0 }
 
 // Whether `given` has the phrase at `at`.
 pub inline fn has_phrase(given: [u8], at: Size, text: [u8], phrase: Phrase) -> Bool {
+  claim at + phrase.size <= given.size
+  claim result == (given[at..at + phrase.size] == text[phrase.start..phrase.start + phrase.size])
+
   (start, size) = (Int(phrase.start), Int(phrase.size))
   if size > short_size { return given[at..at + size] == text[start..start + size] }
 
   (ours, theirs) = (text[start..start + short_size], given[at..at + short_size])
   masks.bitmask_x64(k => ours[k] != theirs[k]).trailing_zeros() >= size
+}
+
+// Only the bytes from `start` to `end` may have changed.
+pub spec fn is_kept_outside(before: [u8], after: [u8], start: Int, end: Int) -> Bool {
+  after.size == before.size
+    and every i in 0..before.size { start <= i < end or after[i] == before[i] }
 }
 
 // Each of these writes at `at`, and returns where the next write goes.
@@ -65,9 +74,15 @@ inline fn put_blocks(
   size: Size,
   usual: Size,
 ) -> Size {
+  proved require usual % 32 == 0
+  claim result == at + size and out[at..at + size] == text[start..start + size]
+  claim is_kept_outside(old out, out, at, at + max(size, usual))
+
   edit to = out[at..at + usual]
   from = text[start..start + usual]
   for block in 0..usual / 32 {
+    invariant to[..32 * block] == from[..32 * block]
+
     to[32 * block..32 * block + 32].copy_from(from[32 * block..32 * block + 32])
   }
 
@@ -81,6 +96,8 @@ const zeros: u64 = 0x3030_3030_3030_3030
 
 // Writes the number in decimal, and then the byte `after`.
 pub inline fn put_number(edit out: [u8], at: Size, number: Amount, after: u8) -> Size {
+  claim at < result <= at + max_digits + 1
+
   edit to = out[at..at + max_digits + 1]
   top = u32(number / 100_000_000)
   (high, low) = (eight_digits(top), eight_digits(u32(number % 100_000_000)))

@@ -1,0 +1,147 @@
+// What one step of a search does, in an express automaton that's sound.
+
+part of express
+
+// A search has got to this hub, and wants the name at this index of those that pass it.
+pub spec data Spot { hub: Int, index: Int }
+
+pub spec fn Express.has(self, spot: Spot) -> Bool {
+  opaque
+
+  here = @places.get(spot.hub) else return false
+  0 <= spot.index < here.count(@source)
+    and every member in here.members { places.is_light(@source, member) }
+}
+
+// What's left of the name.
+pub spec fn Express.rest(self, spot: Spot) -> [u8] {
+  here = @places.get(spot.hub) else return []
+  here.rest(@source, spot.index)
+}
+
+// No search from here takes more steps than this.
+pub spec fn Express.height(self, spot: Spot) -> Int { (@places.get(spot.hub)?.state else -1) + 1 }
+
+pub spec fn Express.takes(self, spot: Spot, leap: Int) -> Bool {
+  @has(spot)
+    and @is_true_leap(spot.hub, leap)
+    and 0 <= @after(spot, leap).index < @count_at(@after(spot, leap).hub)
+}
+
+pub spec fn Express.after(self, spot: Spot, leap: Int) -> Spot {
+  Spot {
+    hub: Int(@leaps.get(leap)?.target else 0),
+    index: spot.index - (@skipped.get(leap) else 0),
+  }
+}
+
+// The link leads from the end of the name back to one of the hub's members.
+pub spec fn Express.is_traced(self, spot: Spot, link: Link) -> Bool {
+  here = @places.get(spot.hub) else return false
+  here.is_linked(@source, @rest(spot), link, nfa.finish)
+}
+
+pub proof fn a_search_starts(automaton: Express, index: Int) {
+  require automaton.is_sound(), 0 <= index < automaton.source.size
+
+  spec spot = Spot { hub: start, index }
+  claim automaton.has(spot) and automaton.rest(spot) == automaton.source.text_at(index)
+  claim automaton.height(spot) == automaton.source.shelf.states.size
+
+  places.the_entrance_has_every_name(automaton.source, index)
+}
+
+pub proof fn a_search_ends(automaton: Express, spot: Spot) {
+  require automaton.is_sound(), automaton.has(spot), spot.hub == terminus
+  claim automaton.rest(spot) == [] and automaton.is_traced(spot, Link(0, 0))
+
+  places.nothing_is_left_at_the_exit(automaton.source)
+}
+
+pub proof fn a_search_goes_on(automaton: Express, spot: Spot) {
+  require automaton.is_sound(), automaton.has(spot), spot.hub != terminus
+  claim automaton.height(spot) > 0
+  claim 0 <= spot.hub < automaton.hubs.size
+    and automaton.guides(automaton.hubs[spot.hub], spot.index)
+
+  spec hub = automaton.hubs[spot.hub]
+  claim hub.first_leap + hub.leap_count < automaton.leaps.size == automaton.skipped.size
+  claim every leap in Int(hub.first_leap)..hub.first_leap + hub.leap_count {
+    if automaton.skipped[leap] <= spot.index < automaton.skipped[leap + 1] {
+      automaton.takes(spot, leap)
+    }
+  }
+
+  prove automaton.is_true_at(spot.hub)
+}
+
+pub proof fn a_leap_says_its_phrase(automaton: Express, spot: Spot, leap: Int) {
+  require automaton.is_sound(), automaton.takes(spot, leap)
+  claim 0 <= leap < automaton.leaps.size and leap < automaton.skipped.size
+
+  spec (phrase, next) = (automaton.leaps[leap].phrase, automaton.after(spot, leap))
+  claim phrase.start + phrase.size + sheet.slack <= automaton.text.size
+  claim automaton.rest(spot) == automaton.text_of(phrase) + automaton.rest(next)
+  claim automaton.has(next) and automaton.height(next) < automaton.height(spot)
+
+  (from, to) = (automaton.places[spot.hub], automaton.places[next.hub])
+  links = automaton.links[automaton.leaps[leap].first_link..][..to.members.size]
+  prove automaton.rest(spot) == from.rest(automaton.source, automaton.skipped[leap] + next.index)
+  prove every i, member in to.members { places.is_light(automaton.source, member) } by {
+    prove from.is_linked(automaton.source, automaton.text_of(phrase), links[i], member)
+    places.paths_stay_light(
+      automaton.source,
+      from.members[links[i].member()],
+      automaton.text_of(phrase),
+      links[i].weight(),
+      member,
+    )
+  }
+}
+
+pub proof fn a_link_goes_back(automaton: Express, spot: Spot, leap: Int, link: Link) {
+  require automaton.is_sound(), automaton.takes(spot, leap)
+  require automaton.is_traced(automaton.after(spot, leap), link)
+  claim 0 <= leap < automaton.leaps.size
+    and automaton.leaps[leap].first_link + link.member() < automaton.links.size
+
+  spec earlier = automaton.links[automaton.leaps[leap].first_link + link.member()]
+  claim earlier.weight() + link.weight() < automaton.source.size
+  claim every joined: Link {
+    if joined.member() == earlier.member() and joined.weight() == earlier.weight() + link.weight() {
+      automaton.is_traced(spot, joined)
+    }
+  }
+
+  a_leap_says_its_phrase(automaton, spot, leap)
+  next = automaton.after(spot, leap)
+  (from, to) = (automaton.places[spot.hub], automaton.places[next.hub])
+  links = automaton.links[automaton.leaps[leap].first_link..][..to.members.size]
+  text = automaton.text_of(automaton.leaps[leap].phrase)
+  prove from.is_linked(automaton.source, text, links[link.member()], to.members[link.member()])
+  places.carrying_joins(
+    automaton.source,
+    from.members[earlier.member()],
+    text,
+    earlier.weight(),
+    to.members[link.member()],
+    automaton.rest(next),
+    link.weight(),
+    nfa.finish,
+  )
+  places.light_paths_stay_on_the_shelf(
+    automaton.source,
+    from.members[earlier.member()],
+    automaton.rest(spot),
+    earlier.weight() + link.weight(),
+  )
+}
+
+pub proof fn a_whole_link_weighs_the_number(automaton: Express, index: Int, link: Link) {
+  require automaton.is_sound(), 0 <= index < automaton.source.size
+  require automaton.is_traced(Spot { hub: start, index }, link)
+  claim automaton.source.is_named(link.weight(), automaton.source.text_at(index))
+
+  a_search_starts(automaton, index)
+  places.a_whole_path_is_a_name(automaton.source, automaton.source.text_at(index), link.weight())
+}
