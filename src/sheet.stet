@@ -2,6 +2,8 @@
 //
 // Each write may spoil up to `slack` bytes after its own, for the next one to cover.
 
+part digits_proofs
+
 import masks
 import ./numbers { Amount }
 
@@ -96,59 +98,120 @@ const zeros: u64 = 0x3030_3030_3030_3030
 
 // Writes the number in decimal, and then the byte `after`.
 pub inline fn put_number(edit out: [u8], at: Size, number: Amount, after: u8) -> Size {
-  claim at < result <= at + max_digits + 1
+  claim at < result <= at + max_digits + 1 and result <= out.size
+  claim out[at..result] == signed_decimal(number) + [after]
+  claim is_kept_outside(old out, out, at, at + max_digits + 1)
 
   edit to = out[at..at + max_digits + 1]
   top = u32(number / 100_000_000)
   (high, low) = (eight_digits(top), eight_digits(u32(number % 100_000_000)))
   if top == 0 {
     unused = leading_zeros(low)
+    proof zeros_can_go(number, 8, unused)
+    proof shifting_drops_bytes(low, unused)
     to.store_le64(0, low >> (8 * unused))
+    prove to[..8] == bytes_of(low >> (8 * unused))
     to[8 - unused] = after
+    prove to[..8 - unused] == signed_decimal(number)
+    prove to[..9 - unused] == to[..8 - unused] + [after]
     return at + 9 - unused
   }
 
   unused = leading_zeros(high)
+  proof zeros_can_go(top, 8, unused)
+  proof digits_join(number, 8)
+  proof shifting_drops_bytes(high, unused)
   to.store_le64(0, high >> (8 * unused))
+  prove to[..8] == bytes_of(high >> (8 * unused))
+  prove to[..8 - unused] == signed_decimal(top)
   to.store_le64(8 - unused, low)
+  prove to[8 - unused..16 - unused] == bytes_of(low)
   to[16 - unused] = after
+  prove to[..8 - unused] == signed_decimal(top) and to[8 - unused..16 - unused] == bytes_of(low)
+  prove to[..17 - unused] == to[..8 - unused] + to[8 - unused..16 - unused] + [after]
   at + 17 - unused
 }
 
 // The last digit is kept, even if it's a zero.
-inline fn leading_zeros(digits: u64) -> Int { ((digits ^ zeros) | (1 << 56)).trailing_zeros() / 8 }
+inline fn leading_zeros(digits: u64) -> Int {
+  claim 0 <= result < 8 and are_leading_zeros(bytes_of(digits), result)
+
+  ((digits ^ zeros) | (1 << 56)).trailing_zeros() / 8
+}
 
 // The first digit is in the lowest byte.
 inline fn eight_digits(number: u32) -> u64 {
   require number < 100_000_000
+  claim bytes_of(result) == padded(number, 8)
 
   high = number / myriad
-  u64(four_digits[high]) | (u64(four_digits[number - high * myriad]) << 32)
+  proof halves_join(number, four_digits.of[high], four_digits.of[number - high * myriad])
+  u64(four_digits.of[high]) | (u64(four_digits.of[number - high * myriad]) << 32)
 }
 
 const myriad = 10_000
-const four_digits: List<u32> = List.filled_by(myriad, n => n.zero_pad(4).bytes.load_le32(0))
+const four_digits = DigitTable()
+
+type DigitTable { of: [u32; myriad] }
+  claim every n, word in @of { is_four_digits(word, n) }
+
+fn DigitTable.new() -> DigitTable {
+  var of: [u32; myriad] = [0; myriad]
+  for n in 0..myriad {
+    invariant every i in 0..n { is_four_digits(of[i], i) }
+
+    of[n] = pack(u8(n / 1000), u8(n / 100 % 10), u8(n / 10 % 10), u8(n % 10))
+    proof four_digits_are(n)
+  }
+
+  DigitTable { of }
+}
+
+fn pack(a: u8, b: u8, c: u8, d: u8) -> u32 {
+  require a < 10, b < 10, c < 10, d < 10
+  claim bytes_of(result)[..4] == ['0' + a, '0' + b, '0' + c, '0' + d]
+
+  u32('0' + a) | (u32('0' + b) << 8) | (u32('0' + c) << 16) | (u32('0' + d) << 24)
+}
 
 // Numbers that go up by one. All but their last four digits are kept as text.
-pub type Counter { myriads: Size, units: Units, head: [u8; 32] = [0; 32], head_size: HeadSize = 0 }
+pub type Counter { myriads: Size, units: Units, head: [u8; 32], head_size: HeadSize }
+  claim @head[..@head_size] == signed_decimal(@myriads)
+
 type Units = Int where 0 <= it < myriad
 type HeadSize = Int where 0 <= it <= max_digits
 
+pub spec fn Counter.next(self) -> Int { @myriads * myriad + @units }
+
 pub fn Counter.new(first: Size) -> Counter {
-  var counter = Counter { myriads: first / myriad, units: first % myriad }
-  counter.head_size = put_number(edit counter.head, 0, counter.myriads, 0) - 1
-  counter
+  claim result.next() == first
+
+  var head: [u8; 32] = [0; 32]
+  head_size = put_number(edit head, 0, first / myriad, 0) - 1
+  prove head[..head_size] == head[0..head_size + 1][..head_size]
+  Counter { myriads: first / myriad, units: first % myriad, head, head_size }
 }
 
 // Like `put_number`, for the counter's next number.
 pub inline fn Counter.put_next(edit self, edit out: [u8], at: Size, after: u8) -> Size {
+  claim @next() == (old self).next() + 1
+  claim at < result <= out.size and out[at..result] == signed_decimal((old self).next()) + [after]
+  claim is_kept_outside(old out, out, at, at + 32)
+
   var end: Size = at + @head_size + 5
   if @myriads == 0 {
     end = put_number(edit out, at, @units, after)
   } else {
     edit to = out[at..at + 32]
     to[..max_digits].copy_from(@head[..max_digits])
-    to.store_le64(@head_size, u64(four_digits[@units]) | (u64(after) << 32))
+    last = u64(four_digits.of[@units]) | (u64(after) << 32)
+    proof bytes_join(four_digits.of[@units], after)
+    proof digits_join(@next(), 4)
+    to.store_le64(@head_size, last)
+    prove to[@head_size..@head_size + 8] == bytes_of(last)
+    prove to[..@head_size] == signed_decimal(@myriads)
+    prove to[@head_size..@head_size + 4] == padded(@units, 4) and to[@head_size + 4] == after
+    prove to[..@head_size + 5] == to[..@head_size] + to[@head_size..@head_size + 4] + [after]
   }
 
   if @units + 1 < myriad { @units += 1 } else { self = Counter((@myriads + 1) * myriad) }
