@@ -53,6 +53,14 @@ fn fill_sheets(
   rows_per_sheet: Size,
   edit sheets: [Sheet],
 ) {
+  proved require automaton.is_sound() and first >= 1 and end <= automaton.source.size + 1
+  claim every i, out in sheets {
+    from = first + i * rows_per_sheet
+    out.size <= out.bytes.size
+      and out.written()
+        == queries.rows_text(automaton.source, from, min(from + rows_per_sheet, end))
+  }
+
   sheets.parallel_each((i, edit slot) => {
     // The slots share a cache line, so each core works on a sheet that it has taken out.
     var out = Sheet { bytes: slot.bytes.take() }

@@ -75,6 +75,27 @@ pub proof fn a_search_goes_on(automaton: Express, spot: Spot) {
   prove automaton.is_true_at(spot.hub)
 }
 
+// A hub's leaps take its names in order, and its marker comes after them all.
+pub proof fn leaps_are_in_order(automaton: Express, id: Int, at: Int) {
+  require automaton.is_sound(), start <= id < automaton.hubs.size
+
+  spec hub = automaton.hubs[id]
+  spec marker = hub.first_leap + hub.leap_count
+  claim hub.members == automaton.places[id].members.size and hub.leap_count > 0
+  claim marker < automaton.skipped.size == automaton.leaps.size
+  claim automaton.skipped[hub.first_leap] == 0
+    and automaton.skipped[marker] == automaton.count_at(id)
+  claim if hub.first_leap <= at < marker {
+    automaton.is_true_leap(id, at)
+      and automaton.skipped[at + 1]
+        == automaton.skipped[at] + automaton.count_at(automaton.leaps[at].target)
+  }
+
+  claim if 0 <= at < automaton.count_at(id) { automaton.guides(hub, at) }
+
+  prove automaton.is_true_at(id)
+}
+
 pub proof fn a_leap_says_its_phrase(automaton: Express, spot: Spot, leap: Int) {
   require automaton.is_sound(), automaton.takes(spot, leap)
   claim 0 <= leap < automaton.leaps.size and leap < automaton.skipped.size

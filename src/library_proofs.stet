@@ -95,7 +95,8 @@ spec fn has_only_paths(shelf: Dfa, parser: Nfa, letters: Alphabet) -> Bool {
   }
 }
 
-spec fn Library.number_for(self, index: Int) -> Int {
+// The number whose name is at this index.
+pub spec fn Library.number_for(self, index: Int) -> Int {
   @parser.weight_from(@parser.start, @grammar.alphabet.spelled(@shelf.entry(index)))
 }
 
@@ -128,6 +129,14 @@ proof fn every_entry_is_a_name(shelved: Library, index: Int) {
     name: shelved.grammar.alphabet.spelled(name),
     number: shelved.number_for(index),
   })
+}
+
+pub proof fn an_entry_has_one_number(shelved: Library, index: Int, number: Int) {
+  require 0 <= index < shelved.size, shelved.is_named(number, shelved.text_at(index))
+  claim number == shelved.number_for(index)
+
+  every_entry_is_a_name(shelved, index)
+  no_two_numbers_share_a_name(shelved, number, shelved.number_for(index), shelved.text_at(index))
 }
 
 proof fn entries_differ(shelved: Library, i: Int, j: Int) {

@@ -1,7 +1,7 @@
 // Questions as they're typed, and answers as they're printed.
 
 import printf
-import ./library { Entry, Library }
+import ./library { Library }
 import ./numbers { Amount }
 
 pub type Question = spell | parse | find | at
@@ -20,7 +20,7 @@ pub fn answer(shelved: Library, question: Question, subject: Str) -> Text fails 
 
       "{number}"
     }
-    :at => row(shelved.entry_at(read_number(subject)) else fail no_such_position(shelved))
+    :at => row_at(shelved, read_number(subject)) else fail no_such_position(shelved)
   }
 }
 
@@ -39,7 +39,7 @@ pub fn answer_line(shelved: Library, line: [u8]) -> Text fails Unanswered {
 // Passes on `count` rows, or fewer if the shelf ends first.
 pub fn list<E>(shelved: Library, from: Amount, count: Amount, print: fn(Str) fails E) {
   for position in from..from + row_count(shelved, from, count) {
-    print(row(shelved.entry_at(position) else panic("the position was checked")))
+    print(row_at(shelved, position) else panic("the position was checked"))
   }
 }
 
@@ -60,7 +60,36 @@ pub fn summary(shelved: Library) -> Text {
     """
 }
 
-fn row(entry: Entry) -> Text { "{entry.position}\t{entry.number}\t{entry.name}" }
+// What `at` answers, and what `list` prints on a line.
+pub spec fn row_text(shelved: Library, position: Int) -> [u8] {
+  opaque
+
+  signed_decimal(position)
+    + "\t"
+    + signed_decimal(shelved.number_for(position - 1))
+    + "\t"
+    + shelved.text_at(position - 1)
+}
+
+// The lines for the positions up to `end`.
+pub spec fn rows_text(shelved: Library, from: Int, end: Int) -> [u8] {
+  decreases end - from
+
+  if end <= from {
+    []
+  } else {
+    rows_text(shelved, from, end - 1) + row_text(shelved, end - 1) + "\n"
+  }
+}
+
+fn row_at(shelved: Library, position: Int) -> Text? {
+  claim (result is not none) == (1 <= position <= shelved.size)
+  claim if result is some(row) { row.bytes == row_text(shelved, position) }
+
+  entry = try shelved.entry_at(position)
+  proof library.an_entry_has_one_number(shelved, position - 1, entry.number)
+  "{entry.position}\t{entry.number}\t{entry.name}"
+}
 
 fn read_number(text: Str) -> Int {
   numbers.parse(text)
