@@ -257,3 +257,78 @@ pub proof fn lines_give_names(language: Grammar, rule: Int, line: Line, number: 
     prove language.name_within(outer.calls, rule, number) == some(text)
   }
 }
+
+pub proof fn a_span_has_one_line(rule: Rule, i: Int) {
+  require 0 <= i < rule.spans.size
+
+  spec span = rule.spans[i]
+  claim every number in Int(span.low)..span.high {
+    rule.line_for(number) == rule.lines.get(span.line)
+  }
+}
+
+pub proof fn one_piece_says_its_text(language: Grammar, piece: Piece, q: Int, r: Int, text: [u8]) {
+  require match piece {
+    :word(word) => text == word.bytes
+    :call(rule, part) => language.names(rule, if part == :quotient { q } else { r }, text)
+  }
+
+  claim language.says([piece], q, r, text)
+
+  no_pieces_say_nothing(language, q, r)
+  match piece {
+    :word(word) => says_a_word(language, [], q, r, [], word)
+    :call(rule, part) => says_a_call(language, [], q, r, [], rule, part, text)
+  }
+}
+
+pub proof fn pieces_join(
+  language: Grammar,
+  first: [Piece],
+  second: [Piece],
+  q: Int,
+  r: Int,
+  start: [u8],
+  more: [u8],
+) {
+  require language.says(first, q, r, start), language.says(second, q, r, more)
+  claim language.says(first + second, q, r, start + more)
+
+  prove every x: Depth {
+    every y: Depth {
+      if language.text_within(x.calls, first, q, r) == some(start)
+          and language.text_within(y.calls, second, q, r) == some(more) {
+        language.says(first + second, q, r, start + more)
+      }
+    }
+  } by {
+    both = Depth { calls: max(x.calls, y.calls) }
+    deeper_texts_agree(language, x.calls, both.calls, first, q, r)
+    deeper_texts_agree(language, y.calls, both.calls, second, q, r)
+    texts_join(language, both.calls, first, second, q, r)
+    says_at(language, both, first + second, q, r, start + more)
+  }
+}
+
+proof fn texts_join(
+  language: Grammar,
+  depth: Int,
+  first: [Piece],
+  second: [Piece],
+  q: Int,
+  r: Int,
+) {
+  claim if language.text_within(depth, first, q, r) is some(start)
+      and language.text_within(depth, second, q, r) is some(more) {
+    language.text_within(depth, first + second, q, r) == some(start + more)
+  }
+
+  decreases second.size
+
+  if second.size > 0 {
+    texts_join(language, depth, first, second[..second.size - 1], q, r)
+    prove (first + second)[..first.size + second.size - 1] == first + second[..second.size - 1]
+  } else {
+    prove first + second == first
+  }
+}
