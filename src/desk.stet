@@ -28,6 +28,9 @@ pub type Tables {
   reader: Skimmer,
 }
   claim @automaton.is_sound() and @size == @automaton.source.size
+  claim @book.is_sound()
+    and @book.glossary.size == @size
+    and identical(@book.glossary.language, @automaton.source.grammar)
 
 // Returns none for a language whose tables would be too large to help.
 pub fn Tables.of(shelved: Library, step_worth: Int) -> Tables? {

@@ -28,6 +28,7 @@ pub data Ranker {
   automaton: read ByteAutomaton,
   memory: Memory,
   lanes: [Progress; max_lanes] = [Progress {}; max_lanes],
+  texts: ProofOnly<List<List<u8>>> = proof_only(phrasebook.silence()),
 }
 
 // The lane's whole name has to have been heard.
@@ -37,12 +38,17 @@ pub fn Ranker.index(self, lane: Size) -> Int {
 }
 
 pub Ranker is Listener {
+  spec fn heard(self) -> [List<u8>] { @texts }
+  spec fn is_faithful(self, book: Phrasebook) -> Bool { true }
+
   fn hear_word(edit self, book: Phrasebook, word: Size, items: [Item]) {
     @hear(book, word_page, items, _ => word)
+    @texts = proof_only(book.after_hearing(@texts, word_page, word, items))
   }
 
   fn hear_phrases(edit self, book: Phrasebook, page: Size, items: [Item]) {
     @hear(book, page, items, item => item.value())
+    @texts = proof_only(book.after_hearing(@texts, page, none, items))
   }
 }
 
