@@ -21,9 +21,9 @@ pub fn check_spelling(shelved: Library, numbers: [Int]) {
   var items = List<Item>()
   for batch in numbers.chunks(100) {
     expected = batch.map(number => shelved.grammar.spell(number))
-    room = (expected.map(name => name.size).max() else 0) + sheet.slack
-    var writer = Scribe { out: List.filled(batch.size * room, 0) }
-    for lane in 0..batch.size { writer.cursors[lane] = lane * room }
+    longest = expected.map(name => name.size).max() else 0
+    room = scribe.room_for(longest)
+    var writer = Scribe(List.filled(batch.size * room, 0), 0, longest)
     book.recite(batch.map(number => Amount(number)), edit items, edit writer)
     for lane, name in expected {
       expect writer.out[lane * room..writer.cursors[lane]].utf8() == name

@@ -224,10 +224,9 @@ inline fn Desk.finish(edit self, line: Line, end: Size) {
 
 fn Desk.answer_spell(edit self, tables: Tables, text: [u8], subjects: [Subject]) {
   @read_numbers(text, subjects, 0, tables.size)
-  (first, room) = (@drafts.size, tables.longest + sheet.word_size)
+  (first, room) = (@drafts.size, scribe.room_for(tables.longest))
   @drafts.make_room(@values.size * room)
-  var writer = Scribe { out: @drafts.bytes.take() }
-  for lane in 0..@values.size { writer.cursors[lane] = first + lane * room }
+  var writer = Scribe(@drafts.bytes.take(), first, tables.longest)
   tables.book.recite(@values, edit @items, edit writer)
   @drafts.bytes = take writer.out
   for lane in 0..@values.size {

@@ -77,9 +77,16 @@ pub trait Listener {
   spec is_faithful(self, book: Phrasebook) -> Bool
 
   hear_word(edit self, book: Phrasebook, word: Size, items: [Item])
+    proved require @is_faithful(book) and book.has_phrase(word_page, word)
+    claim @is_faithful(book)
+      and @heard() == book.after_hearing((old self).heard(), word_page, word, items)
 
   // Each item says the phrase that the page has for its value.
   hear_phrases(edit self, book: Phrasebook, page: Size, items: [Item])
+    proved require @is_faithful(book)
+      and every item in items { book.has_phrase(page, item.value()) }
+    claim @is_faithful(book)
+      and @heard() == book.after_hearing((old self).heard(), page, none, items)
 }
 
 // `items` is space to work in.
