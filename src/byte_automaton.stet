@@ -37,6 +37,29 @@ pub inline fn ByteAutomaton.edge_for(self, id: Size, byte: u8) -> ByteEdge {
   edges.first_where(edge => edge.byte == byte) else panic("every name is on the shelf")
 }
 
+// Returns the state that the text leads to, and how many names it skips. Some name has to go on so.
+pub fn ByteAutomaton.read(self, from: u32, text: [u8]) -> (u32, Int) {
+  claim if @is_sound() { @leads(from, text, result.1, result.0) }
+
+  var state = from, skipped = 0
+  proof no_text_leads_nowhere(self, from)
+  prove text[..0] == []
+  for done, byte in text {
+    invariant if @is_sound() { @leads(from, text[..done], skipped, state) }
+
+    edge = @edge_for(state, byte)
+    proof if @is_sound() {
+      an_edge_leads_on(self, from, text[..done], skipped, state, edge)
+    }
+
+    prove text[..done + 1] == text[..done] + [byte]
+    (state, skipped) = (edge.target, skipped + edge.skipped)
+  }
+
+  prove text[..text.size] == text
+  (state, skipped)
+}
+
 // On the way to one of the shelf's states, with the last `unread` bytes of a letter still to come.
 pub data Reading { state: Size, letter: Letter, unread: Size, skipped: Amount }
 

@@ -227,13 +227,13 @@ pub proof fn reading_starts(automaton: ByteAutomaton) {
   claim automaton.has_read(0, Prefix { text: [], skipped: 0 })
 }
 
-pub proof fn no_text_leads_nowhere(automaton: ByteAutomaton, id: Int) {
+proof fn no_text_leads_nowhere(automaton: ByteAutomaton, id: Int) {
   claim automaton.leads(id, [], 0, id)
 
   prove every prefix: Prefix { prefix.then([], 0) == prefix }
 }
 
-pub proof fn an_edge_leads_on(
+proof fn an_edge_leads_on(
   automaton: ByteAutomaton,
   from: Int,
   text: [u8],
