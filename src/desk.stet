@@ -4,6 +4,8 @@
 // then put back in order. A line that gets no answer that way goes to `queries.answer_line`, which
 // says why.
 
+part desk_proofs
+
 import masks
 import parallel
 import ./byte_automaton { ByteAutomaton }
@@ -11,7 +13,7 @@ import ./express { Express }
 import ./library { Library }
 import ./numbers { Amount }
 import ./phrasebook { Item, Phrasebook }
-import ./queries { Question }
+import ./queries { Question, is_answer }
 import ./ranker { Memory, Ranker }
 import ./scribe { Scribe }
 import ./searches { Searches, max_lanes }
@@ -31,9 +33,13 @@ pub type Tables {
   claim @book.is_sound()
     and @book.glossary.size == @size
     and identical(@book.glossary.language, @automaton.source.grammar)
+  claim @by_bytes.is_sound() and identical(@by_bytes.source, @automaton.source)
+  claim every index in 0..@size { @automaton.source.text_at(index).size <= @longest }
 
 // Returns none for a language whose tables would be too large to help.
 pub fn Tables.of(shelved: Library, step_worth: Int) -> Tables? {
+  claim if result is some(tables) { identical(tables.source(), shelved) }
+
   (automaton, (skimming, book)) = parallel.both_complete(
     () => Express.of(shelved, step_worth),
     () => parallel.both_complete(
@@ -100,7 +106,11 @@ pub type Desk {
   answers: List<Phrase> = [],
 }
 
-pub fn Desk.new() -> Desk { Desk {} }
+pub fn Desk.new() -> Desk {
+  claim every tables: Tables { result.is_for(tables) }
+
+  Desk {}
+}
 
 // A batch is smaller if its names could take more than this.
 const max_draft_bytes = 1 << 20
@@ -113,30 +123,60 @@ pub fn Desk.answer(
   input: Sheet,
   edit replies: Replies,
 ) {
-  line_count = find_lines(input, edit @line_starts)
+  claim if (old self).is_for(tables) { @is_for(tables) }
+
+  var line_starts = @line_starts.take()
+  line_count = find_lines(input, edit line_starts)
   batch_size = (max_draft_bytes / tables.longest).clamp(1, max_lines)
   var piles = [[Subject {}; max_lanes]; 4]
   var first: Size = 0
   while first < line_count {
-    starts = @line_starts[first..min(first + batch_size, line_count) + 1]
-    (sorted, counts) = sort_questions(input.bytes, starts, edit piles)
-    end = first + sorted
-    @drafts.size = 0
-    @answers.clear()
-    @answers.grow_to(sorted, Phrase {})
-    for question in Question.all {
-      subjects = piles[Int(question)][..counts[Int(question)]]
-      match question {
-        :spell => @answer_spell(tables, input.bytes, subjects)
-        :at => @answer_at(tables, input.bytes, subjects)
-        :parse => @answer_parse(tables, input.bytes, subjects)
-        :find => @answer_find(tables, input.bytes, subjects)
-      }
-    }
+    invariant if (old self).is_for(tables) { @is_for(tables) }
 
-    @collect(shelved, input.bytes, @line_starts[first..end + 1], edit replies)
+    starts = line_starts[first..min(first + batch_size, line_count) + 1]
+    end = first + @draft_answers(tables, input.bytes, starts, edit piles)
+    @collect(shelved, input.bytes, line_starts[first..end + 1], edit replies)
     first = end
   }
+
+  @line_starts = line_starts
+}
+
+// Drafts answers for as many of the lines as make a batch, and returns how many that is.
+fn Desk.draft_answers(
+  edit self,
+  tables: Tables,
+  text: [u8],
+  starts: [Size],
+  edit piles: [[Subject; max_lanes]; 4],
+) -> Size {
+  spec batch = Batch {
+    shelved: tables.source(),
+    text,
+    starts,
+    is_trusted: (old self).is_for(tables),
+  }
+
+  claim @answers.size == result and batch.are_drafts(@answers, @drafts)
+  claim if batch.is_trusted { @is_for(tables) }
+
+  (sorted, counts) = sort_questions(text, starts, edit piles)
+  @drafts.size = 0
+  @answers.clear()
+  @answers.grow_to(sorted, Phrase {})
+  for question in Question.all {
+    invariant @answers.size == sorted and @is_ready(tables, batch)
+
+    subjects = piles[Int(question)][..counts[Int(question)]]
+    match question {
+      :spell => @answer_spell(tables, text, subjects, proof_only(batch))
+      :at => @answer_at(tables, text, subjects, proof_only(batch))
+      :parse => @answer_parse(tables, text, subjects, proof_only(batch))
+      :find => @answer_find(tables, text, subjects, proof_only(batch))
+    }
+  }
+
+  sorted
 }
 
 // Returns the number of lines. `starts` gets where each one starts, and then where the last ends.
@@ -184,8 +224,12 @@ fn sort_questions(
   starts: [Size],
   edit piles: [[Subject; max_lanes]; 4],
 ) -> (Size, [Size; 4]) {
+  claim are_sorted(text, starts, piles, result.1)
+
   var counts: [Size; 4] = [0; 4]
   for line in 0..starts.size - 1 {
+    invariant are_sorted(text, starts, piles, counts)
+
     (start, feed) = (starts[line], starts[line + 1] - 1)
     first_bytes = text.load_le64(start)
     opening = openings[Int(first_bytes % 32)]
@@ -193,6 +237,8 @@ fn sort_questions(
     pile = Int(opening.question)
     end = feed - Int(text[feed - 1] == '\r')
     piles[pile][counts[pile]] = Subject { start: start + opening.size, end, line: Line(line) }
+    proof an_opening_is_a_word(text, start, opening)
+    prove piles[pile][counts[pile]].is_asked(text, starts, opening.question)
     counts[pile] += 1
     if counts[pile] == max_lanes { return (line + 1, counts) }
   }
@@ -202,18 +248,30 @@ fn sort_questions(
 
 // Keeps the subjects that are among the `size` numbers from `first` on, less `first`.
 fn Desk.read_numbers(edit self, text: [u8], subjects: [Subject], first: Amount, size: Amount) {
-  claim every value in @values { value < size }
+  claim @values.size == @lines.size and every i, value in @values {
+    value < size and is_read(text, subjects, @lines[i], first + value)
+  }
 
   @values.clear()
   @lines.clear()
   for subject in subjects {
-    written = text[subject.start..subject.end]
-    number = written.parse_digits(10) else numbers.parse(written.utf8() else continue) else continue
+    invariant @values.size == @lines.size and every i, value in @values {
+      value < size and is_read(text, subjects, @lines[i], first + value)
+    }
+
+    number = read_number(text[subject.start..subject.end]) else continue
     if first <= number < first + size {
       @values.push(number - first)
       @lines.push(subject.line)
     }
   }
+}
+
+inline fn read_number(written: [u8]) -> Int? {
+  claim never panics
+  claim terminates
+
+  written.parse_digits(10) else Int(try numbers.parse(try written.utf8()))
 }
 
 // Takes the drafts from their size up to `end` as a line's answer, with its line feed.
@@ -222,24 +280,76 @@ inline fn Desk.finish(edit self, line: Line, end: Size) {
   @drafts.size = end
 }
 
-fn Desk.answer_spell(edit self, tables: Tables, text: [u8], subjects: [Subject]) {
+fn Desk.answer_spell(
+  edit self,
+  tables: Tables,
+  text: [u8],
+  subjects: [Subject],
+  batch: ProofOnly<Batch>,
+) {
+  proved require @is_ready(tables, batch) and batch.asks(text, subjects, :spell)
+  claim @is_ready(tables, batch) and @answers.size == old @answers.size
+
   @read_numbers(text, subjects, 0, tables.size)
   (first, room) = (@drafts.size, scribe.room_for(tables.longest))
   @drafts.make_room(@values.size * room)
+  proof drafts_stay(batch, @answers, old @drafts, @drafts)
+  spec blank = @drafts
   var writer = Scribe(@drafts.bytes.take(), first, tables.longest)
   tables.book.recite(@values, edit @items, edit writer)
+  spec (layout, names) = (writer.layout, writer.texts)
+  prove every lane, name in names { name.size <= tables.longest } by {
+    if lane < @values.size {
+      library.names_are_no_longer(batch.shelved, @values[lane], name, tables.longest)
+    }
+  }
+
+  prove layout.has_room_for(names)
+    and layout.holds(writer.out, writer.cursors, names)
+    and layout.is_spaced()
+  ends = writer.cursors
   @drafts.bytes = take writer.out
+  proof drafts_stay(batch, @answers, blank, @drafts)
   for lane in 0..@values.size {
-    @drafts.bytes[writer.cursors[lane]] = '\n'
-    @finish(@lines[lane], writer.cursors[lane] + 1)
-    @drafts.size = first + (lane + 1) * room
+    invariant batch.are_drafts(@answers, @drafts) and @answers.size == old @answers.size
+    invariant every i in lane..@values.size {
+      @drafts.size <= layout.starts[i]
+        and scribe.has_text(@drafts.bytes, layout.starts[i], ends[i], names[i])
+    }
+
+    spec (answers, before) = (@answers, @drafts)
+    @drafts.size = first + lane * room
+    prove @drafts.size == layout.starts[lane]
+    @drafts.bytes[ends[lane]] = '\n'
+    @finish(@lines[lane], ends[lane] + 1)
+    prove every i in lane..@values.size {
+      scribe.has_text(@drafts.bytes, layout.starts[i], ends[i], names[i])
+    } by {
+      prove scribe.has_text(before.bytes, layout.starts[i], ends[i], names[i])
+    }
+
+    proof a_number_is_answered(batch, subjects, :spell, @lines[lane], @values[lane], names[lane])
+    proof a_draft_is_added(batch, answers, before, @answers, @drafts, @lines[lane], names[lane])
   }
 }
 
 // The skimmer guesses the name's place, and the entry there says whether it's right.
-simd fn Desk.answer_parse(edit self, tables: Tables, text: [u8], subjects: [Subject]) {
+simd fn Desk.answer_parse(
+  edit self,
+  tables: Tables,
+  text: [u8],
+  subjects: [Subject],
+  batch: ProofOnly<Batch>,
+) {
+  proved require @is_ready(tables, batch) and batch.asks(text, subjects, :parse)
+  claim @is_ready(tables, batch) and @answers.size == old @answers.size
+
   @names.clear()
-  for subject in subjects {
+  for done, subject in subjects {
+    invariant @names.size == done and every i in 0..done {
+      @names[i].start == subjects[i].start and @names[i].end == subjects[i].end
+    }
+
     @names.push(Extent { start: subject.start, end: subject.end })
   }
 
@@ -252,52 +362,197 @@ simd fn Desk.answer_parse(edit self, tables: Tables, text: [u8], subjects: [Subj
   @searches.run(tables.automaton, @values)
   meanings = @searches.compare_names(tables.automaton, text, @names)
   for lane, subject in subjects {
+    invariant batch.are_drafts(@answers, @drafts) and @answers.size == old @answers.size
+
     if meanings[lane].number_if_from(subject.start) is some(number) {
-      @answer_with_number(subject.line, number)
+      proof a_name_is_answered(batch, subject, number)
+      @answer_with_number(subject.line, number, batch)
     }
   }
 }
 
-simd fn Desk.answer_find(edit self, tables: Tables, text: [u8], subjects: [Subject]) {
+simd fn Desk.answer_find(
+  edit self,
+  tables: Tables,
+  text: [u8],
+  subjects: [Subject],
+  batch: ProofOnly<Batch>,
+) {
+  proved require @is_ready(tables, batch) and batch.asks(text, subjects, :find)
+  claim @is_ready(tables, batch) and @answers.size == old @answers.size
+
   @read_numbers(text, subjects, 0, tables.size)
-  var listener = Ranker { automaton: tables.by_bytes, memory: replace(edit @memory, Memory()) }
+  var listener = Ranker {
+    automaton: tables.by_bytes,
+    memory: replace(edit @memory, Memory()),
+    is_trusted: proof_only(batch.is_trusted),
+  }
+
+  proof byte_automaton.reading_starts(tables.by_bytes)
   tables.book.recite(@values, edit @items, edit listener)
-  for lane in 0..@values.size { @answer_with_number(@lines[lane], listener.index(lane) + 1) }
+  for lane in 0..@values.size {
+    invariant batch.are_drafts(@answers, @drafts) and @answers.size == old @answers.size
+
+    position = listener.index(lane) + 1
+    proof if batch.is_trusted {
+      prove batch.shelved.is_named(@values[lane], batch.shelved.text_at(position - 1))
+      a_number_is_answered(
+        batch,
+        subjects,
+        :find,
+        @lines[lane],
+        @values[lane],
+        signed_decimal(position),
+      )
+    }
+
+    @answer_with_number(@lines[lane], position, batch)
+  }
 
   @memory = take listener.memory
 }
 
-inline fn Desk.answer_with_number(edit self, line: Line, number: Amount) {
+inline fn Desk.answer_with_number(edit self, line: Line, number: Amount, batch: ProofOnly<Batch>) {
+  proved require batch.are_drafts(@answers, @drafts)
+    and batch.is_reply(line, signed_decimal(number))
+  claim batch.are_drafts(@answers, @drafts) and @answers.size == old @answers.size
+
   @drafts.make_room(max_digits + 1)
   end = put_number(edit @drafts.bytes, @drafts.size, number, '\n')
+  prove @drafts.bytes[@drafts.size..end - 1]
+    == @drafts.bytes[@drafts.size..end][..end - 1 - @drafts.size]
+  prove @drafts.bytes[end - 1] == @drafts.bytes[@drafts.size..end][end - 1 - @drafts.size]
   @finish(line, end)
+  proof a_draft_is_added(
+    batch,
+    old @answers,
+    old @drafts,
+    @answers,
+    @drafts,
+    line,
+    signed_decimal(number),
+  )
 }
 
-simd fn Desk.answer_at(edit self, tables: Tables, text: [u8], subjects: [Subject]) {
+simd fn Desk.answer_at(
+  edit self,
+  tables: Tables,
+  text: [u8],
+  subjects: [Subject],
+  batch: ProofOnly<Batch>,
+) {
+  proved require @is_ready(tables, batch) and batch.asks(text, subjects, :at)
+  claim @is_ready(tables, batch) and @answers.size == old @answers.size
+
   @read_numbers(text, subjects, 1, tables.size)
   @searches.run(tables.automaton, @values)
   totals = @searches.totals(tables.automaton)
-  var cursors: [Size; max_lanes] = [0; max_lanes]
-  spec found = @searches
+  spec (found, automaton) = (@searches, tables.automaton)
+
+  // Each row's numbers are written first, with a gap for its name.
+  var starts: [Size; max_lanes] = [0; max_lanes], cursors: [Size; max_lanes] = [0; max_lanes]
+  first = @drafts.size
   for lane in 0..@values.size {
+    invariant first <= @drafts.size <= @drafts.bytes.size
+      and (old @drafts).written().is_prefix_of(@drafts.bytes)
     invariant every i in 0..lane {
-      found.room_end(tables.automaton, cursors, i) <= min(@drafts.size, @drafts.bytes.size)
+      first <= starts[i]
+        and found.room_end(automaton, cursors, i) <= @drafts.size
+        and scribe.has_text(
+          @drafts.bytes,
+          starts[i],
+          cursors[i],
+          numerals(batch.shelved, @values[i]),
+        )
     }
 
     invariant every j in 0..lane {
-      every i in 0..j { found.room_end(tables.automaton, cursors, i) <= cursors[j] }
+      every i in 0..j { found.room_end(automaton, cursors, i) <= starts[j] }
     }
 
     total = totals[lane]
+    spec before = @drafts.bytes
     @drafts.make_room(2 * (max_digits + 1) + total.name_size + 1 + short_size)
-    after_position = put_number(edit @drafts.bytes, @drafts.size, @values[lane] + 1, '\t')
-    cursors[lane] = put_number(edit @drafts.bytes, after_position, total.link.weight(), '\t')
-    @finish(@lines[lane], cursors[lane] + total.name_size + 1)
-    @drafts.size += short_size
+    starts[lane] = @drafts.size
+    proof library.an_entry_has_one_number(batch.shelved, @values[lane], total.link.weight())
+    cursors[lane] =
+      put_numerals(edit @drafts.bytes, @drafts.size, @values[lane] + 1, total.link.weight())
+    prove every i in 0..lane {
+      scribe.has_text(@drafts.bytes, starts[i], cursors[i], numerals(batch.shelved, @values[i]))
+    } by {
+      prove @drafts.bytes[starts[i]..cursors[i]] == before[starts[i]..cursors[i]]
+    }
+
+    @drafts.size = cursors[lane] + total.name_size + 1 + short_size
   }
 
+  spec (gaps, numbered) = (cursors, @drafts.bytes)
   @searches.write_names(tables.automaton, edit cursors, edit @drafts.bytes)
-  for end in cursors[..@values.size] { @drafts.bytes[end] = '\n' }
+  prove every lane in 0..@values.size {
+    scribe.has_text(
+      @drafts.bytes,
+      starts[lane],
+      cursors[lane],
+      queries.row_text(batch.shelved, @values[lane] + 1),
+    ) and cursors[lane] + short_size == found.room_end(automaton, gaps, lane)
+  } by {
+    prove every i in starts[lane]..gaps[lane] { @drafts.bytes[i] == numbered[i] }
+    prove @drafts.bytes[starts[lane]..gaps[lane]] == numbered[starts[lane]..gaps[lane]]
+    prove @drafts.bytes[starts[lane]..cursors[lane]]
+      == @drafts.bytes[starts[lane]..gaps[lane]] + @drafts.bytes[gaps[lane]..cursors[lane]]
+  }
+
+  @drafts.size = first
+  prove every i in 0..first { @drafts.bytes[i] == numbered[i] }
+  proof drafts_stay(batch, @answers, old @drafts, @drafts)
+  for lane in 0..@values.size {
+    invariant batch.are_drafts(@answers, @drafts) and @answers.size == old @answers.size
+    invariant every i in lane..@values.size {
+      @drafts.size <= starts[i]
+        and scribe.has_text(
+          @drafts.bytes,
+          starts[i],
+          cursors[i],
+          queries.row_text(batch.shelved, @values[i] + 1),
+        )
+    }
+
+    spec (answers, before, row) =
+      (@answers, @drafts, queries.row_text(batch.shelved, @values[lane] + 1))
+    @drafts.size = starts[lane]
+    @drafts.bytes[cursors[lane]] = '\n'
+    @finish(@lines[lane], cursors[lane] + 1)
+    prove every i in lane..@values.size {
+      scribe.has_text(
+        @drafts.bytes,
+        starts[i],
+        cursors[i],
+        queries.row_text(batch.shelved, @values[i] + 1),
+      )
+    } by {
+      prove scribe.has_text(
+        before.bytes,
+        starts[i],
+        cursors[i],
+        queries.row_text(batch.shelved, @values[i] + 1),
+      )
+    }
+
+    proof a_number_is_answered(batch, subjects, :at, @lines[lane], @values[lane] + 1, row)
+    proof a_draft_is_added(batch, answers, before, @answers, @drafts, @lines[lane], row)
+  }
+}
+
+inline fn put_numerals(edit out: [u8], at: Size, position: Amount, number: Amount) -> Size {
+  claim at < result <= min(out.size, at + 2 * (max_digits + 1))
+    and sheet.is_kept_outside(old out, out, at, out.size)
+  claim out[at..result] == signed_decimal(position) + "\t" + signed_decimal(number) + "\t"
+
+  middle = put_number(edit out, at, position, '\t')
+  end = put_number(edit out, middle, number, '\t')
+  prove out[at..middle] == signed_decimal(position) + "\t"
+    and out[at..end] == out[at..middle] + out[middle..end]
+  end
 }
 
 simd fn Desk.collect(self, shelved: Library, text: [u8], starts: [Size], edit replies: Replies) {

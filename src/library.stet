@@ -103,13 +103,23 @@ pub fn Library.state_counts(self) -> StateCounts {
 
 // Its size in bytes.
 pub fn Library.longest_name(self) -> Size {
+  claim every index in 0..@size { @text_at(index).size <= result }
+
   var beyond = List<Size>()
-  for state in @shelf.states {
+  for at, state in @shelf.states {
+    invariant beyond.size == at and every id in 0..at { @is_no_longer_from(id, beyond[id]) }
+
     var longest = 0
-    for edge in state.edges {
+    for done, edge in state.edges {
+      invariant longest >= 0 and every i in 0..done {
+        @grammar.alphabet.written([state.edges[i].letter]).size + beyond[state.edges[i].target]
+          <= longest
+      }
+
       longest = max(longest, @grammar.alphabet.text_of(edge.letter).size + beyond[edge.target])
     }
 
+    proof a_name_takes_an_edge(self, at, beyond, longest)
     beyond.push(longest)
   }
 

@@ -194,6 +194,14 @@ proof fn every_number_is_shelved(shelved: Library, number: Int) {
   )
 }
 
+pub proof fn names_are_no_longer(shelved: Library, number: Int, text: [u8], longest: Int) {
+  require shelved.is_named(number, text),
+    every index in 0..shelved.size { shelved.text_at(index).size <= longest }
+  claim text.size <= longest
+
+  a_name_is_a_path(shelved, number, text)
+}
+
 proof fn a_name_is_a_path(shelved: Library, number: Int, text: [u8]) {
   require shelved.is_named(number, text)
 
@@ -215,4 +223,40 @@ proof fn a_name_is_a_path(shelved: Library, number: Int, text: [u8]) {
   every_entry_is_a_name(shelved, index)
   grammar.a_number_has_one_name(shelved.grammar, number, text, shelved.text_at(index))
   alphabet.spelling_keeps_text(letters, name)
+}
+
+spec fn Library.is_no_longer_from(self, at: Int, size: Int) -> Bool {
+  every index in 0..Int(@shelf.states.get(at)?.count else 0) {
+    @grammar.alphabet.written(@shelf.entry_from(at, index)).size <= size
+  }
+}
+
+proof fn a_name_takes_an_edge(shelved: Library, at: Int, beyond: [Size], longest: Int) {
+  spec letters = shelved.grammar.alphabet
+
+  require beyond.size == at, at < shelved.shelf.states.size, longest >= 0
+  require every id in 0..at { shelved.is_no_longer_from(id, beyond[id]) }
+  require every edge in shelved.shelf.states[at].edges {
+    letters.written([edge.letter]).size + beyond[edge.target] <= longest
+  }
+
+  claim shelved.is_no_longer_from(at, longest)
+
+  prove every index in 0..shelved.shelf.states[at].count {
+    letters.written(shelved.shelf.entry_from(at, index)).size <= longest
+  } by {
+    i = shelved.shelf.edge_at(at, index)
+    if i < 0 {
+      dfa.an_ending_comes_first(shelved.shelf, at)
+    } else {
+      edge = shelved.shelf.states[at].edges[i]
+      dfa.entries_go_along_edges(shelved.shelf, at, i, index - edge.skipped)
+      alphabet.writing_joins(
+        letters,
+        [edge.letter],
+        shelved.shelf.entry_from(edge.target, index - edge.skipped),
+      )
+      prove shelved.is_no_longer_from(edge.target, beyond[edge.target])
+    }
+  }
 }

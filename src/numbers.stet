@@ -9,6 +9,9 @@ pub type Amount = Int where 0 <= it <= quadrillion
 
 // Reads 1500, 1,500, 1_500, 20^3 or 15*10^2. Returns none for anything above a quadrillion.
 pub fn parse(text: Str) -> Amount? {
+  claim never panics
+  claim terminates
+
   var product = 1
   for factor in text.split('*') { product = try product.checked_mul(try parse_power(factor)) }
   Amount.of(product)

@@ -9,8 +9,47 @@ pub type Question = spell | parse | find | at
 // Why a question has no answer.
 pub data Unanswered { reason: Text }
 
+// The right answer to a question about this number or position, or to `parse` about this name.
+pub spec fn is_answer(
+  shelved: Library,
+  question: Question,
+  number: Int,
+  name: [u8],
+  reply: [u8],
+) -> Bool {
+  opaque
+
+  match question {
+    :spell => shelved.is_named(number, reply)
+    :parse => any meaning: Int {
+      shelved.is_named(meaning, name) and reply == signed_decimal(meaning)
+    }
+    :find => any index in 0..shelved.size {
+      shelved.is_named(number, shelved.text_at(index)) and reply == signed_decimal(index + 1)
+    }
+    :at => 1 <= number <= shelved.size and reply == row_text(shelved, number)
+  }
+}
+
 // Returns one line, without its line break.
 pub fn answer(shelved: Library, question: Question, subject: Str) -> Text fails Unanswered {
+  claim if succeeds {
+    is_answer(
+      shelved,
+      question,
+      if question == :parse { 0 } else { Int(numbers.parse(subject) else 0) },
+      subject,
+      result,
+    )
+  }
+
+  claim succeeds == match (question, numbers.parse(subject)) {
+    (:parse, _) => any number: Int { shelved.is_named(number, subject) }
+    (_, none) => false
+    (:at, some(position)) => 1 <= position <= shelved.size
+    (_, some(number)) => number < shelved.size
+  }
+
   match question {
     :spell => shelved.spell(read_number(subject)) else fail off_the_shelf(shelved)
     :find => "{shelved.position_of(read_number(subject)) else fail off_the_shelf(shelved)}"

@@ -1,0 +1,177 @@
+// Why each draft is the right answer to its own line.
+
+part of desk
+
+pub spec fn Tables.source(self) -> Library { @automaton.source }
+
+// It's new, or has only been used with these tables.
+pub spec fn Desk.is_for(self, tables: Tables) -> Bool {
+  @memory.is_for(tables.by_bytes, tables.book)
+}
+
+// Some lines of a text. Nothing is claimed of their answers unless the desk was for these tables.
+spec data Batch { shelved: Library, text: List<u8>, starts: List<Size>, is_trusted: Bool }
+
+// Each line has no draft, or its answer and a line feed.
+spec fn Batch.are_drafts(self, answers: [Phrase], drafts: Sheet) -> Bool {
+  drafts.size <= drafts.bytes.size
+    and every line, answer in answers { answer.size == 0 or @is_draft(line, answer, drafts) }
+}
+
+spec fn Batch.is_draft(self, line: Int, answer: Phrase, drafts: Sheet) -> Bool {
+  feed = answer.start + answer.size - 1
+  answer.start <= feed < drafts.size <= drafts.bytes.size
+    and drafts.bytes[feed] == '\n'
+    and @is_reply(line, drafts.bytes[answer.start..feed])
+}
+
+spec fn Batch.is_reply(self, line: Int, reply: [u8]) -> Bool {
+  opaque
+
+  not @is_trusted or any subject: Subject {
+    any question: Question {
+      subject.line == line
+        and subject.is_asked(@text, @starts, question)
+        and @answers(subject, question, reply)
+    }
+  }
+}
+
+spec fn Batch.answers(self, subject: Subject, question: Question, reply: [u8]) -> Bool {
+  if not subject.start <= subject.end <= @text.size { return true }
+  if question == :parse {
+    return is_answer(@shelved, question, 0, @text[subject.start..subject.end], reply)
+  }
+
+  any number: Int {
+    subject.reads_as(@text, number) and is_answer(@shelved, question, number, [], reply)
+  }
+}
+
+// Its line is the question's word, a space, the subject and a line ending.
+spec fn Subject.is_asked(self, text: [u8], starts: [Size], question: Question) -> Bool {
+  opaque
+
+  start = starts.get(@line) else return false
+  next = starts.get(@line + 1) else return false
+  @start == start + question.name.size + 1
+    and appears_at(text, question.name + " ", start)
+    and @end == if text.get(next - 2) == '\r' { next - 2 } else { next - 1 }
+}
+
+spec fn Subject.reads_as(self, text: [u8], number: Int) -> Bool {
+  @start <= @end <= text.size <= Size.max_items() and read_number(text[@start..@end]) == number
+}
+
+spec fn is_read(text: [u8], subjects: [Subject], line: Line, number: Int) -> Bool {
+  any subject in subjects { subject.line == line and subject.reads_as(text, number) }
+}
+
+spec fn are_sorted(
+  text: [u8],
+  starts: [Size],
+  piles: [[Subject; max_lanes]; 4],
+  counts: [Size; 4],
+) -> Bool {
+  every question: Question {
+    counts[Int(question)] <= max_lanes and every i in 0..counts[Int(question)] {
+      piles[Int(question)][i].is_asked(text, starts, question)
+    }
+  }
+}
+
+spec fn Batch.asks(self, text: [u8], subjects: [Subject], question: Question) -> Bool {
+  text == @text and every subject in subjects { subject.is_asked(@text, @starts, question) }
+}
+
+spec fn Desk.is_ready(self, tables: Tables, batch: Batch) -> Bool {
+  identical(batch.shelved, tables.source())
+    and batch.are_drafts(@answers, @drafts)
+    and if batch.is_trusted { @is_for(tables) }
+}
+
+spec fn numerals(shelved: Library, index: Int) -> [u8] {
+  signed_decimal(index + 1) + "\t" + signed_decimal(shelved.number_for(index)) + "\t"
+}
+
+proof fn an_opening_is_a_word(text: [u8], start: Size, opening: Opening) {
+  require start + 8 <= text.size <= Size.max_items(),
+    openings.has(opening),
+    text.load_le64(start) & opening.mask == opening.bytes
+  claim opening.size == opening.question.name.size + 1
+    and appears_at(text, opening.question.name + " ", start)
+}
+
+proof fn drafts_stay(batch: Batch, answers: [Phrase], before: Sheet, after: Sheet) {
+  require batch.are_drafts(answers, before), before.size <= after.size <= after.bytes.size
+  require every i in 0..before.size { after.bytes[i] == before.bytes[i] }
+  claim batch.are_drafts(answers, after)
+
+  prove every line, answer in answers {
+    answer.size == 0 or batch.is_draft(line, answer, after)
+  } by {
+    if answer.size > 0 {
+      feed = answer.start + answer.size - 1
+      prove batch.is_draft(line, answer, before)
+        and after.bytes[answer.start..feed] == before.bytes[answer.start..feed]
+    }
+  }
+}
+
+proof fn a_draft_is_added(
+  batch: Batch,
+  old_answers: [Phrase],
+  before: Sheet,
+  answers: [Phrase],
+  after: Sheet,
+  line: Line,
+  reply: [u8],
+) {
+  require batch.are_drafts(old_answers, before),
+    batch.is_reply(line, reply),
+    line < old_answers.size == answers.size
+  require every other, answer in answers { other == line or answer == old_answers[other] }
+
+  spec answer = answers[line]
+
+  require before.size <= answer.start,
+    answer.size > 0,
+    answer.start + answer.size == after.size,
+    after.size <= after.bytes.size
+  require after.bytes[after.size - 1] == '\n', after.bytes[answer.start..after.size - 1] == reply
+  require every i in 0..before.size { after.bytes[i] == before.bytes[i] }
+
+  claim batch.are_drafts(answers, after)
+
+  drafts_stay(batch, old_answers, before, after)
+}
+
+proof fn a_number_is_answered(
+  batch: Batch,
+  subjects: [Subject],
+  question: Question,
+  line: Line,
+  number: Int,
+  reply: [u8],
+) {
+  require batch.asks(batch.text, subjects, question), is_read(batch.text, subjects, line, number)
+  require question != :parse, is_answer(batch.shelved, question, number, [], reply)
+  claim batch.is_reply(line, reply)
+
+  prove every subject in subjects {
+    if subject.line == line and subject.reads_as(batch.text, number) {
+      batch.answers(subject, question, reply)
+    }
+  }
+}
+
+proof fn a_name_is_answered(batch: Batch, subject: Subject, number: Amount) {
+  require subject.is_asked(batch.text, batch.starts, :parse)
+  require if subject.start <= subject.end <= batch.text.size {
+    batch.shelved.is_named(number, batch.text[subject.start..subject.end])
+  }
+
+  claim batch.is_reply(subject.line, signed_decimal(number))
+
+  prove batch.answers(subject, :parse, signed_decimal(number))
+}
