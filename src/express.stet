@@ -44,10 +44,10 @@ pub data Express {
 
 // Returns the leap that's taken by the hub's name at this index.
 pub inline fn Express.leap_at(self, hub: Hub, index: Size) -> Size {
-  claim if @guides(hub, index) {
-    hub.first_leap <= result < hub.first_leap + hub.leap_count
-      and @skipped[result] <= index < @skipped[result + 1]
-  }
+  proved require @guides(hub, index)
+  claim hub.first_leap <= result < hub.first_leap + hub.leap_count
+  claim @skipped[result] <= index < @skipped[result + 1]
+  claim never panics
 
   run = Int(hub.first_guide) + (index >> hub.shift)
   var leap: Size = Int(hub.first_leap) + @guide[run]
@@ -65,6 +65,9 @@ pub inline fn Express.back_across(self, leap: Leap, link: Link) -> Link {
 
 const max_graph_size = 1 << 20
 const runs_per_leap = 4
+
+// A search keeps a leap's id in 32 bits.
+const max_leaps = 1 << 32
 
 // `worth` is what a step is worth, as `choose_hubs` takes it. Returns none for a language whose
 // tables would be too large to help.
@@ -126,7 +129,7 @@ type Builder {
   crossed: List<u32> = [],
 }
 
-// Returns false if it has more leaps than the guide can number.
+// Returns false if there are more leaps than the guide or a search can number.
 fn Builder.add_hub(edit self, id: Size) -> Bool {
   proved require @is_ready() and @built.is_true_so_far() and @said.size == 0 and @crossed.size == 0
   proved require id < @hub_ids.size and @hub_ids[id] == @built.hubs.size
@@ -143,6 +146,7 @@ fn Builder.add_hub(edit self, id: Size) -> Bool {
   @add_paths(id, 0, proof_only(first_leap))
   spec tiled = @built
   leap_count = u16.of(@built.leaps.size - first_leap) else return false
+  if @built.leaps.size >= max_leaps { return false }
   @built.skipped.push(count)
   @built.leaps.push(Leap { phrase: Phrase {}, target: terminus, first_link: 0 })
 

@@ -37,6 +37,7 @@ pub spec fn Express.is_true_at(self, id: Int) -> Bool {
   here = @places.get(id) else return false
   marker = hub.first_leap + hub.leap_count
   here.state >= 0
+    and marker < max_leaps
     and hub.members == here.members.size
     and @skipped.get(marker) == @count_at(id)
     and @covers(id, hub.first_leap, marker, @count_at(id))

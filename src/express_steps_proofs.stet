@@ -66,6 +66,7 @@ pub proof fn a_search_goes_on(automaton: Express, spot: Spot) {
 
   spec hub = automaton.hubs[spot.hub]
   claim hub.first_leap + hub.leap_count < automaton.leaps.size == automaton.skipped.size
+  claim hub.first_leap + hub.leap_count < max_leaps
   claim every leap in Int(hub.first_leap)..hub.first_leap + hub.leap_count {
     if automaton.skipped[leap] <= spot.index < automaton.skipped[leap + 1] {
       automaton.takes(spot, leap)

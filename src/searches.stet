@@ -36,6 +36,7 @@ pub simd fn Searches.run(edit self, automaton: Express, indexes: [Amount]) {
   proved require automaton.is_sound() and every index in indexes { index < automaton.source.size }
   claim @indexes == indexes and @has_found(automaton)
   claim terminates
+  claim never panics
 
   @steps.grow_to(indexes.size, Step {})
   for lane, index in indexes {
@@ -97,6 +98,7 @@ inline fn take_steps(
   claim is_trail(automaton, steps, history[first..])
     and history[first + steps.size].size == history[first].size
   claim are_waiting(automaton, next[..result], history[first + steps.size], height - 1)
+  claim never panics
 
   var going_on: Size = 0
   for done, edit step in steps {
@@ -154,10 +156,13 @@ pub data Total { link: Link, name_size: Size }
 
 pub fn Searches.totals(self, automaton: Express) -> [Total; max_lanes] {
   proved require @has_found(automaton)
+  proved require every lane in 0..@indexes.size { @name(automaton, lane).size <= 1 << 56 }
   claim every lane in 0..@indexes.size {
     automaton.source.is_named(result[lane].link.weight(), @name(automaton, lane))
       and result[lane].name_size == @name(automaton, lane).size
   }
+
+  claim never panics
 
   var totals = [Total { link: Link(0, 0), name_size: 0 }; max_lanes]
   proof all_searches_end(self, automaton)
@@ -175,6 +180,7 @@ pub fn Searches.totals(self, automaton: Express) -> [Total; max_lanes] {
       step.place,
       totals[step.lane].link,
     )
+    proof the_rest_only_shrinks(self, automaton, at, step.lane)
     leap = automaton.leaps[step.place]
     edit total = totals[step.lane]
     total.link = automaton.back_across(leap, total.link)

@@ -287,3 +287,17 @@ proof fn a_name_is_kept(
 
   prove after[start..cursor] == before[start..cursor]
 }
+
+proof fn the_rest_only_shrinks(found: Searches, automaton: Express, at: Int, lane: Int) {
+  require found.has_found(automaton), 0 <= at <= found.taken, 0 <= lane < found.indexes.size
+  claim lane < found.history[at].size
+    and automaton.rest(found.history[at][lane]).size <= found.name(automaton, lane).size
+  decreases at
+
+  if at == 0 {
+    a_lane_starts(found, automaton, lane)
+  } else {
+    the_rest_only_shrinks(found, automaton, at - 1, lane)
+    a_step_says_its_phrase(found, automaton, at - 1)
+  }
+}
