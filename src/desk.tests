@@ -47,3 +47,12 @@ test "and those with very long names" {
   shelved = compile(tiny("0..2: {"a".repeat(2500)} b {"ab".repeat(40)}c; 3.. by 3: \{q}d\{r}"), 10)
   check_answers(shelved, 5000, questions_about(shelved, List.filled_by(10, n => n)))
 }
+
+test "text that's longer than the skimmer can count isn't a name, even if it starts or ends with one" {
+  padding = " ".repeat((1 << 20) + each(-3, 0, 1))
+  check_answers(
+    compile(english),
+    5000,
+    "parse one\nparse one{padding}\nparse {padding}one\nparse two\n",
+  )
+}

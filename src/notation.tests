@@ -37,6 +37,11 @@ test "a mistake in the outline has its line and its reason" {
   expect refusal_of(each("\nrule top", "\nalphabet"))
     == "line 2: a grammar starts with `alphabet` and its letters, in order"
   expect refusal_of("alphabet a a") == `line 1: the letter "a" is listed twice`
+  expect refusal_of(`alphabet a ""`) == "line 1: a letter can't be empty"
+  expect refusal_of("alphabet a|b")
+    == "line 1: | has a meaning in templates, so it can't be in a letter"
+  expect refusal_of("alphabet \"a\tb\"")
+    == "line 1: a letter can't have a tab or another control character"
   expect refusal_of("alphabet a\n0: a")
     == "line 2: expected `rule NAME`, or below one, a line such as `1..2: one two`"
   expect refusal_of(tiny("rule top")) == `line 3: there's already a rule "top"`

@@ -70,6 +70,23 @@ test "rules can nest as deep as the limit, and no deeper" {
   }
 }
 
+test "a rule that's already planned counts toward the depth of a later caller" {
+  chain = max_nesting / 2
+  for depth in [max_nesting, max_nesting + 1] {
+    var lines: Text = `0: "{first0 n}"; 1 by 2: "{second0 q}"; `
+    for i in 0..chain - 1 { lines += "rule first{i}; 0: \"\{first{i + 1} n}\"; " }
+    lines += "rule first{chain - 1}; 0: a; "
+    for i in 0..depth - chain - 2 { lines += "rule second{i}; 0: \"\{second{i + 1} n}\"; " }
+    lines += "rule second{depth - chain - 2}; 0: \"b\{first0 n}\""
+    expect outcome(tiny(lines), 2)
+      == if depth == max_nesting {
+        "accepted"
+      } else {
+        "its rules call each other more than 1000 deep"
+      }
+  }
+}
+
 test "a plan can outgrow the state limit" {
   expect outcome(english, numbers.quadrillion, max_states: 50)
     == "its automaton outgrows the limit of 50 states"

@@ -29,6 +29,9 @@ expect_text err 'no number on the shelf'
 expect_exit 2 "$PROGRAM" missing at 1
 expect_text err 'no such file or folder'
 
+expect_exit 2 "$PROGRAM" "$languages/english.numerals" ask < .
+expect_text err 'standard input'
+
 printf 'alphabet a\nrule top\n0..: a\n' > twins
 expect_exit 3 "$PROGRAM" twins at 1
 expect_text err '0 and 1 are both named "a"'
