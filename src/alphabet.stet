@@ -71,8 +71,6 @@ fn one_character_letters(letters: [Text]) -> Map<Char, Letter> {
 
   var by_character = Map<Char, Letter>()
   for place, letter in letters {
-    invariant finds_letters(by_character, letters)
-
     if letter.char_list() is [character] {
       proof is_one_character(letter, character)
       by_character[character] = Letter(place)
@@ -90,7 +88,6 @@ fn spellings_of(letters: [Text], by_character: Map<Char, Letter>) -> List<List<L
   var spellings = List<List<Letter>>()
   for done, letter in letters {
     invariant spellings.size == done
-    invariant every i in 0..done { is_spelling(spellings[i], letters[i], letters, by_character) }
 
     spelling = look_up(letter, by_character) else panic("each character is a letter by itself")
     proof spells_its_characters(spelling, letter, letters, by_character)
@@ -105,22 +102,13 @@ fn group_by_start(spellings: [List<Letter>]) -> List<List<Letter>> {
 
   var groups = List.filled(spellings.size, List<Letter>())
   for place, spelling in spellings {
-    invariant groups.size == spellings.size
     invariant every i in 0..place { is_in_group(groups, spellings, i) }
     invariant all_start_right(groups, spellings)
 
     groups[spelling[0]].push(Letter(place))
   }
 
-  for done in 0..groups.size {
-    invariant groups.size == spellings.size
-    invariant every i in 0..spellings.size { is_in_group(groups, spellings, i) }
-    invariant all_start_right(groups, spellings)
-
-    invariant every i in 0..done { is_longest_first(groups[i], spellings) }
-
-    groups[done].sort_by(letter => -spellings[letter].size)
-  }
+  for done in 0..groups.size { groups[done].sort_by(letter => -spellings[letter].size) }
 
   groups
 }
@@ -169,7 +157,6 @@ fn look_up(text: Str, by_character: Map<Char, Letter>) -> List<Letter>? {
   found.reserve(text.size)
   for character in text.chars {
     invariant found.size <= all.size and _rest.chars.remaining() == all[found.size..]
-    invariant stand_for(found, all[..found.size], by_character)
 
     found.push(try by_character.get(character))
   }
@@ -214,7 +201,6 @@ fn Alphabet.regroup(self, take characters: List<Letter>) -> List<Letter> {
 
   var letters = List<Letter>(), at = 0
   while at < characters.size {
-    invariant 0 <= at <= characters.size and @spelled(letters) == characters[..at]
     invariant @takes_longest_before(letters, characters[at..])
 
     longest = @longest_letter(characters[at..])

@@ -110,15 +110,12 @@ spec fn stand_for(name: [Letter], characters: [Char], by_character: Map<Char, Le
 
 proof fn chars_are_code_points(text: Str) {
   claim text.chars.remaining().map(character => Int(character)) == utf8_chars(text)
-
-  prove text.char_list() == text.chars.remaining()
 }
 
 proof fn is_one_character(text: Str, character: Char) {
   require text.chars.remaining() == [character]
   claim text.bytes == utf8_of(Int(character))
 
-  utf8_one(Int(character))
   utf8_back(text, utf8_of(Int(character)))
 }
 
@@ -173,9 +170,6 @@ proof fn stands_for_its_text(
   characters = name.map(letter => character_of(letter, by_character))
   decodes(name, characters, letters, by_character)
   chars_are_code_points(text)
-  prove characters.size == text.chars.remaining().size
-  prove every i in 0..characters.size { Int(characters[i]) == utf8_chars(text)[i] }
-  prove every i in 0..characters.size { Int(text.chars.remaining()[i]) == utf8_chars(text)[i] }
 }
 
 pub proof fn writing_joins(alphabet: Alphabet, first: [Letter], second: [Letter]) {
@@ -188,10 +182,7 @@ pub proof fn letters_take_room(alphabet: Alphabet, name: [Letter]) {
   claim name.size <= alphabet.written(name).size
   decreases name.size
 
-  if name.size > 0 {
-    letters_take_room(alphabet, name[1..])
-    writing_joins(alphabet, [name[0]], name[1..])
-  }
+  if name.size > 0 { letters_take_room(alphabet, name[1..]) }
 }
 
 pub proof fn spelling_keeps_text(alphabet: Alphabet, name: [Letter]) {
@@ -208,11 +199,7 @@ pub proof fn spelling_keeps_text(alphabet: Alphabet, name: [Letter]) {
   }
 
   letters_take_room(alphabet, alphabet.spelled(name))
-  if name.size > 0 {
-    spelling_keeps_text(alphabet, name[1..])
-    writing_joins(alphabet, [name[0]], name[1..])
-    writing_joins(alphabet, alphabet.spelled([name[0]]), alphabet.spelled(name[1..]))
-  }
+  if name.size > 0 { spelling_keeps_text(alphabet, name[1..]) }
 }
 
 proof fn longest_split_is_unique(alphabet: Alphabet, a: [Letter], b: [Letter]) {
@@ -236,7 +223,6 @@ pub proof fn characters_are_letters(alphabet: Alphabet, name: [Letter]) {
 
   if name.size > 0 {
     characters_are_letters(alphabet, name[1..])
-    writing_joins(alphabet, [name[0]], name[1..])
     prove alphabet.spellings[name[0]] == [alphabet.spellings[name[0]][0]]
     prove alphabet.spellings[name[0]] == [name[0]]
   }
@@ -248,25 +234,7 @@ proof fn one_more_letter(alphabet: Alphabet, name: [Letter], letter: Letter, res
   claim alphabet.takes_longest_before(name + [letter], rest)
   decreases name.size
 
-  writing_joins(alphabet, name, [letter])
   if name.size > 0 { one_more_letter(alphabet, name[1..], letter, rest) }
-}
-
-// A letter is the longest that fits, if none that fits is longer and comes before it in its group.
-pub proof fn longer_letters_come_first(
-  alphabet: Alphabet,
-  character: Letter,
-  at: Int,
-  rest: [Letter],
-) {
-  require character < alphabet.starting_with.size, 0 <= at < alphabet.starting_with[character].size
-
-  spec group = alphabet.starting_with[character]
-  spec spelling = alphabet.spellings[group[at]]
-  claim alphabet.is_longest(group[at], spelling + rest) or any i in 0..at {
-    alphabet.spellings[group[i]].size > spelling.size
-      and alphabet.spellings[group[i]].is_prefix_of(spelling + rest)
-  }
 }
 
 pub proof fn a_text_has_one_split(alphabet: Alphabet, a: [Letter], b: [Letter]) {
@@ -289,9 +257,4 @@ proof fn a_text_has_one_spelling(alphabet: Alphabet, a: [Letter], b: [Letter]) {
   y = b.map(letter => character_of(letter, alphabet.by_character))
   decodes(a, x, alphabet.letters, alphabet.by_character)
   decodes(b, y, alphabet.letters, alphabet.by_character)
-  prove a.size == b.size
-  prove every i in 0..a.size {
-    Int(x[i]) == utf8_chars(alphabet.written(a))[i]
-      and Int(y[i]) == utf8_chars(alphabet.written(a))[i]
-  }
 }

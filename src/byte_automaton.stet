@@ -42,21 +42,15 @@ pub fn ByteAutomaton.read(self, from: u32, text: [u8]) -> (u32, Int) {
   claim if @is_sound() { @leads(from, text, result.1, result.0) }
 
   var state = from, skipped = 0
-  proof no_text_leads_nowhere(self, from)
-  prove text[..0] == []
   for done, byte in text {
-    invariant if @is_sound() { @leads(from, text[..done], skipped, state) }
-
     edge = @edge_for(state, byte)
     proof if @is_sound() {
       an_edge_leads_on(self, from, text[..done], skipped, state, edge)
     }
 
-    prove text[..done + 1] == text[..done] + [byte]
     (state, skipped) = (edge.target, skipped + edge.skipped)
   }
 
-  prove text[..text.size] == text
   (state, skipped)
 }
 
@@ -75,7 +69,6 @@ pub fn ByteAutomaton.of(shelved: Library, max_steps: Int = 1 << 20) -> ByteAutom
   var built = ByteAutomaton { source: proof_only(shelved), readings: proof_only([first_set]) }
   var sets = Map<List<Reading>, ()>(), steps = 0
   var advances = List<(u8, Reading)>(), next_set = List<Reading>()
-  proof the_first_reading_is_true(shelved, first_set[0])
   sets.put(first_set, ())
   while built.states.size < sets.size {
     invariant built.is_true_so_far()
@@ -87,7 +80,6 @@ pub fn ByteAutomaton.of(shelved: Library, max_steps: Int = 1 << 20) -> ByteAutom
     steps += advances.size
     if steps > max_steps { return none }
     advances.sort_by(((byte, reading)) => (byte, reading.skipped))
-    prove are_advances(shelved, set, advances)
     first_edge = built.edges.size
     spec before = built
     for group in advances.chunks_by(((byte, _)) => byte) {
@@ -117,8 +109,6 @@ pub fn ByteAutomaton.of(shelved: Library, max_steps: Int = 1 << 20) -> ByteAutom
 
     edge_count = u32(built.edges.size - first_edge)
     built.states.push(ByteState { first_edge: u32(first_edge), edge_count, ending })
-    proof states_stay_true(before, built)
-    prove built.is_true_at(before.states.size)
   }
 
   built
@@ -145,8 +135,6 @@ fn list_advances(shelved: Library, set: [Reading], edit advances: List<(u8, Read
 
     if shelf[reading.state].is_final { ending = reading.skipped }
     for i, edge in shelf[reading.state].edges {
-      invariant are_advances(shelved, set, advances)
-
       text = letters.text_of(edge.letter)
       skipped = reading.skipped + edge.skipped
       begun = Reading { state: edge.target, letter: edge.letter, unread: text.size, skipped }

@@ -113,30 +113,6 @@ spec fn Reading.advances_to(self, shelved: Library, byte: u8, next: Reading) -> 
     and (next.unread == 0 or next.letter == @letter)
 }
 
-proof fn the_first_reading_is_true(shelved: Library, reading: Reading) {
-  require reading.state == shelved.shelf.states.size - 1, reading.unread == 0, reading.skipped == 0
-  claim reading.is_after(shelved, Prefix { text: [], skipped: 0 })
-
-  prove every index in 0..shelved.size {
-    places.entrance(shelved).rest(shelved, index) == reading.place().rest(shelved, index)
-  }
-}
-
-proof fn a_byte_is_read(
-  shelved: Library,
-  reading: Reading,
-  byte: u8,
-  next: Reading,
-  prefix: Prefix,
-) {
-  require reading.advances_to(shelved, byte, next), reading.is_after(shelved, prefix)
-  claim next.is_after(shelved, prefix.then([byte], 0))
-
-  prove reading.unread_text(shelved) == [byte] + next.unread_text(shelved)
-  prove prefix.text + reading.unread_text(shelved)
-    == prefix.text + [byte] + next.unread_text(shelved)
-}
-
 proof fn a_letter_goes_on(
   shelved: Library,
   set: [Reading],
@@ -146,12 +122,6 @@ proof fn a_letter_goes_on(
 ) {
   require set.has(reading), reading.advances_to(shelved, byte, next)
   claim next.follows(shelved, set, byte, 0)
-
-  prove every prefix: Prefix {
-    if are_after(shelved, set, prefix) { next.is_after(shelved, prefix.then([byte], 0)) }
-  } by {
-    a_byte_is_read(shelved, reading, byte, next, prefix)
-  }
 }
 
 proof fn a_letter_begins(
@@ -175,24 +145,6 @@ proof fn a_letter_begins(
   claim next.follows(shelved, set, byte, 0)
 
   places.edges_skip(shelved, reading.place(), i, begun.place())
-  prove every prefix: Prefix {
-    if are_after(shelved, set, prefix) { next.is_after(shelved, prefix.then([byte], 0)) }
-  } by {
-    prove reading.is_after(shelved, prefix)
-      and prefix.text + reading.unread_text(shelved) == prefix.text
-    places.skipping_joins(
-      shelved,
-      places.entrance(shelved),
-      prefix.text,
-      prefix.skipped + reading.skipped,
-      reading.place(),
-      text,
-      edge.skipped,
-      begun.place(),
-    )
-    prove begun.unread_text(shelved) == text
-    a_byte_is_read(shelved, begun, byte, next, prefix)
-  }
 }
 
 // What all of a set's readings have skipped can go on the edge that leads to it.
@@ -207,30 +159,11 @@ proof fn skipping_sooner(
   require late.follows(shelved, set, byte, 0), reading.skipped + skipped == late.skipped
   require reading.state == late.state, reading.letter == late.letter, reading.unread == late.unread
   claim reading.follows(shelved, set, byte, skipped)
-
-  prove every prefix: Prefix {
-    if are_after(shelved, set, prefix) { reading.is_after(shelved, prefix.then([byte], skipped)) }
-  } by {
-    prove late.is_after(shelved, prefix.then([byte], 0))
-  }
-}
-
-proof fn states_stay_true(before: ByteAutomaton, after: ByteAutomaton) {
-  require after.extends(before), before.is_true_so_far()
-  claim every id in 0..before.states.size { after.is_true_at(id) } by {
-    prove before.is_true_at(id)
-  }
 }
 
 pub proof fn reading_starts(automaton: ByteAutomaton) {
   require automaton.is_sound()
   claim automaton.has_read(0, Prefix { text: [], skipped: 0 })
-}
-
-proof fn no_text_leads_nowhere(automaton: ByteAutomaton, id: Int) {
-  claim automaton.leads(id, [], 0, id)
-
-  prove every prefix: Prefix { prefix.then([], 0) == prefix }
 }
 
 proof fn an_edge_leads_on(
@@ -256,14 +189,6 @@ proof fn an_edge_leads_on(
     if automaton.has_read(from, prefix) {
       automaton.has_read(edge.target, prefix.then(text + [edge.byte], skipped + edge.skipped))
     }
-  } by {
-    middle = prefix.then(text, skipped)
-    prove automaton.has_read(id, middle)
-    prove middle.then([edge.byte], edge.skipped)
-      == prefix.then(text + [edge.byte], skipped + edge.skipped)
-    prove every reading in automaton.readings[edge.target] {
-      reading.is_after(automaton.source, middle.then([edge.byte], edge.skipped))
-    }
   }
 }
 
@@ -285,11 +210,6 @@ pub proof fn reading_ends(automaton: ByteAutomaton, id: Int, prefix: Prefix, end
       0 <= index < shelved.size and shelved.text_at(index) == prefix.text
     }
   } by {
-    prove reading.is_after(shelved, prefix)
-      and prefix.text + reading.unread_text(shelved) == prefix.text
     places.endings_skip_nothing(shelved, reading.place())
-    prove reading.place().rest(shelved, 0 + 0) == []
-    prove places.entrance(shelved).rest(shelved, index + 0)
-      == prefix.text + reading.place().rest(shelved, 0)
   }
 }

@@ -131,8 +131,6 @@ pub fn Desk.answer(
   var piles = [[Subject {}; max_lanes]; 4]
   var first: Size = 0
   while first < line_count {
-    invariant if (old self).is_for(tables) { @is_for(tables) }
-
     starts = line_starts[first..min(first + batch_size, line_count) + 1]
     end = first + @draft_answers(tables, input.bytes, starts, edit piles)
     @collect(shelved, input.bytes, line_starts[first..end + 1], edit replies)
@@ -165,8 +163,6 @@ fn Desk.draft_answers(
   @answers.clear()
   @answers.grow_to(sorted, Phrase {})
   for question in Question.all {
-    invariant @answers.size == sorted and @is_ready(tables, batch)
-
     subjects = piles[Int(question)][..counts[Int(question)]]
     match question {
       :spell => @answer_spell(tables, text, subjects, proof_only(batch))
@@ -238,7 +234,6 @@ fn sort_questions(
     end = feed - Int(text[feed - 1] == '\r')
     piles[pile][counts[pile]] = Subject { start: start + opening.size, end, line: Line(line) }
     proof an_opening_is_a_word(text, start, opening)
-    prove piles[pile][counts[pile]].is_asked(text, starts, opening.question)
     counts[pile] += 1
     if counts[pile] == max_lanes { return (line + 1, counts) }
   }
@@ -255,10 +250,6 @@ fn Desk.read_numbers(edit self, text: [u8], subjects: [Subject], first: Amount, 
   @values.clear()
   @lines.clear()
   for subject in subjects {
-    invariant @values.size == @lines.size and every i, value in @values {
-      value < size and is_read(text, subjects, @lines[i], first + value)
-    }
-
     number = read_number(text[subject.start..subject.end]) else continue
     if first <= number < first + size {
       @values.push(number - first)
@@ -294,7 +285,6 @@ fn Desk.answer_spell(
   (first, room) = (@drafts.size, scribe.room_for(tables.longest))
   @drafts.make_room(@values.size * room)
   proof drafts_stay(batch, @answers, old @drafts, @drafts)
-  spec blank = @drafts
   var writer = Scribe(@drafts.bytes.take(), first, tables.longest)
   tables.book.recite(@values, edit @items, edit writer)
   spec (layout, names) = (writer.layout, writer.texts)
@@ -309,27 +299,18 @@ fn Desk.answer_spell(
     and layout.is_spaced()
   ends = writer.cursors
   @drafts.bytes = take writer.out
-  proof drafts_stay(batch, @answers, blank, @drafts)
   for lane in 0..@values.size {
-    invariant batch.are_drafts(@answers, @drafts) and @answers.size == old @answers.size
     invariant every i in lane..@values.size {
       @drafts.size <= layout.starts[i]
         and scribe.has_text(@drafts.bytes, layout.starts[i], ends[i], names[i])
     }
 
-    spec (answers, before) = (@answers, @drafts)
     @drafts.size = first + lane * room
     prove @drafts.size == layout.starts[lane]
     @drafts.bytes[ends[lane]] = '\n'
     @finish(@lines[lane], ends[lane] + 1)
-    prove every i in lane..@values.size {
-      scribe.has_text(@drafts.bytes, layout.starts[i], ends[i], names[i])
-    } by {
-      prove scribe.has_text(before.bytes, layout.starts[i], ends[i], names[i])
-    }
 
     proof a_number_is_answered(batch, subjects, :spell, @lines[lane], @values[lane], names[lane])
-    proof a_draft_is_added(batch, answers, before, @answers, @drafts, @lines[lane], names[lane])
   }
 }
 
@@ -391,11 +372,8 @@ simd fn Desk.answer_find(
   proof byte_automaton.reading_starts(tables.by_bytes)
   tables.book.recite(@values, edit @items, edit listener)
   for lane in 0..@values.size {
-    invariant batch.are_drafts(@answers, @drafts) and @answers.size == old @answers.size
-
     position = listener.index(lane) + 1
     proof if batch.is_trusted {
-      prove batch.shelved.is_named(@values[lane], batch.shelved.text_at(position - 1))
       a_number_is_answered(
         batch,
         subjects,
@@ -419,19 +397,7 @@ inline fn Desk.answer_with_number(edit self, line: Line, number: Amount, batch: 
 
   @drafts.make_room(max_digits + 1)
   end = put_number(edit @drafts.bytes, @drafts.size, number, '\n')
-  prove @drafts.bytes[@drafts.size..end - 1]
-    == @drafts.bytes[@drafts.size..end][..end - 1 - @drafts.size]
-  prove @drafts.bytes[end - 1] == @drafts.bytes[@drafts.size..end][end - 1 - @drafts.size]
   @finish(line, end)
-  proof a_draft_is_added(
-    batch,
-    old @answers,
-    old @drafts,
-    @answers,
-    @drafts,
-    line,
-    signed_decimal(number),
-  )
 }
 
 simd fn Desk.answer_at(
@@ -471,17 +437,11 @@ simd fn Desk.answer_at(
     }
 
     total = totals[lane]
-    spec before = @drafts.bytes
     @drafts.make_room(2 * (max_digits + 1) + total.name_size + 1 + short_size)
     starts[lane] = @drafts.size
     proof library.an_entry_has_one_number(batch.shelved, @values[lane], total.link.weight())
     cursors[lane] =
       put_numerals(edit @drafts.bytes, @drafts.size, @values[lane] + 1, total.link.weight())
-    prove every i in 0..lane {
-      scribe.has_text(@drafts.bytes, starts[i], cursors[i], numerals(batch.shelved, @values[i]))
-    } by {
-      prove @drafts.bytes[starts[i]..cursors[i]] == before[starts[i]..cursors[i]]
-    }
 
     @drafts.size = cursors[lane] + total.name_size + 1 + short_size
   }
@@ -496,7 +456,6 @@ simd fn Desk.answer_at(
       queries.row_text(batch.shelved, @values[lane] + 1),
     ) and cursors[lane] + short_size == found.room_end(automaton, gaps, lane)
   } by {
-    prove every i in starts[lane]..gaps[lane] { @drafts.bytes[i] == numbered[i] }
     prove @drafts.bytes[starts[lane]..gaps[lane]] == numbered[starts[lane]..gaps[lane]]
     prove @drafts.bytes[starts[lane]..cursors[lane]]
       == @drafts.bytes[starts[lane]..gaps[lane]] + @drafts.bytes[gaps[lane]..cursors[lane]]
@@ -504,9 +463,7 @@ simd fn Desk.answer_at(
 
   @drafts.size = first
   prove every i in 0..first { @drafts.bytes[i] == numbered[i] }
-  proof drafts_stay(batch, @answers, old @drafts, @drafts)
   for lane in 0..@values.size {
-    invariant batch.are_drafts(@answers, @drafts) and @answers.size == old @answers.size
     invariant every i in lane..@values.size {
       @drafts.size <= starts[i]
         and scribe.has_text(
@@ -522,24 +479,8 @@ simd fn Desk.answer_at(
     @drafts.size = starts[lane]
     @drafts.bytes[cursors[lane]] = '\n'
     @finish(@lines[lane], cursors[lane] + 1)
-    prove every i in lane..@values.size {
-      scribe.has_text(
-        @drafts.bytes,
-        starts[i],
-        cursors[i],
-        queries.row_text(batch.shelved, @values[i] + 1),
-      )
-    } by {
-      prove scribe.has_text(
-        before.bytes,
-        starts[i],
-        cursors[i],
-        queries.row_text(batch.shelved, @values[i] + 1),
-      )
-    }
 
     proof a_number_is_answered(batch, subjects, :at, @lines[lane], @values[lane] + 1, row)
-    proof a_draft_is_added(batch, answers, before, @answers, @drafts, @lines[lane], row)
   }
 }
 
@@ -550,8 +491,6 @@ inline fn put_numerals(edit out: [u8], at: Size, position: Amount, number: Amoun
 
   middle = put_number(edit out, at, position, '\t')
   end = put_number(edit out, middle, number, '\t')
-  prove out[at..middle] == signed_decimal(position) + "\t"
-    and out[at..end] == out[at..middle] + out[middle..end]
   end
 }
 

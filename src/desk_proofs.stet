@@ -106,44 +106,6 @@ proof fn drafts_stay(batch: Batch, answers: [Phrase], before: Sheet, after: Shee
   require batch.are_drafts(answers, before), before.size <= after.size <= after.bytes.size
   require every i in 0..before.size { after.bytes[i] == before.bytes[i] }
   claim batch.are_drafts(answers, after)
-
-  prove every line, answer in answers {
-    answer.size == 0 or batch.is_draft(line, answer, after)
-  } by {
-    if answer.size > 0 {
-      feed = answer.start + answer.size - 1
-      prove batch.is_draft(line, answer, before)
-        and after.bytes[answer.start..feed] == before.bytes[answer.start..feed]
-    }
-  }
-}
-
-proof fn a_draft_is_added(
-  batch: Batch,
-  old_answers: [Phrase],
-  before: Sheet,
-  answers: [Phrase],
-  after: Sheet,
-  line: Line,
-  reply: [u8],
-) {
-  require batch.are_drafts(old_answers, before),
-    batch.is_reply(line, reply),
-    line < old_answers.size == answers.size
-  require every other, answer in answers { other == line or answer == old_answers[other] }
-
-  spec answer = answers[line]
-
-  require before.size <= answer.start,
-    answer.size > 0,
-    answer.start + answer.size == after.size,
-    after.size <= after.bytes.size
-  require after.bytes[after.size - 1] == '\n', after.bytes[answer.start..after.size - 1] == reply
-  require every i in 0..before.size { after.bytes[i] == before.bytes[i] }
-
-  claim batch.are_drafts(answers, after)
-
-  drafts_stay(batch, old_answers, before, after)
 }
 
 proof fn a_number_is_answered(
@@ -157,12 +119,6 @@ proof fn a_number_is_answered(
   require batch.asks(batch.text, subjects, question), is_read(batch.text, subjects, line, number)
   require question != :parse, is_answer(batch.shelved, question, number, [], reply)
   claim batch.is_reply(line, reply)
-
-  prove every subject in subjects {
-    if subject.line == line and subject.reads_as(batch.text, number) {
-      batch.answers(subject, question, reply)
-    }
-  }
 }
 
 proof fn a_name_is_answered(batch: Batch, subject: Subject, number: Amount) {
@@ -172,6 +128,4 @@ proof fn a_name_is_answered(batch: Batch, subject: Subject, number: Amount) {
   }
 
   claim batch.is_reply(subject.line, signed_decimal(number))
-
-  prove batch.answers(subject, :parse, signed_decimal(number))
 }

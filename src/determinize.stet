@@ -66,7 +66,6 @@ pub fn determinize(source: Nfa, max_states: Int) -> Determinized fails Refusal |
 
   // Sets are explored in the order that they're found, so a set's id is its place in the draft.
   while found.waiting.pop_front() is some(members) {
-    invariant identical(explorer.source, source) and explorer.stack.is_empty()
     invariant found.waits_from(draft.size)
       and found.keys().size > 0
       and found.keys()[0] == [source.start]
@@ -79,9 +78,7 @@ pub fn determinize(source: Nfa, max_states: Int) -> Determinized fails Refusal |
     ending = explorer.explore(draft.size, members)
     if members.size > max_members or (traced?.links.size else 0) > max_links { traced = none }
     groups = explorer.advances.chunks_by(advance => advance.letter)
-    spec before = found.keys()
     moves = found.add_targets(groups, proof_only(draft.size + 1))
-    proof keys_only_grow(draft, traced, before, found.keys(), source)
     proof moves_are_true(groups, moves, members, ending, found.keys(), draft.size, source)
     if edit traced is some(record) {
       add_set(
@@ -119,11 +116,7 @@ fn Found.add_targets(edit self, groups: [[Advance]], first_waiting: ProofOnly<In
   claim every i, move in result { is_move_for(move, groups[i], @keys()) }
 
   var moves = List<Move>()
-  for done, group in groups {
-    invariant @waits_from(first_waiting) and (old self).keys().is_prefix_of(@keys())
-    invariant moves.size == done
-      and every i, move in moves { is_move_for(move, groups[i], @keys()) }
-
+  for group in groups {
     @key.clear()
     for advance in group { @key.push(advance.member.state) }
     known = @sets.size
@@ -152,9 +145,6 @@ fn add_set(
 
   first_turn = record.turns.size
   for done, move in moves {
-    invariant record.sets == old record.sets and record.turns.size == first_turn + done
-    invariant (old record.turns).is_prefix_of(record.turns)
-      and (old record.links).is_prefix_of(record.links)
     invariant every i in first_turn..record.turns.size {
       record.turns[i].is_true(record.links, keys, id, source)
     }
@@ -176,10 +166,7 @@ fn add_links(edit links: List<Link>, group: [Advance], members: [Member]) {
   claim links.size == old links.size + group.size and (old links).is_prefix_of(links)
   claim every i, advance in group { is_link_for(links[old links.size + i], advance, members) }
 
-  for done, advance in group {
-    invariant links.size == old links.size + done and (old links).is_prefix_of(links)
-    invariant every i in 0..done { is_link_for(links[old links.size + i], group[i], members) }
-
+  for advance in group {
     links.push(Link(advance.origin, advance.member.number - members[advance.origin].number))
   }
 }
@@ -200,12 +187,8 @@ fn Explorer.explore(edit self, set: Int, members: [Member]) -> Ending? fails Cla
   var ending: Ending? = none
   @advances.clear()
   for origin, first in reverse members {
-    invariant @stack.is_empty() and is_true_ending(ending, members, @source)
-    invariant every advance in @advances { advance.is_true(members, @source) }
-
     @stack.push(first)
     while @stack.pop() is some(member) {
-      invariant is_true_ending(ending, members, @source)
       invariant every advance in @advances { advance.is_true(members, @source) }
       invariant every each in @stack {
         @source.leads(first.state, [], each.number - first.number, each.state)

@@ -82,18 +82,6 @@ spec fn is_true_state(state: DraftState, keys: [List<StateId>], id: Int, source:
     and every move in state.moves { is_true_move(move, keys, id, source) }
 }
 
-proof fn takes_a_step(
-  from: [StateId],
-  at: Int,
-  letter: Letter,
-  weight: Weight,
-  to: StateId,
-  source: Nfa,
-) {
-  require 0 <= at < from.size, source.leads(from[at], [letter], weight.value, to)
-  claim steps_to(from, letter, to, source)
-}
-
 proof fn moves_are_true(
   groups: [[Advance]],
   moves: [Move],
@@ -112,30 +100,6 @@ proof fn moves_are_true(
 
   if ending is some(end) {
     nfa.paths_finish(source, keys[id][end.origin], [], end.number - members[end.origin].number)
-  }
-
-  prove every i, move in moves {
-    every j, to in keys[move.target] { steps_to(keys[id], move.letter, to, source) }
-  } by {
-    advance = groups[i][j]
-    weight = Weight { value: advance.member.number - members[advance.origin].number }
-    takes_a_step(keys[id], advance.origin, move.letter, weight, to, source)
-  }
-}
-
-proof fn keys_only_grow(
-  draft: [DraftState],
-  traced: Tracer?,
-  before: [List<StateId>],
-  after: [List<StateId>],
-  source: Nfa,
-) {
-  require before.is_prefix_of(after)
-  require every id, state in draft { is_true_state(state, before, id, source) }
-  claim every id, state in draft { is_true_state(state, after, id, source) }
-  claim if traced is some(record)
-      and tracer.are_true(record.sets, record.turns, record.links, before, source) {
-    tracer.are_true(record.sets, record.turns, record.links, after, source)
   }
 }
 

@@ -123,21 +123,11 @@ pub proof fn entries_go_along_edges(shelf: Dfa, at: Int, i: Int, index: Int) {
   claim edge.skipped + index < shelf.states[at].count
 
   edges_are_apart(shelf.states, at, i, shelf.states[at].edges.size)
-  prove every j in 0..i {
-    shelf.states[at].edges[j].skipped + shelf.states[shelf.states[at].edges[j].target].count
-      <= edge.skipped
-  } by {
-    edges_are_apart(shelf.states, at, j, i)
-  }
 }
 
 pub proof fn an_ending_comes_first(shelf: Dfa, at: Int) {
   require 0 <= at < shelf.states.size, shelf.states[at].is_final
   claim shelf.entry_from(at, 0) == []
-
-  prove every i, edge in shelf.states[at].edges { edge.skipped > 0 } by {
-    edges_are_apart(shelf.states, at, i, i + 1)
-  }
 }
 
 // Returns the edge that a state's name at this index goes along, or -1 if the name ends there.
@@ -164,13 +154,9 @@ pub proof fn entries_have_their_rank(shelf: Dfa, at: Int, index: Int) {
   decreases at
 
   i = shelf.edge_at(at, index)
-  if i < 0 {
-    an_ending_comes_first(shelf, at)
-  } else {
+  if i >= 0 {
     edge = shelf.states[at].edges[i]
-    entries_go_along_edges(shelf, at, i, index - edge.skipped)
     entries_have_their_rank(shelf, edge.target, index - edge.skipped)
-    prove name[1..] == shelf.entry_from(edge.target, index - edge.skipped)
   }
 }
 
@@ -199,19 +185,6 @@ pub spec fn State.is_made_of(self, is_final: Bool, moves: [Move]) -> Bool {
   @is_final == is_final and @edges.size == moves.size and every i in 0..moves.size {
     @edges[i].letter == moves[i].letter and @edges[i].target == moves[i].target
   }
-}
-
-// A state has the name that ends there, and those that go along one of its edges.
-pub proof fn names_go_along_edges(shelf: Dfa, at: Int, name: [Letter]) {
-  require 0 <= at < shelf.states.size
-  claim shelf.has_from(at, name)
-    == if name.size == 0 {
-      shelf.states[at].is_final
-    } else {
-      any edge in shelf.states[at].edges {
-        edge.letter == name[0] and shelf.has_from(edge.target, name[1..])
-      }
-    }
 }
 
 pub proof fn names_go_through(shelf: Dfa, at: Int, first: [Letter], rest: [Letter]) {

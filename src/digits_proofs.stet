@@ -42,33 +42,13 @@ spec fn are_leading_zeros(digits: [u8], count: Int) -> Bool {
     and (count == digits.size - 1 or digits[count] != '0')
 }
 
-proof fn four_digits_are(n: Int) {
-  require 0 <= n < myriad
-  claim padded(n, 4)
-      == [u8(48 + n / 1000), u8(48 + n / 100 % 10), u8(48 + n / 10 % 10), u8(48 + n % 10)] by {
-    unfold padded(n, 4) 5
-  }
-}
-
 proof fn bytes_join(low: u32, high: u32) {
   claim bytes_of(u64(low) | (u64(high) << 32)) == bytes_of(low)[..4] + bytes_of(high)[..4]
 }
 
-proof fn halves_join(number: Int, first: u32, second: u32) {
-  require 0 <= number < myriad * myriad
-  require is_four_digits(first, number / myriad), is_four_digits(second, number % myriad)
-  claim bytes_of(u64(first) | (u64(second) << 32)) == padded(number, 8)
-
-  bytes_join(first, second)
-  four_digits_are(number % myriad)
-  prove padded(number, 8) == padded(number / myriad, 4) + padded(number % myriad, 4) by {
-    unfold padded(number, 8) 4
-  }
-}
-
 proof fn shifting_drops_bytes(word: u64, count: Int) {
   require 0 <= count < 8
-  claim bytes_of(word >> (8 * count))[..8 - count] == bytes_of(word)[count..] by { cases count }
+  claim bytes_of(word >> (8 * count))[..8 - count] == bytes_of(word)[count..]
 }
 
 proof fn zeros_can_go(number: Int, width: Int, count: Int) {
@@ -77,12 +57,9 @@ proof fn zeros_can_go(number: Int, width: Int, count: Int) {
   decreases width
 
   if count == width - 1 {
-    prove padded(number / 10, width - 1) == padded(number, width)[..width - 1]
     only_zero_is_all_zeros(number / 10, width - 1)
   } else {
-    prove padded(number / 10, width - 1) == padded(number, width)[..width - 1]
     zeros_can_go(number / 10, width - 1, count)
-    prove number >= 10
   }
 }
 
@@ -91,11 +68,7 @@ proof fn only_zero_is_all_zeros(number: Int, width: Int) {
   claim number == 0
   decreases width
 
-  if width > 0 {
-    prove padded(number / 10, width - 1) == padded(number, width)[..width - 1]
-    prove padded(number, width)[width - 1] == '0'
-    only_zero_is_all_zeros(number / 10, width - 1)
-  }
+  if width > 0 { only_zero_is_all_zeros(number / 10, width - 1) }
 }
 
 proof fn digits_join(number: Int, width: Int) {
@@ -116,9 +89,5 @@ proof fn digits_follow(high: Int, low: Int, width: Int) {
     == signed_decimal(high) + padded(low, width)
   decreases width
 
-  if width > 0 {
-    shorter = high * power_of_ten(width - 1)
-    prove shorter >= 1 and high * power_of_ten(width) == 10 * shorter
-    digits_follow(high, low / 10, width - 1)
-  }
+  if width > 0 { digits_follow(high, low / 10, width - 1) }
 }

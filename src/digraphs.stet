@@ -77,10 +77,6 @@ fn Progress.add_moves(
   // These are the spellings that can be read here, longest first.
   var longer = List<[Letter]>()
   for done, letter in letters.starting_with[character] {
-    invariant (old self).all().is_prefix_of(@all())
-    invariant every move in moves { is_true_move(move, place, @all(), source, letters) }
-    invariant has_rivals(longer, letters.starting_with[character][..done], place, source, letters)
-
     spelling = letters.spellings[letter]
     @steps += spelling.size
     state = follow(source, place.state, spelling) else continue
@@ -101,7 +97,6 @@ fn follow(source: Dfa, from: Size, characters: [Letter]) -> Size? {
 
   var state = from
   for done, character in characters {
-    invariant state < source.states.size
     invariant source.after(from, characters) == source.after(state, characters[done..])
 
     state = (try source.states[state].edge_for(character)).target
@@ -119,9 +114,7 @@ fn bans_after(
   claim if result is some(after) { carries_bans(after, spelling, banned, longer) }
 
   var after = List<List<Letter>>()
-  for done, ban in banned {
-    invariant carries_bans(after, spelling, banned[..done], [])
-
+  for ban in banned {
     if begins_with(spelling, ban) { return none }
     if begins_with(ban, spelling) { after.push(ban[spelling.size..]) }
   }

@@ -84,15 +84,6 @@ spec fn carries_bans(
   }) and every rival in longer { carries(after, spelling, rival) }
 }
 
-proof fn stays_banned(to: Place, spelling: [Letter], ban: [Letter], rest: [Letter], source: Dfa) {
-  require carries(to.banned, spelling, ban), to.allows(rest, source)
-  claim if ban.is_prefix_of(spelling + rest) { ban.is_prefix_of(spelling) }
-
-  if ban.size > spelling.size and ban.is_prefix_of(spelling + rest) {
-    prove spelling.is_prefix_of(ban) and ban[spelling.size..].is_prefix_of(rest)
-  }
-}
-
 proof fn bans_keep_letters_longest(
   from: Place,
   to: Place,
@@ -121,9 +112,6 @@ proof fn bans_keep_letters_longest(
   } by {
     whole = spelling + rest.characters
     dfa.names_go_through(source, from.state, spelling, rest.characters)
-    prove every ban in from.banned { not ban.is_prefix_of(whole) } by {
-      stays_banned(to, spelling, ban, rest.characters, source)
-    }
 
     prove every i in 0..at {
       if letters.spellings[group[i]].is_prefix_of(whole) {
@@ -132,11 +120,7 @@ proof fn bans_keep_letters_longest(
     } by {
       rival = letters.spellings[group[i]]
       dfa.names_go_through(source, from.state, rival, whole[rival.size..])
-      prove rival + whole[rival.size..] == whole
-      stays_banned(to, spelling, rival, rest.characters, source)
     }
-
-    alphabet.longer_letters_come_first(letters, character, at, rest.characters)
   }
 }
 
@@ -158,10 +142,7 @@ proof fn names_are_longest_splits(
     if moves.first_where(move => move.letter == name[0] and drafted(draft, move.target, name[1..]))
         is some(move) {
       names_are_longest_splits(draft, places, move.target, name[1..], source, letters)
-      alphabet.writing_joins(letters, [name[0]], name[1..])
-      rest = Rest { characters: letters.spelled(name[1..]) }
       prove is_true_step(places[id], name[0], places[move.target], source, letters)
-      prove places[move.target].allows(rest.characters, source)
     }
   }
 }

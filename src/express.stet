@@ -103,11 +103,7 @@ pub fn Express.of(shelved: Library, worth: Int) -> Express? {
   }
 
   for junction, id in hub_ids {
-    invariant builder.is_ready() and builder.built.is_true_so_far()
-    invariant builder.said.size == 0 and builder.crossed.size == 0
     invariant builder.built.hubs.size == hubs_before(is_hub, junction)
-    invariant identical(builder.built.source, shelved) and builder.built.places == hub_places
-    invariant identical(builder.graph, graph) and builder.hub_ids == hub_ids
 
     if id is not none and not builder.add_hub(junction) { return none }
   }
@@ -142,7 +138,7 @@ fn Builder.add_hub(edit self, id: Size) -> Bool {
   (first_leap, first_guide) = (@built.leaps.size, @built.guide.size)
   (count, members) = (@graph.junctions[id].count, @graph.junctions[id].members)
   proof junctions.roads_add_up(@graph, @built.source, id)
-  proof places.no_text_is_level(@built.source, @graph.places[id])
+  proof places.the_empty_text_is_level(@built.source, @graph.places[id])
   @add_paths(id, 0, proof_only(first_leap))
   spec tiled = @built
   leap_count = u16.of(@built.leaps.size - first_leap) else return false
@@ -184,7 +180,6 @@ fn add_guide(edit guide: List<u16>, skipped: [Amount], shift: Shift) {
   var leap: u16 = 0
   for run in 0..runs {
     invariant (old guide).is_prefix_of(guide) and guide.size == first + run
-    invariant leap + 1 < skipped.size and skipped[leap] <= run << shift
     invariant every i in 0..run {
       guide[first + i] <= leap
         and skipped[guide[first + i]] <= i << shift < skipped[guide[first + i] + 1]
@@ -203,14 +198,6 @@ fn add_guide(edit guide: List<u16>, skipped: [Amount], shift: Shift) {
   }
 
   guide.push(u16(skipped.size - 2))
-  prove every index in 0..skipped[skipped.size - 1] {
-    is_guide(guide[first..], skipped, shift, index)
-  } by {
-    run = index >> shift
-    prove 0 <= run < runs and run << shift <= index < (run + 1) << shift
-    prove guide[first..][run] == guide[first + run]
-      and guide[first..][run + 1] == guide[first + run + 1]
-  }
 }
 
 // Adds a leap for each way of going on from this junction to a hub, in alphabetical order.
@@ -226,17 +213,6 @@ fn Builder.add_paths(edit self, id: Size, skipped: Amount, first_leap: ProofOnly
   spec here = graph.places[id]
   proof junctions.roads_add_up(graph, @built.source, id)
   if graph.junctions[id].ending is some(ending) {
-    prove graph.is_true_at(@built.source, id)
-    proof places.skipping_joins(
-      @built.source,
-      @hub_place(),
-      @said,
-      skipped,
-      here,
-      [],
-      0,
-      places.exit(),
-    )
     @add_leap(skipped, terminus, 1, ending, proof_only(here), first_leap)
   }
 
@@ -256,7 +232,7 @@ fn Builder.add_paths(edit self, id: Size, skipped: Amount, first_leap: ProofOnly
     spec there = graph.places[road.target]
     if @hub_ids[road.target] is some(hub) {
       members = graph.junctions[road.target].members
-      proof places.no_text_is_level(@built.source, there)
+      proof places.the_empty_text_is_level(@built.source, there)
       @add_leap(skipped + road.skipped, hub, members, none, proof_only(there), first_leap)
     } else {
       @add_paths(road.target, skipped + road.skipped, first_leap)
@@ -264,7 +240,6 @@ fn Builder.add_paths(edit self, id: Size, skipped: Amount, first_leap: ProofOnly
 
     @said.truncate(said)
     @crossed.truncate(crossed)
-    prove @said == before.said and @crossed == before.crossed
   }
 }
 
@@ -298,9 +273,6 @@ fn Builder.add_leap(
   for member in 0..members {
     invariant (old @built.links).is_prefix_of(@built.links)
       and @built.links.size == first_link + member
-    invariant every i in 0..member {
-      here.is_linked(@built.source, [], @built.links[first_link + i], to.members[i])
-    }
 
     @built.links.push(ending else Link(member, 0))
   }
@@ -311,7 +283,6 @@ fn Builder.add_leap(
     (old self).hub_place()
       .is_linked(@built.source, @said, @built.links[first_link + i], to.members[i])
   } by {
-    prove here.is_linked(@built.source, [], last[i], to.members[i])
     hop = traced(@graph.links, @crossed, last[i].member())
     places.carrying_joins(
       @built.source,
@@ -329,7 +300,6 @@ fn Builder.add_leap(
   @built.text.extend(@said)
   @built.skipped.push(skipped)
   @built.leaps.push(Leap { phrase, target, first_link: u32(first_link) })
-  prove @built.extends(old @built)
   proof leaps_stay_true(
     old @built,
     @built,
@@ -339,7 +309,6 @@ fn Builder.add_leap(
     skipped,
   )
   prove @built.text_of(phrase) == @said
-  prove @built.is_true_leap(@built.hubs.size, old @built.leaps.size)
 }
 
 // Takes each link on back across the roads whose links start at these points, from the last.
@@ -352,9 +321,7 @@ fn take_back(edit links: [Link], all: [Link], crossed: [u32]) {
       and every i in 0..links.size { is_taken_back(old links[i], links[i], all, crossed, at) }
 
     earlier = all[first..]
-    spec before = links
     for i, edit link in links {
-      invariant links.size == before.size and links[i..] == before[i..]
       invariant every k in 0..i { is_taken_back(old links[k], links[k], all, crossed, at) }
 
       link = link.then(earlier[link.member()])

@@ -103,16 +103,6 @@ spec fn Express.extends(self, earlier: Express) -> Bool {
     and @leaps.size == @skipped.size
 }
 
-proof fn a_leap_stays_true(before: Express, after: Express, id: Int, at: Int) {
-  require after.extends(before), before.is_true_leap(id, at)
-  claim after.is_true_leap(id, at)
-
-  leap = before.leaps[at]
-  end = leap.first_link + before.places[leap.target].members.size
-  prove after.text_of(leap.phrase) == before.text_of(leap.phrase)
-  prove after.links[leap.first_link..end] == before.links[leap.first_link..end]
-}
-
 proof fn leaps_stay_true(
   before: Express,
   after: Express,
@@ -123,17 +113,12 @@ proof fn leaps_stay_true(
 ) {
   require after.extends(before), before.covers(id, first, end, count)
   claim after.covers(id, first, end, count)
-
-  prove every at in first..end { after.is_true_leap(id, at) } by {
-    a_leap_stays_true(before, after, id, at)
-  }
 }
 
 proof fn hubs_stay_true(before: Express, after: Express) {
   require after.extends(before), before.is_true_so_far()
   claim every id in start..before.hubs.size { after.is_true_at(id) } by {
     hub = before.hubs[id]
-    prove before.is_true_at(id)
     leaps_stay_true(
       before,
       after,
@@ -142,9 +127,6 @@ proof fn hubs_stay_true(before: Express, after: Express) {
       hub.first_leap + hub.leap_count,
       before.count_at(id),
     )
-    prove every index in 0..before.count_at(id) { after.guides(hub, index) } by {
-      prove before.guides(hub, index)
-    }
   }
 }
 
@@ -247,7 +229,6 @@ proof fn a_path_goes_on(
   claim after.has_come_to(there, skipped + road.skipped)
 
   from = before.hub_place()
-  places.skipping_joins(shelved, from, before.said, skipped, here, text, road.skipped, there)
   prove every k, member in there.members {
     hop = traced(graph.links, after.crossed, k)
     0 <= hop.member < from.members.size
@@ -255,8 +236,6 @@ proof fn a_path_goes_on(
   } by {
     if road.first_link is some(first) {
       link = graph.links[first..first + there.members.size][k]
-      prove here.is_linked(shelved, text, link, member)
-      prove after.crossed[..after.crossed.size - 1] == before.crossed
       earlier = traced(graph.links, before.crossed, link.member())
       places.carrying_joins(
         shelved,

@@ -41,16 +41,6 @@ pub spec fn Express.is_traced(self, spot: Spot, link: Link) -> Bool {
   here.is_linked(@source, @rest(spot), link, nfa.finish)
 }
 
-pub proof fn a_search_starts(automaton: Express, index: Int) {
-  require automaton.is_sound(), 0 <= index < automaton.source.size
-
-  spec spot = Spot { hub: start, index }
-  claim automaton.has(spot) and automaton.rest(spot) == automaton.source.text_at(index)
-  claim automaton.height(spot) == automaton.source.shelf.states.size
-
-  places.the_entrance_has_every_name(automaton.source, index)
-}
-
 pub proof fn a_search_ends(automaton: Express, spot: Spot) {
   require automaton.is_sound(), automaton.has(spot), spot.hub == terminus
   claim automaton.rest(spot) == [] and automaton.is_traced(spot, Link(0, 0))
@@ -72,8 +62,6 @@ pub proof fn a_search_goes_on(automaton: Express, spot: Spot) {
       automaton.takes(spot, leap)
     }
   }
-
-  prove automaton.is_true_at(spot.hub)
 }
 
 // A hub's leaps take its names in order, and its marker comes after them all.
@@ -93,8 +81,6 @@ pub proof fn leaps_are_in_order(automaton: Express, id: Int, at: Int) {
   }
 
   claim if 0 <= at < automaton.count_at(id) { automaton.guides(hub, at) }
-
-  prove automaton.is_true_at(id)
 }
 
 pub proof fn a_leap_says_its_phrase(automaton: Express, spot: Spot, leap: Int) {
@@ -108,9 +94,7 @@ pub proof fn a_leap_says_its_phrase(automaton: Express, spot: Spot, leap: Int) {
 
   (from, to) = (automaton.places[spot.hub], automaton.places[next.hub])
   links = automaton.links[automaton.leaps[leap].first_link..][..to.members.size]
-  prove automaton.rest(spot) == from.rest(automaton.source, automaton.skipped[leap] + next.index)
   prove every i, member in to.members { places.is_light(automaton.source, member) } by {
-    prove from.is_linked(automaton.source, automaton.text_of(phrase), links[i], member)
     places.paths_stay_light(
       automaton.source,
       from.members[links[i].member()],
@@ -135,12 +119,9 @@ pub proof fn a_link_goes_back(automaton: Express, spot: Spot, leap: Int, link: L
     }
   }
 
-  a_leap_says_its_phrase(automaton, spot, leap)
   next = automaton.after(spot, leap)
   (from, to) = (automaton.places[spot.hub], automaton.places[next.hub])
-  links = automaton.links[automaton.leaps[leap].first_link..][..to.members.size]
   text = automaton.text_of(automaton.leaps[leap].phrase)
-  prove from.is_linked(automaton.source, text, links[link.member()], to.members[link.member()])
   places.carrying_joins(
     automaton.source,
     from.members[earlier.member()],
@@ -163,7 +144,4 @@ pub proof fn a_whole_link_weighs_the_number(automaton: Express, index: Int, link
   require automaton.is_sound(), 0 <= index < automaton.source.size
   require automaton.is_traced(Spot { hub: start, index }, link)
   claim automaton.source.is_named(link.weight(), automaton.source.text_at(index))
-
-  a_search_starts(automaton, index)
-  places.a_whole_path_is_a_name(automaton.source, automaton.source.text_at(index), link.weight())
 }

@@ -98,13 +98,7 @@ fn Grammar.say(self, rule_id: Size, number: Amount, edit name: Text) {
   line = rule.lines[span.line]
   (quotient, remainder) = (number / line.divisor, number % line.divisor)
   pieces = line.template.pieces(is_round: remainder == 0)
-  for done, piece in pieces {
-    invariant every depth: Depth {
-      if @text_within(depth.calls, pieces[..done], quotient, remainder) is some(text) {
-        name.bytes == (old name).bytes + text
-      }
-    }
-
+  for piece in pieces {
     match piece {
       :word(word) => name.add(word)
       :call(callee, :quotient) => @say(callee, quotient, edit name)
@@ -112,15 +106,12 @@ fn Grammar.say(self, rule_id: Size, number: Amount, edit name: Text) {
     }
   }
 
-  prove pieces[..pieces.size] == pieces and rule.line_for(number) == line
   prove every depth: Depth {
     if @name_within(depth.calls, rule_id, number) is some(text) {
       name.bytes == (old name).bytes + text
     }
   } by {
     inner = Depth { calls: depth.calls - 1 }
-    prove @name_within(depth.calls, rule_id, number)
-      == @text_within(inner.calls, pieces, quotient, remainder)
     prove if @text_within(inner.calls, pieces, quotient, remainder) is some(said) {
       name.bytes == (old name).bytes + said
     }

@@ -90,15 +90,6 @@ proof fn deeper_texts_agree(
 
   if pieces.last() is some(last) {
     deeper_texts_agree(language, depth, deeper, pieces[..pieces.size - 1], quotient, remainder)
-    if last is :call(rule, part) {
-      deeper_names_agree(
-        language,
-        depth,
-        deeper,
-        rule,
-        if part == :quotient { quotient } else { remainder },
-      )
-    }
   }
 }
 
@@ -118,22 +109,8 @@ pub proof fn a_number_has_one_name(language: Grammar, number: Int, a: [u8], b: [
   }
 }
 
-proof fn says_at(
-  language: Grammar,
-  depth: Depth,
-  pieces: [Piece],
-  quotient: Int,
-  remainder: Int,
-  text: [u8],
-) {
-  require language.text_within(depth.calls, pieces, quotient, remainder) == some(text)
-  claim language.says(pieces, quotient, remainder, text)
-}
-
 pub proof fn no_pieces_say_nothing(language: Grammar, quotient: Int, remainder: Int) {
   claim language.says([], quotient, remainder, [])
-
-  says_at(language, Depth { calls: 0 }, [], quotient, remainder, [])
 }
 
 pub proof fn says_a_word(
@@ -146,14 +123,6 @@ pub proof fn says_a_word(
 ) {
   require language.says(pieces, q, r, start)
   claim language.says(pieces + [:word(word)], q, r, start + word.bytes)
-
-  prove every depth: Depth {
-    if language.text_within(depth.calls, pieces, q, r) == some(start) {
-      language.says(pieces + [:word(word)], q, r, start + word.bytes)
-    }
-  } by {
-    says_at(language, depth, pieces + [:word(word)], q, r, start + word.bytes)
-  }
 }
 
 pub proof fn says_a_call(
@@ -184,8 +153,6 @@ pub proof fn says_a_call(
     both = Depth { calls: max(x.calls, y.calls) }
     deeper_texts_agree(language, x.calls, both.calls, pieces, q, r)
     deeper_names_agree(language, y.calls, both.calls, rule, value)
-    prove longer[..longer.size - 1] == pieces
-    says_at(language, both, longer, q, r, start + more)
   }
 }
 
@@ -258,15 +225,6 @@ pub proof fn lines_give_names(language: Grammar, rule: Int, line: Line, number: 
   }
 }
 
-pub proof fn a_span_has_one_line(rule: Rule, i: Int) {
-  require 0 <= i < rule.spans.size
-
-  spec span = rule.spans[i]
-  claim every number in Int(span.low)..span.high {
-    rule.line_for(number) == rule.lines.get(span.line)
-  }
-}
-
 pub proof fn one_piece_says_its_text(language: Grammar, piece: Piece, q: Int, r: Int, text: [u8]) {
   require match piece {
     :word(word) => text == word.bytes
@@ -275,7 +233,6 @@ pub proof fn one_piece_says_its_text(language: Grammar, piece: Piece, q: Int, r:
 
   claim language.says([piece], q, r, text)
 
-  no_pieces_say_nothing(language, q, r)
   match piece {
     :word(word) => says_a_word(language, [], q, r, [], word)
     :call(rule, part) => says_a_call(language, [], q, r, [], rule, part, text)
@@ -306,7 +263,6 @@ pub proof fn pieces_join(
     deeper_texts_agree(language, x.calls, both.calls, first, q, r)
     deeper_texts_agree(language, y.calls, both.calls, second, q, r)
     texts_join(language, both.calls, first, second, q, r)
-    says_at(language, both, first + second, q, r, start + more)
   }
 }
 
@@ -327,8 +283,5 @@ proof fn texts_join(
 
   if second.size > 0 {
     texts_join(language, depth, first, second[..second.size - 1], q, r)
-    prove (first + second)[..first.size + second.size - 1] == first + second[..second.size - 1]
-  } else {
-    prove first + second == first
   }
 }

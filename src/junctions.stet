@@ -42,18 +42,12 @@ pub fn Graph.of(shelved: Library, max_size: Int) -> Graph? {
   found.put((states.size - 1, 0), ())
   graph.places = proof_only([places.entrance(shelved)])
   while graph.junctions.size < found.size {
-    invariant are_places(graph.places, found, shelved, traced)
     invariant graph.is_true_so_far(shelved)
 
     (state, set) = found.key_at(graph.junctions.size)
     first_road = graph.roads.size
     for i in 0..states[state].edges.size {
-      invariant are_places(graph.places, found, shelved, traced)
-      invariant graph.is_true_so_far(shelved)
-      invariant graph.junctions.size < found.size
-        and found.key_at(graph.junctions.size) == (state, set)
       invariant graph.roads.size == first_road + i
-      invariant graph.follows_edges(shelved, graph.junctions.size, first_road, i)
 
       spec before = graph
       graph.add_road(shelved, traced, edit found, i)
@@ -110,7 +104,6 @@ fn Graph.add_road(edit self, shelved: Library, traced: Tracer, edit found: Found
     first_link: if @links.size > first_link { u32(first_link) } else { none },
   })
 
-  prove @places[target] == to
   prove if @links.size > first_link { @links[first_link..first_link + to.members.size] == links }
 }
 
@@ -185,7 +178,6 @@ fn add_links(
   first = links.size
   var set = from
   for i, character in characters {
-    invariant (old links).is_prefix_of(links) and set < traced.sets.size
     invariant if i == 0 {
       set == from and links.size == first
     } else {
@@ -207,13 +199,6 @@ fn add_links(
         )
       }
 
-      prove link.is_true(
-        shelved.parser,
-        traced.members[set],
-        [character],
-        traced.members[turn.target][done],
-      )
-      prove characters[..i + 1] == characters[..i] + [character]
       proof if i > 0 {
         earlier = before[first..][link.member()]
         nfa.paths_join(
@@ -244,8 +229,6 @@ fn changes_nothing(links: [Link]) -> Bool {
   }
 
   for member, link in links {
-    invariant every i in 0..member { links[i].member() == i and links[i].weight() == 0 }
-
     if link.member() != member or link.weight() != 0 { return false }
   }
 

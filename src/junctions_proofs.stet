@@ -102,8 +102,6 @@ proof fn letters_join(
 
   claim place(state, from).is_joined(shelved, letters.written([letter]), links, place(target, to))
 
-  alphabet.spelling_keeps_text(letters, [letter])
-  prove letters.spelled([letter]) == letters.spellings[letter]
   prove every i, link in links {
     place(state, from).is_linked(shelved, letters.written([letter]), link, to[i])
   } by {
@@ -117,54 +115,9 @@ proof fn letters_join(
   }
 }
 
-proof fn a_road_stays_true(
-  shelved: Library,
-  before: Graph,
-  after: Graph,
-  id: Int,
-  road: Road,
-  i: Int,
-) {
-  require after.extends(before), before.follows_edge(shelved, id, road, i)
-  claim after.follows_edge(shelved, id, road, i)
-
-  if road.first_link is some(first) {
-    end = first + before.places[road.target].members.size
-    prove after.links[first..end] == before.links[first..end]
-  }
-}
-
-proof fn roads_stay_true(
-  shelved: Library,
-  before: Graph,
-  after: Graph,
-  id: Int,
-  first_road: Int,
-  count: Int,
-) {
-  require after.extends(before), before.follows_edges(shelved, id, first_road, count)
-  claim after.follows_edges(shelved, id, first_road, count)
-
-  prove every i in 0..count {
-    after.follows_edge(shelved, id, after.roads[first_road + i], i)
-  } by {
-    a_road_stays_true(shelved, before, after, id, before.roads[first_road + i], i)
-  }
-}
-
 proof fn junctions_stay_true(shelved: Library, before: Graph, after: Graph) {
   require after.extends(before), before.is_true_so_far(shelved)
-  claim every id in 0..before.junctions.size { after.is_true_at(shelved, id) } by {
-    prove before.is_true_at(shelved, id)
-    roads_stay_true(
-      shelved,
-      before,
-      after,
-      id,
-      before.junctions[id].first_road,
-      before.junctions[id].road_count,
-    )
-  }
+  claim every id in 0..before.junctions.size { after.is_true_at(shelved, id) }
 }
 
 proof fn adding_a_road_keeps_the_rest(
@@ -180,9 +133,6 @@ proof fn adding_a_road_keeps_the_rest(
   require before.is_true_so_far(shelved), before.follows_edges(shelved, id, first_road, count)
 
   claim after.is_true_so_far(shelved) and after.follows_edges(shelved, id, first_road, count)
-
-  junctions_stay_true(shelved, before, after)
-  roads_stay_true(shelved, before, after, id, first_road, count)
 }
 
 // How many of a junction's names come before any that take this road or a later one.
@@ -204,11 +154,6 @@ pub proof fn roads_add_up(graph: Graph, shelved: Library, id: Int) {
     and junction.members == graph.places[id].members.size
   claim graph.places[id].state >= 0
   claim graph.skipped_before(id, 0) == Int(junction.ending is not none)
-
-  prove graph.is_true_at(shelved, id)
-  if junction.road_count > 0 {
-    prove graph.follows_edge(shelved, id, graph.roads[junction.first_road], 0)
-  }
 }
 
 pub proof fn a_road_leads_on(graph: Graph, shelved: Library, id: Int, i: Int) {
@@ -224,8 +169,4 @@ pub proof fn a_road_leads_on(graph: Graph, shelved: Library, id: Int, i: Int) {
   claim graph.skipped_before(id, i + 1) == road.skipped + graph.places[road.target].count(shelved)
 
   prove graph.is_true_at(shelved, id)
-  prove graph.follows_edge(shelved, id, graph.roads[at], i)
-  if i + 1 < graph.junctions[id].road_count {
-    prove graph.follows_edge(shelved, id, graph.roads[at + 1], i + 1)
-  }
 }

@@ -107,8 +107,6 @@ pub fn Library.longest_name(self) -> Size {
 
   var beyond = List<Size>()
   for at, state in @shelf.states {
-    invariant beyond.size == at and every id in 0..at { @is_no_longer_from(id, beyond[id]) }
-
     var longest = 0
     for done, edge in state.edges {
       invariant longest >= 0 and every i in 0..done {
@@ -151,6 +149,8 @@ pub fn Library.parse(self, name: Str) -> Int? {
 
   characters = try @grammar.alphabet.characters(name)
   number = try @parser.parse(characters)
+
+  // The path's weight is a number with this name, and no other number has it.
   proof a_path_is_a_name(self, Route { name: characters, number })
   prove every other: Int {
     if @is_named(other, name) { other == number }

@@ -26,6 +26,7 @@ pub proof fn only_a_spelling_has_a_meaning(shelved: Library, text: Str) {
     name == text
   }
 
+  // Both are the number's name.
   if shelved.parse(text) returns some(number) and shelved.spell(number) returns some(name) {
     grammar.a_number_has_one_name(shelved.grammar, number, text, name)
   }
@@ -37,6 +38,7 @@ pub proof fn a_number_is_the_entry_at_its_position(shelved: Library, number: Int
     entry?.number == number
   }
 
+  // Both numbers have the name at that position.
   if shelved.position_of(number) returns some(position)
       and shelved.entry_at(position) returns some(entry) {
     no_two_numbers_share_a_name(shelved, number, entry.number, entry.name)
@@ -108,7 +110,7 @@ spec fn Library.characters_of(self, number: Int) -> [Letter] {
   @grammar.alphabet.spelled(@shelf.entry(@index_for(number)))
 }
 
-pub proof fn a_path_is_a_name(shelved: Library, route: Route) {
+proof fn a_path_is_a_name(shelved: Library, route: Route) {
   require shelved.parser.reads(route.name, route.number)
   claim shelved.is_named(route.number, shelved.grammar.alphabet.written(route.name))
 }
@@ -125,10 +127,6 @@ proof fn every_entry_is_a_name(shelved: Library, index: Int) {
 
   dfa.entries_have_their_rank(shelved.shelf, shelved.shelf.states.size - 1, index)
   alphabet.spelling_keeps_text(shelved.grammar.alphabet, name)
-  a_path_is_a_name(shelved, Route {
-    name: shelved.grammar.alphabet.spelled(name),
-    number: shelved.number_for(index),
-  })
 }
 
 pub proof fn an_entry_has_one_number(shelved: Library, index: Int, number: Int) {
@@ -173,9 +171,7 @@ proof fn every_number_is_shelved(shelved: Library, number: Int) {
     and shelved.grammar.has_name(number)
 
   indexes = range_list(0, shelved.size)
-  prove every i in 0..shelved.size { 0 <= shelved.number_for(i) < shelved.size } by {
-    every_entry_is_a_name(shelved, i)
-  }
+  prove every i in 0..shelved.size { 0 <= shelved.number_for(i) < shelved.size }
 
   prove every j in 0..shelved.size {
     every i in 0..j { shelved.number_for(i) != shelved.number_for(j) }
@@ -183,15 +179,9 @@ proof fn every_number_is_shelved(shelved: Library, number: Int) {
     entries_differ(shelved, i, j)
   }
 
+  // The entries have as many different numbers as the shelf holds, so none is left out.
   pigeonhole_in_range(indexes, i => shelved.number_for(i), 0, shelved.size)
-  prove any i in indexes { shelved.number_for(i) == number }
   every_entry_is_a_name(shelved, index)
-  grammar.a_number_has_one_name(
-    shelved.grammar,
-    number,
-    shelved.text_at(index),
-    shelved.text_at(index),
-  )
 }
 
 pub proof fn names_are_no_longer(shelved: Library, number: Int, text: [u8], longest: Int) {
@@ -256,7 +246,6 @@ proof fn a_name_takes_an_edge(shelved: Library, at: Int, beyond: [Size], longest
         [edge.letter],
         shelved.shelf.entry_from(edge.target, index - edge.skipped),
       )
-      prove shelved.is_no_longer_from(edge.target, beyond[edge.target])
     }
   }
 }

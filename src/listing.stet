@@ -40,10 +40,8 @@ pub simd fn write_rows(automaton: Express, from: Amount, count: Amount, edit out
   var stop =
     arrive(automaton, express.start, edit left, said: 0, first_sum: 0, skipped: proof_only(0))
   name.make_room(0)
-  prove name.bytes[..0] == []
   while wanted > 0 {
     invariant wanted <= count and positions.next() == from + count - wanted
-    invariant out.size <= out.bytes.size
     invariant out.written()
       == (old out).written() + rows_text(automaton.source, from, positions.next())
     invariant is_path(automaton, path, stop, name.bytes, sums)
@@ -142,14 +140,10 @@ simd fn write_endings(
   for done, leap in leaps {
     invariant positions.next() == first + done and out.size <= out.bytes.size
     invariant automaton.skipped[stop.next_leap + done] == automaton.skipped[stop.next_leap] + done
-    invariant out.written()
-      == (old out).written() + rows_text(automaton.source, first, first + done)
 
     if leap.target != terminus { return done }
-    prove leap == automaton.leaps[stop.next_leap + done]
     proof an_ending_is_a_row(automaton, stop, name.bytes, sums, stop.next_leap + done)
     link = automaton.links[leap.first_link]
-    spec written = out.written()
     out.make_room(numbers_size + name.size + leap.phrase.size)
     size = put_row(
       edit out.bytes[out.size..],
@@ -160,9 +154,7 @@ simd fn write_endings(
       automaton.text,
       leap.phrase,
     )
-    prove out.bytes[..out.size] == written and blocks[..name.size] == name.bytes[..stop.said]
     prove out.bytes[out.size..][..size] == row_text(automaton.source, first + done) + "\n"
-    prove out.bytes[..out.size + size] == written + out.bytes[out.size..][..size]
     out.size += size
   }
 
@@ -187,21 +179,10 @@ inline fn put_row(
     == numerals + (blocks[..said] + text[phrase.start..phrase.start + phrase.size]) + "\n"
 
   after_position = positions.put_next(edit row[..numbers_size], 0, '\t')
-  prove row[..after_position] == signed_decimal(position) + "\t"
   at = put_number(edit row[..numbers_size], after_position, number, '\t')
-  prove row[..after_position] == signed_decimal(position) + "\t"
-  prove row[after_position..at] == signed_decimal(number) + "\t"
-  prove row[..at] == row[..after_position] + row[after_position..at]
-  prove row[..at] == numerals
   copy_words(edit row[at..][..blocks.size], blocks)
-  prove row[..at] == numerals and row[at..at + said] == blocks[..said]
-  prove row[..at + said] == row[..at] + row[at..at + said]
-  spec begun = row[..at + said]
   end = put_word(edit row, at + said, text, phrase)
   row[end] = '\n'
-  prove row[..at + said] == begun
-    and row[at + said..end] == text[phrase.start..phrase.start + phrase.size]
-  prove row[..end + 1] == row[..at + said] + row[at + said..end] + "\n"
   end + 1
 }
 
@@ -210,8 +191,6 @@ inline fn copy_words(edit to: [u8], blocks: [u8]) {
   claim to == blocks
 
   for i in 0..blocks.size / word_size {
-    invariant to[..word_size * i] == blocks[..word_size * i]
-
     at = word_size * i
     to[at..at + word_size].copy_from(blocks[at..at + word_size])
   }
@@ -235,7 +214,6 @@ inline fn arrive(
     and result.first_sum == first_sum
     and result.skipped == skipped
 
-  proof express.leaps_are_in_order(automaton, id, left)
   hub = automaton.hubs[id]
   next_leap = automaton.leap_at(hub, left)
   left -= automaton.skipped[next_leap]

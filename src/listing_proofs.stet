@@ -69,8 +69,7 @@ proof fn the_path_starts(automaton: Express, name: [u8], sums: [Int]) {
     and automaton.hubs[express.start].members == 1
   claim automaton.count_at(express.start) == automaton.source.size
 
-  express.leaps_are_in_order(automaton, express.start, 0)
-  places.no_text_is_level(automaton.source, places.entrance(automaton.source))
+  places.the_empty_text_is_level(automaton.source, places.entrance(automaton.source))
 }
 
 proof fn a_leap_goes_on(automaton: Express, stop: Stop, name: [u8], sums: [Int], at: Int) {
@@ -97,16 +96,6 @@ proof fn a_leap_goes_on(automaton: Express, stop: Stop, name: [u8], sums: [Int],
 
   express.leaps_are_in_order(automaton, stop.hub, at)
   (from, phrase) = (automaton.places[stop.hub], automaton.text_of(leap.phrase))
-  places.skipping_joins(
-    shelved,
-    places.entrance(shelved),
-    name[..stop.said],
-    stop.skipped,
-    from,
-    phrase,
-    automaton.skipped[at],
-    to,
-  )
   prove every i, member in to.members {
     link = automaton.links[leap.first_link + i]
     link.member() < from.members.size <= sums.size
@@ -119,7 +108,6 @@ proof fn a_leap_goes_on(automaton: Express, stop: Stop, name: [u8], sums: [Int],
       )
   } by {
     link = automaton.links[leap.first_link..leap.first_link + to.members.size][i]
-    prove from.is_linked(shelved, phrase, link, member)
     places.carrying_joins(
       shelved,
       shelved.parser.start,
@@ -149,16 +137,7 @@ proof fn an_ending_is_a_row(automaton: Express, stop: Stop, name: [u8], sums: [I
 
   express.leaps_are_in_order(automaton, stop.hub, at)
   a_leap_goes_on(automaton, stop, name, sums, at)
-  places.the_entrance_has_every_name(shelved, index)
   places.nothing_is_left_at_the_exit(shelved)
-  prove places.entrance(shelved).rest(shelved, index + 0)
-    == name[..stop.said] + automaton.text_of(leap.phrase)
-  prove places.exit().members[0] == nfa.finish
-  places.a_whole_path_is_a_name(
-    shelved,
-    shelved.text_at(index),
-    sums[link.member()] + link.weight(),
-  )
   library.an_entry_has_one_number(shelved, index, sums[link.member()] + link.weight())
 }
 
@@ -181,30 +160,7 @@ proof fn the_path_stays(
 
   require name[..last.said].is_prefix_of(new_name), sums[..last.sums_end].is_prefix_of(new_sums)
   claim last.is_on_path(automaton, new_name, new_sums)
-  claim every stop in path { stop.is_on_path(automaton, new_name, new_sums) } by {
-    a_stop_stays(automaton, stop, name, sums, new_name, new_sums)
-  }
-
-  a_stop_stays(automaton, last, name, sums, new_name, new_sums)
-}
-
-proof fn a_stop_stays(
-  automaton: Express,
-  stop: Stop,
-  name: [u8],
-  sums: [Int],
-  new_name: [u8],
-  new_sums: [Int],
-) {
-  require automaton.is_sound(), stop.is_on_path(automaton, name, sums)
-  require name[..stop.said].is_prefix_of(new_name), sums[..stop.sums_end].is_prefix_of(new_sums)
-  claim stop.is_on_path(automaton, new_name, new_sums)
-
-  express.leaps_are_in_order(automaton, stop.hub, 0)
-  prove new_name[..stop.said] == name[..stop.said]
-  prove every i in 0..stop.sums_end - stop.first_sum {
-    new_sums[stop.first_sum..][i] == sums[stop.first_sum..][i]
-  }
+  claim every stop in path { stop.is_on_path(automaton, new_name, new_sums) }
 }
 
 pub proof fn rows_join(shelved: Library, from: Int, middle: Int, end: Int) {

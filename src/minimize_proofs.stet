@@ -69,7 +69,6 @@ proof fn no_name_is_added(
   decreases name.size
 
   if merged[id] is some(at) {
-    dfa.names_go_along_edges(automaton, at, name)
     if name.size > 0 {
       prove every move in draft[id].moves {
         if move.target < draft.size
@@ -104,6 +103,4 @@ proof fn no_name_is_lost(
       no_name_is_lost(draft, merged, automaton, move.target, name[1..])
     }
   }
-
-  if merged[id] is some(at) { dfa.names_go_along_edges(automaton, at, name) }
 }

@@ -123,15 +123,11 @@ fn Builder.enter(edit self, outer: Use, next: StateId) -> StateId fails Refusal 
   var exits = Map<Use, List<Branch>>(), waiting = Heap<Use>(), starts = List<Branch>()
   exits[outer] = [Branch { weight: 0, state: next }]
   waiting.push(outer, is_outer)
-  prove shifted(@said[next], 0) == @said[next]
   while waiting.pop(is_outer) is some(used) {
     invariant @follows(old self) and @are_exits(exits, goal) and @are_starts(starts, goal)
 
     exit = @merge(exits[used], proof_only(used.sayings(@meanings)), proof_only(goal))
     for option in @nodes[used.node].options {
-      invariant @follows(old self) and @are_exits(exits, goal) and @are_starts(starts, goal)
-      invariant @is_exit(exit, used.sayings(@meanings), goal)
-
       weight = exit.weight + option.offset * used.scale
       proof option_is_on_the_way(self, used, option, exit, goal)
       if option.steps is [:node(node, scale), ..] {
@@ -197,8 +193,6 @@ fn Builder.fork(edit self, branches: [Branch], less: Int) -> StateId fails Refus
 
     prove every saying in @said[branch.state] {
       shifted(@said[branch.state], branch.weight).has(saying.plus(branch.weight - less).plus(less))
-    } by {
-      prove saying.plus(branch.weight - less).plus(less) == saying.plus(branch.weight)
     }
 
     later = @share(:fork(branch.weight - less, branch.state, later))
@@ -216,7 +210,6 @@ fn Builder.enter_steps(edit self, steps: [Step], scale: Int, next: StateId) -> S
   }
 
   var state = next
-  proof sayings.silence_adds_nothing(after)
   for at, step in reverse steps {
     invariant @follows(old self)
       and @says_within(state, joined(@meanings.of_steps(steps[at..], scale), after))
@@ -243,9 +236,6 @@ fn Builder.enter_word(edit self, word: Size, next: StateId) -> StateId fails Ref
   var state = next
   proof sayings.silence_adds_nothing(after)
   for i in reverse 0..@words[word].size {
-    invariant @follows(old self)
-      and @says_within(state, prefixed(@words[word][i..], after, @letters))
-
     proof letter_goes_before(@words[word][i..], @said[state], after, @letters)
     state = @share(:letter(@words[word][i], state))
   }
@@ -258,9 +248,7 @@ fn lookahead_of(states: [State]) -> List<u64> {
   claim looks_ahead(result, states)
 
   var bits = List<u64>()
-  for done, state in states {
-    invariant looks_ahead(bits, states[..done])
-
+  for state in states {
     bits.push(match state {
       :accept => end_bit
       :letter(letter, _) => letter_bit(letter)
@@ -291,7 +279,6 @@ pub fn Nfa.parse(self, name: [Letter]) -> Int? {
     var state = trail.state, read = trail.read, number = trail.number
     loop {
       invariant every each in trails { @is_on_the_way(name, each) }
-      invariant @is_on_the_way(name, Trail { state, read, number })
       invariant if @can_finish(@start, name) {
         @can_finish(state, name[read..])
           or any each in trails { @can_finish(each.state, name[each.read..]) }

@@ -141,9 +141,6 @@ proof fn option_is_on_the_way(
   prove every a in steps {
     every b in after { goal.has(a.then(b).plus(exit.weight + offset)) }
   } by {
-    prove a.then(b).plus(exit.weight + offset) == a.plus(offset).then(b.plus(exit.weight))
-    prove shifted(steps, offset).has(a.plus(offset))
-      and shifted(after, exit.weight).has(b.plus(exit.weight))
     prove used.sayings(builder.meanings).has(a.plus(offset))
   }
 }
@@ -160,8 +157,6 @@ proof fn leader_comes_first(
   require is_within(built, joined(rest, after))
   claim is_within(joined(leader, shifted(built, weight)), goal)
 
-  sayings.shifting_moves(leader, built, weight)
-  sayings.joining_keeps_within(leader, built, leader, joined(rest, after))
   sayings.joining_regroups(leader, rest, after)
   prove is_within(joined(leader, built), joined(joined(leader, rest), after))
   prove every saying in joined(leader, built) { goal.has(saying.plus(weight)) }
@@ -180,7 +175,6 @@ proof fn step_goes_before(
   claim is_within(joined(first, built), joined(meanings.of_steps(steps, scale), after))
 
   rest = meanings.of_steps(steps[1..], scale)
-  sayings.joining_keeps_within(first, built, first, joined(rest, after))
   sayings.joining_regroups(first, rest, after)
 }
 
@@ -214,7 +208,6 @@ proof fn path_is_said(
     :accept => {}
     :letter(letter, next) => {
       path_is_said(built, said, letters, next, name[1..], number)
-      alphabet.writing_joins(letters, [letter], name[1..])
       prove whole == Saying { text: letters.written([letter]), number: 0 }.then(Saying {
         text: letters.written(name[1..]),
         number,
@@ -234,9 +227,6 @@ proof fn paths_are_planned(built: Nfa, said: [List<Saying>], planned: [Saying], 
   require is_within(said[built.start], joined(scaled(planned, 1), silence()))
   claim built.reads_only(planned, letters)
 
-  prove scaled(planned, 1) == planned
-
-  sayings.silence_adds_nothing(planned)
   prove every route: Route {
     if built.reads(route.name, route.number) {
       letters.are_characters(route.name) and said[built.start].has(Saying {

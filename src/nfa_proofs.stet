@@ -128,10 +128,7 @@ pub proof fn paths_go_on(source: Nfa, from: Int, name: [Letter], weight: Int, at
     match source.states[at] {
       :accept => paths_join(source, from, name, weight, at, [], 0, finish)
       :letter(letter, next) => paths_join(source, from, name, weight, at, [letter], 0, next)
-      :fork(more, next, otherwise) => {
-        paths_join(source, from, name, weight, at, [], more, next)
-        if otherwise is some(other) { paths_join(source, from, name, weight, at, [], 0, other) }
-      }
+      :fork(more, next, otherwise) => {}
     }
   }
 }

@@ -105,27 +105,15 @@ pub fn Phrasebook.recite<L: Listener>(
   }
 
   items.grow_to(numbers.size, Item(0, 0))
-  for lane, number in numbers {
-    invariant items.size >= numbers.size
-    invariant every i in 0..lane { items[i].value() == numbers[i] and items[i].lane() == i }
-
-    items[lane] = Item(number, Lane(lane))
-  }
+  for lane, number in numbers { items[lane] = Item(number, Lane(lane)) }
 
   proof lanes_are_numbered(items[0..numbers.size], numbers)
-  spec asked = items[0..numbers.size]
   @say(
     0,
     Group { start: 0, end: numbers.size, free: numbers.size, depth: 0 },
     edit items,
     edit listener,
   )
-  prove every lane, text in listener.heard() {
-    if lane < numbers.size { @glossary.language.names(0, numbers[lane], text) } else { text == [] }
-  } by {
-    prove @has_named(0, asked, silence(), listener.heard(), lane)
-    prove added(silence(), listener.heard(), lane) == text
-  }
 }
 
 // Some of the items. Those from `free` on aren't in use.
@@ -155,28 +143,12 @@ simd fn Phrasebook.say<L: Listener>(
 
   var left = group
   while left.start < left.end {
-    invariant identical(left, Group { ..group, end: left.end })
-      and group.start <= left.end <= group.end
-    invariant listener.is_faithful(self) and group.is_reordered(old items, items)
     invariant @has_begun(id, asked, left.of(items), before, listener.heard())
 
     spec (earlier, heard, more) = (items, listener.heard(), left)
-    proof what_is_left_can_be_said(self, id, group, left, old items, items, before, heard)
     left.end = @say_greatest(id, left, edit items, edit listener)
     proof reordering_a_part(group, more, old items, earlier, items)
-    proof beginnings_join(
-      self,
-      id,
-      asked,
-      more.of(earlier),
-      left.of(items),
-      before,
-      heard,
-      listener.heard(),
-    )
   }
-
-  prove left.of(items) == []
 }
 
 // Says the greatest item and those that go the same way. Returns where the others now end.
@@ -217,12 +189,8 @@ inline fn Phrasebook.say_greatest<L: Listener>(
   }
 
   form = rule.form_of(most) else panic("only numbers that have a name are spelled")
-  prove @glossary.is_form(form, id)
   first = move_lower_ahead(edit items, group, form.low)
-  spec sorted = items
-  end = @say_by_form(id, form, group, first, edit items, edit listener)
-  proof reordering_a_part(group, group, old items, sorted, items)
-  end
+  @say_by_form(id, form, group, first, edit items, edit listener)
 }
 
 // The group's items from `first` on are in the form's span. Returns where those that are left end.
@@ -294,7 +262,6 @@ inline fn Phrasebook.say_by_form<L: Listener>(
   }
 
   prove quotients.of(items) == split.quotients and remainders.of(items) == remainders.of(divided)
-  prove have_same_lanes(inner.of(items), split.zeros)
   if others > 0 {
     @say_all(
       form.other,
@@ -307,21 +274,6 @@ inline fn Phrasebook.say_by_form<L: Listener>(
     )
   }
 
-  prove every lane in 0..max_lanes {
-    @has_said(
-      id,
-      form.other,
-      split.quotients,
-      split.said_as_remainders(joins),
-      heard,
-      listener.heard(),
-      lane,
-    )
-  }
-
-  prove have_same_lanes(remainders.of(items), split.said_as_remainders(joins))
-  prove inner.of(items) == inner.of(between)
-  prove items[start..remainders.start] == if joins { [] } else { lower }
   proof a_form_is_said(self, id, form, split, joins, before, heard, listener.heard())
   prove group.of(items) == items[start..remainders.start] + remainders.of(items) + inner.of(items)
   proof a_split_keeps_its_lanes(
@@ -364,16 +316,9 @@ inline fn Phrasebook.say_all<L: Listener>(
   }
 
   proof nothing_is_said_yet(self, id, qs, rs, before)
-  prove pieces[..0] == []
   for done, piece in pieces {
-    invariant listener.is_faithful(self)
-      and listener.heard().size == max_lanes
-      and are_reordered(quotients, remainders, old items, items)
     invariant quotients.of(items) == qs or any i in 0..done { pieces[i].part() == Part.quotient }
     invariant remainders.of(items) == rs or any i in 0..done { pieces[i].part() == Part.remainder }
-    invariant every lane in 0..max_lanes {
-      @has_said(id, pieces[..done], qs, rs, before, listener.heard(), lane)
-    }
 
     spec (earlier, heard) = (items, listener.heard())
     prove if piece.part() == Part.quotient { quotients.of(items) == qs }
@@ -394,15 +339,12 @@ inline fn Phrasebook.say_all<L: Listener>(
       }
       :call(rule, :remainder) => {
         @say(rule, remainders, edit items, edit listener)
-        prove quotients.of(items) == quotients.of(earlier)
         proof a_call_is_heard(self, id, rule, :remainder, qs, rs, heard, listener.heard())
       }
     }
 
     proof one_more_is_heard(self, id, form, pieces, done, qs, rs, before, heard, listener.heard())
   }
-
-  prove pieces[..pieces.size] == pieces
 }
 
 inline fn greatest(items: [Item]) -> Size {
@@ -428,7 +370,6 @@ inline fn move_lower_ahead(edit all: [Item], group: Group, low: Size) -> Size {
   for i in 0..items.size {
     invariant lower <= i and is_permutation(items, before)
     invariant every k in lower..i { items[k].bits >= limit }
-    invariant every item in items { before.has(item) }
 
     if items[i].bits < limit {
       items.swap(i, lower)
@@ -436,7 +377,6 @@ inline fn move_lower_ahead(edit all: [Item], group: Group, low: Size) -> Size {
     }
   }
 
-  proof order_is_ignored(items, before)
   group.start + lower
 }
 
@@ -459,9 +399,6 @@ inline fn divide(by: Divider, edit items: [Item], edit quotients: [Item]) -> Siz
   spec var whole: [Item] = items
   var others: Size = items.size
   for i in reverse 0..items.size {
-    invariant i <= others <= items.size
-      and whole.size == items.size
-      and is_permutation(whole, old items)
     invariant every k in 0..i { items[k] == whole[k] }
     invariant every k in i..items.size {
       are_parts(whole[k], by.divisor, quotients[k], items[k])
@@ -472,7 +409,6 @@ inline fn divide(by: Divider, edit items: [Item], edit quotients: [Item]) -> Siz
     scaled = by.quotient(item.value()) * max_lanes
     quotients[i] = Item { bits: scaled + item.lane() }
     items[i] = Item { bits: item.bits - scaled * by.divisor }
-    proof scaled_parts(item, by.divisor, quotients[i], items[i])
     if items[i].value() == 0 {
       others -= 1
       items.swap(i, others)
@@ -521,9 +457,6 @@ pub fn Phrasebook.new(language: Grammar, size: Amount) -> Phrasebook {
 
   for id, rule in language.rules {
     invariant book.pages.size == page_of(id) and book.pages[word_page].size == 0
-    invariant every page in book.pages {
-      every phrase in page { phrase == not_tried }
-    }
 
     book.pages.push(List.filled(min(small, rule.spans.last()?.high else 0), not_tried))
   }
@@ -532,7 +465,6 @@ pub fn Phrasebook.new(language: Grammar, size: Amount) -> Phrasebook {
   var rules = List<Rule>()
   for id in 0..language.rules.size {
     invariant book.follows(blank) and book.glossary.wordings.size == 0
-    invariant rules.size == id and book.glossary.are_rules(rules)
 
     spec before = book.glossary
     forms = book.add_forms(language, id)
@@ -541,17 +473,7 @@ pub fn Phrasebook.new(language: Grammar, size: Amount) -> Phrasebook {
   }
 
   for number in 0..small {
-    invariant book.follows(blank)
-      and book.glossary.wordings.size == 0
-      and book.glossary.are_rules(rules)
-
-    for id in 0..rules.size {
-      invariant book.follows(blank)
-        and book.glossary.wordings.size == 0
-        and book.glossary.are_rules(rules)
-
-      _ = book.add_phrase(rules, id, number, depth: 0)
-    }
+    for id in 0..rules.size { _ = book.add_phrase(rules, id, number, depth: 0) }
   }
 
   var room = max_phrases
@@ -610,9 +532,7 @@ fn Phrasebook.add_forms(edit self, language: Grammar, id: Size) -> List<Form> {
   }
 
   var forms = List<Form>()
-  for i, span in rule.spans {
-    invariant @glossary.are_forms(forms, id)
-
+  for span in rule.spans {
     (round, other) = said[span.line]
     line = rule.lines[span.line]
     form = Form {
@@ -624,7 +544,6 @@ fn Phrasebook.add_forms(edit self, language: Grammar, id: Size) -> List<Form> {
       line: proof_only(line),
     }
 
-    proof grammar.a_span_has_one_line(rule, i)
     prove @glossary.is_form(form, id)
     forms.push(form)
   }
@@ -652,7 +571,6 @@ fn Phrasebook.add_words(edit self, pieces: [Piece], rule_count: Size) -> List<Sa
     invariant @follows(old self)
       and @glossary.wordings == old @glossary.wordings
       and all.size == done
-    invariant every i in 0..done { @glossary.is_plainly(all[i], pieces[i]) }
 
     match piece {
       :call(rule, part) => all.push(:call(rule, part))
@@ -664,8 +582,6 @@ fn Phrasebook.add_words(edit self, pieces: [Piece], rule_count: Size) -> List<Sa
         @text.extend(word)
         @glossary = proof_only(Glossary { ..@glossary, words: @glossary.words + [piece] })
         proof entries_stay_true(before, self)
-        prove text_of(@text, phrase) == word.bytes
-        prove @glossary.is_entry(@text, word_page, before.pages[word_page].size, phrase)
       }
     }
   }
@@ -680,8 +596,6 @@ fn ready_runs(page: [Phrase]) -> List<Size> {
 
   var starts = List<Size>()
   for number, phrase in page {
-    invariant are_runs(starts, page[..number]) and every start in starts { start < number }
-
     if is_ready(phrase) and (number == 0 or not is_ready(page[number - 1])) { starts.push(number) }
   }
 
@@ -701,17 +615,10 @@ fn Phrasebook.add_phrase(edit self, rules: [Rule], id: Size, number: Size, depth
   }
 
   spec language = @glossary.language
-  if @pages[page_of(id)].get(number) != not_tried {
-    prove if @pages[page_of(id)].get(number) is some(phrase) {
-      @glossary.is_entry(@text, page_of(id), number, phrase)
-    }
-
-    return @ready_made(id, number)
-  }
+  if @pages[page_of(id)].get(number) != not_tried { return @ready_made(id, number) }
 
   if depth > max_phrase_depth { return none }
 
-  prove @glossary.is_entry(@text, page_of(id), number, left_out)
   @pages[page_of(id)][number] = left_out
   form = try rules[id].form_of(number)
   prove @glossary.is_form(form, id)
@@ -725,7 +632,6 @@ fn Phrasebook.add_phrase(edit self, rules: [Rule], id: Size, number: Size, depth
   var parts = [Phrase {}; 5]
   for i, piece in pieces {
     invariant @follows(old self) and identical(@glossary, old @glossary) and i <= parts.size
-    invariant every part in parts { fits(@text, part) }
     invariant language.says(
       @glossary.pieces_of(pieces[..i]),
       quotient,
@@ -763,10 +669,8 @@ fn Phrasebook.add_phrase(edit self, rules: [Rule], id: Size, number: Size, depth
       joined(@text, before),
       text_of(@text, part),
     )
-    prove parts[..i + 1][..i] == before
   }
 
-  prove pieces[..pieces.size] == pieces
   proof grammar.lines_give_names(
     language,
     id,
@@ -793,15 +697,10 @@ fn Phrasebook.add_worded_pages(
   claim @follows(old self) and (old @pages).is_prefix_of(@pages) and @glossary.are_forms(forms, id)
 
   for i in 0..forms.size {
-    invariant @follows(old self)
-      and (old @pages).is_prefix_of(@pages)
-      and @glossary.are_forms(forms, id)
-
     last = (min(forms[i].high, size) - 1) / forms[i].divider.divisor
     if forms[i].high <= small or last >= min(max_worded, room) { continue }
     room -= last + 1
     spec before = @glossary
-    prove before.is_form(forms[i], id)
     fewer = @add_worded_page(forms[i], last, id)
     proof forms_stay_true(before, @glossary, forms, id)
     if fewer is some(pieces) {
@@ -833,19 +732,13 @@ fn Phrasebook.add_worded_page(
   spec wording = Wording { pieces: @glossary.pieces_of(form.other[from..to]), first, end }
   var page = List.filled(last_quotient + 1, left_out)
   for quotient in form.low / form.divider.divisor..page.size {
-    invariant @follows(old self)
-      and @pages == old @pages
-      and identical(@glossary, old @glossary)
-      and page.size == end
     invariant every i in first..min(quotient, end) {
       wording.is_said(@glossary.language, @text, i, page[i])
     }
 
     name = try @ready_made(rule, quotient)
-    spec text = @text
     proof a_name_is_worded(self, form.other, from, at, to, rule, quotient, before, after)
     page[quotient] = try @join([before, name, after])
-    prove every i in first..quotient { text_of(@text, page[i]) == text_of(text, page[i]) }
   }
 
   var pieces = copy form.other
@@ -854,9 +747,6 @@ fn Phrasebook.add_worded_page(
   @pages.push(page)
   @glossary = proof_only(Glossary { ..@glossary, wordings: @glossary.wordings + [wording] })
   proof entries_stay_true(plain, self)
-  prove every i, phrase in @pages[plain.pages.size] {
-    @glossary.is_entry(@text, plain.pages.size, i, phrase)
-  }
 
   proof a_wording_stands(
     plain.glossary, @glossary, form.other, form.line.template.other, from, at, to, wording,
@@ -889,14 +779,10 @@ fn Phrasebook.join(edit self, parts: [Phrase]) -> Phrase? {
   for done, part in parts {
     invariant @text == old @text + joined(old @text, parts[..done])
 
-    spec before = @text
     at = @text.size
     @text.grow_by(part.size, 0)
     @text.copy_items(part.start, at, part.size)
-    prove @text == before + text_of(old @text, part) and parts[..done + 1][..done] == parts[..done]
   }
 
-  prove parts[..parts.size] == parts
-  proof entries_stay_true(old self, self)
   Phrase { start: u32(start), size: u32(@text.size - start) }
 }

@@ -175,11 +175,8 @@ proof fn dividing_by_multiplying(number: Int, divisor: Int, reciprocal: Int, sca
 
   (quotient, error) = (number / divisor, reciprocal * divisor - whole)
   prove number * error < whole
-  prove number * reciprocal * divisor == number * whole + number * error
   prove quotient * divisor * whole <= number * whole
   prove (number + 1) * whole <= (quotient + 1) * divisor * whole
-  prove quotient * whole <= number * reciprocal < (quotient + 1) * whole
-  prove quotient * scale <= 2 * number * reciprocal / (1 << 64) < (quotient + 1) * scale
 }
 
 proof fn entries_stay_true(before: Phrasebook, after: Phrasebook) {
@@ -188,11 +185,6 @@ proof fn entries_stay_true(before: Phrasebook, after: Phrasebook) {
     before.text.is_prefix_of(after.text)
   claim every page, phrases in before.pages {
     every index, phrase in phrases { after.glossary.is_entry(after.text, page, index, phrase) }
-  } by {
-    prove before.glossary.is_entry(before.text, page, index, phrase)
-    prove if fits(before.text, phrase) {
-      text_of(after.text, phrase) == text_of(before.text, phrase)
-    }
   }
 }
 
@@ -206,8 +198,6 @@ proof fn pieces_stay_true(
 ) {
   require after.extends(before), before.stand_for(all, pieces, first, end)
   claim after.stand_for(all, pieces, first, end)
-
-  meanings_stay(before, after, all, first, end)
 }
 
 proof fn meanings_stay(before: Glossary, after: Glossary, all: [Said], first: Int, end: Int) {
@@ -223,7 +213,6 @@ proof fn meanings_stay(before: Glossary, after: Glossary, all: [Said], first: In
 proof fn forms_stay_true(before: Glossary, after: Glossary, forms: [Form], id: Int) {
   require after.extends(before), before.are_forms(forms, id)
   claim every form in forms { after.is_form(form, id) } by {
-    prove before.is_form(form, id)
     (first, end) = (form.low / form.divider.divisor, before.quotients_end(form))
     pieces_stay_true(before, after, form.round, form.line.template.round, first, end)
     pieces_stay_true(before, after, form.other, form.line.template.other, first, end)
@@ -258,18 +247,6 @@ proof fn joined_text_stays(before: [u8], after: [u8], parts: [Phrase]) {
 proof fn one_part_is_all(text: [u8], parts: [Phrase], at: Int) {
   require 0 <= at < parts.size, parts[at].size == parts.sum(part => Int(part.size))
   claim joined(text, parts) == text_of(text, parts[at])
-
-  prove every i, part in parts { i == at or part.size == 0 }
-
-  empty_parts_add_nothing(text, parts, at)
-}
-
-proof fn empty_parts_add_nothing(text: [u8], parts: [Phrase], at: Int) {
-  require every i, part in parts { i == at or part.size == 0 }
-  claim joined(text, parts) == if 0 <= at < parts.size { text_of(text, parts[at]) } else { [] }
-  decreases parts.size
-
-  if parts.size > 0 { empty_parts_add_nothing(text, parts[..parts.size - 1], at) }
 }
 
 proof fn one_more_is_said(
@@ -284,8 +261,6 @@ proof fn one_more_is_said(
   require 0 <= i < all.size, glossary.language.says(glossary.pieces_of(all[..i]), q, r, start)
   require glossary.language.says(glossary.meaning(all[i]), q, r, more)
   claim glossary.language.says(glossary.pieces_of(all[..i + 1]), q, r, start + more)
-
-  prove all[..i + 1][..i] == all[..i]
 
   grammar.pieces_join(
     glossary.language,
@@ -302,12 +277,7 @@ proof fn meanings_join(glossary: Glossary, first: [Said], second: [Said]) {
   claim glossary.pieces_of(first + second) == glossary.pieces_of(first) + glossary.pieces_of(second)
   decreases second.size
 
-  if second.size > 0 {
-    meanings_join(glossary, first, second[..second.size - 1])
-    prove (first + second)[..first.size + second.size - 1] == first + second[..second.size - 1]
-  } else {
-    prove first + second == first
-  }
+  if second.size > 0 { meanings_join(glossary, first, second[..second.size - 1]) }
 }
 
 // Either there's no piece from `from` to `to`, or it's the word that has this phrase.
@@ -328,36 +298,6 @@ spec fn Phrasebook.is_word_or_nothing(
         and @pages.size > 0
         and @pages[word_page].get(word) == phrase
     }
-}
-
-proof fn a_word_is_said(
-  book: Phrasebook,
-  all: [Said],
-  from: Int,
-  to: Int,
-  quotient: Int,
-  phrase: Phrase,
-) {
-  require book.is_true(), book.is_word_or_nothing(all, from, to, phrase)
-  claim book.glossary.language.says(
-    book.glossary.pieces_of(all[from..to]),
-    quotient,
-    0,
-    text_of(book.text, phrase),
-  )
-
-  grammar.no_pieces_say_nothing(book.glossary.language, quotient, 0)
-  if from < to and all[from] is :word(word) {
-    prove book.glossary.is_entry(book.text, word_page, word, phrase)
-    prove book.glossary.pieces_of(all[from..to]) == [book.glossary.words[word]]
-    grammar.one_piece_says_its_text(
-      book.glossary.language,
-      book.glossary.words[word],
-      quotient,
-      0,
-      text_of(book.text, phrase),
-    )
-  }
 }
 
 proof fn a_name_is_worded(
@@ -392,27 +332,8 @@ proof fn a_name_is_worded(
     ]))
 
   (a, b, c) = (text_of(book.text, before), text_of(book.text, name), text_of(book.text, after))
-  prove glossary.is_entry(book.text, rule + 1, quotient, name)
-  a_word_is_said(book, all, from, at, quotient, before)
-  a_word_is_said(book, all, at + 1, to, quotient, after)
   grammar.one_piece_says_its_text(language, :call(rule, :quotient), quotient, 0, b)
-  prove all[from..to][..at - from] == all[from..at]
-    and all[from..to][..at - from + 1] == all[from..at + 1]
   one_more_is_said(glossary, all[from..to], at - from, quotient, 0, a, b)
-  grammar.pieces_join(
-    language,
-    glossary.pieces_of(all[from..at + 1]),
-    glossary.pieces_of(all[at + 1..to]),
-    quotient,
-    0,
-    a + b,
-    c,
-  )
-  meanings_join(glossary, all[from..at + 1], all[at + 1..to])
-  prove all[from..to] == all[from..at + 1] + all[at + 1..to]
-  prove joined(book.text, [before, name, after]) == a + b + c by {
-    unfold joined(book.text, [before, name, after]) 4
-  }
 }
 
 proof fn a_wording_stands(

@@ -106,7 +106,6 @@ pub proof fn carrying_joins(
     }
   } by {
     nfa.paths_join(shelved.parser, from, a.name, weight, middle, b.name, more, to)
-    alphabet.writing_joins(letters, a.name, b.name)
     paths_carry(shelved, from, a.name + b.name, weight + more, to)
   }
 }
@@ -127,11 +126,6 @@ pub proof fn edges_skip(shelved: Library, from: Place, i: Int, to: Place) {
     from.rest(shelved, edge.skipped + index) == text + to.rest(shelved, index)
   } by {
     dfa.entries_go_along_edges(shelved.shelf, from.state, i, index)
-    alphabet.writing_joins(
-      shelved.grammar.alphabet,
-      [edge.letter],
-      shelved.shelf.entry_from(edge.target, index),
-    )
   }
 }
 
@@ -142,33 +136,8 @@ pub proof fn endings_skip_nothing(shelved: Library, from: Place) {
   dfa.an_ending_comes_first(shelved.shelf, from.state)
 }
 
-pub proof fn skipping_joins(
-  shelved: Library,
-  from: Place,
-  first: [u8],
-  skipped: Int,
-  middle: Place,
-  second: [u8],
-  more: Int,
-  to: Place,
-) {
-  require from.skips(shelved, first, skipped, middle), middle.skips(shelved, second, more, to)
-  claim from.skips(shelved, first + second, skipped + more, to)
-
-  prove every index in 0..to.count(shelved) {
-    from.rest(shelved, skipped + more + index) == (first + second) + to.rest(shelved, index)
-  } by {
-    prove middle.rest(shelved, more + index) == second + to.rest(shelved, index)
-    prove from.rest(shelved, skipped + (more + index)) == first + middle.rest(shelved, more + index)
-  }
-}
-
-pub proof fn no_text_is_level(shelved: Library, here: Place) {
+pub proof fn the_empty_text_is_level(shelved: Library, here: Place) {
   claim here.is_level(shelved, [], here)
-
-  prove every member in here.members { carries(shelved, member, [], 0, member) } by {
-    paths_carry(shelved, member, [], 0, member)
-  }
 }
 
 // No path from this state of the parser ends with a weight that's off the shelf.
@@ -191,33 +160,11 @@ pub proof fn the_entrance_has_every_name(shelved: Library, index: Int) {
 
 pub proof fn nothing_is_left_at_the_exit(shelved: Library) {
   claim exit().rest(shelved, 0) == [] and carries(shelved, finish, [], 0, finish)
-
-  paths_carry(shelved, finish, [], 0, finish)
-}
-
-pub proof fn a_whole_path_is_a_name(shelved: Library, text: [u8], number: Int) {
-  require carries(shelved, shelved.parser.start, text, number, finish)
-  claim shelved.is_named(number, text)
-
-  prove every route: Route {
-    if shelved.grammar.alphabet.written(route.name) == text
-        and shelved.parser.reads(route.name, number) {
-      shelved.is_named(number, text)
-    }
-  } by {
-    library.a_path_is_a_name(shelved, Route { name: route.name, number })
-  }
 }
 
 pub proof fn light_paths_stay_on_the_shelf(shelved: Library, from: Int, text: [u8], weight: Int) {
   require is_light(shelved, from), carries(shelved, from, text, weight, finish)
   claim weight < shelved.size
-
-  prove every route: Route {
-    if shelved.parser.leads(from, route.name, weight, finish) { weight < shelved.size }
-  } by {
-    prove carries_route(shelved, from, Route { name: route.name, number: weight })
-  }
 }
 
 pub proof fn paths_stay_light(shelved: Library, from: Int, text: [u8], weight: Int, to: Int) {
@@ -228,8 +175,6 @@ pub proof fn paths_stay_light(shelved: Library, from: Int, text: [u8], weight: I
     if carries_route(shelved, to, route) { route.number < shelved.size }
   } by {
     rest = shelved.grammar.alphabet.written(route.name)
-    paths_carry(shelved, to, route.name, route.number, finish)
     carrying_joins(shelved, from, text, weight, to, rest, route.number, finish)
-    light_paths_stay_on_the_shelf(shelved, from, text + rest, weight + route.number)
   }
 }

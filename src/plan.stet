@@ -104,7 +104,6 @@ fn Planner.expand_rule(edit self, rule_id: Size, range: Range, origin: Origin, d
   var options = List<Option>(), low = range.low
   while low < range.high {
     invariant @follows(old self) and range.low <= low and @meanings().knows_all(options)
-    invariant are_names(@meanings().of_options(options), @grammar, rule_id, range.low, range.high)
 
     span = rule.span_of(low) else {
       number = origin.skip(low - range.low).number
@@ -114,7 +113,6 @@ fn Planner.expand_rule(edit self, rule_id: Size, range: Range, origin: Origin, d
     line = rule.lines[span.line]
     high = min(span.high, range.high)
     for block in blocks(Range { low, high }, line.divisor) {
-      invariant @follows(old self) and @meanings().knows_all(options)
       invariant are_names(@meanings().of_options(options), @grammar, rule_id, range.low, range.high)
 
       offset = block.first() - range.low
@@ -148,9 +146,6 @@ fn blocks(range: Range, divisor: Int) -> List<Block> {
 
   var found = List<Block>(), low = range.low
   while low < range.high {
-    invariant range.low <= low
-      and every block in found { block.is_inside(range) and block.divisor == divisor }
-
     (quotient, remainder) = (low / divisor, low % divisor)
     left = range.high - low
     rows = if remainder == 0 { max(left / divisor, 1) } else { 1 }
@@ -186,16 +181,13 @@ fn Planner.expand_block(
   if remainders.low > 0 or remainders.high == 1 {
     steps =
       @expand_pieces(line.template.pieces(is_round: remainders.low == 0), block, origin, depth)
-    proof names_from_part(block, block, @grammar, line, @meanings().of_steps(steps, 1))
     return steps
   }
 
   round_block = Block { ..block, remainders: Range { low: 0, high: 1 } }
   other_block = Block { ..block, remainders: Range { low: 1, high: remainders.high } }
   round_steps = @expand_pieces(round, round_block, origin, depth)
-  spec before = @meanings()
   other_steps = @expand_pieces(other, other_block, origin.skip(1), depth)
-  proof steps_keep_meaning(before, @meanings(), round_steps)
   proof names_from_part(block, round_block, @grammar, line, @meanings().of_steps(round_steps, 1))
   proof names_from_part(block, other_block, @grammar, line, @meanings().of_steps(other_steps, 1))
   @either(round_steps, other_steps)
@@ -220,8 +212,6 @@ fn Planner.either(edit self, round_steps: [Step], other_steps: [Step]) -> List<S
   var shared = 0
   while shared < min(round_steps.size, other_steps.size)
       and round_steps[shared] == other_steps[shared] {
-    invariant round_steps[..shared] == other_steps[..shared]
-
     shared += 1
   }
 
@@ -263,7 +253,6 @@ fn Planner.expand_pieces(
 
   var steps = List<Step>()
   spec var varied: List<Part> = []
-  proof starts_silent(block, @grammar)
   for done, piece in pieces {
     invariant @follows(old self) and @meanings().knows(steps)
     invariant block.has_sayings(@meanings().of_steps(steps, 1), @grammar, pieces[..done], varied)
@@ -271,7 +260,6 @@ fn Planner.expand_pieces(
 
     spec before = @meanings()
     spec said = before.of_steps(steps, 1)
-    prove pieces[..done + 1] == pieces[..done] + [piece]
     step: Step = match piece {
       :word(word) => {
         proof adds_a_word(block, @grammar, pieces[..done], varied, said, word)
@@ -333,7 +321,6 @@ fn Planner.expand_pieces(
         scale,
         @said[id],
       )
-      proof steps_keep_meaning(before, @meanings(), steps)
       proof one_more_step(@meanings(), steps, :node(id, scale))
       spec varied = varied + [part]
       steps.push(:node(id, scale))

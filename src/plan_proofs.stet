@@ -105,10 +105,7 @@ proof fn steps_join(meanings: Meanings, first: [Step], second: [Step]) {
 
   decreases first.size
 
-  if first.size == 0 {
-    prove first + second == second
-    sayings.silence_adds_nothing(meanings.of_steps(second, 1))
-  } else {
+  if first.size > 0 {
     (head, middle, tail) = (
       meanings.of_step(first[0], 1),
       meanings.of_steps(first[1..], 1),
@@ -117,7 +114,6 @@ proof fn steps_join(meanings: Meanings, first: [Step], second: [Step]) {
     rest = meanings.of_steps(first[1..] + second, 1)
     steps_join(meanings, first[1..], second)
     prove (first + second)[1..] == first[1..] + second
-    prove together == joined(head, rest) and apart == joined(joined(head, middle), tail)
     sayings.joining_regroups(head, middle, tail)
     sayings.joining_keeps_within(head, rest, head, joined(middle, tail))
     sayings.joining_keeps_within(head, joined(middle, tail), head, rest)
@@ -130,16 +126,8 @@ proof fn one_more_step(meanings: Meanings, steps: [Step], step: Step) {
     joined(meanings.of_steps(steps, 1), meanings.of_step(step, 1)),
   )
 
-  start = meanings.of_steps(steps, 1)
   steps_join(meanings, steps, [step])
   sayings.silence_adds_nothing(meanings.of_step(step, 1))
-  prove meanings.of_steps([step], 1) == joined(meanings.of_step(step, 1), silence())
-  sayings.joining_keeps_within(
-    start,
-    meanings.of_steps([step], 1),
-    start,
-    meanings.of_step(step, 1),
-  )
 }
 
 proof fn scales_out(meanings: Meanings, steps: [Step], scale: Int) {
@@ -177,7 +165,6 @@ pub proof fn options_are_within_their_node(
   } by {
     prove meanings.of_option(option, 1).has(saying.plus(option.offset))
     prove meanings.nodes[id].has(saying.plus(option.offset))
-    prove saying.times(scale).plus(option.offset * scale) == saying.plus(option.offset).times(scale)
   }
 }
 
@@ -278,23 +265,6 @@ proof fn divides(block: Block, distance: Int, q: Int, r: Int) {
   claim block.start() + distance >= 0
 }
 
-proof fn multiplies(block: Block, distance: Int) {
-  require block.is_proper(), block.holds(distance)
-  claim block.start() + distance
-    == block.part_at(:quotient, distance) * block.divisor + block.part_at(:remainder, distance)
-  claim 0 <= distance
-    and block.start() + distance
-      < (block.quotients.high - 1) * block.divisor + block.remainders.high
-}
-
-proof fn starts_silent(block: Block, language: Grammar) {
-  require block.is_proper()
-  claim block.has_sayings(silence(), language, [], [])
-
-  divides(block, 0, block.quotients.low, block.remainders.low)
-  grammar.no_pieces_say_nothing(language, block.quotients.low, block.remainders.low)
-}
-
 proof fn adds_a_word(
   block: Block,
   language: Grammar,
@@ -307,13 +277,6 @@ proof fn adds_a_word(
 
   spec more = Saying { text: word.bytes, number: 0 }
   claim block.has_sayings(joined(said, [more]), language, pieces + [:word(word)], varied)
-
-  prove every saying in said {
-    block.has_saying(saying.then(more), language, pieces + [:word(word)], varied)
-  } by {
-    (q, r) = (block.part_at(:quotient, saying.number), block.part_at(:remainder, saying.number))
-    grammar.says_a_word(language, pieces, q, r, saying.text, word)
-  }
 }
 
 spec fn Block.range_of(self, part: Part) -> Range {
@@ -344,7 +307,6 @@ proof fn varies(
 
   (q, r) = (block.part_at(:quotient, saying.number), block.part_at(:remainder, saying.number))
   (new_q, new_r) = if part == :quotient { (q + by, r) } else { (q, r + by) }
-  multiplies(block, saying.number)
   divides(block, saying.number + by * scale, new_q, new_r)
   grammar.silent_parts_are_free(language, pieces, q, r, new_q, new_r, saying.text)
 }
@@ -404,7 +366,6 @@ proof fn adds_a_silence(
     }
   } by {
     varies(block, language, pieces, varied, saying, part, scale, each.number)
-    prove saying.then(each.times(scale)) == saying.plus(each.number * scale)
   }
 }
 
@@ -434,12 +395,6 @@ proof fn names_from_part(
     block.holds(saying.number + offset)
       and language.line_says(line, block.start() + saying.number + offset, saying.text)
   }
-
-  prove every saying in said {
-    every part: Part {
-      block.part_at(part, saying.number + offset) == inner.part_at(part, saying.number)
-    }
-  }
 }
 
 // Whatever follows the shared steps by way of this ending is said by the whole.
@@ -452,15 +407,6 @@ proof fn shares_a_start(meanings: Meanings, whole: [Step], start: [Step], ending
   }
 
   steps_join(meanings, start, ending.steps)
-  prove every first in meanings.of_steps(start, 1) {
-    every rest in meanings.of_steps(ending.steps, 1) {
-      meanings.of_steps(whole, 1).has(first.then(rest.plus(ending.offset)).plus(-ending.offset))
-    }
-  } by {
-    prove first.then(rest.plus(ending.offset)).plus(-ending.offset) == first.then(rest)
-    prove joined(meanings.of_steps(start, 1), meanings.of_steps(ending.steps, 1))
-      .has(first.then(rest))
-  }
 }
 
 proof fn block_gives_names(
@@ -481,7 +427,6 @@ proof fn block_gives_names(
     span.low <= block.start() + saying.number < span.high
       and language.names(rule, block.start() + saying.number, saying.text)
   } by {
-    multiplies(block, saying.number)
     grammar.lines_give_names(language, rule, line, block.start() + saying.number, saying.text)
   }
 }

@@ -76,10 +76,6 @@ inline fn Ranker.hear(edit self, book: Phrasebook, page: Size, word: Size?, item
   claim @is_true(book, @texts) and @texts == book.after_hearing(old @texts, page, word, items)
 
   if @memory.pages.is_empty() { @memory.pages.grow_to(book.pages.size, Notes {}) }
-  prove items[..0] == []
-  prove if @is_trusted {
-    every id, notes in @memory.pages { notes.is_true(@automaton, book, id) }
-  }
 
   var done: Size = 0
   loop {
@@ -91,13 +87,10 @@ inline fn Ranker.hear(edit self, book: Phrasebook, page: Size, word: Size?, item
     count =
       recall(@memory.pages[page], word, items[done..], edit @lanes, proof_only(lesson), @texts)
     proof hearings_join(book, old @texts, page, word, items[..done], items[done..][..count])
-    prove items[..done + count] == items[..done] + items[done..][..count]
     done += count
     @texts = proof_only(book.after_hearing(old @texts, page, word, items[..done]))
-    prove items[..items.size] == items
     item = items.get(done) else return
     @work_out(book, page, word else item.value(), item.lane())
-    prove items[..done + 1][..done] == items[..done]
     done += 1
   }
 }
@@ -127,16 +120,7 @@ inline fn recall(
       )
     }
 
-  prove items[..0] == []
   for done, item in items {
-    invariant if lesson.is_trusted {
-      have_read(
-        lesson.automaton,
-        lanes,
-        book.after_hearing(texts, lesson.page, word, items[..done]),
-      )
-    }
-
     spec before = lanes
     edit lane = lanes[item.lane()]
     row = notes.row_starts.get(lane.state) else return done
@@ -145,7 +129,6 @@ inline fn recall(
     if outcome == unknown { return done }
     lane.index += skipped_by(outcome)
     lane.state = state_after(outcome)
-    prove items[..done + 1][..done] == items[..done]
     proof if lesson.is_trusted {
       an_outcome_is_true(
         notes,
@@ -154,14 +137,6 @@ inline fn recall(
         lesson.page,
         before[item.lane()].state,
         phrase,
-      )
-      a_lane_reads_on(
-        lesson.automaton,
-        before,
-        lanes,
-        book.after_hearing(texts, lesson.page, word, items[..done]),
-        item.lane(),
-        book.phrase_text(lesson.page, phrase),
       )
     }
   }
@@ -181,17 +156,12 @@ fn Ranker.work_out(edit self, book: Phrasebook, page: Size, phrase: Size, lane: 
   from = @lanes[lane].state
   Phrase { start, size } = book.pages[page][phrase]
   (state, skipped) = @automaton.read(from, book.text[start..][..size])
-  prove book.text[start..][..size] == said
   @lanes[lane] = Progress { index: @lanes[lane].index + skipped, state }
-  proof if @is_trusted {
-    a_lane_reads_on(@automaton, old @lanes, @lanes, @texts, lane, said)
-  }
 
   @texts = proof_only(@texts.with_item_at(lane, @texts[lane] + said))
   if state + 1 >= 1 << state_bits { return }
 
   edit notes = @memory.pages[page]
-  spec before = notes
   row = notes.row_for(from, @automaton.states.size, book.pages[page].size, edit @memory.room)
     else return
   spec ready = notes
@@ -199,7 +169,6 @@ fn Ranker.work_out(edit self, book: Phrasebook, page: Size, phrase: Size, lane: 
   prove outcome % (1 << state_bits) == state + 1 and outcome >> state_bits == skipped
   notes.outcomes[row + phrase] = outcome
   proof if @is_trusted {
-    a_row_is_added(before, ready, @automaton, book, page, from)
     an_outcome_is_noted(ready, notes, @automaton, book, page, from, phrase, outcome)
   }
 }

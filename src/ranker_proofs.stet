@@ -64,21 +64,6 @@ spec fn Notes.has_one_more_row(self, earlier: Notes, state: Int, size: Int) -> B
     }
 }
 
-proof fn a_row_is_added(
-  before: Notes,
-  after: Notes,
-  automaton: ByteAutomaton,
-  book: Phrasebook,
-  page: Int,
-  state: Int,
-) {
-  require before.is_true(automaton, book, page),
-    after == before or after.has_one_more_row(before, state, size_of(book, page))
-  claim after.is_true(automaton, book, page)
-
-  prove after.has_rows_apart(size_of(book, page))
-}
-
 proof fn an_outcome_is_noted(
   before: Notes,
   after: Notes,
@@ -102,8 +87,6 @@ proof fn an_outcome_is_noted(
     after.outcomes == before.outcomes.with_item_at(at, outcome)
 
   claim after.is_true(automaton, book, page)
-
-  prove after.has_rows_apart(size_of(book, page))
 }
 
 proof fn an_outcome_is_true(
@@ -122,31 +105,6 @@ proof fn an_outcome_is_true(
   claim outcome == unknown or is_outcome(outcome, automaton, state, book.phrase_text(page, phrase))
 }
 
-proof fn a_lane_reads_on(
-  automaton: ByteAutomaton,
-  before: [Progress],
-  after: [Progress],
-  texts: [List<u8>],
-  lane: Int,
-  more: [u8],
-) {
-  require have_read(automaton, before, texts), 0 <= lane < before.size == after.size
-  require every i, progress in before { i == lane or after[i] == progress }
-  require automaton.leads(
-    before[lane].state,
-    more,
-    after[lane].index - before[lane].index,
-    after[lane].state,
-  )
-  claim have_read(automaton, after, texts.with_item_at(lane, texts[lane] + more))
-
-  prefix = Prefix { text: texts[lane], skipped: before[lane].index }
-  prove automaton.has_read(
-    after[lane].state,
-    prefix.then(more, after[lane].index - before[lane].index),
-  )
-}
-
 proof fn hearings_join(
   book: Phrasebook,
   heard: [List<u8>],
@@ -161,8 +119,5 @@ proof fn hearings_join(
 
   if second.size > 0 {
     hearings_join(book, heard, page, word, first, second[..second.size - 1])
-    prove (first + second)[..first.size + second.size - 1] == first + second[..second.size - 1]
-  } else {
-    prove first + second == first
   }
 }

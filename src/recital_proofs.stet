@@ -270,11 +270,6 @@ proof fn an_item_is_counted(items: [Item], i: Int) {
   claim if count_in(items, items[i].lane()) == 1 {
     value_in(items, items[i].lane()) == items[i].value()
   }
-
-  prove items == items[..i] + [items[i]] + items[i + 1..]
-
-  tallies_join(items[..i], [items[i]])
-  tallies_join(items[..i] + [items[i]], items[i + 1..])
 }
 
 proof fn lanes_are_numbered(items: [Item], numbers: [Amount]) {
@@ -289,42 +284,12 @@ proof fn lanes_are_numbered(items: [Item], numbers: [Amount]) {
 
   if items.last() is some(last) {
     lanes_are_numbered(items[..items.size - 1], numbers[..items.size - 1])
-    prove items == items[..items.size - 1] + [last]
-    tallies_join(items[..items.size - 1], [last])
   }
-}
-
-proof fn scaled_parts(item: Item, divisor: Divisor, quotient: Item, remainder: Item) {
-  spec scaled = item.value() / divisor * max_lanes
-
-  require quotient.bits == scaled + item.lane(), remainder.bits == item.bits - scaled * divisor
-
-  claim are_parts(item, divisor, quotient, remainder)
-
-  prove remainder.bits == item.value() % divisor * max_lanes + item.lane()
 }
 
 proof fn swapping_reorders(items: [Item], i: Int, j: Int, first: [Item]) {
   require 0 <= i < items.size, 0 <= j < items.size, is_permutation(items, first)
   claim is_permutation(items.with_item_at(i, items[j]).with_item_at(j, items[i]), first)
-}
-
-proof fn parts_keep_their_lanes(
-  whole: [Item],
-  divisor: Divisor,
-  quotients: [Item],
-  remainders: [Item],
-  lane: Int,
-) {
-  require whole.size == quotients.size == remainders.size, 0 <= lane < max_lanes
-  require every i, item in whole { are_parts(item, divisor, quotients[i], remainders[i]) }
-  claim count_in(quotients, lane) == count_in(whole, lane) == count_in(remainders, lane)
-  decreases whole.size
-
-  if whole.size > 0 {
-    last = whole.size - 1
-    parts_keep_their_lanes(whole[..last], divisor, quotients[..last], remainders[..last], lane)
-  }
 }
 
 proof fn parts_keep_their_values(
@@ -343,7 +308,6 @@ proof fn parts_keep_their_values(
       and value_in(remainders, lane) == remainders[index_in(whole, lane)].value()
   }
 
-  parts_keep_their_lanes(whole, divisor, quotients, remainders, lane)
   if count_in(whole, lane) == 1 {
     an_item_is_counted(quotients, index_in(whole, lane))
     an_item_is_counted(remainders, index_in(whole, lane))
@@ -378,8 +342,6 @@ proof fn all_are_divided(
       lane,
     )
   } by {
-    order_is_ignored(whole, taken)
-    prove whole == whole[..others] + whole[others..]
     tallies_join(whole[..others], whole[others..])
     parts_keep_their_values(
       whole[..others],
@@ -398,21 +360,6 @@ proof fn all_are_divided(
   }
 }
 
-proof fn what_is_left_can_be_said(
-  book: Phrasebook,
-  id: Int,
-  group: Group,
-  left: Group,
-  first: [Item],
-  items: [Item],
-  before: [List<u8>],
-  after: [List<u8>],
-) {
-  require book.can_say(group, first),
-    book.has_begun(id, group.of(first), left.of(items), before, after)
-  claim book.are_askable(left.of(items))
-}
-
 proof fn reordering_a_part(
   group: Group,
   part: Group,
@@ -425,33 +372,8 @@ proof fn reordering_a_part(
   claim group.is_reordered(first, third)
 
   rest = second[part.end..group.end]
-  prove group.of(second) == part.of(second) + rest and group.of(third) == part.of(third) + rest
   tallies_join(part.of(second), rest)
   tallies_join(part.of(third), rest)
-}
-
-proof fn beginnings_join(
-  book: Phrasebook,
-  id: Int,
-  asked: [Item],
-  more: [Item],
-  left: [Item],
-  first: [List<u8>],
-  second: [List<u8>],
-  third: [List<u8>],
-) {
-  require book.has_begun(id, asked, more, first, second),
-    book.has_begun(id, more, left, second, third)
-  claim book.has_begun(id, asked, left, first, third)
-
-  prove every lane in 0..max_lanes {
-    added(first, third, lane)
-      == if count_in(more, lane) == 0 {
-        added(first, second, lane)
-      } else {
-        added(second, third, lane)
-      }
-  }
 }
 
 proof fn a_run_is_ready(starts: [Size], page: [Phrase], most: Int, low: Int) {
@@ -485,10 +407,7 @@ proof fn each_lane_hears_its_phrase(
   decreases items.size
 
   if items.last() is some(last) {
-    prove items == items[..items.size - 1] + [last]
     tallies_join(items[..items.size - 1], [last])
-    an_item_is_counted([last], 0)
-    prove count_in([last], lane) == Int(last.lane() == lane)
     each_lane_hears_its_phrase(book, heard, page, word, items[..items.size - 1], lane)
   }
 }
@@ -525,10 +444,7 @@ proof fn ready_names_are_heard(
 }
 
 proof fn nothing_is_said_yet(book: Phrasebook, id: Int, qs: [Item], rs: [Item], heard: [List<u8>]) {
-  claim every lane in 0..max_lanes { book.has_said(id, [], qs, rs, heard, heard, lane) } by {
-    grammar.no_pieces_say_nothing(book.glossary.language, value_in(qs, lane), value_in(rs, lane))
-    prove added(heard, heard, lane) == []
-  }
+  claim every lane in 0..max_lanes { book.has_said(id, [], qs, rs, heard, heard, lane) }
 }
 
 proof fn a_word_is_heard(
@@ -550,14 +466,6 @@ proof fn a_word_is_heard(
   } by {
     each_lane_hears_its_phrase(book, before, word_page, word, now, lane)
     prove book.glossary.is_entry(book.text, word_page, word, book.pages[word_page][word])
-    prove book.glossary.pieces_of([:word(word)]) == [book.glossary.words[word]]
-    grammar.one_piece_says_its_text(
-      book.glossary.language,
-      book.glossary.words[word],
-      value_in(qs, lane),
-      value_in(rs, lane),
-      book.phrase_text(word_page, word),
-    )
   }
 }
 
@@ -590,8 +498,6 @@ proof fn a_wording_is_heard(
     each_lane_hears_its_phrase(book, before, page, none, qs, lane)
     if count_in(qs, lane) > 0 and book.glossary.wording(page) is some(wording) {
       q = value_in(qs, lane)
-      prove book.glossary.is_entry(book.text, page, q, book.pages[page][q])
-      prove book.glossary.pieces_of([:worded(page)]) == wording.pieces
       grammar.silent_parts_are_free(
         book.glossary.language,
         wording.pieces,
@@ -630,16 +536,6 @@ proof fn a_call_is_heard(
     book.has_said(id, [:call(rule, part)], qs, rs, before, after, lane)
   } by {
     prove book.has_named(rule, asked, before, after, lane)
-    prove book.glossary.pieces_of([:call(rule, part)]) == [:call(rule, part)]
-    if count_in(qs, lane) > 0 {
-      grammar.one_piece_says_its_text(
-        book.glossary.language,
-        :call(rule, part),
-        value_in(qs, lane),
-        value_in(rs, lane),
-        added(before, after, lane),
-      )
-    }
   }
 }
 
@@ -661,12 +557,7 @@ proof fn one_more_is_heard(
   claim every lane in 0..max_lanes {
     book.has_said(id, pieces[..i + 1], qs, rs, first, third, lane)
   } by {
-    prove book.has_said(id, pieces[..i], qs, rs, first, second, lane)
-      and book.has_said(id, [pieces[i]], qs, rs, second, third, lane)
-    prove added(first, third, lane) == added(first, second, lane) + added(second, third, lane)
-    prove pieces[..i + 1] == pieces[..i] + [pieces[i]]
     if count_in(qs, lane) > 0 {
-      prove book.glossary.pieces_of([pieces[i]]) == book.glossary.meaning(pieces[i])
       one_more_is_said(
         book.glossary,
         pieces,
@@ -676,9 +567,6 @@ proof fn one_more_is_heard(
         added(first, second, lane),
         added(second, third, lane),
       )
-    } else {
-      (earlier, now) = (calls_for_remainder(pieces[..i], id), calls_for_remainder([pieces[i]], id))
-      prove not (earlier and now) and calls_for_remainder(pieces[..i + 1], id) == (earlier or now)
     }
   }
 }
@@ -757,8 +645,6 @@ proof fn a_form_is_said(
       split.taken, form.divider.divisor, split.quotients, split.remainders, split.round,
       split.zeros, lane,
     )
-    prove book.has_said(id, form.round, split.round, split.zeros, first, second, lane)
-    prove book.has_said(id, form.other, split.quotients, rs, second, third, lane)
     prove added(first, third, lane)
       == if count_in(split.round, lane) > 0 {
         added(first, second, lane)
@@ -792,9 +678,4 @@ proof fn a_split_keeps_its_lanes(
 
   spec left = if joins { [] } else { split.lower }
   claim have_same_lanes(left + remainders + zeros, split.lower + split.taken)
-
-  tallies_join(left, remainders)
-  tallies_join(left + remainders, zeros)
-  tallies_join(split.lower, split.taken)
-  tallies_join(split.lower, split.remainders)
 }

@@ -54,8 +54,6 @@ pub proof fn joining_keeps_within(a: [Saying], b: [Saying], more_a: [Saying], mo
 pub proof fn silence_adds_nothing(a: [Saying]) {
   claim is_within(a, joined(silence(), a)) and is_within(joined(silence(), a), a)
   claim is_within(a, joined(a, silence())) and is_within(joined(a, silence()), a)
-
-  prove every x in a { silence()[0].then(x) == x and x.then(silence()[0]) == x }
 }
 
 pub proof fn joining_regroups(a: [Saying], b: [Saying], c: [Saying]) {
@@ -75,23 +73,6 @@ pub proof fn joining_regroups(a: [Saying], b: [Saying], c: [Saying]) {
   }
 }
 
-// A weight can be added to either side.
-pub proof fn shifting_moves(a: [Saying], b: [Saying], weight: Int) {
-  claim is_within(joined(a, shifted(b, weight)), shifted(joined(a, b), weight))
-  claim is_within(shifted(joined(a, b), weight), joined(shifted(a, weight), b))
-
-  prove every x in a {
-    every y in b {
-      shifted(joined(a, b), weight).has(x.then(y.plus(weight)))
-        and joined(shifted(a, weight), b).has(x.then(y).plus(weight))
-    }
-  } by {
-    prove x.then(y.plus(weight)) == x.then(y).plus(weight)
-      and x.plus(weight).then(y) == x.then(y).plus(weight)
-    prove joined(a, b).has(x.then(y)) and shifted(a, weight).has(x.plus(weight))
-  }
-}
-
 pub proof fn scaling_spreads(a: [Saying], b: [Saying], scale: Int) {
   claim is_within(joined(scaled(a, scale), scaled(b, scale)), scaled(joined(a, b), scale))
 
@@ -99,8 +80,5 @@ pub proof fn scaling_spreads(a: [Saying], b: [Saying], scale: Int) {
     every y in b {
       scaled(joined(a, b), scale).has(x.times(scale).then(y.times(scale)))
     }
-  } by {
-    prove x.times(scale).then(y.times(scale)) == x.then(y).times(scale)
-    prove joined(a, b).has(x.then(y))
   }
 }

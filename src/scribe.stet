@@ -74,13 +74,9 @@ simd fn write_items(
   claim layout.holds(out, cursors, book.after_hearing(texts, page, word, items))
 
   (text, phrases) = (book.text[..], book.pages[page][..])
-  prove items[..0] == []
   if word is some(index) {
     phrase = phrases[index]
     for done, item in items {
-      invariant layout.holds(out, cursors, book.after_hearing(texts, page, word, items[..done]))
-
-      prove items[..done + 1][..done] == items[..done]
       write(
         text,
         phrase,
@@ -93,9 +89,6 @@ simd fn write_items(
     }
   } else {
     for done, item in items {
-      invariant layout.holds(out, cursors, book.after_hearing(texts, page, word, items[..done]))
-
-      prove items[..done + 1][..done] == items[..done]
       write(
         text,
         phrases[item.value()],
@@ -107,8 +100,6 @@ simd fn write_items(
       )
     }
   }
-
-  prove items[..items.size] == items
 }
 
 inline fn write(
@@ -128,14 +119,4 @@ inline fn write(
   )
 
   cursors[lane] = put_word(edit out, cursors[lane], text, phrase)
-  proof a_phrase_is_written(
-    layout,
-    old out,
-    out,
-    old cursors,
-    cursors,
-    texts,
-    lane,
-    phrasebook.text_of(text, phrase),
-  )
 }

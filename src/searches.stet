@@ -40,7 +40,6 @@ pub simd fn Searches.run(edit self, automaton: Express, indexes: [Amount]) {
 
   @steps.grow_to(indexes.size, Step {})
   for lane, index in indexes {
-    invariant @steps.size >= indexes.size
     invariant every i in 0..lane {
       @steps[i].index == indexes[i] and @steps[i].place == express.start and @steps[i].lane == i
     }
@@ -54,10 +53,8 @@ pub simd fn Searches.run(edit self, automaton: Express, indexes: [Amount]) {
   spec var height = automaton.source.shelf.states.size
   var head: Size = 0, tail: Size = indexes.size
   while head < tail {
-    invariant head <= tail <= @steps.size and tail - head <= indexes.size
     invariant is_trail(automaton, @steps[..head], @history) and @history[0] == first_spots(indexes)
     invariant @history[head].size == indexes.size
-    invariant are_waiting(automaton, @steps[head..tail], @history[head], height)
     decreases height
 
     proof waiting_takes_height(automaton, @steps[head..tail], @history[head], height)
@@ -71,9 +68,6 @@ pub simd fn Searches.run(edit self, automaton: Express, indexes: [Amount]) {
       edit @history,
       proof_only(height),
     )
-    prove @steps[..tail] == steps[..head] + @steps[head..tail]
-    proof trails_join(automaton, steps[..head], @steps[head..tail], history, @history)
-    prove @steps[tail..tail + going_on] == @steps[tail..][..going_on]
     (head, tail) = (tail, tail + going_on)
     spec height -= 1
   }
@@ -105,12 +99,10 @@ inline fn take_steps(
     invariant going_on <= done
       and (old history).is_prefix_of(history)
       and history.size == old history.size + done
-    invariant steps[done..] == (old steps)[done..]
     invariant every i in 0..done {
       follows(automaton, history[first + i], steps[i], history[first + i + 1])
     }
 
-    invariant history[first + done].size == history[first].size
     invariant are_in_turn(
       automaton,
       next[..going_on],
@@ -120,7 +112,6 @@ inline fn take_steps(
     )
 
     spec (spots, moved) = (history[first + done], next[..going_on])
-    prove step == (old steps)[done..][0]
     spec spot = spots[step.lane]
     proof express.a_search_goes_on(automaton, spot)
     id = automaton.leap_at(automaton.hubs[step.place], step.index)
@@ -142,9 +133,6 @@ inline fn take_steps(
       next[going_on],
     )
     history = proof_only(history + [spots.with_item_at(step.lane, automaton.after(spot, id))])
-    prove follows(automaton, spots, step, history[first + done + 1])
-    prove next[..going_on] == moved and next[..going_on + 1] == moved + [next[going_on]]
-    prove (old steps)[done + 1..] == (old steps)[done..][1..]
     going_on += Int(leap.target != terminus)
   }
 
@@ -216,8 +204,6 @@ pub simd fn Searches.write_names(
 
   prove every lane in 0..@indexes.size {
     automaton.rest(@history[0][lane]) == @name(automaton, lane)
-  } by {
-    a_lane_starts(self, automaton, lane)
   }
 
   for at, step in @steps[..@taken] {
@@ -228,34 +214,8 @@ pub simd fn Searches.write_names(
     }
 
     proof a_step_says_its_phrase(self, automaton, at)
-    spec (before, cursor) = (out, cursors[step.lane])
     phrase = automaton.leaps[step.place].phrase
     cursors[step.lane] = put_phrase(edit out, cursors[step.lane], automaton.text, phrase)
-    proof a_name_goes_on(
-      before,
-      out,
-      starts[step.lane],
-      cursor,
-      automaton.text_of(phrase),
-      automaton.rest(@history[at + 1][step.lane]),
-      @name(automaton, step.lane),
-    )
-    prove every lane, spot in @history[at + 1] {
-      if lane != step.lane {
-        is_begun(out, starts[lane], cursors[lane], automaton.rest(spot), @name(automaton, lane))
-      }
-    } by {
-      a_name_is_kept(
-        before,
-        out,
-        starts[lane],
-        cursors[lane],
-        automaton.rest(spot),
-        @name(automaton, lane),
-        cursor,
-        cursor + max(phrase.size, sheet.short_size),
-      )
-    }
   }
 
   proof all_searches_end(self, automaton)
@@ -280,15 +240,9 @@ pub simd fn Searches.compare_names(
   }
 
   var matches = [Match { link: Link(0, 0) }; max_lanes]
-  for lane, name in names {
-    invariant every i in 0..lane { matches[i].start == names[i].end }
-    invariant every i in 0..max_lanes { matches[i].link == Link(0, 0) }
-
-    matches[lane].start = name.end
-  }
+  for lane, name in names { matches[lane].start = name.end }
 
   proof all_searches_end(self, automaton)
-  prove every name in names { start_of_ending(text, name.end, []) == name.end }
   for at, step in reverse @steps[..@taken] {
     invariant @history[at].size == @indexes.size
     invariant every lane, spot in @history[at] {

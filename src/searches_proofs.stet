@@ -91,22 +91,11 @@ proof fn all_searches_start(automaton: Express, indexes: [Amount], steps: [Step]
 
   spec height = automaton.source.shelf.states.size
   claim are_waiting(automaton, steps, first_spots(indexes), height)
-
-  prove every lane, spot in first_spots(indexes) {
-    automaton.has(spot) and automaton.height(spot) == height and has_lane(steps, lane)
-  } by {
-    express.a_search_starts(automaton, indexes[lane])
-    prove steps[lane].lane == lane
-  }
 }
 
 proof fn waiting_takes_height(automaton: Express, steps: [Step], spots: [Spot], height: Int) {
   require automaton.is_sound(), are_waiting(automaton, steps, spots, height), steps.size > 0
   claim height > 0
-
-  prove is_waiting(automaton, steps[0], spots, height)
-
-  express.a_search_goes_on(automaton, spots[steps[0].lane])
 }
 
 proof fn one_takes_its_turn(
@@ -129,44 +118,12 @@ proof fn one_takes_its_turn(
   claim are_in_turn(automaton, now, left[1..], spots.with_item_at(next.lane, spot), height)
 
   express.a_leap_says_its_phrase(automaton, spots[next.lane], leap)
-  prove every lane in 0..spots.size {
-    if has_lane(moved, lane) { has_lane(now, lane) }
-  }
-
-  prove every lane in 0..spots.size {
-    if has_lane(left, lane) and lane != next.lane { has_lane(left[1..], lane) }
-  }
-
-  prove if spot.hub != terminus { now[moved.size] == next and has_lane(now, next.lane) }
-}
-
-proof fn trails_join(
-  automaton: Express,
-  first: [Step],
-  second: [Step],
-  early: [List<Spot>],
-  whole: [List<Spot>],
-) {
-  require is_trail(automaton, first, early), early.is_prefix_of(whole)
-  require is_trail(automaton, second, whole[first.size..])
-  claim is_trail(automaton, first + second, whole)
-
-  prove every i, step in first + second { follows(automaton, whole[i], step, whole[i + 1]) } by {
-    if i >= first.size {
-      k = i - first.size
-      prove follows(automaton, whole[first.size..][k], second[k], whole[first.size..][k + 1])
-    } else {
-      prove follows(automaton, early[i], first[i], early[i + 1])
-    }
-  }
 }
 
 proof fn a_lane_starts(found: Searches, automaton: Express, lane: Int) {
   require found.has_found(automaton), 0 <= lane < found.indexes.size
   claim found.history[0][lane] == Spot { hub: express.start, index: found.indexes[lane] }
   claim automaton.rest(found.history[0][lane]) == found.name(automaton, lane)
-
-  express.a_search_starts(automaton, found.indexes[lane])
 }
 
 proof fn all_searches_end(found: Searches, automaton: Express) {
@@ -191,9 +148,6 @@ proof fn a_step_says_its_phrase(found: Searches, automaton: Express, at: Int) {
   claim automaton.rest(before[step.lane])
     == automaton.text_of(phrase) + automaton.rest(after[step.lane])
   claim phrase.start + phrase.size + sheet.slack <= automaton.text.size
-
-  prove follows(automaton, before, found.steps[..found.taken][at], after)
-  express.a_leap_says_its_phrase(automaton, before[step.lane], step.place)
 }
 
 // Returns -1 if the text up to `end` doesn't have this ending.
@@ -213,13 +167,6 @@ proof fn endings_grow(text: [u8], end: Int, more: [u8], ending: [u8]) {
   }
 
   claim if start < 0 and end >= 0 { start_of_ending(text, end, more + ending) == -1 }
-
-  if ending.size + more.size <= end <= text.size {
-    (first, middle) = (end - ending.size - more.size, end - ending.size)
-    prove text[first..end] == text[first..middle] + text[middle..end]
-    prove text[first..end][..more.size] == text[first..middle]
-      and text[first..end][more.size..] == text[middle..end]
-  }
 }
 
 // Where the bytes that a lane's name takes or spoils end.
@@ -252,51 +199,13 @@ spec fn is_begun(out: [u8], start: Int, cursor: Int, rest: [u8], name: [u8]) -> 
   0 <= start <= cursor <= out.size and out[start..cursor] + rest == name
 }
 
-proof fn a_name_goes_on(
-  before: [u8],
-  after: [u8],
-  start: Int,
-  cursor: Int,
-  phrase: [u8],
-  rest: [u8],
-  name: [u8],
-) {
-  require is_begun(before, start, cursor, phrase + rest, name)
-  require sheet.is_kept_outside(before, after, cursor, cursor + max(phrase.size, sheet.short_size))
-  require cursor + phrase.size <= after.size, after[cursor..cursor + phrase.size] == phrase
-  claim is_begun(after, start, cursor + phrase.size, rest, name)
-
-  prove after[start..cursor] == before[start..cursor]
-  prove after[start..cursor + phrase.size] == before[start..cursor] + phrase
-}
-
-proof fn a_name_is_kept(
-  before: [u8],
-  after: [u8],
-  start: Int,
-  cursor: Int,
-  rest: [u8],
-  name: [u8],
-  from: Int,
-  to: Int,
-) {
-  require is_begun(before, start, cursor, rest, name),
-    sheet.is_kept_outside(before, after, from, to)
-  require cursor <= from or to <= start
-  claim is_begun(after, start, cursor, rest, name)
-
-  prove after[start..cursor] == before[start..cursor]
-}
-
 proof fn the_rest_only_shrinks(found: Searches, automaton: Express, at: Int, lane: Int) {
   require found.has_found(automaton), 0 <= at <= found.taken, 0 <= lane < found.indexes.size
   claim lane < found.history[at].size
     and automaton.rest(found.history[at][lane]).size <= found.name(automaton, lane).size
   decreases at
 
-  if at == 0 {
-    a_lane_starts(found, automaton, lane)
-  } else {
+  if at > 0 {
     the_rest_only_shrinks(found, automaton, at - 1, lane)
     a_step_says_its_phrase(found, automaton, at - 1)
   }

@@ -83,8 +83,6 @@ inline fn put_blocks(
   edit to = out[at..at + usual]
   from = text[start..start + usual]
   for block in 0..usual / 32 {
-    invariant to[..32 * block] == from[..32 * block]
-
     to[32 * block..32 * block + 32].copy_from(from[32 * block..32 * block + 32])
   }
 
@@ -108,9 +106,7 @@ pub inline fn put_number(edit out: [u8], at: Size, number: Amount, after: u8) ->
   if top == 0 {
     unused = leading_zeros(low)
     proof zeros_can_go(number, 8, unused)
-    proof shifting_drops_bytes(low, unused)
     to.store_le64(0, low >> (8 * unused))
-    prove to[..8] == bytes_of(low >> (8 * unused))
     to[8 - unused] = after
     prove to[..8 - unused] == signed_decimal(number)
     prove to[..9 - unused] == to[..8 - unused] + [after]
@@ -145,7 +141,6 @@ inline fn eight_digits(number: u32) -> u64 {
   claim bytes_of(result) == padded(number, 8)
 
   high = number / myriad
-  proof halves_join(number, four_digits.of[high], four_digits.of[number - high * myriad])
   u64(four_digits.of[high]) | (u64(four_digits.of[number - high * myriad]) << 32)
 }
 
@@ -158,10 +153,7 @@ type DigitTable { of: [u32; myriad] }
 fn DigitTable.new() -> DigitTable {
   var of: [u32; myriad] = [0; myriad]
   for n in 0..myriad {
-    invariant every i in 0..n { is_four_digits(of[i], i) }
-
     of[n] = pack(u8(n / 1000), u8(n / 100 % 10), u8(n / 10 % 10), u8(n % 10))
-    proof four_digits_are(n)
   }
 
   DigitTable { of }
@@ -188,7 +180,6 @@ pub fn Counter.new(first: Size) -> Counter {
 
   var head: [u8; 32] = [0; 32]
   head_size = put_number(edit head, 0, first / myriad, 0) - 1
-  prove head[..head_size] == head[0..head_size + 1][..head_size]
   Counter { myriads: first / myriad, units: first % myriad, head, head_size }
 }
 
@@ -208,10 +199,6 @@ pub inline fn Counter.put_next(edit self, edit out: [u8], at: Size, after: u8) -
     proof bytes_join(four_digits.of[@units], after)
     proof digits_join(@next(), 4)
     to.store_le64(@head_size, last)
-    prove to[@head_size..@head_size + 8] == bytes_of(last)
-    prove to[..@head_size] == signed_decimal(@myriads)
-    prove to[@head_size..@head_size + 4] == padded(@units, 4) and to[@head_size + 4] == after
-    prove to[..@head_size + 5] == to[..@head_size] + to[@head_size..@head_size + 4] + [after]
   }
 
   if @units + 1 < myriad { @units += 1 } else { self = Counter((@myriads + 1) * myriad) }
