@@ -105,10 +105,39 @@ Those are the *plain searches*, which take several microseconds each. They answe
 - **`parse`:** src/skimmer.stet guesses the name's position, eight bytes at a step, and the entry there is compared with the name.
 
 ## What's proved and what's tested
-**Proved,** for the plain searches' counting in step 5, whatever automaton it's given: its entries are in dictionary order, with no repeats. Each name that the automaton accepts has a position, no other has one, and the entry at that position is that name. Neither search can crash. Reading a number such as `20^3` can't overflow.
+The proofs hold for every grammar that's accepted and every size of shelf. They start from the grammar as it has been read into rules, and src/grammar_proofs.stet defines the name that those give a number. Unless a line says otherwise, a proof is about the calls that return, and doesn't rule out a crash.
 
-**Checked at every compile:** the automaton has exactly as many names as the shelf has numbers.
+### Proved
+**The four questions** (src/library.stet, src/library_proofs.stet):
+- Every number on the shelf has a name, `spell` gives it, and no other number has the same one.
+- `parse` gives a number back for its name, and gives nothing for any other text.
+- The shelf has each number's name once and nothing else, in dictionary order by the language's longest letters.
+- `find` gives the position of the number's name, and `at` gives the name and the number there. So the entry at a number's position is that number.
+- Once its number has been read, a question is refused only if it's off the shelf, or its text is no number's name. Otherwise its answer's text is right, digits and tabs included (src/queries.stet).
+- `find` and `at` can't crash in splitting a name, writing it or counting. That leaves out the spelling that `find` starts with, and the parsing that `at` ends with.
 
-**Only tested:** that the automaton's names are the grammar's, and so the round trips from a number through its spelling or its position, and the refusals. Made-up grammars are compared with a plain model that spells everything and sorts, and the numbers in each refusal are checked against it. The samples are listed and sorted on small shelves, and make the round trips on 50,000 numbers each at full size. A million English names are compared with `sort`.
+**The fast searches** give the same answers, if their tables are built:
+- Each sheet of a long `list` has exactly the rows that `at` gives for its positions, in order (`fill_sheets` in src/bulk.stet).
+- In a long `ask`, any answer that's drafted for a line is the right one for that line's question, of all four kinds (`draft_answers` in src/desk.stet). A line that gets no draft goes to the plain searches. The skimmer needs no proof, since its guess is compared with the entry.
+- The search behind `at` and `parse` always ends and can't crash, and nor can adding up an `at`'s number.
 
-**The fast searches are only tested,** so the proof doesn't cover a long `ask` or `list`. Their answers are compared with the plain searches' on the samples, on the made-up grammars, and on misspelled, malformed and very long lines.
+Reading a number such as `20^3` can't overflow or crash.
+
+### Checked at run time
+The proofs rely on these checks. One that failed would stop the tool, and not give a wrong answer.
+- The automaton has exactly as many names as the shelf has numbers. It's proved that no step of compiling adds a name, and this shows that none was lost or shared.
+- Minimizing ends at the start state, a template says each part at most once and calls only rules that exist, and the tracer has a path for each name.
+
+### Only tested
+- **Reading a grammar,** including that the earliest line wins and that the alphabet keeps its order, and the value of a number in a question.
+- **Refusals:** that a faulty grammar gets its reason and doesn't just stop at a check, that the numbers in the reason show the fault, and that a sound grammar is accepted.
+- **The rest of a long job:** cutting the input into lines, copying drafts out in order, sharing the work among cores, and printing. The proof of `find` also takes it that a desk is only ever used with one language's tables.
+- **That the fast searches do answer,** and don't leave everything to the plain ones.
+- **That nothing else crashes,** which includes the room in the fast searches' buffers.
+
+The tests check those, and the proved parts too:
+- Made-up grammars are compared with a plain model that spells everything and sorts, and the numbers in each refusal are checked against it. Some have characters of several bytes, or strand one.
+- On shelves of up to a quadrillion, for the samples and for made-up grammars, positions are compared with a count that's taken from the rules with no automaton (src/census.tests).
+- The samples make the round trips on 50,000 numbers each at full size, and a million English names are compared with `sort`.
+- The fast searches' answers are compared with the plain ones', on all of those grammars and on misspelled, malformed and very long lines.
+- A whole `ask` and `list` are run past the limits at which the tables give way (src/bulk.tests, test/full_size.sh). No test reaches the skimmer's limit on states, a failure to find its perfect hash, or four billion leaps.
