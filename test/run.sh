@@ -36,6 +36,13 @@ printf 'alphabet a\nrule top\n0..: a\n' > twins
 expect_exit 3 "$PROGRAM" twins at 1
 expect_text err '0 and 1 are both named "a"'
 
+# Runs the program on English, with its output going to a disk that's full.
+on_full_disk() { timeout 60 "$PROGRAM" "$languages/english.numerals" "$@" > /dev/full; }
+
+printf 'spell 8\nparse umpteen\n' > one_unanswered
+expect_exit 101 on_full_disk ask < one_unanswered
+expect_text err 'standard output'
+
 # ask answers each line before it waits for the next, both before and after it has built its tables.
 mkfifo questions answers
 timeout 60 "$PROGRAM" "$languages/english.numerals" ask < questions > answers &
