@@ -43,6 +43,20 @@ printf 'spell 8\nparse umpteen\n' > one_unanswered
 expect_exit 101 on_full_disk ask < one_unanswered
 expect_text err 'standard output'
 
+# Lost output is reported by every command, short or long, however it would otherwise have ended.
+for command in 'spell 8' 'parse eight' 'find 8' 'at 1' check list 'list --count 10^15'; do
+  expect_exit 101 on_full_disk $command
+  expect_text err 'standard output'
+done
+
+for count in 0 1 20000; do
+  for last in 'at 1' 'at 0' ''; do
+    { seq "$count" | sed 's/^/at /'; echo "$last"; } > asked
+    expect_exit 101 on_full_disk ask < asked
+    expect_text err 'standard output'
+  done
+done
+
 # ask answers each line before it waits for the next, both before and after it has built its tables.
 mkfifo questions answers
 timeout 60 "$PROGRAM" "$languages/english.numerals" ask < questions > answers &
