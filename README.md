@@ -40,7 +40,7 @@ Each is run as `librarian GRAMMAR COMMAND`.
 
 `--below N` shelves only the numbers below N, and `--max-states N` changes the state limit from 1000000. Anywhere else that a number goes, here or in a grammar, `1500`, `1,500`, `1_500`, `20^3` and `15*10^2` all work.
 
-The exit code is 1 if a question has no answer, 2 for a bad command line or a file that can't be read, and 3 if the grammar is refused.
+The exit code is 1 if a question has no answer, 2 for a bad command line or a file that can't be read, 3 if the grammar is refused, and 101 if output was lost, as on a full disk. A closed pipe ends it quietly with 141.
 
 ## Sample languages
 | In languages/ | Base | What's odd about it |

@@ -133,7 +133,7 @@ fn answer_block(shelved: Library, tables: Tables?, take block: Sheet) -> Replies
 }
 
 // The asker may be waiting for this, while another core already waits for the next question. Output
-// that's lost changes the exit code, so there's no failure to handle here.
+// that's lost is reported as the program ends, so there's no failure to handle here.
 fn write(out: Sheet) {
   Stdout.write(out.written())
   _ = Stdout.flush()

@@ -45,9 +45,16 @@ const unanswered_code: u8 = 1
 const unreadable_code: u8 = 2
 const refused_code: u8 = 3
 
+// The runtime gives this code for lost output too, but only where main would have returned 0.
+const lost_output_code: u8 = 101
+
 fn main() -> u8 {
   options = cli.read<Options>("librarian") catch e { return cli.report(e) }
   run(options) catch failure {
+    if Stdout.flush() is :failed(_) {
+      return report(lost_output_code, "couldn't write to standard output")
+    }
+
     return match failure {
       Unanswered(e) => report(unanswered_code, e.reason)
       io.Error(e) => report(unreadable_code, "{e}")
