@@ -1,4 +1,5 @@
 // The state limit has to keep a grammar from taking much time or memory, even with few states.
+import random
 import tasks
 import ./helpers { tiny }
 import ./library { ShelfSize, compile }
@@ -53,4 +54,16 @@ test "comparing letters that start alike counts as work" {
 test "so does a call that makes no state" {
   expect verdict_on(doubled_chain(9, 10), 1) == "accepted"
   expect verdict_on(doubled_chain(9, 900), 1) == outgrown
+}
+
+test "a grammar of any of those shapes gets its verdict within the allowance" (seed: u32) {
+  var rng = random.new(seed)
+  count = 1 + rng.below(1 << rng.below(11)) % 960
+  (source, size) = match rng.below(3) {
+    0 => (nested_letters(count), 1)
+    1 => (rival_letters(3 * count), 3 * count)
+    else => (doubled_chain(rng.below(30), count), 1)
+  }
+
+  expect ["accepted", outgrown].has(verdict_on(source, size))
 }

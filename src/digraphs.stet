@@ -9,7 +9,7 @@ part digraphs_proofs
 import ./alphabet { Alphabet, Letter }
 import ./dfa { Dfa, Move }
 import ./minimize { DraftState, drafted }
-import ./refusal { Refusal, check_size }
+import ./refusal { Refusal, check_size, steps_left }
 
 // A state of the character automaton, and what the rest of the name mustn't begin with.
 data Place { state: Size, banned: List<List<Letter>> }
@@ -39,6 +39,7 @@ pub fn regroup(source: Dfa, letters: Alphabet, max_states: Int) -> List<DraftSta
     for edge in source.states[place.state].edges {
       invariant before.is_prefix_of(found.all())
       invariant every move in moves { is_true_move(move, place, found.all(), source, letters) }
+      invariant steps_left(found.steps, max_states) > 0  // No work goes on past the limit.
 
       found.add_moves(edit moves, place, edge.letter, source, letters)
     }

@@ -8,7 +8,7 @@ part nfa_proofs, nfa_builder_proofs
 
 import ./alphabet { Alphabet, Letter }
 import ./plan { Meanings, Plan, Step }
-import ./refusal { Refusal, check_size }
+import ./refusal { Refusal, check_size, steps_left }
 import ./sayings { Saying, is_within, joined, scaled, shifted, silence }
 
 pub type StateId = u32
@@ -125,6 +125,7 @@ fn Builder.enter(edit self, outer: Use, next: StateId) -> StateId fails Refusal 
   waiting.push(outer, is_outer)
   while waiting.pop(is_outer) is some(used) {
     invariant @follows(old self) and @are_exits(exits, goal) and @are_starts(starts, goal)
+    decreases steps_left(@work, @max_states)  // Each turn counts toward the limit.
 
     exit = @merge(exits[used], proof_only(used.sayings(@meanings)), proof_only(goal))
     for option in @nodes[used.node].options {

@@ -64,6 +64,8 @@ spec fn Builder.is_sound(self) -> Bool {
 spec fn Builder.follows(self, earlier: Builder) -> Bool {
   @is_sound()
     and earlier.said.is_prefix_of(@said)
+    and earlier.work <= @work
+    and @max_states == earlier.max_states
     and identical(@nodes, earlier.nodes)
     and identical(@words, earlier.words)
     and identical(@meanings, earlier.meanings)

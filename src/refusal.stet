@@ -39,7 +39,14 @@ fn Request.explain(self, fault: Str) -> Text {
 // so work counts toward the state limit too, at this many steps to a state.
 const steps_per_state = 64
 
+// How many more steps it takes to be refused.
+pub spec fn steps_left(steps: Int, max_states: Int) -> Int {
+  (max(max_states, 0) + 1) * steps_per_state - steps
+}
+
 // Each stage of the compiler calls this as it grows.
 pub fn check_size(states: Int, max_states: Int, steps: Int = 0) {
+  claim if succeeds { steps_left(steps, max_states) > 0 }
+
   if max(states, steps / steps_per_state) > max_states { fail Refusal.too_many_states(max_states) }
 }
