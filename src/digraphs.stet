@@ -17,6 +17,14 @@ data Place { state: Size, banned: List<List<Letter>> }
 // The places so far, and how much work they've taken.
 type Progress { places: Map<Place, ()> = Map(), steps: Int = 0 }
 
+// One place can take a great deal of work, so the limit is checked whenever any is counted.
+fn Progress.spend(edit self, steps: Int, max_states: Int) fails Refusal {
+  claim if succeeds { steps_left(@steps, max_states) > 0 }
+
+  @steps += steps
+  check_size(@places.size, max_states, @steps)
+}
+
 pub fn regroup(source: Dfa, letters: Alphabet, max_states: Int) -> List<DraftState> fails Refusal {
   // Each name is one of the source's, split into the longest letters.
   claim if succeeds {
@@ -41,7 +49,7 @@ pub fn regroup(source: Dfa, letters: Alphabet, max_states: Int) -> List<DraftSta
       invariant every move in moves { is_true_move(move, place, found.all(), source, letters) }
       invariant steps_left(found.steps, max_states) > 0  // No work goes on past the limit.
 
-      found.add_moves(edit moves, place, edge.letter, source, letters)
+      found.add_moves(edit moves, place, edge.letter, source, letters, max_states)
     }
 
     moves.sort_by(move => move.letter)
@@ -69,20 +77,25 @@ fn Progress.add_moves(
   character: Letter,
   source: Dfa,
   letters: Alphabet,
-) {
-  proved require place.state < source.states.size
+  max_states: Int,
+) fails Refusal {
+  proved require place.state < source.states.size and steps_left(@steps, max_states) > 0
   proved require every move in moves { is_true_move(move, place, @all(), source, letters) }
+  claim if succeeds { steps_left(@steps, max_states) > 0 }
   claim (old self).all().is_prefix_of(@all())
   claim every move in moves { is_true_move(move, place, @all(), source, letters) }
 
   // These are the spellings that can be read here, longest first.
   var longer = List<[Letter]>()
   for done, letter in letters.starting_with[character] {
+    invariant steps_left(@steps, max_states) > 0
+
     spelling = letters.spellings[letter]
-    @steps += spelling.size
+    @spend(spelling.size, max_states)
     state = follow(source, place.state, spelling) else continue
+    @spend(place.banned.size + longer.size, max_states)
     if bans_after(spelling, place.banned, longer) is some(banned) {
-      @steps += banned.sum(ban => ban.size)
+      @spend(banned.sum(ban => ban.size), max_states)
       next = Place { state, banned }
       proof bans_keep_letters_longest(place, next, longer, character, done, source, letters)
       moves.push(Move { letter, target: @places.position_or_insert(next, ()) })

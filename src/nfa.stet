@@ -127,6 +127,8 @@ fn Builder.enter(edit self, outer: Use, next: StateId) -> StateId fails Refusal 
     invariant @follows(old self) and @are_exits(exits, goal) and @are_starts(starts, goal)
     decreases steps_left(@work, @max_states)  // Each turn counts toward the limit.
 
+    @work += 1
+    check_size(@states.size, @max_states, @work)
     exit = @merge(exits[used], proof_only(used.sayings(@meanings)), proof_only(goal))
     for option in @nodes[used.node].options {
       weight = exit.weight + option.offset * used.scale
