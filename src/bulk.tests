@@ -1,5 +1,6 @@
 // A long job has to print the same whether or not its tables can be built. Each test here has a
 // grammar that's past one of their size limits, and runs the real main on it.
+import system { FakeStdin, FakeStdout }
 import server/scenarios { run_command, write_file }
 import ./agreement { questions_about }
 import ./byte_automaton { ByteAutomaton }
@@ -92,4 +93,18 @@ test "and where the tables fit, but their states are too many for the ranker to 
   long_name = "c".repeat(17_000)
   lines = `0..1: a b; 2.. by 2: "{bits q}{bits r}"`
   check_long_jobs(tiny("0: {long_name}; {lines}; rule bits; {lines}"), 1 << 17, none)
+}
+
+// Repeats a question about a shelf with just this name. What is written at once was held at once.
+fn check_held_answers(name: Str, letter_size: Int, question: Str, count: Int) {
+  shelved = compile("alphabet {"a".repeat(letter_size)}\nrule top\n0: {name}", 1)
+  with Stdin = FakeStdin("{question}\n".repeat(count)), Stdout = FakeStdout() {
+    expect ask(shelved) == 0
+    expect Stdout.out == "{queries.answer_line(shelved, question)}\n".repeat(count).bytes
+    expect Stdout.write.calls.all(call => call.args.data.size <= 5 << 20)
+  }
+}
+
+test "ask doesn't pile up answers that are far longer than their questions" {
+  check_held_answers("a".repeat(4000), letter_size: 4000, "at 1", count: 2000)
 }
