@@ -108,3 +108,11 @@ fn check_held_answers(name: Str, letter_size: Int, question: Str, count: Int) {
 test "ask doesn't pile up answers that are far longer than their questions" {
   check_held_answers("a".repeat(4000), letter_size: 4000, "at 1", count: 2000)
 }
+
+test "whatever the name's length, the question, and the kind of search" {
+  size = each(2000, 30_000, 200_000)
+
+  // A name of many letters has many states, which keeps a job with the plain searches for longer.
+  letter_size = each(1, 1000)
+  check_held_answers("a".repeat(size), letter_size, each("at 1", "spell 0"), (6 << 20) / size)
+}
