@@ -5,7 +5,7 @@ import cores
 import parallel
 import ./desk { Desk, Replies, Tables }
 import ./express { Express }
-import ./input { Input }
+import ./input { Input, ReadSize }
 import ./library { Library }
 import ./listing
 import ./numbers { Amount }
@@ -21,8 +21,13 @@ const sheet_size = 1 << 18
 // More than this would only wait for the printing.
 const max_list_helpers = 3
 
-// About as many plain searches as take the time of building the tables.
-fn small_job(shelved: Library) -> Int { shelved.shelf.states.size / 4 }
+// About as many plain searches as take the time of building the tables. Long names slow each.
+fn small_job(shelved: Library) -> Int {
+  shelved.shelf.states.size / max(4, longest_row(shelved) / 128)
+}
+
+// In bytes, leaving out the tabs and the line feed.
+fn longest_row(shelved: Library) -> Int { shelved.longest_name() + 2 * sheet.max_digits }
 
 pub fn list(shelved: Library, from: Amount, wanted: Amount) {
   count = queries.row_count(shelved, from, wanted)
@@ -32,7 +37,7 @@ pub fn list(shelved: Library, from: Amount, wanted: Amount) {
   // This core prints one round's sheets while the others fill the next. Printing from just one core
   // is much faster into a pipe than taking turns.
   helpers = (cores.count() - 1).clamp(1, max_list_helpers)
-  rows_per_sheet = sheet_size / (shelved.longest_name() + 2 * sheet.max_digits) + 1
+  rows_per_sheet = sheet_size / longest_row(shelved) + 1
   var filling = List.filled(helpers, Sheet {}), full = List.filled(helpers, Sheet {})
   for first in from..from + count by helpers * rows_per_sheet {
     _ = parallel.both_complete(
@@ -77,14 +82,23 @@ fn write_all(sheets: [Sheet]) {
   for out in sheets { Stdout.write(out.written()) }
 }
 
+const max_held_bytes = 1 << 22
+
+// A block's answers are all held until it's printed, so longer names need smaller blocks.
+fn read_size_for(shelved: Library) -> ReadSize {
+  rows = max_held_bytes / longest_row(shelved) + 1
+  min(rows * "at 1\n".size, input.max_read_size)
+}
+
 // Prints one line for each that it reads, so that answers stay level with their questions. Returns
 // how many had no answer.
 pub fn ask(shelved: Library) -> Int {
-  var source = Input(), block = Sheet {}, replies = Replies {}, asked = 0
+  var source = Input(read_size_for(shelved)), block = Sheet {}, replies = Replies {}, asked = 0
+  most_plain = small_job(shelved)
   loop {
     if not source.read(edit block) { return replies.unanswered }
     asked += block.written().count(byte => byte == '\n')
-    if asked > small_job(shelved) { break }
+    if asked > most_plain { break }
     replies.text.size = 0
     replies.add_all_plainly(shelved, block)
     write(replies.text)

@@ -27,12 +27,15 @@ fn check_long_jobs(source: Str, size: Int, limit: Limit?) {
   shelved = compile(source, size)
   expect first_limit(shelved) == limit
 
+  job = shelved.shelf.states.size / 4
+  expect job >= small_job(shelved)
+
   // Blank lines are the cheapest way to make a job long.
   var input = Sheet {}, expected = Replies {}
-  input.add("\n".repeat(small_job(shelved)))
+  input.add("\n".repeat(job))
   input.add(questions_about(shelved, List.filled_by(100, i => (size - 1) * i / 99)))
   expected.add_all_plainly(shelved, input)
-  count = small_job(shelved) + 1
+  count = job + 1
   scenarios.run(main.main, autostart: false, () => {
     write_file("grammar", source)
     asked = run_command("grammar ask --below {size}", input: input.written())
@@ -95,9 +98,10 @@ test "and where the tables fit, but their states are too many for the ranker to 
   check_long_jobs(tiny("0: {long_name}; {lines}; rule bits; {lines}"), 1 << 17, none)
 }
 
-// Repeats a question about a shelf with just this name. What is written at once was held at once.
-fn check_held_answers(name: Str, letter_size: Int, question: Str, count: Int) {
-  shelved = compile("alphabet {"a".repeat(letter_size)}\nrule top\n0: {name}", 1)
+// Repeats a question about a shelf with just one name. What is written at once was held at once.
+fn check_held_answers(name_size: Int, letter_size: Int, question: Str, count: Int) {
+  letter = "b".pad_end(letter_size, 'a')
+  shelved = compile("alphabet {letter}\nrule top\n0: {letter.repeat(name_size / letter_size)}", 1)
   with Stdin = FakeStdin("{question}\n".repeat(count)), Stdout = FakeStdout() {
     expect ask(shelved) == 0
     expect Stdout.out == "{queries.answer_line(shelved, question)}\n".repeat(count).bytes
@@ -106,13 +110,13 @@ fn check_held_answers(name: Str, letter_size: Int, question: Str, count: Int) {
 }
 
 test "ask doesn't pile up answers that are far longer than their questions" {
-  check_held_answers("a".repeat(4000), letter_size: 4000, "at 1", count: 2000)
+  check_held_answers(4000, letter_size: 4000, "at 1", count: 2000)
 }
 
 test "whatever the name's length, the question, and the kind of search" {
   size = each(2000, 30_000, 200_000)
 
   // A name of many letters has many states, which keeps a job with the plain searches for longer.
-  letter_size = each(1, 1000)
-  check_held_answers("a".repeat(size), letter_size, each("at 1", "spell 0"), (6 << 20) / size)
+  letter_size = each(1, 100)
+  check_held_answers(size, letter_size, each("at 1", "spell 0"), (6 << 20) / size)
 }
