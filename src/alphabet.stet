@@ -42,8 +42,15 @@ pub BadLetter is Shown {
 }
 
 pub fn Alphabet.new(listed: [Str]) -> Alphabet {
+  // The shelf is sorted by Letter, so this is what makes its order the grammar's own.
+  claim if succeeds {
+    every i, letter in listed { i < result.letters.size and result.letters[i] == letter }
+  }
+
   var distinct = Set<Text>()
-  for letter in listed {
+  for done, letter in listed {
+    invariant distinct.size == done and every i in 0..done { distinct.keys()[i] == listed[i] }
+
     check_letter(letter)
     if distinct.has(letter) { fail BadLetter.repeated(letter) }
     distinct.add(letter)

@@ -35,7 +35,7 @@ fn check_long_jobs(source: Str, size: Int, limit: Limit?) {
   input.add("\n".repeat(job))
   input.add(questions_about(shelved, List.filled_by(100, i => (size - 1) * i / 99)))
   expected.add_all_plainly(shelved, input)
-  count = job + 1
+  count = min(job + 1, size - 1)
   scenarios.run(main.main, autostart: false, () => {
     write_file("grammar", source)
     asked = run_command("grammar ask --below {size}", input: input.written())
@@ -43,7 +43,7 @@ fn check_long_jobs(source: Str, size: Int, limit: Limit?) {
     expect asked.stderr
       == "librarian: {expected.unanswered.with_commas()} questions had no answer\n"
 
-    listed = run_command("grammar list --below {size} --from 2 --count {count}")
+    listed = run_command("grammar list --below {size} --from 2 --count {job + 1}")
     rows = listed.stdout.lines()
     expect rows.size == count and listed.exit_code == 0
     for i in 0..100 {
@@ -88,6 +88,30 @@ test "past the limit on the automaton of bytes" with scenarios {
 test "past the skimmer's limit on glances" with scenarios {
   set_time_limit(120s)
   check_long_jobs(hard_to_determinize(11), 1 << 27, :glances)
+}
+
+test "past the skimmer's limit on states" {
+  set_time_limit(120s)
+
+  // Only one name, of just this length, passes that limit and not the one on the automaton of
+  // bytes.
+  name = "𐌰".repeat(1 << 18)
+  shelved = compile("alphabet 𐌰\nrule top\n0: {name}", 1)
+  expect first_limit(shelved) == :glances
+    and ByteAutomaton.of(shelved)?.states.size == (1 << 20) + 1
+  blanks = small_job(shelved) + 1
+  with Stdin = FakeStdin("{"\n".repeat(blanks)}parse {name}\nfind 0\nat 1"), Stdout = FakeStdout() {
+    expect ask(shelved) == blanks
+    expect Stdout.out.ends_with("POSITION\n0\n1\n1\t0\t{name}\n")
+  }
+}
+
+test "where the skimmer has no perfect hash" with scenarios {
+  // The first name and the end of the second were chosen so that their glances have the same hash.
+  start = "~".repeat(228)
+  names = "!@@@!!!$ {start}Atbhjj0y {start}y"
+  source = "alphabet ! @ $ A t b h j 0 y ~\nrule top\n0..2: {names}"
+  check_long_jobs(source, 3, :glances)
 }
 
 test "and where the tables fit, but their states are too many for the ranker to name"

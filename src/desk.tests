@@ -56,3 +56,10 @@ test "text that's longer than the skimmer can count isn't a name, even if it sta
     "parse one\nparse one{padding}\nparse {padding}one\nparse two\n",
   )
 }
+
+// The claims about drafts go by the desk's own reader, so they can't see it differ from the other.
+test "a desk reads a number as a single question does" (picks: List<u8>) {
+  marks = "0001234567899,_^*+- "
+  text = picks.first_items(20).map(pick => "{Char(marks[pick % marks.size])}").join("")
+  expect Amount.of(read_number(text) else -1) == numbers.parse(text)
+}

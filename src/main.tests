@@ -22,6 +22,15 @@ test "the four questions" with scenarios {
   })
 }
 
+test "a name that starts with a hyphen goes after --" with scenarios {
+  with_tool(() => {
+    write_file("morse", "alphabet . - h\nrule top\n0..2: -. -- -h")
+    for number, name in ["-.", "--", "-h"] {
+      expect run_command("morse --below 3 parse -- {name}") == printed("{number}\n")
+    }
+  })
+}
+
 test "a question with no answer exits with 1" with scenarios {
   with_tool(() => {
     outside = failed(1, "the shelf holds the numbers from 0 to 999999999999999")

@@ -83,6 +83,14 @@ pub fn list<E>(shelved: Library, from: Amount, count: Amount, print: fn(Str) fai
 }
 
 pub fn row_count(shelved: Library, from: Amount, wanted: Amount) -> Amount fails Unanswered {
+  claim succeeds == (1 <= from <= shelved.size)
+
+  // A list never runs off the shelf, and is cut short only if it has got to the last entry.
+  claim if succeeds {
+    last = from + result - 1
+    result <= wanted and last <= shelved.size and (result == wanted or last == shelved.size)
+  }
+
   if not 1 <= from <= shelved.size { fail no_such_position(shelved) }
   min(wanted, shelved.size + 1 - from)
 }
