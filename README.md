@@ -38,7 +38,7 @@ Each is run as `librarian GRAMMAR COMMAND`.
 | `ask` | an answer for each `spell`, `parse`, `find` or `at` line on standard input, or `? ` and the reason that there's none |
 | `check` | the automata's sizes, and the first and last entries |
 
-`--below N` shelves only the numbers below N, and `--max-states N` changes the state limit from 1000000. Anywhere else that a number goes, here or in a grammar, `1500`, `1,500`, `1_500`, `20^3` and `15*10^2` all work.
+`--below N` shelves only the numbers below N, and `--max-states N` changes the state limit from 1000000. That limit takes plain digits. Anywhere else that a number goes, here or in a grammar, `1500`, `1,500`, `1_500`, `20^3` and `15*10^2` all work. Put `--` before a name that starts with a hyphen, as in `parse -- -.-`.
 
 The exit code is 1 if a question has no answer, 2 for a bad command line or a file that can't be read, 3 if the grammar is refused, and 101 if output was lost, as on a full disk. A closed pipe ends it quietly with 141.
 
@@ -121,7 +121,10 @@ The proofs hold for every grammar that's accepted and every size of shelf. They 
 - In a long `ask`, any answer that's drafted for a line is the right one for that line's question, of all four kinds (`draft_answers` in src/desk.stet). A line that gets no draft goes to the plain searches. The skimmer needs no proof, since its guess is compared with the entry.
 - The search behind `at` and `parse` always ends and can't crash, and nor can adding up an `at`'s number.
 
-Reading a number such as `20^3` can't overflow or crash.
+**Smaller things:**
+- Reading a number such as `20^3` can't overflow or crash.
+- Once its line has been cut into letters, the alphabet keeps them in that order.
+- The number of rows that `list` sets out to print is the count asked for, or else all that are left on the shelf.
 
 ### Checked at run time
 The proofs rely on these checks. One that failed would stop the tool, and not give a wrong answer.
@@ -129,7 +132,10 @@ The proofs rely on these checks. One that failed would stop the tool, and not gi
 - Minimizing ends at the start state, a template says each part at most once and calls only rules that exist, and the tracer has a path for each name.
 
 ### Only tested
-- **Reading a grammar,** including that the earliest line wins and that the alphabet keeps its order, and the value of a number in a question.
+- **Reading a grammar,** including that the earliest line wins, and the value of a number in a question. A long `ask` has its own reader of numbers, which is tested against the other.
+- **Getting from the command line, or from a line that the plain searches answer, to its question,** and the loop over a short `list`'s rows.
+- **Time and memory:** that the state limit keeps a costly grammar cheap (src/costs.tests), and that `ask` holds only a few megabytes of answers for each block of questions (src/bulk.tests). Claims say just that building the shared automaton counts each call that it follows, and that regrouping letters stops once its counted work passes the limit.
+- **That lost output is reported** (test/run.sh).
 - **Refusals:** that a faulty grammar gets its reason and doesn't just stop at a check, that the numbers in the reason show the fault, and that a sound grammar is accepted.
 - **The rest of a long job:** cutting the input into lines, copying drafts out in order, sharing the work among cores, and printing. The proof of `find` also takes it that a desk is only ever used with one language's tables.
 - **That the fast searches do answer,** and don't leave everything to the plain ones.
@@ -140,4 +146,4 @@ The tests check those, and the proved parts too:
 - On shelves of up to a quadrillion, for the samples and for made-up grammars, positions are compared with a count that's taken from the rules with no automaton (src/census.tests).
 - The samples make the round trips on 50,000 numbers each at full size, and a million English names are compared with `sort`.
 - The fast searches' answers are compared with the plain ones', on all of those grammars and on misspelled, malformed and very long lines.
-- A whole `ask` and `list` are run past the limits at which the tables give way (src/bulk.tests, test/full_size.sh). No test reaches the skimmer's limit on states, a failure to find its perfect hash, or four billion leaps.
+- A whole `ask` and `list` are run past the limits at which the tables give way (src/bulk.tests, test/full_size.sh). No test reaches the limit of four billion leaps, since the graph of junctions gives way long before.
