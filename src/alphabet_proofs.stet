@@ -115,8 +115,6 @@ proof fn chars_are_code_points(text: Str) {
 proof fn is_one_character(text: Str, character: Char) {
   require text.chars.remaining() == [character]
   claim text.bytes == utf8_of(Int(character))
-
-  utf8_back(text, utf8_of(Int(character)))
 }
 
 proof fn decodes(
@@ -223,7 +221,6 @@ pub proof fn characters_are_letters(alphabet: Alphabet, name: [Letter]) {
 
   if name.size > 0 {
     characters_are_letters(alphabet, name[1..])
-    prove alphabet.spellings[name[0]] == [alphabet.spellings[name[0]][0]]
     prove alphabet.spellings[name[0]] == [name[0]]
   }
 }

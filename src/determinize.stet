@@ -189,7 +189,6 @@ fn Explorer.explore(edit self, set: Int, members: [Member]) -> Ending? fails Cla
   for origin, first in reverse members {
     @stack.push(first)
     while @stack.pop() is some(member) {
-      invariant every advance in @advances { advance.is_true(members, @source) }
       invariant every each in @stack {
         @source.leads(first.state, [], each.number - first.number, each.state)
       }

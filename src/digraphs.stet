@@ -39,6 +39,8 @@ pub fn regroup(source: Dfa, letters: Alphabet, max_states: Int) -> List<DraftSta
   found.places.put(Place { state: source.states.size - 1, banned: [] }, ())
   while draft.size < found.places.size {
     invariant found.all().size > 0 and found.all()[0].state == source.states.size - 1
+
+    // Each state that's been drafted stands for the place with the same id.
     invariant every id, state in draft { is_true_state(state, found.all(), id, source, letters) }
 
     place = copy found.places.key_at(draft.size)
@@ -88,7 +90,7 @@ fn Progress.add_moves(
   // These are the spellings that can be read here, longest first.
   var longer = List<[Letter]>()
   for done, letter in letters.starting_with[character] {
-    invariant steps_left(@steps, max_states) > 0
+    invariant steps_left(@steps, max_states) > 0  // Each letter begins within the limit.
 
     spelling = letters.spellings[letter]
     @spend(spelling.size, max_states)

@@ -142,7 +142,6 @@ proof fn names_are_longest_splits(
     if moves.first_where(move => move.letter == name[0] and drafted(draft, move.target, name[1..]))
         is some(move) {
       names_are_longest_splits(draft, places, move.target, name[1..], source, letters)
-      prove is_true_step(places[id], name[0], places[move.target], source, letters)
     }
   }
 }

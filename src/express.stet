@@ -156,14 +156,9 @@ fn Builder.add_hub(edit self, id: Size) -> Bool {
 
   add_guide(edit @built.guide, @built.skipped[first_leap..], hub.shift)
   @built.hubs.push(hub)
-  prove @built.extends(tiled) and @built.extends(old @built)
   proof leaps_stay_true(tiled, @built, old @built.hubs.size, first_leap, tiled.leaps.size, count)
   proof hubs_stay_true(old @built, @built)
-  prove every index in 0..count { @built.guides(hub, index) } by {
-    prove is_guide(@built.guide[first_guide..], @built.skipped[first_leap..], hub.shift, index)
-  }
 
-  prove @built.is_true_at(old @built.hubs.size)
   true
 }
 

@@ -132,12 +132,6 @@ pub proof fn a_link_goes_back(automaton: Express, spot: Spot, leap: Int, link: L
     link.weight(),
     nfa.finish,
   )
-  places.light_paths_stay_on_the_shelf(
-    automaton.source,
-    from.members[earlier.member()],
-    automaton.rest(spot),
-    earlier.weight() + link.weight(),
-  )
 }
 
 pub proof fn a_whole_link_weighs_the_number(automaton: Express, index: Int, link: Link) {

@@ -154,7 +154,6 @@ fn Builder.enter(edit self, outer: Use, next: StateId) -> StateId fails Refusal 
   }
 
   entry = @fork(starts, 0)
-  prove every saying in @said[entry] { goal.has(saying) } by { prove saying.plus(0) == saying }
   @entries[(outer, next)] = entry
   entry
 }

@@ -332,7 +332,6 @@ proof fn a_name_is_worded(
     ]))
 
   (a, b, c) = (text_of(book.text, before), text_of(book.text, name), text_of(book.text, after))
-  grammar.one_piece_says_its_text(language, :call(rule, :quotient), quotient, 0, b)
   one_more_is_said(glossary, all[from..to], at - from, quotient, 0, a, b)
 }
 

@@ -276,7 +276,6 @@ inline fn Phrasebook.say_all<L: Listener>(
       }
       :call(rule, :quotient) => {
         @say(rule, quotients, edit items, edit listener)
-        prove remainders.of(items) == remainders.of(earlier)
         proof a_call_is_heard(self, id, rule, :quotient, qs, rs, heard, listener.heard())
       }
       :call(rule, :remainder) => {

@@ -372,7 +372,6 @@ proof fn reordering_a_part(
   claim group.is_reordered(first, third)
 
   rest = second[part.end..group.end]
-  tallies_join(part.of(second), rest)
   tallies_join(part.of(third), rest)
 }
 
@@ -407,7 +406,6 @@ proof fn each_lane_hears_its_phrase(
   decreases items.size
 
   if items.last() is some(last) {
-    tallies_join(items[..items.size - 1], [last])
     each_lane_hears_its_phrase(book, heard, page, word, items[..items.size - 1], lane)
   }
 }

@@ -40,10 +40,6 @@ pub simd fn Searches.run(edit self, automaton: Express, indexes: [Amount]) {
 
   @steps.grow_to(indexes.size, Step {})
   for lane, index in indexes {
-    invariant every i in 0..lane {
-      @steps[i].index == indexes[i] and @steps[i].place == express.start and @steps[i].lane == i
-    }
-
     @steps[lane] = Step { index, place: express.start, lane: Lane(lane) }
   }
 
@@ -99,9 +95,6 @@ inline fn take_steps(
     invariant going_on <= done
       and (old history).is_prefix_of(history)
       and history.size == old history.size + done
-    invariant every i in 0..done {
-      follows(automaton, history[first + i], steps[i], history[first + i + 1])
-    }
 
     invariant are_in_turn(
       automaton,
