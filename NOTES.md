@@ -1,22 +1,24 @@
 # Notes
 
 ## Open questions
-The spec is silent on these, so each has a working answer.
-- **Is zero on the shelf?** Yes. The shelf holds 0 to 999,999,999,999,999, so a grammar with no word for zero misses a number.
-- **Where does counting start?** The first place is 1, so the trillionth is 10^12 and the last is 10^15.
-- **Do spaces and hyphens count in the order?** Yes. They are letters, and the grammar's alphabet says where they go.
-- **Should reading a grammar have a limit of its own?** It has none, and the state limit starts only once it's read. Splitting words into letters takes quadratic time at worst: about 15 s for 20,000 letters that start alike and a word of 200,000 characters.
+The ticket on selections is silent on these, so each has a working answer.
+- **Do `spell`, `parse` and `check` refuse a selection that outgrows the state limit?** No. They check its options, but never build it. `ask` always builds it, before it reads a line.
+- **If both the grammar and a selection's text are faulty, which is reported?** The grammar, since the text is read by its alphabet.
 
 ## Rules that must always hold
 1. Parsing a number's spelling gives that number back, and text that is no number's spelling is never given a meaning.
 2. Asking for the entry at a number's position gives that number back.
 3. The shelf's order is the one I'd get by spelling every number and sorting the names by the language's own alphabet.
 4. A grammar that misses a number or gives two the same name is refused, with numbers that really show the fault. A sound one within the limits is accepted.
-5. A grammar that outgrows the state limit is refused with a reason. No grammar or query crashes the tool.
+5. A grammar or a selection that outgrows the state limit is refused with a reason, and cheaply. No grammar, selection or query crashes the tool.
 6. Each sample language compiles in seconds at most, and then thousands of queries take a moment.
 7. A long `ask` or `list` prints exactly what the same questions would get one at a time, in order, on any number of cores.
+8. A selection has exactly the entries that I'd get by listing the whole shelf and keeping those that fit, in the same order, and `count` agrees with it.
+9. Under the same selection, the entry at a number's position is that number, whether asked alone or in a long `ask` or `list`.
 
 ## Other rules
+- Zero is on the shelf, so a grammar with no word for zero misses a number.
+- Reading a grammar has no limit. The state limit starts only once it's read.
 - Text is compared character by character, with no case folding or Unicode normalization. A query has to be typed as the grammar writes it.
 - The characters `{ } [ ] | "` and control characters, including line separators and marks of text direction, can't be in a letter.
 - A character that's listed only inside longer letters can't stand alone in a word. If a join strands one, as "n" + "gh" does when "ng" is a letter, it sorts after every listed letter. Such characters are in the order that the alphabet first shows them.
@@ -26,4 +28,9 @@ The spec is silent on these, so each has a working answer.
 - Rules can call each other at most 1,000 deep, which keeps the tool inside its stack.
 - `ask` prints exactly one line for each line that it reads, even a blank one, and doesn't trim a name. It answers what it has read without waiting for more. It exits with 1 at the end if any had no answer.
 - Lost output is reported ahead of any other failure, so exit code 1 from `ask` means that every line was still printed.
-- `list` stops early where the shelf ends, but a `--from` that's off the shelf is an error.
+- `list` stops early where the shelf or the selection ends, but a `--from` that's past that is an error. So an empty selection lists nothing with no `--from`, and is an error with `--from 1`.
+- A selection's option takes the next argument even if that starts with a hyphen, since a hyphen can be a letter.
+- LETTERS may be empty, and a letter that's in it twice counts once. An empty pattern fits only a name whose letters are all ignored.
+- Brackets in a pattern have no ranges or negation, and can't name an ignored letter either.
+- `--length` has to stay below 10^15, as a grammar's range does.
+- Building a selection is one more stage under the state limit, and finding its smallest and largest numbers is another. So `count` can need a higher limit than `list`.
