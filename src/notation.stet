@@ -14,7 +14,7 @@ type Statement { line_number: Int, text: Str }
 type Section { name: Text, body: List<Statement> }
 
 // What a line says before its colon.
-type Heading { low: Amount, high: Amount, divisor: Divisor? }
+pub type Heading { pub low: Amount, pub high: Amount, divisor: Divisor? }
 
 const blanks = ascii_set(" \t")
 
@@ -151,7 +151,7 @@ fn parse_heading(text: Str) -> Heading {
 }
 
 // Reads 7, 7..9, 7..<10 or 7.. (which has no end).
-fn parse_range(text: Str) -> Heading {
+pub fn parse_range(text: Str) -> Heading {
   (start, end) = text.cut_text("..")
   low = parse_number(start)
   high = match end {

@@ -1,0 +1,18 @@
+// The least and the most of some numbers.
+
+pub data Bounds { least: Int, most: Int }
+
+pub fn Bounds.only(number: Int) -> Bounds { Bounds { least: number, most: number } }
+pub fn Bounds.plus(self, more: Int) -> Bounds { Bounds { least: @least + more, most: @most + more } }
+
+// Returns none if no number is within both.
+pub fn Bounds.overlap(self, other: Bounds) -> Bounds? {
+  (least, most) = (max(@least, other.least), min(@most, other.most))
+  if least <= most { Bounds { least, most } } else { none }
+}
+
+// Widens these to take in the others, if there are any.
+pub fn Bounds.including(self, others: Bounds?) -> Bounds {
+  other = others else return self
+  Bounds { least: min(@least, other.least), most: max(@most, other.most) }
+}

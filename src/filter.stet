@@ -1,0 +1,80 @@
+// What a puzzle asks of a name, and what it still asks once some letters have been read.
+
+import ./alphabet { Alphabet, Letter }
+import ./bounds { Bounds }
+import ./notation
+import ./pattern { Pattern, Spot, parse_letters }
+import ./templates { Mistake }
+
+// The options as they were typed.
+pub data Wording {
+  shape: Text? = none,
+  required: Text? = none,
+  forbidden: Text? = none,
+  lengths: Text? = none,
+  ignored: Text? = none,
+}
+
+pub data BadOption { reason: Text }
+
+pub data Filter {
+  shape: Pattern,
+  required: Set<Letter>,
+  forbidden: Set<Letter>,
+  lengths: Bounds,
+  ignored: Set<Letter>,
+}
+
+// Returns none if no option is given that could leave a name out.
+pub fn parse(wording: Wording, letters: Alphabet) -> Filter? fails BadOption {
+  parsed = Filter {
+    shape: in_option("--match", () => pattern.parse(wording.shape else "*", letters)),
+    required: parse_set("--with", wording.required, letters),
+    forbidden: parse_set("--without", wording.forbidden, letters),
+    lengths: parse_lengths(wording.lengths else "0.."),
+    ignored: parse_set("--ignore", wording.ignored, letters),
+  }
+
+  if parsed.shape.letters().first_where(letter => parsed.ignored.has(letter)) is some(named) {
+    fail BadOption { reason: "--match: \"{letters.text_of(named)}\" is an ignored letter" }
+  }
+
+  if wording == (Wording { ignored: wording.ignored }) { none } else { parsed }
+}
+
+fn parse_set(option: Str, text: Text?, letters: Alphabet) -> Set<Letter> fails BadOption {
+  Set.of(in_option(option, () => parse_letters(text else "", letters)))
+}
+
+fn parse_lengths(text: Str) -> Bounds fails BadOption {
+  range = in_option("--length", () => notation.parse_range(text))
+  Bounds { least: range.low, most: range.high - 1 }
+}
+
+// Says which option has the mistake.
+fn in_option<T>(option: Str, read: fn() -> T fails Mistake) -> T fails BadOption {
+  read() catch mistake { fail BadOption { reason: "{option}: {mistake.message}" } }
+}
+
+// The rest of a name has to fit the pattern from one of the spots on, have each missing letter, and
+// be of one of the lengths.
+pub data Needs { spots: List<Spot>, missing: List<Letter>, lengths: Bounds }
+
+pub fn Filter.first_needs(self) -> Needs {
+  Needs { spots: [0], missing: @required.keys(), lengths: @lengths }
+}
+
+// Returns none if this letter rules the name out.
+pub fn Filter.after(self, needs: Needs, letter: Letter) -> Needs? {
+  if @forbidden.has(letter) { return none }
+  missing = needs.missing.filter(each => each != letter)
+  if @ignored.has(letter) { return Needs { ..needs, missing } }
+  spots = @shape.after(needs.spots, letter)
+  if spots.is_empty() { none } else { Needs { spots, missing, lengths: needs.lengths.plus(-1) } }
+}
+
+pub fn Filter.can_end(self, needs: Needs) -> Bool {
+  @shape.can_end(needs.spots)
+    and needs.missing.is_empty()
+    and needs.lengths.least <= 0 <= needs.lengths.most
+}
