@@ -3,7 +3,10 @@
 pub data Bounds { least: Int, most: Int }
 
 pub fn Bounds.only(number: Int) -> Bounds { Bounds { least: number, most: number } }
-pub fn Bounds.plus(self, more: Int) -> Bounds { Bounds { least: @least + more, most: @most + more } }
+
+pub fn Bounds.plus(self, more: Int) -> Bounds {
+  Bounds { least: @least + more, most: @most + more }
+}
 
 // Returns none if no number is within both.
 pub fn Bounds.overlap(self, other: Bounds) -> Bounds? {

@@ -36,10 +36,11 @@ pub type Tables {
   claim @by_bytes.is_sound() and identical(@by_bytes.source, @automaton.source)
   claim every index in 0..@size { @automaton.source.text_at(index).size <= @longest }
 
-// Returns none for a language whose tables would be too large to help.
+// Returns none for a language whose tables would be too large to help, and for a selection.
 pub fn Tables.of(shelved: Library, step_worth: Int) -> Tables? {
   claim if result is some(tables) { identical(tables.source(), shelved) }
 
+  if shelved.selection is not none { return none }
   (automaton, (skimming, book)) = parallel.both_complete(
     () => Express.of(shelved, step_worth),
     () => parallel.both_complete(

@@ -70,12 +70,13 @@ const runs_per_leap = 4
 const max_leaps = 1 << 32
 
 // `worth` is what a step is worth, as `choose_hubs` takes it. Returns none for a language whose
-// tables would be too large to help.
+// tables would be too large to help, and for a selection.
 pub fn Express.of(shelved: Library, worth: Int) -> Express? {
   claim if result is some(automaton) {
     automaton.is_sound() and identical(automaton.source, shelved)
   }
 
+  if shelved.selection is not none { return none }
   graph = try Graph.of(shelved, max_graph_size)
   is_hub = graph.choose_hubs(worth)
   var hub_ids = List<u32?>(), hub_count: u32 = start

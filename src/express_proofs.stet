@@ -3,7 +3,8 @@
 part of express
 
 pub spec fn Express.is_sound(self) -> Bool {
-  @hubs.size == @places.size > start
+  @source.selection is none
+    and @hubs.size == @places.size > start
     and @places[start] == places.entrance(@source)
     and @is_true_so_far()
     and @has_spare_text(sheet.slack)

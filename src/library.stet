@@ -6,6 +6,7 @@ import ./alphabet { Alphabet, Letter }
 import ./determinize { Clash, determinize }
 import ./dfa { Dfa }
 import ./digraphs
+import ./filter { Filter }
 import ./grammar { Grammar }
 import ./minimize { drafted, minimize }
 import ./nfa { Nfa, Route }
@@ -13,6 +14,7 @@ import ./notation
 import ./numbers
 import ./plan
 import ./refusal { Refusal }
+import ./selection { narrow }
 import ./tracer { Tracer }
 
 pub type ShelfSize = Int where 1 <= it <= numbers.quadrillion
@@ -29,10 +31,14 @@ pub type Library {
   pub readonly parser: Nfa,
   pub readonly shelf: Dfa,
   pub readonly tracer: Tracer?,
+
+  // The names that positions are counted among, unless that's the whole shelf.
+  pub readonly selection: Dfa? = none,
 }
   claim reads_only_names(@parser, @grammar, @size)
   claim @shelf.count() == @size and has_only_paths(@shelf, @parser, @grammar.alphabet)
   claim if @tracer is some(record) { record.is_true_to(@parser) }
+  claim if @selection is some(kept) { is_part_of(kept, @shelf) }
 
 // Positions start at 1.
 pub data Entry { position: Int, number: Int, name: Text }
@@ -94,6 +100,17 @@ fn in_letters(
 
   shelf
 }
+
+// Returns the library with positions that count only the names which pass the filter.
+pub fn Library.select(take self, wanted: Filter, max_states: StateLimit) -> Library fails Refusal {
+  kept = narrow(@shelf, wanted, max_states)
+  Library { ..self, selection: kept }
+}
+
+pub fn Library.selected(self) -> read Dfa { @selection else @shelf }
+
+// How many entries are selected.
+pub fn Library.count(self) -> numbers.Amount { @selected().count() }
 
 pub data StateCounts { shared: Int, deterministic: Int }
 
@@ -161,11 +178,11 @@ pub fn Library.parse(self, name: Str) -> Int? {
   number
 }
 
-// Returns none if the number isn't on the shelf.
+// Returns none if the number isn't selected.
 pub fn Library.position_of(self, number: Int) -> Int? {
-  claim (result is not none) == (0 <= number < @size)
+  claim (result is not none) == @is_selected(number)
   claim if result is some(position) {
-    1 <= position <= @size and @is_named(number, @text_at(position - 1))
+    1 <= position <= @count() and @is_named(number, @text_at(@shelf_index(position)))
   }
 
   claim never panics except [Grammar.say, "deep recursion"]
@@ -173,23 +190,23 @@ pub fn Library.position_of(self, number: Int) -> Int? {
   name = try @spell(number)
   proof a_name_is_a_path(self, number, name)
   letters = @grammar.alphabet.split(name) else panic("a name uses the alphabet")
-  1 + (@shelf.index_of(letters) else panic("every name is on the shelf"))
+  1 + (try @selected().index_of(letters))
 }
 
-// Returns none if the shelf has no such position.
+// Returns none if the selection has no such position.
 pub fn Library.entry_at(self, position: Int) -> Entry? {
-  claim (result is not none) == (1 <= position <= @size)
+  claim (result is not none) == (1 <= position <= @count())
   claim if result is some(entry) {
     entry.position == position
-      and entry.name.bytes == @text_at(position - 1)
+      and entry.name.bytes == @text_at(@shelf_index(position))
       and @is_named(entry.number, entry.name)
   }
 
   claim never panics except [Nfa.parse]
 
-  if not 1 <= position <= @size { return none }
-  proof every_entry_is_a_name(self, position - 1)
-  name = @grammar.alphabet.write(@shelf.name_at(position - 1))
+  if not 1 <= position <= @count() { return none }
+  proof every_entry_is_a_name(self, @shelf_index(position))
+  name = @grammar.alphabet.write(@selected().name_at(position - 1))
   Entry { position, number: @meaning_of(name), name }
 }
 

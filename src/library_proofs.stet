@@ -15,6 +15,16 @@ pub spec fn Library.text_at(self, index: Int) -> [u8] {
   @grammar.alphabet.written(@shelf.entry(index))
 }
 
+pub spec fn Library.is_selected(self, number: Int) -> Bool {
+  0 <= number < @size and if @selection is some(kept) { kept.has(@shelf.entry(@index_for(number))) }
+}
+
+// Where the entry at this position of the selection is on the whole shelf.
+pub spec fn Library.shelf_index(self, position: Int) -> Int {
+  kept = @selection else return position - 1
+  @shelf.rank(kept.entry(position - 1))
+}
+
 pub proof fn parsing_a_spelling_gives_its_number(shelved: Library, number: Int) {
   claim if shelved.spell(number) returns some(name) and shelved.parse(name) returns meaning {
     meaning == number
@@ -94,6 +104,12 @@ spec fn is_a_path(name: [Letter], parser: Nfa, letters: Alphabet) -> Bool {
 spec fn has_only_paths(shelf: Dfa, parser: Nfa, letters: Alphabet) -> Bool {
   every name: List<Letter> {
     if shelf.has(name) { is_a_path(name, parser, letters) }
+  }
+}
+
+spec fn is_part_of(kept: Dfa, shelf: Dfa) -> Bool {
+  every name: List<Letter> {
+    if kept.has(name) { shelf.has(name) }
   }
 }
 

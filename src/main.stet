@@ -4,6 +4,7 @@ import cli
 import io
 import system
 import ./bulk
+import ./filter { BadOption, Wording }
 import ./library { Library, StateLimit }
 import ./numbers { Written }
 import ./queries { Unanswered }
@@ -14,8 +15,16 @@ data Options {
   grammar: cli.File,
   below: Bound?,  // shelve only the numbers below this (default: 10^15)
   max_states: StateLimit = library.default_max_states,  // refuse a larger automaton
+  shape: Once,  // select names that fit: ? is a letter, * any run, and [aei] one of those
+  required: Once,  // select names that have each of these letters
+  without: Once,  // select names that have none of these letters
+  length: Once,  // select names with this many letters: 7, 7..9, 7..<10 or 7..
+  ignore: Once,  // have --match and --length pass over these letters
   command: Command,
 }
+
+// As an optional, an option that's given twice would silently lose its first value.
+type Once = List<cli.AnyText> where it.size <= 1, "was given twice"
 
 type Bound = Written where it.value > 0, "has to be at least 1"
 
@@ -38,10 +47,30 @@ const default_count = 20
 Stretch is cli.Cli { from as "--from POSITION", count as "--count N" }
 
 Options is cli.Cli {
-  grammar as "GRAMMAR", below as "--below N", command as "COMMAND"
+  grammar as "GRAMMAR",
+  below as "--below N",
+  shape as "--match PATTERN",
+  required as "--with LETTERS",
+  without as "--without LETTERS",
+  length as "--length RANGE",
+  ignore as "--ignore LETTERS",
+  command as "COMMAND"
 }
 
+fn Options.wording(self) -> Wording {
+  Wording {
+    shape: @shape.first()?.text(),
+    required: @required.first()?.text(),
+    forbidden: @without.first()?.text(),
+    lengths: @length.first()?.text(),
+    ignored: @ignore.first()?.text(),
+  }
+}
+
+data RefusedSelection { reason: Refusal }
+
 const unanswered_code: u8 = 1
+const bad_option_code: u8 = 2
 const unreadable_code: u8 = 2
 const refused_code: u8 = 3
 
@@ -57,8 +86,10 @@ fn main() -> u8 {
 
     return match failure {
       Unanswered(e) => report(unanswered_code, e.reason)
+      BadOption(e) => report(bad_option_code, e.reason)
       io.Error(e) => report(unreadable_code, "{e}")
       Refusal(e) => report(refused_code, "{options.grammar.text()} is refused: {e}")
+      RefusedSelection(e) => report(refused_code, "the selection is refused: {e.reason}")
     }
   }
 
@@ -66,20 +97,28 @@ fn main() -> u8 {
 }
 
 fn run(options: Options) {
-  size = options.below?.value else numbers.quadrillion
-  shelved = library.compile(io.read_text(options.grammar.path()), size, options.max_states)
+  shelved = open_library(options)
   match options.command {
     :spell(number) => Console.print(queries.answer(shelved, :spell, number))
     :parse(name) => Console.print(queries.answer(shelved, :parse, name))
     :find(number) => Console.print(queries.answer(shelved, :find, number))
     :at(position) => Console.print(queries.answer(shelved, :at, position))
     :list(stretch) => {
+      if stretch.from is none and shelved.count() == 0 { return }
       (from, count) = (stretch.from?.value else 1, stretch.count?.value else default_count)
       bulk.list(shelved, from, count)
     }
     :ask => answer_input(shelved)
     :check => Console.print(queries.summary(shelved))
   }
+}
+
+fn open_library(options: Options) -> Library {
+  size = options.below?.value else numbers.quadrillion
+  shelved = library.compile(io.read_text(options.grammar.path()), size, options.max_states)
+  wanted = filter.parse(options.wording(), shelved.grammar.alphabet) else return shelved
+  if options.command is :spell(_) | :parse(_) | :check { return shelved }
+  shelved.select(wanted, options.max_states) catch reason { fail RefusedSelection { reason } }
 }
 
 fn answer_input(shelved: Library) {

@@ -24,10 +24,11 @@ pub spec fn is_answer(
     :parse => any meaning: Int {
       shelved.is_named(meaning, name) and reply == signed_decimal(meaning)
     }
-    :find => any index in 0..shelved.size {
-      shelved.is_named(number, shelved.text_at(index)) and reply == signed_decimal(index + 1)
+    :find => any index in 0..shelved.count() {
+      shelved.is_named(number, shelved.text_at(shelved.shelf_index(index + 1)))
+        and reply == signed_decimal(index + 1)
     }
-    :at => 1 <= number <= shelved.size and reply == row_text(shelved, number)
+    :at => 1 <= number <= shelved.count() and reply == row_text(shelved, number)
   }
 }
 
@@ -46,13 +47,17 @@ pub fn answer(shelved: Library, question: Question, subject: Str) -> Text fails 
   claim succeeds == match (question, numbers.parse(subject)) {
     (:parse, _) => any number: Int { shelved.is_named(number, subject) }
     (_, none) => false
-    (:at, some(position)) => 1 <= position <= shelved.size
-    (_, some(number)) => number < shelved.size
+    (:at, some(position)) => 1 <= position <= shelved.count()
+    (:find, some(number)) => shelved.is_selected(number)
+    (:spell, some(number)) => number < shelved.size
   }
 
   match question {
     :spell => shelved.spell(read_number(subject)) else fail off_the_shelf(shelved)
-    :find => "{shelved.position_of(read_number(subject)) else fail off_the_shelf(shelved)}"
+    :find => {
+      number = read_number(subject)
+      "{shelved.position_of(number) else fail not_selected(shelved, number)}"
+    }
     :parse => {
       number = shelved.parse(subject)
         else fail Unanswered { reason: "no number on the shelf is named {quoted(subject)}" }
@@ -75,7 +80,7 @@ pub fn answer_line(shelved: Library, line: [u8]) -> Text fails Unanswered {
   fail Unanswered { reason: "expected spell NUMBER, parse NAME, find NUMBER or at POSITION" }
 }
 
-// Passes on `count` rows, or fewer if the shelf ends first.
+// Passes on `count` rows, or fewer if the selection ends first.
 pub fn list<E>(shelved: Library, from: Amount, count: Amount, print: fn(Str) fails E) {
   for position in from..from + row_count(shelved, from, count) {
     print(row_at(shelved, position) else panic("the position was checked"))
@@ -83,19 +88,21 @@ pub fn list<E>(shelved: Library, from: Amount, count: Amount, print: fn(Str) fai
 }
 
 pub fn row_count(shelved: Library, from: Amount, wanted: Amount) -> Amount fails Unanswered {
-  claim succeeds == (1 <= from <= shelved.size)
+  claim succeeds == (1 <= from <= shelved.count())
 
-  // A list never runs off the shelf, and is cut short only if it has got to the last entry.
+  // A list never runs off the selection, and is cut short only if it has got to the last entry.
   claim if succeeds {
     last = from + result - 1
-    result <= wanted and last <= shelved.size and (result == wanted or last == shelved.size)
+    result <= wanted and last <= shelved.count() and (result == wanted or last == shelved.count())
   }
 
-  if not 1 <= from <= shelved.size { fail no_such_position(shelved) }
-  min(wanted, shelved.size + 1 - from)
+  if not 1 <= from <= shelved.count() { fail no_such_position(shelved) }
+  min(wanted, shelved.count() + 1 - from)
 }
 
 pub fn summary(shelved: Library) -> Text {
+  require shelved.selection is none
+
   first = shelved.entry_at(1) else panic("a shelf is never empty")
   last = shelved.entry_at(shelved.size) else panic("a shelf is never empty")
   states = shelved.state_counts()
@@ -113,9 +120,9 @@ pub spec fn row_text(shelved: Library, position: Int) -> [u8] {
 
   signed_decimal(position)
     + "\t"
-    + signed_decimal(shelved.number_for(position - 1))
+    + signed_decimal(shelved.number_for(shelved.shelf_index(position)))
     + "\t"
-    + shelved.text_at(position - 1)
+    + shelved.text_at(shelved.shelf_index(position))
 }
 
 // The lines for the positions up to `end`.
@@ -130,11 +137,11 @@ pub spec fn rows_text(shelved: Library, from: Int, end: Int) -> [u8] {
 }
 
 fn row_at(shelved: Library, position: Int) -> Text? {
-  claim (result is not none) == (1 <= position <= shelved.size)
+  claim (result is not none) == (1 <= position <= shelved.count())
   claim if result is some(row) { row.bytes == row_text(shelved, position) }
 
   entry = try shelved.entry_at(position)
-  proof library.an_entry_has_one_number(shelved, position - 1, entry.number)
+  proof library.an_entry_has_one_number(shelved, shelved.shelf_index(position), entry.number)
   "{entry.position}\t{entry.number}\t{entry.name}"
 }
 
@@ -147,8 +154,15 @@ fn off_the_shelf(shelved: Library) -> Unanswered {
   Unanswered { reason: "the shelf holds the numbers from 0 to {shelved.size - 1}" }
 }
 
+fn not_selected(shelved: Library, number: Int) -> Unanswered {
+  if shelved.selection is none { return off_the_shelf(shelved) }
+  why = if number < shelved.size { "" } else { ", since {off_the_shelf(shelved).reason}" }
+  Unanswered { reason: "{number} isn't selected{why}" }
+}
+
 fn no_such_position(shelved: Library) -> Unanswered {
-  Unanswered { reason: "positions run from 1 to {shelved.size}" }
+  if shelved.count() == 0 { return Unanswered { reason: "no entry is selected" } }
+  Unanswered { reason: "positions run from 1 to {shelved.count()}" }
 }
 
 fn quoted(text: Str) -> Text { "\"{printf.replace_control_chars(text)}\"" }
