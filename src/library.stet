@@ -3,9 +3,11 @@
 part library_proofs
 
 import ./alphabet { Alphabet, Letter }
+import ./bounds { Bounds }
 import ./determinize { Clash, determinize }
 import ./dfa { Dfa }
 import ./digraphs
+import ./extremes
 import ./filter { Filter }
 import ./grammar { Grammar }
 import ./minimize { drafted, minimize }
@@ -111,6 +113,12 @@ pub fn Library.selected(self) -> read Dfa { @selection else @shelf }
 
 // How many entries are selected.
 pub fn Library.count(self) -> numbers.Amount { @selected().count() }
+
+// The smallest and largest numbers that are selected, or none if there are none.
+pub fn Library.number_bounds(self, max_states: StateLimit) -> Bounds? fails Refusal {
+  kept = @selection else return Bounds { least: 0, most: @size - 1 }
+  extremes.find(@parser, kept, @grammar.alphabet, max_states)
+}
 
 pub data StateCounts { shared: Int, deterministic: Int }
 

@@ -34,6 +34,7 @@ type Command =
   | find(number: Text)   // print a number's position on the shelf
   | at(position: Text)   // print the entry at a position, counting from 1
   | list(Stretch)        // print a run of entries, in order
+  | count                // print how many entries are selected, and the smallest and largest
   | ask                  // answer spell, parse, find and at lines from standard input
   | check                // say that the grammar is sound, or why it isn't
 
@@ -108,6 +109,9 @@ fn run(options: Options) {
       (from, count) = (stretch.from?.value else 1, stretch.count?.value else default_count)
       bulk.list(shelved, from, count)
     }
+    :count => Console.print(queries.tally(shelved, options.max_states) catch reason {
+      fail RefusedSelection { reason }
+    })
     :ask => answer_input(shelved)
     :check => Console.print(queries.summary(shelved))
   }

@@ -1,6 +1,6 @@
 // These tests run the real main on a simulated machine.
 import server/scenarios { CommandResult, run_command, write_file }
-import ./helpers { english, tiny }
+import ./helpers { dunnish, english, tiny, tlachi }
 
 fn with_tool(scene: fn()) {
   scenarios.run(main, autostart: false, files: [("english", english)], scene)
@@ -229,5 +229,27 @@ test "a long list or ask keeps to the selection" with scenarios {
 
     expect run_command("english list --below 5000 --count 5000 --without v") == printed(rows)
     expect run_command("english ask --below 5000 --without v", input: questions) == printed(answers)
+  })
+}
+
+test "count prints how many are selected, the smallest and the largest" with scenarios {
+  with_tool(() => {
+    write_file("tlachi", tlachi)
+    write_file("dunnish", dunnish)
+    expect run_command("english count --without e") == printed("3199999\t2\t66066066066066\n")
+    expect run_command("tlachi count --match 'yetl*' --with tz --without u")
+      == printed("14520\t480400\t639999\n")
+    expect run_command("dunnish count --with 'n|g' --without ng --length '0..<12'")
+      == printed("35\t10\t6687075336192\n")
+    expect run_command("english count --with k") == printed("0\n")
+    expect run_command("english count --with z") == printed("1\t0\t0\n")
+  })
+}
+
+test "with no selection, count covers the whole shelf" with scenarios {
+  with_tool(() => {
+    all = each("", "--ignore e", "--match '*'")
+    expect run_command("english count {all}") == printed("1000000000000000\t0\t999999999999999\n")
+    expect run_command("english count --below 12 {all}") == printed("12\t0\t11\n")
   })
 }

@@ -1,8 +1,9 @@
 // Questions as they're typed, and answers as they're printed.
 
 import printf
-import ./library { Library }
+import ./library { Library, StateLimit }
 import ./numbers { Amount }
+import ./refusal { Refusal }
 
 pub type Question = spell | parse | find | at
 
@@ -98,6 +99,12 @@ pub fn row_count(shelved: Library, from: Amount, wanted: Amount) -> Amount fails
 
   if not 1 <= from <= shelved.count() { fail no_such_position(shelved) }
   min(wanted, shelved.count() + 1 - from)
+}
+
+// What `count` prints.
+pub fn tally(shelved: Library, max_states: StateLimit) -> Text fails Refusal {
+  found = shelved.number_bounds(max_states) else return "0"
+  "{shelved.count()}\t{found.least}\t{found.most}"
 }
 
 pub fn summary(shelved: Library) -> Text {

@@ -44,7 +44,8 @@ expect_exit 101 on_full_disk ask < one_unanswered
 expect_text err 'standard output'
 
 # Lost output is reported by every command, short or long, however it would otherwise have ended.
-for command in 'spell 8' 'parse eight' 'find 8' 'at 1' check list 'list --count 10^15'; do
+for command in 'spell 8' 'parse eight' 'find 8' 'at 1' check count list 'list --count 10^15' \
+  'list --count 10^15 --with e'; do
   expect_exit 101 on_full_disk $command
   expect_text err 'standard output'
 done
