@@ -2,6 +2,8 @@
 
 pub data Bounds { least: Int, most: Int }
 
+pub spec fn Bounds.has(self, number: Int) -> Bool { @least <= number <= @most }
+
 pub fn Bounds.only(number: Int) -> Bounds { Bounds { least: number, most: number } }
 
 pub fn Bounds.plus(self, more: Int) -> Bounds {

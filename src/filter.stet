@@ -25,6 +25,18 @@ pub data Filter {
   ignored: Set<Letter>,
 }
 
+// What it is to be selected.
+pub spec fn Filter.passes(self, name: [Letter]) -> Bool {
+  @shape.fits_from(0, @visible(name))
+    and (every letter in @required { name.has(letter) })
+    and (every letter in name { not @forbidden.has(letter) })
+    and @lengths.has(@visible(name).size)
+}
+
+pub spec fn Filter.visible(self, name: [Letter]) -> [Letter] {
+  name.filter(letter => not @ignored.has(letter))
+}
+
 // Returns none if no option is given that could leave a name out.
 pub fn parse(wording: Wording, letters: Alphabet) -> Filter? fails BadOption {
   parsed = Filter {
@@ -60,12 +72,28 @@ fn in_option<T>(option: Str, read: fn() -> T fails Mistake) -> T fails BadOption
 // be of one of the lengths.
 pub data Needs { spots: List<Spot>, missing: List<Letter>, lengths: Bounds }
 
+pub spec fn Filter.meets(self, needs: Needs, rest: [Letter]) -> Bool {
+  @shape.fits_any(needs.spots, @visible(rest))
+    and (every letter in needs.missing { rest.has(letter) })
+    and (every letter in rest { not @forbidden.has(letter) })
+    and needs.lengths.has(@visible(rest).size)
+}
+
 pub fn Filter.first_needs(self) -> Needs {
+  claim every name: List<Letter> { @meets(result, name) == @passes(name) }
+
   Needs { spots: [0], missing: @required.keys(), lengths: @lengths }
 }
 
 // Returns none if this letter rules the name out.
 pub fn Filter.after(self, needs: Needs, letter: Letter) -> Needs? {
+  claim every rest: List<Letter> {
+    @meets(needs, [letter] + rest) == (result is some(next) and @meets(next, rest))
+  } by {
+    prove @visible([letter] + rest)
+      == if @ignored.has(letter) { @visible(rest) } else { [letter] + @visible(rest) }
+  }
+
   if @forbidden.has(letter) { return none }
   missing = needs.missing.filter(each => each != letter)
   if @ignored.has(letter) { return Needs { ..needs, missing } }
@@ -74,6 +102,8 @@ pub fn Filter.after(self, needs: Needs, letter: Letter) -> Needs? {
 }
 
 pub fn Filter.can_end(self, needs: Needs) -> Bool {
+  claim result == @meets(needs, [])
+
   @shape.can_end(needs.spots)
     and needs.missing.is_empty()
     and needs.lengths.least <= 0 <= needs.lengths.most

@@ -105,6 +105,11 @@ fn in_letters(
 
 // Returns the library with positions that count only the names which pass the filter.
 pub fn Library.select(take self, wanted: Filter, max_states: StateLimit) -> Library fails Refusal {
+  claim if succeeds {
+    identical(result, Library { ..old self, selection: result.selection })
+      and result.is_selected_by(wanted)
+  }
+
   kept = narrow(@shelf, wanted, max_states)
   Library { ..self, selection: kept }
 }
@@ -198,6 +203,7 @@ pub fn Library.position_of(self, number: Int) -> Int? {
   name = try @spell(number)
   proof a_name_is_a_path(self, number, name)
   letters = @grammar.alphabet.split(name) else panic("a name uses the alphabet")
+  proof if @selected().has(letters) { dfa.a_name_is_the_entry_at_its_rank(@selected(), letters) }
   1 + (try @selected().index_of(letters))
 }
 
@@ -213,6 +219,7 @@ pub fn Library.entry_at(self, position: Int) -> Entry? {
   claim never panics except [Nfa.parse]
 
   if not 1 <= position <= @count() { return none }
+  proof a_position_is_on_the_shelf(self, position)
   proof every_entry_is_a_name(self, @shelf_index(position))
   name = @grammar.alphabet.write(@selected().name_at(position - 1))
   Entry { position, number: @meaning_of(name), name }

@@ -55,6 +55,57 @@ pub proof fn a_number_is_the_entry_at_its_position(shelved: Library, number: Int
   }
 }
 
+pub spec fn Library.is_selected_by(self, wanted: Filter) -> Bool {
+  every name: List<Letter> {
+    @selected().has(name) == (@shelf.has(name) and wanted.passes(name))
+  }
+}
+
+pub proof fn a_selection_has_just_the_entries_that_pass(
+  shelved: Library,
+  wanted: Filter,
+  index: Int,
+) {
+  require shelved.is_selected_by(wanted), 0 <= index < shelved.size
+
+  spec name = shelved.shelf.entry(index)
+  claim wanted.passes(name)
+    == any position in 1..shelved.count() + 1 { shelved.shelf_index(position) == index }
+
+  every_entry_is_a_name(shelved, index)
+  if wanted.passes(name) {
+    dfa.a_name_is_the_entry_at_its_rank(shelved.selected(), name)
+    prove shelved.shelf_index(shelved.selected().rank(name) + 1) == index
+  } else {
+    prove every position in 1..shelved.count() + 1 { shelved.shelf_index(position) != index } by {
+      a_position_is_on_the_shelf(shelved, position)
+    }
+  }
+}
+
+pub proof fn a_selection_is_in_the_shelfs_order(shelved: Library, earlier: Int, later: Int) {
+  require 1 <= earlier < later <= shelved.count()
+  claim shelved.shelf_index(earlier) < shelved.shelf_index(later)
+
+  (a, b) = (shelved.selected().entry(earlier - 1), shelved.selected().entry(later - 1))
+  a_position_is_on_the_shelf(shelved, earlier)
+  a_position_is_on_the_shelf(shelved, later)
+  dfa.ranks_are_in_dictionary_order(shelved.selected(), a, b)
+  dfa.ranks_are_in_dictionary_order(shelved.shelf, a, b)
+}
+
+pub proof fn a_position_is_on_the_shelf(shelved: Library, position: Int) {
+  require 1 <= position <= shelved.count()
+
+  spec name = shelved.selected().entry(position - 1)
+  claim shelved.selected().has(name) and shelved.selected().rank(name) == position - 1
+  claim 0 <= shelved.shelf_index(position) < shelved.size
+    and shelved.shelf.entry(shelved.shelf_index(position)) == name
+
+  dfa.entries_have_their_rank(shelved.selected(), shelved.selected().states.size - 1, position - 1)
+  dfa.a_name_is_the_entry_at_its_rank(shelved.shelf, name)
+}
+
 // However two entries are split into the longest letters, the earlier is first in dictionary order.
 pub proof fn the_shelf_is_in_dictionary_order(
   shelved: Library,

@@ -1,5 +1,7 @@
 // Patterns such as "s?x*[ne]", which are matched a letter at a time.
 
+part pattern_proofs
+
 import scan
 import ./alphabet { Alphabet, Letter }
 import ./templates { Mistake }
@@ -8,6 +10,7 @@ pub type Slot = any_run | any_letter | one_of(Set<Letter>)
 
 // Two stars in a row are kept as one.
 pub type Pattern { slots: List<Slot> }
+  claim has_single_stars(@slots)
 
 // A place in a pattern, which is the number of slots before it.
 pub type Spot = Size
@@ -17,6 +20,8 @@ const marks = ascii_set("?*[")
 pub fn parse(text: Str, letters: Alphabet) -> Pattern fails Mistake {
   var input = scan.new(text), slots = List<Slot>()
   while not input.is_at_end() {
+    invariant has_single_stars(slots)
+
     if input.eat("*") {
       if slots.last() is not some(:any_run) { slots.push(:any_run) }
     } else if input.eat("?") {
@@ -29,6 +34,8 @@ pub fn parse(text: Str, letters: Alphabet) -> Pattern fails Mistake {
       slots.push(:one_of(Set.of(choices)))
     } else {
       for letter in parse_letters(input.eat_until_one_of(marks), letters) {
+        invariant has_single_stars(slots)
+
         slots.push(:one_of(Set.of([letter])))
       }
     }
@@ -61,18 +68,31 @@ pub fn Pattern.letters(self) -> List<Letter> {
 
 // Returns the spots that a match can be at after this letter, given those before it.
 pub fn Pattern.after(self, spots: [Spot], letter: Letter) -> List<Spot> {
+  claim every rest: List<Letter> { @fits_any(result, rest) == @fits_any(spots, [letter] + rest) }
+
   var next = List<Spot>()
-  for spot in spots {
+  for done, spot in spots {
+    invariant @are_next(spots[..done], letter, next)
+
     if @is_star(spot) { next.push(spot) }
     if @takes(@past_star(spot), letter) { next.push(@past_star(spot) + 1) }
   }
 
   // A star can take whatever the slots before it would, so those spots would only add states.
+  spec all = next
   if next.last_where(spot => @is_star(spot)) is some(star) { next.retain(spot => spot >= star) }
+  prove every rest: List<Letter> { @fits_any(next, rest) == @fits_any(spots, [letter] + rest) } by {
+    spots_follow_a_letter(self, spots, letter, all, rest)
+    earlier_spots_add_nothing(self, all, next, rest)
+  }
+
   next
 }
 
 pub fn Pattern.can_end(self, spots: [Spot]) -> Bool {
+  claim result == @fits_any(spots, [])
+
+  prove every spot in spots { @fits_from(spot, []) == (@past_star(spot) == @slots.size) }
   spots.any(spot => @past_star(spot) == @slots.size)
 }
 

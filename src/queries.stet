@@ -148,6 +148,7 @@ fn row_at(shelved: Library, position: Int) -> Text? {
   claim if result is some(row) { row.bytes == row_text(shelved, position) }
 
   entry = try shelved.entry_at(position)
+  proof library.a_position_is_on_the_shelf(shelved, position)
   proof library.an_entry_has_one_number(shelved, shelved.shelf_index(position), entry.number)
   "{entry.position}\t{entry.number}\t{entry.name}"
 }

@@ -2,11 +2,13 @@
 //
 // Each new state is one of the shelf's, with what the filter still needs of the rest of the name.
 
+part selection_proofs
+
 import ./alphabet { Letter }
 import ./bounds { Bounds }
 import ./dfa { Dfa, Move }
 import ./filter { Filter, Needs }
-import ./minimize { DraftState, minimize }
+import ./minimize { DraftState, drafted, has_levels, minimize }
 import ./refusal { Refusal, check_size }
 
 data Place { state: Size, needs: Needs }
@@ -15,20 +17,46 @@ data Place { state: Size, needs: Needs }
 const steps_per_move = 16
 
 pub fn narrow(shelf: Dfa, wanted: Filter, max_states: Int) -> Dfa fails Refusal {
+  claim if succeeds {
+    every name: List<Letter> {
+      result.has(name) == (shelf.has(name) and wanted.passes(name))
+    }
+  }
+
   minimize(draft_of(shelf, wanted, max_states))
 }
 
 fn draft_of(shelf: Dfa, wanted: Filter, max_states: Int) -> List<DraftState> fails Refusal {
+  claim if succeeds { has_levels(result) }
+  claim if succeeds {
+    every name: List<Letter> {
+      drafted(result, 0, name) == (shelf.has(name) and wanted.passes(name))
+    }
+  }
+
   lengths = lengths_beyond(shelf, wanted)
   var places = Map<Place, ()>(), draft = List<DraftState>(), steps = 0
   places.put(Place { state: shelf.states.size - 1, needs: wanted.first_needs() }, ())
+  spec start = places.keys()[0]
   while draft.size < places.size {
+    invariant draft.size <= places.size and places.size > 0 and places.keys()[0] == start
+
+    // Each state that's been drafted stands for the place with the same id.
+    invariant every id, state in draft { is_true_state(state, places.keys(), id, shelf, wanted) }
+
     place = copy places.key_at(draft.size)
     var moves = List<Move>()
-    for edge in shelf.states[place.state].edges {
+    spec before = places.keys()
+    for done, edge in shelf.states[place.state].edges {
+      invariant before.is_prefix_of(places.keys())
+      invariant every move in moves { is_true_move(move, place, places.keys(), shelf, wanted) }
+      invariant every i in 0..done {
+        is_covered(shelf.states[place.state].edges[i].letter, moves, place, shelf, wanted)
+      }
+
       steps += steps_per_move + place.needs.spots.size + place.needs.missing.size
       check_size(places.size, max_states, steps)
-      next = place.after(edge, wanted, lengths) else continue
+      next = place.after(edge, wanted, lengths, proof_only(shelf)) else continue
       moves.push(Move { letter: edge.letter, target: places.position_or_insert(next, ()) })
     }
 
@@ -37,11 +65,34 @@ fn draft_of(shelf: Dfa, wanted: Filter, max_states: Int) -> List<DraftState> fai
     check_size(places.size, max_states, steps)
   }
 
+  prove every name: List<Letter> {
+    drafted(draft, 0, name) == start.allows(name, shelf, wanted)
+  } by {
+    a_state_has_its_places_names(draft, places.keys(), 0, name, shelf, wanted)
+  }
+
   draft
 }
 
 // Lengths that no name has beyond the edge are left out, so that they don't tell places apart.
-fn Place.after(self, edge: dfa.Edge, wanted: Filter, lengths: [Bounds]) -> Place? {
+fn Place.after(
+  self,
+  edge: dfa.Edge,
+  wanted: Filter,
+  lengths: [Bounds],
+  shelf: ProofOnly<Dfa>,
+) -> Place? {
+  proved require @state < shelf.states.size and shelf.states[@state].edges.has(edge)
+  proved require are_lengths(lengths, shelf, wanted)
+  claim match result {
+    some(next) => next.state < @state and is_true_step(self, edge.letter, next, shelf, wanted)
+    none => is_dead_end(self, edge.letter, shelf, wanted)
+  }
+
+  prove every rest: List<Letter> {
+    shelf.has_from(@state, [edge.letter] + rest) == shelf.has_from(edge.target, rest)
+  }
+
   var needs = try wanted.after(@needs, edge.letter)
   needs.lengths = try needs.lengths.overlap(lengths[edge.target])
   Place { state: edge.target, needs }
@@ -49,14 +100,24 @@ fn Place.after(self, edge: dfa.Edge, wanted: Filter, lengths: [Bounds]) -> Place
 
 // For each state, how many more letters a name can have, leaving out those that are ignored.
 fn lengths_beyond(shelf: Dfa, wanted: Filter) -> List<Bounds> {
+  claim are_lengths(result, shelf, wanted)
+
   var beyond = List<Bounds>()
-  for state in shelf.states {
+  for at, state in shelf.states {
+    invariant beyond.size == at and are_lengths(beyond, shelf, wanted)
+
     var lengths: Bounds? = if state.is_final { Bounds.only(0) } else { none }
-    for edge in state.edges {
+    for done, edge in state.edges {
+      invariant if state.is_final { lengths is some(found) and found.has(0) }
+      invariant every i in 0..done {
+        lengths is some(found) and takes_in(found, state.edges[i], beyond, wanted)
+      }
+
       lengths =
         beyond[edge.target].plus(Int(not wanted.ignored.has(edge.letter))).including(lengths)
     }
 
+    proof if lengths is some(found) { lengths_go_along_edges(found, beyond, shelf, wanted) }
     beyond.push(lengths else panic("some name lies beyond each state"))
   }
 
