@@ -5,6 +5,7 @@ import ./census { names_before }
 import ./helpers { dunnish, letters_of, sample_numbers, samples, sort_key, tlachi, tweet, zigguri }
 import ./library { Entry, Library, compile }
 import ./numbers { quadrillion }
+import ./puzzles { check_puzzle }
 
 test "Dunnish says units before dozens" {
   shelved = compile(dunnish)
@@ -62,6 +63,16 @@ test "a small shelf is in the order that spelling and sorting give" {
     expect shelved.entry_at(index + 1) == Entry { position: index + 1, number, name }
     expect shelved.position_of(number) == index + 1
   }
+}
+
+test "a selection from a small shelf is what sorting and filtering give" {
+  set_time_limit(120s)
+  source = each(samples)
+  (shelved, letters) = (compile(source, 700), letters_of(source))
+  names = List.filled_by(700, n => shelved.spell(n) else panic("it's on the shelf"))
+  var rng = random.new(1)
+  verdicts = List.filled_by(15, _ => check_puzzle(shelved, names, letters, edit rng))
+  expect verdicts.count(verdict => verdict == "some") > 5
 }
 
 test "positions on a large shelf are those that a census of the grammar gives" {

@@ -10,6 +10,7 @@ import ./express { Express }
 import ./helpers { sort_key }
 import ./library { Entry, Library, compile }
 import ./numbers { quadrillion }
+import ./puzzles { check_puzzle }
 import ./refusal { Refusal }
 
 type Atom = word(Text) | call(rule: Int, part: Char)
@@ -350,6 +351,34 @@ test "and those grammars often strand one" {
   var verdicts = Map<Text, Int>()
   for seed in 0..600 { verdicts.increment(check_one(exotic_inventor(seed))) }
   expect verdicts["sound"] > 200 and verdicts["stranded"] > 30 and verdicts["bad word"] > 2
+}
+
+// Returns how much each of a few selections kept, or nothing if the grammar is refused.
+fn check_selections(seed: Int) -> List<Text> {
+  var inventor = if seed % 2 == 0 { plain_inventor(seed) } else { exotic_inventor(seed) }
+  language = inventor.language()
+  size = 1 + inventor.below(200)
+  shelved = compile(language.source(), size) catch reason {
+    _ = check_refusal(language, size, reason)
+    return []
+  }
+
+  names = List.filled_by(size, n => language.name(0, n) else panic("{n} has no name"))
+  letters = all_letters(language.letters)
+  List.filled_by(4, _ => check_puzzle(shelved, names, letters, edit inventor.rng))
+}
+
+test "it agrees on selections" (seed: u32) { _ = check_selections(seed) }
+
+test "and those often keep a part of the shelf" {
+  set_time_limit(120s)
+  var verdicts = Map<Text, Int>()
+  for seed in 0..600 {
+    for verdict in check_selections(seed) { verdicts.increment(verdict) }
+  }
+
+  expect verdicts["some"] > 300 and verdicts["few"] > 100 and verdicts["all"] > 30
+  expect verdicts["refused"] > 10
 }
 
 // The same for a shelf that's too large to list, on a sample of its numbers.
