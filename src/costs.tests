@@ -1,8 +1,11 @@
-// The state limit has to keep a grammar from taking much time or memory, even with few states.
+// The state limit has to keep a grammar or a selection from taking much time or memory, even with
+// few states.
 import random
 import tasks
+import ./filter { Wording }
 import ./helpers { tiny }
 import ./library { ShelfSize, compile }
+import ./queries
 
 const max_states = 3000
 const outgrown = "its automaton outgrows the limit of 3000 states"
@@ -66,4 +69,44 @@ test "a grammar of any of those shapes gets its verdict within the allowance" (s
   }
 
   expect ["accepted", outgrown].has(verdict_on(source, size))
+}
+
+// What `count` says, under the same limit and allowance.
+fn count_of(source: Str, size: ShelfSize, wording: Wording) -> Text {
+  tasks.isolated(limits: allowance, () => {
+    whole = compile(source, size) catch reason { panic("the grammar is refused: {reason}") }
+    parsed = filter.parse(wording, whole.grammar.alphabet) catch bad { panic("{bad.reason}") }
+    wanted = parsed else panic("an option is given")
+    queries.tally(whole.select(wanted, max_states), max_states) catch reason { reason.text() }
+  })
+}
+
+const binary = `0..1: a b; 2.. by 2: "{q}{r}"`
+
+// To know what is this far from the end, an automaton has to remember all the letters since.
+fn a_before_the_last(count: Int) -> Wording { Wording { shape: "*a{"?".repeat(count)}" } }
+
+test "a pattern that has to remember many letters is refused" {
+  expect count_of(tiny(binary), 1 << 20, a_before_the_last(1)) == "524286\t4\t1048573"
+  expect count_of(tiny(binary), 1 << 49, a_before_the_last(25)) == outgrown
+}
+
+test "following many spots in a pattern counts as work" {
+  source = tiny("0: {"a".repeat(2000)}")
+  expect count_of(source, 1, a_before_the_last(20)) == "1\t0\t0"
+  expect count_of(source, 1, a_before_the_last(60)) == outgrown
+}
+
+test "so does waiting for many letters" {
+  letters = List.filled_by(900, i => "{Char.of(u32(0x4e00 + i)) else panic("it's a character")}")
+  source = "alphabet {letters.join(" ")}\nrule top\n0: {letters.join("")}"
+  expect count_of(source, 1, Wording { required: letters[..100].join("") }) == "1\t0\t0"
+  expect count_of(source, 1, Wording { required: letters.join("") }) == outgrown
+}
+
+test "and finding the smallest and largest numbers of a selection that fits" {
+  whole = compile(tiny(binary))
+  wanted = filter.parse(a_before_the_last(3), whole.grammar.alphabet) else panic("it's given")
+  expect whole.select(wanted, max_states) succeeds
+  expect count_of(tiny(binary), whole.size, a_before_the_last(3)) == outgrown
 }

@@ -17,6 +17,9 @@ data Cursor { state: Size, letter: Letter = 0, left: Size = 0 }
 // For each state of the shared automaton, the paths that have got there.
 type Frontier { waiting: List<Map<Cursor, Bounds>>, size: Int = 0 }
 
+// Moving a cursor on and looking it up cost about this many steps.
+const steps_per_cursor = 10
+
 // Returns none if no name is selected.
 pub fn find(parser: Nfa, kept: Dfa, letters: Alphabet, max_states: Int) -> Bounds? fails Refusal {
   if kept.states.is_empty() { return none }
@@ -41,7 +44,7 @@ pub fn find(parser: Nfa, kept: Dfa, letters: Alphabet, max_states: Int) -> Bound
         }
       }
 
-      steps += 1
+      steps += steps_per_cursor
       check_size(frontier.size, max_states, steps)
     }
 

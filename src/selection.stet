@@ -16,6 +16,9 @@ data Place { state: Size, needs: Needs }
 // Looking up a place and keeping a move to it cost about this many steps.
 const steps_per_move = 16
 
+// A spot takes twice the memory of a letter.
+const steps_per_spot = 2
+
 pub fn narrow(shelf: Dfa, wanted: Filter, max_states: Int) -> Dfa fails Refusal {
   claim if succeeds {
     every name: List<Letter> {
@@ -54,7 +57,7 @@ fn draft_of(shelf: Dfa, wanted: Filter, max_states: Int) -> List<DraftState> fai
         is_covered(shelf.states[place.state].edges[i].letter, moves, place, shelf, wanted)
       }
 
-      steps += steps_per_move + place.needs.spots.size + place.needs.missing.size
+      steps += steps_per_move + steps_per_spot * place.needs.spots.size + place.needs.missing.size
       check_size(places.size, max_states, steps)
       next = place.after(edge, wanted, lengths, proof_only(shelf)) else continue
       moves.push(Move { letter: edge.letter, target: places.position_or_insert(next, ()) })
