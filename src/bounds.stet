@@ -4,6 +4,13 @@ pub data Bounds { least: Int, most: Int }
 
 pub spec fn Bounds.has(self, number: Int) -> Bool { @least <= number <= @most }
 
+// Bounds that a claim tries, which may be of any size, or have nothing between them.
+pub spec data Limits { least: Int, most: Int }
+
+pub spec fn Limits.take_in(self, found: Bounds?) -> Bool {
+  if found is some(bounds) { @least <= bounds.least and bounds.most <= @most }
+}
+
 pub fn Bounds.only(number: Int) -> Bounds { Bounds { least: number, most: number } }
 
 pub fn Bounds.plus(self, more: Int) -> Bounds {

@@ -3,7 +3,7 @@
 part library_proofs
 
 import ./alphabet { Alphabet, Letter }
-import ./bounds { Bounds }
+import ./bounds { Bounds, Limits }
 import ./determinize { Clash, determinize }
 import ./dfa { Dfa }
 import ./digraphs
@@ -121,8 +121,13 @@ pub fn Library.count(self) -> numbers.Amount { @selected().count() }
 
 // The smallest and largest numbers that are selected, or none if there are none.
 pub fn Library.number_bounds(self, max_states: StateLimit) -> Bounds? fails Refusal {
+  claim if succeeds { (result is none) == (@count() == 0) }
+  claim if succeeds and result is some(found) { @are_extremes(found.least, found.most) }
+
   kept = @selection else return Bounds { least: 0, most: @size - 1 }
-  extremes.find(@parser, kept, @grammar.alphabet, max_states)
+  found = extremes.find(@parser, kept, @grammar.alphabet, max_states)
+  proof the_narrowest_bounds_are_selected(self, kept, found)
+  found
 }
 
 pub data StateCounts { shared: Int, deterministic: Int }

@@ -106,6 +106,87 @@ pub proof fn a_position_is_on_the_shelf(shelved: Library, position: Int) {
   dfa.a_name_is_the_entry_at_its_rank(shelved.shelf, name)
 }
 
+// These are the smallest and the largest of the numbers that are selected.
+pub spec fn Library.are_extremes(self, least: Int, most: Int) -> Bool {
+  @is_selected(least) and @is_selected(most) and @selects_within(least, most)
+}
+
+spec fn Library.selects_within(self, least: Int, most: Int) -> Bool {
+  every number in 0..@size {
+    if @is_selected(number) { least <= number <= most }
+  }
+}
+
+proof fn the_narrowest_bounds_are_selected(shelved: Library, kept: Dfa, found: Bounds?) {
+  require shelved.selection is some(own) and identical(own, kept)
+  require every limits: Limits {
+    limits.take_in(found)
+      == extremes.are_within(limits, shelved.parser, kept, shelved.grammar.alphabet)
+  }
+
+  claim (found is none) == (shelved.count() == 0)
+  claim if found is some(ends) { shelved.are_extremes(ends.least, ends.most) }
+
+  paths_are_the_selected_numbers(shelved, kept, Limits { least: 1, most: 0 })
+  if shelved.count() > 0 {
+    a_position_is_on_the_shelf(shelved, 1)
+    a_kept_name_is_selected(shelved, kept, kept.entry(0))
+  }
+
+  if found is some(ends) {
+    paths_are_the_selected_numbers(shelved, kept, Limits { least: ends.least, most: ends.most })
+    paths_are_the_selected_numbers(shelved, kept, Limits { least: ends.least + 1, most: ends.most })
+    paths_are_the_selected_numbers(shelved, kept, Limits { least: ends.least, most: ends.most - 1 })
+    prove shelved.is_selected(ends.least)
+    dfa.a_name_is_the_entry_at_its_rank(kept, shelved.shelf.entry(shelved.index_for(ends.least)))
+  }
+}
+
+proof fn paths_are_the_selected_numbers(shelved: Library, kept: Dfa, limits: Limits) {
+  require shelved.selection is some(own) and identical(own, kept)
+
+  spec letters = shelved.grammar.alphabet
+  claim extremes.are_within(limits, shelved.parser, kept, letters)
+    == shelved.selects_within(limits.least, limits.most)
+
+  prove every route: Route {
+    if kept.has(route.name) and shelved.parser.reads(letters.spelled(route.name), route.number) {
+      shelved.is_selected(route.number)
+    }
+  } by {
+    a_kept_name_is_selected(shelved, kept, route.name)
+    a_path_is_a_name(shelved, Route { name: letters.spelled(route.name), number: route.number })
+    alphabet.spelling_keeps_text(letters, route.name)
+    an_entry_has_one_number(shelved, shelved.shelf.rank(route.name), route.number)
+  }
+
+  prove every number in 0..shelved.size {
+    if shelved.is_selected(number) and extremes.are_within(limits, shelved.parser, kept, letters) {
+      limits.least <= number <= limits.most
+    }
+  } by {
+    every_number_is_shelved(shelved, number)
+    every_entry_is_a_name(shelved, shelved.index_for(number))
+    route = Route { name: shelved.shelf.entry(shelved.index_for(number)), number }
+    prove extremes.are_letters(route.name, letters)
+      and shelved.parser.reads(letters.spelled(route.name), route.number)
+  }
+}
+
+proof fn a_kept_name_is_selected(shelved: Library, kept: Dfa, name: [Letter]) {
+  require shelved.selection is some(own) and identical(own, kept), kept.has(name)
+
+  spec index = shelved.shelf.rank(name)
+  claim 0 <= index < shelved.size and shelved.shelf.entry(index) == name
+  claim shelved.is_selected(shelved.number_for(index))
+
+  dfa.names_are_short(kept, kept.states.size - 1, name)
+  dfa.a_name_is_the_entry_at_its_rank(shelved.shelf, name)
+  every_entry_is_a_name(shelved, index)
+  every_number_is_shelved(shelved, shelved.number_for(index))
+  entries_differ(shelved, index, shelved.index_for(shelved.number_for(index)))
+}
+
 // However two entries are split into the longest letters, the earlier is first in dictionary order.
 pub proof fn the_shelf_is_in_dictionary_order(
   shelved: Library,

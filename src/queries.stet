@@ -1,6 +1,7 @@
 // Questions as they're typed, and answers as they're printed.
 
 import printf
+import ./bounds { Bounds }
 import ./library { Library, StateLimit }
 import ./numbers { Amount }
 import ./refusal { Refusal }
@@ -103,6 +104,19 @@ pub fn row_count(shelved: Library, from: Amount, wanted: Amount) -> Amount fails
 
 // What `count` prints.
 pub fn tally(shelved: Library, max_states: StateLimit) -> Text fails Refusal {
+  claim if succeeds and shelved.count() == 0 { result == "0" }
+  claim if succeeds and shelved.count() > 0 {
+    any found: Bounds {
+      shelved.are_extremes(found.least, found.most)
+        and result.bytes
+          == signed_decimal(shelved.count())
+            + "\t"
+            + signed_decimal(found.least)
+            + "\t"
+            + signed_decimal(found.most)
+    }
+  }
+
   found = shelved.number_bounds(max_states) else return "0"
   "{shelved.count()}\t{found.least}\t{found.most}"
 }
