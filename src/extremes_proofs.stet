@@ -99,10 +99,6 @@ proof fn names_begin_at_the_start(both: Automata, limits: Limits, start: Cursor)
   require start.state == both.kept.states.size - 1, start.left == 0
   claim both.end_within(limits, both.parser.start, start, Bounds.only(0))
     == are_within(limits, both.parser, both.kept, both.letters)
-
-  prove every route: Route {
-    both.unread(start, route.name) == both.letters.spelled(route.name)
-  }
 }
 
 proof fn paths_fork(
@@ -148,9 +144,6 @@ proof fn a_move_reads_a_character(
   spec whole = if from.left > 0 { rest } else { [letter] + rest }
   claim both.allow(from, whole) == both.allow(to, rest)
   claim both.unread(from, whole) == [character] + both.unread(to, rest)
-
-  alphabet.writing_joins(both.letters, [letter], rest)
-  dfa.names_go_through(both.kept, from.state, [letter], rest)
 }
 
 proof fn paths_read(
@@ -179,7 +172,6 @@ proof fn paths_read(
         }
       }
     } by {
-      a_move_reads_a_character(both, cursor, character, letter, moved, rest.name)
       whole = if cursor.left > 0 { rest.name } else { [letter] + rest.name }
       prove both.can_take(at, cursor, Route { name: whole, number: rest.number })
     }
@@ -195,10 +187,7 @@ proof fn paths_read(
         a_move_reads_a_character(both, cursor, character, cursor.letter, moved, rest.name)
         prove cursors.has(moved) and both.can_take(next, moved, rest)
       } else {
-        prove rest.name.size > 0
         (letter, after) = (rest.name[0], rest.name[1..])
-        prove rest.name == [letter] + after
-        alphabet.writing_joins(both.letters, [letter], after)
         dfa.names_go_through(both.kept, cursor.state, [letter], after)
         moved = cursor_in(
           both.kept.after(cursor.state, [letter]),

@@ -89,9 +89,6 @@ pub fn Filter.first_needs(self) -> Needs {
 pub fn Filter.after(self, needs: Needs, letter: Letter) -> Needs? {
   claim every rest: List<Letter> {
     @meets(needs, [letter] + rest) == (result is some(next) and @meets(next, rest))
-  } by {
-    prove @visible([letter] + rest)
-      == if @ignored.has(letter) { @visible(rest) } else { [letter] + @visible(rest) }
   }
 
   if @forbidden.has(letter) { return none }

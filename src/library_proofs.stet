@@ -75,11 +75,8 @@ pub proof fn a_selection_has_just_the_entries_that_pass(
   every_entry_is_a_name(shelved, index)
   if wanted.passes(name) {
     dfa.a_name_is_the_entry_at_its_rank(shelved.selected(), name)
-    prove shelved.shelf_index(shelved.selected().rank(name) + 1) == index
   } else {
-    prove every position in 1..shelved.count() + 1 { shelved.shelf_index(position) != index } by {
-      a_position_is_on_the_shelf(shelved, position)
-    }
+    prove every position in 1..shelved.count() + 1 { shelved.shelf_index(position) != index }
   }
 }
 
@@ -89,8 +86,9 @@ pub proof fn a_selection_is_in_the_shelfs_order(shelved: Library, earlier: Int, 
 
   (a, b) = (shelved.selected().entry(earlier - 1), shelved.selected().entry(later - 1))
   a_position_is_on_the_shelf(shelved, earlier)
-  a_position_is_on_the_shelf(shelved, later)
   dfa.ranks_are_in_dictionary_order(shelved.selected(), a, b)
+
+  // The shelf is in dictionary order too.
   dfa.ranks_are_in_dictionary_order(shelved.shelf, a, b)
 }
 
@@ -128,17 +126,12 @@ proof fn the_narrowest_bounds_are_selected(shelved: Library, kept: Dfa, found: B
   claim if found is some(ends) { shelved.are_extremes(ends.least, ends.most) }
 
   paths_are_the_selected_numbers(shelved, kept, Limits { least: 1, most: 0 })
-  if shelved.count() > 0 {
-    a_position_is_on_the_shelf(shelved, 1)
-    a_kept_name_is_selected(shelved, kept, kept.entry(0))
-  }
+  if shelved.count() > 0 { a_kept_name_is_selected(shelved, kept, kept.entry(0)) }
 
   if found is some(ends) {
     paths_are_the_selected_numbers(shelved, kept, Limits { least: ends.least, most: ends.most })
     paths_are_the_selected_numbers(shelved, kept, Limits { least: ends.least + 1, most: ends.most })
     paths_are_the_selected_numbers(shelved, kept, Limits { least: ends.least, most: ends.most - 1 })
-    prove shelved.is_selected(ends.least)
-    dfa.a_name_is_the_entry_at_its_rank(kept, shelved.shelf.entry(shelved.index_for(ends.least)))
   }
 }
 
@@ -182,7 +175,6 @@ proof fn a_kept_name_is_selected(shelved: Library, kept: Dfa, name: [Letter]) {
 
   dfa.names_are_short(kept, kept.states.size - 1, name)
   dfa.a_name_is_the_entry_at_its_rank(shelved.shelf, name)
-  every_entry_is_a_name(shelved, index)
   every_number_is_shelved(shelved, shelved.number_for(index))
   entries_differ(shelved, index, shelved.index_for(shelved.number_for(index)))
 }

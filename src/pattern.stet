@@ -34,8 +34,6 @@ pub fn parse(text: Str, letters: Alphabet) -> Pattern fails Mistake {
       slots.push(:one_of(Set.of(choices)))
     } else {
       for letter in parse_letters(input.eat_until_one_of(marks), letters) {
-        invariant has_single_stars(slots)
-
         slots.push(:one_of(Set.of([letter])))
       }
     }
@@ -72,6 +70,7 @@ pub fn Pattern.after(self, spots: [Spot], letter: Letter) -> List<Spot> {
 
   var next = List<Spot>()
   for done, spot in spots {
+    // Each spot so far has gone wherever the letter can take it, and nowhere else.
     invariant @are_next(spots[..done], letter, next)
 
     if @is_star(spot) { next.push(spot) }
@@ -92,7 +91,6 @@ pub fn Pattern.after(self, spots: [Spot], letter: Letter) -> List<Spot> {
 pub fn Pattern.can_end(self, spots: [Spot]) -> Bool {
   claim result == @fits_any(spots, [])
 
-  prove every spot in spots { @fits_from(spot, []) == (@past_star(spot) == @slots.size) }
   spots.any(spot => @past_star(spot) == @slots.size)
 }
 

@@ -37,13 +37,6 @@ spec fn Pattern.are_next(self, spots: [Spot], letter: Letter, next: [Spot]) -> B
     }
 }
 
-proof fn a_spot_follows_a_letter(shape: Pattern, spot: Spot, letter: Letter, rest: [Letter]) {
-  spec past = shape.past_star(spot)
-  claim shape.fits_from(spot, [letter] + rest)
-    == ((shape.is_star(spot) and shape.fits_from(spot, rest))
-      or (shape.takes(past, letter) and shape.fits_from(past + 1, rest)))
-}
-
 proof fn spots_follow_a_letter(
   shape: Pattern,
   spots: [Spot],
@@ -53,15 +46,6 @@ proof fn spots_follow_a_letter(
 ) {
   require shape.are_next(spots, letter, next)
   claim shape.fits_any(next, rest) == shape.fits_any(spots, [letter] + rest)
-
-  prove every spot in spots {
-    past = shape.past_star(spot)
-    shape.fits_from(spot, [letter] + rest)
-      == ((shape.is_star(spot) and shape.fits_from(spot, rest))
-        or (shape.takes(past, letter) and shape.fits_from(past + 1, rest)))
-  } by {
-    a_spot_follows_a_letter(shape, spot, letter, rest)
-  }
 }
 
 proof fn a_star_takes_what_comes_before(shape: Pattern, at: Int, star: Spot, name: [Letter]) {

@@ -92,10 +92,6 @@ fn Place.after(
     none => is_dead_end(self, edge.letter, shelf, wanted)
   }
 
-  prove every rest: List<Letter> {
-    shelf.has_from(@state, [edge.letter] + rest) == shelf.has_from(edge.target, rest)
-  }
-
   var needs = try wanted.after(@needs, edge.letter)
   needs.lengths = try needs.lengths.overlap(lengths[edge.target])
   Place { state: edge.target, needs }
@@ -106,9 +102,7 @@ fn lengths_beyond(shelf: Dfa, wanted: Filter) -> List<Bounds> {
   claim are_lengths(result, shelf, wanted)
 
   var beyond = List<Bounds>()
-  for at, state in shelf.states {
-    invariant beyond.size == at and are_lengths(beyond, shelf, wanted)
-
+  for state in shelf.states {
     var lengths: Bounds? = if state.is_final { Bounds.only(0) } else { none }
     for done, edge in state.edges {
       invariant if state.is_final { lengths is some(found) and found.has(0) }

@@ -69,31 +69,8 @@ proof fn a_state_has_its_places_names(
       }
     } by {
       a_state_has_its_places_names(draft, places, move.target, name[1..], shelf, wanted)
-      a_step_keeps_the_name(places[id], places[move.target], name, shelf, wanted)
-    }
-
-    if places[id].allows(name, shelf, wanted) {
-      a_name_is_no_dead_end(places[id], name, shelf, wanted)
     }
   }
-}
-
-proof fn a_step_keeps_the_name(from: Place, to: Place, name: [Letter], shelf: Dfa, wanted: Filter) {
-  require name.size > 0, is_true_step(from, name[0], to, shelf, wanted)
-  claim to.allows(name[1..], shelf, wanted) == from.allows(name, shelf, wanted)
-
-  prove to.allows(name[1..], shelf, wanted) == from.allows([name[0]] + name[1..], shelf, wanted)
-  prove name == [name[0]] + name[1..]
-}
-
-proof fn a_name_is_no_dead_end(from: Place, name: [Letter], shelf: Dfa, wanted: Filter) {
-  require name.size > 0, from.allows(name, shelf, wanted)
-  claim not is_dead_end(from, name[0], shelf, wanted)
-  claim from.state < shelf.states.size
-    and any edge in shelf.states[from.state].edges { edge.letter == name[0] }
-
-  prove name == [name[0]] + name[1..]
-  prove from.allows([name[0]] + name[1..], shelf, wanted)
 }
 
 spec fn has_lengths_from(lengths: Bounds, at: Int, shelf: Dfa, wanted: Filter) -> Bool {
@@ -123,9 +100,6 @@ proof fn lengths_go_along_edges(lengths: Bounds, beyond: [Bounds], shelf: Dfa, w
     if shelf.has_from(beyond.size, rest) { lengths.has(wanted.visible(rest).size) }
   } by {
     if rest.size > 0 {
-      prove rest == [rest[0]] + rest[1..]
-      prove wanted.visible(rest).size
-        == Int(not wanted.ignored.has(rest[0])) + wanted.visible(rest[1..]).size
       prove any edge in shelf.states[beyond.size].edges {
         edge.letter == rest[0] and shelf.has_from(edge.target, rest[1..])
       }
