@@ -79,7 +79,14 @@ const refused_code: u8 = 3
 const lost_output_code: u8 = 101
 
 fn main() -> u8 {
-  options = cli.read<Options>("librarian") catch e { return cli.report(e) }
+  options = cli.read<Options>("librarian", prints_help: false) catch e {
+    if e.reason is not :help { return cli.report(e) }
+
+    // The usage text says this of any List, and that's untrue of a Once.
+    for line in e.help { Console.print("{line}".trim_suffix(" (can be repeated)")) }
+    return 0
+  }
+
   run(options) catch failure {
     if Stdout.flush() is :failed(_) {
       return report(lost_output_code, "couldn't write to standard output")

@@ -207,6 +207,16 @@ test "a bad selection exits with 2, whatever the command" with scenarios {
   })
 }
 
+test "the help doesn't offer to repeat an option" with scenarios {
+  with_tool(() => {
+    result = run_command(each("--help", "english list -h"))
+    expect result.exit_code == 0 and not result.stdout.contains("repeated")
+    expect result.stdout.contains(
+      "--with LETTERS     select names that have each of these letters\n"
+    )
+  })
+}
+
 test "a selection that outgrows the state limit exits with 3" with scenarios {
   with_tool(() => {
     options = "--match '*e{"?".repeat(30)}' --max-states 5000"
