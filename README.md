@@ -1,6 +1,6 @@
 # The Mad Number Librarian
 
-Spell every number below a quadrillion in an invented language, and shelve the names alphabetically. This tool says what stands at any place on that shelf, where a number sits, how it's spelled and what a spelling means.
+Spell every number below a quadrillion in an invented language, and shelve the names alphabetically. This tool says what stands at any place on that shelf, where a number sits, how it's spelled and what a spelling means. It also picks out the names that fit a puzzle.
 
 Build it, and put it on your path:
 
@@ -35,12 +35,51 @@ Each is run as `librarian GRAMMAR COMMAND`.
 | `find NUMBER` | its position, counting from 1 |
 | `at POSITION` | the position, the number and the name, with tabs between them |
 | `list [--from POSITION] [--count N]` | a run of such entries, by default the first 20 |
+| `count` | how many entries there are, the smallest number and the largest, with tabs between them, or just `0` |
 | `ask` | an answer for each `spell`, `parse`, `find` or `at` line on standard input, or `? ` and the reason that there's none |
 | `check` | the automata's sizes, and the first and last entries |
 
 `--below N` shelves only the numbers below N, and `--max-states N` changes the state limit from 1000000. That limit takes plain digits. Anywhere else that a number goes, here or in a grammar, `1500`, `1,500`, `1_500`, `20^3` and `15*10^2` all work. Put `--` before a name that starts with a hyphen, as in `parse -- -.-`.
 
-The exit code is 1 if a question has no answer, 2 for a bad command line or a file that can't be read, 3 if the grammar is refused, and 101 if output was lost, as on a full disk. A closed pipe ends it quietly with 141.
+The exit code is 1 if a question has no answer, 2 for a bad command line or a file that can't be read, 3 if the grammar or the selection is refused, and 101 if output was lost, as on a full disk. A closed pipe ends it quietly with 141.
+
+## Puzzles
+These options make a *selection*, which is the entries that pass all of them. Each can be given once, wherever `--below` can.
+
+| Option | Meaning |
+|-|-|
+| `--match PATTERN` | The whole name fits. `?` is any one letter, `*` is any run of letters, even none, and `[aei]` is one of the letters inside, where `?` and `*` are ordinary characters. |
+| `--with LETTERS` | The name has each of them. |
+| `--without LETTERS` | It has none of them. |
+| `--length RANGE` | Its number of letters is in the range: `7`, `7..9`, `7..<10` or `7..`. |
+| `--ignore LETTERS` | `--match` and `--length` pass over these letters, so a pattern can't name one. |
+
+`count` then covers the selection, and `find`, `at` and `list` count positions from 1 within it, as do those lines of `ask`. `spell`, `parse` and `check` still answer for the whole shelf.
+
+How many numbers have no e, and which is the millionth of them?
+
+    $ librarian languages/english.numerals count --without e
+    3199999	2	66066066066066
+    $ librarian languages/english.numerals at 10^6 --without e
+    1000000	44032000030032	forty-four trillion thirty-two billion thirty thousand thirty-two
+
+What fits a crossword slot of nine squares, with an x in the third and an e in the last?
+
+    $ librarian languages/english.numerals list --match '??x?????e' --ignore ' -'
+    1	65	sixty-five
+    2	69	sixty-nine
+
+Which is the smallest number that has every vowel? It's 1025:
+
+    $ librarian languages/english.numerals count --with aeiouy
+    998681596934980	1025	999999999999999
+
+Letters are the language's own, so in Tlachi "matlak" has five, and no t. An option's text is split as a name is, longest letter first, and `|` keeps neighbors apart. Here are the short Dunnish names that have an n and a g, but not the letter ng:
+
+    $ librarian languages/dunnish.numerals count --with 'n|g' --without ng --length '0..<12'
+    35	10	6687075336192
+
+Selections like these take a few hundredths of a second, and then about 0.1 s for 10,000 entries or questions. One that has too much to remember, such as `*e` followed by a hundred `?`, outgrows the state limit and is refused in a second or so.
 
 ## Sample languages
 | In languages/ | Base | What's odd about it |
@@ -98,7 +137,9 @@ A grammar is refused, with the reason, if a number has no name, two have the sam
 4. src/minimize.stet merges equal states, and src/digraphs.stet regroups characters into letters.
 5. src/dfa.stet records how many names lie beyond each state, and skips whole branches by subtracting those counts.
 
-Those are the *plain searches*, which take several microseconds each. They answer single questions, short jobs, and any language whose automaton is too large for tables. For a longer `ask` or `list`, src/bulk.stet first builds tables for the *fast searches*:
+A selection is a second automaton with counts of its own. src/selection.stet builds it by pairing each of the shelf's states with what the options still need of the name (src/filter.stet). For `count`, src/extremes.stet walks it in step with the shared automaton, whose weights give the smallest and largest numbers.
+
+Those are the *plain searches*, which take several microseconds each. They answer single questions, short jobs, selections, and any language whose automaton is too large for tables. For a longer `ask` or `list`, src/bulk.stet first builds tables for the *fast searches*:
 - **`at` and `list`:** src/express.stet subtracts the same counts several words at a step, and its path also gives the number (src/tracer.stet).
 - **`spell`:** src/phrasebook.stet takes a batch of numbers through the grammar together, with small numbers ready-made.
 - **`find`:** src/ranker.stet remembers how many names each of those phrases skips.
@@ -112,9 +153,13 @@ The proofs hold for every grammar that's accepted and every size of shelf. They 
 - Every number on the shelf has a name, `spell` gives it, and no other number has the same one.
 - `parse` gives a number back for its name, and gives nothing for any other text.
 - The shelf has each number's name once and nothing else, in dictionary order by the language's longest letters.
-- `find` gives the position of the number's name, and `at` gives the name and the number there. So the entry at a number's position is that number.
-- Once its number has been read, a question is refused only if it's off the shelf, or its text is no number's name. Otherwise its answer's text is right, digits and tabs included (src/queries.stet).
+- `find` gives the position of the number's name, and `at` gives the name and the number there, on the whole shelf or within a selection. So the entry at a number's position is that number.
+- Once its number has been read, a question is refused only if it's off the shelf, it's a `find` or an `at` outside the selection, or its text is no number's name. Otherwise its answer's text is right, digits and tabs included (src/queries.stet).
 - `find` and `at` can't crash in splitting a name, writing it or counting. That leaves out the spelling that `find` starts with, and the parsing that `at` ends with.
+
+**A selection** that isn't refused, starting from its options as they've been read into letters, slots and a range (`Filter.passes` in src/filter.stet says what passes them):
+- It has exactly the shelf's entries that pass, each once, in the shelf's order (src/library_proofs.stet).
+- `count`'s line has how many those are, and the smallest and largest of their numbers, or is just `0` if there are none (`tally` in src/queries.stet).
 
 **The fast searches** give the same answers, if their tables are built:
 - Each sheet of a long `list` has exactly the rows that `at` gives for its positions, in order (`fill_sheets` in src/bulk.stet).
@@ -124,7 +169,7 @@ The proofs hold for every grammar that's accepted and every size of shelf. They 
 **Smaller things:**
 - Reading a number such as `20^3` can't overflow or crash.
 - Once its line has been cut into letters, the alphabet keeps them in that order.
-- The number of rows that `list` sets out to print is the count asked for, or else all that are left on the shelf.
+- The number of rows that `list` sets out to print is the count asked for, or else all that are left on the shelf or in the selection.
 
 ### Checked at run time
 The proofs rely on these checks. One that failed would stop the tool, and not give a wrong answer.
@@ -133,16 +178,18 @@ The proofs rely on these checks. One that failed would stop the tool, and not gi
 
 ### Only tested
 - **Reading a grammar,** including that the earliest line wins, and the value of a number in a question. A long `ask` has its own reader of numbers, which is tested against the other.
+- **Reading a selection's options,** refusing bad ones, and which commands use the selection.
 - **Getting from the command line, or from a line that the plain searches answer, to its question,** and the loop over a short `list`'s rows.
-- **Time and memory:** that the state limit keeps a costly grammar cheap (src/costs.tests), and that `ask` holds only a few megabytes of answers for each block of questions (src/bulk.tests). Claims say just that building the shared automaton counts each call that it follows, and that regrouping letters stops once its counted work passes the limit.
+- **Time and memory:** that the state limit keeps a costly grammar or selection cheap (src/costs.tests), and that `ask` holds only a few megabytes of answers for each block of questions (src/bulk.tests). Claims say just that building the shared automaton counts each call that it follows, and that regrouping letters stops once its counted work passes the limit.
 - **That lost output is reported** (test/run.sh).
-- **Refusals:** that a faulty grammar gets its reason and doesn't just stop at a check, that the numbers in the reason show the fault, and that a sound grammar is accepted.
+- **Refusals:** that a faulty grammar gets its reason and doesn't just stop at a check, that the numbers in the reason show the fault, and that a sound grammar or a modest selection is accepted.
 - **The rest of a long job:** cutting the input into lines, copying drafts out in order, sharing the work among cores, and printing. The proof of `find` also takes it that a desk is only ever used with one language's tables.
 - **That the fast searches do answer,** and don't leave everything to the plain ones.
-- **That nothing else crashes,** which includes the room in the fast searches' buffers.
+- **That nothing else crashes,** which includes building and counting a selection, and the room in the fast searches' buffers.
 
 The tests check those, and the proved parts too:
 - Made-up grammars are compared with a plain model that spells everything and sorts, and the numbers in each refusal are checked against it. Some have characters of several bytes, or strand one.
+- Made-up selections, from those grammars and the samples, are compared with sorting every name and keeping those that fit (src/puzzles.tests). Others are compared with `awk` on a million English names, or make the round trips at full size (test/selections.sh).
 - On shelves of up to a quadrillion, for the samples and for made-up grammars, positions are compared with a count that's taken from the rules with no automaton (src/census.tests).
 - The samples make the round trips on 50,000 numbers each at full size, and a million English names are compared with `sort`.
 - The fast searches' answers are compared with the plain ones', on all of those grammars and on misspelled, malformed and very long lines.
