@@ -1,9 +1,9 @@
 # Notes
 
 ## Open questions
-The ticket on selections is silent on these, so each has a working answer.
-- **Do `spell`, `parse` and `check` refuse a selection that outgrows the state limit?** No. They check its options, but never build it. `ask` always builds it, before it reads a line.
-- **If both the grammar and a selection's text are faulty, which is reported?** The grammar, since the text is read by its alphabet.
+The ticket on finding a name is silent on these, so each has a working answer.
+- **If an alphabet has digits, what does `find` do with text that's both a number and a name?** If that number is on the shelf, the text means the number, selected or not, since rules 2 and 9 need that. Otherwise it means the name. So where names are binary digits, `find 10` is about ten, unless `--below` leaves ten off, and then it's about two. To find an entry whose name is hidden that way, `parse` the name first.
+- **Does a number that's off the shelf, as in `find 100 --below 100`, get the new reason?** No. It's still a number, so unless it's also a name, it keeps the reason that says which numbers the shelf holds.
 
 ## Rules that must always hold
 1. Parsing a number's spelling gives that number back, and text that is no number's spelling is never given a meaning.
@@ -15,6 +15,8 @@ The ticket on selections is silent on these, so each has a working answer.
 7. A long `ask` or `list` prints exactly what the same questions would get one at a time, in order, on any number of cores.
 8. A selection has exactly the entries that I'd get by listing the whole shelf and keeping those that fit, in the same order, and `count` agrees with it.
 9. Under the same selection, the entry at a number's position is that number, whether asked alone or in a long `ask` or `list`.
+10. A position that's found for a name is the one that `list` shows beside that name, under the same options. Text that's a number on the shelf is taken as that number, and not as a name.
+11. Text that's neither a number nor a name on the shelf never gets a position.
 
 ## Other rules
 - Zero is on the shelf, so a grammar with no word for zero misses a number.
@@ -29,6 +31,9 @@ The ticket on selections is silent on these, so each has a working answer.
 - `ask` prints exactly one line for each line that it reads, even a blank one, and doesn't trim a name. It answers what it has read without waiting for more. It exits with 1 at the end if any had no answer.
 - Lost output is reported ahead of any other failure, so exit code 1 from `ask` means that every line was still printed.
 - `list` stops early where the shelf or the selection ends, but a `--from` that's past that is an error. So an empty selection lists nothing with no `--from`, and is an error with `--from 1`.
+- `find`'s reason for text that's neither a number nor a name on the shelf quotes the text, and has the words "number" and "name". For a name that's outside the selection, it quotes the name and says that it isn't selected.
+- `spell`, `parse` and `check` check a selection's options, but never build it, so they can't refuse it for its size. `ask` always builds it, before it reads a line.
+- A faulty grammar is reported ahead of faulty text in an option.
 - A selection's option takes the next argument even if that starts with a hyphen, since a hyphen can be a letter.
 - LETTERS may be empty, and a letter that's in it twice counts once. An empty pattern fits only a name whose letters are all ignored.
 - Brackets in a pattern have no ranges or negation, and can't name an ignored letter either.
