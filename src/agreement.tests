@@ -58,10 +58,18 @@ pub fn check_answers(shelved: Library, step_worth: Int, lines: [u8]) {
   expect replies.text.written().utf8() == expected.text.written().utf8()
   expect replies.unanswered == expected.unanswered
 
-  // The plain searches mustn't be what answered, so try again with a library that can't.
+  // The plain searches mustn't be what answered, so try again with a library that can't. Finding a
+  // name is the one question that's left to them.
   var unaided = Replies {}
   clerk.answer(library.compile("alphabet %\nrule top\n0: %", 1), tables, input, edit unaided)
-  expect unaided.unanswered == expected.unanswered
+  names_found = input.written().lines().filter(line => finds_a_name(shelved, line)).size
+  expect unaided.unanswered == expected.unanswered + names_found
+}
+
+fn finds_a_name(shelved: Library, line: [u8]) -> Bool {
+  subject = line.utf8()?.strip_prefix("find ") else return false
+  if numbers.parse(subject) is some(number) and number < shelved.size { return false }
+  shelved.parse(subject) is not none
 }
 
 // Both kinds of search have to answer all four questions about each entry as it's given here.

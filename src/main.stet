@@ -29,14 +29,14 @@ type Once = List<cli.AnyText> where it.size <= 1, "was given twice"
 type Bound = Written where it.value > 0, "has to be at least 1"
 
 type Command =
-  | spell(number: Text)  // print a number's name
-  | parse(name: Text)    // print the number that a name means
-  | find(number: Text)   // print a number's position on the shelf
-  | at(position: Text)   // print the entry at a position, counting from 1
-  | list(Stretch)        // print a run of entries, in order
-  | count                // print how many entries are selected, and the smallest and largest
-  | ask                  // answer spell, parse, find and at lines from standard input
-  | check                // say that the grammar is sound, or why it isn't
+  | spell(number: Text)         // print a number's name
+  | parse(name: Text)           // print the number that a name means
+  | find(number_or_name: Text)  // print the position of a number, or of a name
+  | at(position: Text)          // print the entry at a position, counting from 1
+  | list(Stretch)               // print a run of entries, in order
+  | count                       // print how many entries are selected, and the smallest and largest
+  | ask                         // answer spell, parse, find and at lines from standard input
+  | check                       // say that the grammar is sound, or why it isn't
 
 data Stretch {
   from: Written?,   // the first position (default: 1)
@@ -109,7 +109,7 @@ fn run(options: Options) {
   match options.command {
     :spell(number) => Console.print(queries.answer(shelved, :spell, number))
     :parse(name) => Console.print(queries.answer(shelved, :parse, name))
-    :find(number) => Console.print(queries.answer(shelved, :find, number))
+    :find(subject) => Console.print(queries.answer(shelved, :find, subject))
     :at(position) => Console.print(queries.answer(shelved, :at, position))
     :list(stretch) => {
       if stretch.from is none and shelved.count() == 0 { return }

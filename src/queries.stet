@@ -34,9 +34,15 @@ pub spec fn is_answer(
   }
 }
 
+// `find` takes the subject to mean this number. `written` is its value, if it reads as a number.
+spec fn stands_for(shelved: Library, subject: [u8], written: Amount?, number: Int) -> Bool {
+  if written is some(value) and value < shelved.size { return number == value }
+  shelved.is_named(number, subject)
+}
+
 // Returns one line, without its line break.
 pub fn answer(shelved: Library, question: Question, subject: Str) -> Text fails Unanswered {
-  claim if succeeds {
+  claim if succeeds and question != :find {
     is_answer(
       shelved,
       question,
@@ -46,20 +52,26 @@ pub fn answer(shelved: Library, question: Question, subject: Str) -> Text fails 
     )
   }
 
+  claim if succeeds and question == :find {
+    any number: Int {
+      stands_for(shelved, subject, numbers.parse(subject), number)
+        and is_answer(shelved, :find, number, subject, result)
+    }
+  }
+
   claim succeeds == match (question, numbers.parse(subject)) {
     (:parse, _) => any number: Int { shelved.is_named(number, subject) }
+    (:find, written) => any number: Int {
+      stands_for(shelved, subject, written, number) and shelved.is_selected(number)
+    }
     (_, none) => false
     (:at, some(position)) => 1 <= position <= shelved.count()
-    (:find, some(number)) => shelved.is_selected(number)
     (:spell, some(number)) => number < shelved.size
   }
 
   match question {
     :spell => shelved.spell(read_number(subject)) else fail off_the_shelf(shelved)
-    :find => {
-      number = read_number(subject)
-      "{shelved.position_of(number) else fail not_selected(shelved, number)}"
-    }
+    :find => "{find(shelved, subject)}"
     :parse => {
       number = shelved.parse(subject)
         else fail Unanswered { reason: "no number on the shelf is named {quoted(subject)}" }
@@ -67,6 +79,25 @@ pub fn answer(shelved: Library, question: Question, subject: Str) -> Text fails 
       "{number}"
     }
     :at => row_at(shelved, read_number(subject)) else fail no_such_position(shelved)
+  }
+}
+
+// An alphabet can have digits, so a name can read as a number too. A number on the shelf comes
+// first, or else `at` might not give it back from its position.
+fn find(shelved: Library, subject: Str) -> Int fails Unanswered {
+  written = numbers.parse(subject)
+  if written is some(number) and number < shelved.size {
+    return shelved.position_of(number) else fail not_selected(shelved, number)
+  }
+
+  if shelved.parse(subject) is some(meaning) {
+    return shelved.position_of(meaning)
+      else fail Unanswered { reason: "{quoted(subject)} isn't selected" }
+  }
+
+  if written is some(number) { fail not_selected(shelved, number) }
+  fail Unanswered {
+    reason: "{quoted(subject)} is neither a number from 0 to 10^15 nor a name on the shelf",
   }
 }
 
