@@ -31,6 +31,11 @@ pub fn check_spelling(shelved: Library, numbers: [Int]) {
   }
 }
 
+// What `find` prints for the text, or none if it has no answer.
+pub fn found(shelved: Library, text: Str) -> Text? {
+  queries.answer(shelved, :find, text) catch _ { return none }
+}
+
 // Every kind of question about each number, and some text that's nearly its name.
 pub fn questions_about(shelved: Library, numbers: [Int]) -> List<u8> {
   var input = List<u8>()
@@ -40,7 +45,7 @@ pub fn questions_about(shelved: Library, numbers: [Int]) -> List<u8> {
     misspelled[number % name.size] ^= 3
     input.extend("spell {number}\nfind {number}\nat {number + 1}\n")
     for text in [name[..], misspelled[..], name[1..], name[..name.size - 1]] {
-      input.append(concat(["parse ", text, "\n"]))
+      input.append(concat(["parse ", text, "\nfind ", text, "\n"]))
     }
 
     input.append(concat(["parse ", name, "a\n"]))
@@ -78,8 +83,8 @@ pub fn check_entries(shelved: Library, step_worth: Int, entries: [Entry]) {
   var input = Sheet {}, expected = "", replies = Replies {}
   for entry in entries {
     Entry { position, number, name } = entry
-    input.add("spell {number}\nparse {name}\nfind {number}\nat {position}\n")
-    expected += "{name}\n{number}\n{position}\n{position}\t{number}\t{name}\n"
+    input.add("spell {number}\nparse {name}\nfind {number}\nfind {name}\nat {position}\n")
+    expected += "{name}\n{number}\n{position}\n{position}\n{position}\t{number}\t{name}\n"
     check_rows(shelved, automaton, position, 2)
   }
 

@@ -1,4 +1,4 @@
-import ./agreement { check_answers, questions_about }
+import ./agreement { check_answers, found, questions_about }
 import ./helpers { english, sample_numbers, samples, tiny }
 import ./library { compile }
 
@@ -46,6 +46,19 @@ test "so are the answers to odd lines" {
 test "and those with very long names" {
   shelved = compile(tiny("0..2: {"a".repeat(2500)} b {"ab".repeat(40)}c; 3.. by 3: \{q}d\{r}"), 10)
   check_answers(shelved, 5000, questions_about(shelved, List.filled_by(10, n => n)))
+}
+
+test "and those whose names read as numbers, on the shelf or off it" {
+  size = each(10, 11, 12, 300, 1200)
+  digits = each("0 1", "1 0", "1 ^", "1 *", "0 ,")
+  shelved = compile("alphabet {digits}\nrule top\n0..1: {digits}\n2.. by 2: \{q}\{r}", size)
+  check_answers(shelved, 5000, questions_about(shelved, List.filled_by(size, n => n)))
+  for position in 1..=size {
+    entry = shelved.entry_at(position) else panic("it's on the shelf")
+    expect found(shelved, "{entry.number}") == "{position}"
+    is_a_number = numbers.parse(entry.name) is some(number) and number < size
+    if not is_a_number { expect found(shelved, entry.name) == "{position}" }
+  }
 }
 
 test "text that's longer than the skimmer can count isn't a name, even if it starts or ends with one" {

@@ -234,8 +234,8 @@ test "a long list or ask keeps to the selection" with scenarios {
     for index, row in whole.lines().filter(each => not each.contains("v")) {
       [_, number, name] = row.split('\t').list() else panic("a row has three parts")
       rows += "{index + 1}\t{number}\t{name}\n"
-      questions += "find {number}\nat {index + 1}\nspell 5\nparse five\n"
-      answers += "{index + 1}\n{index + 1}\t{number}\t{name}\nfive\n5\n"
+      questions += "find {number}\nfind {name}\nat {index + 1}\nspell 5\nparse five\n"
+      answers += "{index + 1}\n{index + 1}\n{index + 1}\t{number}\t{name}\nfive\n5\n"
     }
 
     expect run_command("english list --below 5000 --count 5000 --without v") == printed(rows)

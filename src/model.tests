@@ -4,7 +4,9 @@
 // The model works from the made-up grammar itself, and the tool from its text, so they share no
 // code.
 import random { Rng }
-import ./agreement { check_answers, check_entries, check_rows, check_spelling, questions_about }
+import ./agreement {
+  check_answers, check_entries, check_rows, check_spelling, found, questions_about,
+}
 import ./census { names_before }
 import ./express { Express }
 import ./helpers { sort_key }
@@ -257,7 +259,10 @@ fn check_shelf(shelved: Library, names: [Text], letters: [Text]) {
     expect shelved.spell(number) == name
     expect shelved.entry_at(index + 1) == Entry { position: index + 1, number, name }
     expect shelved.position_of(number) == index + 1
-    for text in near_misses(name, letters) { expect shelved.parse(text) == names.find(text) }
+    for text in near_misses(name, letters) {
+      expect shelved.parse(text) == names.find(text)
+      expect found(shelved, text) == order.find_where(n => names[n] == text).map(i => "{i + 1}")
+    }
   }
 }
 

@@ -2,6 +2,7 @@
 //
 // The model splits the options' text for itself, and matches by trying every way.
 import random { Rng }
+import ./agreement { found }
 import ./filter { Wording }
 import ./helpers { sort_key }
 import ./library { Entry, Library, default_max_states }
@@ -157,6 +158,7 @@ pub fn check_puzzle(whole: Library, names: [Text], letters: [Text], edit rng: Rn
   expect shelved.entry_at(kept.size + 1) is none
   for number, name in names {
     expect shelved.position_of(number) == order.find(number).map(index => index + 1)
+    expect found(shelved, name) == order.find(number).map(index => "{index + 1}")
     expect shelved.spell(number) == name and shelved.parse(name) == number
   }
 
