@@ -24,6 +24,7 @@ for language in "$languages"/*.numerals; do
   ask spell < numbers > names
   ask parse < names | cmp - numbers
   ask find < numbers > positions
+  ask find < names | cmp - positions
   ask at < positions > entries
   paste positions numbers names | cmp - entries
 done
@@ -34,6 +35,9 @@ awk 'BEGIN { for (i = 0; i < 1000000; i++) print i }' > numbers
 ask spell < numbers > names
 paste numbers names | LC_ALL=C sort -t "$tab" -k 2 > sorted
 "$PROGRAM" "$language" list --below 10^6 --count 10^15 | cut -f 2,3 | cmp - sorted
+awk 'NR % 20 == 0 { print NR }' sorted > positions
+awk -F '\t' 'NR % 20 == 0 { print "find " $2 }' sorted |
+  timeout 20 "$PROGRAM" "$language" ask --below 10^6 | cmp - positions
 
 # The name of zero doubles in length 200 times.
 awk 'BEGIN {

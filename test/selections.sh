@@ -38,6 +38,7 @@ check_round_trips() {
 
   sed 's/^/at /' positions | librarian ask "$@" > entries
   cut -f 2 entries | sed 's/^/find /' | librarian ask "$@" | cmp - positions
+  cut -f 3 entries | sed 's/^/find /' | librarian ask "$@" | cmp - positions
   tail -n 1 entries > last
   librarian list --from "$count" "$@" | cmp - last
   librarian find "$smallest" "$@" > out
