@@ -82,6 +82,18 @@ pub fn answer(shelved: Library, question: Question, subject: Str) -> Text fails 
   }
 }
 
+// Unless the text is a number on the shelf, it gets a position only if `list` shows that very text
+// there. So no name gets another's position, and text that's no name gets none.
+pub proof fn a_found_name_is_listed_there(shelved: Library, text: Str) {
+  require if numbers.parse(text) is some(number) { number >= shelved.size }
+  claim if answer(shelved, :find, text) returns reply {
+    any position in 1..shelved.count() + 1 {
+      reply.bytes == signed_decimal(position)
+        and shelved.text_at(shelved.shelf_index(position)) == text.bytes
+    }
+  }
+}
+
 // An alphabet can have digits, so a name can read as a number too. A number on the shelf comes
 // first, or else `at` might not give it back from its position.
 fn find(shelved: Library, subject: Str) -> Int fails Unanswered {
