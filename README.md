@@ -1,6 +1,6 @@
 # The Mad Number Librarian
 
-Spell every number below a quadrillion in an invented language, and shelve the names alphabetically. This tool says what stands at any place on that shelf, where a number sits, how it's spelled and what a spelling means. It also picks out the names that fit a puzzle.
+Spell every number below a quadrillion in an invented language, and shelve the names alphabetically. This tool says what stands at any place on that shelf, where a number or a name sits, how a number is spelled and what a spelling means. It also picks out the names that fit a puzzle.
 
 Build it, and put it on your path:
 
@@ -15,6 +15,8 @@ Then ask:
     301
     $ librarian languages/english.numerals find 15
     113113113113114
+    $ librarian languages/dunnish.numerals find tvaundduz
+    622266074524234
     $ librarian languages/english.numerals at 10^12
     1000000000000	808223000880224	eight hundred eight trillion two hundred twenty-three billion eight hundred eighty thousand two hundred twenty-four
     $ librarian languages/english.numerals list --below 100 --count 3
@@ -32,14 +34,16 @@ Each is run as `librarian GRAMMAR COMMAND`.
 |-|-|
 | `spell NUMBER` | its name |
 | `parse NAME` | the number that has this name |
-| `find NUMBER` | its position, counting from 1 |
+| `find NUMBER` or `find NAME` | that entry's position, counting from 1 |
 | `at POSITION` | the position, the number and the name, with tabs between them |
 | `list [--from POSITION] [--count N]` | a run of such entries, by default the first 20 |
 | `count` | how many entries there are, the smallest number and the largest, with tabs between them, or just `0` |
 | `ask` | an answer for each `spell`, `parse`, `find` or `at` line on standard input, or `? ` and the reason that there's none |
 | `check` | the automata's sizes, and the first and last entries |
 
-`--below N` shelves only the numbers below N, and `--max-states N` changes the state limit from 1000000. That limit takes plain digits. Anywhere else that a number goes, here or in a grammar, `1500`, `1,500`, `1_500`, `20^3` and `15*10^2` all work. Put `--` before a name that starts with a hyphen, as in `parse -- -.-`.
+`--below N` shelves only the numbers below N, and `--max-states N` changes the state limit from 1000000. That limit takes plain digits. Anywhere else that a number goes, here or in a grammar, `1500`, `1,500`, `1_500`, `20^3` and `15*10^2` all work.
+
+Type a name for `parse` or `find` exactly as the grammar spells it, whatever `--ignore` says. Put `--` before one that starts with a hyphen, as in `parse -- -.-`. If an alphabet has digits, a name may read as a number too, and `find` then takes it as that number if that's on the shelf.
 
 The exit code is 1 if a question has no answer, 2 for a bad command line or a file that can't be read, 3 if the grammar or the selection is refused, and 101 if output was lost, as on a full disk. A closed pipe ends it quietly with 141.
 
@@ -98,7 +102,7 @@ Each compiles in a few milliseconds. With that included, these are the times on 
 | `ask`, a million mixed questions | 75 ms | 110 ms | 7 MB |
 | `list`, a million entries | 25 ms | 105 ms | 4.5 MB |
 
-`slow/load.sh PROGRAM...` times builds on the last two, and compares what they print. Set `STET_CORES` to use fewer cores.
+`slow/load.sh PROGRAM...` times builds on the last two, and compares what they print. Finding a name is slower than those questions, and an `ask` of 10,000 takes about 40 ms, or 0.15 s on one core. Set `STET_CORES` to use fewer cores.
 
 ## Writing a grammar
 ```
@@ -139,10 +143,10 @@ A grammar is refused, with the reason, if a number has no name, two have the sam
 
 A selection is a second automaton with counts of its own. src/selection.stet builds it by pairing each of the shelf's states with what the options still need of the name (src/filter.stet). For `count`, src/extremes.stet walks it in step with the shared automaton, whose weights give the smallest and largest numbers.
 
-Those are the *plain searches*, which take several microseconds each. They answer single questions, short jobs, selections, and any language whose automaton is too large for tables. For a longer `ask` or `list`, src/bulk.stet first builds tables for the *fast searches*:
+Those are the *plain searches*, which take several microseconds each. They answer single questions, short jobs, selections, a `find` of a name, and any language whose automaton is too large for tables. For a longer `ask` or `list`, src/bulk.stet first builds tables for the *fast searches*:
 - **`at` and `list`:** src/express.stet subtracts the same counts several words at a step, and its path also gives the number (src/tracer.stet).
 - **`spell`:** src/phrasebook.stet takes a batch of numbers through the grammar together, with small numbers ready-made.
-- **`find`:** src/ranker.stet remembers how many names each of those phrases skips.
+- **`find` of a number:** src/ranker.stet remembers how many names each of those phrases skips.
 - **`parse`:** src/skimmer.stet guesses the name's position, eight bytes at a step, and the entry there is compared with the name.
 
 ## What's proved and what's tested
@@ -154,8 +158,9 @@ The proofs hold for every grammar that's accepted and every size of shelf. They 
 - `parse` gives a number back for its name, and gives nothing for any other text.
 - The shelf has each number's name once and nothing else, in dictionary order by the language's longest letters.
 - `find` gives the position of the number's name, and `at` gives the name and the number there, on the whole shelf or within a selection. So the entry at a number's position is that number.
-- Once its number has been read, a question is refused only if it's off the shelf, it's a `find` or an `at` outside the selection, or its text is no number's name. Otherwise its answer's text is right, digits and tabs included (src/queries.stet).
-- `find` and `at` can't crash in splitting a name, writing it or counting. That leaves out the spelling that `find` starts with, and the parsing that `at` ends with.
+- `find` takes text that reads as a number on the shelf as that number. Any other text gets a position exactly if it's a selected entry's name, and the entry at that position has that very text (src/queries.stet).
+- Once any number in it has been read, a question is refused only if it's about nothing on the shelf, or it's a `find` or an `at` outside the selection. Otherwise its answer's text is right, digits and tabs included (src/queries.stet).
+- `find` and `at` can't crash in splitting a name, writing it or counting. That leaves out the parsing and spelling that `find` starts with, and the parsing that `at` ends with.
 
 **A selection** that isn't refused, starting from its options as they've been read into letters, slots and a range (`Filter.passes` in src/filter.stet says what passes them):
 - It has exactly the shelf's entries that pass, each once, in the shelf's order (src/library_proofs.stet).
@@ -182,9 +187,10 @@ The proofs rely on these checks. One that failed would stop the tool, and not gi
 - **Getting from the command line, or from a line that the plain searches answer, to its question,** and the loop over a short `list`'s rows.
 - **Time and memory:** that the state limit keeps a costly grammar or selection cheap (src/costs.tests), and that `ask` holds only a few megabytes of answers for each block of questions (src/bulk.tests). Claims say just that building the shared automaton counts each call that it follows, and that regrouping letters stops once its counted work passes the limit.
 - **That lost output is reported** (test/run.sh).
+- **The reason that's given** when a question has no answer.
 - **Refusals:** that a faulty grammar gets its reason and doesn't just stop at a check, that the numbers in the reason show the fault, and that a sound grammar or a modest selection is accepted.
 - **The rest of a long job:** cutting the input into lines, copying drafts out in order, sharing the work among cores, and printing. The proof of `find` also takes it that a desk is only ever used with one language's tables.
-- **That the fast searches do answer,** and don't leave everything to the plain ones.
+- **That the fast searches do answer,** and leave only the finding of names to the plain ones.
 - **That nothing else crashes,** which includes building and counting a selection, and the room in the fast searches' buffers.
 
 The tests check those, and the proved parts too:
@@ -192,5 +198,5 @@ The tests check those, and the proved parts too:
 - Made-up selections, from those grammars and the samples, are compared with sorting every name and keeping those that fit (src/puzzles.tests). Others are compared with `awk` on a million English names, or make the round trips at full size (test/selections.sh).
 - On shelves of up to a quadrillion, for the samples and for made-up grammars, positions are compared with a count that's taken from the rules with no automaton (src/census.tests).
 - The samples make the round trips on 50,000 numbers each at full size, and a million English names are compared with `sort`.
-- The fast searches' answers are compared with the plain ones', on all of those grammars and on misspelled, malformed and very long lines.
+- The fast searches' answers are compared with the plain ones', on all of those grammars and on misspelled, malformed and very long lines, and on names that read as numbers.
 - A whole `ask` and `list` are run past the limits at which the tables give way (src/bulk.tests, test/full_size.sh). No test reaches the limit of four billion leaps, since the graph of junctions gives way long before.
