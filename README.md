@@ -150,7 +150,7 @@ Those are the *plain searches*, which take several microseconds each. They answe
 - **`parse`:** src/skimmer.stet guesses the name's position, eight bytes at a step, and the entry there is compared with the name.
 
 ## What's proved and what's tested
-The proofs hold for every grammar that's accepted and every size of shelf. They start from the grammar as it has been read into rules, and src/grammar_proofs.stet defines the name that those give a number. Unless a line says otherwise, a proof is about the calls that return, and doesn't rule out a crash.
+The proofs hold for every grammar that's accepted and every size of shelf. They start once the grammar, a selection's options and any number in a question have been read, and that reading is only tested. src/grammar_proofs.stet defines the name that a grammar gives a number. Unless a line says otherwise, a proof says that an answer is right, and doesn't rule out a crash or a long wait.
 
 ### Proved
 **The four questions** (src/library.stet, src/library_proofs.stet):
@@ -158,17 +158,17 @@ The proofs hold for every grammar that's accepted and every size of shelf. They 
 - `parse` gives a number back for its name, and gives nothing for any other text.
 - The shelf has each number's name once and nothing else, in dictionary order by the language's longest letters.
 - `find` gives the position of the number's name, and `at` gives the name and the number there, on the whole shelf or within a selection. So the entry at a number's position is that number.
-- `find` takes text that reads as a number on the shelf as that number. Any other text gets a position exactly if it's a selected entry's name, and the entry at that position has that very text (src/queries.stet).
-- Once any number in it has been read, a question is refused only if it's about nothing on the shelf, or it's a `find` or an `at` outside the selection. Otherwise its answer's text is right, digits and tabs included (src/queries.stet).
+- If `find`'s text reads as a number on the shelf, it's taken as that number, even if it's also another number's name. Any other text gets a position exactly if it's a selected entry's name, and it gets that entry's position (src/queries.stet).
+- A question about an entry on the shelf gets an answer, unless it's a `find` or an `at` outside the selection. The answer's text is right, digits and tabs included (src/queries.stet).
 - `find` and `at` can't crash in splitting a name, writing it or counting. That leaves out the parsing and spelling that `find` starts with, and the parsing that `at` ends with.
 
-**A selection** that isn't refused, starting from its options as they've been read into letters, slots and a range (`Filter.passes` in src/filter.stet says what passes them):
+**A selection** that isn't refused (`Filter.passes` in src/filter.stet says which names pass its options):
 - It has exactly the shelf's entries that pass, each once, in the shelf's order (src/library_proofs.stet).
 - `count`'s line has how many those are, and the smallest and largest of their numbers, or is just `0` if there are none (`tally` in src/queries.stet).
 
 **The fast searches** give the same answers, if their tables are built:
-- Each sheet of a long `list` has exactly the rows that `at` gives for its positions, in order (`fill_sheets` in src/bulk.stet).
-- In a long `ask`, any answer that's drafted for a line is the right one for that line's question, of all four kinds (`draft_answers` in src/desk.stet). A line that gets no draft goes to the plain searches. The skimmer needs no proof, since its guess is compared with the entry.
+- A long `list` is written in batches, and each has exactly the rows that `at` gives for its positions, in order (`fill_sheets` in src/bulk.stet).
+- In a long `ask`, any answer that they give for a `spell`, `parse`, `find` or `at` line is right (`draft_answers` in src/desk.stet). A line that they don't answer, such as a `find` of a name, goes to the plain searches.
 - The search behind `at` and `parse` always ends and can't crash, and nor can adding up an `at`'s number.
 
 **Smaller things:**
@@ -182,14 +182,15 @@ The proofs rely on these checks. One that failed would stop the tool, and not gi
 - Minimizing ends at the start state, a template says each part at most once and calls only rules that exist, and the tracer has a path for each name.
 
 ### Only tested
-- **Reading a grammar,** including that the earliest line wins, and the value of a number in a question. A long `ask` has its own reader of numbers, which is tested against the other.
+- **Reading a grammar,** including that the earliest line wins.
+- **Reading a number:** which text counts as one, and its value. So the proofs alone don't rule out `find` taking other text for a number. A long `ask` has its own reader of numbers, which is tested against the other.
 - **Reading a selection's options,** refusing bad ones, and which commands use the selection.
 - **Getting from the command line, or from a line that the plain searches answer, to its question,** and the loop over a short `list`'s rows.
 - **Time and memory:** that the state limit keeps a costly grammar or selection cheap (src/costs.tests), and that `ask` holds only a few megabytes of answers for each block of questions (src/bulk.tests). Claims say just that building the shared automaton counts each call that it follows, and that regrouping letters stops once its counted work passes the limit.
 - **That lost output is reported** (test/run.sh).
 - **The reason that's given** when a question has no answer.
 - **Refusals:** that a faulty grammar gets its reason and doesn't just stop at a check, that the numbers in the reason show the fault, and that a sound grammar or a modest selection is accepted.
-- **The rest of a long job:** cutting the input into lines, copying drafts out in order, sharing the work among cores, and printing. The proof of `find` also takes it that a desk is only ever used with one language's tables.
+- **The rest of a long job:** cutting the input into lines, putting answers and batches in order, sharing the work among cores, and printing. The proof of a long `ask` also assumes that its working space is only ever used for one language.
 - **That the fast searches do answer,** and leave only the finding of names to the plain ones.
 - **That nothing else crashes,** which includes building and counting a selection, and the room in the fast searches' buffers.
 
@@ -199,4 +200,4 @@ The tests check those, and the proved parts too:
 - On shelves of up to a quadrillion, for the samples and for made-up grammars, positions are compared with a count that's taken from the rules with no automaton (src/census.tests).
 - The samples make the round trips on 50,000 numbers each at full size, and a million English names are compared with `sort`.
 - The fast searches' answers are compared with the plain ones', on all of those grammars and on misspelled, malformed and very long lines, and on names that read as numbers.
-- A whole `ask` and `list` are run past the limits at which the tables give way (src/bulk.tests, test/full_size.sh). No test reaches the limit of four billion leaps, since the graph of junctions gives way long before.
+- A whole `ask` and `list` are run past the limits at which the tables give way (src/bulk.tests, test/full_size.sh). No test reaches the limit of four billion paths in src/express.stet, since a smaller limit is met long before.
