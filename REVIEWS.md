@@ -38,3 +38,26 @@ README.md or NOTES.md gives each of these, so they aren't counted as bugs.
 - **Grammars written by hand:** Roman, factorial and Fibonacci numerals, bases from 2 to 70,000, 1,000 irregular words, a word of 300,000 letters, and rules nested 990 deep.
 - **Finding a name:** empty, padded, miscapitalized and non-UTF-8 text, names and numbers off the shelf or outside a selection, and `--`. 10,000 names take under 0.2 s on each sample, on one core.
 - **Input and output:** an `ask` that's fed one line at a time, CRLF, a byte order mark, a line of 200 MB, `list` piped into `ask`, a full disk, and closed input or output. Also a grammar that's cut short at each byte, doubled, linked or piped in.
+
+## 2027-01-07, at 1e074cf
+A second look at the same code, where the review above didn't go. **I found no new bug.**
+
+The slowness that's reported above is still there, and shows more mildly on likelier grammars. Where each digit is one of 7,776 words, as in a dice passphrase, `list --count 50000` takes 0.1 s, and 14 s with `--length 0..`, which leaves no name out. With the 11,172 Hangul syllables for digits, it's 0.1 s and 17 s.
+
+### For the owner to decide
+README.md or NOTES.md gives or allows each of these, so they aren't counted as bugs.
+1. **An irregular word below the regular line is dropped with no warning.** In Dunnish, move `13: bakar` to the end of its rule. `check` passes, `spell 13` prints "enundduz", and `parse bakar` finds nothing. It's an easy slip, and it shifts other entries' positions too. Should `check` mention a line that earlier ones hide completely?
+2. **The order inside a pattern's brackets can change the answer.** In Dunnish with `--below 144`, `count --match '[gn]*'` finds 14 names and `count --match '[ng]*'` finds none, since ng is one letter. `[n|g]` is the way to write it. That follows from how text is split, but someone who's used to the shell's brackets won't expect it.
+3. **One word ahead of a leading remainder can outgrow the default limit.** Take base 10 with a word for each of 14 powers, said from the small end. With `"[{r} sy ]{q} zato"` and the like, it needs 1,541 shared states. With `"[ka {r} sy ]{q} zato"` it's refused, and needs 1,646,095, though the shelf has only 3,806. A higher `--max-states` compiles it in half a second, but neither the reason nor README.md says what to change.
+4. **A join at a bracket is refused where the same join at a call is accepted.** Take `alphabet n g ng gh a`, `rule n`, `0..1: a g` and `2.. by 2: {q}n[gh|a]`, on four lines. The reason is `"ngh" has "h", which isn't in the alphabet`, though the file has no "ngh". If another rule says the "gh" and the "a", it's accepted, and 3 is "gngh". NOTES.md allows a join of "n" and "gh", and doesn't say whether a bracket makes one.
+5. **Reading a grammar can be slow, whatever the limit.** An alphabet of 200,000 whole words, with a line for each (4 MB), takes 7.5 s to be refused, even with `--max-states 1`.
+
+### What I tried
+- **Grammars like real ones, at full size:** French, Chinese with its inner zeros, lakhs and crores, a Malagasy-like one in nine word orders, durations, digits with commas, and word lists said from either end. Two of the word orders outgrew the limit. The other 20 grammars each made the round trips on 50,000 numbers, and a long `list` matched the plain searches'.
+- **The fast searches' buffers:** 500 made-up grammars, with words around 8, 16, 32, 64 and 192 bytes, bases around 256, and shelves that end beside a power. The 407 that were accepted each got a long `ask` and `list` on 1, 2, 4 or 9 cores, often with just one kind of question. The answers matched a separate speller and the plain searches.
+- **1,000 puzzles on the samples at full size,** each made to fit a known number. None was refused, no `count` took over half a second, and each found its number. The smallest and largest numbers were confirmed with `--below`.
+- **Costly grammars and patterns:** up to 100,000 scattered irregular numbers, 100,000 rules, 3,400 divisors, an automaton that blows up when it's made deterministic, and patterns of 60,000 characters. Apart from huge alphabets, each was answered or refused within 1.5 s and 330 MB. Each sample also compiled under 300 random values of `--below`.
+- **The command line:** options before the grammar and on both sides of the command, `--with=x`, names and patterns such as `-`, `--` and `--help`, files named like commands, and odd numbers such as `0^0` and `1e3`.
+- **A grammar's text:** no-break and zero-width characters, joined emoji, `#`, `:`, `?` and `*` in letters, bare carriage returns, UTF-16 and Latin-1.
+- **The process:** signals during a long job, a reader or a writer that pauses for two minutes, terminals, sockets, non-blocking pipes, a limit on file size, an endless job on a full disk, and `STET_CORES` from 0 to 300.
+- **The last ticket:** a long `ask` of numbers prints the same as it did at 1541ecd, and is as fast. README.md's 14 example commands print what it shows.
