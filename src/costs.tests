@@ -1,10 +1,10 @@
 // The state limit has to keep a grammar or a selection from taking much time or memory, even with
 // few states.
-import random
+import random { Rng }
 import tasks
 import ./filter { Wording }
 import ./helpers { tiny }
-import ./library { ShelfSize, compile }
+import ./library { Library, ShelfSize, compile }
 import ./queries
 
 const max_states = 3000
@@ -109,4 +109,55 @@ test "and finding the smallest and largest numbers of a selection that fits" {
   wanted = filter.parse(a_before_the_last(3), whole.grammar.alphabet) else panic("it's given")
   expect whole.select(wanted, max_states) succeeds
   expect count_of(tiny(binary), whole.size, a_before_the_last(3)) == outgrown
+}
+
+// Thousands of words, in no order. They may be in few letters or many, and may all start or end
+// alike. One time in four they're tally marks, so that each begins all of the longer ones.
+fn many_words(edit rng: Rng) -> (List<Text>, List<Text>) {
+  letter_count = [2, 5, 30, 20_000][rng.below(4)]
+  letters = List.filled_by(letter_count, i => {
+    "{Char.of(u32(0x4e00 + i)) else panic("it's a character")}"
+  })
+
+  (start, end) = (letters[0].repeat(rng.below(3)), letters[1].repeat(rng.below(3)))
+  var words = if rng.below(4) == 0 {
+    List.filled_by(500 + rng.below(500), i => letters[0].repeat(i + 1))
+  } else {
+    List.filled_by(17_000 + rng.below(3000), i => start + digits_of(i, letters) + end)
+  }
+
+  rng.shuffle(edit words)
+  (letters, words)
+}
+
+fn digits_of(number: Int, digits: [Text]) -> Text {
+  last = digits[number % digits.size]
+  if number < digits.size { last } else { digits_of(number / digits.size, digits) + last }
+}
+
+// A name is one of the words, or else two in either order.
+fn wordy_library(seed: Int) -> Library {
+  var rng = random.new(seed)
+  (letters, words) = many_words(edit rng)
+  (base, pair) = (words.size, [`{q}-{r}`, `{r}-{q}`][rng.below(2)])
+  lines = "0..<{base}: {words.join(" ")}\n{base}.. by {base}: {pair}"
+  compile("alphabet - {letters.join(" ")}\nrule top\n{lines}", base.pow(1 + rng.below(2)))
+}
+
+test "a search costs only as much as its name is long, however many words there are" {
+  set_time_limit(120s)
+  seed = each(0..16)
+  shelved = wordy_library(seed)
+
+  // This is many times what it should take to search for 100,000 letters in each way.
+  tasks.isolated(limits: tasks.Limits { cpu: :total(1s) }, () => {
+    var rng = random.new(seed), searched = 0
+    while searched < 100_000 {
+      position = 1 + rng.below(shelved.size)
+      entry = shelved.entry_at(position) else panic("it's on the shelf")
+      expect shelved.parse(entry.name) == entry.number and shelved.parse(entry.name + "-") is none
+      expect queries.answer(shelved, :find, entry.name) == "{position}"
+      searched += entry.name.char_count()
+    }
+  })
 }
