@@ -136,15 +136,19 @@ A grammar is refused, with the reason, if a number has no name, two have the sam
 
 ## How it works
 1. src/plan.stet expands each rule over whole ranges of numbers, which finds any that has no name.
-2. src/nfa.stet builds an acyclic automaton with shared states. It has one path for each number, whose weights add up to that number, so it also parses.
-3. src/determinize.stet makes it deterministic. Two paths that meet after the same letters are two numbers with one name.
+2. src/nfa.stet builds an acyclic automaton with shared states. It has one path for each number, whose weights add up to that number.
+3. src/determinize.stet makes it deterministic. Two paths that meet after the same letters are two numbers with one name. src/tracer.stet records where each path came from, so a name is parsed by reading it once forward and once back.
 4. src/minimize.stet merges equal states, and src/digraphs.stet regroups characters into letters.
 5. src/dfa.stet records how many names lie beyond each state, and skips whole branches by subtracting those counts.
 
 A selection is a second automaton with counts of its own. src/selection.stet builds it by pairing each of the shelf's states with what the options still need of the name (src/filter.stet). For `count`, src/extremes.stet walks it in step with the shared automaton, whose weights give the smallest and largest numbers.
 
-Those are the *plain searches*, which take several microseconds each. They answer single questions, short jobs, selections, a `find` of a name, and any language whose automaton is too large for tables. For a longer `ask` or `list`, src/bulk.stet first builds tables for the *fast searches*:
-- **`at` and `list`:** src/express.stet subtracts the same counts several words at a step, and its path also gives the number (src/tracer.stet).
+Those are the *plain searches*, which take about 50 ns for each letter of the name, however many words the grammar has. That's several microseconds on the samples, and 0.2 ms for a name of 4,000 tally marks. They answer single questions, short jobs, selections, a `find` of a name, and any language whose automaton is too large for tables. Two kinds of grammar are slower:
+- **One that blows up as it's made deterministic,** to tens of thousands of states that each stand for many paths, can be too large to trace. Parsing then tries a rule's words one after another, and so do `at`, `list` and a `find` of a name. That only shows if it has thousands of words too, when each thousand adds a few microseconds for each word of the name.
+- **One with thousands of letters that start with the same character,** as when whole words are its letters. `find` tries those one after another, and each thousand adds a few microseconds for each letter of the name.
+
+For a longer `ask` or `list`, src/bulk.stet first builds tables for the *fast searches*:
+- **`at` and `list`:** src/express.stet subtracts the same counts several words at a step, and its path also gives the number.
 - **`spell`:** src/phrasebook.stet takes a batch of numbers through the grammar together, with small numbers ready-made.
 - **`find` of a number:** src/ranker.stet remembers how many names each of those phrases skips.
 - **`parse`:** src/skimmer.stet guesses the name's position, eight bytes at a step, and the entry there is compared with the name.
@@ -179,14 +183,15 @@ The proofs hold for every grammar that's accepted and every size of shelf. They 
 ### Checked at run time
 The proofs rely on these checks. One that failed would stop the tool, and not give a wrong answer.
 - The automaton has exactly as many names as the shelf has numbers. It's proved that no step of compiling adds a name, and this shows that none was lost or shared.
-- Minimizing ends at the start state, a template says each part at most once and calls only rules that exist, and the tracer has a path for each name.
+- Minimizing ends at the start state, a template says each part at most once and calls only rules that exist, and, as the fast searches' tables are built, the tracer has a path for each name.
+- The moves from each deterministic state are in alphabetical order.
 
 ### Only tested
 - **Reading a grammar,** including that the earliest line wins.
 - **Reading a number:** which text counts as one, and its value. So the proofs alone don't rule out `find` taking other text for a number. A long `ask` has its own reader of numbers, which is tested against the other.
 - **Reading a selection's options,** refusing bad ones, and which commands use the selection.
 - **Getting from the command line, or from a line that the plain searches answer, to its question,** and the loop over a short `list`'s rows.
-- **Time and memory:** that the state limit keeps a costly grammar or selection cheap (src/costs.tests), and that `ask` holds only a few megabytes of answers for each block of questions (src/bulk.tests). Claims say just that building the shared automaton counts each call that it follows, and that regrouping letters stops once its counted work passes the limit.
+- **Time and memory:** that the state limit keeps a costly grammar or selection cheap and that a search's work follows its name's length (src/costs.tests, test/many_words.sh), and that `ask` holds only a few megabytes of answers for each block of questions (src/bulk.tests). Claims say just that building the shared automaton counts each call that it follows, and that regrouping letters stops once its counted work passes the limit.
 - **That lost output is reported** (test/run.sh).
 - **The reason that's given** when a question has no answer.
 - **Refusals:** that a faulty grammar gets its reason and doesn't just stop at a check, that the numbers in the reason show the fault, and that a sound grammar or a modest selection is accepted.

@@ -10,11 +10,11 @@ import ./library { compile }
 import ./main
 import ./skimmer { Skimmer }
 
-type Limit = links | graph | leaps | byte_steps | glances
+type Limit = runs | graph | leaps | byte_steps | glances
 
 // Says which table can't be built, so that a test notices if its grammar stops being too large.
 fn first_limit(shelved: Library) -> Limit? {
-  if shelved.tracer is none { return :links }
+  if shelved.tracer is none { return :runs }
   if Express.of(shelved, list_step_worth) is none {
     return if Graph.of(shelved, 1 << 20) is none { :graph } else { :leaps }
   }
@@ -53,9 +53,9 @@ fn check_long_jobs(source: Str, size: Int, limit: Limit?) {
   })
 }
 
-test "a long job is right past the tracer's limit on links" with scenarios {
+test "a long job is right past the tracer's limit on runs" with scenarios {
   set_time_limit(120s)
-  check_long_jobs(hard_to_determinize(13), 1 << 29, :links)
+  check_long_jobs(hard_to_determinize(14), 1 << 31, :runs)
 }
 
 test "past the limit on the graph of junctions" with scenarios {

@@ -11,12 +11,14 @@ import ./dfa { Move }
 import ./minimize { DraftState, drafted }
 import ./nfa { Nfa, StateId, finish }
 import ./refusal { Refusal, check_size }
-import ./tracer { Link, StateSet, Tracer, Turn, max_members }
+import ./tracer { Hop, Run, StateSet, Tracer, Turn }
 
-// There's no tracer if its links would take too much memory.
+// There's no tracer if its runs would take too much memory.
 pub data Determinized { draft: List<DraftState>, tracer: Tracer? }
 
-const max_links = 1 << 20
+// A long list of words needs a few runs for each of its states. So only a grammar that blows up as
+// it's made deterministic needs more, and giving up on those keeps refusing them cheap.
+fn max_runs(source: Nfa) -> Int { (1 << 20) + 8 * source.states.size }
 
 // Two numbers that have the same name.
 pub data Clash { first: Int, second: Int }
@@ -56,7 +58,9 @@ pub fn determinize(source: Nfa, max_states: Int) -> Determinized fails Refusal |
     }
   }
 
-  claim if succeeds and result.tracer is some(record) { record.is_true_to(source) }
+  claim if succeeds and result.tracer is some(record) {
+    record.is_true_to(source) and record.draft == result.draft
+  }
 
   visits = List.filled(source.states.size, Visit { set: -1, number: 0 })
   var explorer = Explorer { source, visits }, draft = List<DraftState>()
@@ -71,12 +75,12 @@ pub fn determinize(source: Nfa, max_states: Int) -> Determinized fails Refusal |
       and found.keys()[0] == [source.start]
     invariant every id, state in draft { is_true_state(state, found.keys(), id, source) }
     invariant if traced is some(record) {
-      record.sets.size == draft.size
-        and tracer.are_true(record.sets, record.turns, record.links, found.keys(), source)
+      tracer.mirror(record.sets, record.turns, draft)
+        and tracer.are_true(record.sets, record.turns, record.runs, found.keys(), source)
     }
 
     ending = explorer.explore(draft.size, members)
-    if members.size > max_members or (traced?.links.size else 0) > max_links { traced = none }
+    if (traced?.runs.size else 0) > max_runs(source) { traced = none }
     groups = explorer.advances.chunks_by(advance => advance.letter)
     moves = found.add_targets(groups, proof_only(draft.size + 1))
     proof moves_are_true(groups, moves, members, ending, found.keys(), draft.size, source)
@@ -98,7 +102,11 @@ pub fn determinize(source: Nfa, max_states: Int) -> Determinized fails Refusal |
     check_size(found.sets.size, max_states, explorer.visit_count)
   }
 
-  if edit traced is some(record) { record.members = proof_only(found.keys()) }
+  if edit traced is some(record) {
+    record.members = proof_only(found.keys())
+    record.draft = proof_only(draft)
+  }
+
   prove every name: List<Letter> {
     if drafted(draft, 0, name) { source.can_finish(source.start, name) }
   } by {
@@ -137,37 +145,64 @@ fn add_set(
   keys: ProofOnly<List<List<StateId>>>,
   source: ProofOnly<Nfa>,
 ) {
+  require every i in 1..moves.size { moves[i - 1].letter < moves[i].letter }
   spec id = old record.sets.size
-  proved require tracer.are_true(record.sets, record.turns, record.links, keys, source)
+  proved require tracer.are_true(record.sets, record.turns, record.runs, keys, source)
   proved require is_explored(groups, moves, members, ending, keys, record.sets.size, source)
   claim record.sets.size == id + 1
-  claim tracer.are_true(record.sets, record.turns, record.links, keys, source)
+    and (old record.sets).is_prefix_of(record.sets)
+    and (old record.turns).is_prefix_of(record.turns)
+  claim record.sets[id].mirrors(record.turns, ending is not none, moves)
+  claim tracer.are_true(record.sets, record.turns, record.runs, keys, source)
 
   first_turn = record.turns.size
   for done, move in moves {
-    invariant every i in first_turn..record.turns.size {
-      record.turns[i].is_true(record.links, keys, id, source)
+    invariant record.turns.size == first_turn + done
+      and (old record.turns).is_prefix_of(record.turns)
+      and (old record.runs).is_prefix_of(record.runs)
+    invariant every i in 0..done {
+      record.turns[first_turn + i].character == moves[i].letter
+        and record.turns[first_turn + i].target == moves[i].target
     }
 
-    first_link = u32(record.links.size)
-    add_links(edit record.links, groups[done], members)
-    record.turns.push(Turn { character: move.letter, target: u32(move.target), first_link })
+    invariant tracer.are_in_order(record.turns[first_turn..])
+    invariant every i in first_turn..record.turns.size {
+      record.turns[i].is_true(record.runs, keys, id, source)
+    }
+
+    first_run = record.runs.size
+    add_runs(edit record.runs, groups[done], members)
+    record.turns.push(Turn {
+      character: move.letter,
+      target: u32(move.target),
+      first_run: u32(first_run),
+      run_count: u32(record.runs.size - first_run),
+    })
   }
 
   record.sets.push(StateSet {
     members: u32(members.size),
     first_turn: u32(first_turn),
     turn_count: u32(moves.size),
-    ending: ending.map(end => Link(end.origin, end.number - members[end.origin].number)),
+    ending: ending.map(end => Hop {
+      member: end.origin,
+      weight: end.number - members[end.origin].number,
+    }),
   })
 }
 
-fn add_links(edit links: List<Link>, group: [Advance], members: [Member]) {
-  claim links.size == old links.size + group.size and (old links).is_prefix_of(links)
-  claim every i, advance in group { is_link_for(links[old links.size + i], advance, members) }
+fn add_runs(edit runs: List<Run>, group: [Advance], members: [Member]) {
+  claim (old runs).is_prefix_of(runs) and are_runs_for(runs[old runs.size..], group, members)
 
-  for advance in group {
-    links.push(Link(advance.origin, advance.member.number - members[advance.origin].number))
+  spec first = runs.size
+  for i, advance in group {
+    invariant (old runs).is_prefix_of(runs) and (i > 0) == (runs.size > first)
+    invariant every k in first..runs.size { runs[k].first < i }
+    invariant are_runs_for(runs[first..], group[..i], members)
+
+    weight = advance.member.number - members[advance.origin].number
+    if i > 0 and runs[runs.size - 1].hop(i) == (Hop { member: advance.origin, weight }) { continue }
+    runs.push(Run { first: u32(i), origin: advance.origin, weight })
   }
 }
 

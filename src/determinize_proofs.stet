@@ -35,9 +35,16 @@ spec fn is_move_for(move: Move, group: [Advance], keys: [List<StateId>]) -> Bool
     and every i in 0..group.size { keys[move.target][i] == group[i].member.state }
 }
 
-spec fn is_link_for(link: Link, advance: Advance, members: [Member]) -> Bool {
-  from = members.get(advance.origin) else return false
-  link.member() == advance.origin and link.weight() == advance.member.number - from.number
+spec fn are_runs_for(runs: [Run], group: [Advance], members: [Member]) -> Bool {
+  every i, run in runs {
+    every member, advance in group {
+      if tracer.is_in_run(runs, i, member) {
+        advance.origin < members.size
+          and run.origin_of(member) == advance.origin
+          and run.weight == advance.member.number - members[advance.origin].number
+      }
+    }
+  }
 }
 
 spec fn is_explored(

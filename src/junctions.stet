@@ -10,7 +10,7 @@ import ./library { Library }
 import ./places { Place, place }
 import ./nfa { StateId }
 import ./numbers { Amount }
-import ./tracer { Link, Tracer }
+import ./tracer { Link, Tracer, max_members }
 
 // A state of the shelf, and the tracer's set, that some prefix leads to.
 pub data Junction { count: Amount, members: u32, first_road: u32, road_count: u32, ending: Link? }
@@ -36,6 +36,7 @@ pub fn Graph.of(shelved: Library, max_size: Int) -> Graph? {
   claim if result is some(graph) { graph.is_true_to(shelved) }
 
   traced = try shelved.tracer
+  if traced.sets.any(set => set.members > max_members) { return none }
   states = shelved.shelf.states[..]
   var graph = Graph { junctions: [], roads: [], links: [], order: [], places: proof_only([]) }
   var found = Found()
@@ -132,7 +133,8 @@ fn Graph.add_junction(
 
   here = shelved.shelf.states[state]
   ending: Link? = if here.is_final {
-    traced.sets[set].ending else panic("every name on the shelf can be traced")
+    hop = traced.sets[set].ending else panic("every name on the shelf can be traced")
+    Link(hop.member, hop.weight)
   } else {
     none
   }
@@ -162,9 +164,7 @@ fn add_links(
   from: Size,
   characters: [Letter],
 ) -> Size {
-  proved require traced.is_true_to(shelved.parser)
-    and from < traced.sets.size
-    and characters.size > 0
+  proved require traced.is_true_to(shelved.parser) and from < traced.sets.size
   claim (old links).is_prefix_of(links) and result < traced.sets.size
   claim links.size == old links.size + traced.members[result].size
   claim lead_back(
@@ -175,52 +175,32 @@ fn add_links(
     traced.members[result],
   )
 
-  first = links.size
-  var set = from
-  for i, character in characters {
-    invariant if i == 0 {
-      set == from and links.size == first
-    } else {
-      lead_back(links[first..], shelved, traced.members[from], characters[..i], traced.members[set])
+  spec first = links.size
+  trail = traced.follow(from, characters, proof_only(shelved.parser))
+    else panic("every name on the shelf can be traced")
+
+  for member in 0..Int(traced.sets[trail.target].members) {
+    invariant (old links).is_prefix_of(links) and links.size == first + member
+    invariant every i in 0..member {
+      links[first + i].is_true(
+        shelved.parser,
+        traced.members[from],
+        characters,
+        traced.members[trail.target][i],
+      )
     }
 
-    turn = traced.turn(set, character)
-    prove turn.is_true(traced.links, traced.members, set, shelved.parser)
-    end = links.size
-    spec before = links
-    for done, link in traced.links_of(turn) {
-      invariant links.size == end + done and before.is_prefix_of(links)
-      invariant every k in 0..done {
-        links[end + k].is_true(
-          shelved.parser,
-          traced.members[from],
-          characters[..i + 1],
-          traced.members[turn.target][k],
-        )
-      }
-
-      proof if i > 0 {
-        earlier = before[first..][link.member()]
-        nfa.paths_join(
-          shelved.parser,
-          traced.members[from][earlier.member()],
-          characters[..i],
-          earlier.weight(),
-          traced.members[set][link.member()],
-          [character],
-          link.weight(),
-          traced.members[turn.target][done],
-        )
-      }
-
-      links.push(if i == 0 { link } else { link.then(links[first + link.member()]) })
-    }
-
-    links.remove_range(first, end)
-    set = turn.target
+    hop = traced.trace_back(
+      trail,
+      member,
+      proof_only(from),
+      proof_only(characters),
+      proof_only(shelved.parser),
+    )
+    links.push(Link(hop.member, hop.weight))
   }
 
-  set
+  trail.target
 }
 
 fn changes_nothing(links: [Link]) -> Bool {

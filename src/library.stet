@@ -39,7 +39,9 @@ pub type Library {
 }
   claim reads_only_names(@parser, @grammar, @size)
   claim @shelf.count() == @size and has_only_paths(@shelf, @parser, @grammar.alphabet)
-  claim if @tracer is some(record) { record.is_true_to(@parser) }
+  claim if @tracer is some(record) {
+    record.is_true_to(@parser) and traces_all(record, @shelf, @grammar.alphabet)
+  }
   claim if @selection is some(kept) { is_part_of(kept, @shelf) }
 
 // Positions start at 1.
@@ -59,8 +61,20 @@ pub fn compile(
   }
 
   if parser.parse([]) is some(number) { fail :empty_name(number) }
-  shelf = in_letters(minimize(sets.draft), proof_only(parser), language.alphabet, max_states)
+  by_character = minimize(sets.draft)
+  spec spelled_shelf = by_character
+  shelf = in_letters(by_character, proof_only(parser), language.alphabet, max_states)
   if shelf.count() != size { panic("the shelf should have one name for each number") }
+  prove every name: List<Letter> {
+    if shelf.has(name) { drafted(sets.draft, 0, language.alphabet.spelled(name)) }
+  } by {
+    dfa.names_are_short(
+      spelled_shelf,
+      spelled_shelf.states.size - 1,
+      language.alphabet.spelled(name),
+    )
+  }
+
   Library { size, grammar: language, parser, shelf, tracer: sets.tracer }
 }
 
@@ -80,10 +94,13 @@ fn in_letters(
   }
 
   claim if succeeds { has_only_paths(result, parser, letters) }
+  claim if succeeds { has_only_names(result, old by_character, letters) }
 
   if not letters.has_digraphs {
     prove every name: List<Letter> {
-      if by_character.has(name) { is_a_path(name, parser, letters) }
+      if by_character.has(name) {
+        is_a_path(name, parser, letters) and letters.spelled(name) == name
+      }
     } by {
       route = Route { name, number: parser.weight_from(parser.start, name) }
       prove parser.reads(route.name, route.number)
@@ -177,13 +194,17 @@ pub fn Library.parse(self, name: Str) -> Int? {
     if @is_named(number, name) {
       @grammar.alphabet.characters(name) == @characters_of(number)
         and @parser.can_finish(@parser.start, @characters_of(number))
+        and if @tracer is some(record) { drafted(record.draft, 0, @characters_of(number)) }
     }
   } by {
     a_name_is_a_path(self, number, name)
   }
 
   characters = try @grammar.alphabet.characters(name)
-  number = try @parser.parse(characters)
+  number = try match @tracer {
+    some(record) => record.number_of(characters, proof_only(@parser))
+    none => @parser.parse(characters)
+  }
 
   // The path's weight is a number with this name, and no other number has it.
   proof a_path_is_a_name(self, Route { name: characters, number })
@@ -221,7 +242,7 @@ pub fn Library.entry_at(self, position: Int) -> Entry? {
       and @is_named(entry.number, entry.name)
   }
 
-  claim never panics except [Nfa.parse]
+  claim never panics except [Nfa.parse, Tracer.trace_back, Tracer.hop_back]
 
   if not 1 <= position <= @count() { return none }
   proof a_position_is_on_the_shelf(self, position)
@@ -233,7 +254,7 @@ pub fn Library.entry_at(self, position: Int) -> Entry? {
 fn Library.meaning_of(self, name: Str) -> Int {
   proved require any number: Int { @is_named(number, name) }
   claim @is_named(result, name)
-  claim never panics except [Nfa.parse]
+  claim never panics except [Nfa.parse, Tracer.trace_back, Tracer.hop_back]
 
   @parse(name) else panic("every name on the shelf is a number's")
 }

@@ -231,6 +231,18 @@ spec fn has_only_paths(shelf: Dfa, parser: Nfa, letters: Alphabet) -> Bool {
   }
 }
 
+spec fn has_only_names(shelf: Dfa, by_character: Dfa, letters: Alphabet) -> Bool {
+  every name: List<Letter> {
+    if shelf.has(name) { by_character.has(letters.spelled(name)) }
+  }
+}
+
+spec fn traces_all(record: Tracer, shelf: Dfa, letters: Alphabet) -> Bool {
+  every name: List<Letter> {
+    if shelf.has(name) { drafted(record.draft, 0, letters.spelled(name)) }
+  }
+}
+
 spec fn is_part_of(kept: Dfa, shelf: Dfa) -> Bool {
   every name: List<Letter> {
     if kept.has(name) { shelf.has(name) }

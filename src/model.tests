@@ -261,9 +261,14 @@ fn check_shelf(shelved: Library, names: [Text], letters: [Text]) {
     expect shelved.position_of(number) == index + 1
     for text in near_misses(name, letters) {
       expect shelved.parse(text) == names.find(text)
+      expect parsed_with_no_tracer(shelved, text) == names.find(text)
       expect found(shelved, text) == order.find_where(n => names[n] == text).map(i => "{i + 1}")
     }
   }
+}
+
+fn parsed_with_no_tracer(shelved: Library, text: Str) -> Int? {
+  shelved.parser.parse(try shelved.grammar.alphabet.characters(text))
 }
 
 // The name itself, and the name with a little more or less at either end.

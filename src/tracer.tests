@@ -1,18 +1,5 @@
-import ./helpers { samples, sample_numbers }
+import ./helpers { samples, sample_numbers, tiny }
 import ./library { compile }
-
-fn Tracer.number_of(self, characters: [Letter]) -> Int? {
-  var turns = List<Turn>(), set: Size = 0
-  for character in characters {
-    turn = @turn(set, character)
-    turns.push(turn)
-    set = turn.target
-  }
-
-  var link = try @sets[set].ending
-  for turn in reverse turns { link = link.then(@links_of(turn)[link.member()]) }
-  link.weight()
-}
 
 test "tracing a name backward gives its number" {
   shelved = compile(each(samples))
@@ -21,6 +8,13 @@ test "tracing a name backward gives its number" {
     characters = shelved.grammar.alphabet.characters(shelved.grammar.spell(number))
       else panic("a name uses the alphabet")
 
-    expect traced.number_of(characters) == number
+    expect traced.number_of(characters, proof_only(shelved.parser)) == number
   }
+}
+
+test "words that go on side by side share a run" {
+  marks = List.filled_by(400, i => "a".repeat(i + 1))
+  shelved = compile(tiny("0..399: {marks.join(" ")}; 400.. by 400: \{q}b\{r}"))
+  traced = shelved.tracer else panic("its runs are few")
+  expect traced.sets.sum(set => Int(set.members)) > 1_000_000 and traced.runs.size < 30_000
 }

@@ -79,7 +79,7 @@ awk 'BEGIN { for (i = 0; i < 20000; i++) print "find 1" }' > questions
 "$PROGRAM" deep ask --below 2 < questions > out
 [ "$(grep -cx 2 out)" = 20000 ]
 
-# This grammar's sets of states are too large to trace, so even a long job gets the plain searches.
+# This grammar's sets of states are too large for tables, so even a long job gets the plain searches.
 # Each number has a word of its own, and all begin with "a".
 awk 'BEGIN {
   print "alphabet a 0 1 2 3 4 5 6 7 8 9\nrule top"

@@ -44,6 +44,12 @@ for language in dice hangul; do
   librarian "$language" list --count 50000 --length 0.. | cmp - expected
 done
 
+# Here each word is a letter, and all of them start alike.
+words 5000 1 > digits
+positional "$(paste -s -d ' ' digits)" 5000 digits '{q}{r}' > glyphs
+librarian glyphs list --below 10^12 --count 50000 > expected
+librarian glyphs list --below 10^12 --count 50000 --length 0.. | cmp - expected
+
 # Each number has a word of its own.
 words 200000 2 > names
 { printf 'alphabet %s\nrule n\n' "$latin"; awk '{ print NR - 1 ": " $0 }' names; } > lexicon
@@ -76,3 +82,6 @@ check_tally 300 10000
 marks=$(tail -n 1 digits)
 printf '299\t298\t%s\n300\t299\t%s\n301\t900\tiiiivi\n' "${marks#i}" "$marks" > expected
 librarian tally list --below 1000 --from 299 --count 3 | cmp - expected
+
+# A larger base, with names as long as 5,000 letters, is no slower for each of them.
+check_tally 1000 4000
