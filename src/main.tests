@@ -1,6 +1,6 @@
 // These tests run the real main on a simulated machine.
 import server/scenarios { CommandResult, run_command, write_file }
-import ./helpers { dunnish, english, tiny, tlachi }
+import ./helpers { dunnish, english, samples, tiny, tlachi }
 
 fn with_tool(scene: fn()) {
   scenarios.run(main, autostart: false, files: [("english", english)], scene)
@@ -339,5 +339,51 @@ test "text that's both a number and a name is the number, if that's on the shelf
     expect run_command("binary find 10 --below 12 --length 2") == failed(1, "10 isn't selected")
     expect run_command("binary find 110 --below 12 --length 3") == printed("3\n")
     expect run_command("binary find 110 --below 12 --length 2") == failed(1, `"110" isn't selected`)
+  })
+}
+
+fn warning(line_number: Int) -> Text {
+  "librarian: warning: line {line_number} is never used, "
+    + "because earlier ones in its rule cover its whole range\n"
+}
+
+test "check warns of an irregular word below the regular line" with scenarios {
+  with_tool(() => {
+    irregular = dunnish.lines().first_where(line => line.contains("bakar")) else panic("it's there")
+    write_file(
+      "moved",
+      dunnish.replace("{irregular}\n", "").replace("\nrule dozens", "13: bakar\n\nrule dozens"),
+    )
+    result = run_command("moved check")
+    expect result.stderr == warning(20) and result.exit_code == 0
+    expect run_command("moved spell 13") == printed("enundduz\n")
+  })
+}
+
+test "and of a line that several cover together, whatever --below is" with scenarios {
+  with_tool(() => {
+    write_file("hidden", "alphabet a b c d e\nrule n\n0..1: a b\n2..3: c d\n1..2: e ee\n")
+    expect run_command("hidden check --below 1") == CommandResult {
+      stdout: "Every number below 1 has a name of its own.\nstates  3 shared, 2 deterministic\n"
+        + "first   a (0)\nlast    a (0)\n",
+      stderr: warning(5),
+    }
+  })
+}
+
+test "there's no warning for a sample, from another command, or beside a refusal" with scenarios {
+  with_tool(() => {
+    for sample in samples {
+      write_file("sample", sample)
+      expect run_command("sample check").stderr == ""
+    }
+
+    write_file("hidden", tiny("0..1: a b; 1: c"))
+    for command in ["spell 1", "parse b", "find 1", "at 1", "list", "count", "ask"] {
+      expect run_command("hidden {command} --below 2").stderr == ""
+    }
+
+    expect run_command("hidden check")
+      == failed(3, `hidden is refused: 2 has no name, because rule "top" has no line for 2`)
   })
 }
