@@ -387,3 +387,49 @@ test "there's no warning for a sample, from another command, or beside a refusal
       == failed(3, `hidden is refused: 2 has no name, because rule "top" has no line for 2`)
   })
 }
+
+type Small = Int where 0 <= it <= 7
+type Few = Int where 1 <= it <= 4
+
+// A line covers a few small numbers or has no end, and may have a template for each.
+data Drawn { low: Small, extent: Extent }
+type Extent = open | one_template(Few) | template_for_each(Few)
+
+fn Drawn.covers(self, number: Int) -> Bool {
+  match @extent {
+    :open => @low <= number
+    :one_template(size) | :template_for_each(size) => @low <= number < @low + size
+  }
+}
+
+fn Drawn.written(self) -> Text {
+  match @extent {
+    :open => "{@low}..: a"
+    :one_template(size) => "{@low}..<{@low + size}: a"
+    :template_for_each(size) => "{@low}..<{@low + size}:{" a".repeat(size)}"
+  }
+}
+
+test "check warns of exactly the lines that earlier ones hide completely" (rules: List<List<Drawn>>)
+    with scenarios {
+  // Only zero is on the shelf, and the first rule names it, so the grammar is sound.
+  var source = "alphabet a\nrule top\n0: a\n", expected = ""
+  for id, lines in rules {
+    source += "\n# Earlier rules hide nothing here.\nrule r{id}\n"
+    for i, line in lines {
+      source += "{line.written()}\n"
+
+      // Every number above these is covered as the last of them is.
+      numbers = List.filled_by(12, number => number).filter(number => line.covers(number))
+      if numbers.all(number => lines[..i].any(earlier => earlier.covers(number))) {
+        expected += warning(source.count("\n"))
+      }
+    }
+  }
+
+  with_tool(() => {
+    write_file("drawn", source)
+    result = run_command("drawn check --below 1")
+    expect result.stderr == expected and result.exit_code == 0
+  })
+}
