@@ -17,6 +17,7 @@ The ticket on finding a name is silent on these, so each has a working answer.
 9. Under the same selection, the entry at a number's position is that number, whether asked alone or in a long `ask` or `list`.
 10. A position that's found for a name is the one that `list` shows beside that name, under the same options. Text that's a number on the shelf is taken as that number, and not as a name.
 11. Text that's neither a number nor a name on the shelf never gets a position.
+12. `check` warns of exactly the lines that earlier ones hide completely.
 
 ## Other rules
 - Zero is on the shelf, so a grammar with no word for zero misses a number.
@@ -26,6 +27,8 @@ The ticket on finding a name is silent on these, so each has a working answer.
 - A character that's listed only inside longer letters can't stand alone in a word. If a join strands one, as "n" + "gh" does when "ng" is a letter, it sorts after every listed letter. Such characters are in the order that the alphabet first shows them.
 - An empty name counts as no name.
 - Only the numbers on the shelf are checked, so a grammar that's refused at full size may be accepted with `--below`. A line that no number reaches isn't an error.
+- `check`'s warnings go by a rule's ranges alone. So `--below` doesn't change them, and a line gets none just because nothing calls its rule for those numbers. A line with a template for each number gets one only if all of them are hidden.
+- Each warning has "line" and its number, and they're in the file's order. No other command warns, and a refused grammar or a bad option gets just its reason.
 - The state limit applies to each stage of compiling, before equal states are merged, and 64 steps of work count as one state, even where they make none. So a grammar can need a higher limit than the sizes that `check` prints.
 - Rules can call each other at most 1,000 deep, which keeps the tool inside its stack.
 - `ask` prints exactly one line for each line that it reads, even a blank one, and doesn't trim a name. It answers what it has read without waiting for more. It exits with 1 at the end if any had no answer.

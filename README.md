@@ -39,7 +39,7 @@ Each is run as `librarian GRAMMAR COMMAND`.
 | `list [--from POSITION] [--count N]` | a run of such entries, by default the first 20 |
 | `count` | how many entries there are, the smallest number and the largest, with tabs between them, or just `0` |
 | `ask` | an answer for each `spell`, `parse`, `find` or `at` line on standard input, or `? ` and the reason that there's none |
-| `check` | the automata's sizes, and the first and last entries |
+| `check` | the automata's sizes, and the first and last entries, with a warning on standard error for each line of the grammar that earlier ones hide |
 
 `--below N` shelves only the numbers below N, and `--max-states N` changes the state limit from 1000000. That limit takes plain digits. Anywhere else that a number goes, here or in a grammar, `1500`, `1,500`, `1_500`, `20^3` and `15*10^2` all work.
 
@@ -122,7 +122,7 @@ rule fives
 Here 7 is "lu e lima", and 27 is "lu sola ka no".
 
 - **The alphabet** comes first, with its letters in order. Every character of a name counts, including spaces and hyphens. A letter can be several characters, and a name is split from the left into the longest letters that fit, even across the join of two words. A name comes before any longer one that starts with the same letters.
-- **Spelling starts at the first rule.** A rule uses the first of its lines whose range has the number, so irregular words go above regular ones.
+- **Spelling starts at the first rule.** A rule uses the first of its lines whose range has the number, so irregular words go above regular ones. If earlier lines of its rule cover a line's whole range, alone or together, `check` warns of it and still exits with 0.
 - **A range** is `7`, `7..9`, `7..<10`, or `7..`, which has no end. After the colon comes one template for the whole range, or one for each number in it. Put quotes around a letter or a template that has a space, is empty or starts with `#`, which otherwise begins a comment.
 - **`by 10`** divides the number into a quotient `q` and a remainder `r`. A line without `by` has just the whole number, `n`.
 - **`{fives q}`** spells `q` by the rule `fives`, and `{q}` spells it by the line's own rule. A name can say each part once, in either order.
@@ -187,7 +187,7 @@ The proofs rely on these checks. One that failed would stop the tool, and not gi
 - The moves from each deterministic state are in alphabetical order.
 
 ### Only tested
-- **Reading a grammar,** including that the earliest line wins.
+- **Reading a grammar,** including that the earliest line wins, and which lines `check` warns of.
 - **Reading a number:** which text counts as one, and its value. So the proofs alone don't rule out `find` taking other text for a number. A long `ask` has its own reader of numbers, which is tested against the other.
 - **Reading a selection's options,** refusing bad ones, and which commands use the selection.
 - **Getting from the command line, or from a line that the plain searches answer, to its question,** and the loop over a short `list`'s rows.

@@ -8,8 +8,13 @@ part grammar_proofs
 import ./alphabet { Alphabet }
 import ./numbers { Amount }
 
-// Spelling starts at the first rule.
-pub data Grammar { alphabet: Alphabet, rules: List<Rule> }
+pub data Grammar {
+  alphabet: Alphabet,
+  rules: List<Rule>,  // Spelling starts at the first.
+
+  // The numbers of the file's lines that earlier ones in their rule hide completely.
+  hidden_lines: List<Int> = [],
+}
 
 pub type Rule {
   pub readonly name: Text,

@@ -120,7 +120,10 @@ fn run(options: Options) {
       fail RefusedSelection { reason }
     })
     :ask => answer_input(shelved)
-    :check => Console.print(queries.summary(shelved))
+    :check => {
+      for line_number in shelved.grammar.hidden_lines { warn_of_hidden(line_number) }
+      Console.print(queries.summary(shelved))
+    }
   }
 }
 
@@ -137,6 +140,13 @@ fn answer_input(shelved: Library) {
   if unanswered > 0 {
     fail Unanswered { reason: "{unanswered.with_noun("question")} had no answer" }
   }
+}
+
+fn warn_of_hidden(line_number: Int) {
+  io.print_error(
+    "librarian: warning: line {line_number} is never used, "
+      + "because earlier ones in its rule cover its whole range"
+  )
 }
 
 fn report(exit_code: u8, message: Str) -> u8 {

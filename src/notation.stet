@@ -36,8 +36,14 @@ pub fn parse(source: Str) -> Grammar fails Refusal {
   }
 
   if sections.is_empty() { fail :incomplete }
-  rules = List.filled_by(sections.size, id => parse_rule(sections[id], id, rule_ids, letters))
-  Grammar { alphabet: letters, rules }
+  var rules = List<Rule>(), hidden_lines = List<Int>()
+  for id, section in sections {
+    (rule, line_numbers) = parse_rule(section, id, rule_ids, letters)
+    hidden_lines.append(hidden_in(rule, line_numbers))
+    rules.push(rule)
+  }
+
+  Grammar { alphabet: letters, rules, hidden_lines }
 }
 
 fn statements_of(source: Str) -> List<Statement> {
@@ -94,8 +100,15 @@ fn parse_rule_name(text: Str, rule_ids: Map<Text, Size>) -> Text {
   name
 }
 
-fn parse_rule(section: Section, id: Size, rule_ids: Map<Text, Size>, letters: Alphabet) -> Rule {
-  var lines = List<Line>(), ranges = List<Span>()
+// Also returns where each of the rule's lines is in the file. One that's written with a template
+// for each number becomes several.
+fn parse_rule(
+  section: Section,
+  id: Size,
+  rule_ids: Map<Text, Size>,
+  letters: Alphabet,
+) -> (Rule, List<Int>) {
+  var lines = List<Line>(), ranges = List<Span>(), line_numbers = List<Int>()
   for statement in section.body {
     at_line(statement, () => {
       (heading, texts) = parse_line(statement.text)
@@ -111,11 +124,20 @@ fn parse_rule(section: Section, id: Size, rule_ids: Map<Text, Size>, letters: Al
 
         ranges.push(Span { low, high, line: lines.size })
         lines.push(Line { divisor: heading.divisor else 1, template })
+        line_numbers.push(statement.line_number)
       }
     })
   }
 
-  Rule(section.name, lines, ranges)
+  (Rule(section.name, lines, ranges), line_numbers)
+}
+
+// The file's lines that win no number in their rule, in order.
+fn hidden_in(rule: Rule, line_numbers: [Int]) -> List<Int> {
+  used = Set.of(rule.spans.map(span => line_numbers[span.line]))
+  var hidden = line_numbers.filter(line_number => not used.has(line_number))
+  hidden.dedup()
+  hidden
 }
 
 // A line has one template for its whole range, or one for each number in it.
