@@ -177,6 +177,7 @@ The proofs hold for every grammar that's accepted and every size of shelf. They 
 
 **Smaller things:**
 - Reading a number such as `20^3` can't overflow or crash.
+- Once a rule's ranges have been read, each number goes to the earliest template whose range has it. A template gets no number exactly if earlier ones cover its whole range (`Rule.new` in src/grammar.stet).
 - Once its line has been cut into letters, the alphabet keeps them in that order.
 - The number of rows that `list` sets out to print is the count asked for, or else all that are left on the shelf or in the selection.
 
@@ -187,7 +188,7 @@ The proofs rely on these checks. One that failed would stop the tool, and not gi
 - The moves from each deterministic state are in alphabetical order.
 
 ### Only tested
-- **Reading a grammar,** including that the earliest line wins, and which lines `check` warns of.
+- **Reading a grammar,** including each line's range, and getting from the templates that are hidden to the line numbers in `check`'s warnings.
 - **Reading a number:** which text counts as one, and its value. So the proofs alone don't rule out `find` taking other text for a number. A long `ask` has its own reader of numbers, which is tested against the other.
 - **Reading a selection's options,** refusing bad ones, and which commands use the selection.
 - **Getting from the command line, or from a line that the plain searches answer, to its question,** and the loop over a short `list`'s rows.

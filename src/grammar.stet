@@ -42,29 +42,69 @@ pub fn Piece.says(self, part: Part) -> Bool { self is :call(_, said) and said ==
 
 // Makes a rule from lines and their ranges. Where ranges overlap, the earliest line wins.
 pub fn Rule.new(name: Str, take lines: List<Line>, ranges: [Span]) -> Rule {
+  require every line, range in ranges { range.line == line }
+  claim are_winners(result.spans, ranges) and cover_below(result.spans, ranges, numbers.quadrillion)
+
+  // So a line is left with no span exactly if earlier ones cover its whole range.
+  claim every line in 0..ranges.size {
+    is_hidden(ranges, line) == every span in result.spans { span.line != line }
+  }
+
   starts = ranges.sorted_by(range => range.low)
   var edges = ranges.map(range => range.low) + ranges.map(range => range.high)
   edges.sort()
   edges.dedup()
+  prove every range in ranges { edges.has(range.low) and edges.has(range.high) }
 
   // Sweep upward, keeping the ranges that have begun in a heap with the earliest line on top.
   var spans = List<Span>(), begun = Heap<Span>(), next = 0
   for i in 1..edges.size {
     invariant are_apart(spans) and every span in spans { span.high <= edges[i - 1] }
+    invariant are_winners(spans, ranges) and cover_below(spans, ranges, edges.get(i - 1) else 0)
+    invariant 0 <= next <= starts.size
+      and are_begun(begun.items(), starts[..next], edges.get(i - 1) else 0)
 
     (low, high) = (edges[i - 1], edges[i])
+    prove every range in ranges { not low < range.low < high and not low < range.high < high }
     while next < starts.size and starts[next].low <= low {
+      invariant 0 <= next <= starts.size and are_begun(begun.items(), starts[..next], low)
+
       begun.push(starts[next], is_earlier)
       next += 1
     }
 
-    while begun.peek() is some(range) and range.high <= low { begun.pop(is_earlier) }
+    while begun.peek() is some(range) and range.high <= low {
+      invariant are_begun(begun.items(), starts[..next], low)
+
+      begun.pop(is_earlier)
+    }
+
+    prove every range in ranges {
+      if range.has(low) { begun.items().has(range) }
+    }
+
     winner = begun.peek() else continue
+    proof heap_root_is_minimum(begun.items(), is_earlier)
+    prove every range in begun.items() { winner.line <= range.line }
+    prove every number in Int(low)..high { wins(ranges, winner.line, number) }
+    prove if spans.last() is some(last) and last.line == winner.line { last.high == low } by {
+      if spans.last() is some(last) and last.line == winner.line {
+        prove wins(ranges, last.line, last.low)
+        prove ranges[last.line].has(last.high)
+      }
+    }
+
     if edit spans.last() is some(last) and last.line == winner.line {
       last.high = high
     } else {
       spans.push(Span { low, high, line: winner.line })
     }
+  }
+
+  prove every line in 0..ranges.size {
+    is_hidden(ranges, line) == every span in spans { span.line != line }
+  } by {
+    prove every span in spans { wins(ranges, span.line, span.low) }
   }
 
   Rule { name, lines, spans }

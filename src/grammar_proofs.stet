@@ -57,6 +57,45 @@ pub spec fn Rule.line_for(self, number: Int) -> Line? {
   @lines.get((try @spans.first_where(span => span.low <= number < span.high)).line)
 }
 
+spec fn Span.has(self, number: Int) -> Bool { @low <= number < @high }
+
+// The line's range has the number, and no earlier one does.
+spec fn wins(ranges: [Span], line: Int, number: Int) -> Bool {
+  0 <= line < ranges.size
+    and ranges[line].has(number)
+    and every earlier in 0..line { not ranges[earlier].has(number) }
+}
+
+spec fn is_hidden(ranges: [Span], line: Int) -> Bool {
+  range = ranges.get(line) else return false
+  every number in Int(range.low)..range.high {
+    any earlier in 0..line { ranges[earlier].has(number) }
+  }
+}
+
+// Each span has some numbers, and its line wins them all.
+spec fn are_winners(spans: [Span], ranges: [Span]) -> Bool {
+  every span in spans {
+    span.low < span.high
+      and every number in Int(span.low)..span.high { wins(ranges, span.line, number) }
+  }
+}
+
+spec fn cover_below(spans: [Span], ranges: [Span], end: Int) -> Bool {
+  every range in ranges {
+    every number in Int(range.low)..min(Int(range.high), end) {
+      any span in spans { span.has(number) }
+    }
+  }
+}
+
+// The heap has only ranges that have started, and all of those that go on past `low`.
+spec fn are_begun(heap: [Span], started: [Span], low: Int) -> Bool {
+  is_heap(heap, is_earlier)
+    and (every range in heap { started.has(range) })
+    and every range in started { range.low <= low and (range.high <= low or heap.has(range)) }
+}
+
 spec fn are_apart(spans: [Span]) -> Bool {
   (every span in spans { span.low <= span.high }) and every j in 0..spans.size {
     every i in 0..j { spans[i].high <= spans[j].low }
