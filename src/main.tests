@@ -433,3 +433,32 @@ test "check warns of exactly the lines that earlier ones hide completely" (rules
     expect result.stderr == expected and result.exit_code == 0
   })
 }
+
+fn no_letter(option: Str, character: Str) -> CommandResult {
+  failed(2, "{option}: \"{character}\" isn't in the alphabet, except inside longer letters")
+}
+
+test "an option can't name a character that's only a part of longer letters" with scenarios {
+  with_tool(() => {
+    write_file("tlachi", tlachi)
+    for option in ["--match", "--with", "--without", "--ignore"] {
+      expect run_command("tlachi count {option} h") == no_letter(option, "h")
+      expect run_command("tlachi spell 1 {option} 'ac|h'") == no_letter(option, "c")
+      expect run_command("tlachi count {option} ch").exit_code == 0
+    }
+
+    expect run_command("tlachi list --match '*[az]'") == no_letter("--match", "z")
+    expect run_command("tlachi list --match 'c?*' --ignore c") == no_letter("--match", "c")
+  })
+}
+
+test "unless a join strands it in some name on the shelf" with scenarios {
+  with_tool(() => {
+    // 3 is "gngh", which is g, ng and h.
+    rules = "rule n\n0..1: a g\n2.. by 2: \"\{q}n\{end r}\"\nrule end\n0..1: a gh"
+    write_file("join", "alphabet n g ng gh a\n{rules}")
+    expect run_command("join list --below 4 --with h") == printed("1\t3\tgngh\n")
+    expect run_command("join count --below 4 --with h --length 1") == printed("0\n")
+    expect run_command("join list --below 3 --with h") == no_letter("--with", "h")
+  })
+}
