@@ -41,6 +41,13 @@ pub fn letters_of(source: Str) -> List<Text> {
   line.replace(`" "`, "_").split(' ').list()[1..].map(letter => letter.replace("_", " "))
 }
 
+// The listed letters, and then each character that's listed only inside them.
+pub fn all_letters(listed: [Text]) -> List<Text> {
+  var letters = copy listed
+  for character in listed.join("").chars { letters.push_unique("{character}") }
+  letters
+}
+
 // The place in the alphabet of the longest letter that the text starts with.
 pub fn first_letter(text: Str, letters: [Text]) -> Int {
   longest = letters.filter(letter => text.starts_with(letter)).max_by(letter => letter.size)

@@ -9,7 +9,7 @@ import ./agreement {
 }
 import ./census { names_before }
 import ./express { Express }
-import ./helpers { sort_key }
+import ./helpers { all_letters, sort_key }
 import ./library { Entry, Library, compile }
 import ./numbers { quadrillion }
 import ./puzzles { check_puzzle }
@@ -58,13 +58,6 @@ fn exotic_inventor(seed: Int) -> Inventor {
   rng.shuffle(edit letters)
   rule_count = 1 + rng.below(3)
   Inventor { rng, syllables: letters, letters, rule_count }
-}
-
-// The listed letters, and then each character that's listed only inside them.
-fn all_letters(listed: [Text]) -> List<Text> {
-  var letters = copy listed
-  for character in listed.join("").chars { letters.push_unique("{character}") }
-  letters
 }
 
 fn strands_a_character(text: Str, listed: [Text]) -> Bool {
@@ -374,8 +367,7 @@ fn check_selections(seed: Int) -> List<Text> {
   }
 
   names = List.filled_by(size, n => language.name(0, n) else panic("{n} has no name"))
-  letters = all_letters(language.letters)
-  List.filled_by(4, _ => check_puzzle(shelved, names, letters, edit inventor.rng))
+  List.filled_by(4, _ => check_puzzle(shelved, names, language.letters, edit inventor.rng))
 }
 
 test "it agrees on selections" (seed: u32) { _ = check_selections(seed) }
@@ -388,7 +380,7 @@ test "and those often keep a part of the shelf" {
   }
 
   expect verdicts["some"] > 300 and verdicts["few"] > 100 and verdicts["all"] > 30
-  expect verdicts["refused"] > 10
+  expect verdicts["refused"] > 10 and verdicts["no letter"] > 10
 }
 
 // The same for a shelf that's too large to list, on a sample of its numbers.

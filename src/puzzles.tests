@@ -4,7 +4,7 @@
 import random { Rng }
 import ./agreement { found }
 import ./filter { Wording }
-import ./helpers { sort_key }
+import ./helpers { all_letters, sort_key }
 import ./library { Entry, Library, default_max_states }
 import ./queries
 
@@ -80,6 +80,17 @@ fn Puzzle.names_an_ignored_letter(self, letters: [Text]) -> Bool {
   })
 }
 
+// Whatever any option names, whether or not that's a letter of the language.
+fn Puzzle.named(self, letters: [Text]) -> List<Int> {
+  in_pattern = (@pieces else []).filter_map(piece => match piece {
+    :brackets(text) | :plain(text) => text
+    :star | :question_mark => none
+  })
+
+  texts = in_pattern + [@required else "", @forbidden else "", @ignored else ""]
+  texts.flat_map(text => letters_in(text, letters))
+}
+
 // Some neighbors get no bar, so they may run together into other letters.
 fn typed(chosen: [Int], letters: [Text], edit rng: Rng) -> Text {
   var text = ""
@@ -138,15 +149,24 @@ fn pieces_about(name: [Int], letters: [Text], edit rng: Rng) -> List<Piece> {
 }
 
 // The names are in the order of their numbers. Returns how much of the shelf was selected.
-pub fn check_puzzle(whole: Library, names: [Text], letters: [Text], edit rng: Rng) -> Text {
+pub fn check_puzzle(whole: Library, names: [Text], listed: [Text], edit rng: Rng) -> Text {
+  letters = all_letters(listed)
   keys = names.map(name => sort_key(name, letters))
   puzzle = puzzle_about(keys[rng.below(keys.size)], letters, edit rng)
-  wanted = filter.parse(puzzle.wording(), whole.grammar.alphabet) catch _ {
+
+  // The language's letters are those that are listed, and those that some name has.
+  strays = puzzle.named(letters).filter(letter => letter >= listed.size and not keys.any(key => key.has(letter)))
+  wanted = filter.parse(puzzle.wording(), whole.grammar.alphabet) catch bad {
+    if not strays.is_empty() {
+      expect strays.any(stray => bad.reason.contains("\"{letters[stray]}\" isn't in the alphabet"))
+      return "no letter"
+    }
+
     expect puzzle.names_an_ignored_letter(letters)
     return "refused"
   }
 
-  expect not puzzle.names_an_ignored_letter(letters)
+  expect strays.is_empty() and not puzzle.names_an_ignored_letter(letters)
   all = List.filled_by(names.size, number => number)
   kept = all.filter(number => puzzle.is_solved_by(keys[number], letters))
   order = kept.sorted_by(number => keys[number])
