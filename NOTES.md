@@ -18,6 +18,7 @@ The ticket on finding a name is silent on these, so each has a working answer.
 10. A position that's found for a name is the one that `list` shows beside that name, under the same options. Text that's a number on the shelf is taken as that number, and not as a name.
 11. Text that's neither a number nor a name on the shelf never gets a position.
 12. `check` warns of exactly the lines that earlier ones hide completely.
+13. A selection's options name only letters of the language.
 
 ## Other rules
 - Zero is on the shelf, so a grammar with no word for zero misses a number.
@@ -36,6 +37,7 @@ The ticket on finding a name is silent on these, so each has a working answer.
 - `list` stops early where the shelf or the selection ends, but a `--from` that's past that is an error. So an empty selection lists nothing with no `--from`, and is an error with `--from 1`.
 - `find`'s reason for text that's neither a number nor a name on the shelf quotes the text, and has the words "number" and "name". For a name that's outside the selection, it quotes the name and says that it isn't selected.
 - `spell`, `parse` and `check` check a selection's options, but never build it, so they can't refuse it for its size. `ask` always builds it, before it reads a line.
+- A character that's listed only inside longer letters can't be left alone when an option's text is split, unless a join strands it in some name on the shelf. That goes by the whole shelf, and not the selection, so it can depend on `--below`. The reason quotes the character and has the word "alphabet".
 - A faulty grammar is reported ahead of faulty text in an option.
 - A selection's option takes the next argument even if that starts with a hyphen, since a hyphen can be a letter.
 - LETTERS may be empty, and a letter that's in it twice counts once. An empty pattern fits only a name whose letters are all ignored.

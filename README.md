@@ -78,7 +78,7 @@ Which is the smallest number that has every vowel? It's 1025:
     $ librarian languages/english.numerals count --with aeiouy
     998681596934980	1025	999999999999999
 
-Letters are the language's own, so in Tlachi "matlak" has five, and no t. An option's text is split as a name is, longest letter first, and `|` keeps neighbors apart. Here are the short Dunnish names that have an n and a g, but not the letter ng:
+Letters are the language's own, so in Tlachi "matlak" has five, and no t. Tlachi has ch but no h, so `--without h` is a bad command line. An option's text is split as a name is, longest letter first, and `|` keeps neighbors apart. Here are the short Dunnish names that have an n and a g, but not the letter ng:
 
     $ librarian languages/dunnish.numerals count --with 'n|g' --without ng --length '0..<12'
     35	10	6687075336192

@@ -227,11 +227,13 @@ fn Alphabet.longest_letter(self, characters: [Letter]) -> Letter {
   }) else panic("each character is a letter by itself")
 }
 
+pub fn Alphabet.is_listed(self, letter: Letter) -> Bool { letter < @listed }
+
 // Returns a character that keeps the word from being split into listed letters.
 pub fn Alphabet.foreign_character(self, word: Str) -> Char? {
   letters =
     @split(word) else return word.char_list().first_where(each => not @by_character.has(each))
-  stranded = try letters.first_where(letter => letter >= @listed)
+  stranded = try letters.first_where(letter => not @is_listed(letter))
   @letters[stranded].char_list()[0]
 }
 

@@ -75,7 +75,10 @@ test "a grammar of any of those shapes gets its verdict within the allowance" (s
 fn count_of(source: Str, size: ShelfSize, wording: Wording) -> Text {
   tasks.isolated(limits: allowance, () => {
     whole = compile(source, size) catch reason { panic("the grammar is refused: {reason}") }
-    parsed = filter.parse(wording, whole.grammar.alphabet) catch bad { panic("{bad.reason}") }
+    parsed = filter.parse(wording, whole.grammar.alphabet, whole.shelf) catch bad {
+      panic("{bad.reason}")
+    }
+
     wanted = parsed else panic("an option is given")
     queries.tally(whole.select(wanted, max_states), max_states) catch reason { reason.text() }
   })
@@ -106,7 +109,8 @@ test "so does waiting for many letters" {
 
 test "and finding the smallest and largest numbers of a selection that fits" {
   whole = compile(tiny(binary))
-  wanted = filter.parse(a_before_the_last(3), whole.grammar.alphabet) else panic("it's given")
+  wanted =
+    filter.parse(a_before_the_last(3), whole.grammar.alphabet, whole.shelf) else panic("it's given")
   expect whole.select(wanted, max_states) succeeds
   expect count_of(tiny(binary), whole.size, a_before_the_last(3)) == outgrown
 }

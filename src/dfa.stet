@@ -57,6 +57,16 @@ pub fn Dfa.add_state(edit self, is_final: Bool, moves: [Move]) {
 // How many names there are.
 pub fn Dfa.count(self) -> Amount { @states.last()?.count else 0 }
 
+// The letters on its edges. If it's been minimized, each edge is on the way to some name.
+pub fn Dfa.letters(self) -> Set<Letter> {
+  var found = Set<Letter>()
+  for state in @states {
+    for edge in state.edges { found.add(edge.letter) }
+  }
+
+  found
+}
+
 pub fn Dfa.name_at(self, index: Int) -> List<Letter> {
   require 0 <= index < @count()
   claim @has(result) and @rank(result) == index

@@ -2,6 +2,7 @@
 
 import ./alphabet { Alphabet, Letter }
 import ./bounds { Bounds }
+import ./dfa { Dfa }
 import ./notation
 import ./pattern { Pattern, Spot, parse_letters }
 import ./templates { Mistake }
@@ -38,7 +39,7 @@ pub spec fn Filter.visible(self, name: [Letter]) -> [Letter] {
 }
 
 // Returns none if no option is given that could leave a name out.
-pub fn parse(wording: Wording, letters: Alphabet) -> Filter? fails BadOption {
+pub fn parse(wording: Wording, letters: Alphabet, shelf: Dfa) -> Filter? fails BadOption {
   parsed = Filter {
     shape: in_option("--match", () => pattern.parse(wording.shape else "*", letters)),
     required: parse_set("--with", wording.required, letters),
@@ -47,6 +48,10 @@ pub fn parse(wording: Wording, letters: Alphabet) -> Filter? fails BadOption {
     ignored: parse_set("--ignore", wording.ignored, letters),
   }
 
+  check_letters("--match", parsed.shape.letters(), letters, shelf)
+  check_letters("--with", parsed.required.keys(), letters, shelf)
+  check_letters("--without", parsed.forbidden.keys(), letters, shelf)
+  check_letters("--ignore", parsed.ignored.keys(), letters, shelf)
   if parsed.shape.letters().first_where(letter => parsed.ignored.has(letter)) is some(named) {
     fail BadOption { reason: "--match: \"{letters.text_of(named)}\" is an ignored letter" }
   }
@@ -56,6 +61,18 @@ pub fn parse(wording: Wording, letters: Alphabet) -> Filter? fails BadOption {
 
 fn parse_set(option: Str, text: Text?, letters: Alphabet) -> Set<Letter> fails BadOption {
   Set.of(in_option(option, () => parse_letters(text else "", letters)))
+}
+
+// A character that's listed only inside longer letters is a letter just if a join strands it.
+fn check_letters(option: Str, named: [Letter], letters: Alphabet, shelf: Dfa) fails BadOption {
+  if named.all(letter => letters.is_listed(letter)) { return }
+  in_use = shelf.letters()
+  stray =
+    named.first_where(letter => not (letters.is_listed(letter) or in_use.has(letter))) else return
+  character = letters.text_of(stray)
+  fail BadOption {
+    reason: "{option}: \"{character}\" isn't in the alphabet, except inside longer letters",
+  }
 }
 
 fn parse_lengths(text: Str) -> Bounds fails BadOption {

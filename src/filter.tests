@@ -8,13 +8,13 @@ fn Filter.lets_through(self, name: [Letter]) -> Bool {
 
 fn passing(wording: Wording, names: Str) -> Text {
   letters = alphabet_for_tests()
-  wanted = parse(wording, letters) else panic("an option is given")
+  wanted = parse(wording, letters, Dfa()) else panic("an option is given")
   names.split(',').filter(name => wanted.lets_through(parse_letters(name, letters))).join(",")
 }
 
 fn mistake_in(wording: Wording) -> Text {
   letters = alphabet_for_tests()
-  _ = parse(wording, letters) catch bad { return bad.reason }
+  _ = parse(wording, letters, Dfa()) catch bad { return bad.reason }
   "none"
 }
 
@@ -42,8 +42,8 @@ test "only a pattern and a length pass over ignored letters" {
 }
 
 test "--ignore alone makes no filter" {
-  expect parse(Wording {}, alphabet_for_tests()) is none
-  expect parse(Wording { ignored: "a" }, alphabet_for_tests()) is none
+  expect parse(Wording {}, alphabet_for_tests(), Dfa()) is none
+  expect parse(Wording { ignored: "a" }, alphabet_for_tests(), Dfa()) is none
 }
 
 test "a bad option is named, with the reason" {

@@ -130,7 +130,8 @@ fn run(options: Options) {
 fn open_library(options: Options) -> Library {
   size = options.below?.value else numbers.quadrillion
   shelved = library.compile(io.read_text(options.grammar.path()), size, options.max_states)
-  wanted = filter.parse(options.wording(), shelved.grammar.alphabet) else return shelved
+  wanted =
+    filter.parse(options.wording(), shelved.grammar.alphabet, shelved.shelf) else return shelved
   if options.command is :spell(_) | :parse(_) | :check { return shelved }
   shelved.select(wanted, options.max_states) catch reason { fail RefusedSelection { reason } }
 }

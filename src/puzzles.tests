@@ -155,8 +155,9 @@ pub fn check_puzzle(whole: Library, names: [Text], listed: [Text], edit rng: Rng
   puzzle = puzzle_about(keys[rng.below(keys.size)], letters, edit rng)
 
   // The language's letters are those that are listed, and those that some name has.
-  strays = puzzle.named(letters).filter(letter => letter >= listed.size and not keys.any(key => key.has(letter)))
-  wanted = filter.parse(puzzle.wording(), whole.grammar.alphabet) catch bad {
+  strays = puzzle.named(letters)
+    .filter(letter => letter >= listed.size and not keys.any(key => key.has(letter)))
+  wanted = filter.parse(puzzle.wording(), whole.grammar.alphabet, whole.shelf) catch bad {
     if not strays.is_empty() {
       expect strays.any(stray => bad.reason.contains("\"{letters[stray]}\" isn't in the alphabet"))
       return "no letter"
