@@ -93,7 +93,16 @@ fn Inventor.dividing_elements(edit self) -> List<Element> {
 
   @rng.shuffle(edit elements)
   if @below(20) == 0 { elements.pop() }
+  if @below(20) == 0 { elements.append(@broken_word()) }
   elements
+}
+
+// A word that's broken anywhere, even inside a letter, by a bracket that may leave its start out.
+fn Inventor.broken_word(edit self) -> List<Element> {
+  characters = written([@word(3)]).char_list().map(character => "{character}")
+  at = @below(characters.size + 1)
+  (start, end) = (Atom.word(characters[..at].join("")), Atom.word(characters[at..].join("")))
+  [:optional([start], if @below(2) == 0 { [start] } else { [] }), :plain(end)]
 }
 
 // Mostly a word for each digit, and then lines that divide, with the odd exception, gap or loop.
@@ -271,12 +280,24 @@ fn near_misses(name: Str, letters: [Text]) -> List<Text> {
   [name, name + "a", "b" + name, name + letters[0], letters[1] + name, headless, tailless]
 }
 
-// Words that are side by side in a template count as one, and that mustn't strand a character.
+// Words are side by side only at the ends of brackets. Each of those may be a join or not, and some
+// choice has to leave no character stranded inside a word.
 fn Line.has_bad_word(self, letters: [Text]) -> Bool {
   [false, true].any(is_round => {
     runs = @atoms(is_round).split_where(atom => atom is :call(..))
-    runs.any(words => strands_a_character(written(words), letters))
+    runs.any(words => not can_be_cut(words, letters))
   })
+}
+
+fn can_be_cut(words: [Atom], letters: [Text]) -> Bool {
+  for size in 1..=words.size {
+    if not strands_a_character(written(words[..size]), letters)
+        and can_be_cut(words[size..], letters) {
+      return true
+    }
+  }
+
+  words.is_empty()
 }
 
 // The number of the first line in the source that has such a word.
@@ -420,4 +441,53 @@ test "and most of those are accepted" {
   var verdicts = Map<Text, Int>()
   for seed in 0..40 { verdicts.increment(check_large(exotic_inventor(seed))) }
   expect verdicts["sound"] > 10 and verdicts["stranded"] > 10
+}
+
+// Up to four pairs of brackets, with any characters in and around them, so most strand one.
+fn check_brackets(seed: Int) -> Text {
+  var rng = random.new(seed), letters: List<Text> = ["x", "y"]
+  for _ in 0..3 + rng.below(5) { letters.push_unique(babble(1 + rng.below(3), edit rng)) }
+
+  var elements: List<Element> = [:plain(:call(0, 'q'))]
+  for _ in 0..1 + rng.below(4) {
+    [first, second, after] =
+      List.filled_by(3, _ => Atom.word(scrap(letters[2..], edit rng))) else panic("there are three")
+    elements.extend([:optional([first], [second]), :plain(after)])
+  }
+
+  digits = List.filled_by(2, n => Line {
+    first: n,
+    last: n,
+    divisor: none,
+    elements: [:plain(:word(letters[n]))],
+  })
+
+  line = Line { first: 2, last: 3, divisor: 2, elements }
+  language = Language { letters, rules: [digits + [line]] }
+  shelved = compile(language.source(), 4) catch reason { return check_refusal(language, 4, reason) }
+  expect language.first_bad_line() is none
+  names = List.filled_by(4, n => language.name(0, n) else panic("{n} has no name"))
+  check_shelf(shelved, names, all_letters(letters))
+  if names.any(name => strands_a_character(name, letters)) { "stranded" } else { "sound" }
+}
+
+fn babble(size: Int, edit rng: Rng) -> Text {
+  List.filled_by(size, _ => ["a", "b", "c"][rng.below(3)]).join("")
+}
+
+// Mostly a whole letter, or else a part of one, or nothing.
+fn scrap(letters: [Text], edit rng: Rng) -> Text {
+  letter = letters[rng.below(letters.size)]
+  at = rng.below(letter.size + 1)
+  match rng.below(6) {
+    0 => letter[..at]
+    1 => letter[at..]
+    else => letter
+  }
+}
+
+test "a template is accepted exactly if its brackets' ends can be joins that leave its words whole" {
+  var verdicts = Map<Text, Int>()
+  for seed in 0..3000 { verdicts.increment(check_brackets(seed)) }
+  expect verdicts["sound"] > 300 and verdicts["stranded"] > 100 and verdicts["bad word"] > 300
 }
