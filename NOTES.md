@@ -26,6 +26,7 @@ The ticket on finding a name is silent on these, so each has a working answer.
 - Text is compared character by character, with no case folding or Unicode normalization. A query has to be typed as the grammar writes it.
 - The characters `{ } [ ] | "` and control characters, including line separators and marks of text direction, can't be in a letter.
 - A character that's listed only inside longer letters can't stand alone in a word. If a join strands one, as "n" + "gh" does when "ng" is a letter, it sorts after every listed letter. Such characters are in the order that the alphabet first shows them.
+- Each end of a bracket may be a join or not, and a template is accepted if some choice leaves every word in listed letters. So one template can have both `n[gh|a]` and `[c|t]h`. The choice doesn't change the name. If there's none, the reason quotes the words from the last sound join on.
 - An empty name counts as no name.
 - Only the numbers on the shelf are checked, so a grammar that's refused at full size may be accepted with `--below`. A line that no number reaches isn't an error.
 - `check`'s warnings go by a rule's ranges alone. So `--below` doesn't change them, and a line gets none just because nothing calls its rule for those numbers. A line with a template for each number gets one only if all of them are hidden.

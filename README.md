@@ -126,7 +126,7 @@ Here 7 is "lu e lima", and 27 is "lu sola ka no".
 - **A range** is `7`, `7..9`, `7..<10`, or `7..`, which has no end. After the colon comes one template for the whole range, or one for each number in it. Put quotes around a letter or a template that has a space, is empty or starts with `#`, which otherwise begins a comment.
 - **`by 10`** divides the number into a quotient `q` and a remainder `r`. A line without `by` has just the whole number, `n`.
 - **`{fives q}`** spells `q` by the rule `fives`, and `{q}` spells it by the line's own rule. A name can say each part once, in either order.
-- **`[…]`** is left out when the remainder is zero. In `[a|b]`, `b` is said in its place.
+- **`[…]`** is left out when the remainder is zero. In `[a|b]`, `b` is said in its place. Either end of a bracket can join two words, as a call does, or can fall inside a letter, as in `[c|t]h`.
 
 A grammar is refused, with the reason, if a number has no name, two have the same one, or the automaton outgrows the state limit:
 

@@ -112,10 +112,9 @@ fn parse_rule(
   for statement in section.body {
     at_line(statement, () => {
       (heading, texts) = parse_line(statement.text)
-      context = Context { rule: id, rule_ids, divides: heading.divisor is not none }
+      context = Context { rule: id, rule_ids, divides: heading.divisor is not none, letters }
       for i, text in texts {
         template = templates.parse(text, context)
-        check_words(template, letters)
         (low, high) = if texts.size == 1 {
           (heading.low, heading.high)
         } else {
@@ -190,12 +189,4 @@ pub fn parse_range(text: Str) -> Heading {
 
 fn parse_number(text: Str) -> Amount {
   numbers.parse(text) else fail Mistake { message: "\"{text}\" isn't a number from 0 to 10^15" }
-}
-
-fn check_words(template: grammar.Template, letters: Alphabet) {
-  for piece in template.round + template.other {
-    if piece is :word(word) and letters.foreign_character(word) is some(character) {
-      fail Mistake { message: "\"{word}\" has \"{character}\", which isn't in the alphabet" }
-    }
-  }
 }

@@ -1,12 +1,18 @@
 // Reads a template such as "{q} hundred[ and {small r}]".
 
 import scan
+import ./alphabet { Alphabet }
 import ./grammar { Part, Piece, Template }
 
 pub data Mistake { message: Text }
 
 // What a template needs to know about the line that it's on.
-pub data Context { rule: Size, rule_ids: read Map<Text, Size>, divides: Bool }
+pub data Context {
+  rule: Size,
+  rule_ids: read Map<Text, Size>,
+  divides: Bool,
+  letters: read Alphabet,
+}
 
 const marks = ascii_set(`{}[]|`)
 
@@ -36,7 +42,10 @@ pub fn parse(text: Str, context: Context) -> Template {
   }
 
   if spoken != :always { fail Mistake { message: "a [ is never closed" } }
-  template
+  Template {
+    round: with_words_joined(template.round, context.letters),
+    other: with_words_joined(template.other, context.letters),
+  }
 }
 
 fn parse_piece(edit input: scan.Scanner, context: Context) -> Piece {
@@ -82,9 +91,30 @@ fn append(edit pieces: List<Piece>, piece: Piece) {
     fail Mistake { message: "a template can say each of n, q and r only once" }
   }
 
-  if piece is :word(more) and edit pieces.last() is some(:word(word)) {
-    word.add(more)
-  } else {
-    pieces.push(piece)
+  pieces.push(piece)
+}
+
+// Words are side by side only at the ends of brackets. Once they're checked, they're said as one.
+fn with_words_joined(pieces: [Piece], letters: Alphabet) -> List<Piece> {
+  var joined = List<Piece>()
+  for run in pieces.chunks_by(piece => piece is :word(_)) {
+    words = run.filter_map(piece => if piece is :word(word) { word[..] } else { none })
+    if words.is_empty() {
+      joined.extend(run)
+    } else {
+      check_words(words, letters)
+      joined.push(:word(words.join("")))
+    }
+  }
+
+  joined
+}
+
+// The end of a bracket can be a join, which may strand a character, or can fall inside a letter.
+fn check_words(words: [Str], letters: Alphabet) {
+  sound = if words.size > 1 { letters.count_sound(words) } else { 0 }
+  rest = words[sound..].join("")
+  if letters.foreign_character(rest) is some(character) {
+    fail Mistake { message: "\"{rest}\" has \"{character}\", which isn't in the alphabet" }
   }
 }

@@ -1,6 +1,8 @@
+const letters = Alphabet([" ", "a", "b", "c", "d", "e", "n", "s", "t", "u", "ng", "gh"])
+
 fn read(text: Str, divides: Bool = true) -> Template {
   rule_ids = Map<Text, Size>.of_pairs([("own", 0), ("tens", 1)])
-  parse(text, Context { rule: 0, rule_ids, divides })
+  parse(text, Context { rule: 0, rule_ids, divides, letters })
 }
 
 fn mistake(text: Str, divides: Bool = true) -> Text {
@@ -39,4 +41,10 @@ test "each mistake has its reason" {
   expect mistake(`{n}`) == "a line with `by` can say q or r, but not \"n\""
   expect mistake(`{r}`, divides: false) == "a line without `by` can say n, but not \"r\""
   expect mistake(`{q}[{tens q}]`) == "a template can say each of n, q and r only once"
+}
+
+test "a stranded character is blamed on its own word, and not on a sound join before it" {
+  expect mistake("n[gh|a]{"[a]".repeat(each(0, 20_000))}") == "accepted"
+  expect mistake("n[gh|a]{"[a]".repeat(each(0, 20_000))}ah")
+    == `"ah" has "h", which isn't in the alphabet`
 }
