@@ -64,6 +64,12 @@ repeat() { awk -v text="$1" -v count="$2" 'BEGIN { while (count--) printf "%s", 
 language=$languages/english.numerals
 expect_refusal list --match "*e$(repeat '?' 100)"
 
+# A fair puzzle can be refused too, so the reason says how to get its answer.
+expect_refusal count --with abdefghilmnorstuvwxy --length 0..60
+grep -q -e --max-states err
+librarian count --with abdefghilmnorstuvwxy --length 0..60 --max-states 10000000 > counted
+[ "$(cut -f 1 counted)" = 441478 ]
+
 # These patterns are nearly as long as an argument can be, and the name is longer still.
 language=long
 printf 'alphabet a b\nrule top\n0..1: b %s\n' "$(repeat a 200000)" > long
