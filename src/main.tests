@@ -1,6 +1,6 @@
 // These tests run the real main on a simulated machine.
 import server/scenarios { CommandResult, run_command, write_file }
-import ./helpers { dunnish, english, samples, tiny, tlachi }
+import ./helpers { dunnish, english, hard_to_determinize, samples, tiny, tlachi }
 
 fn with_tool(scene: fn()) {
   scenarios.run(main, autostart: false, files: [("english", english)], scene)
@@ -497,5 +497,24 @@ test "and a letter can still reach across a bracket, even beside a join" with sc
     expect run_command("across ask --below 4", input: "spell 2\nspell 3") == printed("bth\nbch\n")
     write_file("both", rules + "n[gh]")
     expect run_command("both ask --below 4", input: "spell 2\nspell 3") == printed("bthn\nbchngh\n")
+  })
+}
+
+// As the limit rises, each stage of compiling, selecting and counting gets its turn to outgrow it.
+test "whatever outgrows the state limit, the reason names the option that gets past it"
+    with scenarios {
+  with_tool(() => {
+    write_file("grammar", each(tlachi, hard_to_determinize(6), tiny(`0..1: a b; 2.. by 2: {q}{r}`)))
+    command =
+      "grammar --below 2^20 {each("check", "at 1 --match '*a????'", "count --match '*a????'")}"
+    var limit = 1
+    loop {
+      result = run_command("{command} --max-states {limit}")
+      if result.exit_code == 0 { break }
+      expect result.exit_code == 3 and result.stderr.contains("--max-states raises")
+      limit += limit / 2 + 1
+    }
+
+    expect limit > 1
   })
 }
