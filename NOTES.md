@@ -32,6 +32,7 @@ The ticket on finding a name is silent on these, so each has a working answer.
 - `check`'s warnings go by a rule's ranges alone. So `--below` doesn't change them, and a line gets none just because nothing calls its rule for those numbers. A line with a template for each number gets one only if all of them are hidden.
 - Each warning has "line" and its number, and they're in the file's order. No other command warns, and a refused grammar or a bad option gets just its reason.
 - The state limit applies to each stage of compiling, before equal states are merged, and 64 steps of work count as one state, even where they make none. So a grammar can need a higher limit than the sizes that `check` prints.
+- Whenever a grammar or a selection outgrows the state limit, the reason says that `--max-states` raises it.
 - Rules can call each other at most 1,000 deep, which keeps the tool inside its stack.
 - `ask` prints exactly one line for each line that it reads, even a blank one, and doesn't trim a name. It answers what it has read without waiting for more. It exits with 1 at the end if any had no answer.
 - Lost output is reported ahead of any other failure, so exit code 1 from `ask` means that every line was still printed.

@@ -83,7 +83,7 @@ Letters are the language's own, so in Tlachi "matlak" has five, and no t. Tlachi
     $ librarian languages/dunnish.numerals count --with 'n|g' --without ng --length '0..<12'
     35	10	6687075336192
 
-Selections like these take a few hundredths of a second, and then about 0.1 s for 10,000 entries or questions. One that has too much to remember, such as `*e` followed by a hundred `?`, outgrows the state limit and is refused in a second or so.
+Selections like these take a few hundredths of a second, and then about 0.1 s for 10,000 entries or questions. One that has too much to remember, such as `*e` followed by a hundred `?`, outgrows the state limit and is refused in a second or so. So can a fair one, such as `--with abdefghilmnorstuvwxy --length 0..60`, which `--max-states 10000000` answers.
 
 ## Sample languages
 | In languages/ | Base | What's odd about it |

@@ -8,7 +8,7 @@ import ./library { Library, ShelfSize, compile }
 import ./queries
 
 const max_states = 3000
-const outgrown = "its automaton outgrows the limit of 3000 states"
+const outgrown = "its automaton outgrows the limit of 3000 states, which --max-states raises"
 
 // Many times what that many states should take.
 const allowance = tasks.Limits { cpu: :total(5s), memory: 32 << 20 }

@@ -60,7 +60,8 @@ test "a small automaton can outgrow the state limit as it's made deterministic" 
   source = hard_to_determinize(10)
   language = notation.parse(source)
   expect nfa.build(plan.make(language, 1 << 22, 2000), language.alphabet, 2000).states.size < 2000
-  expect refusal_of(source, 1 << 22, 2000) == "its automaton outgrows the limit of 2000 states"
+  expect refusal_of(source, 1 << 22, 2000)
+    == "its automaton outgrows the limit of 2000 states, which --max-states raises"
   expect refusal_of(source, 1 << 22) == "accepted"
 }
 
@@ -87,5 +88,5 @@ test "very long letters count toward the state limit" {
   rules = "rule top\n0: {"a".repeat(900)}"
   expect refusal_of("alphabet a b\n{rules}", 1, 1000) == "accepted"
   expect refusal_of("alphabet a b {"a".repeat(300)}b\n{rules}", 1, 1000)
-    == "its automaton outgrows the limit of 1000 states"
+    == "its automaton outgrows the limit of 1000 states, which --max-states raises"
 }

@@ -60,8 +60,10 @@ test "a refused grammar exits with 3" with scenarios {
       == failed(3, `twins is refused: 0 and 2 are both named "a"`)
     expect run_command("twins spell 1")
       == failed(3, `twins is refused: 3 has no name, because rule "top" has no line for 3`)
-    expect run_command("english spell 1 --max-states 500")
-      == failed(3, "english is refused: its automaton outgrows the limit of 500 states")
+    expect run_command("english spell 1 --max-states 500") == failed(
+      3,
+      "english is refused: its automaton outgrows the limit of 500 states, which --max-states raises",
+    )
   })
 }
 
@@ -221,8 +223,10 @@ test "the help doesn't offer to repeat an option" with scenarios {
 test "a selection that outgrows the state limit exits with 3" with scenarios {
   with_tool(() => {
     options = "--match '*e{"?".repeat(30)}' --max-states 5000"
-    expect run_command("english at 1 {options}")
-      == failed(3, "the selection is refused: its automaton outgrows the limit of 5000 states")
+    expect run_command("english at 1 {options}") == failed(
+      3,
+      "the selection is refused: its automaton outgrows the limit of 5000 states, which --max-states raises",
+    )
     expect run_command("english spell 1 {options}") == printed("one\n")
   })
 }

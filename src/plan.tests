@@ -89,5 +89,5 @@ test "a rule that's already planned counts toward the depth of a later caller" {
 
 test "a plan can outgrow the state limit" {
   expect outcome(english, numbers.quadrillion, max_states: 50)
-    == "its automaton outgrows the limit of 50 states"
+    == "its automaton outgrows the limit of 50 states, which --max-states raises"
 }

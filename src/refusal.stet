@@ -26,7 +26,8 @@ pub Refusal is Shown {
       :empty_name(number) => "{number} has no name, because it's spelled with no letters"
       :same_name(first, second, name) => "{first} and {second} are both named \"{name}\""
       :too_deep => "its rules call each other more than {max_nesting} deep"
-      :too_many_states(limit) => "its automaton outgrows the limit of {limit} states"
+      :too_many_states(limit) =>
+        "its automaton outgrows the limit of {limit} states, which --max-states raises"
     }
   }
 }
