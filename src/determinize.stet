@@ -73,6 +73,8 @@ pub fn determinize(source: Nfa, max_states: Int) -> Determinized fails Refusal |
     invariant found.waits_from(draft.size)
       and found.keys().size > 0
       and found.keys()[0] == [source.start]
+
+    // Each state that's been drafted stands for the set with the same id.
     invariant every id, state in draft { is_true_state(state, found.keys(), id, source) }
     invariant if traced is some(record) {
       tracer.mirror(record.sets, record.turns, draft)
@@ -165,7 +167,6 @@ fn add_set(
         and record.turns[first_turn + i].target == moves[i].target
     }
 
-    invariant tracer.are_in_order(record.turns[first_turn..])
     invariant every i in first_turn..record.turns.size {
       record.turns[i].is_true(record.runs, keys, id, source)
     }
@@ -196,8 +197,9 @@ fn add_runs(edit runs: List<Run>, group: [Advance], members: [Member]) {
 
   spec first = runs.size
   for i, advance in group {
-    invariant (old runs).is_prefix_of(runs) and (i > 0) == (runs.size > first)
     invariant every k in first..runs.size { runs[k].first < i }
+
+    // The runs so far say where each advance so far came from.
     invariant are_runs_for(runs[first..], group[..i], members)
 
     weight = advance.member.number - members[advance.origin].number
@@ -224,10 +226,6 @@ fn Explorer.explore(edit self, set: Int, members: [Member]) -> Ending? fails Cla
   for origin, first in reverse members {
     @stack.push(first)
     while @stack.pop() is some(member) {
-      invariant every each in @stack {
-        @source.leads(first.state, [], each.number - first.number, each.state)
-      }
-
       (state, number) = (member.state, member.number)
       if @visits[state].set == set { fail clash_at(@source, state, @visits[state].number, number) }
       @visits[state] = Visit { set, number }

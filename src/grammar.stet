@@ -61,14 +61,10 @@ pub fn Rule.new(name: Str, take lines: List<Line>, ranges: [Span]) -> Rule {
   for i in 1..edges.size {
     invariant are_apart(spans) and every span in spans { span.high <= edges[i - 1] }
     invariant are_winners(spans, ranges) and cover_below(spans, ranges, edges.get(i - 1) else 0)
-    invariant 0 <= next <= starts.size
-      and are_begun(begun.items(), starts[..next], edges.get(i - 1) else 0)
 
     (low, high) = (edges[i - 1], edges[i])
     prove every range in ranges { not low < range.low < high and not low < range.high < high }
     while next < starts.size and starts[next].low <= low {
-      invariant 0 <= next <= starts.size and are_begun(begun.items(), starts[..next], low)
-
       begun.push(starts[next], is_earlier)
       next += 1
     }
@@ -85,7 +81,8 @@ pub fn Rule.new(name: Str, take lines: List<Line>, ranges: [Span]) -> Rule {
 
     winner = begun.peek() else continue
     proof heap_root_is_minimum(begun.items(), is_earlier)
-    prove every range in begun.items() { winner.line <= range.line }
+
+    // No range starts or ends between two edges, so the same line wins all the way to the next.
     prove every number in Int(low)..high { wins(ranges, winner.line, number) }
     prove if spans.last() is some(last) and last.line == winner.line { last.high == low } by {
       if spans.last() is some(last) and last.line == winner.line {

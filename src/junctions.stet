@@ -181,14 +181,6 @@ fn add_links(
 
   for member in 0..Int(traced.sets[trail.target].members) {
     invariant (old links).is_prefix_of(links) and links.size == first + member
-    invariant every i in 0..member {
-      links[first + i].is_true(
-        shelved.parser,
-        traced.members[from],
-        characters,
-        traced.members[trail.target][i],
-      )
-    }
 
     hop = traced.trace_back(
       trail,

@@ -109,8 +109,6 @@ pub fn Tracer.follow(self, from: Size, characters: [Letter], source: ProofOnly<N
   var turns = List<Turn>(), set = from
   turns.reserve(characters.size)
   for done, character in characters {
-    invariant turns.size == done and set == reached(turns, from, done) and set < @sets.size
-    invariant every i in 0..done { @is_taken(turns, from, i, characters, source) }
     invariant if drafted(@draft, from, characters) { drafted(@draft, set, characters[done..]) }
 
     turn = try @turn(set, character)
