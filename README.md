@@ -39,7 +39,7 @@ Each is run as `librarian GRAMMAR COMMAND`.
 | `list [--from POSITION] [--count N]` | a run of such entries, by default the first 20 |
 | `count` | how many entries there are, the smallest number and the largest, with tabs between them, or just `0` |
 | `ask` | an answer for each `spell`, `parse`, `find` or `at` line on standard input, or `? ` and the reason that there's none |
-| `check` | the automata's sizes, and the first and last entries, with a warning on standard error for each line of the grammar that earlier ones hide |
+| `check` | the automata's sizes, and the first and last entries, with a warning on standard error for each line of the grammar that earlier ones hide completely |
 
 `--below N` shelves only the numbers below N, and `--max-states N` changes the state limit from 1000000. That limit takes plain digits. Anywhere else that a number goes, here or in a grammar, `1500`, `1,500`, `1_500`, `20^3` and `15*10^2` all work.
 
@@ -83,7 +83,7 @@ Letters are the language's own, so in Tlachi "matlak" has five, and no t. Tlachi
     $ librarian languages/dunnish.numerals count --with 'n|g' --without ng --length '0..<12'
     35	10	6687075336192
 
-Selections like these take a few hundredths of a second, and then about 0.1 s for 10,000 entries or questions. One that has too much to remember, such as `*e` followed by a hundred `?`, outgrows the state limit and is refused in a second or so. So can a fair one, such as `--with abdefghilmnorstuvwxy --length 0..60`, which `--max-states 10000000` answers.
+Selections like these take a few hundredths of a second, and then about 0.1 s for 10,000 entries or questions. One that has too much to remember, such as `*e` followed by a hundred `?`, outgrows the state limit and is refused in a second or so. A fair puzzle can outgrow it too. `count --with abdefghilmnorstuvwxy --length 0..60` does in English, and `--max-states 10000000` answers it.
 
 ## Sample languages
 | In languages/ | Base | What's odd about it |
@@ -184,8 +184,8 @@ The proofs hold for every grammar that's accepted and every size of shelf. They 
 ### Checked at run time
 The proofs rely on these checks. One that failed would stop the tool, and not give a wrong answer.
 - The automaton has exactly as many names as the shelf has numbers. It's proved that no step of compiling adds a name, and this shows that none was lost or shared.
-- Minimizing ends at the start state, a template says each part at most once and calls only rules that exist, and, as the fast searches' tables are built, the tracer has a path for each name.
-- The moves from each deterministic state are in alphabetical order.
+- Minimizing ends at the start state, each state's moves are in alphabetical order, and a template says each part at most once and calls only rules that exist.
+- As the fast searches' tables are built, the tracer has a path for each name.
 
 ### Only tested
 - **Reading a grammar,** including each line's range, and getting from the templates that are hidden to the line numbers in `check`'s warnings.
@@ -201,7 +201,8 @@ The proofs rely on these checks. One that failed would stop the tool, and not gi
 - **That nothing else crashes,** which includes building and counting a selection, and the room in the fast searches' buffers.
 
 The tests check those, and the proved parts too:
-- Made-up grammars are compared with a plain model that spells everything and sorts, and the numbers in each refusal are checked against it. Some have characters of several bytes, or strand one.
+- Made-up grammars are compared with a plain model that spells everything and sorts, and the numbers in each refusal are checked against it. Some have characters of several bytes, or strand one, at a call or at a bracket.
+- `check`'s warnings on made-up rules are compared with trying every number.
 - Made-up selections, from those grammars and the samples, are compared with sorting every name and keeping those that fit (src/puzzles.tests). Others are compared with `awk` on a million English names, or make the round trips at full size (test/selections.sh).
 - On shelves of up to a quadrillion, for the samples and for made-up grammars, positions are compared with a count that's taken from the rules with no automaton (src/census.tests).
 - The samples make the round trips on 50,000 numbers each at full size, and a million English names are compared with `sort`.
