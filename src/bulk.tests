@@ -61,7 +61,7 @@ test "a long job is right past the tracer's limit on runs" with scenarios {
 test "past the limit on the graph of junctions" with scenarios {
   set_time_limit(120s)
 
-  // Every run of five digits is a letter, so a junction has 32 roads, each with its own links.
+  // Every run of five digits is a letter, so a junction has 32 roads, each with its own hops.
   runs = List.filled_by(32, n => (32 + n).to_radix(2, 6)[1..].replace("0", "a").replace("1", "b"))
   check_long_jobs(hard_to_determinize(11).replace("c d", runs.join(" ")), 1 << 27, :graph)
 }

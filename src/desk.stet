@@ -440,9 +440,9 @@ simd fn Desk.answer_at(
     total = totals[lane]
     @drafts.make_room(2 * (max_digits + 1) + total.name_size + 1 + short_size)
     starts[lane] = @drafts.size
-    proof library.an_entry_has_one_number(batch.shelved, @values[lane], total.link.weight())
+    proof library.an_entry_has_one_number(batch.shelved, @values[lane], total.hop.weight())
     cursors[lane] =
-      put_numerals(edit @drafts.bytes, @drafts.size, @values[lane] + 1, total.link.weight())
+      put_numerals(edit @drafts.bytes, @drafts.size, @values[lane] + 1, total.hop.weight())
 
     @drafts.size = cursors[lane] + total.name_size + 1 + short_size
   }

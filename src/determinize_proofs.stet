@@ -1,4 +1,4 @@
-// Why each move of the draft, and each link of the tracer, follows a path of the shared automaton.
+// Why each move of the draft, and each run of the tracer, follows a path of the shared automaton.
 //
 // `keys` has the members of each set.
 

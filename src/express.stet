@@ -1,7 +1,7 @@
 // The shelf's automaton with a state only for each hub, and an edge for each path between two.
 //
 // A search still skips whole branches by subtracting their counts, but each step takes it several
-// words on. The edges carry the tracer's links too, so the same path gives the name's number.
+// words on. The edges carry hops too, packed from the tracer's, so the same path gives the number.
 
 part express_proofs, express_steps_proofs
 
@@ -10,12 +10,12 @@ import ./junctions { Graph, Road }
 import ./library { Library }
 import ./nfa
 import ./numbers { Amount }
+import ./packed_hop { PackedHop }
 import ./places { Place }
 import ./sheet { Phrase }
-import ./tracer { Link }
 
-// The links from `first_link` on lead back across the leap, from each member of its target.
-pub data Leap { phrase: Phrase, target: u32, first_link: u32 }
+// The hops from `first_hop` on lead back across the leap, from each member of its target.
+pub data Leap { phrase: Phrase, target: u32, first_hop: u32 }
 
 pub type Shift = u8 where it < 64
 
@@ -34,7 +34,7 @@ pub data Express {
   // For each leap, how many of its hub's names come before any that take it.
   skipped: List<Amount> = [],
   guide: List<u16> = [],
-  links: List<Link> = [],
+  hops: List<PackedHop> = [],
   text: List<u8> = [],
 
   // What the automaton stands for, and what each hub does.
@@ -58,9 +58,9 @@ pub inline fn Express.leap_at(self, hub: Hub, index: Size) -> Size {
   leap + @skipped[leap + 1..last + 1].partition_point(each => each <= index)
 }
 
-// Takes a link that has got back to the leap's target on back to its hub.
-pub inline fn Express.back_across(self, leap: Leap, link: Link) -> Link {
-  link.then(@links[Int(leap.first_link) + link.member()])
+// Takes a hop that has got back to the leap's target on back to its hub.
+pub inline fn Express.back_across(self, leap: Leap, hop: PackedHop) -> PackedHop {
+  hop.then(@hops[Int(leap.first_hop) + hop.member()])
 }
 
 const max_graph_size = 1 << 20
@@ -121,7 +121,7 @@ type Builder {
   hub_ids: [u32?],
   built: Express,
 
-  // The text of the path so far, and where its roads' links are in the graph.
+  // The text of the path so far, and where its roads' hops are in the graph.
   said: List<u8> = [],
   crossed: List<u32> = [],
 }
@@ -145,7 +145,7 @@ fn Builder.add_hub(edit self, id: Size) -> Bool {
   leap_count = u16.of(@built.leaps.size - first_leap) else return false
   if @built.leaps.size >= max_leaps { return false }
   @built.skipped.push(count)
-  @built.leaps.push(Leap { phrase: Phrase {}, target: terminus, first_link: 0 })
+  @built.leaps.push(Leap { phrase: Phrase {}, target: terminus, first_hop: 0 })
 
   hub = Hub {
     first_leap: u32(first_leap),
@@ -222,7 +222,7 @@ fn Builder.add_paths(edit self, id: Size, skipped: Amount, first_leap: ProofOnly
     spec before = self
     (said, crossed) = (@said.size, @crossed.size)
     @said.extend(@letters.text_of(road.letter))
-    if road.first_link is some(first) { @crossed.push(first) }
+    if road.first_hop is some(first) { @crossed.push(first) }
     proof a_path_goes_on(before, self, id, skipped, road, i)
     proof junctions.roads_add_up(graph, @built.source, road.target)
     spec there = graph.places[road.target]
@@ -239,13 +239,13 @@ fn Builder.add_paths(edit self, id: Size, skipped: Amount, first_leap: ProofOnly
   }
 }
 
-// The path has come either to the target, or to where a name ends by that link.
+// The path has come either to the target, or to where a name ends by that hop.
 fn Builder.add_leap(
   edit self,
   skipped: Amount,
   target: u32,
   members: Size,
-  ending: Link?,
+  ending: PackedHop?,
   here: ProofOnly<Place>,
   first_leap: ProofOnly<Int>,
 ) {
@@ -255,7 +255,7 @@ fn Builder.add_leap(
   proved require @hub_place().skips(@built.source, @said, skipped, to) and @traces(here)
   proved require every i in 0..members {
     match ending {
-      some(link) => here.is_linked(@built.source, [], link, to.members[i])
+      some(hop) => here.hops_back(@built.source, [], hop, to.members[i])
       none => here.is_level(@built.source, [], to)
     }
   }
@@ -265,26 +265,25 @@ fn Builder.add_leap(
     and @built.guide == old @built.guide
   claim @has_covered(first_leap, skipped + to.count(@built.source))
 
-  first_link = @built.links.size
+  first_hop = @built.hops.size
   for member in 0..members {
-    invariant (old @built.links).is_prefix_of(@built.links)
-      and @built.links.size == first_link + member
+    invariant (old @built.hops).is_prefix_of(@built.hops) and @built.hops.size == first_hop + member
 
-    @built.links.push(ending else Link(member, 0))
+    @built.hops.push(ending else PackedHop(member, 0))
   }
 
-  spec last = @built.links[first_link..]
-  take_back(edit @built.links[first_link..], @graph.links, @crossed)
+  spec last = @built.hops[first_hop..]
+  take_back(edit @built.hops[first_hop..], @graph.hops, @crossed)
   prove every i in 0..members {
     (old self).hub_place()
-      .is_linked(@built.source, @said, @built.links[first_link + i], to.members[i])
+      .hops_back(@built.source, @said, @built.hops[first_hop + i], to.members[i])
   } by {
-    hop = traced(@graph.links, @crossed, last[i].member())
+    origin = traced(@graph.hops, @crossed, last[i].member())
     places.carrying_joins(
       @built.source,
-      (old self).hub_place().members[hop.member],
+      (old self).hub_place().members[origin.member],
       @said,
-      hop.weight,
+      origin.weight,
       here.members[last[i].member()],
       [],
       last[i].weight(),
@@ -295,7 +294,7 @@ fn Builder.add_leap(
   phrase = Phrase { start: u32(@built.text.size), size: u32(@said.size) }
   @built.text.extend(@said)
   @built.skipped.push(skipped)
-  @built.leaps.push(Leap { phrase, target, first_link: u32(first_link) })
+  @built.leaps.push(Leap { phrase, target, first_hop: u32(first_hop) })
   proof leaps_stay_true(
     old @built,
     @built,
@@ -307,20 +306,20 @@ fn Builder.add_leap(
   prove @built.text_of(phrase) == @said
 }
 
-// Takes each link on back across the roads whose links start at these points, from the last.
-fn take_back(edit links: [Link], all: [Link], crossed: [u32]) {
-  claim links.size == old links.size
-    and every i in 0..links.size { is_taken_back(old links[i], links[i], all, crossed, 0) }
+// Takes each hop on back across the roads whose hops start at these points, from the last.
+fn take_back(edit hops: [PackedHop], all: [PackedHop], crossed: [u32]) {
+  claim hops.size == old hops.size
+    and every i in 0..hops.size { is_taken_back(old hops[i], hops[i], all, crossed, 0) }
 
   for at, first in reverse crossed {
-    invariant links.size == old links.size
-      and every i in 0..links.size { is_taken_back(old links[i], links[i], all, crossed, at) }
+    invariant hops.size == old hops.size
+      and every i in 0..hops.size { is_taken_back(old hops[i], hops[i], all, crossed, at) }
 
     earlier = all[first..]
-    for i, edit link in links {
-      invariant every k in 0..i { is_taken_back(old links[k], links[k], all, crossed, at) }
+    for i, edit hop in hops {
+      invariant every k in 0..i { is_taken_back(old hops[k], hops[k], all, crossed, at) }
 
-      link = link.then(earlier[link.member()])
+      hop = hop.then(earlier[hop.member()])
     }
   }
 }

@@ -63,12 +63,12 @@ pub spec fn Express.is_true_leap(self, id: Int, at: Int) -> Bool {
   skipped = @skipped.get(at) else return false
   from = @places.get(id) else return false
   to = @places.get(leap.target) else return false
-  end = leap.first_link + to.members.size
+  end = leap.first_hop + to.members.size
   to.state < from.state
     and leap.phrase.start + leap.phrase.size <= @text.size
-    and end <= @links.size
+    and end <= @hops.size
     and from.skips(@source, @text_of(leap.phrase), skipped, to)
-    and from.is_joined(@source, @text_of(leap.phrase), @links[leap.first_link..end], to)
+    and from.is_joined(@source, @text_of(leap.phrase), @hops[leap.first_hop..end], to)
 }
 
 // The name at this index takes a leap between those that the guide has for its run and the next.
@@ -99,7 +99,7 @@ spec fn Express.extends(self, earlier: Express) -> Bool {
     and earlier.leaps.is_prefix_of(@leaps)
     and earlier.skipped.is_prefix_of(@skipped)
     and earlier.guide.is_prefix_of(@guide)
-    and earlier.links.is_prefix_of(@links)
+    and earlier.hops.is_prefix_of(@hops)
     and earlier.text.is_prefix_of(@text)
     and @leaps.size == @skipped.size
 }
@@ -176,31 +176,44 @@ spec fn Builder.has_come_to(self, here: Place, skipped: Int) -> Bool {
     and @traces(here)
 }
 
-// The crossed roads' links lead from each of the place's members back to one of the hub's.
+// The crossed roads' hops lead from each of the place's members back to one of the hub's.
 spec fn Builder.traces(self, here: Place) -> Bool {
   every i, member in here.members {
-    hop = traced(@graph.links, @crossed, i)
-    0 <= hop.member < @hub_place().members.size
-      and places.carries(@built.source, @hub_place().members[hop.member], @said, hop.weight, member)
+    origin = traced(@graph.hops, @crossed, i)
+    0 <= origin.member < @hub_place().members.size
+      and places.carries(
+        @built.source,
+        @hub_place().members[origin.member],
+        @said,
+        origin.weight,
+        member,
+      )
   }
 }
 
-// A link whose numbers have no limit.
-spec data Hop { member: Int, weight: Int }
+// The member that crossing some roads leads back to, or -1 if there's none, and the weight on the
+// way. Unlike a hop's, these numbers have no limit.
+spec data Origin { member: Int, weight: Int }
 
-spec fn traced(all: [Link], crossed: [u32], member: Int) -> Hop {
-  first = crossed.last() else return Hop { member, weight: 0 }
-  link = all.get(first + member) else return Hop { member: -1, weight: 0 }
-  earlier = traced(all, crossed[..crossed.size - 1], link.member())
-  Hop { member: earlier.member, weight: earlier.weight + link.weight() }
+spec fn traced(all: [PackedHop], crossed: [u32], member: Int) -> Origin {
+  first = crossed.last() else return Origin { member, weight: 0 }
+  hop = all.get(first + member) else return Origin { member: -1, weight: 0 }
+  earlier = traced(all, crossed[..crossed.size - 1], hop.member())
+  Origin { member: earlier.member, weight: earlier.weight + hop.weight() }
 }
 
-// The link has become `now` by crossing all but the first `left` roads.
-spec fn is_taken_back(link: Link, now: Link, all: [Link], crossed: [u32], left: Int) -> Bool {
+// The hop has become `now` by crossing all but the first `left` roads.
+spec fn is_taken_back(
+  hop: PackedHop,
+  now: PackedHop,
+  all: [PackedHop],
+  crossed: [u32],
+  left: Int,
+) -> Bool {
   require 0 <= left <= crossed.size
 
-  (whole, rest) = (traced(all, crossed, link.member()), traced(all, crossed[..left], now.member()))
-  whole.member == rest.member and whole.weight + link.weight() == rest.weight + now.weight()
+  (whole, rest) = (traced(all, crossed, hop.member()), traced(all, crossed[..left], now.member()))
+  whole.member == rest.member and whole.weight + hop.weight() == rest.weight + now.weight()
 }
 
 proof fn a_path_goes_on(
@@ -225,31 +238,31 @@ proof fn a_path_goes_on(
     identical(after.graph, graph),
     after.said == before.said + text
   require after.crossed
-    == if road.first_link is some(first) { before.crossed + [first] } else { before.crossed }
+    == if road.first_hop is some(first) { before.crossed + [first] } else { before.crossed }
 
   claim after.has_come_to(there, skipped + road.skipped)
 
   from = before.hub_place()
   prove every k, member in there.members {
-    hop = traced(graph.links, after.crossed, k)
-    0 <= hop.member < from.members.size
-      and places.carries(shelved, from.members[hop.member], after.said, hop.weight, member)
+    origin = traced(graph.hops, after.crossed, k)
+    0 <= origin.member < from.members.size
+      and places.carries(shelved, from.members[origin.member], after.said, origin.weight, member)
   } by {
-    if road.first_link is some(first) {
-      link = graph.links[first..first + there.members.size][k]
-      earlier = traced(graph.links, before.crossed, link.member())
+    if road.first_hop is some(first) {
+      hop = graph.hops[first..first + there.members.size][k]
+      earlier = traced(graph.hops, before.crossed, hop.member())
       places.carrying_joins(
         shelved,
         from.members[earlier.member],
         before.said,
         earlier.weight,
-        here.members[link.member()],
+        here.members[hop.member()],
         text,
-        link.weight(),
+        hop.weight(),
         member,
       )
     } else {
-      earlier = traced(graph.links, before.crossed, k)
+      earlier = traced(graph.hops, before.crossed, k)
       places.carrying_joins(
         shelved,
         from.members[earlier.member],

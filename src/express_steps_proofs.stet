@@ -35,15 +35,15 @@ pub spec fn Express.after(self, spot: Spot, leap: Int) -> Spot {
   }
 }
 
-// The link leads from the end of the name back to one of the hub's members.
-pub spec fn Express.is_traced(self, spot: Spot, link: Link) -> Bool {
+// The hop leads from the end of the name back to one of the hub's members.
+pub spec fn Express.is_traced(self, spot: Spot, hop: PackedHop) -> Bool {
   here = @places.get(spot.hub) else return false
-  here.is_linked(@source, @rest(spot), link, nfa.finish)
+  here.hops_back(@source, @rest(spot), hop, nfa.finish)
 }
 
 pub proof fn a_search_ends(automaton: Express, spot: Spot) {
   require automaton.is_sound(), automaton.has(spot), spot.hub == terminus
-  claim automaton.rest(spot) == [] and automaton.is_traced(spot, Link(0, 0))
+  claim automaton.rest(spot) == [] and automaton.is_traced(spot, PackedHop(0, 0))
 
   places.nothing_is_left_at_the_exit(automaton.source)
 }
@@ -93,28 +93,28 @@ pub proof fn a_leap_says_its_phrase(automaton: Express, spot: Spot, leap: Int) {
   claim automaton.has(next) and automaton.height(next) < automaton.height(spot)
 
   (from, to) = (automaton.places[spot.hub], automaton.places[next.hub])
-  links = automaton.links[automaton.leaps[leap].first_link..][..to.members.size]
+  hops = automaton.hops[automaton.leaps[leap].first_hop..][..to.members.size]
   prove every i, member in to.members { places.is_light(automaton.source, member) } by {
     places.paths_stay_light(
       automaton.source,
-      from.members[links[i].member()],
+      from.members[hops[i].member()],
       automaton.text_of(phrase),
-      links[i].weight(),
+      hops[i].weight(),
       member,
     )
   }
 }
 
-pub proof fn a_link_goes_back(automaton: Express, spot: Spot, leap: Int, link: Link) {
+pub proof fn a_hop_goes_back(automaton: Express, spot: Spot, leap: Int, hop: PackedHop) {
   require automaton.is_sound(), automaton.takes(spot, leap)
-  require automaton.is_traced(automaton.after(spot, leap), link)
+  require automaton.is_traced(automaton.after(spot, leap), hop)
   claim 0 <= leap < automaton.leaps.size
-    and automaton.leaps[leap].first_link + link.member() < automaton.links.size
+    and automaton.leaps[leap].first_hop + hop.member() < automaton.hops.size
 
-  spec earlier = automaton.links[automaton.leaps[leap].first_link + link.member()]
-  claim earlier.weight() + link.weight() < automaton.source.size
-  claim every joined: Link {
-    if joined.member() == earlier.member() and joined.weight() == earlier.weight() + link.weight() {
+  spec earlier = automaton.hops[automaton.leaps[leap].first_hop + hop.member()]
+  claim earlier.weight() + hop.weight() < automaton.source.size
+  claim every joined: PackedHop {
+    if joined.member() == earlier.member() and joined.weight() == earlier.weight() + hop.weight() {
       automaton.is_traced(spot, joined)
     }
   }
@@ -127,15 +127,15 @@ pub proof fn a_link_goes_back(automaton: Express, spot: Spot, leap: Int, link: L
     from.members[earlier.member()],
     text,
     earlier.weight(),
-    to.members[link.member()],
+    to.members[hop.member()],
     automaton.rest(next),
-    link.weight(),
+    hop.weight(),
     nfa.finish,
   )
 }
 
-pub proof fn a_whole_link_weighs_the_number(automaton: Express, index: Int, link: Link) {
+pub proof fn a_whole_hop_weighs_the_number(automaton: Express, index: Int, hop: PackedHop) {
   require automaton.is_sound(), 0 <= index < automaton.source.size
-  require automaton.is_traced(Spot { hub: start, index }, link)
-  claim automaton.source.is_named(link.weight(), automaton.source.text_at(index))
+  require automaton.is_traced(Spot { hub: start, index }, hop)
+  claim automaton.source.is_named(hop.weight(), automaton.source.text_at(index))
 }

@@ -7,22 +7,29 @@ part junctions_proofs
 
 import ./alphabet { Letter }
 import ./library { Library }
-import ./places { Place, place }
 import ./nfa { StateId }
 import ./numbers { Amount }
-import ./tracer { Link, Tracer, max_members }
+import ./packed_hop { PackedHop, max_members }
+import ./places { Place, place }
+import ./tracer { Tracer }
 
 // A state of the shelf, and the tracer's set, that some prefix leads to.
-pub data Junction { count: Amount, members: u32, first_road: u32, road_count: u32, ending: Link? }
+pub data Junction {
+  count: Amount,
+  members: u32,
+  first_road: u32,
+  road_count: u32,
+  ending: PackedHop?,
+}
 
-// Most letters leave every member in its place and add no weight, and those have no links.
-pub data Road { letter: Letter, bytes: u32, target: u32, skipped: Amount, first_link: u32? }
+// Most letters leave every member in its place and add no weight, and those have no hops.
+pub data Road { letter: Letter, bytes: u32, target: u32, skipped: Amount, first_hop: u32? }
 
 // The first junction is the start. In `order`, each comes before all that it leads to.
 pub data Graph {
   junctions: List<Junction>,
   roads: List<Road>,
-  links: List<Link>,
+  hops: List<PackedHop>,
   order: List<u32>,
   places: ProofOnly<List<Place>>,
 }
@@ -31,14 +38,14 @@ pub fn Graph.roads_from(self, id: Size) -> [Road] {
   @roads[@junctions[id].first_road..][..@junctions[id].road_count]
 }
 
-// Returns none if the graph would have more roads and links than `max_size`.
+// Returns none if the graph would have more roads and hops than `max_size`.
 pub fn Graph.of(shelved: Library, max_size: Int) -> Graph? {
   claim if result is some(graph) { graph.is_true_to(shelved) }
 
   traced = try shelved.tracer
   if traced.sets.any(set => set.members > max_members) { return none }
   states = shelved.shelf.states[..]
-  var graph = Graph { junctions: [], roads: [], links: [], order: [], places: proof_only([]) }
+  var graph = Graph { junctions: [], roads: [], hops: [], order: [], places: proof_only([]) }
   var found = Found()
   found.put((states.size - 1, 0), ())
   graph.places = proof_only([places.entrance(shelved)])
@@ -53,7 +60,7 @@ pub fn Graph.of(shelved: Library, max_size: Int) -> Graph? {
       spec before = graph
       graph.add_road(shelved, traced, edit found, i)
       proof adding_a_road_keeps_the_rest(shelved, before, graph, first_road, i)
-      if graph.roads.size + graph.links.size > max_size { return none }
+      if graph.roads.size + graph.hops.size > max_size { return none }
     }
 
     graph.add_junction(shelved, traced, state, set, first_road)
@@ -79,22 +86,21 @@ fn Graph.add_road(edit self, shelved: Library, traced: Tracer, edit found: Found
 
   (state, set) = found.key_at(@junctions.size)
   (edge, letters) = (shelved.shelf.states[state].edges[i], shelved.grammar.alphabet)
-  first_link = @links.size
-  next_set =
-    add_links(edit @links, proof_only(shelved), traced, set, letters.spellings[edge.letter])
+  first_hop = @hops.size
+  next_set = add_hops(edit @hops, proof_only(shelved), traced, set, letters.spellings[edge.letter])
   spec (from, to) = (@places[id], place(edge.target, traced.members[next_set]))
-  spec links = @links[first_link..]
+  spec hops = @hops[first_hop..]
   proof letters_join(
     shelved,
     state,
     traced.members[set],
     edge.letter,
-    links,
+    hops,
     edge.target,
     traced.members[next_set],
   )
   proof places.edges_skip(shelved, from, i, to)
-  if changes_nothing(@links[first_link..]) { @links.truncate(first_link) }
+  if changes_nothing(@hops[first_hop..]) { @hops.truncate(first_hop) }
   target = found.position_or_insert((edge.target, next_set), ())
   @places = proof_only(if target < @places.size { @places } else { @places + [to] })
   @roads.push(Road {
@@ -102,10 +108,10 @@ fn Graph.add_road(edit self, shelved: Library, traced: Tracer, edit found: Found
     bytes: u32(letters.text_of(edge.letter).size),
     target: u32(target),
     skipped: edge.skipped,
-    first_link: if @links.size > first_link { u32(first_link) } else { none },
+    first_hop: if @hops.size > first_hop { u32(first_hop) } else { none },
   })
 
-  prove if @links.size > first_link { @links[first_link..first_link + to.members.size] == links }
+  prove if @hops.size > first_hop { @hops[first_hop..first_hop + to.members.size] == hops }
 }
 
 // Its roads are the last that were added.
@@ -132,16 +138,16 @@ fn Graph.add_junction(
     and @junctions.size == old @junctions.size + 1
 
   here = shelved.shelf.states[state]
-  ending: Link? = if here.is_final {
-    hop = traced.sets[set].ending else panic("every name on the shelf can be traced")
-    Link(hop.member, hop.weight)
+  ending: PackedHop? = if here.is_final {
+    last = traced.sets[set].ending else panic("every name on the shelf can be traced")
+    PackedHop(last.member, last.weight)
   } else {
     none
   }
 
-  proof if ending is some(link) {
+  proof if ending is some(hop) {
     places.endings_skip_nothing(shelved, @places[@junctions.size])
-    places.paths_carry(shelved, traced.members[set][link.member()], [], link.weight(), nfa.finish)
+    places.paths_carry(shelved, traced.members[set][hop.member()], [], hop.weight(), nfa.finish)
   }
 
   @junctions.push(Junction {
@@ -156,31 +162,31 @@ fn Graph.add_junction(
   prove @is_true_at(shelved, old @junctions.size)
 }
 
-// Returns the set that the characters lead to, and adds a link back across them for each member.
-fn add_links(
-  edit links: List<Link>,
+// Returns the set that the characters lead to, and adds a hop back across them for each member.
+fn add_hops(
+  edit hops: List<PackedHop>,
   shelved: ProofOnly<Library>,
   traced: Tracer,
   from: Size,
   characters: [Letter],
 ) -> Size {
   proved require traced.is_true_to(shelved.parser) and from < traced.sets.size
-  claim (old links).is_prefix_of(links) and result < traced.sets.size
-  claim links.size == old links.size + traced.members[result].size
+  claim (old hops).is_prefix_of(hops) and result < traced.sets.size
+  claim hops.size == old hops.size + traced.members[result].size
   claim lead_back(
-    links[old links.size..],
+    hops[old hops.size..],
     shelved,
     traced.members[from],
     characters,
     traced.members[result],
   )
 
-  spec first = links.size
+  spec first = hops.size
   trail = traced.follow(from, characters, proof_only(shelved.parser))
     else panic("every name on the shelf can be traced")
 
   for member in 0..Int(traced.sets[trail.target].members) {
-    invariant (old links).is_prefix_of(links) and links.size == first + member
+    invariant (old hops).is_prefix_of(hops) and hops.size == first + member
 
     hop = traced.trace_back(
       trail,
@@ -189,25 +195,25 @@ fn add_links(
       proof_only(characters),
       proof_only(shelved.parser),
     )
-    links.push(Link(hop.member, hop.weight))
+    hops.push(PackedHop(hop.member, hop.weight))
   }
 
   trail.target
 }
 
-fn changes_nothing(links: [Link]) -> Bool {
+fn changes_nothing(hops: [PackedHop]) -> Bool {
   claim if result {
-    every i, link in links { link.member() == i and link.weight() == 0 }
+    every i, hop in hops { hop.member() == i and hop.weight() == 0 }
   }
 
-  for member, link in links {
-    if link.member() != member or link.weight() != 0 { return false }
+  for member, hop in hops {
+    if hop.member() != member or hop.weight() != 0 { return false }
   }
 
   true
 }
 
-// What it costs to record a path, apart from its links, which cost 1 each.
+// What it costs to record a path, apart from its hops, which cost 1 each.
 const path_cost = 8
 
 // Paths repeat each other's text, so without this, long names could take quadratic memory.

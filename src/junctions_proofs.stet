@@ -23,9 +23,9 @@ pub spec fn Graph.is_true_at(self, shelved: Library, id: Int) -> Bool {
     and junction.members == here.members.size
     and junction.road_count == state.edges.size
     and (junction.ending is not none) == state.is_final
-    and (if junction.ending is some(link) {
+    and (if junction.ending is some(hop) {
       here.skips(shelved, [], 0, places.exit())
-        and here.is_joined(shelved, [], [link], places.exit())
+        and here.is_joined(shelved, [], [hop], places.exit())
     })
     and @follows_edges(shelved, id, junction.first_road, junction.road_count)
 }
@@ -53,10 +53,10 @@ pub spec fn Graph.follows_edge(self, shelved: Library, id: Int, road: Road, i: I
   road.skipped == edge.skipped
     and to.state == edge.target
     and from.skips(shelved, text, road.skipped, to)
-    and match road.first_link {
+    and match road.first_hop {
       none => from.is_level(shelved, text, to)
-      some(first) => first + to.members.size <= @links.size
-        and from.is_joined(shelved, text, @links[first..first + to.members.size], to)
+      some(first) => first + to.members.size <= @hops.size
+        and from.is_joined(shelved, text, @hops[first..first + to.members.size], to)
     }
 }
 
@@ -69,20 +69,21 @@ spec fn are_places(all: [Place], found: Found, shelved: Library, traced: Tracer)
 }
 
 spec fn lead_back(
-  links: [Link],
+  hops: [PackedHop],
   shelved: Library,
   from: [StateId],
   characters: [Letter],
   to: [StateId],
 ) -> Bool {
-  links.size == to.size
-    and every i, link in links { link.is_true(shelved.parser, from, characters, to[i]) }
+  hops.size == to.size and every i, hop in hops {
+    hop.unpacked() is some(whole) and whole.is_true(shelved.parser, from, characters, to[i])
+  }
 }
 
 spec fn Graph.extends(self, earlier: Graph) -> Bool {
   earlier.junctions.is_prefix_of(@junctions)
     and earlier.roads.is_prefix_of(@roads)
-    and earlier.links.is_prefix_of(@links)
+    and earlier.hops.is_prefix_of(@hops)
     and earlier.places.is_prefix_of(@places)
 }
 
@@ -91,27 +92,21 @@ proof fn letters_join(
   state: Int,
   from: [StateId],
   letter: Letter,
-  links: [Link],
+  hops: [PackedHop],
   target: Int,
   to: [StateId],
 ) {
   spec letters = shelved.grammar.alphabet
 
   require letter < letters.spellings.size
-  require lead_back(links, shelved, from, letters.spellings[letter], to)
+  require lead_back(hops, shelved, from, letters.spellings[letter], to)
 
-  claim place(state, from).is_joined(shelved, letters.written([letter]), links, place(target, to))
+  claim place(state, from).is_joined(shelved, letters.written([letter]), hops, place(target, to))
 
-  prove every i, link in links {
-    place(state, from).is_linked(shelved, letters.written([letter]), link, to[i])
+  prove every i, hop in hops {
+    place(state, from).hops_back(shelved, letters.written([letter]), hop, to[i])
   } by {
-    places.paths_carry(
-      shelved,
-      from[link.member()],
-      letters.spellings[letter],
-      link.weight(),
-      to[i],
-    )
+    places.paths_carry(shelved, from[hop.member()], letters.spellings[letter], hop.weight(), to[i])
   }
 }
 

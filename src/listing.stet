@@ -82,18 +82,18 @@ pub simd fn write_rows(automaton: Express, from: Amount, count: Amount, edit out
       prove name.bytes[..stop.said] == bytes[..stop.said]
       prove name.bytes[..said] == bytes[..stop.said] + automaton.text_of(leap.phrase)
       sums.truncate(stop.sums_end)
-      links = automaton.links[leap.first_link..][..automaton.hubs[leap.target].members]
+      hops = automaton.hops[leap.first_hop..][..automaton.hubs[leap.target].members]
       proof express.leaps_are_in_order(automaton, leap.target, 0)
       proof a_leap_goes_on(automaton, before, bytes, weights[before.first_sum..], before.next_leap)
-      for done, link in links {
+      for done, hop in hops {
         invariant sums.size == stop.sums_end + done
           and sums[..stop.sums_end] == weights[..stop.sums_end]
         invariant every i in 0..done {
-          sums[stop.sums_end + i] == weights[stop.first_sum + links[i].member()] + links[i].weight()
+          sums[stop.sums_end + i] == weights[stop.first_sum + hops[i].member()] + hops[i].weight()
         }
 
-        prove link.member() < stop.sums_end - stop.first_sum
-        sums.push(sums[stop.first_sum + link.member()] + link.weight())
+        prove hop.member() < stop.sums_end - stop.first_sum
+        sums.push(sums[stop.first_sum + hop.member()] + hop.weight())
       }
 
       proof the_path_stays(automaton, path, stop, bytes, weights, name.bytes, sums)
@@ -143,12 +143,12 @@ simd fn write_endings(
 
     if leap.target != terminus { return done }
     proof an_ending_is_a_row(automaton, stop, name.bytes, sums, stop.next_leap + done)
-    link = automaton.links[leap.first_link]
+    hop = automaton.hops[leap.first_hop]
     out.make_room(numbers_size + name.size + leap.phrase.size)
     size = put_row(
       edit out.bytes[out.size..],
       edit positions,
-      sums[link.member()] + link.weight(),
+      sums[hop.member()] + hop.weight(),
       blocks,
       name.size,
       automaton.text,

@@ -81,15 +81,15 @@ proof fn a_leap_goes_on(automaton: Express, stop: Stop, name: [u8], sums: [Int],
   spec to = automaton.places[leap.target]
   spec text = name[..stop.said] + automaton.text_of(leap.phrase)
   claim places.entrance(shelved).skips(shelved, text, stop.skipped + automaton.skipped[at], to)
-  claim leap.first_link + to.members.size <= automaton.links.size
+  claim leap.first_hop + to.members.size <= automaton.hops.size
   claim every i, member in to.members {
-    link = automaton.links[leap.first_link + i]
-    link.member() < stop.sums_end - stop.first_sum <= sums.size
+    hop = automaton.hops[leap.first_hop + i]
+    hop.member() < stop.sums_end - stop.first_sum <= sums.size
       and places.carries(
         shelved,
         shelved.parser.start,
         text,
-        sums[link.member()] + link.weight(),
+        sums[hop.member()] + hop.weight(),
         member,
       )
   }
@@ -97,25 +97,25 @@ proof fn a_leap_goes_on(automaton: Express, stop: Stop, name: [u8], sums: [Int],
   express.leaps_are_in_order(automaton, stop.hub, at)
   (from, phrase) = (automaton.places[stop.hub], automaton.text_of(leap.phrase))
   prove every i, member in to.members {
-    link = automaton.links[leap.first_link + i]
-    link.member() < from.members.size <= sums.size
+    hop = automaton.hops[leap.first_hop + i]
+    hop.member() < from.members.size <= sums.size
       and places.carries(
         shelved,
         shelved.parser.start,
         text,
-        sums[link.member()] + link.weight(),
+        sums[hop.member()] + hop.weight(),
         member,
       )
   } by {
-    link = automaton.links[leap.first_link..leap.first_link + to.members.size][i]
+    hop = automaton.hops[leap.first_hop..leap.first_hop + to.members.size][i]
     places.carrying_joins(
       shelved,
       shelved.parser.start,
       name[..stop.said],
-      sums[link.member()],
-      from.members[link.member()],
+      sums[hop.member()],
+      from.members[hop.member()],
       phrase,
-      link.weight(),
+      hop.weight(),
       member,
     )
   }
@@ -128,17 +128,16 @@ proof fn an_ending_is_a_row(automaton: Express, stop: Stop, name: [u8], sums: [I
   spec (shelved, leap) = (automaton.source, automaton.leaps[at])
   spec index = stop.skipped + automaton.skipped[at]
   claim automaton.skipped[at + 1] == automaton.skipped[at] + 1
-    and leap.first_link < automaton.links.size
+    and leap.first_hop < automaton.hops.size
 
-  spec link = automaton.links[leap.first_link]
-  claim link.member() < sums.size
-    and sums[link.member()] + link.weight() == shelved.number_for(index)
+  spec hop = automaton.hops[leap.first_hop]
+  claim hop.member() < sums.size and sums[hop.member()] + hop.weight() == shelved.number_for(index)
   claim name[..stop.said] + automaton.text_of(leap.phrase) == shelved.text_at(index)
 
   express.leaps_are_in_order(automaton, stop.hub, at)
   a_leap_goes_on(automaton, stop, name, sums, at)
   places.nothing_is_left_at_the_exit(shelved)
-  library.an_entry_has_one_number(shelved, index, sums[link.member()] + link.weight())
+  library.an_entry_has_one_number(shelved, index, sums[hop.member()] + hop.weight())
 }
 
 // What's written beyond the last stop doesn't disturb the path.

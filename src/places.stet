@@ -8,7 +8,7 @@ import ./dfa
 import ./library { Library }
 import ./nfa { Route, StateId, finish }
 import ./numbers
-import ./tracer { Link }
+import ./packed_hop { PackedHop }
 
 pub spec data Place { state: Int, members: List<Int> }
 
@@ -47,10 +47,9 @@ pub spec fn carries(shelved: Library, from: Int, text: [u8], weight: Int, to: In
   }
 }
 
-// The link leads back across the text, from one of the parser's states to one of these members.
-pub spec fn Place.is_linked(self, shelved: Library, text: [u8], link: Link, to: Int) -> Bool {
-  link.member() < @members.size
-    and carries(shelved, @members[link.member()], text, link.weight(), to)
+// The hop leads back across the text, from one of the parser's states to one of these members.
+pub spec fn Place.hops_back(self, shelved: Library, text: [u8], hop: PackedHop, to: Int) -> Bool {
+  hop.member() < @members.size and carries(shelved, @members[hop.member()], text, hop.weight(), to)
 }
 
 // After `skipped` of this place's names come all those that say the text and then pass `to`.
@@ -60,13 +59,19 @@ pub spec fn Place.skips(self, shelved: Library, text: [u8], skipped: Int, to: Pl
   }
 }
 
-// There's a link for each member of `to`.
-pub spec fn Place.is_joined(self, shelved: Library, text: [u8], links: [Link], to: Place) -> Bool {
-  links.size == to.members.size
-    and every i, link in links { @is_linked(shelved, text, link, to.members[i]) }
+// There's a hop for each member of `to`.
+pub spec fn Place.is_joined(
+  self,
+  shelved: Library,
+  text: [u8],
+  hops: [PackedHop],
+  to: Place,
+) -> Bool {
+  hops.size == to.members.size
+    and every i, hop in hops { @hops_back(shelved, text, hop, to.members[i]) }
 }
 
-// The text leaves each member in its place and adds no weight, so it needs no links.
+// The text leaves each member in its place and adds no weight, so it needs no hops.
 pub spec fn Place.is_level(self, shelved: Library, text: [u8], to: Place) -> Bool {
   to.members.size <= @members.size
     and every i, member in to.members { carries(shelved, @members[i], text, 0, member) }

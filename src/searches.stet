@@ -8,8 +8,8 @@ part searches_proofs
 
 import ./express { Express, Spot, terminus }
 import ./numbers { Amount }
+import ./packed_hop { PackedHop }
 import ./sheet { Extent, has_phrase, put_phrase }
-import ./tracer { Link }
 
 // Each search has a lane, which is its place in the list that was asked for.
 pub type Lane = u8
@@ -132,48 +132,48 @@ inline fn take_steps(
   going_on
 }
 
-// What a path adds up to. The link's weight is the entry's number.
-pub data Total { link: Link, name_size: Size }
+// What a path adds up to. The hop's weight is the entry's number.
+pub data Total { hop: PackedHop, name_size: Size }
 
 pub fn Searches.totals(self, automaton: Express) -> [Total; max_lanes] {
   proved require @has_found(automaton)
   proved require every lane in 0..@indexes.size { @name(automaton, lane).size <= 1 << 56 }
   claim every lane in 0..@indexes.size {
-    automaton.source.is_named(result[lane].link.weight(), @name(automaton, lane))
+    automaton.source.is_named(result[lane].hop.weight(), @name(automaton, lane))
       and result[lane].name_size == @name(automaton, lane).size
   }
 
   claim never panics
 
-  var totals = [Total { link: Link(0, 0), name_size: 0 }; max_lanes]
+  var totals = [Total { hop: PackedHop(0, 0), name_size: 0 }; max_lanes]
   proof all_searches_end(self, automaton)
   for at, step in reverse @steps[..@taken] {
     invariant @history[at].size == @indexes.size
     invariant every lane, spot in @history[at] {
-      automaton.is_traced(spot, totals[lane].link)
+      automaton.is_traced(spot, totals[lane].hop)
         and totals[lane].name_size == automaton.rest(spot).size
     }
 
     proof a_step_says_its_phrase(self, automaton, at)
-    proof express.a_link_goes_back(
+    proof express.a_hop_goes_back(
       automaton,
       @history[at][step.lane],
       step.place,
-      totals[step.lane].link,
+      totals[step.lane].hop,
     )
     proof the_rest_only_shrinks(self, automaton, at, step.lane)
     leap = automaton.leaps[step.place]
     edit total = totals[step.lane]
-    total.link = automaton.back_across(leap, total.link)
+    total.hop = automaton.back_across(leap, total.hop)
     total.name_size += leap.phrase.size
   }
 
   prove every lane in 0..@indexes.size {
-    automaton.source.is_named(totals[lane].link.weight(), @name(automaton, lane))
+    automaton.source.is_named(totals[lane].hop.weight(), @name(automaton, lane))
       and totals[lane].name_size == @name(automaton, lane).size
   } by {
     a_lane_starts(self, automaton, lane)
-    express.a_whole_link_weighs_the_number(automaton, @indexes[lane], totals[lane].link)
+    express.a_whole_hop_weighs_the_number(automaton, @indexes[lane], totals[lane].hop)
   }
 
   totals
@@ -232,23 +232,23 @@ pub simd fn Searches.compare_names(
     }
   }
 
-  var matches = [Match { link: Link(0, 0) }; max_lanes]
+  var matches = [Match { hop: PackedHop(0, 0) }; max_lanes]
   for lane, name in names { matches[lane].start = name.end }
 
   proof all_searches_end(self, automaton)
   for at, step in reverse @steps[..@taken] {
     invariant @history[at].size == @indexes.size
     invariant every lane, spot in @history[at] {
-      automaton.is_traced(spot, matches[lane].link)
+      automaton.is_traced(spot, matches[lane].hop)
         and matches[lane].start == start_of_ending(text, names[lane].end, automaton.rest(spot))
     }
 
     proof a_step_says_its_phrase(self, automaton, at)
-    proof express.a_link_goes_back(
+    proof express.a_hop_goes_back(
       automaton,
       @history[at][step.lane],
       step.place,
-      matches[step.lane].link,
+      matches[step.lane].hop,
     )
     leap = automaton.leaps[step.place]
     proof endings_grow(
@@ -258,7 +258,7 @@ pub simd fn Searches.compare_names(
       automaton.rest(@history[at + 1][step.lane]),
     )
     edit so_far = matches[step.lane]
-    so_far.link = automaton.back_across(leap, so_far.link)
+    so_far.hop = automaton.back_across(leap, so_far.hop)
     start = so_far.start - leap.phrase.size
     so_far.start = if start >= 0 and has_phrase(text, start, automaton.text, leap.phrase) {
       start
@@ -268,23 +268,23 @@ pub simd fn Searches.compare_names(
   }
 
   prove every lane, name in names {
-    automaton.source.is_named(matches[lane].link.weight(), @name(automaton, lane))
+    automaton.source.is_named(matches[lane].hop.weight(), @name(automaton, lane))
       and if name.start <= name.end <= text.size {
         (matches[lane].start == name.start)
           == (text[name.start..name.end] == @name(automaton, lane))
       }
   } by {
     a_lane_starts(self, automaton, lane)
-    express.a_whole_link_weighs_the_number(automaton, @indexes[lane], matches[lane].link)
+    express.a_whole_hop_weighs_the_number(automaton, @indexes[lane], matches[lane].hop)
   }
 
   matches
 }
 
 // The end of a name agrees with the text from `start` on, which is -1 once they have differed.
-pub type Match { link: Link, start: Int = 0 }
+pub type Match { hop: PackedHop, start: Int = 0 }
 
 // Returns the entry's number, if its whole name is the text from this point on.
 pub fn Match.number_if_from(self, start: Size) -> Size? {
-  if @start == start { @link.weight() } else { none }
+  if @start == start { @hop.weight() } else { none }
 }

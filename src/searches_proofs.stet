@@ -129,7 +129,7 @@ proof fn a_lane_starts(found: Searches, automaton: Express, lane: Int) {
 proof fn all_searches_end(found: Searches, automaton: Express) {
   require found.has_found(automaton)
   claim every spot in found.history[found.taken] {
-    automaton.rest(spot) == [] and automaton.is_traced(spot, Link(0, 0))
+    automaton.rest(spot) == [] and automaton.is_traced(spot, PackedHop(0, 0))
   } by {
     express.a_search_ends(automaton, spot)
   }

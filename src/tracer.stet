@@ -12,31 +12,7 @@ import ./minimize { DraftState, drafted }
 import ./nfa { Nfa, StateId, finish }
 import ./numbers { Amount }
 
-// An Amount leaves this many bits of a word free.
-const member_bits = 14
-pub const max_members = 1 << member_bits
-
-// A member of an earlier set, and the weight of the path from there.
-pub type Link { bits: u64 }
-
-pub fn Link.new(member: Size, weight: Amount) -> Link {
-  require member < max_members
-  claim result.member() == member and result.weight() == weight
-
-  Link { bits: (u64(weight) << member_bits) | u64(member) }
-}
-
-pub fn Link.member(self) -> Size { Int(@bits % max_members) }
-pub fn Link.weight(self) -> Size { Int(@bits >> member_bits) }
-
-// Goes further back, along the link that this one's member has.
-pub fn Link.then(self, earlier: Link) -> Link {
-  claim result.member() == earlier.member() and result.weight() == @weight() + earlier.weight()
-
-  Link { bits: (@bits & ~u64(max_members - 1)) + earlier.bits }
-}
-
-// The same as a Link, which the fast searches pack into a word, but for a set of any size.
+// A step back to a member of an earlier set, with the weight of the path from there.
 pub data Hop { member: Size, weight: Amount }
 
 // `ending` leads back from the end of a name, if one can end here.

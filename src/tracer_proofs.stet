@@ -129,13 +129,3 @@ pub spec fn Run.origin_of(self, member: Int) -> Int { @origin + member - @first 
 pub spec fn Hop.is_true(self, source: Nfa, from: [StateId], characters: [Letter], to: Int) -> Bool {
   @member < from.size and source.leads(from[@member], characters, @weight, to)
 }
-
-pub spec fn Link.is_true(
-  self,
-  source: Nfa,
-  from: [StateId],
-  characters: [Letter],
-  to: Int,
-) -> Bool {
-  @member() < from.size and source.leads(from[@member()], characters, @weight(), to)
-}
