@@ -12,7 +12,7 @@ import ./dfa { Dfa }
 import ./nfa { Nfa, Route, StateId, finish }
 import ./refusal { Refusal, check_size }
 
-data Automata { parser: read Nfa, kept: read Dfa, letters: read Alphabet }
+data Automata { shared: read Nfa, kept: read Dfa, letters: read Alphabet }
 
 // The shared automaton reads characters, and the selection's reads letters. So a cursor is at its
 // state of the selection only once the last `left` characters of its letter have been read.
@@ -25,23 +25,23 @@ type Frontier { waiting: List<Map<Cursor, Bounds>>, size: Int = 0, ended: Bounds
 const steps_per_cursor = 10
 
 // Returns none if no name is selected.
-pub fn find(parser: Nfa, kept: Dfa, letters: Alphabet, max_states: Int) -> Bounds? fails Refusal {
+pub fn find(shared: Nfa, kept: Dfa, letters: Alphabet, max_states: Int) -> Bounds? fails Refusal {
   // So the bounds take in every selected number, and no narrower ones would.
   claim if succeeds {
     every limits: Limits {
-      limits.take_in(result) == are_within(limits, parser, kept, letters)
+      limits.take_in(result) == are_within(limits, shared, kept, letters)
     }
   }
 
   if kept.states.is_empty() { return none }
 
-  both = Automata { parser, kept, letters }
+  both = Automata { shared, kept, letters }
   start = Cursor { state: kept.states.size - 1 }
-  var frontier = Frontier { waiting: List.filled(parser.states.size, Map<Cursor, Bounds>()) }
+  var frontier = Frontier { waiting: List.filled(shared.states.size, Map<Cursor, Bounds>()) }
   var steps = 0
-  frontier.add(parser.start, start, Bounds.only(0), proof_only(both))
+  frontier.add(shared.start, start, Bounds.only(0), proof_only(both))
   prove every limits: Limits {
-    frontier.ends_within(limits, both) == are_within(limits, parser, kept, letters)
+    frontier.ends_within(limits, both) == are_within(limits, shared, kept, letters)
   } by {
     names_begin_at_the_start(both, limits, start)
   }
@@ -49,13 +49,13 @@ pub fn find(parser: Nfa, kept: Dfa, letters: Alphabet, max_states: Int) -> Bound
   // A state leads only to smaller ids, so by its turn, all of its paths have arrived.
   while frontier.waiting.pop() is some(arrived) {
     invariant every limits: Limits {
-      frontier.ends_within(limits, both) == are_within(limits, parser, kept, letters)
+      frontier.ends_within(limits, both) == are_within(limits, shared, kept, letters)
     }
 
     at = frontier.waiting.size
     for cursor, weights in arrived {
       invariant every limits: Limits {
-        are_within(limits, parser, kept, letters)
+        are_within(limits, shared, kept, letters)
           == (frontier.ends_within(limits, both) and every each, its in arrived {
             if _rest.has(each) { both.end_within(limits, at, each, its) }
           })
@@ -73,7 +73,7 @@ pub fn find(parser: Nfa, kept: Dfa, letters: Alphabet, max_states: Int) -> Bound
 }
 
 fn Automata.letters_to_try(self, at: Size) -> Int {
-  :letter(character, _) = @parser.states[at] else return 0
+  :letter(character, _) = @shared.states[at] else return 0
   @letters.starting_with[character].size
 }
 
@@ -84,7 +84,7 @@ fn Frontier.advance(edit self, at: Size, cursor: Cursor, weights: Bounds, both: 
       == ((old self).ends_within(limits, both) and both.end_within(limits, at, cursor, weights))
   }
 
-  match both.parser.states[at] {
+  match both.shared.states[at] {
     :accept => if cursor.can_end(both.kept) { @ended = weights.including(@ended) }
     :letter(character, next) => {
       cursors = cursor.after(character, both)

@@ -3,13 +3,13 @@
 part of extremes
 
 // Whether the number of each name that's kept is within the limits.
-pub spec fn are_within(limits: Limits, parser: Nfa, kept: Dfa, letters: Alphabet) -> Bool {
+pub spec fn are_within(limits: Limits, shared: Nfa, kept: Dfa, letters: Alphabet) -> Bool {
   opaque
 
   every route: Route {
     if kept.has(route.name)
         and are_letters(route.name, letters)
-        and parser.reads(letters.spelled(route.name), route.number) {
+        and shared.reads(letters.spelled(route.name), route.number) {
       limits.least <= route.number <= limits.most
     }
   }
@@ -35,7 +35,7 @@ spec fn Automata.unread(self, cursor: Cursor, rest: [Letter]) -> [Letter] {
 spec fn Automata.can_take(self, at: Int, cursor: Cursor, rest: Route) -> Bool {
   at >= 0
     and @allow(cursor, rest.name)
-    and @parser.leads(at, @unread(cursor, rest.name), rest.number, finish)
+    and @shared.leads(at, @unread(cursor, rest.name), rest.number, finish)
 }
 
 // Whether paths with these weights so far are within the limits, however they end.
@@ -97,8 +97,8 @@ spec fn Automata.are_moves(self, from: Cursor, character: Letter, cursors: [Curs
 
 proof fn names_begin_at_the_start(both: Automata, limits: Limits, start: Cursor) {
   require start.state == both.kept.states.size - 1, start.left == 0
-  claim both.end_within(limits, both.parser.start, start, Bounds.only(0))
-    == are_within(limits, both.parser, both.kept, both.letters)
+  claim both.end_within(limits, both.shared.start, start, Bounds.only(0))
+    == are_within(limits, both.shared, both.kept, both.letters)
 }
 
 proof fn paths_fork(
@@ -112,7 +112,7 @@ proof fn paths_fork(
   next: StateId,
   otherwise: StateId?,
 ) {
-  require at < both.parser.states.size, both.parser.states[at] == :fork(weight, next, otherwise)
+  require at < both.shared.states.size, both.shared.states[at] == :fork(weight, next, otherwise)
   require heavier.least == weights.least + weight, heavier.most == weights.most + weight
   claim both.end_within(limits, at, cursor, weights)
     == (both.end_within(limits, next, cursor, heavier)
@@ -156,7 +156,7 @@ proof fn paths_read(
   next: StateId,
   cursors: [Cursor],
 ) {
-  require at < both.parser.states.size, both.parser.states[at] == :letter(character, next)
+  require at < both.shared.states.size, both.shared.states[at] == :letter(character, next)
   require both.are_moves(cursor, character, cursors)
   claim both.end_within(limits, at, cursor, weights)
     == every moved in cursors { both.end_within(limits, next, moved, weights) }

@@ -77,7 +77,7 @@ type Found = Map<(Size, Size), ()>
 // Adds the next junction's road along one of its state's edges.
 fn Graph.add_road(edit self, shelved: Library, traced: Tracer, edit found: Found, i: Size) {
   spec id = old @junctions.size
-  proved require traced.is_true_to(shelved.parser)
+  proved require traced.is_true_to(shelved.shared)
   proved require are_places(@places, found, shelved, traced) and @junctions.size < found.size
   claim are_places(@places, found, shelved, traced)
   claim @extends(old self) and @junctions == old @junctions and @roads.size == old @roads.size + 1
@@ -123,7 +123,7 @@ fn Graph.add_junction(
   set: Size,
   first_road: Size,
 ) {
-  proved require traced.is_true_to(shelved.parser) and @is_true_so_far(shelved)
+  proved require traced.is_true_to(shelved.shared) and @is_true_so_far(shelved)
   proved require state < shelved.shelf.states.size and set < traced.sets.size
   proved require @junctions.size < @places.size
     and @places[@junctions.size] == place(state, traced.members[set])
@@ -170,7 +170,7 @@ fn add_hops(
   from: Size,
   characters: [Letter],
 ) -> Size {
-  proved require traced.is_true_to(shelved.parser) and from < traced.sets.size
+  proved require traced.is_true_to(shelved.shared) and from < traced.sets.size
   claim (old hops).is_prefix_of(hops) and result < traced.sets.size
   claim hops.size == old hops.size + traced.members[result].size
   claim lead_back(
@@ -182,7 +182,7 @@ fn add_hops(
   )
 
   spec first = hops.size
-  trail = traced.follow(from, characters, proof_only(shelved.parser))
+  trail = traced.follow(from, characters, proof_only(shelved.shared))
     else panic("every name on the shelf can be traced")
 
   for member in 0..Int(traced.sets[trail.target].members) {
@@ -193,7 +193,7 @@ fn add_hops(
       member,
       proof_only(from),
       proof_only(characters),
-      proof_only(shelved.parser),
+      proof_only(shelved.shared),
     )
     hops.push(PackedHop(hop.member, hop.weight))
   }

@@ -76,7 +76,7 @@ spec fn lead_back(
   to: [StateId],
 ) -> Bool {
   hops.size == to.size and every i, hop in hops {
-    hop.unpacked() is some(whole) and whole.is_true(shelved.parser, from, characters, to[i])
+    hop.unpacked() is some(whole) and whole.is_true(shelved.shared, from, characters, to[i])
   }
 }
 

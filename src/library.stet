@@ -30,17 +30,22 @@ pub const default_max_states = 1_000_000
 pub type Library {
   pub readonly size: ShelfSize,
   pub readonly grammar: Grammar,
-  pub readonly parser: Nfa,
+
+  // The shared automaton has a path for each number, and says what its name means. The shelf has
+  // the same names, and says where each stands.
+  pub readonly shared: Nfa,
   pub readonly shelf: Dfa,
+
+  // This is what parses names. There's none for a language that's too large to trace.
   pub readonly tracer: Tracer?,
 
   // The names that positions are counted among, unless that's the whole shelf.
   pub readonly selection: Dfa? = none,
 }
-  claim reads_only_names(@parser, @grammar, @size)
-  claim @shelf.count() == @size and has_only_paths(@shelf, @parser, @grammar.alphabet)
+  claim reads_only_names(@shared, @grammar, @size)
+  claim @shelf.count() == @size and has_only_paths(@shelf, @shared, @grammar.alphabet)
   claim if @tracer is some(record) {
-    record.is_true_to(@parser) and traces_all(record, @shelf, @grammar.alphabet)
+    record.is_true_to(@shared) and traces_all(record, @shelf, @grammar.alphabet)
   }
   claim if @selection is some(kept) { is_part_of(kept, @shelf) }
 
@@ -55,15 +60,15 @@ pub fn compile(
   claim if succeeds { result.size == size }
 
   language = notation.parse(source)
-  parser = nfa.build(plan.make(language, size, max_states), language.alphabet, max_states)
-  sets = determinize(parser, max_states) catch Clash(clash) {
+  shared = nfa.build(plan.make(language, size, max_states), language.alphabet, max_states)
+  sets = determinize(shared, max_states) catch Clash(clash) {
     fail :same_name(clash.first, clash.second, language.spell(clash.first))
   }
 
-  if parser.parse([]) is some(number) { fail :empty_name(number) }
+  if shared.parse_by_backtracking([]) is some(number) { fail :empty_name(number) }
   by_character = minimize(sets.draft)
   spec spelled_shelf = by_character
-  shelf = in_letters(by_character, proof_only(parser), language.alphabet, max_states)
+  shelf = in_letters(by_character, proof_only(shared), language.alphabet, max_states)
   if shelf.count() != size { panic("the shelf should have one name for each number") }
   prove every name: List<Letter> {
     if shelf.has(name) { drafted(sets.draft, 0, language.alphabet.spelled(name)) }
@@ -75,35 +80,35 @@ pub fn compile(
     )
   }
 
-  Library { size, grammar: language, parser, shelf, tracer: sets.tracer }
+  Library { size, grammar: language, shared, shelf, tracer: sets.tracer }
 }
 
 // Turns an automaton that reads characters into one that reads the alphabet's letters.
 fn in_letters(
   take by_character: Dfa,
-  parser: ProofOnly<Nfa>,
+  shared: ProofOnly<Nfa>,
   letters: Alphabet,
   max_states: Int,
 ) -> Dfa fails Refusal {
   proved require every name: List<Letter> {
-    if by_character.has(name) { parser.can_finish(parser.start, name) }
+    if by_character.has(name) { shared.can_finish(shared.start, name) }
   }
 
   proved require every route: Route {
-    if parser.reads(route.name, route.number) { letters.are_characters(route.name) }
+    if shared.reads(route.name, route.number) { letters.are_characters(route.name) }
   }
 
-  claim if succeeds { has_only_paths(result, parser, letters) }
+  claim if succeeds { has_only_paths(result, shared, letters) }
   claim if succeeds { has_only_names(result, old by_character, letters) }
 
   if not letters.has_digraphs {
     prove every name: List<Letter> {
       if by_character.has(name) {
-        is_a_path(name, parser, letters) and letters.spelled(name) == name
+        is_a_path(name, shared, letters) and letters.spelled(name) == name
       }
     } by {
-      route = Route { name, number: parser.weight_from(parser.start, name) }
-      prove parser.reads(route.name, route.number)
+      route = Route { name, number: shared.weight_from(shared.start, name) }
+      prove shared.reads(route.name, route.number)
       alphabet.characters_are_letters(letters, name)
     }
 
@@ -112,7 +117,7 @@ fn in_letters(
 
   shelf = minimize(digraphs.regroup(by_character, letters, max_states))
   prove every name: List<Letter> {
-    if shelf.has(name) { is_a_path(name, parser, letters) }
+    if shelf.has(name) { is_a_path(name, shared, letters) }
   } by {
     dfa.names_are_short(by_character, by_character.states.size - 1, letters.spelled(name))
   }
@@ -142,7 +147,7 @@ pub fn Library.number_bounds(self, max_states: StateLimit) -> Bounds? fails Refu
   claim if succeeds and result is some(found) { @are_extremes(found.least, found.most) }
 
   kept = @selection else return Bounds { least: 0, most: @size - 1 }
-  found = extremes.find(@parser, kept, @grammar.alphabet, max_states)
+  found = extremes.find(@shared, kept, @grammar.alphabet, max_states)
   proof the_narrowest_bounds_are_selected(self, kept, found)
   found
 }
@@ -150,7 +155,7 @@ pub fn Library.number_bounds(self, max_states: StateLimit) -> Bounds? fails Refu
 pub data StateCounts { shared: Int, deterministic: Int }
 
 pub fn Library.state_counts(self) -> StateCounts {
-  StateCounts { shared: @parser.states.size, deterministic: @shelf.states.size }
+  StateCounts { shared: @shared.states.size, deterministic: @shelf.states.size }
 }
 
 // Its size in bytes.
@@ -186,14 +191,15 @@ pub fn Library.spell(self, number: Int) -> Text? {
   @grammar.spell(number)
 }
 
-// Returns none if no number on the shelf has this name.
+// Returns none if no number on the shelf has this name. It traces the name, and falls back on
+// backtracking through the shared automaton only if there's no tracer.
 pub fn Library.parse(self, name: Str) -> Int? {
   claim every number: Int { (result == number) == @is_named(number, name) }
 
   prove every number: Int {
     if @is_named(number, name) {
       @grammar.alphabet.characters(name) == @characters_of(number)
-        and @parser.can_finish(@parser.start, @characters_of(number))
+        and @shared.can_finish(@shared.start, @characters_of(number))
         and if @tracer is some(record) { drafted(record.draft, 0, @characters_of(number)) }
     }
   } by {
@@ -202,8 +208,8 @@ pub fn Library.parse(self, name: Str) -> Int? {
 
   characters = try @grammar.alphabet.characters(name)
   number = try match @tracer {
-    some(record) => record.number_of(characters, proof_only(@parser))
-    none => @parser.parse(characters)
+    some(record) => record.number_of(characters, proof_only(@shared))
+    none => @shared.parse_by_backtracking(characters)
   }
 
   // The path's weight is a number with this name, and no other number has it.
@@ -242,7 +248,7 @@ pub fn Library.entry_at(self, position: Int) -> Entry? {
       and @is_named(entry.number, entry.name)
   }
 
-  claim never panics except [Nfa.parse, Tracer.trace_back, Tracer.hop_back]
+  claim never panics except [Nfa.parse_by_backtracking, Tracer.trace_back, Tracer.hop_back]
 
   if not 1 <= position <= @count() { return none }
   proof a_position_is_on_the_shelf(self, position)
@@ -254,7 +260,7 @@ pub fn Library.entry_at(self, position: Int) -> Entry? {
 fn Library.meaning_of(self, name: Str) -> Int {
   proved require any number: Int { @is_named(number, name) }
   claim @is_named(result, name)
-  claim never panics except [Nfa.parse, Tracer.trace_back, Tracer.hop_back]
+  claim never panics except [Nfa.parse_by_backtracking, Tracer.trace_back, Tracer.hop_back]
 
   @parse(name) else panic("every name on the shelf is a number's")
 }

@@ -119,7 +119,7 @@ proof fn the_narrowest_bounds_are_selected(shelved: Library, kept: Dfa, found: B
   require shelved.selection is some(own) and identical(own, kept)
   require every limits: Limits {
     limits.take_in(found)
-      == extremes.are_within(limits, shelved.parser, kept, shelved.grammar.alphabet)
+      == extremes.are_within(limits, shelved.shared, kept, shelved.grammar.alphabet)
   }
 
   claim (found is none) == (shelved.count() == 0)
@@ -139,11 +139,11 @@ proof fn paths_are_the_selected_numbers(shelved: Library, kept: Dfa, limits: Lim
   require shelved.selection is some(own) and identical(own, kept)
 
   spec letters = shelved.grammar.alphabet
-  claim extremes.are_within(limits, shelved.parser, kept, letters)
+  claim extremes.are_within(limits, shelved.shared, kept, letters)
     == shelved.selects_within(limits.least, limits.most)
 
   prove every route: Route {
-    if kept.has(route.name) and shelved.parser.reads(letters.spelled(route.name), route.number) {
+    if kept.has(route.name) and shelved.shared.reads(letters.spelled(route.name), route.number) {
       shelved.is_selected(route.number)
     }
   } by {
@@ -154,7 +154,7 @@ proof fn paths_are_the_selected_numbers(shelved: Library, kept: Dfa, limits: Lim
   }
 
   prove every number in 0..shelved.size {
-    if shelved.is_selected(number) and extremes.are_within(limits, shelved.parser, kept, letters) {
+    if shelved.is_selected(number) and extremes.are_within(limits, shelved.shared, kept, letters) {
       limits.least <= number <= limits.most
     }
   } by {
@@ -162,7 +162,7 @@ proof fn paths_are_the_selected_numbers(shelved: Library, kept: Dfa, limits: Lim
     every_entry_is_a_name(shelved, shelved.index_for(number))
     route = Route { name: shelved.shelf.entry(shelved.index_for(number)), number }
     prove extremes.are_letters(route.name, letters)
-      and shelved.parser.reads(letters.spelled(route.name), route.number)
+      and shelved.shared.reads(letters.spelled(route.name), route.number)
   }
 }
 
@@ -211,9 +211,9 @@ pub proof fn no_two_numbers_share_a_name(shelved: Library, a: Int, b: Int, text:
   entries_differ(shelved, shelved.index_for(a), shelved.index_for(b))
 }
 
-spec fn reads_only_names(parser: Nfa, language: Grammar, size: Int) -> Bool {
+spec fn reads_only_names(shared: Nfa, language: Grammar, size: Int) -> Bool {
   every route: Route {
-    if parser.reads(route.name, route.number) {
+    if shared.reads(route.name, route.number) {
       language.alphabet.are_characters(route.name)
         and 0 <= route.number < size
         and language.names(0, route.number, language.alphabet.written(route.name))
@@ -221,13 +221,13 @@ spec fn reads_only_names(parser: Nfa, language: Grammar, size: Int) -> Bool {
   }
 }
 
-spec fn is_a_path(name: [Letter], parser: Nfa, letters: Alphabet) -> Bool {
-  letters.takes_longest(name) and parser.can_finish(parser.start, letters.spelled(name))
+spec fn is_a_path(name: [Letter], shared: Nfa, letters: Alphabet) -> Bool {
+  letters.takes_longest(name) and shared.can_finish(shared.start, letters.spelled(name))
 }
 
-spec fn has_only_paths(shelf: Dfa, parser: Nfa, letters: Alphabet) -> Bool {
+spec fn has_only_paths(shelf: Dfa, shared: Nfa, letters: Alphabet) -> Bool {
   every name: List<Letter> {
-    if shelf.has(name) { is_a_path(name, parser, letters) }
+    if shelf.has(name) { is_a_path(name, shared, letters) }
   }
 }
 
@@ -251,7 +251,7 @@ spec fn is_part_of(kept: Dfa, shelf: Dfa) -> Bool {
 
 // The number whose name is at this index.
 pub spec fn Library.number_for(self, index: Int) -> Int {
-  @parser.weight_from(@parser.start, @grammar.alphabet.spelled(@shelf.entry(index)))
+  @shared.weight_from(@shared.start, @grammar.alphabet.spelled(@shelf.entry(index)))
 }
 
 spec fn Library.index_for(self, number: Int) -> Int {
@@ -263,7 +263,7 @@ spec fn Library.characters_of(self, number: Int) -> [Letter] {
 }
 
 proof fn a_path_is_a_name(shelved: Library, route: Route) {
-  require shelved.parser.reads(route.name, route.number)
+  require shelved.shared.reads(route.name, route.number)
   claim shelved.is_named(route.number, shelved.grammar.alphabet.written(route.name))
 }
 
@@ -274,7 +274,7 @@ proof fn every_entry_is_a_name(shelved: Library, index: Int) {
   claim shelved.shelf.has(name)
     and shelved.shelf.rank(name) == index
     and name.size < shelved.shelf.states.size
-  claim is_a_path(name, shelved.parser, shelved.grammar.alphabet)
+  claim is_a_path(name, shelved.shared, shelved.grammar.alphabet)
   claim shelved.is_named(shelved.number_for(index), shelved.text_at(index))
 
   dfa.entries_have_their_rank(shelved.shelf, shelved.shelf.states.size - 1, index)
@@ -356,7 +356,7 @@ proof fn a_name_is_a_path(shelved: Library, number: Int, text: [u8]) {
   claim shelved.shelf.has(name)
     and shelved.shelf.rank(name) == index
     and name.size < shelved.shelf.states.size
-  claim is_a_path(name, shelved.parser, letters)
+  claim is_a_path(name, shelved.shared, letters)
   claim letters.are_characters(letters.spelled(name))
     and letters.written(letters.spelled(name)) == text
   claim letters.spelled(name).size <= text.size

@@ -11,7 +11,7 @@ spec fn leads_to(automaton: Express, text: [u8], skipped: Int, sums: [Int], hub:
   places.entrance(shelved).skips(shelved, text, skipped, here)
     and here.members.size <= sums.size
     and every i, member in here.members {
-      places.carries(shelved, shelved.parser.start, text, sums[i], member)
+      places.carries(shelved, shelved.shared.start, text, sums[i], member)
     }
 }
 
@@ -87,7 +87,7 @@ proof fn a_leap_goes_on(automaton: Express, stop: Stop, name: [u8], sums: [Int],
     hop.member() < stop.sums_end - stop.first_sum <= sums.size
       and places.carries(
         shelved,
-        shelved.parser.start,
+        shelved.shared.start,
         text,
         sums[hop.member()] + hop.weight(),
         member,
@@ -101,7 +101,7 @@ proof fn a_leap_goes_on(automaton: Express, stop: Stop, name: [u8], sums: [Int],
     hop.member() < from.members.size <= sums.size
       and places.carries(
         shelved,
-        shelved.parser.start,
+        shelved.shared.start,
         text,
         sums[hop.member()] + hop.weight(),
         member,
@@ -110,7 +110,7 @@ proof fn a_leap_goes_on(automaton: Express, stop: Stop, name: [u8], sums: [Int],
     hop = automaton.hops[leap.first_hop..leap.first_hop + to.members.size][i]
     places.carrying_joins(
       shelved,
-      shelved.parser.start,
+      shelved.shared.start,
       name[..stop.said],
       sums[hop.member()],
       from.members[hop.member()],

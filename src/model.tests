@@ -270,7 +270,7 @@ fn check_shelf(shelved: Library, names: [Text], letters: [Text]) {
 }
 
 fn parsed_with_no_tracer(shelved: Library, text: Str) -> Int? {
-  shelved.parser.parse(try shelved.grammar.alphabet.characters(text))
+  shelved.shared.parse_by_backtracking(try shelved.grammar.alphabet.characters(text))
 }
 
 // The name itself, and the name with a little more or less at either end.

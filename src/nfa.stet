@@ -31,7 +31,8 @@ pub type Nfa {
   pub readonly states: List<State>,
   pub readonly start: StateId,
 
-  // For each state, a bit for each thing that can be read next, so that parsing skips dead ends.
+  // For each state, a bit for each thing that can be read next, so that backtracking skips dead
+  // ends.
   lookahead: List<u64>,
 }
   claim @start < @states.size and looks_ahead(@lookahead, @states)
@@ -263,27 +264,28 @@ fn lookahead_of(states: [State]) -> List<u64> {
 }
 
 // A path that has read the first `read` letters of a name.
-data Trail { state: StateId, read: Size, number: Int }
+data Attempt { state: StateId, read: Size, number: Int }
 
-// Returns the number that has this name. The search backtracks, but if no two numbers share a name,
-// it can't reach a state twice at the same place in the name, so it never repeats any work.
-pub fn Nfa.parse(self, name: [Letter]) -> Int? {
+// Returns the number that has this name. This is the fallback for a language that has no tracer,
+// and is slower, since it tries a rule's words one after another. But if no two numbers share a
+// name, it can't reach a state twice at the same place in the name, so it never repeats any work.
+pub fn Nfa.parse_by_backtracking(self, name: [Letter]) -> Int? {
   claim if result is some(number) { @reads(name, number) }
   claim (result is not none) == @can_finish(@start, name)
 
-  var trails: List<Trail> = [Trail { state: @start, read: 0, number: 0 }]
-  while trails.pop() is some(trail) {
-    invariant every each in trails { @is_on_the_way(name, each) }
+  var attempts: List<Attempt> = [Attempt { state: @start, read: 0, number: 0 }]
+  while attempts.pop() is some(attempt) {
+    invariant every each in attempts { @is_on_the_way(name, each) }
     invariant if @can_finish(@start, name) {
-      any each in trails { @can_finish(each.state, name[each.read..]) }
+      any each in attempts { @can_finish(each.state, name[each.read..]) }
     }
 
-    var state = trail.state, read = trail.read, number = trail.number
+    var state = attempt.state, read = attempt.read, number = attempt.number
     loop {
-      invariant every each in trails { @is_on_the_way(name, each) }
+      invariant every each in attempts { @is_on_the_way(name, each) }
       invariant if @can_finish(@start, name) {
         @can_finish(state, name[read..])
-          or any each in trails { @can_finish(each.state, name[each.read..]) }
+          or any each in attempts { @can_finish(each.state, name[each.read..]) }
       }
 
       wanted = if name.get(read) is some(letter) { letter_bit(letter) } else { end_bit }
@@ -307,7 +309,7 @@ pub fn Nfa.parse(self, name: [Letter]) -> Int? {
               continue
             }
 
-            trails.push(Trail { state: other, read, number })
+            attempts.push(Attempt { state: other, read, number })
           }
 
           (state, number) = (next, number + weight)

@@ -11,7 +11,7 @@ const english_grammar = notation.parse(english)
 const english_nfa = nfa_of(english, quadrillion)
 
 fn meaning(name: Str) -> Int? {
-  english_nfa.parse(try english_grammar.alphabet.characters(name))
+  english_nfa.parse_by_backtracking(try english_grammar.alphabet.characters(name))
 }
 
 test "parsing a spelling gives the number back" (number: Amount) {
@@ -28,14 +28,14 @@ test "shared states keep a quadrillion names small" { expect english_nfa.states.
 test "a rule that recurs on its quotient doesn't double at each digit" {
   automaton = nfa_of(tiny(`0..1: a b; 2.. by 2: {q}c[{r}]`), quadrillion)
   expect automaton.states.size < 5000
-  expect automaton.parse([1, 2, 2, 1]) == 5
+  expect automaton.parse_by_backtracking([1, 2, 2, 1]) == 5
 }
 
 test "nor does one that recurs on its remainder first" {
   places = List.filled_by(48, i => "2^{i + 1}..<2^{i + 2} by 2^{i + 1}: [\{r}d]{"c".repeat(i + 1)}")
   automaton = nfa_of(tiny("0..1: a b; {places.join(";")}"), 1 << 49)
   expect automaton.states.size < 5000
-  expect automaton.parse([1, 3, 2, 2]) == 5
+  expect automaton.parse_by_backtracking([1, 3, 2, 2]) == 5
 }
 
 test "an automaton can outgrow the state limit" {

@@ -1,4 +1,4 @@
-// What the automaton's paths are, and why parsing finds one if there is one.
+// What the automaton's paths are, and why backtracking finds one if there is one.
 
 part of nfa
 
@@ -51,8 +51,8 @@ pub spec fn Nfa.weight_from(self, from: Int, name: [Letter]) -> Int {
   }
 }
 
-spec fn Nfa.is_on_the_way(self, name: [Letter], trail: Trail) -> Bool {
-  trail.read <= name.size and @leads(@start, name[..trail.read], trail.number, trail.state)
+spec fn Nfa.is_on_the_way(self, name: [Letter], attempt: Attempt) -> Bool {
+  attempt.read <= name.size and @leads(@start, name[..attempt.read], attempt.number, attempt.state)
 }
 
 spec fn looks_ahead(bits: [u64], states: [State]) -> Bool {

@@ -1,7 +1,7 @@
 // What the tables of the fast searches stand for. This is only for proofs.
 //
 // A place is partway through some names. It's a state of the shelf, which says how they go on, and
-// some states of the parser, which say what they mean.
+// some states of the shared automaton, which say what they mean.
 
 import ./alphabet { Letter }
 import ./dfa
@@ -18,7 +18,7 @@ pub spec fn place(state: Int, members: [StateId]) -> Place {
 
 // Where every name starts, and where it has ended.
 pub spec fn entrance(shelved: Library) -> Place {
-  place(shelved.shelf.states.size - 1, [shelved.parser.start])
+  place(shelved.shelf.states.size - 1, [shelved.shared.start])
 }
 
 pub spec fn exit() -> Place { Place { state: -1, members: [finish] } }
@@ -37,17 +37,17 @@ pub spec fn Place.rest(self, shelved: Library, index: Int) -> [u8] {
   shelved.grammar.alphabet.written(shelved.shelf.entry_from(@state, index))
 }
 
-// Some path between two of the parser's states reads this text, and has this weight.
+// Some path between two of the shared states reads this text, and has this weight.
 pub spec fn carries(shelved: Library, from: Int, text: [u8], weight: Int, to: Int) -> Bool {
   opaque
 
   any route: Route {
     shelved.grammar.alphabet.written(route.name) == text
-      and shelved.parser.leads(from, route.name, weight, to)
+      and shelved.shared.leads(from, route.name, weight, to)
   }
 }
 
-// The hop leads back across the text, from one of the parser's states to one of these members.
+// The hop leads back across the text, from one of the shared states to one of these members.
 pub spec fn Place.hops_back(self, shelved: Library, text: [u8], hop: PackedHop, to: Int) -> Bool {
   hop.member() < @members.size and carries(shelved, @members[hop.member()], text, hop.weight(), to)
 }
@@ -78,7 +78,7 @@ pub spec fn Place.is_level(self, shelved: Library, text: [u8], to: Place) -> Boo
 }
 
 pub proof fn paths_carry(shelved: Library, from: Int, name: [Letter], weight: Int, to: Int) {
-  claim if shelved.parser.leads(from, name, weight, to) {
+  claim if shelved.shared.leads(from, name, weight, to) {
     carries(shelved, from, shelved.grammar.alphabet.written(name), weight, to)
   }
 
@@ -103,14 +103,14 @@ pub proof fn carrying_joins(
   prove every a: Route {
     every b: Route {
       if letters.written(a.name) == first
-          and shelved.parser.leads(from, a.name, weight, middle)
+          and shelved.shared.leads(from, a.name, weight, middle)
           and letters.written(b.name) == second
-          and shelved.parser.leads(middle, b.name, more, to) {
+          and shelved.shared.leads(middle, b.name, more, to) {
         carries(shelved, from, first + second, weight + more, to)
       }
     }
   } by {
-    nfa.paths_join(shelved.parser, from, a.name, weight, middle, b.name, more, to)
+    nfa.paths_join(shelved.shared, from, a.name, weight, middle, b.name, more, to)
     paths_carry(shelved, from, a.name + b.name, weight + more, to)
   }
 }
@@ -145,7 +145,7 @@ pub proof fn the_empty_text_is_level(shelved: Library, here: Place) {
   claim here.is_level(shelved, [], here)
 }
 
-// No path from this state of the parser ends with a weight that's off the shelf.
+// No path from this state of the shared automaton ends with a weight that's off the shelf.
 pub spec fn is_light(shelved: Library, state: Int) -> Bool {
   opaque
 
@@ -155,11 +155,11 @@ pub spec fn is_light(shelved: Library, state: Int) -> Bool {
 }
 
 spec fn carries_route(shelved: Library, from: Int, route: Route) -> Bool {
-  shelved.parser.leads(from, route.name, route.number, finish)
+  shelved.shared.leads(from, route.name, route.number, finish)
 }
 
 pub proof fn the_entrance_has_every_name(shelved: Library, index: Int) {
-  claim entrance(shelved).count(shelved) == shelved.size and is_light(shelved, shelved.parser.start)
+  claim entrance(shelved).count(shelved) == shelved.size and is_light(shelved, shelved.shared.start)
   claim entrance(shelved).rest(shelved, index) == shelved.text_at(index)
 }
 

@@ -8,7 +8,7 @@ test "tracing a name backward gives its number" {
     characters = shelved.grammar.alphabet.characters(shelved.grammar.spell(number))
       else panic("a name uses the alphabet")
 
-    expect traced.number_of(characters, proof_only(shelved.parser)) == number
+    expect traced.number_of(characters, proof_only(shelved.shared)) == number
   }
 }
 
