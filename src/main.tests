@@ -33,6 +33,15 @@ test "the help doesn't offer to repeat an option" with scenarios {
   })
 }
 
+test "a language that's too large to trace is still parsed" with scenarios {
+  set_time_limit(120s)
+  with_tool(() => {
+    write_file("marked", hard_to_determinize(14).replace("a b c d", "a b"))
+    expect run_command("marked parse baabaabbaababbaaaaaaaababbabaaba --below 2^31")
+      == printed("1234567890\n")
+  })
+}
+
 test "a question with no answer exits with 1" with scenarios {
   with_tool(() => {
     outside = failed(1, "the shelf holds the numbers from 0 to 999999999999999")
@@ -66,6 +75,20 @@ test "a refused grammar exits with 3" with scenarios {
       3,
       "english is refused: its automaton outgrows the limit of 500 states, which --max-states raises",
     )
+  })
+}
+
+test "so does one whose words run together, or whose ranges leave a gap" with scenarios {
+  with_tool(() => {
+    write_file("twins", "alphabet a b\nrule n\n0..2: b a aa\n3.. by 3: \{q}\{r}\n")
+    expect run_command("twins check --below 5")
+      == failed(3, `twins is refused: 2 and 4 are both named "aa"`)
+    write_file(
+      "gap",
+      "alphabet a b c\nrule n\n0..1: a b\n2..6 by 2: \{q}c\{r}\n8.. by 2: \{q}c\{r}\n",
+    )
+    expect run_command("gap list --below 10")
+      == failed(3, `gap is refused: 7 has no name, because rule "n" has no line for 7`)
   })
 }
 

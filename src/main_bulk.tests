@@ -1,6 +1,6 @@
 // The `list` and `ask` commands, short and long.
-import server/scenarios { run_command }
-import ./helpers { english }
+import server/scenarios { run_command, write_file }
+import ./helpers { english, tweet }
 import ./library
 import ./main_helpers { failed, printed, with_tool }
 import ./queries
@@ -34,6 +34,29 @@ test "ask carries on past a question with no answer" with scenarios {
     ]
 
     expect result.stderr == "librarian: 2 questions had no answer\n" and result.exit_code == 1
+  })
+}
+
+test "and keeps its answers level with the lines, however those end" with scenarios {
+  with_tool(() => {
+    write_file("tweet", tweet)
+    name = "tuu ti wit pii"
+    result = run_command(
+      "tweet ask",
+      input: "spell 83\r\n\nparse {name}\nparse {name} \nat 0\nfind {name}",
+    )
+
+    answers = [
+      name,
+      "? expected spell NUMBER, parse NAME, find NUMBER or at POSITION",
+      "83",
+      `? no number on the shelf is named "tuu ti wit pii "`,
+      "? positions run from 1 to 1000000000000000",
+      "330043208117295\n",
+    ]
+
+    expect result.stdout == answers.join("\n")
+    expect result.stderr == "librarian: 3 questions had no answer\n" and result.exit_code == 1
   })
 }
 

@@ -72,6 +72,8 @@ test "text that's both a number and a name is the number, if that's on the shelf
     expect run_command("binary find 1{"0".repeat(49)}") == printed("51\n")
     expect run_command("binary find 1100 --below 12")
       == failed(1, "the shelf holds the numbers from 0 to 11")
+    expect run_command("binary ask --below 12", input: "find 10\nfind 110\nparse 10\n")
+      == printed("8\n11\n2\n")
 
     // A selection doesn't change what the text means.
     expect run_command("binary find 10 --below 12 --length 2") == failed(1, "10 isn't selected")

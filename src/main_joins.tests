@@ -1,6 +1,16 @@
 // Letters that reach across the join of two words, and the characters that they strand.
 import server/scenarios { run_command, write_file }
+import ./helpers { tlachi }
 import ./main_helpers { failed, printed, with_tool }
+
+test "a letter that a join makes has its own place on the shelf" with scenarios {
+  with_tool(() => {
+    // "yet" and "lal" run together into the letter tl.
+    write_file("tlachi", tlachi)
+    expect run_command("tlachi at 353748146552001")
+      == printed("353748146552001\t512000480019\tsemsitlal yetlal kaxpoa\n")
+  })
+}
 
 fn joining(template: Str) -> Text {
   "alphabet n g ng gh a\nrule n\n0..1: a g\n2.. by 2: {template}\n"

@@ -1,6 +1,6 @@
 // A selection's options, and the `count` command.
 import server/scenarios { CommandResult, run_command, write_file }
-import ./helpers { dunnish, tiny, tlachi }
+import ./helpers { dunnish, tiny, tlachi, zigguri }
 import ./main_helpers { failed, printed, with_tool }
 
 test "positions count within a selection" with scenarios {
@@ -98,6 +98,8 @@ test "a bad selection exits with 2, whatever the command" with scenarios {
       expect result.exit_code == 2 and result.stderr.contains("was given twice")
     }
 
+    twice = run_command("english count --without e --without o")
+    expect twice.exit_code == 2 and twice.stdout == "" and twice.stderr.contains("was given twice")
     expect run_command("english find 0 --below 5 --below 2") == printed("2\n")
     expect run_command("english list --match 'twenty-*' --ignore ' -'")
       == failed(2, `--match: "-" is an ignored letter`)
@@ -145,5 +147,16 @@ test "a selection that outgrows the state limit exits with 3" with scenarios {
       "the selection is refused: its automaton outgrows the limit of 5000 states, which --max-states raises",
     )
     expect run_command("english spell 1 {options}") == printed("one\n")
+  })
+}
+
+test "but spell never builds it, so it still answers" with scenarios {
+  with_tool(() => {
+    write_file("zigguri", zigguri)
+    options = "--match '*u{"?".repeat(60)}' --max-states 20000"
+    expect run_command("zigguri spell 999,999,999,999,999 {options}") == printed(
+      "ilimmu-ušu u aša-nimin ĝeš u imin-ušu šar u ilimmu-nimin šargal u eš-ha kur u ussu-niš abzu "
+        + "u eš-ha mul u imin-ninnu dingir u ia zipa\n"
+    )
   })
 }
