@@ -4,7 +4,7 @@ import system { FakeStdin, FakeStdout }
 import server/scenarios { run_command, write_file }
 import ./agreement { questions_about }
 import ./byte_automaton { ByteAutomaton }
-import ./helpers { hard_to_determinize, tiny }
+import ./helpers { characters_from, hard_to_determinize, tiny }
 import ./junctions { Graph }
 import ./library { compile }
 import ./main
@@ -16,7 +16,7 @@ type Limit = runs | graph | leaps | byte_steps | glances
 fn first_limit(shelved: Library) -> Limit? {
   if shelved.tracer is none { return :runs }
   if Express.of(shelved, list_step_worth) is none {
-    return if Graph.of(shelved, 1 << 20) is none { :graph } else { :leaps }
+    return if Graph.of(shelved, express.max_graph_size) is none { :graph } else { :leaps }
   }
 
   by_bytes = ByteAutomaton.of(shelved) else return :byte_steps
@@ -69,7 +69,7 @@ test "past the limit on the graph of junctions" with scenarios {
 test "past the limit on one hub's leaps" with scenarios {
   set_time_limit(120s)
   size = 1 << 16
-  letters = List.filled_by(size, i => "{Char.of(u32(0x2_0000 + i)) else panic("it's a character")}")
+  letters = characters_from(0x2_0000, size)
   words = letters.reversed().join(" ")
   check_long_jobs("alphabet {letters.join(" ")}\nrule top\n0..<{size}: {words}", size, :leaps)
 }

@@ -3,22 +3,21 @@
 import random { Rng }
 import tasks
 import ./filter { Wording }
-import ./helpers { tiny }
+import ./helpers { characters_from, filter_of, outgrows, tiny, verdict }
 import ./library { Library, ShelfSize, compile }
 import ./queries
 
 const max_states = 3000
-const outgrown = "its automaton outgrows the limit of 3000 states, which --max-states raises"
+const outgrown = outgrows(max_states)
 
 // Many times what that many states should take.
 const allowance = tasks.Limits { cpu: :total(5s), memory: 32 << 20 }
 
-fn verdict_on(source: Str, size: ShelfSize) -> Text {
-  tasks.isolated(limits: allowance, () => {
-    _ = compile(source, size, max_states) catch reason { return reason.text() }
-    "accepted"
-  })
+fn verdict_in_allowance(source: Str, size: ShelfSize) -> Text {
+  tasks.isolated(limits: allowance, () => verdict(() => compile(source, size, max_states)))
 }
+
+fn ideographs(count: Int) -> List<Text> { characters_from(0x4e00, count) }
 
 // The letters are a, aa, aaa and so on, and the longest is the name of zero.
 fn nested_letters(count: Int) -> Text {
@@ -28,10 +27,7 @@ fn nested_letters(count: Int) -> Text {
 
 // Each number is a letter, and all of those start with the same character.
 fn rival_letters(count: Int) -> Text {
-  letters = List
-    .filled_by(count, i => "a{Char.of(u32(0x4e00 + i)) else panic("it's a character")}")
-    .join(" ")
-
+  letters = ideographs(count).map(character => "a{character}").join(" ")
   "alphabet {letters}\nrule top\n0..<{count}: {letters}"
 }
 
@@ -45,18 +41,18 @@ fn doubled_chain(doublings: Int, calls: Int) -> Text {
 }
 
 test "letters that nest are refused before they fill the memory" {
-  expect verdict_on(nested_letters(10), 1) == "accepted"
-  expect verdict_on(nested_letters(700), 1) == outgrown
+  expect verdict_in_allowance(nested_letters(10), 1) == "accepted"
+  expect verdict_in_allowance(nested_letters(700), 1) == outgrown
 }
 
 test "comparing letters that start alike counts as work" {
-  expect verdict_on(rival_letters(100), 100) == "accepted"
-  expect verdict_on(rival_letters(900), 900) == outgrown
+  expect verdict_in_allowance(rival_letters(100), 100) == "accepted"
+  expect verdict_in_allowance(rival_letters(900), 900) == outgrown
 }
 
 test "so does a call that makes no state" {
-  expect verdict_on(doubled_chain(9, 10), 1) == "accepted"
-  expect verdict_on(doubled_chain(9, 900), 1) == outgrown
+  expect verdict_in_allowance(doubled_chain(9, 10), 1) == "accepted"
+  expect verdict_in_allowance(doubled_chain(9, 900), 1) == outgrown
 }
 
 test "a grammar of any of those shapes gets its verdict within the allowance" (seed: u32) {
@@ -68,18 +64,14 @@ test "a grammar of any of those shapes gets its verdict within the allowance" (s
     else => (doubled_chain(rng.below(30), count), 1)
   }
 
-  expect ["accepted", outgrown].has(verdict_on(source, size))
+  expect ["accepted", outgrown].has(verdict_in_allowance(source, size))
 }
 
 // What `count` says, under the same limit and allowance.
 fn count_of(source: Str, size: ShelfSize, wording: Wording) -> Text {
   tasks.isolated(limits: allowance, () => {
     whole = compile(source, size) catch reason { panic("the grammar is refused: {reason}") }
-    parsed = filter.parse(wording, whole.grammar.alphabet, whole.shelf) catch bad {
-      panic("{bad.reason}")
-    }
-
-    wanted = parsed else panic("an option is given")
+    wanted = filter_of(wording, whole.grammar.alphabet, whole.shelf)
     queries.tally(whole.select(wanted, max_states), max_states) catch reason { reason.text() }
   })
 }
@@ -101,7 +93,7 @@ test "following many spots in a pattern counts as work" {
 }
 
 test "so does waiting for many letters" {
-  letters = List.filled_by(900, i => "{Char.of(u32(0x4e00 + i)) else panic("it's a character")}")
+  letters = ideographs(900)
   source = "alphabet {letters.join(" ")}\nrule top\n0: {letters.join("")}"
   expect count_of(source, 1, Wording { required: letters[..100].join("") }) == "1\t0\t0"
   expect count_of(source, 1, Wording { required: letters.join("") }) == outgrown
@@ -109,8 +101,7 @@ test "so does waiting for many letters" {
 
 test "and finding the smallest and largest numbers of a selection that fits" {
   whole = compile(tiny(binary))
-  wanted =
-    filter.parse(a_before_the_last(3), whole.grammar.alphabet, whole.shelf) else panic("it's given")
+  wanted = filter_of(a_before_the_last(3), whole.grammar.alphabet, whole.shelf)
   expect whole.select(wanted, max_states) succeeds
   expect count_of(tiny(binary), whole.size, a_before_the_last(3)) == outgrown
 }
@@ -119,10 +110,7 @@ test "and finding the smallest and largest numbers of a selection that fits" {
 // alike. One time in four they're tally marks, so that each begins all of the longer ones.
 fn many_words(edit rng: Rng) -> (List<Text>, List<Text>) {
   letter_count = [2, 5, 30, 20_000][rng.below(4)]
-  letters = List.filled_by(letter_count, i => {
-    "{Char.of(u32(0x4e00 + i)) else panic("it's a character")}"
-  })
-
+  letters = ideographs(letter_count)
   (start, end) = (letters[0].repeat(rng.below(3)), letters[1].repeat(rng.below(3)))
   var words = if rng.below(4) == 0 {
     List.filled_by(500 + rng.below(500), i => letters[0].repeat(i + 1))

@@ -63,7 +63,7 @@ pub inline fn Express.back_across(self, leap: Leap, hop: PackedHop) -> PackedHop
   hop.then(@hops[Int(leap.first_hop) + hop.member()])
 }
 
-const max_graph_size = 1 << 20
+pub const max_graph_size = 1 << 20
 const runs_per_leap = 4
 
 // A search keeps a leap's id in 32 bits.

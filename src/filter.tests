@@ -1,3 +1,5 @@
+import ./helpers { filter_of }
+
 fn alphabet_for_tests() -> Alphabet { Alphabet([" ", "a", "b", "n", "g", "ng"]) }
 
 fn Filter.lets_through(self, name: [Letter]) -> Bool {
@@ -8,7 +10,7 @@ fn Filter.lets_through(self, name: [Letter]) -> Bool {
 
 fn passing(wording: Wording, names: Str) -> Text {
   letters = alphabet_for_tests()
-  wanted = parse(wording, letters, Dfa()) else panic("an option is given")
+  wanted = filter_of(wording, letters, Dfa())
   names.split(',').filter(name => wanted.lets_through(parse_letters(name, letters))).join(",")
 }
 

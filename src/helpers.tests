@@ -1,5 +1,9 @@
 // What several test files share.
 import random
+import ./alphabet { Alphabet }
+import ./dfa { Dfa }
+import ./filter { Filter, Wording }
+import ./refusal { Refusal }
 
 pub const english: Str = embed "../languages/english.numerals"
 pub const dunnish: Str = embed "../languages/dunnish.numerals"
@@ -33,6 +37,28 @@ pub fn hard_to_determinize(digits: Int) -> Text {
   lines += `; rule high; 1: b; 2.. by 2: "{q}{d1 r}"; rule d1; 0..1: a b`
   for i in 2..=digits { lines += "; rule d{i}; 0.. by 2: \"\{d{i - 1} q}\{d1 r}\"" }
   tiny(lines)
+}
+
+// A run of different characters, from the one with this code on.
+pub fn characters_from(code: Int, count: Int) -> List<Text> {
+  List.filled_by(count, i => "{Char.of(u32(code + i)) else panic("it's a character")}")
+}
+
+// Runs a stage of the compiler, and returns "accepted" or the reason that it refused.
+pub fn verdict<T>(stage: fn() -> T fails Refusal) -> Text {
+  _ = stage() catch reason { return reason.text() }
+  "accepted"
+}
+
+// The reason for outgrowing the state limit.
+pub fn outgrows(max_states: Int) -> Text {
+  "its automaton outgrows the limit of {max_states} states, which --max-states raises"
+}
+
+// The options have to be sound, and able to leave a name out.
+pub fn filter_of(wording: Wording, letters: Alphabet, shelf: Dfa) -> Filter {
+  parsed = filter.parse(wording, letters, shelf) catch bad { panic("{bad.reason}") }
+  parsed else panic("no option is given")
 }
 
 // The alphabet line of a sample, read without the tool's help.

@@ -1,9 +1,8 @@
-import ./helpers { english, hard_to_determinize, tiny }
+import ./helpers { english, hard_to_determinize, outgrows, tiny, verdict }
 import ./numbers { quadrillion }
 
-fn refusal_of(source: Str, size: ShelfSize, max_states: StateLimit = 100_000) -> Text {
-  _ = compile(source, size, max_states) catch reason { return reason.text() }
-  "accepted"
+fn verdict_on_compiling(source: Str, size: ShelfSize, max_states: StateLimit = 100_000) -> Text {
+  verdict(() => compile(source, size, max_states))
 }
 
 test "the ends of the English shelf" {
@@ -30,39 +29,42 @@ test "nothing lies off the shelf" {
 }
 
 test "two numbers with one name are refused" {
-  expect refusal_of(tiny("0..2: a b a"), 3) == `0 and 2 are both named "a"`
-  expect refusal_of(tiny("0..2: a b a"), 2) == "accepted"
+  expect verdict_on_compiling(tiny("0..2: a b a"), 3) == `0 and 2 are both named "a"`
+  expect verdict_on_compiling(tiny("0..2: a b a"), 2) == "accepted"
 }
 
 test "so are two whose different words run together into one name" {
-  expect refusal_of(tiny(`0..2: a ab ba; 3.. by 3: {q}{r}`), 9) == "accepted"
-  expect refusal_of(tiny(`0..2: b a aa; 3.. by 3: {q}{r}`), 9) == `2 and 4 are both named "aa"`
+  expect verdict_on_compiling(tiny(`0..2: a ab ba; 3.. by 3: {q}{r}`), 9) == "accepted"
+  expect verdict_on_compiling(tiny(`0..2: b a aa; 3.. by 3: {q}{r}`), 9)
+    == `2 and 4 are both named "aa"`
 }
 
 test "so is a line that leaves out a part" {
-  expect refusal_of(tiny(`0..1: a b; 2..3 by 2: c{r}`), 4) == "accepted"
-  expect refusal_of(tiny(`0..1: a b; 2..5 by 2: c{r}`), 6) == `2 and 4 are both named "ca"`
-  expect refusal_of(tiny(`0..1: a b; 2..3 by 2: c{q}`), 4) == `2 and 3 are both named "cb"`
-  expect refusal_of(tiny("0..: a"), quadrillion) == `0 and 1 are both named "a"`
+  expect verdict_on_compiling(tiny(`0..1: a b; 2..3 by 2: c{r}`), 4) == "accepted"
+  expect verdict_on_compiling(tiny(`0..1: a b; 2..5 by 2: c{r}`), 6)
+    == `2 and 4 are both named "ca"`
+  expect verdict_on_compiling(tiny(`0..1: a b; 2..3 by 2: c{q}`), 4)
+    == `2 and 3 are both named "cb"`
+  expect verdict_on_compiling(tiny("0..: a"), quadrillion) == `0 and 1 are both named "a"`
 }
 
 test "a single clash among a quadrillion names is found" {
   source = english.replace("  0: zero", "  0: zero\n  765,432,109,876,543: \"nine billion six\"")
-  expect refusal_of(source, quadrillion)
+  expect verdict_on_compiling(source, quadrillion)
     == `9000000006 and 765432109876543 are both named "nine billion six"`
 }
 
 test "an empty name is no name" {
-  expect refusal_of(tiny(`0..1: a ""`), 2) == "1 has no name, because it's spelled with no letters"
+  expect verdict_on_compiling(tiny(`0..1: a ""`), 2)
+    == "1 has no name, because it's spelled with no letters"
 }
 
 test "a small automaton can outgrow the state limit as it's made deterministic" {
   source = hard_to_determinize(10)
   language = notation.parse(source)
   expect nfa.build(plan.make(language, 1 << 22, 2000), language.alphabet, 2000).states.size < 2000
-  expect refusal_of(source, 1 << 22, 2000)
-    == "its automaton outgrows the limit of 2000 states, which --max-states raises"
-  expect refusal_of(source, 1 << 22) == "accepted"
+  expect verdict_on_compiling(source, 1 << 22, 2000) == outgrows(2000)
+  expect verdict_on_compiling(source, 1 << 22) == "accepted"
 }
 
 fn shelf_of(source: Str, size: ShelfSize) -> List<Text> {
@@ -86,7 +88,6 @@ test "even where it's made by joining two words" {
 
 test "very long letters count toward the state limit" {
   rules = "rule top\n0: {"a".repeat(900)}"
-  expect refusal_of("alphabet a b\n{rules}", 1, 1000) == "accepted"
-  expect refusal_of("alphabet a b {"a".repeat(300)}b\n{rules}", 1, 1000)
-    == "its automaton outgrows the limit of 1000 states, which --max-states raises"
+  expect verdict_on_compiling("alphabet a b\n{rules}", 1, 1000) == "accepted"
+  expect verdict_on_compiling("alphabet a b {"a".repeat(300)}b\n{rules}", 1, 1000) == outgrows(1000)
 }

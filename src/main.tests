@@ -1,6 +1,6 @@
 // Single questions, the help and the exit codes. Each other subject has a main_*.tests of its own.
 import server/scenarios { run_command, write_file }
-import ./helpers { hard_to_determinize, tiny, tlachi }
+import ./helpers { hard_to_determinize, outgrows, tiny, tlachi }
 import ./main_helpers { failed, printed, with_tool }
 
 test "the four questions" with scenarios {
@@ -71,10 +71,8 @@ test "a refused grammar exits with 3" with scenarios {
       == failed(3, `twins is refused: 0 and 2 are both named "a"`)
     expect run_command("twins spell 1")
       == failed(3, `twins is refused: 3 has no name, because rule "top" has no line for 3`)
-    expect run_command("english spell 1 --max-states 500") == failed(
-      3,
-      "english is refused: its automaton outgrows the limit of 500 states, which --max-states raises",
-    )
+    expect run_command("english spell 1 --max-states 500")
+      == failed(3, "english is refused: {outgrows(500)}")
   })
 }
 

@@ -1,6 +1,6 @@
 // A selection's options, and the `count` command.
 import server/scenarios { CommandResult, run_command, write_file }
-import ./helpers { dunnish, tiny, tlachi, zigguri }
+import ./helpers { dunnish, outgrows, tiny, tlachi, zigguri }
 import ./main_helpers { failed, printed, with_tool }
 
 test "positions count within a selection" with scenarios {
@@ -142,10 +142,8 @@ test "unless a join strands it in some name on the shelf" with scenarios {
 test "a selection that outgrows the state limit exits with 3" with scenarios {
   with_tool(() => {
     options = "--match '*e{"?".repeat(30)}' --max-states 5000"
-    expect run_command("english at 1 {options}") == failed(
-      3,
-      "the selection is refused: its automaton outgrows the limit of 5000 states, which --max-states raises",
-    )
+    expect run_command("english at 1 {options}")
+      == failed(3, "the selection is refused: {outgrows(5000)}")
     expect run_command("english spell 1 {options}") == printed("one\n")
   })
 }

@@ -1,9 +1,6 @@
-import ./helpers { english, tiny }
+import ./helpers { english, tiny, verdict }
 
-fn refusal_of(source: Str) -> Text {
-  _ = parse(source) catch reason { return reason.text() }
-  "accepted"
-}
+fn verdict_on_reading(source: Str) -> Text { verdict(() => parse(source)) }
 
 test "English is read and spelled" {
   language = parse(english)
@@ -33,32 +30,34 @@ test "comments, quotes, CR LF and a byte-order mark" {
 }
 
 test "a mistake in the outline has its line and its reason" {
-  expect refusal_of(each("", "alphabet a")) == "a grammar needs an alphabet and at least one rule"
-  expect refusal_of(each("\nrule top", "\nalphabet"))
+  expect verdict_on_reading(each("", "alphabet a"))
+    == "a grammar needs an alphabet and at least one rule"
+  expect verdict_on_reading(each("\nrule top", "\nalphabet"))
     == "line 2: a grammar starts with `alphabet` and its letters, in order"
-  expect refusal_of("alphabet a a") == `line 1: the letter "a" is listed twice`
-  expect refusal_of(`alphabet a ""`) == "line 1: a letter can't be empty"
-  expect refusal_of("alphabet a|b")
+  expect verdict_on_reading("alphabet a a") == `line 1: the letter "a" is listed twice`
+  expect verdict_on_reading(`alphabet a ""`) == "line 1: a letter can't be empty"
+  expect verdict_on_reading("alphabet a|b")
     == "line 1: | has a meaning in templates, so it can't be in a letter"
-  expect refusal_of("alphabet \"a\tb\"")
+  expect verdict_on_reading("alphabet \"a\tb\"")
     == "line 1: a letter can't have a tab or another control character"
-  expect refusal_of("alphabet a\n0: a")
+  expect verdict_on_reading("alphabet a\n0: a")
     == "line 2: expected `rule NAME`, or below one, a line such as `1..2: one two`"
-  expect refusal_of(tiny("rule top")) == `line 3: there's already a rule "top"`
+  expect verdict_on_reading(tiny("rule top")) == `line 3: there's already a rule "top"`
 }
 
 test "so has a mistake in a rule" {
-  expect refusal_of(tiny("0 a")) == "line 3: the line needs a colon"
-  expect refusal_of(tiny("0:")) == `line 3: there's no template (to say nothing, use "")`
-  expect refusal_of(tiny("0..2: a b")) == "line 3: there are 2 templates for 3 numbers"
-  expect refusal_of(tiny("0 1: a"))
+  expect verdict_on_reading(tiny("0 a")) == "line 3: the line needs a colon"
+  expect verdict_on_reading(tiny("0:")) == `line 3: there's no template (to say nothing, use "")`
+  expect verdict_on_reading(tiny("0..2: a b")) == "line 3: there are 2 templates for 3 numbers"
+  expect verdict_on_reading(tiny("0 1: a"))
     == "line 3: expected a range before the colon, as in `20..99 by 10`"
-  expect refusal_of(tiny("0.. by 1: a")) == "line 3: a line has to divide by 2 or more"
-  expect refusal_of(tiny("3..2: a")) == "line 3: the range 3..2 is empty"
-  expect refusal_of(tiny("0..10^15: a")) == "line 3: a range has to stay below 10^15"
-  expect refusal_of(tiny("0..x: a")) == `line 3: "x" isn't a number from 0 to 10^15`
-  expect refusal_of(tiny(`0: "a`)) == "line 3: a quote is never closed"
-  expect refusal_of(tiny(`0..1: "a"b`)) == "line 3: a closing quote needs a space after it"
-  expect refusal_of(tiny("0: a; 1: axe")) == `line 4: "axe" has "x", which isn't in the alphabet`
-  expect refusal_of(tiny("0: a]")) == "line 3: there's a stray ]"
+  expect verdict_on_reading(tiny("0.. by 1: a")) == "line 3: a line has to divide by 2 or more"
+  expect verdict_on_reading(tiny("3..2: a")) == "line 3: the range 3..2 is empty"
+  expect verdict_on_reading(tiny("0..10^15: a")) == "line 3: a range has to stay below 10^15"
+  expect verdict_on_reading(tiny("0..x: a")) == `line 3: "x" isn't a number from 0 to 10^15`
+  expect verdict_on_reading(tiny(`0: "a`)) == "line 3: a quote is never closed"
+  expect verdict_on_reading(tiny(`0..1: "a"b`)) == "line 3: a closing quote needs a space after it"
+  expect verdict_on_reading(tiny("0: a; 1: axe"))
+    == `line 4: "axe" has "x", which isn't in the alphabet`
+  expect verdict_on_reading(tiny("0: a]")) == "line 3: there's a stray ]"
 }

@@ -1,9 +1,8 @@
-import ./helpers { english, tiny }
+import ./helpers { english, outgrows, tiny, verdict }
 import ./notation
 
-fn outcome(source: Str, below: Amount, max_states: Int = 100_000) -> Text {
-  _ = make(notation.parse(source), below, max_states) catch reason { return reason.text() }
-  "accepted"
+fn verdict_on_planning(source: Str, below: Amount, max_states: Int = 100_000) -> Text {
+  verdict(() => make(notation.parse(source), below, max_states))
 }
 
 // How many names a node stands for.
@@ -42,26 +41,28 @@ test "blocks hold exactly the numbers in their range" (low: u8, size: u8, diviso
 }
 
 test "a missed number is named, however deep the gap is" {
-  expect outcome(tiny("1..3: a b c"), 4) == `0 has no name, because rule "top" has no line for 0`
-  expect outcome(tiny("0..2: a b c"), 4) == `3 has no name, because rule "top" has no line for 3`
-  expect outcome(tiny("0..2: a b c"), 3) == "accepted"
+  expect verdict_on_planning(tiny("1..3: a b c"), 4)
+    == `0 has no name, because rule "top" has no line for 0`
+  expect verdict_on_planning(tiny("0..2: a b c"), 4)
+    == `3 has no name, because rule "top" has no line for 3`
+  expect verdict_on_planning(tiny("0..2: a b c"), 3) == "accepted"
 
   gap = english.replace("\{q} trillion", "\{few q} trillion") + "rule few\n1..6: \"\{number n}\""
-  expect outcome(gap, numbers.quadrillion)
+  expect verdict_on_planning(gap, numbers.quadrillion)
     == `7000000000000 has no name, because rule "few" has no line for 7`
 }
 
 test "a rule that never gets anywhere is refused" {
-  expect outcome(tiny(`0: a; 1..: b{n}`), 5)
+  expect verdict_on_planning(tiny(`0: a; 1..: b{n}`), 5)
     == `1 has no name, because rule "top" leads back to itself for 1`
-  expect outcome(tiny(`0.. by 2: {q}a{r}`), 5)
+  expect verdict_on_planning(tiny(`0.. by 2: {q}a{r}`), 5)
     == `0 has no name, because rule "top" leads back to itself for 0`
 }
 
 test "rules can nest as deep as the limit, and no deeper" {
   for depth in [max_nesting, max_nesting + 1] {
     calls = List.filled_by(depth - 1, i => "0: \"\{r{i} n}\"; rule r{i}; ").join("")
-    expect outcome(tiny(calls + "0: a"), 1)
+    expect verdict_on_planning(tiny(calls + "0: a"), 1)
       == if depth == max_nesting {
         "accepted"
       } else {
@@ -78,7 +79,7 @@ test "a rule that's already planned counts toward the depth of a later caller" {
     lines += "rule first{chain - 1}; 0: a; "
     for i in 0..depth - chain - 2 { lines += "rule second{i}; 0: \"\{second{i + 1} n}\"; " }
     lines += "rule second{depth - chain - 2}; 0: \"b\{first0 n}\""
-    expect outcome(tiny(lines), 2)
+    expect verdict_on_planning(tiny(lines), 2)
       == if depth == max_nesting {
         "accepted"
       } else {
@@ -88,6 +89,5 @@ test "a rule that's already planned counts toward the depth of a later caller" {
 }
 
 test "a plan can outgrow the state limit" {
-  expect outcome(english, numbers.quadrillion, max_states: 50)
-    == "its automaton outgrows the limit of 50 states, which --max-states raises"
+  expect verdict_on_planning(english, numbers.quadrillion, max_states: 50) == outgrows(50)
 }

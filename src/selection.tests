@@ -1,11 +1,11 @@
 import ./filter { Wording }
-import ./helpers { english }
+import ./helpers { english, filter_of }
 import ./library { compile }
 
 fn names_below(size: Int, wording: Wording) -> List<Text> {
   shelved = compile(english, size)
   letters = shelved.grammar.alphabet
-  wanted = filter.parse(wording, letters, shelved.shelf) else panic("an option is given")
+  wanted = filter_of(wording, letters, shelved.shelf)
   kept = narrow(shelved.shelf, wanted, 1000)
   List.filled_by(kept.count(), index => letters.write(kept.name_at(index)))
 }
@@ -20,7 +20,6 @@ test "the names that pass are kept, in the shelf's order" {
 test "a length that every name has, or that none has, costs no states" {
   shelved = compile(english)
   (lengths, count) = each(("1..10^9", shelved.size), ("10^9..", 0))
-  wanted = filter.parse(Wording { lengths }, shelved.grammar.alphabet, shelved.shelf)
-    else panic("it's given")
+  wanted = filter_of(Wording { lengths }, shelved.grammar.alphabet, shelved.shelf)
   expect narrow(shelved.shelf, wanted, shelved.shelf.states.size).count() == count
 }
