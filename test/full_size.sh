@@ -2,7 +2,7 @@
 # Runs the built program, $PROGRAM, on whole shelves and on grammars that are too large.
 set -eu
 
-languages=$(dirname "$0")/../languages
+. "$(dirname "$0")/helpers.sh"
 tab=$(printf '\t')
 
 # 50,000 random numbers and positions, of every length up to 15 digits, and then the largest.
@@ -46,10 +46,8 @@ awk 'BEGIN {
   print "rule r200\n0: a"
 }' > doubling
 
-code=0
-timeout 60 "$PROGRAM" doubling check --below 1 2> err || code=$?
-[ "$code" = 3 ]
-grep -q 'outgrows the limit of 1000000 states' err
+expect_exit 3 timeout 60 "$PROGRAM" doubling check --below 1
+expect_text err 'outgrows the limit of 1000000 states'
 
 # The deepest nesting that's allowed fits on the stack.
 awk 'BEGIN {
@@ -61,23 +59,21 @@ awk 'BEGIN {
 "$PROGRAM" deep check --below 2 > out
 "$PROGRAM" deep find 1 --below 2 | grep -qx 2
 
+# It does in a batch too, on whichever core that runs.
+awk 'BEGIN { for (i = 0; i < 20000; i++) print "find 1" }' > questions
+"$PROGRAM" deep ask --below 2 < questions > out
+[ "$(grep -cx 2 out)" = 20000 ]
+
 # However many cores share the work, mixed questions get the same answers in the same order.
 awk '{ print (NR % 3 ? NR % 3 == 1 ? "at" : "find" : "spell"), NR % 1000 ? $1 "000000007" : "x" }' \
   numbers > mixed
 
 for cores in 1 3 8; do
-  code=0
-  STET_CORES=$cores "$PROGRAM" "$language" ask < mixed > out 2> err || code=$?
-  [ "$code" = 1 ]
-  grep -q '1,\{0,1\}000 questions had no answer' err
+  expect_exit 1 env STET_CORES=$cores "$PROGRAM" "$language" ask < mixed
+  expect_text err '1,000 questions had no answer'
   cksum < out > "sum$cores"
   cmp sum1 "sum$cores"
 done
-
-# It does in a batch too, on whichever core that runs.
-awk 'BEGIN { for (i = 0; i < 20000; i++) print "find 1" }' > questions
-"$PROGRAM" deep ask --below 2 < questions > out
-[ "$(grep -cx 2 out)" = 20000 ]
 
 # This grammar's sets of states are too large for tables, so even a long job gets the plain searches.
 # Each number has a word of its own, and all begin with "a".

@@ -2,7 +2,7 @@
 # Runs the built program, $PROGRAM, on selections from large shelves, and on ones that cost too much.
 set -eu
 
-languages=$(dirname "$0")/../languages
+. "$(dirname "$0")/helpers.sh"
 language=$languages/english.numerals
 
 # Each run takes a second or two at most, and the time limit leaves room for a slow machine.
@@ -52,10 +52,8 @@ for language in "$languages"/*.numerals; do
 done
 
 expect_refusal() {
-  code=0
-  librarian "$@" 2> err || code=$?
-  [ "$code" = 3 ]
-  grep -q 'selection is refused: .* limit of 1000000 states' err
+  expect_exit 3 librarian "$@"
+  expect_text err 'selection is refused: its automaton outgrows the limit of 1000000 states'
 }
 
 # Prints a text many times over.
@@ -66,7 +64,7 @@ expect_refusal list --match "*e$(repeat '?' 100)"
 
 # A fair puzzle can be refused too, so the reason says how to get its answer.
 expect_refusal count --with abdefghilmnorstuvwxy --length 0..60
-grep -q -e --max-states err
+expect_text err --max-states
 librarian count --with abdefghilmnorstuvwxy --length 0..60 --max-states 10000000 > counted
 [ "$(cut -f 1 counted)" = 441478 ]
 
