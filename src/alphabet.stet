@@ -2,7 +2,9 @@
 //
 // A letter may be several characters, such as "ng". A name is split into letters from left to
 // right, taking the longest each time. That can strand a character that's only listed as a part of
-// longer letters, so each of those is a letter too, and comes after all that are listed.
+// longer letters. So that any name can be sorted, each such fragment has a Letter too, after all
+// that are listed. That doesn't make it a letter of the language, which is for strays.stet to
+// decide.
 
 part alphabet_proofs
 
@@ -96,7 +98,7 @@ fn spellings_of(letters: [Text], by_character: Map<Char, Letter>) -> List<List<L
   for done, letter in letters {
     invariant spellings.size == done
 
-    spelling = look_up(letter, by_character) else panic("each character is a letter by itself")
+    spelling = look_up(letter, by_character) else panic("each character has a Letter of its own")
     proof spells_its_characters(spelling, letter, letters, by_character)
     spellings.push(spelling)
   }
@@ -224,18 +226,13 @@ fn Alphabet.longest_letter(self, characters: [Letter]) -> Letter {
 
   @starting_with[characters[0]].first_where(letter => {
     characters.first_items(@spellings[letter].size) == @spellings[letter]
-  }) else panic("each character is a letter by itself")
+  }) else panic("each character has a Letter of its own")
 }
 
 pub fn Alphabet.is_listed(self, letter: Letter) -> Bool { letter < @listed }
 
-// Returns a character that keeps the word from being split into listed letters.
-pub fn Alphabet.foreign_character(self, word: Str) -> Char? {
-  letters =
-    @split(word) else return word.char_list().first_where(each => not @by_character.has(each))
-  stranded = try letters.first_where(letter => not @is_listed(letter))
-  @letters[stranded].char_list()[0]
-}
+// Whether any letter has this character.
+pub fn Alphabet.has_character(self, character: Char) -> Bool { @by_character.has(character) }
 
 // Each word either joins the one before it or goes on with it as one word. Returns the most of
 // them, from the first, for which some such choice splits every word into listed letters. That's 0

@@ -7,8 +7,6 @@ test "letters are numbered in the order that they're listed" {
 test "a character outside the alphabet is noticed" {
   alphabet = Alphabet(["a", "b"])
   expect alphabet.characters("abc") is none
-  expect alphabet.foreign_character("aBc") == 'B'
-  expect alphabet.foreign_character("abba") is none
 }
 
 test "a bad letter is refused" {
@@ -23,9 +21,7 @@ test "a name is split into the longest letters" {
   expect alphabet.split("nangghangh") == some([2, 0, 3, 1, 0, 4])
 }
 
-test "a character that's only part of a letter comes last, and can't stand alone in a word" {
+test "a character that's only part of a letter comes last" {
   alphabet = Alphabet(["a", "gh", "n", "ng"])
   expect alphabet.split("ngh") == some([3, 5])
-  expect alphabet.foreign_character("aga") == 'g'
-  expect alphabet.foreign_character("aghang") is none
 }

@@ -5,6 +5,7 @@ import ./bounds { Bounds }
 import ./dfa { Dfa }
 import ./notation
 import ./pattern { Pattern, Spot, parse_letters }
+import ./strays
 import ./templates { Mistake }
 
 // The options as they were typed.
@@ -63,13 +64,8 @@ fn parse_set(option: Str, text: Text?, letters: Alphabet) -> Set<Letter> fails B
   Set.of(in_option(option, () => parse_letters(text else "", letters)))
 }
 
-// A character that's listed only inside longer letters is a letter just if a join strands it.
 fn check_letters(option: Str, named: [Letter], letters: Alphabet, shelf: Dfa) fails BadOption {
-  if named.all(letter => letters.is_listed(letter)) { return }
-  in_use = shelf.letters()
-  stray =
-    named.first_where(letter => not (letters.is_listed(letter) or in_use.has(letter))) else return
-  character = letters.text_of(stray)
+  character = strays.among(named, letters, shelf) else return
   fail BadOption {
     reason: "{option}: \"{character}\" isn't in the alphabet, except inside longer letters",
   }

@@ -4,6 +4,7 @@ part pattern_proofs
 
 import scan
 import ./alphabet { Alphabet, Letter }
+import ./strays
 import ./templates { Mistake }
 
 pub type Slot = any_run | any_letter | one_of(Set<Letter>)
@@ -53,9 +54,7 @@ pub fn parse_letters(text: Str, letters: Alphabet) -> List<Letter> fails Mistake
 }
 
 fn foreign(text: Str, letters: Alphabet) -> Mistake {
-  character = text.char_list().first_where(each => letters.characters("{each}") is none)
-    else panic("only a foreign character keeps a text from being split")
-
+  character = strays.first_foreign(text, letters) else panic("the text couldn't be split")
   Mistake { message: "\"{character}\" isn't in the alphabet" }
 }
 

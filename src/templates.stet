@@ -3,6 +3,7 @@
 import scan
 import ./alphabet { Alphabet }
 import ./grammar { Part, Piece, Template }
+import ./strays
 
 pub data Mistake { message: Text }
 
@@ -114,7 +115,7 @@ fn with_words_joined(pieces: [Piece], letters: Alphabet) -> List<Piece> {
 fn check_words(words: [Str], letters: Alphabet) {
   sound = if words.size > 1 { letters.count_sound(words) } else { 0 }
   rest = words[sound..].join("")
-  if letters.foreign_character(rest) is some(character) {
+  if strays.in_word(rest, letters) is some(character) {
     fail Mistake { message: "\"{rest}\" has \"{character}\", which isn't in the alphabet" }
   }
 }
