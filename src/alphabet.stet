@@ -234,35 +234,6 @@ pub fn Alphabet.is_listed(self, letter: Letter) -> Bool { letter < @listed }
 // Whether any letter has this character.
 pub fn Alphabet.has_character(self, character: Char) -> Bool { @by_character.has(character) }
 
-// Each word either joins the one before it or goes on with it as one word. Returns the most of
-// them, from the first, for which some such choice splits every word into listed letters. That's 0
-// if any has a character that's in no letter.
-pub fn Alphabet.count_sound(self, words: [Str]) -> Size {
-  characters = @characters(words.join("")) else return 0
-
-  // For each place that a split gets to, how far its word can go on before a longer letter would
-  // fit where it took a shorter one.
-  var ends = List.filled(characters.size + 1, -1), start = 0, sound: Size = 0
-  ends[0] = characters.size
-  for i, word in words {
-    stop = start + word.char_count()
-    for at in start..stop {
-      var end = ends[at]
-      for letter in @starting_with[characters[at]] {
-        next = at + @spellings[letter].size
-        if next > end or characters[at..next] != @spellings[letter] { continue }
-        if @is_listed(letter) { ends[next] = max(ends[next], end) }
-        end = next - 1
-      }
-    }
-
-    if ends[stop] >= stop { (ends[stop], sound) = (characters.size, i + 1) }
-    start = stop
-  }
-
-  sound
-}
-
 pub fn Alphabet.write(self, letters: [Letter]) -> Text {
   proved require every letter in letters { letter < @spellings.size }
   claim result.bytes == @written(letters)

@@ -31,3 +31,43 @@ fn first_fragment(found: [Letter], letters: Alphabet, stranded: Set<Letter>) -> 
   fragment = try found.first_where(each => not (letters.is_listed(each) or stranded.has(each)))
   letters.text_of(fragment).char_list()[0]
 }
+
+// Each word either joins the one before it or goes on with it as one word. Returns the most of
+// them, from the first, for which some such choice splits every word into listed letters. That's 0
+// if any has a foreign character.
+pub fn count_sound(words: [Str], letters: Alphabet) -> Size {
+  characters = letters.characters(words.join("")) else return 0
+
+  // All choices are tried at once. For each point that some split gets to, this has the furthest
+  // point at which the word in progress can end.
+  var furthest_ends: List<Size?> = List.filled(characters.size + 1, none)
+  furthest_ends[0] = characters.size
+  var start: Size = 0, sound: Size = 0
+  for i, word in words {
+    stop = start + word.char_count()
+    for at in start..stop { take_a_letter(characters, at, edit furthest_ends, letters) }
+
+    // If a split gets here, this can be a join, and the word after it can end anywhere.
+    if furthest_ends[stop] is not none {
+      furthest_ends[stop] = characters.size
+      sound = i + 1
+    }
+
+    start = stop
+  }
+
+  sound
+}
+
+// Takes the splits that get to `at` on by each listed letter that could be the longest there.
+fn take_a_letter(characters: [Letter], at: Size, edit furthest_ends: [Size?], letters: Alphabet) {
+  var end = furthest_ends[at] else return
+  for letter in letters.starting_with[characters[at]] {
+    next = at + letters.spellings[letter].size
+    if next > end or characters[at..next] != letters.spellings[letter] { continue }
+    if letters.is_listed(letter) { furthest_ends[next] = max(furthest_ends[next] else end, end) }
+
+    // The letters still to come are shorter, so they need the word to end before this one would.
+    end = next - 1
+  }
+}

@@ -9,3 +9,11 @@ test "nor can a fragment stand alone in one" {
   expect in_word("aga", letters) == 'g'
   expect in_word("aghang", letters) is none
 }
+
+test "words are sound as far as some choice of joins leaves no fragment in one" {
+  letters = Alphabet(["a", "gh", "n", "ng", "ch"])
+  expect count_sound(["n", "gh"], letters) == 2
+  expect count_sound(["c", "h", "n", "gh"], letters) == 4
+  expect count_sound(["a", "ngh", "a"], letters) == 1
+  expect count_sound(["a", "x"], letters) == 0
+}

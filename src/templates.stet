@@ -113,7 +113,8 @@ fn with_words_joined(pieces: [Piece], letters: Alphabet) -> List<Piece> {
 
 // The end of a bracket can be a join, which may strand a character, or can fall inside a letter.
 fn check_words(words: [Str], letters: Alphabet) {
-  sound = if words.size > 1 { letters.count_sound(words) } else { 0 }
+  // A lone word has no join to choose, so the check below settles it, and is quicker.
+  sound = if words.size > 1 { strays.count_sound(words, letters) } else { 0 }
   rest = words[sound..].join("")
   if strays.in_word(rest, letters) is some(character) {
     fail Mistake { message: "\"{rest}\" has \"{character}\", which isn't in the alphabet" }
