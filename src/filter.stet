@@ -3,10 +3,10 @@
 import ./alphabet { Alphabet, Letter }
 import ./bounds { Bounds }
 import ./dfa { Dfa }
-import ./notation
+import ./mistake { Mistake }
 import ./pattern { Pattern, Spot, parse_letters }
+import ./ranges
 import ./strays
-import ./templates { Mistake }
 
 // The options as they were typed.
 pub data Wording {
@@ -72,7 +72,7 @@ fn check_letters(option: Str, named: [Letter], letters: Alphabet, shelf: Dfa) fa
 }
 
 fn parse_lengths(text: Str) -> Bounds fails BadOption {
-  range = in_option("--length", () => notation.parse_range(text))
+  range = in_option("--length", () => ranges.parse(text))
   Bounds { least: range.low, most: range.high - 1 }
 }
 

@@ -3,9 +3,10 @@
 import scan
 import ./alphabet { Alphabet }
 import ./grammar { Divisor, Grammar, Line, Rule, Span }
-import ./numbers { Amount }
+import ./mistake { Mistake }
+import ./ranges { Range, parse_number }
 import ./refusal { Refusal }
-import ./templates { Context, Mistake }
+import ./templates { Context }
 
 // A line of the file that isn't blank or a comment.
 type Statement { line_number: Int, text: Str }
@@ -14,7 +15,7 @@ type Statement { line_number: Int, text: Str }
 type Section { name: Text, body: List<Statement> }
 
 // What a line says before its colon.
-pub type Heading { pub low: Amount, pub high: Amount, divisor: Divisor? }
+type Heading { range: Range, divisor: Divisor? }
 
 const blanks = ascii_set(" \t")
 
@@ -108,7 +109,7 @@ fn parse_rule(
   rule_ids: Map<Text, Size>,
   letters: Alphabet,
 ) -> (Rule, List<Int>) {
-  var lines = List<Line>(), ranges = List<Span>(), line_numbers = List<Int>()
+  var lines = List<Line>(), spans = List<Span>(), line_numbers = List<Int>()
   for statement in section.body {
     at_line(statement, () => {
       (heading, texts) = parse_line(statement.text)
@@ -116,19 +117,19 @@ fn parse_rule(
       for i, text in texts {
         template = templates.parse(text, context)
         (low, high) = if texts.size == 1 {
-          (heading.low, heading.high)
+          (heading.range.low, heading.range.high)
         } else {
-          (heading.low + i, heading.low + i + 1)
+          (heading.range.low + i, heading.range.low + i + 1)
         }
 
-        ranges.push(Span { low, high, line: lines.size })
+        spans.push(Span { low, high, line: lines.size })
         lines.push(Line { divisor: heading.divisor else 1, template })
         line_numbers.push(statement.line_number)
       }
     })
   }
 
-  (Rule(section.name, lines, ranges), line_numbers)
+  (Rule(section.name, lines, spans), line_numbers)
 }
 
 // The file's lines that win no number in their rule, in order.
@@ -148,7 +149,7 @@ fn parse_line(text: Str) -> (Heading, List<Str>) {
     fail Mistake { message: "there's no template (to say nothing, use \"\")" }
   }
 
-  count = heading.high - heading.low
+  count = heading.range.high - heading.range.low
   if texts.size != 1 and texts.size != count {
     fail Mistake { message: "there are {texts.size} templates for {count.with_noun("number")}" }
   }
@@ -158,35 +159,15 @@ fn parse_line(text: Str) -> (Heading, List<Str>) {
 
 fn parse_heading(text: Str) -> Heading {
   match text.words().list() {
-    [range] => parse_range(range)
+    [range] => Heading { range: ranges.parse(range), divisor: none }
     [range, "by", divisor] => {
       number = parse_number(divisor)
       if number < 2 {
         fail Mistake { message: "a line has to divide by 2 or more" }
       }
 
-      Heading { ..parse_range(range), divisor: number }
+      Heading { range: ranges.parse(range), divisor: number }
     }
     else => fail Mistake { message: "expected a range before the colon, as in `20..99 by 10`" }
   }
-}
-
-// Reads 7, 7..9, 7..<10 or 7.. (which has no end).
-pub fn parse_range(text: Str) -> Heading {
-  (start, end) = text.cut_text("..")
-  low = parse_number(start)
-  high = match end {
-    none => low + 1
-    some("") => numbers.quadrillion
-    some(last) if last.starts_with("<") => parse_number(last[1..])
-    some(last) => parse_number(last) + 1
-  }
-
-  if high <= low { fail Mistake { message: "the range {text} is empty" } }
-  if high > numbers.quadrillion { fail Mistake { message: "a range has to stay below 10^15" } }
-  Heading { low, high, divisor: none }
-}
-
-fn parse_number(text: Str) -> Amount {
-  numbers.parse(text) else fail Mistake { message: "\"{text}\" isn't a number from 0 to 10^15" }
 }

@@ -1,4 +1,5 @@
 import ./helpers { english, tiny, verdict }
+import ./numbers
 
 fn verdict_on_reading(source: Str) -> Text { verdict(() => parse(source)) }
 

@@ -4,8 +4,8 @@ part pattern_proofs
 
 import scan
 import ./alphabet { Alphabet, Letter }
+import ./mistake { Mistake }
 import ./strays
-import ./templates { Mistake }
 
 pub type Slot = any_run | any_letter | one_of(Set<Letter>)
 

@@ -3,9 +3,8 @@
 import scan
 import ./alphabet { Alphabet }
 import ./grammar { Part, Piece, Template }
+import ./mistake { Mistake }
 import ./strays
-
-pub data Mistake { message: Text }
 
 // What a template needs to know about the line that it's on.
 pub data Context {
