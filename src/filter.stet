@@ -41,38 +41,55 @@ pub spec fn Filter.visible(self, name: [Letter]) -> [Letter] {
 
 // Returns none if no option is given that could leave a name out.
 pub fn parse(wording: Wording, letters: Alphabet, shelf: Dfa) -> Filter? fails BadOption {
+  var reader = Reader { letters }
   parsed = Filter {
-    shape: in_option("--match", () => pattern.parse(wording.shape else "*", letters)),
-    required: parse_set("--with", wording.required, letters),
-    forbidden: parse_set("--without", wording.forbidden, letters),
-    lengths: parse_lengths(wording.lengths else "0.."),
-    ignored: parse_set("--ignore", wording.ignored, letters),
+    shape: reader.read_pattern("--match", wording.shape else "*"),
+    required: reader.read_set("--with", wording.required else ""),
+    forbidden: reader.read_set("--without", wording.forbidden else ""),
+    lengths: read_lengths("--length", wording.lengths else "0.."),
+    ignored: reader.read_set("--ignore", wording.ignored else ""),
   }
 
-  check_letters("--match", parsed.shape.letters(), letters, shelf)
-  check_letters("--with", parsed.required.keys(), letters, shelf)
-  check_letters("--without", parsed.forbidden.keys(), letters, shelf)
-  check_letters("--ignore", parsed.ignored.keys(), letters, shelf)
+  reader.check_named(shelf)
   if parsed.shape.letters().first_where(letter => parsed.ignored.has(letter)) is some(named) {
     fail BadOption { reason: "--match: \"{letters.text_of(named)}\" is an ignored letter" }
   }
 
-  if wording == (Wording { ignored: wording.ignored }) { none } else { parsed }
+  if wording.can_leave_a_name_out() { parsed } else { none }
 }
 
-fn parse_set(option: Str, text: Text?, letters: Alphabet) -> Set<Letter> fails BadOption {
-  Set.of(in_option(option, () => parse_letters(text else "", letters)))
+// By itself, --ignore can't, since it only changes what a pattern or a length sees.
+fn Wording.can_leave_a_name_out(self) -> Bool {
+  @shape is not none or @required is not none or @forbidden is not none or @lengths is not none
 }
 
-fn check_letters(option: Str, named: [Letter], letters: Alphabet, shelf: Dfa) fails BadOption {
-  character = strays.among(named, letters, shelf) else return
-  fail BadOption {
-    reason: "{option}: \"{character}\" isn't in the alphabet, except inside longer letters",
+// Keeps the letters that each option names, to be checked once all have been read. So text that
+// can't be read is reported ahead of a fragment of a letter, whichever options have them.
+type Reader { letters: read Alphabet, named: List<(Text, List<Letter>)> = [] }
+
+fn Reader.read_pattern(edit self, option: Str, text: Str) -> Pattern fails BadOption {
+  shape = in_option(option, () => pattern.parse(text, @letters))
+  @named.push((option, shape.letters()))
+  shape
+}
+
+fn Reader.read_set(edit self, option: Str, text: Str) -> Set<Letter> fails BadOption {
+  set = Set.of(in_option(option, () => parse_letters(text, @letters)))
+  @named.push((option, set.keys()))
+  set
+}
+
+fn Reader.check_named(self, shelf: Dfa) fails BadOption {
+  for (option, named) in @named {
+    character = strays.among(named, @letters, shelf) else continue
+    fail BadOption {
+      reason: "{option}: \"{character}\" isn't in the alphabet, except inside longer letters",
+    }
   }
 }
 
-fn parse_lengths(text: Str) -> Bounds fails BadOption {
-  range = in_option("--length", () => ranges.parse(text))
+fn read_lengths(option: Str, text: Str) -> Bounds fails BadOption {
+  range = in_option(option, () => ranges.parse(text))
   Bounds { least: range.low, most: range.high - 1 }
 }
 

@@ -59,3 +59,14 @@ test "a bad option is named, with the reason" {
     == `--match: "ng" is an ignored letter`
   expect mistake_in(Wording { shape: "ng", ignored: "n" }) == "none"
 }
+
+test "text that can't be read is reported ahead of a fragment, and that ahead of an ignored letter" {
+  letters = Alphabet(["a", "ch"])
+  expect parse(Wording { shape: "h", lengths: "3..2" }, letters, Dfa()) fails BadOption {
+    reason: "--length: the range 3..2 is empty",
+  }
+
+  expect parse(Wording { shape: "a", ignored: "ah" }, letters, Dfa()) fails BadOption {
+    reason: `--ignore: "h" isn't in the alphabet, except inside longer letters`,
+  }
+}

@@ -17,9 +17,9 @@ data Options {
   max_states: StateLimit = library.default_max_states,  // refuse a larger automaton
   shape: Once,  // select names that fit: ? is a letter, * any run, and [aei] one of those
   required: Once,  // select names that have each of these letters
-  without: Once,  // select names that have none of these letters
-  length: Once,  // select names with this many letters: 7, 7..9, 7..<10 or 7..
-  ignore: Once,  // have --match and --length pass over these letters
+  forbidden: Once,  // select names that have none of these letters
+  lengths: Once,  // select names with this many letters: 7, 7..9, 7..<10 or 7..
+  ignored: Once,  // have --match and --length pass over these letters
   command: Command,
 }
 
@@ -38,6 +38,15 @@ type Command =
   | ask                         // answer spell, parse, find and at lines from standard input
   | check                       // say that the grammar is sound, or why it isn't
 
+// A command that answers for the whole shelf doesn't build the selection, which would take time and
+// could be refused for its size. The options still have to be sound.
+fn Command.uses_selection(self) -> Bool {
+  match self {
+    :find(_) | :at(_) | :list(_) | :count | :ask => true
+    :spell(_) | :parse(_) | :check => false
+  }
+}
+
 data Stretch {
   from: Written?,   // the first position (default: 1)
   count: Written?,  // how many entries (default: 20)
@@ -52,9 +61,9 @@ Options is cli.Cli {
   below as "--below N",
   shape as "--match PATTERN",
   required as "--with LETTERS",
-  without as "--without LETTERS",
-  length as "--length RANGE",
-  ignore as "--ignore LETTERS",
+  forbidden as "--without LETTERS",
+  lengths as "--length RANGE",
+  ignored as "--ignore LETTERS",
   command as "COMMAND"
 }
 
@@ -62,9 +71,9 @@ fn Options.wording(self) -> Wording {
   Wording {
     shape: @shape.first()?.text(),
     required: @required.first()?.text(),
-    forbidden: @without.first()?.text(),
-    lengths: @length.first()?.text(),
-    ignored: @ignore.first()?.text(),
+    forbidden: @forbidden.first()?.text(),
+    lengths: @lengths.first()?.text(),
+    ignored: @ignored.first()?.text(),
   }
 }
 
@@ -81,9 +90,7 @@ const lost_output_code: u8 = 101
 fn main() -> u8 {
   options = cli.read<Options>("librarian", prints_help: false) catch e {
     if e.reason is not :help { return cli.report(e) }
-
-    // The usage text says this of any List, and that's untrue of a Once.
-    for line in e.help { Console.print("{line}".trim_suffix(" (can be repeated)")) }
+    print_help(e)
     return 0
   }
 
@@ -102,6 +109,11 @@ fn main() -> u8 {
   }
 
   0
+}
+
+// The generated help says that any List can be repeated, and that's untrue of a Once.
+fn print_help(request: cli.Error) {
+  for line in request.help { Console.print("{line}".trim_suffix(" (can be repeated)")) }
 }
 
 fn run(options: Options) {
@@ -132,7 +144,7 @@ fn open_library(options: Options) -> Library {
   shelved = library.compile(io.read_text(options.grammar.path()), size, options.max_states)
   wanted =
     filter.parse(options.wording(), shelved.grammar.alphabet, shelved.shelf) else return shelved
-  if options.command is :spell(_) | :parse(_) | :check { return shelved }
+  if not options.command.uses_selection() { return shelved }
   shelved.select(wanted, options.max_states) catch reason { fail RefusedSelection { reason } }
 }
 
