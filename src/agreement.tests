@@ -1,13 +1,15 @@
 // Compares the fast searches with the plain ones.
-import ./desk { Desk, Replies, Tables }
+import ./desk { Desk }
 import ./express { Express }
 import ./library { Entry, Library }
 import ./listing
 import ./numbers { Amount }
 import ./phrasebook { Item, Phrasebook }
 import ./queries
+import ./replies { Replies }
 import ./scribe { Scribe }
 import ./sheet { Sheet }
+import ./tables { Tables }
 
 pub fn check_rows(shelved: Library, automaton: Express, from: Int, count: Int) {
   var expected = "", out = Sheet {}

@@ -3,15 +3,17 @@
 
 import cores
 import parallel
-import ./desk { Desk, Replies, Tables }
+import ./desk { Desk }
 import ./express { Express }
 import ./input { Input, ReadSize }
 import ./library { Library }
 import ./listing
 import ./numbers { Amount }
 import ./queries
+import ./replies { Replies }
 import ./sheet { Sheet }
 import ./spares { Cupboard, Spares }
+import ./tables { Tables }
 
 // A list takes few steps for each row, so saving one is worth little.
 const list_step_worth = 1000

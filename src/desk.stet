@@ -7,81 +7,17 @@
 part desk_proofs
 
 import masks
-import parallel
-import ./byte_automaton { ByteAutomaton }
-import ./express { Express }
+import ./byte_automaton
 import ./library { Library }
 import ./numbers { Amount }
-import ./phrasebook { Item, Phrasebook }
+import ./phrasebook { Item }
 import ./queries { Question, is_answer }
 import ./ranker { Memory, Ranker }
+import ./replies { Replies }
 import ./scribe { Scribe }
 import ./searches { Searches, max_lanes }
 import ./sheet { Extent, Phrase, Sheet, max_digits, put_long, put_number, short_size }
-import ./skimmer { Skimmer }
-
-// `longest` is the size in bytes of the longest name.
-pub type Tables {
-  size: Amount,
-  longest: Size,
-  book: Phrasebook,
-  automaton: Express,
-  by_bytes: ByteAutomaton,
-  reader: Skimmer,
-}
-  claim @automaton.is_sound() and @size == @automaton.source.size
-  claim @book.is_sound()
-    and @book.glossary.size == @size
-    and identical(@book.glossary.language, @automaton.source.grammar)
-  claim @by_bytes.is_sound() and identical(@by_bytes.source, @automaton.source)
-  claim every index in 0..@size { @automaton.source.text_at(index).size <= @longest }
-
-// Returns none for a language whose tables would be too large to help, and for a selection.
-pub fn Tables.of(shelved: Library, step_worth: Int) -> Tables? {
-  claim if result is some(tables) { identical(tables.source(), shelved) }
-
-  if shelved.selection is not none { return none }
-  (automaton, (skimming, book)) = parallel.both_complete(
-    () => Express.of(shelved, step_worth),
-    () => parallel.both_complete(
-      () => skimmer_of(shelved),
-      () => Phrasebook(shelved.grammar, shelved.size),
-    ),
-  )
-
-  (by_bytes, reader) = try skimming
-  Tables {
-    size: shelved.size,
-    longest: shelved.longest_name(),
-    book,
-    automaton: try automaton,
-    by_bytes,
-    reader,
-  }
-}
-
-fn skimmer_of(shelved: Library) -> (ByteAutomaton, Skimmer)? {
-  by_bytes = try ByteAutomaton.of(shelved)
-  reader = try Skimmer.of(by_bytes)
-  (by_bytes, reader)
-}
-
-pub data Replies { text: Sheet = Sheet {}, unanswered: Int = 0 }
-
-// Answers by the plain searches.
-pub fn Replies.add_all_plainly(edit self, shelved: Library, input: Sheet) {
-  for line in input.written().lines() { @add_plainly(shelved, line) }
-}
-
-fn Replies.add_plainly(edit self, shelved: Library, line: [u8]) {
-  reply = queries.answer_line(shelved, line) catch e {
-    @unanswered += 1
-    "? {e.reason}"
-  }
-
-  @text.add(reply)
-  @text.add("\n")
-}
+import ./tables { Tables }
 
 // A batch ends sooner if one kind of question fills the lanes.
 const max_lines = 700

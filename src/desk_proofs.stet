@@ -2,8 +2,6 @@
 
 part of desk
 
-pub spec fn Tables.source(self) -> Library { @automaton.source }
-
 // It's new, or has only been used with these tables.
 pub spec fn Desk.is_for(self, tables: Tables) -> Bool {
   @memory.is_for(tables.by_bytes, tables.book)
