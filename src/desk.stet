@@ -6,11 +6,12 @@
 
 part desk_proofs
 
-import masks
 import ./byte_automaton
 import ./library { Library }
+import ./line_breaks { find_lines, without_ending }
 import ./numbers { Amount }
 import ./phrasebook { Item }
+import ./piles { Line, Piles, Subject, sort_questions }
 import ./queries { Question, is_answer }
 import ./ranker { Memory, Ranker }
 import ./replies { Replies }
@@ -21,10 +22,6 @@ import ./tables { Tables }
 
 // A batch ends sooner if one kind of question fills the lanes.
 const max_lines = 700
-type Line = u16
-
-// What follows a question's first word, and which of the batch's lines it's on.
-data Subject { start: Size = 0, end: Size = 0, line: Line = 0 }
 
 // Space to work in, which is kept from one batch to the next. A desk is for just one language.
 pub type Desk {
@@ -83,7 +80,7 @@ fn Desk.draft_answers(
   tables: Tables,
   text: [u8],
   starts: [Size],
-  edit piles: [[Subject; max_lanes]; 4],
+  edit piles: Piles,
 ) -> Size {
   spec batch = Batch {
     shelved: tables.source(),
@@ -110,72 +107,6 @@ fn Desk.draft_answers(
   }
 
   sorted
-}
-
-// Returns the number of lines. `starts` gets where each one starts, and then where the last ends.
-simd fn find_lines(input: Sheet, edit starts: List<Size>) -> Size {
-  var count: Size = 0
-  for at in 0..input.size by 64 {
-    block = input.bytes[at..at + 64]
-    var feeds = masks.bitmask_x64(k => block[k] == '\n')
-    if input.size - at < 64 { feeds &= (u64(1) << (input.size - at)) - 1 }
-    if starts.size < count + 65 { starts.grow_by(1024, 0) }
-
-    // Few blocks have over four lines, so writing four at a time leaves no branch to mispredict.
-    var next: Size = count + 1
-    count += feeds.count_ones()
-    loop {
-      edit four = starts[next..next + 4]
-      for k in 0..4 {
-        four[k] = at + feeds.trailing_zeros() + 1
-        feeds = masks.clear_first_set_bit(feeds)
-      }
-
-      if feeds == 0 { break }
-      next += 4
-    }
-  }
-
-  count
-}
-
-// A question's first word and its space, as the first bytes of a little-endian word.
-data Opening { bytes: u64, mask: u64, size: u8, question: Question }
-
-// The only opening that could start with each letter, by the letter's low five bits.
-const openings: List<Opening> = List.filled_by(32, code => {
-  question = Question.all.first_where(each => each.name[0] % 32 == code) else :spell
-  text = "{question.name} "
-  mask = (u64(1) << (8 * text.size)) - 1
-  Opening { bytes: text.bytes.load_le64_padded(), mask, size: u8(text.size), question }
-})
-
-// Returns how many lines it took, and the size of each pile. A line that isn't a question is left
-// out.
-fn sort_questions(
-  text: [u8],
-  starts: [Size],
-  edit piles: [[Subject; max_lanes]; 4],
-) -> (Size, [Size; 4]) {
-  claim are_sorted(text, starts, piles, result.1)
-
-  var counts: [Size; 4] = [0; 4]
-  for line in 0..starts.size - 1 {
-    invariant are_sorted(text, starts, piles, counts)
-
-    (start, feed) = (starts[line], starts[line + 1] - 1)
-    first_bytes = text.load_le64(start)
-    opening = openings[Int(first_bytes % 32)]
-    if first_bytes & opening.mask != opening.bytes { continue }
-    pile = Int(opening.question)
-    end = feed - Int(text[feed - 1] == '\r')
-    piles[pile][counts[pile]] = Subject { start: start + opening.size, end, line: Line(line) }
-    proof an_opening_is_a_word(text, start, opening)
-    counts[pile] += 1
-    if counts[pile] == max_lanes { return (line + 1, counts) }
-  }
-
-  (starts.size - 1, counts)
 }
 
 // Keeps the subjects that are among the `size` numbers from `first` on, less `first`.
@@ -441,8 +372,4 @@ simd fn Desk.collect(self, shelved: Library, text: [u8], starts: [Size], edit re
       out.size = put_long(edit out.bytes, out.size, @drafts.bytes, answer.start, answer.size)
     }
   }
-}
-
-fn without_ending(line: [u8]) -> [u8] {
-  line.strip_suffix("\r\n") else line.strip_suffix("\n") else line
 }

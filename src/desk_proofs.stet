@@ -42,40 +42,17 @@ spec fn Batch.answers(self, subject: Subject, question: Question, reply: [u8]) -
   }
 
   any number: Int {
-    subject.reads_as(@text, number) and is_answer(@shelved, question, number, [], reply)
+    reads_as(subject, @text, number) and is_answer(@shelved, question, number, [], reply)
   }
 }
 
-// Its line is the question's word, a space, the subject and a line ending.
-spec fn Subject.is_asked(self, text: [u8], starts: [Size], question: Question) -> Bool {
-  opaque
-
-  start = starts.get(@line) else return false
-  next = starts.get(@line + 1) else return false
-  @start == start + question.name.size + 1
-    and appears_at(text, question.name + " ", start)
-    and @end == if text.get(next - 2) == '\r' { next - 2 } else { next - 1 }
-}
-
-spec fn Subject.reads_as(self, text: [u8], number: Int) -> Bool {
-  @start <= @end <= text.size <= Size.max_items() and read_number(text[@start..@end]) == number
+spec fn reads_as(subject: Subject, text: [u8], number: Int) -> Bool {
+  subject.start <= subject.end <= text.size <= Size.max_items()
+    and read_number(text[subject.start..subject.end]) == number
 }
 
 spec fn is_read(text: [u8], subjects: [Subject], line: Line, number: Int) -> Bool {
-  any subject in subjects { subject.line == line and subject.reads_as(text, number) }
-}
-
-spec fn are_sorted(
-  text: [u8],
-  starts: [Size],
-  piles: [[Subject; max_lanes]; 4],
-  counts: [Size; 4],
-) -> Bool {
-  every question: Question {
-    counts[Int(question)] <= max_lanes and every i in 0..counts[Int(question)] {
-      piles[Int(question)][i].is_asked(text, starts, question)
-    }
-  }
+  any subject in subjects { subject.line == line and reads_as(subject, text, number) }
 }
 
 spec fn Batch.asks(self, text: [u8], subjects: [Subject], question: Question) -> Bool {
@@ -90,14 +67,6 @@ spec fn Desk.is_ready(self, tables: Tables, batch: Batch) -> Bool {
 
 spec fn numerals(shelved: Library, index: Int) -> [u8] {
   signed_decimal(index + 1) + "\t" + signed_decimal(shelved.number_for(index)) + "\t"
-}
-
-proof fn an_opening_is_a_word(text: [u8], start: Size, opening: Opening) {
-  require start + 8 <= text.size <= Size.max_items(),
-    openings.has(opening),
-    text.load_le64(start) & opening.mask == opening.bytes
-  claim opening.size == opening.question.name.size + 1
-    and appears_at(text, opening.question.name + " ", start)
 }
 
 proof fn drafts_stay(batch: Batch, answers: [Phrase], before: Sheet, after: Sheet) {
