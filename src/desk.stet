@@ -7,6 +7,7 @@
 part desk_answers, desk_proofs
 
 import ./byte_automaton
+import ./express { Express }
 import ./library { Library }
 import ./line_breaks { find_lines, without_ending }
 import ./numbers { Amount }

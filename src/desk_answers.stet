@@ -134,75 +134,88 @@ simd fn Desk.answer_at(
 
   @read_numbers(text, subjects, 1, tables.size)
   @searches.run(tables.automaton, @values)
-  totals = @searches.totals(tables.automaton)
-  spec (found, automaton) = (@searches, tables.automaton)
-
-  // Each row's numbers are written first, with a gap for its name.
-  var starts: [Size; max_lanes] = [0; max_lanes], cursors: [Size; max_lanes] = [0; max_lanes]
   first = @drafts.size
-  for lane in 0..@values.size {
-    invariant first <= @drafts.size <= @drafts.bytes.size
-      and (old @drafts).written().is_prefix_of(@drafts.bytes)
-    invariant every i in 0..lane {
-      first <= starts[i]
-        and found.room_end(automaton, cursors, i) <= @drafts.size
-        and scribe.has_text(
-          @drafts.bytes,
-          starts[i],
-          cursors[i],
-          numerals(batch.shelved, @values[i]),
-        )
-    }
-
-    invariant every j in 0..lane {
-      every i in 0..j { found.room_end(automaton, cursors, i) <= starts[j] }
-    }
-
-    total = totals[lane]
-    @drafts.make_room(2 * (max_digits + 1) + total.name_size + 1 + short_size)
-    starts[lane] = @drafts.size
-    proof library.an_entry_has_one_number(batch.shelved, @values[lane], total.hop.weight())
-    cursors[lane] =
-      put_numerals(edit @drafts.bytes, @drafts.size, @values[lane] + 1, total.hop.weight())
-
-    @drafts.size = cursors[lane] + total.name_size + 1 + short_size
-  }
-
-  spec (gaps, numbered) = (cursors, @drafts.bytes)
-  @searches.write_names(tables.automaton, edit cursors, edit @drafts.bytes)
-  prove every lane in 0..@values.size {
-    scribe.has_text(
-      @drafts.bytes,
-      starts[lane],
-      cursors[lane],
-      queries.row_text(batch.shelved, @values[lane] + 1),
-    ) and cursors[lane] + short_size == found.room_end(automaton, gaps, lane)
-  } by {
-    prove @drafts.bytes[starts[lane]..gaps[lane]] == numbered[starts[lane]..gaps[lane]]
-    prove @drafts.bytes[starts[lane]..cursors[lane]]
-      == @drafts.bytes[starts[lane]..gaps[lane]] + @drafts.bytes[gaps[lane]..cursors[lane]]
-  }
-
+  var starts: [Size; max_lanes] = [0; max_lanes], ends: [Size; max_lanes] = [0; max_lanes]
+  write_rows(@searches, tables.automaton, @values, edit starts, edit ends, edit @drafts)
   @drafts.size = first
-  prove every i in 0..first { @drafts.bytes[i] == numbered[i] }
+  proof drafts_stay(batch, @answers, old @drafts, @drafts)
   for lane in 0..@values.size {
     invariant every i in lane..@values.size {
       @drafts.size <= starts[i]
-        and scribe.has_text(
-          @drafts.bytes,
-          starts[i],
-          cursors[i],
-          queries.row_text(batch.shelved, @values[i] + 1),
-        )
+        and scribe.has_text(@drafts.bytes, starts[i], ends[i], row_of(batch.shelved, @values[i]))
     }
 
-    spec (answers, before, row) =
-      (@answers, @drafts, queries.row_text(batch.shelved, @values[lane] + 1))
+    spec row = row_of(batch.shelved, @values[lane])
     @drafts.size = starts[lane]
-    @drafts.bytes[cursors[lane]] = '\n'
-    @finish(@lines[lane], cursors[lane] + 1)
+    @drafts.bytes[ends[lane]] = '\n'
+    @finish(@lines[lane], ends[lane] + 1)
 
     proof a_number_is_answered(batch, subjects, :at, @lines[lane], @values[lane] + 1, row)
+  }
+}
+
+// Adds a row for each entry that was found, with room after it for a line feed.
+inline fn write_rows(
+  found: Searches,
+  automaton: Express,
+  indexes: [Amount],
+  edit starts: [Size; max_lanes],
+  edit cursors: [Size; max_lanes],
+  edit out: Sheet,
+) {
+  proved require found.has_found(automaton) and found.indexes == indexes
+  proved require every lane in 0..indexes.size { found.name(automaton, lane).size <= 1 << 56 }
+  proved require out.size <= out.bytes.size
+  claim old out.size <= out.bytes.size
+    and every i in 0..old out.size { out.bytes[i] == (old out).bytes[i] }
+  claim every lane, index in indexes {
+    old out.size <= starts[lane]
+      and scribe.has_text(out.bytes, starts[lane], cursors[lane], row_of(automaton.source, index))
+      and every earlier in 0..lane { cursors[earlier] < starts[lane] }
+  }
+
+  begin_rows(found, automaton, indexes, edit starts, edit cursors, edit out)
+  spec (gaps, numbered) = (cursors, out.bytes)
+  found.write_names(automaton, edit cursors, edit out.bytes)
+  prove every lane, index in indexes {
+    scribe.has_text(out.bytes, starts[lane], cursors[lane], row_of(automaton.source, index))
+      and cursors[lane] + short_size == found.room_end(automaton, gaps, lane)
+  } by {
+    prove out.bytes[starts[lane]..gaps[lane]] == numbered[starts[lane]..gaps[lane]]
+    prove out.bytes[starts[lane]..cursors[lane]]
+      == out.bytes[starts[lane]..gaps[lane]] + out.bytes[gaps[lane]..cursors[lane]]
+  }
+
+  prove every i in 0..old out.size { out.bytes[i] == numbered[i] }
+}
+
+// Writes each row's position and number, and leaves its cursor at a gap for its name.
+inline fn begin_rows(
+  found: Searches,
+  automaton: Express,
+  indexes: [Amount],
+  edit starts: [Size; max_lanes],
+  edit cursors: [Size; max_lanes],
+  edit out: Sheet,
+) {
+  spec first = old out.size
+  proved require found.has_found(automaton) and found.indexes == indexes
+  proved require every lane in 0..indexes.size { found.name(automaton, lane).size <= 1 << 56 }
+  proved require out.size <= out.bytes.size
+  claim out.size <= out.bytes.size and (old out).written().is_prefix_of(out.bytes)
+  claim are_begun(found, automaton, indexes.size, starts, cursors, first, out)
+
+  totals = found.totals(automaton)
+  for lane, index in indexes {
+    invariant first <= out.size <= out.bytes.size and (old out).written().is_prefix_of(out.bytes)
+    invariant are_begun(found, automaton, lane, starts, cursors, first, out)
+
+    total = totals[lane]
+    out.make_room(2 * (max_digits + 1) + total.name_size + 1 + short_size)
+    starts[lane] = out.size
+    proof library.an_entry_has_one_number(automaton.source, index, total.hop.weight())
+    cursors[lane] = put_numerals(edit out.bytes, out.size, index + 1, total.hop.weight())
+    out.size = cursors[lane] + total.name_size + 1 + short_size
   }
 }
 

@@ -69,6 +69,31 @@ spec fn numerals(shelved: Library, index: Int) -> [u8] {
   signed_decimal(index + 1) + "\t" + signed_decimal(shelved.number_for(index)) + "\t"
 }
 
+spec fn row_of(shelved: Library, index: Int) -> [u8] { queries.row_text(shelved, index + 1) }
+
+// The first `count` rows follow each other from `first` on, each with its numerals and a gap.
+spec fn are_begun(
+  found: Searches,
+  automaton: Express,
+  count: Int,
+  starts: [Size; max_lanes],
+  cursors: [Size; max_lanes],
+  first: Int,
+  out: Sheet,
+) -> Bool {
+  count <= min(found.indexes.size, max_lanes) and every lane in 0..count {
+    first <= starts[lane]
+      and found.room_end(automaton, cursors, lane) <= out.size
+      and scribe.has_text(
+        out.bytes,
+        starts[lane],
+        cursors[lane],
+        numerals(automaton.source, found.indexes[lane]),
+      )
+      and every earlier in 0..lane { found.room_end(automaton, cursors, earlier) <= starts[lane] }
+  }
+}
+
 proof fn drafts_stay(batch: Batch, answers: [Phrase], before: Sheet, after: Sheet) {
   require batch.are_drafts(answers, before), before.size <= after.size <= after.bytes.size
   require every i in 0..before.size { after.bytes[i] == before.bytes[i] }
