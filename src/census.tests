@@ -59,8 +59,8 @@ fn Census.say_rule(edit self, rule: Size, run: Run, standing: Standing) -> Tally
   if @known.get((rule, run, standing)) is some(tally) { return tally }
 
   span = @language.rules[rule].span_of(run.low) else panic("every number has a name")
-  line = @language.rules[rule].lines[span.line]
-  (divisor, high) = (line.divisor, min(run.high, span.high))
+  clause = @language.rules[rule].clauses[span.clause]
+  (divisor, high) = (clause.divisor, min(run.high, span.high))
 
   // This much of the run is either within one quotient, or all of the numbers with some quotients.
   is_whole = run.low % divisor == 0 and high - run.low >= divisor
@@ -70,18 +70,21 @@ fn Census.say_rule(edit self, rule: Size, run: Run, standing: Standing) -> Tally
 
   var tally = @say_rule(rule, Run { low: end, high: run.high }, standing)
   if run.low % divisor == 0 {
-    add(edit tally, @say_line(line.template.round, quotients, Run { low: 0, high: 1 }, standing))
+    add(
+      edit tally,
+      @say_clause(clause.template.round, quotients, Run { low: 0, high: 1 }, standing),
+    )
   }
 
   if others.low < others.high {
-    add(edit tally, @say_line(line.template.other, quotients, others, standing))
+    add(edit tally, @say_clause(clause.template.other, quotients, others, standing))
   }
 
   @known[(rule, run, standing)] = tally
   tally
 }
 
-fn Census.say_line(
+fn Census.say_clause(
   edit self,
   pieces: [Piece],
   quotients: Run,

@@ -1,7 +1,8 @@
 // A numeral grammar, and the spelling of a number by it.
 //
-// A rule is a set of lines that each spell a range of numbers. A line divides its number into a
+// A rule is a set of clauses that each spell a range of numbers. A clause divides its number into a
 // quotient and a remainder, and says words of its own around what other rules say for those two.
+// Each template in the file makes one clause, so a line such as `1..2: one two` makes two.
 
 part grammar_proofs
 
@@ -18,18 +19,19 @@ pub data Grammar {
 
 pub type Rule {
   pub readonly name: Text,
-  pub readonly lines: List<Line>,
+  pub readonly clauses: List<Clause>,
   pub readonly spans: List<Span>,
 }
   claim are_apart(@spans)
 
-// The numbers from `low` up to but not including `high`, and the line that spells them.
-pub data Span { low: Amount, high: Amount, line: Size }
+// The numbers from `low` up to but not including `high`, and the clause that spells them.
+pub data Span { low: Amount, high: Amount, clause: Size }
 
 pub type Divisor = Int where 1 <= it <= numbers.quadrillion
 
-// A line that doesn't divide its number has the divisor 1, which makes the number its own quotient.
-pub data Line { divisor: Divisor, template: Template }
+// A clause that doesn't divide its number has the divisor 1, which makes the number its own
+// quotient.
+pub data Clause { divisor: Divisor, template: Template }
 
 // What to say when the remainder is zero, and what to say when it isn't. Each list has at most one
 // call for each Part, which is what lets the automaton choose the two parts independently.
@@ -40,14 +42,14 @@ pub type Part = quotient | remainder
 
 pub fn Piece.says(self, part: Part) -> Bool { self is :call(_, said) and said == part }
 
-// Makes a rule from lines and their ranges. Where ranges overlap, the earliest line wins.
-pub fn Rule.new(name: Str, take lines: List<Line>, ranges: [Span]) -> Rule {
-  require every line, range in ranges { range.line == line }
+// Makes a rule from clauses and their ranges. Where ranges overlap, the earliest clause wins.
+pub fn Rule.new(name: Str, take clauses: List<Clause>, ranges: [Span]) -> Rule {
+  require every clause, range in ranges { range.clause == clause }
   claim are_winners(result.spans, ranges) and cover_below(result.spans, ranges, numbers.quadrillion)
 
-  // So a line is left with no span exactly if earlier ones cover its whole range.
-  claim every line in 0..ranges.size {
-    is_hidden(ranges, line) == every span in result.spans { span.line != line }
+  // So a clause is left with no span exactly if earlier ones cover its whole range.
+  claim every clause in 0..ranges.size {
+    is_hidden(ranges, clause) == every span in result.spans { span.clause != clause }
   }
 
   starts = ranges.sorted_by(range => range.low)
@@ -56,7 +58,7 @@ pub fn Rule.new(name: Str, take lines: List<Line>, ranges: [Span]) -> Rule {
   edges.dedup()
   prove every range in ranges { edges.has(range.low) and edges.has(range.high) }
 
-  // Sweep upward, keeping the ranges that have begun in a heap with the earliest line on top.
+  // Sweep upward, keeping the ranges that have begun in a heap with the earliest clause on top.
   var spans = List<Span>(), begun = Heap<Span>(), next = 0
   for i in 1..edges.size {
     invariant are_apart(spans) and every span in spans { span.high <= edges[i - 1] }
@@ -82,37 +84,37 @@ pub fn Rule.new(name: Str, take lines: List<Line>, ranges: [Span]) -> Rule {
     winner = begun.peek() else continue
     proof heap_root_is_minimum(begun.items(), is_earlier)
 
-    // No range starts or ends between two edges, so the same line wins all the way to the next.
-    prove every number in Int(low)..high { wins(ranges, winner.line, number) }
-    prove if spans.last() is some(last) and last.line == winner.line { last.high == low } by {
-      if spans.last() is some(last) and last.line == winner.line {
-        prove wins(ranges, last.line, last.low)
-        prove ranges[last.line].has(last.high)
+    // No range starts or ends between two edges, so the same clause wins all the way to the next.
+    prove every number in Int(low)..high { wins(ranges, winner.clause, number) }
+    prove if spans.last() is some(last) and last.clause == winner.clause { last.high == low } by {
+      if spans.last() is some(last) and last.clause == winner.clause {
+        prove wins(ranges, last.clause, last.low)
+        prove ranges[last.clause].has(last.high)
       }
     }
 
-    if edit spans.last() is some(last) and last.line == winner.line {
+    if edit spans.last() is some(last) and last.clause == winner.clause {
       last.high = high
     } else {
-      spans.push(Span { low, high, line: winner.line })
+      spans.push(Span { low, high, clause: winner.clause })
     }
   }
 
-  prove every line in 0..ranges.size {
-    is_hidden(ranges, line) == every span in spans { span.line != line }
+  prove every clause in 0..ranges.size {
+    is_hidden(ranges, clause) == every span in spans { span.clause != clause }
   } by {
-    prove every span in spans { wins(ranges, span.line, span.low) }
+    prove every span in spans { wins(ranges, span.clause, span.low) }
   }
 
-  Rule { name, lines, spans }
+  Rule { name, clauses, spans }
 }
 
-fn is_earlier(a: Span, b: Span) -> Bool { a.line < b.line }
+fn is_earlier(a: Span, b: Span) -> Bool { a.clause < b.clause }
 
 pub fn Rule.span_of(self, number: Int) -> Span? {
   claim if result is some(span) {
     span.low <= number < span.high
-      and every each in Int(span.low)..span.high { @line_for(each) == @lines.get(span.line) }
+      and every each in Int(span.low)..span.high { @clause_for(each) == @clauses.get(span.clause) }
   }
 
   span = try @spans.get(@spans.partition_point(each => each.high <= number))
@@ -137,9 +139,9 @@ fn Grammar.say(self, rule_id: Size, number: Amount, edit name: Text) {
 
   rule = @rules[rule_id]
   span = rule.span_of(number) else panic("only numbers that have a name are spelled")
-  line = rule.lines[span.line]
-  (quotient, remainder) = (number / line.divisor, number % line.divisor)
-  pieces = line.template.pieces(is_round: remainder == 0)
+  clause = rule.clauses[span.clause]
+  (quotient, remainder) = (number / clause.divisor, number % clause.divisor)
+  pieces = clause.template.pieces(is_round: remainder == 0)
   for piece in pieces {
     match piece {
       :word(word) => name.add(word)

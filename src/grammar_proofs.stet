@@ -28,9 +28,9 @@ pub spec fn Grammar.name_within(self, depth: Int, rule: Int, number: Int) -> Lis
   decreases (depth, 0)
 
   if depth <= 0 or not 0 <= rule < @rules.size { return none }
-  line = try @rules[rule].line_for(number)
-  (quotient, remainder) = (number / line.divisor, number % line.divisor)
-  pieces = if remainder == 0 { line.template.round } else { line.template.other }
+  clause = try @rules[rule].clause_for(number)
+  (quotient, remainder) = (number / clause.divisor, number % clause.divisor)
+  pieces = if remainder == 0 { clause.template.round } else { clause.template.other }
   @text_within(depth - 1, pieces, quotient, remainder)
 }
 
@@ -53,31 +53,31 @@ spec fn Grammar.text_within(
   }
 }
 
-pub spec fn Rule.line_for(self, number: Int) -> Line? {
-  @lines.get((try @spans.first_where(span => span.low <= number < span.high)).line)
+pub spec fn Rule.clause_for(self, number: Int) -> Clause? {
+  @clauses.get((try @spans.first_where(span => span.low <= number < span.high)).clause)
 }
 
 spec fn Span.has(self, number: Int) -> Bool { @low <= number < @high }
 
-// The line's range has the number, and no earlier one does.
-spec fn wins(ranges: [Span], line: Int, number: Int) -> Bool {
-  0 <= line < ranges.size
-    and ranges[line].has(number)
-    and every earlier in 0..line { not ranges[earlier].has(number) }
+// The clause's range has the number, and no earlier one does.
+spec fn wins(ranges: [Span], clause: Int, number: Int) -> Bool {
+  0 <= clause < ranges.size
+    and ranges[clause].has(number)
+    and every earlier in 0..clause { not ranges[earlier].has(number) }
 }
 
-spec fn is_hidden(ranges: [Span], line: Int) -> Bool {
-  range = ranges.get(line) else return false
+spec fn is_hidden(ranges: [Span], clause: Int) -> Bool {
+  range = ranges.get(clause) else return false
   every number in Int(range.low)..range.high {
-    any earlier in 0..line { ranges[earlier].has(number) }
+    any earlier in 0..clause { ranges[earlier].has(number) }
   }
 }
 
-// Each span has some numbers, and its line wins them all.
+// Each span has some numbers, and its clause wins them all.
 spec fn are_winners(spans: [Span], ranges: [Span]) -> Bool {
   every span in spans {
     span.low < span.high
-      and every number in Int(span.low)..span.high { wins(ranges, span.line, number) }
+      and every number in Int(span.low)..span.high { wins(ranges, span.clause, number) }
   }
 }
 
@@ -107,9 +107,9 @@ proof fn deeper_names_agree(language: Grammar, depth: Int, deeper: Int, rule: In
   claim language.name_within(deeper, rule, number) == language.name_within(depth, rule, number)
   decreases (depth, 0)
 
-  if language.rules[rule].line_for(number) is some(line) {
-    (quotient, remainder) = (number / line.divisor, number % line.divisor)
-    pieces = if remainder == 0 { line.template.round } else { line.template.other }
+  if language.rules[rule].clause_for(number) is some(clause) {
+    (quotient, remainder) = (number / clause.divisor, number % clause.divisor)
+    pieces = if remainder == 0 { clause.template.round } else { clause.template.other }
     deeper_texts_agree(language, depth - 1, deeper - 1, pieces, quotient, remainder)
   }
 }
@@ -242,19 +242,25 @@ proof fn same_text(
   }
 }
 
-pub spec fn Grammar.line_says(self, line: Line, number: Int, text: [u8]) -> Bool {
-  pieces = if number % line.divisor == 0 { line.template.round } else { line.template.other }
-  @says(pieces, number / line.divisor, number % line.divisor, text)
+pub spec fn Grammar.clause_says(self, clause: Clause, number: Int, text: [u8]) -> Bool {
+  pieces = if number % clause.divisor == 0 { clause.template.round } else { clause.template.other }
+  @says(pieces, number / clause.divisor, number % clause.divisor, text)
 }
 
-pub proof fn lines_give_names(language: Grammar, rule: Int, line: Line, number: Int, text: [u8]) {
-  require 0 <= rule < language.rules.size, language.rules[rule].line_for(number) == line
-  require language.line_says(line, number, text)
+pub proof fn clauses_give_names(
+  language: Grammar,
+  rule: Int,
+  clause: Clause,
+  number: Int,
+  text: [u8],
+) {
+  require 0 <= rule < language.rules.size, language.rules[rule].clause_for(number) == clause
+  require language.clause_says(clause, number, text)
   claim language.names(rule, number, text)
 
-  pieces = if number % line.divisor == 0 { line.template.round } else { line.template.other }
+  pieces = if number % clause.divisor == 0 { clause.template.round } else { clause.template.other }
   prove every depth: Depth {
-    if language.text_within(depth.calls, pieces, number / line.divisor, number % line.divisor)
+    if language.text_within(depth.calls, pieces, number / clause.divisor, number % clause.divisor)
         == some(text) {
       language.names(rule, number, text)
     }

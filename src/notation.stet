@@ -2,7 +2,7 @@
 
 import scan
 import ./alphabet { Alphabet }
-import ./grammar { Divisor, Grammar, Line, Rule, Span }
+import ./grammar { Clause, Divisor, Grammar, Rule, Span }
 import ./mistake { Mistake }
 import ./ranges { Range, parse_number }
 import ./refusal { Refusal }
@@ -101,15 +101,15 @@ fn parse_rule_name(text: Str, rule_ids: Map<Text, Size>) -> Text {
   name
 }
 
-// Also returns where each of the rule's lines is in the file. One that's written with a template
-// for each number becomes several.
+// Also returns the line number of each of the rule's clauses. A line that has a template for each
+// number makes several.
 fn parse_rule(
   section: Section,
   id: Size,
   rule_ids: Map<Text, Size>,
   letters: Alphabet,
 ) -> (Rule, List<Int>) {
-  var lines = List<Line>(), spans = List<Span>(), line_numbers = List<Int>()
+  var clauses = List<Clause>(), spans = List<Span>(), line_numbers = List<Int>()
   for statement in section.body {
     at_line(statement, () => {
       (heading, texts) = parse_line(statement.text)
@@ -122,19 +122,19 @@ fn parse_rule(
           (heading.range.low + i, heading.range.low + i + 1)
         }
 
-        spans.push(Span { low, high, line: lines.size })
-        lines.push(Line { divisor: heading.divisor else 1, template })
+        spans.push(Span { low, high, clause: clauses.size })
+        clauses.push(Clause { divisor: heading.divisor else 1, template })
         line_numbers.push(statement.line_number)
       }
     })
   }
 
-  (Rule(section.name, lines, spans), line_numbers)
+  (Rule(section.name, clauses, spans), line_numbers)
 }
 
-// The file's lines that win no number in their rule, in order.
+// The numbers of the lines whose clauses all win nothing, in order.
 fn hidden_in(rule: Rule, line_numbers: [Int]) -> List<Int> {
-  used = Set.of(rule.spans.map(span => line_numbers[span.line]))
+  used = Set.of(rule.spans.map(span => line_numbers[span.clause]))
   var hidden = line_numbers.filter(line_number => not used.has(line_number))
   hidden.dedup()
   hidden

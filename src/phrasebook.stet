@@ -1,11 +1,11 @@
 // A grammar laid out for spelling many numbers at once.
 //
-// The numbers that take the same line of a rule are divided together and say each word together, so
-// the work is in short loops with nothing to decide. Names for small numbers are ready-made.
+// The numbers that take the same clause of a rule are divided together and say each word together,
+// so the work is in short loops with nothing to decide. Names for small numbers are ready-made.
 
 part phrasebook_proofs, recital, recital_proofs
 
-import ./grammar { Divisor, Grammar, Line, Part, Piece }
+import ./grammar { Divisor, Grammar, Clause, Part, Piece }
 import ./numbers { Amount }
 import ./searches { Lane, max_lanes }
 import ./sheet { Phrase, short_size }
@@ -31,7 +31,7 @@ data Form {
   divider: Divider,
   round: List<Said>,
   other: List<Said>,
-  line: ProofOnly<Line>,
+  clause: ProofOnly<Clause>,
 }
 
 // A `worded` page has the name of each quotient, along with the words on either side of it.
@@ -78,7 +78,7 @@ const max_phrases = 1 << 15
 // Small numbers end at a divisor, so that a call passes either only small numbers or hardly any.
 fn end_of_small(language: Grammar) -> Size {
   most = min(max_small, max_phrases / language.rules.size)
-  divisors = language.rules.flat_map(rule => rule.lines.map(line => Int(line.divisor)))
+  divisors = language.rules.flat_map(rule => rule.clauses.map(clause => Int(clause.divisor)))
   divisors.filter(divisor => divisor <= most).max() else 0
 }
 
@@ -143,27 +143,27 @@ fn Phrasebook.add_forms(edit self, language: Grammar, id: Size) -> List<Form> {
 
   rule = language.rules[id]
   var said = List<(List<Said>, List<Said>)>()
-  for done, line in rule.lines {
+  for done, clause in rule.clauses {
     invariant @follows(old self)
       and @glossary.wordings == old @glossary.wordings
       and said.size == done
     invariant every i in 0..done {
-      @glossary.stand_for(said[i].0, rule.lines[i].template.round, 0, 0)
-        and @glossary.stand_for(said[i].1, rule.lines[i].template.other, 0, 0)
+      @glossary.stand_for(said[i].0, rule.clauses[i].template.round, 0, 0)
+        and @glossary.stand_for(said[i].1, rule.clauses[i].template.other, 0, 0)
         and not any piece in said[i].0 + said[i].1 { piece is :worded(_) }
     }
 
     spec first = @glossary
-    round = @add_words(line.template.round, language.rules.size)
+    round = @add_words(clause.template.round, language.rules.size)
     spec second = @glossary
-    other = @add_words(line.template.other, language.rules.size)
-    proof pieces_stay_true(second, @glossary, round, line.template.round, 0, 0)
+    other = @add_words(clause.template.other, language.rules.size)
+    proof pieces_stay_true(second, @glossary, round, clause.template.round, 0, 0)
     prove every i in 0..done {
-      @glossary.stand_for(said[i].0, rule.lines[i].template.round, 0, 0)
-        and @glossary.stand_for(said[i].1, rule.lines[i].template.other, 0, 0)
+      @glossary.stand_for(said[i].0, rule.clauses[i].template.round, 0, 0)
+        and @glossary.stand_for(said[i].1, rule.clauses[i].template.other, 0, 0)
     } by {
-      pieces_stay_true(first, @glossary, said[i].0, rule.lines[i].template.round, 0, 0)
-      pieces_stay_true(first, @glossary, said[i].1, rule.lines[i].template.other, 0, 0)
+      pieces_stay_true(first, @glossary, said[i].0, rule.clauses[i].template.round, 0, 0)
+      pieces_stay_true(first, @glossary, said[i].1, rule.clauses[i].template.other, 0, 0)
     }
 
     said.push((round, other))
@@ -171,15 +171,15 @@ fn Phrasebook.add_forms(edit self, language: Grammar, id: Size) -> List<Form> {
 
   var forms = List<Form>()
   for span in rule.spans {
-    (round, other) = said[span.line]
-    line = rule.lines[span.line]
+    (round, other) = said[span.clause]
+    clause = rule.clauses[span.clause]
     form = Form {
       low: span.low,
       high: span.high,
-      divider: Divider(line.divisor),
+      divider: Divider(clause.divisor),
       round,
       other,
-      line: proof_only(line),
+      clause: proof_only(clause),
     }
 
     prove @glossary.is_form(form, id)
@@ -263,7 +263,7 @@ fn Phrasebook.add_phrase(edit self, rules: [Rule], id: Size, number: Size, depth
   quotient = form.divider.quotient(number)
   remainder = number - quotient * form.divider.divisor
   pieces = if remainder == 0 { form.round } else { form.other }
-  prove remainder == number % form.line.divisor
+  prove remainder == number % form.clause.divisor
   proof grammar.no_pieces_say_nothing(language, quotient, remainder)
 
   // A template has at most two calls, and no two words in a row.
@@ -278,7 +278,7 @@ fn Phrasebook.add_phrase(edit self, rules: [Rule], id: Size, number: Size, depth
     )
 
     spec (text, before) = (@text, parts[..i])
-    prove @glossary.knows(piece, form.low / form.line.divisor, @glossary.quotients_end(form))
+    prove @glossary.knows(piece, form.low / form.clause.divisor, @glossary.quotients_end(form))
     part = match piece {
       :word(word) => {
         prove @glossary.is_entry(@text, word_page, word, @pages[word_page][word])
@@ -309,10 +309,10 @@ fn Phrasebook.add_phrase(edit self, rules: [Rule], id: Size, number: Size, depth
     )
   }
 
-  proof grammar.lines_give_names(
+  proof grammar.clauses_give_names(
     language,
     id,
-    form.line,
+    form.clause,
     number,
     joined(@text, parts[..pieces.size]),
   )
@@ -360,7 +360,7 @@ fn Phrasebook.add_worded_page(
   proved require @is_true() and @glossary.is_form(form, id) and @glossary.quotients_end(form) == end
   claim @follows(old self) and (old @pages).is_prefix_of(@pages)
   claim if result is some(pieces) {
-    @glossary.stand_for(pieces, form.line.template.other, first, end)
+    @glossary.stand_for(pieces, form.clause.template.other, first, end)
   }
 
   at = try form.other.find_where(piece => piece is :call(_, :quotient))
@@ -387,7 +387,7 @@ fn Phrasebook.add_worded_page(
   proof entries_stay_true(plain, self)
 
   proof a_wording_stands(
-    plain.glossary, @glossary, form.other, form.line.template.other, from, at, to, wording,
+    plain.glossary, @glossary, form.other, form.clause.template.other, from, at, to, wording,
     plain.pages.size,
   )
   pieces

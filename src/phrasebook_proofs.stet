@@ -106,10 +106,10 @@ spec fn Glossary.is_form(self, form: Form, id: Int) -> Bool {
 
   rule = @language.rules.get(id) else return false
   (first, end) = (form.low / form.divider.divisor, @quotients_end(form))
-  form.divider.divisor == form.line.divisor
-    and (every number in Int(form.low)..form.high { rule.line_for(number) == form.line })
-    and @stand_for(form.round, form.line.template.round, first, end)
-    and @stand_for(form.other, form.line.template.other, first, end)
+  form.divider.divisor == form.clause.divisor
+    and (every number in Int(form.low)..form.high { rule.clause_for(number) == form.clause })
+    and @stand_for(form.round, form.clause.template.round, first, end)
+    and @stand_for(form.other, form.clause.template.other, first, end)
 }
 
 // One more than the greatest quotient that the form can get.
@@ -214,8 +214,8 @@ proof fn forms_stay_true(before: Glossary, after: Glossary, forms: [Form], id: I
   require after.extends(before), before.are_forms(forms, id)
   claim every form in forms { after.is_form(form, id) } by {
     (first, end) = (form.low / form.divider.divisor, before.quotients_end(form))
-    pieces_stay_true(before, after, form.round, form.line.template.round, first, end)
-    pieces_stay_true(before, after, form.other, form.line.template.other, first, end)
+    pieces_stay_true(before, after, form.round, form.clause.template.round, first, end)
+    pieces_stay_true(before, after, form.other, form.clause.template.other, first, end)
   }
 }
 

@@ -1,12 +1,12 @@
 // Works out every way that a grammar can go for a range of numbers, without visiting the numbers.
 //
-// Each rule is expanded once for each range that it's asked for. A line's range is cut into blocks
-// in which any quotient goes with any remainder, so a block is just a sequence of smaller ranges.
-// This is where a number that has no name comes to light.
+// Each rule is expanded once for each range that it's asked for. A clause's range is cut into
+// blocks in which any quotient goes with any remainder, so a block is just a sequence of smaller
+// ranges. This is where a number that has no name comes to light.
 
 part plan_proofs
 
-import ./grammar { Grammar, Line, Part, Piece }
+import ./grammar { Grammar, Clause, Part, Piece }
 import ./numbers { Amount }
 import ./refusal { Refusal, Request, check_size, max_nesting }
 import ./sayings { Saying, is_within, joined, scaled, shifted, silence }
@@ -110,20 +110,20 @@ fn Planner.expand_rule(edit self, rule_id: Size, range: Range, origin: Origin, d
       fail :unnamed(Request { number, rule: rule.name, value: low })
     }
 
-    line = rule.lines[span.line]
+    clause = rule.clauses[span.clause]
     high = min(span.high, range.high)
-    for block in blocks(Range { low, high }, line.divisor) {
+    for block in blocks(Range { low, high }, clause.divisor) {
       invariant are_names(@meanings().of_options(options), @grammar, rule_id, range.low, range.high)
 
       offset = block.first() - range.low
       spec before = @meanings()
-      steps = @expand_block(line, block, origin.skip(offset), depth)
+      steps = @expand_block(clause, block, origin.skip(offset), depth)
       proof options_keep_meaning(before, @meanings(), options)
       proof block_gives_names(
         block,
         @grammar,
         rule_id,
-        line,
+        clause,
         range,
         Range { low, high },
         @meanings().of_steps(steps, 1),
@@ -164,23 +164,23 @@ fn blocks(range: Range, divisor: Int) -> List<Block> {
 
 fn Planner.expand_block(
   edit self,
-  line: Line,
+  clause: Clause,
   block: Block,
   origin: Origin,
   depth: Int,
 ) -> List<Step> fails Refusal {
-  proved require @is_sound(), block.is_proper(), block.divisor == line.divisor
+  proved require @is_sound(), block.is_proper(), block.divisor == clause.divisor
   claim if succeeds {
     @follows(old self)
       and @meanings().knows(result)
-      and block.has_names(@meanings().of_steps(result, 1), @grammar, line)
+      and block.has_names(@meanings().of_steps(result, 1), @grammar, clause)
   }
 
-  (round, other) = (line.template.round, line.template.other)
+  (round, other) = (clause.template.round, clause.template.other)
   remainders = block.remainders
   if remainders.low > 0 or remainders.high == 1 {
     steps =
-      @expand_pieces(line.template.pieces(is_round: remainders.low == 0), block, origin, depth)
+      @expand_pieces(clause.template.pieces(is_round: remainders.low == 0), block, origin, depth)
     return steps
   }
 
@@ -188,8 +188,8 @@ fn Planner.expand_block(
   other_block = Block { ..block, remainders: Range { low: 1, high: remainders.high } }
   round_steps = @expand_pieces(round, round_block, origin, depth)
   other_steps = @expand_pieces(other, other_block, origin.skip(1), depth)
-  proof names_from_part(block, round_block, @grammar, line, @meanings().of_steps(round_steps, 1))
-  proof names_from_part(block, other_block, @grammar, line, @meanings().of_steps(other_steps, 1))
+  proof names_from_part(block, round_block, @grammar, clause, @meanings().of_steps(round_steps, 1))
+  proof names_from_part(block, other_block, @grammar, clause, @meanings().of_steps(other_steps, 1))
   @either(round_steps, other_steps)
 }
 

@@ -253,9 +253,9 @@ spec fn Block.is_said(self, said: [Saying], language: Grammar, pieces: [Piece]) 
   @has_sayings(said, language, pieces, [:quotient, :remainder])
 }
 
-spec fn Block.has_names(self, said: [Saying], language: Grammar, line: Line) -> Bool {
+spec fn Block.has_names(self, said: [Saying], language: Grammar, clause: Clause) -> Bool {
   every saying in said {
-    @holds(saying.number) and language.line_says(line, @start() + saying.number, saying.text)
+    @holds(saying.number) and language.clause_says(clause, @start() + saying.number, saying.text)
   }
 }
 
@@ -374,10 +374,10 @@ proof fn names_from_part(
   block: Block,
   inner: Block,
   language: Grammar,
-  line: Line,
+  clause: Clause,
   said: [Saying],
 ) {
-  require block.is_proper(), block.divisor == line.divisor
+  require block.is_proper(), block.divisor == clause.divisor
   require inner.quotients == block.quotients, inner.divisor == block.divisor
   require block.remainders.low
     <= inner.remainders.low
@@ -387,13 +387,13 @@ proof fn names_from_part(
   require inner.is_said(
     said,
     language,
-    if inner.remainders.low > 0 { line.template.other } else { line.template.round },
+    if inner.remainders.low > 0 { clause.template.other } else { clause.template.round },
   )
 
   spec offset = inner.remainders.low - block.remainders.low
   claim every saying in said {
     block.holds(saying.number + offset)
-      and language.line_says(line, block.start() + saying.number + offset, saying.text)
+      and language.clause_says(clause, block.start() + saying.number + offset, saying.text)
   }
 }
 
@@ -413,20 +413,20 @@ proof fn block_gives_names(
   block: Block,
   language: Grammar,
   rule: Size,
-  line: Line,
+  clause: Clause,
   range: Range,
   span: Range,
   said: [Saying],
 ) {
   require rule < language.rules.size, range.low <= span.low, span.high <= range.high
-  require every number in span.low..span.high { language.rules[rule].line_for(number) == line }
-  require block.is_inside(span), block.has_names(said, language, line)
+  require every number in span.low..span.high { language.rules[rule].clause_for(number) == clause }
+  require block.is_inside(span), block.has_names(said, language, clause)
   claim are_names(shifted(said, block.start() - range.low), language, rule, range.low, range.high)
 
   prove every saying in said {
     span.low <= block.start() + saying.number < span.high
       and language.names(rule, block.start() + saying.number, saying.text)
   } by {
-    grammar.lines_give_names(language, rule, line, block.start() + saying.number, saying.text)
+    grammar.clauses_give_names(language, rule, clause, block.start() + saying.number, saying.text)
   }
 }

@@ -652,10 +652,10 @@ proof fn a_form_is_said(
 
     if count_in(split.taken, lane) > 0 {
       value = split.taken[index_in(split.taken, lane)].value()
-      grammar.lines_give_names(
+      grammar.clauses_give_names(
         book.glossary.language,
         id,
-        form.line,
+        form.clause,
         value,
         added(first, third, lane),
       )
