@@ -11,18 +11,19 @@ import ./dfa { Dfa, Move }
 import ./minimize { DraftState, drafted }
 import ./refusal { Refusal, check_size, steps_left }
 
-// A state of the character automaton, and what the rest of the name mustn't begin with.
-data Place { state: Size, banned: List<List<Letter>> }
+// A point between two letters: a state of the character automaton, and what the rest of the name
+// mustn't begin with.
+data Boundary { state: Size, banned: List<List<Letter>> }
 
-// The places so far, and how much work they've taken.
-type Progress { places: Map<Place, ()> = Map(), steps: Int = 0 }
+// The boundaries so far, and how much work they've taken.
+type Progress { boundaries: Map<Boundary, ()> = Map(), steps: Int = 0 }
 
-// One place can take a great deal of work, so the limit is checked whenever any is counted.
+// One boundary can take a great deal of work, so the limit is checked whenever any is counted.
 fn Progress.spend(edit self, steps: Int, max_states: Int) fails Refusal {
   claim if succeeds { steps_left(@steps, max_states) > 0 }
 
   @steps += steps
-  check_size(@places.size, max_states, @steps)
+  check_size(@boundaries.size, max_states, @steps)
 }
 
 pub fn regroup(source: Dfa, letters: Alphabet, max_states: Int) -> List<DraftState> fails Refusal {
@@ -36,28 +37,28 @@ pub fn regroup(source: Dfa, letters: Alphabet, max_states: Int) -> List<DraftSta
   }
 
   var found = Progress {}, draft = List<DraftState>()
-  found.places.put(Place { state: source.states.size - 1, banned: [] }, ())
-  while draft.size < found.places.size {
+  found.boundaries.put(Boundary { state: source.states.size - 1, banned: [] }, ())
+  while draft.size < found.boundaries.size {
     invariant found.all().size > 0 and found.all()[0].state == source.states.size - 1
 
-    // Each state that's been drafted stands for the place with the same id.
+    // Each state that's been drafted stands for the boundary with the same id.
     invariant every id, state in draft { is_true_state(state, found.all(), id, source, letters) }
 
-    place = copy found.places.key_at(draft.size)
+    boundary = copy found.boundaries.key_at(draft.size)
     var moves = List<Move>()
     spec before = found.all()
-    for edge in source.states[place.state].edges {
+    for edge in source.states[boundary.state].edges {
       invariant before.is_prefix_of(found.all())
-      invariant every move in moves { is_true_move(move, place, found.all(), source, letters) }
+      invariant every move in moves { is_true_move(move, boundary, found.all(), source, letters) }
       invariant steps_left(found.steps, max_states) > 0  // No work goes on past the limit.
 
-      found.add_moves(edit moves, place, edge.letter, source, letters, max_states)
+      found.add_moves(edit moves, boundary, edge.letter, source, letters, max_states)
     }
 
     moves.sort_by(move => move.letter)
-    is_final = source.states[place.state].is_final
-    draft.push(DraftState { is_final, moves, level: place.state })
-    check_size(found.places.size, max_states, found.steps)
+    is_final = source.states[boundary.state].is_final
+    draft.push(DraftState { is_final, moves, level: boundary.state })
+    check_size(found.boundaries.size, max_states, found.steps)
   }
 
   prove every name: List<Letter> {
@@ -71,21 +72,21 @@ pub fn regroup(source: Dfa, letters: Alphabet, max_states: Int) -> List<DraftSta
   draft
 }
 
-// Adds a move for each letter that starts with this character and can be read from the place.
+// Adds a move for each letter that starts with this character and can be read from the boundary.
 fn Progress.add_moves(
   edit self,
   edit moves: List<Move>,
-  place: Place,
+  boundary: Boundary,
   character: Letter,
   source: Dfa,
   letters: Alphabet,
   max_states: Int,
 ) fails Refusal {
-  proved require place.state < source.states.size and steps_left(@steps, max_states) > 0
-  proved require every move in moves { is_true_move(move, place, @all(), source, letters) }
+  proved require boundary.state < source.states.size and steps_left(@steps, max_states) > 0
+  proved require every move in moves { is_true_move(move, boundary, @all(), source, letters) }
   claim if succeeds { steps_left(@steps, max_states) > 0 }
   claim (old self).all().is_prefix_of(@all())
-  claim every move in moves { is_true_move(move, place, @all(), source, letters) }
+  claim every move in moves { is_true_move(move, boundary, @all(), source, letters) }
 
   // These are the spellings that can be read here, longest first.
   var longer = List<[Letter]>()
@@ -94,13 +95,13 @@ fn Progress.add_moves(
 
     spelling = letters.spellings[letter]
     @spend(spelling.size, max_states)
-    state = follow(source, place.state, spelling) else continue
-    @spend(place.banned.size + longer.size, max_states)
-    if bans_after(spelling, place.banned, longer) is some(banned) {
+    state = follow(source, boundary.state, spelling) else continue
+    @spend(boundary.banned.size + longer.size, max_states)
+    if bans_after(spelling, boundary.banned, longer) is some(banned) {
       @spend(banned.sum(ban => ban.size), max_states)
-      next = Place { state, banned }
-      proof bans_keep_letters_longest(place, next, longer, character, done, source, letters)
-      moves.push(Move { letter, target: @places.position_or_insert(next, ()) })
+      next = Boundary { state, banned }
+      proof bans_keep_letters_longest(boundary, next, longer, character, done, source, letters)
+      moves.push(Move { letter, target: @boundaries.position_or_insert(next, ()) })
     }
 
     longer.push(spelling)

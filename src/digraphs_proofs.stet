@@ -2,10 +2,10 @@
 
 part of digraphs
 
-spec fn Progress.all(self) -> [Place] { @places.entry_list().map(entry => entry.key) }
+spec fn Progress.all(self) -> [Boundary] { @boundaries.entry_list().map(entry => entry.key) }
 
-// Whether a name can end with these characters from the place.
-spec fn Place.allows(self, rest: [Letter], source: Dfa) -> Bool {
+// Whether a name can end with these characters from the boundary.
+spec fn Boundary.allows(self, rest: [Letter], source: Dfa) -> Bool {
   source.has_from(@state, rest)
     and every ban in @banned { ban.size == 0 or not ban.is_prefix_of(rest) }
 }
@@ -13,9 +13,9 @@ spec fn Place.allows(self, rest: [Letter], source: Dfa) -> Bool {
 spec data Rest { characters: List<Letter> }
 
 spec fn is_true_step(
-  from: Place,
+  from: Boundary,
   letter: Letter,
-  to: Place,
+  to: Boundary,
   source: Dfa,
   letters: Alphabet,
 ) -> Bool {
@@ -31,37 +31,39 @@ spec fn is_true_step(
 
 spec fn is_true_move(
   move: Move,
-  from: Place,
-  places: [Place],
+  from: Boundary,
+  boundaries: [Boundary],
   source: Dfa,
   letters: Alphabet,
 ) -> Bool {
-  move.target < places.size
-    and is_true_step(from, move.letter, places[move.target], source, letters)
+  move.target < boundaries.size
+    and is_true_step(from, move.letter, boundaries[move.target], source, letters)
 }
 
 spec fn is_true_state(
   state: DraftState,
-  places: [Place],
+  boundaries: [Boundary],
   id: Int,
   source: Dfa,
   letters: Alphabet,
 ) -> Bool {
-  0 <= id < places.size
-    and (if state.is_final { source.has_from(places[id].state, []) })
-    and every move in state.moves { is_true_move(move, places[id], places, source, letters) }
+  0 <= id < boundaries.size
+    and (if state.is_final { source.has_from(boundaries[id].state, []) })
+    and every move in state.moves {
+      is_true_move(move, boundaries[id], boundaries, source, letters)
+    }
 }
 
 spec fn has_rivals(
   longer: [[Letter]],
   tried: [Letter],
-  place: Place,
+  boundary: Boundary,
   source: Dfa,
   letters: Alphabet,
 ) -> Bool {
   every letter in tried {
     if letter < letters.spellings.size
-        and source.after(place.state, letters.spellings[letter]) >= 0 {
+        and source.after(boundary.state, letters.spellings[letter]) >= 0 {
       any rival in longer { rival == letters.spellings[letter] }
     }
   }
@@ -85,8 +87,8 @@ spec fn carries_bans(
 }
 
 proof fn bans_keep_letters_longest(
-  from: Place,
-  to: Place,
+  from: Boundary,
+  to: Boundary,
   longer: [[Letter]],
   character: Letter,
   at: Int,
@@ -126,22 +128,22 @@ proof fn bans_keep_letters_longest(
 
 proof fn names_are_longest_splits(
   draft: [DraftState],
-  places: [Place],
+  boundaries: [Boundary],
   id: Int,
   name: [Letter],
   source: Dfa,
   letters: Alphabet,
 ) {
-  require every at, state in draft { is_true_state(state, places, at, source, letters) }
+  require every at, state in draft { is_true_state(state, boundaries, at, source, letters) }
   require drafted(draft, id, name)
-  claim letters.takes_longest(name) and places[id].allows(letters.spelled(name), source)
+  claim letters.takes_longest(name) and boundaries[id].allows(letters.spelled(name), source)
   decreases name.size
 
   if name.size > 0 {
     moves = draft[id].moves
     if moves.first_where(move => move.letter == name[0] and drafted(draft, move.target, name[1..]))
         is some(move) {
-      names_are_longest_splits(draft, places, move.target, name[1..], source, letters)
+      names_are_longest_splits(draft, boundaries, move.target, name[1..], source, letters)
     }
   }
 }

@@ -1,6 +1,6 @@
 // Narrows the shelf's automaton to the names that pass a filter.
 //
-// Each new state is one of the shelf's, with what the filter still needs of the rest of the name.
+// Each new state pairs one of the shelf's with what the filter still needs of the rest of the name.
 
 part selection_proofs
 
@@ -11,9 +11,9 @@ import ./filter { Filter, Needs }
 import ./minimize { DraftState, drafted, has_levels, minimize }
 import ./refusal { Refusal, check_size }
 
-data Place { state: Size, needs: Needs }
+data Pairing { state: Size, needs: Needs }
 
-// Looking up a place and keeping a move to it cost about this many steps.
+// Looking up a pairing and keeping a move to it cost about this many steps.
 const steps_per_move = 16
 
 // A spot takes twice the memory of a letter.
@@ -38,53 +38,55 @@ fn draft_of(shelf: Dfa, wanted: Filter, max_states: Int) -> List<DraftState> fai
   }
 
   lengths = lengths_beyond(shelf, wanted)
-  var places = Map<Place, ()>(), draft = List<DraftState>(), steps = 0
-  places.put(Place { state: shelf.states.size - 1, needs: wanted.first_needs() }, ())
-  spec start = places.keys()[0]
-  while draft.size < places.size {
-    invariant draft.size <= places.size and places.size > 0 and places.keys()[0] == start
+  var pairings = Map<Pairing, ()>(), draft = List<DraftState>(), steps = 0
+  pairings.put(Pairing { state: shelf.states.size - 1, needs: wanted.first_needs() }, ())
+  spec start = pairings.keys()[0]
+  while draft.size < pairings.size {
+    invariant draft.size <= pairings.size and pairings.size > 0 and pairings.keys()[0] == start
 
-    // Each state that's been drafted stands for the place with the same id.
-    invariant every id, state in draft { is_true_state(state, places.keys(), id, shelf, wanted) }
+    // Each state that's been drafted stands for the pairing with the same id.
+    invariant every id, state in draft { is_true_state(state, pairings.keys(), id, shelf, wanted) }
 
-    place = copy places.key_at(draft.size)
+    pairing = copy pairings.key_at(draft.size)
     var moves = List<Move>()
-    spec before = places.keys()
-    for done, edge in shelf.states[place.state].edges {
-      invariant before.is_prefix_of(places.keys())
-      invariant every move in moves { is_true_move(move, place, places.keys(), shelf, wanted) }
+    spec before = pairings.keys()
+    for done, edge in shelf.states[pairing.state].edges {
+      invariant before.is_prefix_of(pairings.keys())
+      invariant every move in moves { is_true_move(move, pairing, pairings.keys(), shelf, wanted) }
       invariant every i in 0..done {
-        is_covered(shelf.states[place.state].edges[i].letter, moves, place, shelf, wanted)
+        is_covered(shelf.states[pairing.state].edges[i].letter, moves, pairing, shelf, wanted)
       }
 
-      steps += steps_per_move + steps_per_spot * place.needs.spots.size + place.needs.missing.size
-      check_size(places.size, max_states, steps)
-      next = place.after(edge, wanted, lengths, proof_only(shelf)) else continue
-      moves.push(Move { letter: edge.letter, target: places.position_or_insert(next, ()) })
+      steps += steps_per_move
+        + steps_per_spot * pairing.needs.spots.size
+        + pairing.needs.missing.size
+      check_size(pairings.size, max_states, steps)
+      next = pairing.after(edge, wanted, lengths, proof_only(shelf)) else continue
+      moves.push(Move { letter: edge.letter, target: pairings.position_or_insert(next, ()) })
     }
 
-    is_final = shelf.states[place.state].is_final and wanted.can_end(place.needs)
-    draft.push(DraftState { is_final, moves, level: place.state })
-    check_size(places.size, max_states, steps)
+    is_final = shelf.states[pairing.state].is_final and wanted.can_end(pairing.needs)
+    draft.push(DraftState { is_final, moves, level: pairing.state })
+    check_size(pairings.size, max_states, steps)
   }
 
   prove every name: List<Letter> {
     drafted(draft, 0, name) == start.allows(name, shelf, wanted)
   } by {
-    a_state_has_its_places_names(draft, places.keys(), 0, name, shelf, wanted)
+    a_state_has_its_pairings_names(draft, pairings.keys(), 0, name, shelf, wanted)
   }
 
   draft
 }
 
-// Lengths that no name has beyond the edge are left out, so that they don't tell places apart.
-fn Place.after(
+// Lengths that no name has beyond the edge are left out, so that they don't tell pairings apart.
+fn Pairing.after(
   self,
   edge: dfa.Edge,
   wanted: Filter,
   lengths: [Bounds],
   shelf: ProofOnly<Dfa>,
-) -> Place? {
+) -> Pairing? {
   proved require @state < shelf.states.size and shelf.states[@state].edges.has(edge)
   proved require are_lengths(lengths, shelf, wanted)
   claim match result {
@@ -94,7 +96,7 @@ fn Place.after(
 
   var needs = try wanted.after(@needs, edge.letter)
   needs.lengths = try needs.lengths.overlap(lengths[edge.target])
-  Place { state: edge.target, needs }
+  Pairing { state: edge.target, needs }
 }
 
 // For each state, how many more letters a name can have, leaving out those that are ignored.

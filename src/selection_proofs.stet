@@ -2,12 +2,18 @@
 
 part of selection
 
-// Whether a selected name can end with these letters from the place.
-spec fn Place.allows(self, rest: [Letter], shelf: Dfa, wanted: Filter) -> Bool {
+// Whether a selected name can end with these letters from the pairing.
+spec fn Pairing.allows(self, rest: [Letter], shelf: Dfa, wanted: Filter) -> Bool {
   shelf.has_from(@state, rest) and wanted.meets(@needs, rest)
 }
 
-spec fn is_true_step(from: Place, letter: Letter, to: Place, shelf: Dfa, wanted: Filter) -> Bool {
+spec fn is_true_step(
+  from: Pairing,
+  letter: Letter,
+  to: Pairing,
+  shelf: Dfa,
+  wanted: Filter,
+) -> Bool {
   opaque
 
   every rest: List<Letter> {
@@ -15,60 +21,72 @@ spec fn is_true_step(from: Place, letter: Letter, to: Place, shelf: Dfa, wanted:
   }
 }
 
-spec fn is_dead_end(from: Place, letter: Letter, shelf: Dfa, wanted: Filter) -> Bool {
+spec fn is_dead_end(from: Pairing, letter: Letter, shelf: Dfa, wanted: Filter) -> Bool {
   opaque
 
   every rest: List<Letter> { not from.allows([letter] + rest, shelf, wanted) }
 }
 
-spec fn is_true_move(move: Move, from: Place, places: [Place], shelf: Dfa, wanted: Filter) -> Bool {
-  move.target < places.size
-    and places[move.target].state < from.state
-    and is_true_step(from, move.letter, places[move.target], shelf, wanted)
+spec fn is_true_move(
+  move: Move,
+  from: Pairing,
+  pairings: [Pairing],
+  shelf: Dfa,
+  wanted: Filter,
+) -> Bool {
+  move.target < pairings.size
+    and pairings[move.target].state < from.state
+    and is_true_step(from, move.letter, pairings[move.target], shelf, wanted)
 }
 
-spec fn is_covered(letter: Letter, moves: [Move], from: Place, shelf: Dfa, wanted: Filter) -> Bool {
+spec fn is_covered(
+  letter: Letter,
+  moves: [Move],
+  from: Pairing,
+  shelf: Dfa,
+  wanted: Filter,
+) -> Bool {
   is_dead_end(from, letter, shelf, wanted) or any move in moves { move.letter == letter }
 }
 
 spec fn is_true_state(
   state: DraftState,
-  places: [Place],
+  pairings: [Pairing],
   id: Int,
   shelf: Dfa,
   wanted: Filter,
 ) -> Bool {
-  0 <= id < places.size
-    and places[id].state < shelf.states.size
-    and state.level == places[id].state
-    and state.is_final == places[id].allows([], shelf, wanted)
-    and (every move in state.moves { is_true_move(move, places[id], places, shelf, wanted) })
-    and every edge in shelf.states[places[id].state].edges {
-      is_covered(edge.letter, state.moves, places[id], shelf, wanted)
+  0 <= id < pairings.size
+    and pairings[id].state < shelf.states.size
+    and state.level == pairings[id].state
+    and state.is_final == pairings[id].allows([], shelf, wanted)
+    and (every move in state.moves { is_true_move(move, pairings[id], pairings, shelf, wanted) })
+    and every edge in shelf.states[pairings[id].state].edges {
+      is_covered(edge.letter, state.moves, pairings[id], shelf, wanted)
     }
 }
 
-proof fn a_state_has_its_places_names(
+proof fn a_state_has_its_pairings_names(
   draft: [DraftState],
-  places: [Place],
+  pairings: [Pairing],
   id: Int,
   name: [Letter],
   shelf: Dfa,
   wanted: Filter,
 ) {
-  require draft.size == places.size, 0 <= id < draft.size
-  require every at, state in draft { is_true_state(state, places, at, shelf, wanted) }
-  claim drafted(draft, id, name) == places[id].allows(name, shelf, wanted)
+  require draft.size == pairings.size, 0 <= id < draft.size
+  require every at, state in draft { is_true_state(state, pairings, at, shelf, wanted) }
+  claim drafted(draft, id, name) == pairings[id].allows(name, shelf, wanted)
   decreases name.size
 
   if name.size > 0 {
     prove name == [name[0]] + name[1..]
     prove every move in draft[id].moves {
       if move.letter == name[0] {
-        drafted(draft, move.target, name[1..]) == places[id].allows(name, shelf, wanted)
+        drafted(draft, move.target, name[1..]) == pairings[id].allows(name, shelf, wanted)
       }
     } by {
-      a_state_has_its_places_names(draft, places, move.target, name[1..], shelf, wanted)
+      a_state_has_its_pairings_names(draft, pairings, move.target, name[1..], shelf, wanted)
     }
   }
 }
