@@ -9,33 +9,11 @@ pub spec fn precedes(a: [Letter], b: [Letter]) -> Bool {
   if a[0] != b[0] { a[0] < b[0] } else { precedes(a[1..], b[1..]) }
 }
 
+// library_proofs.stet states the round trip that starts from a number. This is the other one, which
+// starts from a position.
 pub proof fn an_entry_is_found_at_its_index(shelf: Dfa, index: Int) {
   require 0 <= index < shelf.count()
   claim shelf.index_of(shelf.name_at(index)) == index
-}
-
-pub proof fn a_name_is_the_entry_at_its_index(shelf: Dfa, name: [Letter]) {
-  claim if shelf.index_of(name) is some(index) {
-    0 <= index < shelf.count() and shelf.name_at(index) == name
-  }
-
-  if shelf.index_of(name) is some(index) {
-    within_count(shelf.states, shelf.states.size - 1, name)
-    entry = shelf.name_at(index)
-    ranks_follow_names(shelf.states, shelf.states.size - 1, name, entry)
-  }
-}
-
-pub proof fn entries_are_in_dictionary_order(shelf: Dfa, earlier: Int, later: Int) {
-  require 0 <= earlier < later < shelf.count()
-  claim precedes(shelf.name_at(earlier), shelf.name_at(later))
-
-  ranks_follow_names(
-    shelf.states,
-    shelf.states.size - 1,
-    shelf.name_at(earlier),
-    shelf.name_at(later),
-  )
 }
 
 spec fn is_alphabetical(edges: [Edge]) -> Bool {

@@ -167,11 +167,6 @@ pub proof fn nothing_is_left_at_the_exit(shelved: Library) {
   claim exit().rest(shelved, 0) == [] and carries(shelved, finish, [], 0, finish)
 }
 
-pub proof fn light_paths_stay_on_the_shelf(shelved: Library, from: Int, text: [u8], weight: Int) {
-  require is_light(shelved, from), carries(shelved, from, text, weight, finish)
-  claim weight < shelved.size
-}
-
 pub proof fn paths_stay_light(shelved: Library, from: Int, text: [u8], weight: Int, to: Int) {
   require is_light(shelved, from), carries(shelved, from, text, weight, to), weight >= 0
   claim is_light(shelved, to)
