@@ -138,7 +138,6 @@ simd fn Desk.answer_at(
   var starts: [Size; max_lanes] = [0; max_lanes], ends: [Size; max_lanes] = [0; max_lanes]
   write_rows(@searches, tables.automaton, @values, edit starts, edit ends, edit @drafts)
   @drafts.size = first
-  proof drafts_stay(batch, @answers, old @drafts, @drafts)
   for lane in 0..@values.size {
     invariant every i in lane..@values.size {
       @drafts.size <= starts[i]
@@ -185,8 +184,6 @@ inline fn write_rows(
     prove out.bytes[starts[lane]..cursors[lane]]
       == out.bytes[starts[lane]..gaps[lane]] + out.bytes[gaps[lane]..cursors[lane]]
   }
-
-  prove every i in 0..old out.size { out.bytes[i] == numbered[i] }
 }
 
 // Writes each row's position and number, and leaves its cursor at a gap for its name.

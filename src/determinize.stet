@@ -167,6 +167,7 @@ fn add_set(
         and record.turns[first_turn + i].target == moves[i].target
     }
 
+    // Each turn so far leads back along real paths of the shared automaton.
     invariant every i in first_turn..record.turns.size {
       record.turns[i].is_true(record.runs, keys, id, source)
     }

@@ -186,6 +186,7 @@ fn add_hops(
     else panic("every name on the shelf can be traced")
 
   for member in 0..Int(traced.sets[trail.target].members) {
+    // A member's hop is at its own index among the new ones.
     invariant (old hops).is_prefix_of(hops) and hops.size == first + member
 
     hop = traced.trace_back(

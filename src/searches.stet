@@ -54,9 +54,7 @@ pub simd fn Searches.run(edit self, automaton: Express, indexes: [Amount]) {
     decreases height
 
     proof waiting_takes_height(automaton, @steps[head..tail], @history[head], height)
-    spec (steps, history) = (@steps, @history)
     @steps.grow_to(2 * tail - head, Step {})
-    prove @steps[head..tail] == steps[head..tail]
     going_on = take_steps(
       automaton,
       edit @steps[head..tail],
