@@ -11,14 +11,15 @@ import ./dfa { Dfa }
 // Returns a character that keeps the word from being split into listed letters.
 pub fn in_word(word: Str, letters: Alphabet) -> Char? {
   found = letters.split(word) else return first_foreign(word, letters)
-  first_fragment(found, letters, stranded: Set())
+  first_fragment(found, letters, is_stranded: _ => false)
 }
 
 // Returns one of these that isn't a letter of the language.
 pub fn among(named: [Letter], letters: Alphabet, shelf: Dfa) -> Char? {
   // Finding what's stranded takes a pass over the whole shelf, so it waits until it's needed.
-  if first_fragment(named, letters, stranded: Set()) is none { return none }
-  first_fragment(named, letters, stranded: shelf.letters())
+  if first_fragment(named, letters, is_stranded: _ => false) is none { return none }
+  in_use = shelf.letters()
+  first_fragment(named, letters, is_stranded: letter => in_use.has(letter))
 }
 
 // Only a foreign character keeps a text from being split at all.
@@ -27,8 +28,8 @@ pub fn first_foreign(text: Str, letters: Alphabet) -> Char? {
 }
 
 // Passes over those that are stranded.
-fn first_fragment(found: [Letter], letters: Alphabet, stranded: Set<Letter>) -> Char? {
-  fragment = try found.first_where(each => not (letters.is_listed(each) or stranded.has(each)))
+fn first_fragment(found: [Letter], letters: Alphabet, is_stranded: fn(Letter) -> Bool) -> Char? {
+  fragment = try found.first_where(each => not (letters.is_listed(each) or is_stranded(each)))
   letters.text_of(fragment).char_list()[0]
 }
 
@@ -42,7 +43,7 @@ pub fn count_sound(words: [Str], letters: Alphabet) -> Size {
   // point at which the word in progress can end.
   var furthest_ends: List<Size?> = List.filled(characters.size + 1, none)
   furthest_ends[0] = characters.size
-  var start: Size = 0, sound: Size = 0
+  var start = 0, sound: Size = 0
   for i, word in words {
     stop = start + word.char_count()
     for at in start..stop { take_a_letter(characters, at, edit furthest_ends, letters) }
@@ -60,7 +61,12 @@ pub fn count_sound(words: [Str], letters: Alphabet) -> Size {
 }
 
 // Takes the splits that get to `at` on by each listed letter that could be the longest there.
-fn take_a_letter(characters: [Letter], at: Size, edit furthest_ends: [Size?], letters: Alphabet) {
+inline fn take_a_letter(
+  characters: [Letter],
+  at: Size,
+  edit furthest_ends: [Size?],
+  letters: Alphabet,
+) {
   var end = furthest_ends[at] else return
   for letter in letters.starting_with[characters[at]] {
     next = at + letters.spellings[letter].size
